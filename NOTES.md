@@ -1,0 +1,57 @@
+# Notes
+
+## Open questions about the spec
+- **Does a guess that's made late earn points for the lines before it?** Here it does. It's judged
+  against every line from the first, so one that's made on line 3 and fits all three earns 3.
+- **What does the right answer earn, and the riddler?** The spec scores only wrong guesses. Here the
+  right answer earns 6, which is more than any wrong guess can. The riddler earns 2 for each line if
+  the riddle is solved, and nothing if it isn't, so an untrue line doesn't pay.
+- **Is the last line voted on?** The fifth is: it's guessed at and voted on, and then the riddler
+  reveals the answer. A line on which someone guesses the answer isn't, since that ends the round.
+- **Who says that a guess is right?** The app does, if it's the same words. The riddler can also
+  accept a near miss, such as "bath towel". Everyone then sees that, beside the real answer.
+- **What if someone never hands in a guess?** Once time is up, the others can go on without them.
+  They're then no longer one of that line's guessers, for "all are in" or for a majority.
+
+## Rules that must always hold
+Who may see and do what:
+- A visitor can sign in, create an account and read how to play, and nothing else.
+- Friends play in a circle. Only its members see its name, players, riddles and scores, except that
+  whoever has its invitation link sees its name and who is in it, and can join.
+- Only a circle's host can remove someone else from it. Nobody is in charge of the whole site.
+- Only the riddler adds lines or accepts a near miss. The riddler never guesses or votes.
+
+The game:
+- The answer can never be edited, and nor can a line that has been posted.
+- Nobody but the riddler sees the answer until the round is over.
+- Nobody sees another's guess until all the guesses for that line are in, not even the riddler.
+- Nobody sees how a vote is going until all the votes are in.
+- Each guesser gets one guess and one vote for each line, and can't take either back.
+- Nobody's vote counts for or against their own guess.
+- A wrong guess earns a point for each consecutive line that more than half of the other guessers
+  say it fits. Once a line has shut it out, it earns no more.
+- A round ends on a correct answer or the fifth line. It never has a sixth.
+- A round that's over never changes.
+
+## Other rules that a player would notice
+- A circle has up to 12 members, and plays one round at a time. Any member can start the next.
+- A line can only be posted while at least two others are playing, since someone has to vote.
+- A tied vote isn't a majority.
+- A guesser may pass on a line, and still votes on it.
+- Case, accents, spaces, everyday punctuation and a leading "a", "an" or "the" don't matter in a
+  guess. A plural is a different word, which the riddler can accept as a near miss.
+- A guess that's already on the grid can't be made again. If two people make the same one at the
+  same time, each gets a row, and each row is voted on.
+- A near miss can be accepted only from the latest line, after its vote.
+- The riddler sets the pace: 3 minutes or a day for each step. Nothing happens by itself when time
+  is up, and a late guess or vote still counts until someone goes on without it.
+- Going on without a guesser makes them sit out until they come back. Going on without the riddler
+  ends the round.
+- Someone who joins or comes back while guesses are sealed plays that line, and its clock starts
+  again. At any other time they play from the next line.
+- A guess or a vote that's been handed in still counts if its player then sits out or leaves.
+- The riddler can end a round early, and it ends if they leave. The answer is shown, points that
+  were earned are kept, and guesses that were still sealed are never opened.
+- Removing someone replaces the invitation link, so that they can't use it to come back.
+- If the host leaves, whoever has been in the circle longest takes over. Once everyone has left,
+  nobody can get back in.
