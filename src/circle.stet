@@ -1,0 +1,14 @@
+// A circle is a group of friends who play together.
+import ../share/game { max_members }
+
+pub type CircleName = Text
+  where not it.is_blank() and it.char_count() <= 40, "Enter a name of up to 40 characters."
+
+// A member who isn't playing can watch, and nobody waits for them.
+pub data Seat { player: Text, is_playing: Bool = true }
+
+// The seats are in the order that people joined.
+pub data Circle { name: CircleName, invitation: Text, seats: List<Seat> }
+  where seats.size <= max_members
+
+pub fn Circle.has(self, player: Str) -> Bool { @seats.any(seat => seat.player == player) }
