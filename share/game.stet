@@ -1,3 +1,7 @@
 // The numbers in the game's rules, which the server enforces and the page explains.
 
 pub const max_members = 12
+pub const max_lines = 5
+
+// This is more than any wrong guess can earn.
+pub const points_for_answer = 6

@@ -1,0 +1,85 @@
+// A guess is one row of the grid. This file counts the votes on it, and works out what it earns.
+import unicode
+import ../share/game { points_for_answer }
+
+// An answer, or a guess at one.
+pub type Phrase = Text
+  where not unicode.trim(it).is_empty() and it.char_count() <= 60,
+    "Enter a word or a few, of up to 60 characters."
+
+// One cell of the grid: how many of the other guessers say that a guess fits a line.
+pub data Tally { yes: Size, voters: Size }
+
+// `accepted` is a near miss that the riddler has counted as the answer.
+pub type Verdict = wrong | correct | accepted
+
+// `line` is the one that it was made on, counting from 1. The tallies begin at the first line.
+pub data Guess {
+  author: Text,
+  text: Phrase,
+  line: Int,
+  verdict: Verdict = :wrong,
+  tallies: List<Tally> = [],
+}
+
+// Says that the guess in `row` of the grid fits every line up to `fits_through`, which may be 0.
+pub data Vote { row: Int, fits_through: Int }
+
+pub data Ballot { voter: Text, votes: List<Vote> }
+
+pub fn Tally.is_majority(self) -> Bool {
+  // Those who say that it fits outnumber those who don't, so a tie isn't enough.
+  claim result == (@yes > @voters - @yes)
+
+  @yes > @voters / 2
+}
+
+// How many lines it fits, from the first up to one that shuts it out.
+pub fn Guess.lines_fitted(self) -> Size {
+  claim result <= @tallies.size
+  claim every i in 0..result { @tallies[i].is_majority() }
+  claim result == @tallies.size or not @tallies[result].is_majority()
+
+  @tallies.find_where(tally => not tally.is_majority()) else @tallies.size
+}
+
+// Whether it's a wrong guess that no line has shut out yet.
+pub fn Guess.is_standing(self) -> Bool { @verdict == :wrong and @lines_fitted() == @tallies.size }
+
+pub fn Guess.points(self) -> Size {
+  claim if @verdict != :wrong { result == points_for_answer }
+
+  // A wrong guess earns a point for a line just when it fits that line and all those before it.
+  claim if @verdict == :wrong {
+    result <= @tallies.size and every line in 1..=@tallies.size {
+      (result >= line) == every i in 0..line { @tallies[i].is_majority() }
+    }
+  }
+
+  if @verdict == :wrong { @lines_fitted() } else { points_for_answer }
+}
+
+pub fn Ballot.says_fits(self, row: Int, line: Int) -> Bool {
+  @votes.any(vote => vote.row == row and vote.fits_through >= line)
+}
+
+// Counts the votes on whether this guess, which is in `row` of the grid, fits a line.
+pub fn Guess.tally(self, row: Int, line: Int, ballots: [Ballot]) -> Tally {
+  claim result.voters == ballots.count(ballot => ballot.voter != @author)
+  claim result.yes
+    == ballots.count(ballot => ballot.voter != @author and ballot.says_fits(row, line))
+
+  // Nobody can vote their own guess through.
+  claim if ballots.all(ballot => ballot.voter == @author or not ballot.says_fits(row, line)) {
+    not result.is_majority()
+  }
+
+  others = ballots.filter(ballot => ballot.voter != @author)
+  Tally { yes: others.count(ballot => ballot.says_fits(row, line)), voters: others.size }
+}
+
+// Fills in the cells that a standing guess lacks, now that there are `line_count` lines.
+pub fn Guess.judge(edit self, row: Int, line_count: Size, ballots: [Ballot]) {
+  if not @is_standing() { return }
+  for i in @tallies.size..line_count { @tallies.push(@tally(row, i + 1, ballots)) }
+}
