@@ -5,3 +5,6 @@ pub const max_lines = 5
 
 // This is more than any wrong guess can earn.
 pub const points_for_answer = 6
+
+// Someone has to be there to vote on each guess.
+pub const min_guessers = 2
