@@ -8,3 +8,6 @@ pub const points_for_answer = 6
 
 // Someone has to be there to vote on each guess.
 pub const min_guessers = 2
+
+// The riddler earns this for each line, but only if someone solves the riddle.
+pub const riddler_points_per_line = 2

@@ -26,9 +26,80 @@ pub fn Round.guess(edit self, player: Str, text: Phrase?, now: Moment) {
   @advance(now)
 }
 
+// ## Voting
+
+// Hands in a ballot, which has a vote for each of the player's `rows_to_judge`, in order.
+pub fn Round.vote(edit self, player: Str, votes: [Vote], now: Moment) {
+  if player == @riddler { fail calls.forbidden("The riddler doesn't vote.") }
+  if @stage != :voting { fail calls.invalid("There's no vote going on just now.") }
+  if not @guessers.has(player) { fail calls.invalid("You can vote from the next line on.") }
+  if @has_voted(player) { fail calls.invalid("You've already voted on this line.") }
+  if votes.map(vote => vote.row) != @rows_to_judge(player) {
+    fail calls.invalid("Vote once on each guess that's still standing, apart from your own.")
+  }
+
+  @ballots.push(Ballot { voter: player, votes })
+  @advance(now)
+}
+
+// ## The riddler's turn
+
+// Posts the next line, for whichever of the circle's members are playing now.
+pub fn Round.add_line(edit self, player: Str, line: Line, players: [Text], now: Moment) {
+  @check_riddlers_turn(player)
+  if @lines.size >= max_lines {
+    fail calls.invalid("A riddle can't have more than five lines.")
+  }
+
+  @guessers = guessers_among(players, @riddler)
+  @lines.push(line)
+  @sealed.clear()
+  @ballots.clear()
+  @stage = :guessing
+  @since = now
+}
+
+// Counts a near miss, such as "bath towel", as the answer.
+pub fn Round.accept(edit self, player: Str, row: Int, now: Moment) {
+  @check_riddlers_turn(player)
+  if not @is_on_latest_line(row) {
+    fail calls.invalid("Only a guess from the latest line can count as the answer.")
+  }
+
+  @guesses[row].verdict = :accepted
+  @stage = :solved
+  @since = now
+}
+
+pub fn Round.is_on_latest_line(self, row: Int) -> Bool { @guesses.get(row)?.line == @lines.size }
+
+// Ends the round unsolved, after the fifth line's vote or before it.
+pub fn Round.reveal_answer(edit self, player: Str, now: Moment) {
+  if player != @riddler {
+    fail calls.forbidden("Only the riddler can reveal the answer.")
+  }
+
+  if @stage.is_over() { fail calls.invalid("This round is already over.") }
+
+  @end_unsolved(now)
+}
+
+fn Round.check_riddlers_turn(self, player: Str) {
+  if player != @riddler { fail calls.forbidden("Only the riddler can do that.") }
+  if @stage.is_over() { fail calls.invalid("This round is already over.") }
+  if @stage != :riddling {
+    fail calls.invalid("Wait until everyone has guessed and voted.")
+  }
+}
+
+// ## From one stage to the next
+
 // Goes on to the next stage if nobody is holding this one up.
 fn Round.advance(edit self, now: Moment) {
   if @stage == :guessing and @awaited().is_empty() { @open_guesses(now) }
+
+  // This follows at once if there's nothing to vote on.
+  if @stage == :voting and @awaited().is_empty() { @count_votes(now) }
 }
 
 fn Round.open_guesses(edit self, now: Moment) {
@@ -49,4 +120,19 @@ fn Round.opened(self, sealed: SealedGuess) -> Guess? {
     line: @lines.size,
     verdict: if is_correct { :correct } else { :wrong },
   }
+}
+
+fn Round.count_votes(edit self, now: Moment) {
+  proved require @stage == :voting
+
+  for row in 0..@guesses.size { @guesses[row].judge(row, @lines.size, @ballots) }
+  @stage = :riddling
+  @since = now
+}
+
+fn Round.end_unsolved(edit self, now: Moment) {
+  proved require not @stage.is_over()
+
+  @stage = if @stage == :riddling and @lines.size == max_lines { :stumped } else { :called_off }
+  @since = now
 }

@@ -4,8 +4,8 @@ part moves
 
 import calls
 import unicode
-import ../share/game { max_lines, min_guessers }
-import ./guess { Guess, Phrase }
+import ../share/game { max_lines, min_guessers, riddler_points_per_line }
+import ./guess { Ballot, Guess, Phrase, Vote }
 import ./wording
 
 pub type Line = Text
@@ -21,8 +21,8 @@ pub fn Stage.is_over(self) -> Bool { self is :solved | :stumped | :called_off }
 // `text` is none for a pass.
 pub data SealedGuess { author: Text, text: Phrase? }
 
-// `guessers` and `sealed` are for the latest line. `guesses` is the grid, and `since` is when the
-// stage began.
+// `guessers`, `sealed` and `ballots` are for the latest line. `guesses` has the rows of the grid,
+// and `since` is when the stage began.
 pub type Round {
   pub readonly riddler: Text,
   pub readonly lines: List<Line>,
@@ -32,6 +32,7 @@ pub type Round {
   pub readonly since: Moment,
   answer: Phrase,
   sealed: List<SealedGuess> = [],
+  ballots: List<Ballot> = [],
 }
   claim 1 <= @lines.size <= max_lines
   claim not @guessers.has(@riddler)
@@ -41,6 +42,16 @@ pub type Round {
       or (guess.line == @lines.size
         and @stage != :guessing
         and every guesser in @guessers { @sealed.any(it => it.author == guesser) })
+  }
+  // A round is solved just when the grid has the answer, or a near miss that was accepted.
+  claim (@stage == :solved) == @guesses.any(guess => guess.verdict != :wrong)
+  claim every guess in @guesses {
+    (guess.verdict == :correct) == wording.is_same(guess.text, @answer)
+  }
+  // The latest line's column of the grid stays empty until its vote is over.
+  claim every guess in @guesses {
+    guess.tallies.size < @lines.size
+      or (guess.tallies.size == @lines.size and @stage is not :guessing | :voting)
   }
 
 // `players` are the circle's members who are playing, and may include the riddler.
@@ -76,12 +87,37 @@ pub fn Round.sealed_by(self, viewer: Str) -> SealedGuess? {
 
 fn Round.has_guessed(self, player: Str) -> Bool { @sealed.any(it => it.author == player) }
 
+fn Round.has_voted(self, player: Str) -> Bool { @ballots.any(it => it.voter == player) }
+
+fn Round.has_a_say(self, player: Str) -> Bool { not @rows_to_judge(player).is_empty() }
+
+// The rows of the grid that go on a guesser's ballot.
+pub fn Round.rows_to_judge(self, voter: Str) -> List<Int> {
+  var rows = List<Int>()
+  for row, guess in @guesses {
+    if guess.is_standing() and guess.author != voter { rows.push(row) }
+  }
+
+  rows
+}
+
 // The players who have to act before the round can go on.
 pub fn Round.awaited(self) -> List<Text> {
   match @stage {
     :guessing => @guessers.filter(player => not @has_guessed(player))
-    :voting => @guessers
+    :voting => @guessers.filter(player => not @has_voted(player) and @has_a_say(player))
     :riddling => [@riddler]
     :solved | :stumped | :called_off => []
   }
+}
+
+// ## Points
+
+pub fn Round.points(self, player: Str) -> Int {
+  if player == @riddler { return @riddler_points() }
+  @guesses.filter(guess => guess.author == player).sum(guess => guess.points())
+}
+
+pub fn Round.riddler_points(self) -> Int {
+  if @stage == :solved { riddler_points_per_line * @lines.size } else { 0 }
 }

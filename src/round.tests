@@ -45,3 +45,111 @@ test "each guesser gets one guess, and nobody else gets any" {
   expect round.guess("ann", "towel", start) fails e and e.kind is :forbidden
   expect round.guess("ed", "towel", start) fails e and e.message.contains("sitting out")
 }
+
+// Has everyone who is awaited say that each guess fits through the line at its row of `fits`.
+pub fn all_vote(edit round: Round, fits: [Int]) {
+  for voter in round.awaited() { vote(edit round, voter, fits) }
+}
+
+pub fn vote(edit round: Round, voter: Str, fits: [Int]) {
+  votes = round.rows_to_judge(voter).map(row => Vote { row, fits_through: fits[row] })
+  round.vote(voter, votes, start)
+}
+
+fn scores(round: Round) -> List<Int> { friends.map(player => round.points(player)) }
+
+test "a guess keeps earning until a line shuts it out, and a solved riddle pays its riddler" {
+  var round = towel()
+  all_guess(edit round, ["sponge", "robe", "moon"])
+  all_vote(edit round, [1, 1, 0])
+  expect scores(round) == [0, 1, 1, 0] and round.awaited() == ["ann"]
+
+  round.add_line("ann", "I get wetter as I dry.", friends, start)
+  all_guess(edit round, ["", "soap", "bath mat"])
+  expect round.rows_to_judge("bo") == [1, 3, 4]
+  all_vote(edit round, [2, 1, 2, 1, 2])
+  expect scores(round) == [0, 2, 2, 2]
+
+  round.add_line("ann", "You throw me in when you give up.", friends, start)
+  all_guess(edit round, ["hat", "towel", ""])
+  expect round.stage == :solved and scores(round) == [6, 2, 8, 2]
+}
+
+test "no vote shows until all are in" {
+  var round = towel()
+  all_guess(edit round, ["sponge", "robe", "moon"])
+  for voter in ["bo", "cy"] { vote(edit round, voter, [1, 1, 1]) }
+  expect round.guesses.all(it => it.tallies.is_empty()) and round.awaited() == ["di"]
+}
+
+test "a ballot has one vote on each of the others' guesses, and each guesser has one ballot" {
+  var round = towel()
+  all_guess(edit round, ["sponge", "robe", "moon"])
+  rows: List<Int> = each([], [1], [0, 1, 2], [1, 1, 2], [1, 2, 3])
+  expect round.vote("bo", rows.map(row => Vote { row, fits_through: 1 }), start) fails e
+    and e.message.contains("Vote once on each guess")
+
+  vote(edit round, "bo", [1, 1, 1])
+  expect vote(edit round, each("bo", "ann", "ed"), [1, 1, 1]) fails _
+}
+
+test "nobody waits for a guesser who has nothing to vote on" {
+  var one_guess = towel(), no_guesses = towel()
+  all_guess(edit one_guess, ["sponge", "", ""])
+  all_guess(edit no_guesses, ["", "", ""])
+  expect one_guess.awaited() == ["cy", "di"] and no_guesses.stage == :riddling
+}
+
+test "a guess that's on the grid can't be made again, though two can make it at once" {
+  var round = towel()
+  all_guess(edit round, ["sponge", "sponge", "moon"])
+  all_vote(edit round, [1, 1, 0])
+  expect scores(round) == [0, 1, 1, 0]
+  round.add_line("ann", "I get wetter as I dry.", friends, start)
+  expect round.guess("di", each("A Sponge", "moon"), start) fails e
+    and e.message.contains("already on the grid")
+}
+
+test "the fifth line is guessed at and voted on, and there's no sixth" {
+  var round = towel()
+  for _ in 0..4 {
+    all_guess(edit round, ["", "", ""])
+    round.add_line("ann", "Another line.", friends, start)
+  }
+
+  all_guess(edit round, ["sponge", "", ""])
+  all_vote(edit round, [5])
+  expect round.add_line("ann", "A sixth.", friends, start) fails _
+  round.reveal_answer("ann", start)
+  expect round.stage == :stumped and scores(round) == [0, 5, 0, 0]
+}
+
+test "the riddler can accept a near miss, from the latest line and after its vote" {
+  var round = towel()
+  all_guess(edit round, ["sponge", "", ""])
+  all_vote(edit round, [1])
+  round.add_line("ann", "I get wetter as I dry.", friends, start)
+  all_guess(edit round, ["", "bath towel", ""])
+  expect round.accept("ann", 1, start) fails e and e.message.contains("Wait until")
+  all_vote(edit round, [2, 2])
+  expect round.accept("cy", 1, start) fails e and e.kind is :forbidden
+  expect round.accept("ann", each(-1, 0, 2), start) fails e and e.message.contains("latest line")
+  round.accept("ann", 1, start)
+  expect round.stage == :solved and scores(round) == [4, 2, 6, 0]
+}
+
+test "only the riddler adds a line, and only on their turn" {
+  var round = towel()
+  expect round.add_line("ann", "Too soon.", friends, start) fails _
+  all_guess(edit round, ["", "", ""])
+  expect round.add_line("bo", "Not mine.", friends, start) fails e and e.kind is :forbidden
+}
+
+test "a round that's ended early never opens its sealed guesses" {
+  var round = towel()
+  all_guess(edit round, ["towel"])
+  expect round.reveal_answer("bo", start) fails e and e.kind is :forbidden
+  round.reveal_answer("ann", start)
+  expect round.stage == :called_off and round.guesses.is_empty()
+  expect round.guess("cy", "towel", start) fails _
+}
