@@ -1,10 +1,12 @@
 // One riddle, from its first line to its answer. The answer, the sealed guesses and the ballots are
 // private to this module, so other code can only learn of them through the functions here.
+part absences
 part moves
 
 import calls
 import unicode
 import ../share/game { max_lines, min_guessers, riddler_points_per_line }
+import ../share/pace { Pace }
 import ./guess { Ballot, Guess, Phrase, Vote }
 import ./wording
 
@@ -25,6 +27,7 @@ pub data SealedGuess { author: Text, text: Phrase? }
 // and `since` is when the stage began.
 pub type Round {
   pub readonly riddler: Text,
+  pub readonly pace: Pace,
   pub readonly lines: List<Line>,
   pub readonly guessers: List<Text>,
   pub readonly guesses: List<Guess> = [],
@@ -54,9 +57,19 @@ pub type Round {
       or (guess.tallies.size == @lines.size and @stage is not :guessing | :voting)
   }
 
+// What a riddler locks in to start a round.
+pub data Riddle { answer: Phrase, first_line: Line, pace: Pace }
+
 // `players` are the circle's members who are playing, and may include the riddler.
-pub fn Round.new(riddler: Str, answer: Phrase, line: Line, players: [Text], now: Moment) -> Round {
-  Round { riddler, answer, lines: [line], guessers: guessers_among(players, riddler), since: now }
+pub fn Round.new(riddler: Str, riddle: Riddle, players: [Text], now: Moment) -> Round {
+  Round {
+    riddler,
+    pace: riddle.pace,
+    answer: riddle.answer,
+    lines: [riddle.first_line],
+    guessers: guessers_among(players, riddler),
+    since: now,
+  }
 }
 
 fn guessers_among(players: [Text], riddler: Str) -> List<Text> {

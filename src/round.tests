@@ -1,10 +1,14 @@
 pub const start = Moment.epoch()
 pub const friends: List<Text> = ["ann", "bo", "cy", "di"]
 
-// Ann riddles, and Bo, Cy and Di guess.
-pub fn towel() -> Round {
-  Round("ann", "a towel", "I hang around the bathroom.", friends, start)
+pub const riddle = Riddle {
+  answer: "a towel",
+  first_line: "I hang around the bathroom.",
+  pace: :live,
 }
+
+// Ann riddles, and Bo, Cy and Di guess.
+pub fn towel() -> Round { Round("ann", riddle, friends, start) }
 
 // Has Bo, Cy and Di each guess, or pass if theirs is "".
 pub fn all_guess(edit round: Round, texts: [Str]) {
@@ -12,9 +16,9 @@ pub fn all_guess(edit round: Round, texts: [Str]) {
 }
 
 test "a round needs two guessers besides the riddler" {
-  expect Round("ann", "towel", "I'm soft.", ["ann", "bo"], start) fails e
+  expect Round("ann", riddle, ["ann", "bo"], start) fails e
     and e.message == "A riddle needs at least 2 other people playing."
-  expect Round("ann", "towel", "I'm soft.", ["bo", "ann", "cy"], start).guessers == ["bo", "cy"]
+  expect Round("ann", riddle, ["bo", "ann", "cy"], start).guessers == ["bo", "cy"]
 }
 
 test "guesses stay off the grid until all are in, even the right one" {
@@ -152,4 +156,61 @@ test "a round that's ended early never opens its sealed guesses" {
   round.reveal_answer("ann", start)
   expect round.stage == :called_off and round.guesses.is_empty()
   expect round.guess("cy", "towel", start) fails _
+}
+
+// ## Absences
+
+test "the others can go on without a late guesser, but only once time is up" {
+  var round = towel()
+  all_guess(edit round, ["sponge", "robe"])
+  expect round.move_on("bo", start + 179s) fails e and e.message == "They still have time."
+  expect round.move_on("di", start + 3m) fails e and e.message.contains("waiting for you")
+  expect round.move_on("bo", start + 3m) == ["di"]
+  expect round.stage == :voting and round.deadline() == start + 6m
+
+  // Di can't guess after seeing the others', and is no longer needed for a majority.
+  round.deal_in("di", start + 3m)
+  expect round.guess("di", "towel", start + 3m) fails _
+  all_vote(edit round, [1, 1])
+  expect scores(round) == [0, 1, 1, 0]
+}
+
+test "a slow round gives everyone a day" {
+  var round = Round("ann", Riddle { ..riddle, pace: :relaxed }, friends, start)
+  expect round.move_on("ann", start + 23h) fails _
+  expect round.move_on("ann", start + 24h) == ["bo", "cy", "di"]
+}
+
+test "going on without the riddler ends the round, and keeps the points" {
+  var round = towel()
+  all_guess(edit round, ["sponge", "", ""])
+  all_vote(edit round, [1])
+  expect round.move_on("cy", start + 3m) == ["ann"]
+  expect round.stage == :called_off and scores(round) == [0, 1, 0, 0]
+}
+
+test "what a player has handed in still counts after they go" {
+  var round = towel()
+  round.guess("bo", "sponge", start)
+  round.deal_out("bo", start)
+  for player in ["cy", "di"] { round.guess(player, "robe", start) }
+  vote(edit round, "cy", [1, 1, 0])
+  round.deal_out("cy", start)
+  vote(edit round, "di", [1, 1, 1])
+  expect round.guesses[0].tallies.map(it => it.yes) == [2] and scores(round) == [0, 1, 1, 0]
+}
+
+test "going out and coming back doesn't give a second guess" {
+  var round = towel()
+  round.guess("bo", "sponge", start)
+  round.deal_out("bo", start)
+  round.deal_in("bo", start)
+  expect round.guess("bo", "towel", start) fails e and e.message.contains("already handed in")
+}
+
+test "a newcomer guesses at a line that's still sealed, with a full clock" {
+  var round = towel()
+  round.deal_in("ed", start + 1h)
+  all_guess(edit round, ["", "", ""])
+  expect round.awaited() == ["ed"] and round.deadline() == start + 63m
 }

@@ -1,0 +1,42 @@
+// Players who come, go or fall silent in the middle of a round.
+part of round
+
+pub fn Round.deadline(self) -> Moment { @since + @pace.limit }
+
+// Lets a player guess at the latest line, if its guesses are still sealed.
+pub fn Round.deal_in(edit self, player: Str, now: Moment) {
+  if @stage != :guessing or player == @riddler or @guessers.has(player) { return }
+  @guessers.push(player)
+  @since = now  // They get as long as everyone else did.
+}
+
+// Stops waiting for a player. Whatever they've handed in still counts.
+pub fn Round.deal_out(edit self, player: Str, now: Moment) {
+  if @stage.is_over() { return }
+  if player == @riddler { return @end_unsolved(now) }
+  @guessers.retain(guesser => guesser != player)
+  @advance(now)
+}
+
+// Goes on without those who are holding the round up, and returns them.
+pub fn Round.move_on(edit self, player: Str, now: Moment) -> List<Text> {
+  // Nobody is left behind before their time is up, or after they've done their part.
+  claim if succeeds { now >= old @since + @pace.limit and result == old @awaited() }
+  claim every guesser in old @guessers {
+    @guessers.has(guesser) or (succeeds and result.has(guesser))
+  }
+
+  late = @awaited()
+  if @stage.is_over() { fail calls.invalid("This round is already over.") }
+  if late.has(player) { fail calls.invalid("The others are waiting for you too.") }
+  if now < @deadline() { fail calls.invalid("They still have time.") }
+
+  if @stage == :riddling {
+    @end_unsolved(now)
+  } else {
+    @guessers.retain(guesser => not late.has(guesser))
+    @advance(now)
+  }
+
+  late
+}
