@@ -1,6 +1,7 @@
 // One riddle, from its first line to its answer. The answer, the sealed guesses and the ballots are
 // private to this module, so other code can only learn of them through the functions here.
 part absences
+part history
 part moves
 
 import calls
@@ -37,6 +38,7 @@ pub type Round {
   sealed: List<SealedGuess> = [],
   ballots: List<Ballot> = [],
 }
+  claim every method { @continues(old self) }
   claim 1 <= @lines.size <= max_lines
   claim not @guessers.has(@riddler)
   // No guess reaches the grid until every guesser on its line has handed one in.
@@ -46,6 +48,15 @@ pub type Round {
         and @stage != :guessing
         and every guesser in @guessers { @sealed.any(it => it.author == guesser) })
   }
+  // Nobody has two guesses or two ballots on one line.
+  claim every i in 0..@sealed.size {
+    every j in 0..i { @sealed[i].author != @sealed[j].author }
+  }
+  claim every i in 0..@ballots.size {
+    every j in 0..i { @ballots[i].voter != @ballots[j].voter }
+  }
+  // The riddler neither guesses nor votes.
+  claim @sealed.all(it => it.author != @riddler) and @ballots.all(it => it.voter != @riddler)
   // A round is solved just when the grid has the answer, or a near miss that was accepted.
   claim (@stage == :solved) == @guesses.any(guess => guess.verdict != :wrong)
   claim every guess in @guesses {

@@ -214,3 +214,34 @@ test "a newcomer guesses at a line that's still sealed, with a full clock" {
   all_guess(edit round, ["", "", ""])
   expect round.awaited() == ["ed"] and round.deadline() == start + 63m
 }
+
+// ## History
+
+test "a round doesn't continue an earlier one if anything in that was edited or undone" {
+  var earlier = towel()
+  all_guess(edit earlier, ["sponge", "robe", ""])
+  all_vote(edit earlier, [1, 0])
+  var later = copy earlier
+  later.add_line("ann", "I get wetter as I dry.", friends, start)
+  expect later.continues(earlier) and not earlier.continues(later)
+
+  var edited = copy later
+  match each(0..6) {
+    0 => edited.answer = "a flannel"
+    1 => edited.lines[0] = "I live in the kitchen."
+    2 => edited.riddler = "ed"
+    3 => edited.guesses[0].text = "soap"
+    4 => edited.guesses[1].author = "di"
+    else => edited.guesses[1].tallies[0].yes = 2
+  }
+
+  expect not edited.continues(earlier)
+}
+
+test "a sealed guess can't be swapped, and a finished round can't be reopened" {
+  var sponge = towel(), robe = towel(), over = towel()
+  all_guess(edit sponge, ["sponge"])
+  all_guess(edit robe, ["robe"])
+  over.reveal_answer("ann", start)
+  expect not robe.continues(sponge) and not towel().continues(over)
+}
