@@ -24,3 +24,17 @@ pub fn member(db: State, user: User, circle_id: Str) -> Member {
 pub fn circle_ids(db: State, user: User) -> List<Text> {
   db.circles.all_with_key(it => it.member, user.id).keys()
 }
+
+pub fn Member.is_host(self) -> Bool { @circle.is_host(@id) }
+
+pub fn host(db: State, user: User, circle_id: Str) -> Member {
+  found = member(db, user, circle_id)
+  if not found.is_host() { fail calls.forbidden("Only the circle's host can do that.") }
+  found
+}
+
+// Anyone who has a circle's invitation may see who is in it, and join. Returns its id too.
+pub fn invited_to(db: State, invitation: Str) -> (Text, Circle) {
+  db.circles.find(it => it.invitation, invitation)
+    else fail calls.not_found("This invitation no longer works. Ask your friend for a new link.")
+}

@@ -1,4 +1,5 @@
 // A circle is a group of friends who play together.
+import calls
 import ../share/game { max_members }
 
 pub type CircleName = Text
@@ -12,3 +13,21 @@ pub data Circle { name: CircleName, invitation: Text, seats: List<Seat> }
   where seats.size <= max_members
 
 pub fn Circle.has(self, player: Str) -> Bool { @seats.any(seat => seat.player == player) }
+
+// The host is whoever has been in the circle longest.
+pub fn Circle.is_host(self, player: Str) -> Bool { @seats.first()?.player == player }
+
+pub fn Circle.playing(self) -> List<Text> {
+  @seats.filter(seat => seat.is_playing).map(seat => seat.player)
+}
+
+pub fn Circle.add(edit self, player: Str) {
+  if @has(player) { return }
+  if @seats.size >= max_members {
+    fail calls.invalid("This circle is full. It already has {max_members} members.")
+  }
+
+  @seats.push(Seat { player })
+}
+
+pub fn Circle.remove(edit self, player: Str) { @seats.retain(seat => seat.player != player) }

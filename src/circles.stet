@@ -1,4 +1,4 @@
-// Starting a circle, and listing one's own.
+// Starting a circle, and seeing the ones that a user is in.
 import server/backend { Tx, User }
 import ./access
 import ./account
@@ -17,6 +17,29 @@ export query mine(user: User, db: State) -> List<ListedCircle> {
       players: member.circle.seats.map(seat => account.name_of(db, seat.player)),
     }
   })
+}
+
+pub data Player { key id: Text, name: Text, is_me: Bool, is_host: Bool, is_playing: Bool }
+
+pub data CircleDetails { name: Text, invitation: Text, am_host: Bool, players: List<Player> }
+
+export query details(user: User, db: State, circle_id: Text) -> CircleDetails {
+  member = access.member(db, user, circle_id)
+  circle = member.circle
+  players = circle.seats.map(seat => Player {
+    id: seat.player,
+    name: account.name_of(db, seat.player),
+    is_me: seat.player == member.id,
+    is_host: circle.is_host(seat.player),
+    is_playing: seat.is_playing,
+  })
+
+  CircleDetails {
+    name: circle.name,
+    invitation: circle.invitation,
+    am_host: member.is_host(),
+    players,
+  }
 }
 
 // Returns the new circle's id.

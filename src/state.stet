@@ -9,11 +9,14 @@ import ./circle { Circle }
 pub type UserName = Text
   where not it.is_blank() and it.char_count() <= 30, "Enter a name of up to 30 characters."
 
-pub data CircleIndexes { member: store.Index<Text> }
+pub data CircleIndexes { member: store.Index<Text>, invitation: store.Index<Text> }
 
 pub CircleIndexes is store.Indexes<Text, Circle> {
   fn add_keys(edit self, _id: Text, circle: Circle) {
     for seat in circle.seats { @member.add(seat.player) }
+
+    // An old link mustn't hand the riddles of a circle that everyone has left to a stranger.
+    if not circle.seats.is_empty() { @invitation.add_unique(circle.invitation) }
   }
 }
 
@@ -40,9 +43,27 @@ pub State is saved_state.Stored {
   // This runs after every change, and if a rule is broken, nothing is saved. `stet prove` also
   // shows that no mutation can break one that's followed by `proved require`.
   fn rules(before: State, after: State, edit tx: saved_state.Tx) {
-    State { names, circles: _ } = after
+    State { names, circles } = after
 
     only_own_name = names.all_changes(before.names, (id, _, _) => id == tx.user_id)
     tx.guard_rule("nobody sets someone else's name", only_own_name)
+
+    joins_freely = circles.all_changes(before.circles, (_, earlier, later) => {
+      has_the_others(earlier, later, tx.user_id)
+    })
+
+    tx.guard_rule("nobody is put in a circle by someone else", joins_freely)
+
+    host_removes = circles.all_changes(before.circles, (_, earlier, later) => {
+      earlier?.is_host(tx.user_id) == true or has_the_others(later, earlier, tx.user_id)
+    })
+
+    tx.guard_rule("only the host removes someone else", host_removes)
   }
+}
+
+// Whether everyone in `source`, apart from `player`, is in `target` too.
+fn has_the_others(target: Circle?, source: Circle?, player: Str) -> Bool {
+  circle = source else return true
+  circle.seats.all(seat => seat.player == player or target?.has(seat.player) == true)
 }

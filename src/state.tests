@@ -1,9 +1,16 @@
 // These tests break each rule in `State.rules` on purpose. The mutations never do, so nothing else
 // would notice if a rule were weakened or removed.
 
-// Returns whether the rules let `user_id` make this edit.
+import ./circle { Seat }
+
+fn circle_of(players: [Str]) -> Circle {
+  Circle { name: "Sphinxes", invitation: "link", seats: players.map(player => Seat { player }) }
+}
+
+// Returns whether the rules let `user_id` make this edit, where Ann hosts Bo and Cy.
 fn is_allowed(user_id: Str, make_edit: fn(edit State)) -> Bool {
-  before = State {}
+  var before = State {}
+  before.circles.insert("1", circle_of(["ann", "bo", "cy"]))
   var after = copy before, tx = saved_state.fake_tx(user_id, Moment.epoch())
   make_edit(edit after)
   saved_state.run_rules(before, after, edit tx)
@@ -13,4 +20,19 @@ fn is_allowed(user_id: Str, make_edit: fn(edit State)) -> Bool {
 test "nobody sets someone else's name" {
   expect is_allowed("ann", current => current.names.put("ann", "Ann"))
   expect not is_allowed("bo", current => current.names.put("ann", "Ann"))
+}
+
+fn may_seat(user_id: Str, players: [Str]) -> Bool {
+  is_allowed(user_id, current => current.circles.put("1", circle_of(players)))
+}
+
+test "nobody is put in a circle by someone else" {
+  expect may_seat("di", ["ann", "bo", "cy", "di"])
+  expect not may_seat("ann", ["ann", "bo", "cy", "di"])
+}
+
+test "only the host removes someone else" {
+  expect may_seat(each("ann", "cy"), ["ann", "bo"])
+  expect not may_seat(each("bo", "di"), ["ann", "bo"])
+  expect not is_allowed("bo", current => current.circles.remove("1"))
 }

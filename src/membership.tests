@@ -1,0 +1,70 @@
+import tasks
+import server/scenarios { TestClient, anonymous }
+import ./account { joined }
+import ./circles { Party, id_of, invitation, invited, party }
+import ./main { play }
+
+with scenarios
+
+fn names(member: TestClient, circle_id: Str) -> List<Text> {
+  member.send(Server.circles.details(circle_id)).players.map(player => player.name)
+}
+
+test "a stranger can only get in by the invitation, and joining twice gives one seat" {
+  play(() => {
+    (Party { id, ann, .. }, ed) = (party(), joined("Ed"))
+    expect ed.send(Server.circles.details(id)) fails e and e.kind is :not_found
+    expect ed.send(Server.membership.join(id)) fails e and e.kind is :not_found
+
+    link = invitation(ann, id)
+    expect anonymous().send(Server.membership.peek(link)) fails e and e.kind is :signed_out
+    expect ed.send(Server.membership.peek(link)).my_circle is none
+    for _ in 0..2 { expect ed.send(Server.membership.join(link)) == id }
+    expect names(ed, id) == ["Ann", "Bo", "Cy", "Di", "Ed"]
+  })
+}
+
+test "only the host removes someone, and their link then stops working" {
+  play(() => {
+    Party { id, ann, bo, cy, .. } = party()
+    (link, removal) = (invitation(cy, id), Server.membership.remove(id, id_of(cy, id)))
+    expect bo.send(removal) fails e and e.kind is :forbidden
+    ann.send(removal)
+    expect names(bo, id) == ["Ann", "Bo", "Di"] and cy.send(Server.circles.mine()).is_empty()
+    expect cy.send(Server.membership.join(link)) fails e and e.message.contains("no longer works")
+    expect ann.send(removal) fails e and e.message.contains("already left")
+  })
+}
+
+test "when the host leaves, the next member takes over and can replace the link" {
+  play(() => {
+    Party { id, ann, bo, cy, .. } = party()
+    link = invitation(ann, id)
+    ann.send(Server.membership.leave(id))
+    expect cy.send(Server.membership.replace_invitation(id)) fails e and e.kind is :forbidden
+    bo.send(Server.membership.replace_invitation(id))
+    expect ann.send(Server.membership.join(link)) fails e and e.kind is :not_found
+  })
+}
+
+test "nobody gets into a circle that everyone has left" {
+  play(() => {
+    ann = joined("Ann")
+    id = ann.send(Server.circles.create("Just me"))
+    link = invitation(ann, id)
+    ann.send(Server.membership.leave(id))
+    expect ann.send(Server.membership.join(link)) fails e and e.kind is :not_found
+  })
+}
+
+test "of three people who race for the last seat, one gets it" {
+  set_time_limit(2m)
+  play(() => {
+    Party { id, ann, .. } = party()
+    for number in 5..=11 { _ = invited(ann, id, "player{number}") }
+    (racers, link) = (["Ed", "Flo", "Gus"].map(name => joined(name)), invitation(ann, id))
+    replies = tasks.map_index(racers.size, i => racers[i].post_call(Server.membership.join(link)))
+    expect replies.count(reply => reply.contains("This circle is full")) == 2
+    expect names(ann, id).size == 12
+  })
+}
