@@ -1,6 +1,7 @@
 import tasks
-import server/scenarios { TestClient, anonymous }
-import ./account { joined }
+import test_tabs { css, open_tab }
+import server/scenarios { TestClient, anonymous, becomes_true }
+import ./account { join_by_form, joined }
 import ./circles { Party, id_of, invitation, invited, party }
 import ./main { play }
 
@@ -66,5 +67,50 @@ test "of three people who race for the last seat, one gets it" {
     replies = tasks.map_index(racers.size, i => racers[i].post_call(Server.membership.join(link)))
     expect replies.count(reply => reply.contains("This circle is full")) == 2
     expect names(ann, id).size == 12
+  })
+}
+
+// ## Through the page
+
+test "a friend with no account follows a copied link into the circle" with test_tabs {
+  play(() => {
+    Party { id, ann, .. } = party()
+    host = ann.open_tab("/circles/{id}/players")
+    host.click("Copy link")
+    path = "/join/{invitation(ann, id)}"
+    expect host.copied()?.ends_with(path) == true and host.copied()?.starts_with("http") == true
+
+    guest = open_tab(path, browser: "phone")
+    join_by_form(guest, "Ed")
+    expect guest.is_visible("Ann, Bo, Cy, Di")
+    guest.click("Join the circle")
+    expect guest.texts(css("h1")) == ["Sunday Sphinxes"]
+    expect becomes_true(
+      5s,
+      () => host.texts(css(".members .name")) == ["Ann", "Bo", "Cy", "Di", "Ed"],
+    )
+  })
+}
+
+test "the host removes a member, whose open page then shows nothing of the circle" with test_tabs {
+  play(() => {
+    Party { id, ann, bo, .. } = party()
+    (host, member) = (ann.open_tab("/circles/{id}/players"), bo.open_tab("/circles/{id}/players"))
+    expect not member.is_visible("Remove Cy") and not member.is_visible("Replace the link")
+    host.click("Remove Bo")
+    host.click(css("dialog button", text: "Remove"))
+    expect host.texts(css(".members .name")) == ["Ann", "Cy", "Di"]
+    expect becomes_true(5s, () => member.has_text(css("h1"), "You aren't in this circle"))
+    expect not member.screen().contains("Sphinxes")
+  })
+}
+
+test "a member leaves, and is back at their own circles" with test_tabs {
+  play(() => {
+    Party { id, bo, .. } = party()
+    tab = bo.open_tab("/circles/{id}/players")
+    tab.click("Leave this circle")
+    tab.click("Leave")
+    expect tab.address() == "/" and tab.count(css(".circles li")) == 0
   })
 }

@@ -4,6 +4,8 @@ import site
 import ./layout { Layout }
 import ./account_screen
 import ./home_screen
+import ./invitation
+import ./players_screen
 import ./reset_screens
 import ./sign_in { SignInForm }
 

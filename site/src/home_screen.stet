@@ -1,4 +1,5 @@
 // The first screen lists the user's circles, and starts new ones.
+import router
 import ../../src/circles { ListedCircle }
 import ./layout { Field, Shell }
 
@@ -21,7 +22,7 @@ view HomeScreen() at "/" in Shell {
 
 view CircleCard(listed: ListedCircle) {
   <li class="card stack">
-    <h2>{listed.name}</h2>
+    <h2><a href="/circles/{listed.id}/players">{listed.name}</a></h2>
     <p class="muted">{listed.players.join(", ")}</p>
   </li>
 }
@@ -30,8 +31,8 @@ view NewCircleForm() {
   <form
     class="card"
     on.submit={
-      _ = await Server.circles.create(form)
-      form.reset()
+      id = await Server.circles.create(form)
+      router.push("/circles/{id}/players")
     }
   >
     <h2>"Start a circle"</h2>

@@ -1,0 +1,60 @@
+// The link that brings friends into a circle, and the screen that it opens.
+import avatar { Avatar }
+import browser
+import icons { Icon }
+import router
+import widgets/toasts
+import ../../src/membership
+import ./layout { Shell }
+
+pub view InvitationLink(invitation: Str) {
+  var origin = window.origin
+  live link = "{@origin}/join/{invitation}"
+
+  action copy_link() {
+    skip if running
+
+    if await Clipboard.write(@link) {
+      toasts.show("Link copied. Send it to your friends.", kind: :success)
+    } else {
+      toasts.show(
+        "This browser wouldn't copy it. Select the link and copy it yourself.",
+        kind: :warning,
+      )
+    }
+  }
+
+  <div class="one-line">
+    <input aria-label="Invitation link" readonly value={@link}/>
+    <button on.click={copy_link()}><Icon name={icons.link}/>"Copy link"</button>
+  </div>
+}
+
+view JoinScreen(invitation: Text) at "/join/{invitation}" in Shell {
+  live invited = await Server.membership.peek(invitation)
+
+  <title>"Join {@invited.circle_name}"</title>
+  <main class="flow narrow">
+    <div class="card stack invitation">
+      <p class="eyebrow">"You're invited to play in"</p>
+      <h1>{@invited.circle_name}</h1>
+      <div class="faces">
+        for i, name in @invited.players key i { <Avatar name={name}/> }
+      </div>
+      <p class="muted">{@invited.players.join(", ")}</p>
+      if @invited.my_circle is some(id) {
+        <a class="button primary" href="/circles/{id}/players">"You're in. Go and play"</a>
+      } else {
+        <button
+          class="primary"
+          on.click={
+            id = await Server.membership.join(invitation)
+            router.replace("/circles/{id}/players")
+          }
+        >
+          "Join the circle"
+        </button>
+      }
+    </div>
+  </main>
+}
