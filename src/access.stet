@@ -2,7 +2,9 @@
 // test the user themselves.
 import calls
 import server/backend { User }
+import server/private_rows { Private, Reader }
 import ./circle { Circle }
+import ./round { Round }
 import ./state { State }
 
 // A user in one of their circles. Only this module can make one, so the check can't be skipped.
@@ -10,12 +12,20 @@ pub check Member {
   pub readonly id: Text,
   pub readonly circle_id: Text,
   pub readonly circle: Circle,
+  reader: Reader,
 }
 
 // A stranger gets the same answer whether or not the circle exists.
 pub fn member(db: State, user: User, circle_id: Str) -> Member {
+  claim if succeeds {
+    result.id == user.id
+      and result.reader.owner == circle_id
+      and db.circles.row(circle_id) is some(saved)
+      and saved.seats.any(seat => seat.player == user.id)
+  }
+
   if db.circles.get(circle_id) is some(circle) and circle.has(user.id) {
-    return Member { id: user.id, circle_id, circle }
+    return Member { id: user.id, circle_id, circle, reader: private_rows.read_as(circle_id) }
   }
 
   fail calls.not_found("You aren't in this circle. Ask a friend who is for its invitation link.")
@@ -37,4 +47,37 @@ pub fn host(db: State, user: User, circle_id: Str) -> Member {
 pub fn invited_to(db: State, invitation: Str) -> (Text, Circle) {
   db.circles.find(it => it.invitation, invitation)
     else fail calls.not_found("This invitation no longer works. Ask your friend for a new link.")
+}
+
+// ## Rounds
+// Any member gets a circle's rounds. Each Round then keeps its own secrets, and checks each move.
+
+pub fn round_count(db: State, member: Member) -> Int { db.rounds.count_under(member.circle_id) }
+
+pub fn round(db: State, member: Member, number: Int) -> Round {
+  if db.rounds.get((member.circle_id, number)) is some(stored)
+      and stored.read(member.reader) is some(found) {
+    return found
+  }
+
+  fail calls.not_found("This circle has no such riddle.")
+}
+
+// The round that isn't over yet, with its number. Only the newest can be.
+pub fn round_in_play(db: State, member: Member) -> (Int, Round)? {
+  number = round_count(db, member)
+  if number == 0 { return none }
+  newest = round(db, member, number)
+  if newest.stage.is_over() { none } else { (number, newest) }
+}
+
+pub fn add_round(edit db: State, member: Member, take round: Round) {
+  db.rounds.insert(
+    (member.circle_id, round_count(db, member) + 1),
+    Private(member.circle_id, round),
+  )
+}
+
+pub fn put_round(edit db: State, member: Member, number: Int, take round: Round) {
+  db.rounds.put((member.circle_id, number), Private(member.circle_id, round))
 }

@@ -1,9 +1,11 @@
 import server/access_test { Customer }
-import server/scenarios
+import server/scenarios { TestClient }
 import ./account { joined }
 import ./circles { id_of, invited }
 import ./main { play }
 import ./membership
+import ./round { Riddle }
+import ./rounds { send_guess, send_votes, turn_of }
 
 // This fails if a user can see or change what's in a circle that they aren't in. It finds each
 // export by itself.
@@ -22,14 +24,41 @@ test "each route keeps circles apart" with scenarios {
 
 // This is called for each of two circles, on one server.
 fn set_up_circle(name: Str) -> Customer {
-  (host, signed_out) = (joined(name), joined("old-{name}"))
+  signed_out = joined("old-{name}")
   expect signed_out.post("/_calls/sign_out", "").status() == 204
+
+  host = joined(name)
   id = host.send(Server.circles.create("{name} circle"))
-  (friend, leaver) = (invited(host, id, "friend-{name}"), invited(host, id, "left-{name}"))
+  (guesser, passer) = (invited(host, id, "guesser-{name}"), invited(host, id, "passer-{name}"))
+  make_every_move(name, id, host, guesser, passer)
+  leaver = invited(host, id, "left-{name}")
   removal = host.new_call(Server.membership.remove(id, id_of(leaver, id)))
   Customer {
-    people: [host, friend],
+    people: [host, guesser, passer],
     refused: [(signed_out, "/_calls/account/my_name")],
     leavers: [(leaver, removal)],
   }
+}
+
+// A move only works at its own stage of a round, so the test needs an example of each.
+fn make_every_move(
+  name: Str,
+  id: Str,
+  riddler: TestClient,
+  guesser: TestClient,
+  passer: TestClient,
+) {
+  riddle = Riddle { answer: "{name} answer", first_line: "{name} line", pace: :live }
+  riddler.send(Server.rounds.start(id, riddle))
+  send_guess(guesser, id, "{name} guess")
+  send_guess(passer, id, "")
+  send_votes(passer, id, [1])
+  riddler.send(Server.rounds.accept(turn_of(riddler, id), 0))
+
+  riddler.send(Server.rounds.start(id, riddle))
+  for player in [copy guesser, copy passer] { send_guess(player, id, "") }
+  riddler.send(Server.rounds.add_line(turn_of(riddler, id), "{name} second line"))
+  riddler.send(Server.rounds.reveal_answer(turn_of(riddler, id)))
+
+  riddler.send(Server.rounds.start(id, riddle))
 }

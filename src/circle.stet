@@ -31,3 +31,9 @@ pub fn Circle.add(edit self, player: Str) {
 }
 
 pub fn Circle.remove(edit self, player: Str) { @seats.retain(seat => seat.player != player) }
+
+pub fn Circle.set_playing(edit self, player: Str, is_playing: Bool) {
+  for edit seat in @seats {
+    if seat.player == player { seat.is_playing = is_playing }
+  }
+}

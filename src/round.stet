@@ -6,6 +6,7 @@ part moves
 
 import calls
 import unicode
+import server/store
 import ../share/game { max_lines, min_guessers, riddler_points_per_line }
 import ../share/pace { Pace }
 import ./guess { Ballot, Guess, Phrase, Vote }
@@ -42,16 +43,20 @@ pub type Round {
   claim 1 <= @lines.size <= max_lines
   claim not @guessers.has(@riddler)
   // No guess reaches the grid until every guesser on its line has handed one in.
+  // allow(slow-guard): a line has about a dozen guessers at most.
   claim every guess in @guesses {
     guess.line < @lines.size
       or (guess.line == @lines.size
         and @stage != :guessing
         and every guesser in @guessers { @sealed.any(it => it.author == guesser) })
   }
-  // Nobody has two guesses or two ballots on one line.
+  // Nobody has two guesses on one line.
+  // allow(slow-guard): as above.
   claim every i in 0..@sealed.size {
     every j in 0..i { @sealed[i].author != @sealed[j].author }
   }
+  // Nobody has two ballots on one line.
+  // allow(slow-guard): as above.
   claim every i in 0..@ballots.size {
     every j in 0..i { @ballots[i].voter != @ballots[j].voter }
   }
@@ -59,14 +64,19 @@ pub type Round {
   claim @sealed.all(it => it.author != @riddler) and @ballots.all(it => it.voter != @riddler)
   // A round is solved just when the grid has the answer, or a near miss that was accepted.
   claim (@stage == :solved) == @guesses.any(guess => guess.verdict != :wrong)
-  claim every guess in @guesses {
-    (guess.verdict == :correct) == wording.is_same(guess.text, @answer)
+  // This is about new rows only, so that old rounds still load if the matching is ever improved.
+  claim every method {
+    every row in (old @guesses).size..@guesses.size {
+      (@guesses[row].verdict == :correct) == wording.is_same(@guesses[row].text, @answer)
+    }
   }
   // The latest line's column of the grid stays empty until its vote is over.
   claim every guess in @guesses {
     guess.tallies.size < @lines.size
       or (guess.tallies.size == @lines.size and @stage is not :guessing | :voting)
   }
+
+pub Round is store.Row
 
 // What a riddler locks in to start a round.
 pub data Riddle { answer: Phrase, first_line: Line, pace: Pace }

@@ -1,9 +1,11 @@
 // What the server saves, and the rules that every change has to follow. Rows are held in memory,
 // and each change is synced to a log on disk before the reply is sent.
 import server/members
+import server/private_rows { Private }
 import server/saved_state
 import server/store
 import ./circle { Circle }
+import ./round { Round }
 
 // A form shows the message that follows each `where`.
 pub type UserName = Text
@@ -24,6 +26,9 @@ pub type State {
   // By user id. Others are shown these, and never an email address.
   pub names: store.Table<Text, UserName> = store.Table(),
   pub circles: store.Table<Text, Circle, store.InMemory, CircleIndexes> = store.Table(),  // by id
+
+  // By circle, which owns the row, and then by number, counting from 1.
+  pub rounds: store.Table<(Text, Int), Private<Round>> = store.Table(),
 }
 
 pub State is store.Tables
@@ -43,7 +48,7 @@ pub State is saved_state.Stored {
   // This runs after every change, and if a rule is broken, nothing is saved. `stet prove` also
   // shows that no mutation can break one that's followed by `proved require`.
   fn rules(before: State, after: State, edit tx: saved_state.Tx) {
-    State { names, circles } = after
+    State { names, circles, rounds } = after
 
     only_own_name = names.all_changes(before.names, (id, _, _) => id == tx.user_id)
     tx.guard_rule("nobody sets someone else's name", only_own_name)
@@ -59,6 +64,23 @@ pub State is saved_state.Stored {
     })
 
     tx.guard_rule("only the host removes someone else", host_removes)
+
+    members_play = rounds.all_changes(before.rounds, (key, _, _) => {
+      before.circles.get(key.0)?.has(tx.user_id) == true
+    })
+
+    kept_members_play = tx.keeps_rule("only a circle's members play in it", members_play)
+    proved require kept_members_play
+
+    never_edited = rounds.all_changes(before.rounds, (_, earlier, later) => {
+      stored = earlier else return true
+      reader = private_rows.read_as(stored.owner)
+      stored.read(reader) is some(was) and later?.read(reader)?.continues(was) == true
+    })
+
+    kept_never_edited =
+      tx.keeps_rule("the answer, the lines and the guesses are never edited", never_edited)
+    proved require kept_never_edited
   }
 }
 

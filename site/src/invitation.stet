@@ -8,8 +8,11 @@ import ../../src/membership
 import ./layout { Shell }
 
 pub view InvitationLink(invitation: Str) {
-  var origin = window.origin
+  var origin = ""
   live link = "{@origin}/join/{invitation}"
+
+  // The server draws this view too, and only the browser knows the address that it's at.
+  task find_origin { @origin = window.origin }
 
   action copy_link() {
     skip if running

@@ -1,0 +1,117 @@
+// A round as one player sees it.
+import server/backend { Now, User }
+import ./access { Member }
+import ./account
+import ./guess { Guess }
+import ./round { Round }
+import ./rounds { Turn }
+import ./state { State }
+
+pub data Cell { yes: Int, voters: Int, fits: Bool }
+
+pub type RowStatus = standing | shut_out | correct | accepted
+
+// A guess on the grid. `cells` ends with the line that shut it out, if one has.
+pub data Row {
+  key index: Int,
+  text: Text,
+  author: Text,
+  is_mine: Bool,
+  line: Int,
+  status: RowStatus,
+  cells: List<Cell>,
+  points: Int,
+}
+
+// What the round needs from this player. `vote` has the rows that are on their ballot.
+pub type Task = guess | vote(rows: List<Int>) | riddle | nothing
+
+// What they've handed in for the latest line.
+pub type OwnGuess = missing | passed | sealed(text: Text)
+
+pub data Board {
+  turn: Turn,
+  riddler: Text,
+  am_riddler: Bool,
+  answer: Text?,
+  lines: List<Text>,
+  rows: List<Row>,
+  task: Task,
+  own_guess: OwnGuess,
+  awaited: List<Text>,
+  deadline: Moment,
+  is_overdue: Bool,
+}
+
+// The circle's newest round, which may be over.
+export query latest(user: User, db: State, now: Now, circle_id: Text) -> Board? {
+  member = access.member(db, user, circle_id)
+  number = access.round_count(db, member)
+  if number == 0 { return none }
+  show(db, member, number, access.round(db, member, number), now)
+}
+
+pub fn show(db: State, member: Member, number: Int, round: Round, now: Moment) -> Board {
+  viewer = member.id
+  Board {
+    turn: Turn {
+      circle_id: member.circle_id,
+      round: number,
+      line: round.lines.size,
+      stage: round.stage,
+    },
+    riddler: account.name_of(db, round.riddler),
+    am_riddler: round.riddler == viewer,
+    answer: round.answer_for(viewer).map(answer => Text(answer)),
+    lines: round.lines.map(line => Text(line)),
+    rows: rows_of(db, viewer, round.guesses),
+    task: task_of(viewer, round),
+    own_guess: own_guess(viewer, round),
+    awaited: round.awaited().map(player => account.name_of(db, player)),
+    deadline: round.deadline(),
+    is_overdue: not round.stage.is_over() and now >= round.deadline(),
+  }
+}
+
+fn rows_of(db: State, viewer: Str, guesses: [Guess]) -> List<Row> {
+  List.filled_by(guesses.size, index => {
+    guess = guesses[index]
+    Row {
+      index,
+      text: guess.text,
+      author: account.name_of(db, guess.author),
+      is_mine: guess.author == viewer,
+      line: guess.line,
+      status: status_of(guess),
+      cells: cells_of(guess),
+      points: guess.points(),
+    }
+  })
+}
+
+fn status_of(guess: Guess) -> RowStatus {
+  match guess.verdict {
+    :correct => :correct
+    :accepted => :accepted
+    :wrong => if guess.is_standing() { :standing } else { :shut_out }
+  }
+}
+
+fn cells_of(guess: Guess) -> List<Cell> {
+  shown = guess.tallies[..min(guess.lines_fitted() + 1, guess.tallies.size)]
+  shown.map(tally => Cell { yes: tally.yes, voters: tally.voters, fits: tally.is_majority() })
+}
+
+pub fn task_of(viewer: Str, round: Round) -> Task {
+  if not round.awaited().has(viewer) { return :nothing }
+  match round.stage {
+    :guessing => :guess
+    :voting => :vote(round.rows_to_judge(viewer))
+    else => :riddle
+  }
+}
+
+fn own_guess(viewer: Str, round: Round) -> OwnGuess {
+  sealed = round.sealed_by(viewer) else return :missing
+  if sealed.text is some(text) { :sealed(text) } else { :passed }
+}

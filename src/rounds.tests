@@ -1,0 +1,129 @@
+// Scenes that call the server directly, as anyone could. round.tests has the game's own rules.
+import tasks
+import server/scenarios { TestClient, kill, start }
+import ./account { joined }
+import ./board { Board }
+import ./circles { Party, party }
+import ./main
+import ./round { riddle }
+
+with scenarios
+
+pub fn board_of(player: TestClient, circle_id: Str) -> Board {
+  player.send(Server.board.latest(circle_id)) else panic("a round has been started")
+}
+
+pub fn turn_of(player: TestClient, circle_id: Str) -> Turn { board_of(player, circle_id).turn }
+
+// A party at which Ann has posted the first line about a towel.
+pub fn towel_party() -> Party {
+  friends = party()
+  friends.ann.send(Server.rounds.start(friends.id, riddle))
+  friends
+}
+
+// Guesses, or passes if `text` is "".
+pub fn send_guess(player: TestClient, circle_id: Str, text: Str) {
+  turn = turn_of(player, circle_id)
+  player.send(match Phrase.of(text) {
+    some(phrase) => Server.rounds.guess(turn, phrase)
+    none => Server.rounds.pass(turn)
+  })
+}
+
+// Says that each guess on their ballot fits through the line at its row of `fits`.
+pub fn send_votes(player: TestClient, circle_id: Str, fits: [Int]) {
+  board = board_of(player, circle_id)
+  :vote(rows) = board.task else return
+  votes = rows.map(row => Vote { row, fits_through: fits[row] })
+  player.send(Server.rounds.vote(board.turn, votes))
+}
+
+// Has Bo, Cy and Di guess, and then all vote alike if there's a vote.
+pub fn play_line(friends: Party, texts: [Str], fits: [Int] = []) {
+  guessers = [copy friends.bo, copy friends.cy, copy friends.di]
+  for i, text in texts { send_guess(guessers[i], friends.id, text) }
+  if fits.is_empty() { return }
+  for guesser in guessers { send_votes(guesser, friends.id, fits) }
+}
+
+pub fn send_line(friends: Party, line: Line) {
+  friends.ann.send(Server.rounds.add_line(turn_of(friends.ann, friends.id), line))
+}
+
+test "a round is played to its answer, across a restart" {
+  main.play(() => {
+    friends = towel_party()
+    play_line(friends, ["sponge", "robe", "moon"], [1, 1, 0])
+    send_line(friends, "I get wetter as I dry.")
+    play_line(friends, ["towel", "soap"])
+    kill()
+    start([])
+    expect board_of(friends.bo, friends.id).own_guess == :sealed("towel")
+    expect board_of(friends.di, friends.id).answer is none
+
+    send_guess(friends.di, friends.id, "")
+    board = board_of(friends.di, friends.id)
+    expect board.answer == "a towel" and board.rows.map(row => row.points) == [1, 1, 0, 6, 0]
+  })
+}
+
+test "a guess from a screen that's a line behind is refused" {
+  main.play(() => {
+    friends = towel_party()
+    stale = turn_of(friends.bo, friends.id)
+    play_line(friends, ["", "", ""])
+    send_line(friends, "I get wetter as I dry.")
+    expect friends.bo.send(Server.rounds.guess(stale, "sponge")) fails e
+      and e.message.contains("has moved on")
+  })
+}
+
+test "the server refuses the moves that the page doesn't offer" {
+  main.play(() => {
+    friends = towel_party()
+    Party { id, ann, bo, .. } = friends
+    expect send_guess(ann, id, "towel") fails e and e.kind is :forbidden
+    play_line(friends, ["sponge", "", ""], [1])
+    turn = turn_of(bo, id)
+    for call in [
+      Server.rounds.add_line(turn, "I'm a sponge."),
+      Server.rounds.accept(turn, 0),
+      Server.rounds.reveal_answer(turn),
+    ] {
+      expect bo.send(call) fails e and e.kind is :forbidden
+    }
+
+    expect joined("Mal").send(Server.rounds.pass(turn)) fails e and e.kind is :not_found
+    expect bo.send(Server.rounds.pass(Turn { ..turn, round: 2 })) fails e and e.kind is :not_found
+  })
+}
+
+test "of four friends who start a riddle at once, one does, and the other three guess at once" {
+  main.play(() => {
+    Party { id, ann, bo, cy, di } = party()
+    players = [ann, bo, cy, di]
+    simulate(only: [], () => {
+      starts = tasks.map_index(4, i => players[i].post_call(Server.rounds.start(id, riddle)))
+      expect starts.count(reply => reply.contains("has just started a riddle")) == 3
+
+      guessing = Server.rounds.guess(turn_of(players[0], id), "sponge")
+      _ = tasks.map_index(8, i => players[i % 4].post_call(guessing))
+      board = board_of(players[0], id)
+      expect board.turn == Turn { circle_id: id, round: 1, line: 1, stage: :voting }
+        and board.rows.size == 3
+    })
+  })
+}
+
+test "the last guess opens the others once, even if the server crashes or its disk fails" {
+  main.play(() => {
+    friends = towel_party()
+    play_line(friends, ["sponge", "robe"])
+    same_call = friends.di.with_header("idempotency-key", "last-guess")
+    guessing = Server.rounds.guess(turn_of(friends.di, friends.id), "soap")
+    _ = simulate(() => same_call.post_call(guessing))
+    same_call.send(guessing)
+    expect board_of(friends.ann, friends.id).rows.map(row => row.text) == ["sponge", "robe", "soap"]
+  })
+}
