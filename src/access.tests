@@ -1,5 +1,5 @@
 import server/access_test { Customer }
-import server/scenarios { TestClient }
+import server/scenarios { TestClient, wait }
 import ./account { joined }
 import ./circles { id_of, invited }
 import ./main { play }
@@ -30,9 +30,10 @@ fn set_up_circle(name: Str) -> Customer {
   host = joined(name)
   id = host.send(Server.circles.create("{name} circle"))
   (guesser, passer) = (invited(host, id, "guesser-{name}"), invited(host, id, "passer-{name}"))
-  make_every_move(name, id, host, guesser, passer)
   leaver = invited(host, id, "left-{name}")
+  leaver.send(Server.membership.set_playing(id, false))
   removal = host.new_call(Server.membership.remove(id, id_of(leaver, id)))
+  make_every_move(name, id, host, guesser, passer)
   Customer {
     people: [host, guesser, passer],
     refused: [(signed_out, "/_calls/account/my_name")],
@@ -61,4 +62,9 @@ fn make_every_move(
   riddler.send(Server.rounds.reveal_answer(turn_of(riddler, id)))
 
   riddler.send(Server.rounds.start(id, riddle))
+  send_guess(guesser, id, "")
+  wait(3m)
+  guesser.send(Server.rounds.move_on(turn_of(guesser, id)))
+  passer.send(Server.membership.set_playing(id, true))
+  riddler.send(Server.rounds.add_line(turn_of(riddler, id), "{name} last line"))
 }

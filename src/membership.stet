@@ -1,6 +1,6 @@
-// Joining a circle by its invitation, and leaving it.
+// Joining a circle by its invitation, sitting out for a while, and leaving.
 import calls
-import server/backend { Tx, User }
+import server/backend { Now, Tx, User }
 import ./access { Member }
 import ./account
 import ./state { State }
@@ -18,22 +18,39 @@ export query peek(user: User, db: State, invitation: Text) -> Invitation {
 }
 
 // Returns the circle's id.
-export mutation join(user: User, edit db: State, invitation: Text) -> Text {
+export mutation join(user: User, edit db: State, now: Now, invitation: Text) -> Text {
   (id, found) = access.invited_to(db, invitation)
   var circle = copy found
   circle.add(user.id)
   db.circles.put(id, circle)
+  if not found.has(user.id) { deal_in(edit db, access.member(db, user, id), now) }
   id
 }
 
-export mutation leave(user: User, edit db: State, circle_id: Text) {
-  unseat(edit db, access.member(db, user, circle_id), user.id)
+export mutation set_playing(
+  user: User,
+  edit db: State,
+  now: Now,
+  circle_id: Text,
+  is_playing: Bool,
+) {
+  member = access.member(db, user, circle_id)
+  if not is_playing and access.round_in_play(db, member)?.1.riddler == member.id {
+    fail calls.invalid("Finish your riddle, or end the round, before you sit out.")
+  }
+
+  _ = db.circles.update(circle_id, circle => circle.set_playing(member.id, is_playing))
+  if is_playing { deal_in(edit db, member, now) } else { deal_out(edit db, member, member.id, now) }
+}
+
+export mutation leave(user: User, edit db: State, now: Now, circle_id: Text) {
+  unseat(edit db, access.member(db, user, circle_id), user.id, now)
 }
 
 export mutation remove(user: User, edit db: State, edit tx: Tx, circle_id: Text, player: Text) {
   host = access.host(db, user, circle_id)
   if not host.circle.has(player) { fail calls.invalid("They've already left this circle.") }
-  unseat(edit db, host, player)
+  unseat(edit db, host, player, tx.now)
 
   // Otherwise they could come straight back in.
   renew_invitation(edit db, edit tx, host)
@@ -43,7 +60,22 @@ export mutation replace_invitation(user: User, edit db: State, edit tx: Tx, circ
   renew_invitation(edit db, edit tx, access.host(db, user, circle_id))
 }
 
-fn unseat(edit db: State, member: Member, player: Str) {
+fn deal_in(edit db: State, member: Member, now: Moment) {
+  (number, found) = access.round_in_play(db, member) else return
+  var round = copy found
+  round.deal_in(member.id, now)
+  access.put_round(edit db, member, number, round)
+}
+
+fn deal_out(edit db: State, member: Member, player: Str, now: Moment) {
+  (number, found) = access.round_in_play(db, member) else return
+  var round = copy found
+  round.deal_out(player, now)
+  access.put_round(edit db, member, number, round)
+}
+
+fn unseat(edit db: State, member: Member, player: Str, now: Moment) {
+  deal_out(edit db, member, player, now)
   _ = db.circles.update(member.circle_id, circle => circle.remove(player))
 }
 

@@ -51,6 +51,16 @@ export mutation reveal_answer(user: User, edit db: State, now: Now, turn: Turn) 
   play(edit db, member, turn, (edit round) => round.reveal_answer(member.id, now))
 }
 
+// Those who were late sit out from now on, so that the next step doesn't wait for them too.
+export mutation move_on(user: User, edit db: State, now: Now, turn: Turn) {
+  member = access.member(db, user, turn.circle_id)
+  var late = List<Text>()
+  play(edit db, member, turn, (edit round) => { late = round.move_on(member.id, now) })
+  _ = db.circles.update(member.circle_id, circle => {
+    for player in late { circle.set_playing(player, false) }
+  })
+}
+
 fn play(edit db: State, member: Member, turn: Turn, make_move: fn(edit Round) fails CallError) {
   var round = access.round(db, member, turn.round)
   if turn.line != round.lines.size or turn.stage != round.stage {

@@ -1,11 +1,12 @@
 // Scenes that call the server directly, as anyone could. round.tests has the game's own rules.
 import tasks
-import server/scenarios { TestClient, kill, start }
+import server/scenarios { TestClient, kill, start, wait }
 import ./account { joined }
 import ./board { Board }
-import ./circles { Party, party }
+import ./circles { Party, id_of, invited, party }
 import ./main
 import ./round { riddle }
+import ./membership
 
 with scenarios
 
@@ -125,5 +126,67 @@ test "the last guess opens the others once, even if the server crashes or its di
     _ = simulate(() => same_call.post_call(guessing))
     same_call.send(guessing)
     expect board_of(friends.ann, friends.id).rows.map(row => row.text) == ["sponge", "robe", "soap"]
+  })
+}
+
+// ## Absences
+
+test "a guesser who is left behind sits out until they come back" {
+  main.play(() => {
+    friends = towel_party()
+    Party { id, bo, di, .. } = friends
+    play_line(friends, ["sponge", "robe"])
+    moving_on = Server.rounds.move_on(turn_of(bo, id))
+    expect bo.send(moving_on) fails e and e.message == "They still have time."
+    wait(3m)
+    bo.send(moving_on)
+
+    // The same press, from another screen, mustn't cut the vote short.
+    wait(3m)
+    expect friends.ann.send(moving_on) fails e and e.message.contains("has moved on")
+
+    play_line(friends, [], [1, 1])
+    send_line(friends, "I get wetter as I dry.")
+    expect board_of(bo, id).awaited == ["Bo", "Cy"]
+    di.send(Server.membership.set_playing(id, true))
+    expect board_of(bo, id).awaited == ["Bo", "Cy", "Di"]
+  })
+}
+
+test "a guess that's late still counts if nobody has gone on" {
+  main.play(() => {
+    friends = towel_party()
+    wait(48h)
+    play_line(friends, ["towel", "", ""])
+    expect board_of(friends.bo, friends.id).turn.stage == :solved
+  })
+}
+
+test "a newcomer is waited for, and someone who sits out or is removed isn't" {
+  main.play(() => {
+    friends = towel_party()
+    Party { id, ann, di, .. } = friends
+    ed = invited(ann, id, "Ed")
+    play_line(friends, ["sponge", "robe"])
+    di.send(Server.membership.set_playing(id, false))
+    expect board_of(ann, id).awaited == ["Ed"]
+    ann.send(Server.membership.remove(id, id_of(ed, id)))
+    expect board_of(ann, id).rows.size == 2 and board_of(ann, id).awaited == ["Bo", "Cy"]
+  })
+}
+
+test "the riddler can't sit out, and if they leave, the round ends and they're locked out" {
+  main.play(() => {
+    friends = towel_party()
+    Party { id, ann, bo, .. } = friends
+    play_line(friends, ["", "", ""])
+    turn = turn_of(ann, id)
+    expect ann.send(Server.membership.set_playing(id, false)) fails e
+      and e.message.contains("Finish your riddle")
+    ann.send(Server.membership.leave(id))
+    expect board_of(bo, id).turn.stage == :called_off and board_of(bo, id).answer == "a towel"
+    for call in [Server.rounds.add_line(turn, "One more."), Server.rounds.start(id, riddle)] {
+      expect ann.send(call) fails e and e.kind is :not_found
+    }
   })
 }

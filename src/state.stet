@@ -65,8 +65,10 @@ pub State is saved_state.Stored {
 
     tx.guard_rule("only the host removes someone else", host_removes)
 
+    // This counts someone who joins or leaves in the same change.
     members_play = rounds.all_changes(before.rounds, (key, _, _) => {
       before.circles.get(key.0)?.has(tx.user_id) == true
+        or circles.get(key.0)?.has(tx.user_id) == true
     })
 
     kept_members_play = tx.keeps_rule("only a circle's members play in it", members_play)
