@@ -1,7 +1,31 @@
 @import "stet/look";
 
-/* The build works out the page's colors from this one. `stet doc PAGE-PARTS.look` has the other settings, and the classes. */
-@palette { color: #0f766e }
+@palette { color: #6b3fb5; gray: warm }
+
+:root {
+  --radius: 12px;
+  --font-heading: "Iowan Old Style", "Palatino Linotype", Palatino, Charter, Georgia, serif;
+  --ink: #2a1b4d;
+  --gold: #ffcf5c;
+  --fits: light-dark(#d7f2df, #17402a);
+  --fits-text: light-dark(#14562e, #a4e8bb);
+  --fails: light-dark(#fbe0dd, #4a2020);
+  --fails-text: light-dark(#8f231b, #f7b4ad);
+  --found: light-dark(#ffedb8, #4d3a0c);
+  --found-text: light-dark(#664700, #ffdf8f);
+}
+
+body { background: light-dark(#faf6ee, #16131c) }
+.shell > main.flow { max-width: 70rem }
+.card { overflow-wrap: anywhere }
+
+.eyebrow { font-size: .78rem; font-weight: 600; letter-spacing: .09em; text-transform: uppercase }
+
+/* A field with its buttons beside it. */
+.one-line { display: flex; flex-wrap: wrap; align-items: end; gap: .5rem }
+.one-line > :first-child { flex: 1 1 12rem; width: auto }
+.one-line > div input { width: 100% }
+form.one-line { align-items: start }
 
 .sign-in { width: 100%; max-width: 24rem; margin-inline: auto }
 .signed-out { visibility: hidden }

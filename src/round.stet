@@ -9,18 +9,13 @@ import unicode
 import server/store
 import ../share/game { max_lines, min_guessers, riddler_points_per_line }
 import ../share/pace { Pace }
+import ../share/stage { Stage }
 import ./guess { Ballot, Guess, Phrase, Vote }
 import ./wording
 
 pub type Line = Text
   where not unicode.trim(it).is_empty() and it.char_count() <= 140,
     "Write a line of up to 140 characters."
-
-// Each line goes through the first three stages, and `riddling` is the riddler's turn. The others
-// are the ways that a round can end.
-pub type Stage = guessing | voting | riddling | solved | stumped | called_off
-
-pub fn Stage.is_over(self) -> Bool { self is :solved | :stumped | :called_off }
 
 // `text` is none for a pass.
 pub data SealedGuess { author: Text, text: Phrase? }

@@ -1,9 +1,10 @@
 // The moves that the page can make. Each finds the round, lets it decide, and saves it.
 import calls { CallError }
 import server/backend { Now, User }
+import ../share/stage { Stage }
 import ./access { Member }
 import ./guess { Phrase, Vote }
-import ./round { Line, Riddle, Round, Stage }
+import ./round { Line, Riddle, Round }
 import ./state { State }
 
 // Where the game stood on the player's screen. A move is refused if it has gone on since, so that

@@ -5,6 +5,7 @@ import ./layout { Layout }
 import ./account_screen
 import ./home_screen
 import ./invitation
+import ./play_screen
 import ./players_screen
 import ./reset_screens
 import ./sign_in { SignInForm }

@@ -12,6 +12,9 @@ pub view CircleLayout(id: Text, children: view()) at "/circles/{id}" in Shell {
     <header class="circle-header">
       <h1>{@circle.name}</h1>
       <nav class="sections" aria-label="This circle">
+        <a href="/circles/{id}" aria-current={if @section == "" { "page" }}>
+          "Play"
+        </a>
         <a href="/circles/{id}/players" aria-current={if @section == "players" { "page" }}>
           "Players"
         </a>

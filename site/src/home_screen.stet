@@ -22,7 +22,7 @@ view HomeScreen() at "/" in Shell {
 
 view CircleCard(listed: ListedCircle) {
   <li class="card stack">
-    <h2><a href="/circles/{listed.id}/players">{listed.name}</a></h2>
+    <h2><a href="/circles/{listed.id}">{listed.name}</a></h2>
     <p class="muted">{listed.players.join(", ")}</p>
   </li>
 }
@@ -32,7 +32,7 @@ view NewCircleForm() {
     class="card"
     on.submit={
       id = await Server.circles.create(form)
-      router.push("/circles/{id}/players")
+      router.push("/circles/{id}")
     }
   >
     <h2>"Start a circle"</h2>

@@ -46,13 +46,13 @@ view JoinScreen(invitation: Text) at "/join/{invitation}" in Shell {
       </div>
       <p class="muted">{@invited.players.join(", ")}</p>
       if @invited.my_circle is some(id) {
-        <a class="button primary" href="/circles/{id}/players">"You're in. Go and play"</a>
+        <a class="button primary" href="/circles/{id}">"You're in. Go and play"</a>
       } else {
         <button
           class="primary"
           on.click={
             id = await Server.membership.join(invitation)
-            router.replace("/circles/{id}/players")
+            router.replace("/circles/{id}")
           }
         >
           "Join the circle"

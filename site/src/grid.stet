@@ -1,0 +1,80 @@
+// The grid of guesses against lines.
+import icons { Icon }
+import ../../share/game { max_lines }
+import ../../src/board { Board, Cell, Row }
+
+pub view Grid(board: Board) {
+  if not board.rows.is_empty() {
+    <div class="card grid-card">
+      <table class="guess-grid" aria-label="Guesses against lines">
+        <thead>
+          <tr>
+            <th scope="col">"Guess"</th>
+            for line in 1..=max_lines {
+              <th
+                scope="col"
+                class.unwritten={line > board.lines.size}
+                title={board.lines.get(line - 1)}
+              >
+                <span class="wide-only">"Line "</span>
+                "{line}"
+              </th>
+            }
+            <th scope="col">"Points"</th>
+          </tr>
+        </thead>
+        <tbody>
+          for row in board.rows { <GridRow row={row} board={board}/> }
+        </tbody>
+      </table>
+      <p class="muted legend">
+        "Each cell shows how many of the other guessers said that it fits."
+      </p>
+    </div>
+  }
+}
+
+view GridRow(row: Row, board: Board) {
+  <tr class={row.status.name} class.mine={row.is_mine}>
+    <th scope="row">
+      <span class="guess-text">{row.text}</span>
+      <small>"{row.author}, on line {row.line}"</small>
+    </th>
+    match row.status {
+      :correct => <AnswerCell>"That's the answer!"</AnswerCell>
+      :accepted => <AnswerCell>"Close enough, says {board.riddler}"</AnswerCell>
+      :standing | :shut_out => {
+        is_up_for_vote = row.status == :standing and not board.turn.stage.is_over()
+        for i in 0..max_lines {
+          <td>
+            if row.cells.get(i) is some(cell) {
+              <JudgedCell cell={cell}/>
+            } else if is_up_for_vote and i < board.lines.size {
+              <span class="cell open" role="img" aria-label="Not voted on yet">"?"</span>
+            }
+          </td>
+        }
+      }
+    }
+    <td class="points">"{row.points}"</td>
+  </tr>
+}
+
+view AnswerCell(children: view()) {
+  <td colspan={max_lines}><span class="cell found"><Icon name={icons.star}/>children()</span></td>
+}
+
+view JudgedCell(cell: Cell) {
+  live outcome = if cell.fits { "Fits" } else { "Shut out" }
+
+  <span
+    class="cell"
+    class.fits={cell.fits}
+    class.fails={not cell.fits}
+    role="img"
+    aria-label="{@outcome}, {cell.yes} of {cell.voters}"
+  >
+    <Icon name={if cell.fits { icons.check } else { icons.x }}/>
+    "{cell.yes}/{cell.voters}"
+  </span>
+}

@@ -1,0 +1,30 @@
+// Handing in a guess.
+import icons { Icon }
+import ../../share/game { points_for_answer }
+import ../../src/board { Board }
+import ../../src/rounds
+
+pub view GuessForm(board: Board) {
+  <hgroup>
+    <h2>"What could it be?"</h2>
+    <p>
+      "The answer earns {points_for_answer} points. A wrong guess that fits everything so far earns {board.lines.size}."
+    </p>
+  </hgroup>
+  <form class="one-line" key={board.turn} on.submit={await Server.rounds.guess(board.turn, form)}>
+    <div>
+      <input
+        name="text"
+        aria-label="Your guess"
+        placeholder="Your guess"
+        required
+        autocomplete="off"
+        autofocus
+      />
+    </div>
+    <button class="primary"><Icon name={icons.mail}/>"Seal it"</button>
+    <button type="button" class="ghost" on.click={await Server.rounds.pass(board.turn)}>
+      "Pass"
+    </button>
+  </form>
+}

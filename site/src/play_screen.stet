@@ -1,0 +1,56 @@
+// The screen where a circle plays: the riddle, whatever it needs from this player, and the grid.
+import ../../share/game { min_guessers }
+import ../../src/board { Board }
+import ../../src/circles { CircleDetails }
+import ./circle_layout { CircleLayout }
+import ./grid { Grid }
+import ./guessing { GuessForm }
+import ./invitation { InvitationLink }
+import ./new_riddle { NewRiddleForm }
+import ./riddle_card { RiddleCard }
+import ./waiting { Waiting }
+
+view PlayScreen(id: Text) at "/circles/{id}" in CircleLayout {
+  live circle = await Server.circles.details(id)
+  live latest = await Server.board.latest(id)
+
+  <div class="play">
+    <div class="stack">
+      if @latest is some(board) {
+        <RiddleCard board={board}/>
+        if not board.turn.stage.is_over() {
+          // Nothing that was typed or chosen for one step is carried into the next.
+          <TurnPanel board={board} key={board.turn}/>
+        }
+        <Grid board={board}/>
+      }
+      if @latest?.turn.stage.is_over() != false { <BetweenRounds id={id} circle={@circle}/> }
+    </div>
+  </div>
+}
+
+view TurnPanel(board: Board) {
+  <div class="card stack turn" class.mine={board.task != :nothing}>
+    match board.task {
+      :guess => <GuessForm board={board}/>
+      else => <Waiting board={board}/>
+    }
+  </div>
+}
+
+view BetweenRounds(id: Text, circle: CircleDetails) {
+  live others = circle.players.count(player => player.is_playing and not player.is_me)
+
+  <div class="card stack turn">
+    if @others < min_guessers {
+      <h2>"Gather your friends"</h2>
+      <p>
+        "A riddle needs {min_guessers} people to guess at it, so you need {min_guessers - @others} more. Send them this link."
+      </p>
+      <InvitationLink invitation={circle.invitation}/>
+    } else {
+      <h2>"Write a riddle"</h2>
+      <NewRiddleForm circle_id={id}/>
+    }
+  </div>
+}
