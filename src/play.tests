@@ -4,7 +4,7 @@ import server/scenarios { TestClient, becomes_true, wait }
 import ./account { joined }
 import ./circles { Party, party }
 import ./main { play }
-import ./rounds { board_of, play_line, send_guess, send_line, towel_party }
+import ./rounds { board_of, play_line, send_guess, send_line, send_votes, towel_party }
 
 with scenarios, test_tabs
 
@@ -84,5 +84,86 @@ test "a guess is sealed once, whatever the network does" {
     wait(45s)
     expect tab.is_visible("Waiting for Cy and Di") and not tab.screen().contains("already")
     expect board_of(friends.bo, friends.id).own_guess == :sealed("sponge")
+  })
+}
+
+// ## Voting, and the riddler's turn
+
+fn choose(tab: BrowserTab, guess: Str, choice: Str) {
+  tab.click(css("[aria-label=\"{guess}\"] button", text: choice))
+}
+
+test "the ballot has the others' guesses, and the grid shows the votes once all are in" {
+  play(() => {
+    friends = towel_party()
+    Party { id, ann, bo, cy, di } = friends
+    play_line(friends, ["sponge", "robe", "moon"], [1, 1, 0])
+    send_line(friends, "I get wetter as I dry.")
+    play_line(friends, ["soap", "bath mat", "mop"])
+
+    // Di's moon was shut out, and her mop is her own.
+    tab = table_tab(di, id)
+    expect tab.texts(css(".candidate strong")) == ["sponge", "robe", "soap", "bath mat"]
+    expect tab.texts(css(".ballot li:first-child button")) == ["That fits too", "Fails at line 2"]
+    choose(tab, "Bo's sponge", "That fits too")
+    choose(tab, "Cy's robe", "Fails at line 2")
+    choose(tab, "Bo's soap", "Fails at line 1")
+    choose(tab, "Bo's soap", "Fails at line 2")
+    expect tab.is_disabled("Send my votes") and tab.is_visible("1 left to judge")
+
+    // Someone else's ballot arrives, and what Di has chosen stays.
+    send_votes(bo, id, [2, 2, 0, 2, 2, 0])
+    settle()
+    choose(tab, "Cy's bath mat", "That fits too")
+    tab.click("Send my votes")
+    expect tab.is_visible("Waiting for Cy") and grid_row(tab, 1) == ["sponge", "2/2", "?", "1"]
+
+    send_votes(cy, id, [2, 2, 0, 1, 2, 2])
+    riddler = table_tab(ann, id)
+    expect grid_row(riddler, 1) == ["sponge", "2/2", "2/2", "2"]
+    expect grid_row(riddler, 2) == ["robe", "2/2", "1/2", "1"]
+    expect grid_row(riddler, 3) == ["moon", "0/2", "0"]
+    expect grid_row(riddler, 4) == ["soap", "2/2", "0/2", "1"]
+    expect grid_row(riddler, 5) == ["bath mat", "2/2", "2/2", "2"]
+    expect grid_row(riddler, 6) == ["mop", "1/2", "0"]
+    expect riddler.texts(css(".cell.fails")) == ["1/2", "0/2", "0/2", "1/2"]
+    expect riddler.texts(css("ul.standing li")) == ["sponge", "bath mat"]
+
+    riddler.type("Your next line", "You throw me in when you give up.")
+    riddler.click("Post line 3")
+    settle()
+    expect tab.count(css(".verse li")) == 3 and tab.is_visible("Seal it")
+    expect tab.has_text(css(".turn"), "fits everything so far earns 3.")
+  })
+}
+
+test "the riddler accepts a near miss, and everyone sees that beside the real answer" {
+  play(() => {
+    friends = towel_party()
+    play_line(friends, ["sponge", "bath towel", ""], [1, 1])
+    riddler = table_tab(friends.ann, friends.id)
+    riddler.click("Accept Cy's bath towel")
+    riddler.click("Count it")
+    tab = table_tab(friends.bo, friends.id)
+    expect grid_row(tab, 2) == ["bath towel", "Close enough, says Ann", "6"]
+    expect tab.texts(css(".answer strong")) == ["a towel"]
+  })
+}
+
+test "after the fifth line's vote, the riddler can only reveal the answer" {
+  play(() => {
+    friends = towel_party()
+    for number in 2..=5 {
+      play_line(friends, ["", "", ""])
+      send_line(friends, "Line {number}")
+    }
+
+    play_line(friends, ["robe", "", ""], [5])
+    expect send_line(friends, "A sixth") fails e and e.message.contains("more than five lines")
+    riddler = table_tab(friends.ann, friends.id)
+    expect not riddler.is_visible("Your next line")
+    riddler.click("Reveal the answer")
+    expect grid_row(riddler, 1) == ["robe", "2/2", "2/2", "2/2", "2/2", "2/2", "5"]
+    expect board_of(friends.bo, friends.id).turn.stage == :stumped
   })
 }

@@ -8,6 +8,8 @@ import ./guessing { GuessForm }
 import ./invitation { InvitationLink }
 import ./new_riddle { NewRiddleForm }
 import ./riddle_card { RiddleCard }
+import ./riddling { RiddlersTurn }
+import ./voting { BallotForm }
 import ./waiting { Waiting }
 
 view PlayScreen(id: Text) at "/circles/{id}" in CircleLayout {
@@ -33,7 +35,9 @@ view TurnPanel(board: Board) {
   <div class="card stack turn" class.mine={board.task != :nothing}>
     match board.task {
       :guess => <GuessForm board={board}/>
-      else => <Waiting board={board}/>
+      :vote(rows) => <BallotForm board={board} rows={rows}/>
+      :riddle => <RiddlersTurn board={board}/>
+      :nothing => <Waiting board={board}/>
     }
   </div>
 }

@@ -1,0 +1,11 @@
+.ballot { display: grid; margin: 0; padding: 0; list-style: none }
+.ballot li { display: flex; flex-wrap: wrap; align-items: center; gap: .5rem 1rem; margin: 0; padding-block: .7rem; border-top: 1px solid var(--border) }
+
+.candidate { flex: 0 1 13rem }
+.candidate strong { display: block; font: 600 1.2rem / 1.25 var(--font-heading) }
+.candidate small { color: var(--muted-foreground) }
+
+.choices { display: flex; flex: 1 1 20rem; flex-wrap: wrap; gap: .35rem }
+.choices button { border-radius: 2rem }
+.yes[aria-pressed=true] { border-color: currentColor; background: var(--fits); color: var(--fits-text) }
+.no[aria-pressed=true] { border-color: currentColor; background: var(--fails); color: var(--fails-text) }

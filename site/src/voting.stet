@@ -1,0 +1,66 @@
+// The ballot, on which a guesser says how far each of the others' guesses fits.
+import ../../src/board { Board, Row }
+import ../../src/guess { Vote }
+import ../../src/rounds
+
+pub view BallotForm(board: Board, rows: List<Int>) {
+  var choices = Map<Int, Int>()  // by row, the last line that its guess fits
+  live votes =
+    rows.filter_map(row => @choices.get(row).map(fits_through => Vote { row, fits_through }))
+  live left = rows.size - @votes.size
+
+  <hgroup>
+    <h2>"Be honest. Does it fit?"</h2>
+    <p>"None of these is the answer. Could it have been, going by every line so far?"</p>
+  </hgroup>
+  <ul class="ballot">
+    for row in board.rows if rows.has(row.index) {
+      <BallotRow
+        row={row}
+        line_count={board.lines.size}
+        choice={@choices.get(row.index)}
+        on.choose={@choices[row.index] = value}
+      />
+    }
+  </ul>
+  <div class="row">
+    <button
+      class="primary"
+      disabled={@left > 0}
+      on.click={await Server.rounds.vote(board.turn, @votes)}
+    >
+      "Send my votes"
+    </button>
+    <small class="muted" role="status">
+      if @left > 0 { "{@left} left to judge" } else { "You can't change them afterwards." }
+    </small>
+  </div>
+}
+
+// A guess that's been voted on before is only judged against the new line.
+view BallotRow(row: Row, line_count: Int, choice: Int?, on.choose: Int) {
+  live first_open_line = row.cells.size + 1
+
+  <li>
+    <div class="candidate">
+      <strong>{row.text}</strong>
+      <small>
+        if row.cells.is_empty() {
+          "{row.author}'s new guess"
+        } else {
+          "{row.author}'s guess has fitted until now"
+        }
+      </small>
+    </div>
+    <div class="choices" role="group" aria-label="{row.author}'s {row.text}">
+      <button class="yes" aria-pressed={choice == line_count} on.click={on.choose(line_count)}>
+        "That fits too"
+      </button>
+      for line in @first_open_line..=line_count {
+        <button class="no" aria-pressed={choice == line - 1} on.click={on.choose(line - 1)}>
+          "Fails at line {line}"
+        </button>
+      }
+    </div>
+  </li>
+}
