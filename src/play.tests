@@ -167,3 +167,48 @@ test "after the fifth line's vote, the riddler can only reveal the answer" {
     expect board_of(friends.bo, friends.id).turn.stage == :stumped
   })
 }
+
+// ## Stalled rounds
+
+test "once time is up, the others go on without a guesser, who can come back for the next line" {
+  play(() => {
+    friends = towel_party()
+    play_line(friends, ["sponge", "robe"])
+    (waiting, late) = (table_tab(friends.bo, friends.id), table_tab(friends.di, friends.id))
+    expect not waiting.is_visible("Go on without them") and not waiting.is_visible("End the round")
+    wait(3m)
+    settle()
+    expect late.has_text(css(".clock"), "Be quick") and not late.is_visible("Go on without them")
+    waiting.click("Go on without them")
+    expect waiting.is_visible("Go on without Di?")
+    waiting.click("Go on")
+    settle()
+    expect waiting.texts(css(".candidate strong")) == ["robe"]
+
+    late.click("Come back in")
+    expect late.is_visible("Waiting for Bo and Cy")
+    play_line(friends, [], [1, 1])
+    send_line(friends, "I get wetter as I dry.")
+    expect becomes_true(5s, () => late.is_visible("Seal it"))
+  })
+}
+
+test "the riddler ends a round early, and anyone can then start the next" {
+  play(() => {
+    friends = towel_party()
+    riddler = table_tab(friends.ann, friends.id)
+    riddler.click("End the round")
+    riddler.click("End it")
+    tab = table_tab(friends.cy, friends.id)
+    expect tab.texts(css(".answer strong")) == ["a towel"]
+
+    tab.click("Inspire me")
+    idea = tab.value("The secret answer")
+    tab.type("The first line", "Guess me.")
+    tab.type("When are you playing?", "relaxed")
+    tab.click("Lock it in")
+    expect tab.is_visible("Riddle 2, by Cy") and tab.texts(css(".secret strong")) == [idea]
+    wait(1h)
+    expect not board_of(friends.cy, friends.id).is_overdue
+  })
+}

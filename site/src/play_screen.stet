@@ -2,6 +2,7 @@
 import ../../share/game { min_guessers }
 import ../../src/board { Board }
 import ../../src/circles { CircleDetails }
+import ../../src/membership
 import ./circle_layout { CircleLayout }
 import ./grid { Grid }
 import ./guessing { GuessForm }
@@ -9,15 +10,25 @@ import ./invitation { InvitationLink }
 import ./new_riddle { NewRiddleForm }
 import ./riddle_card { RiddleCard }
 import ./riddling { RiddlersTurn }
+import ./turn_clock { TurnClock }
 import ./voting { BallotForm }
 import ./waiting { Waiting }
 
 view PlayScreen(id: Text) at "/circles/{id}" in CircleLayout {
   live circle = await Server.circles.details(id)
   live latest = await Server.board.latest(id)
+  live is_sitting_out = @circle.players.any(player => player.is_me and not player.is_playing)
 
   <div class="play">
     <div class="stack">
+      if @is_sitting_out {
+        <div class="alert sitting-out">
+          <span>"You're sitting out, so nobody is waiting for you."</span>
+          <button class="primary small" on.click={await Server.membership.set_playing(id, true)}>
+            "Come back in"
+          </button>
+        </div>
+      }
       if @latest is some(board) {
         <RiddleCard board={board}/>
         if not board.turn.stage.is_over() {
@@ -39,6 +50,7 @@ view TurnPanel(board: Board) {
       :riddle => <RiddlersTurn board={board}/>
       :nothing => <Waiting board={board}/>
     }
+    <TurnClock board={board}/>
   </div>
 }
 
