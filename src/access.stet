@@ -63,6 +63,13 @@ pub fn round(db: State, member: Member, number: Int) -> Round {
   fail calls.not_found("This circle has no such riddle.")
 }
 
+// Goes from the oldest to the newest, without copying them.
+pub fn each_round(db: State, member: Member, visit: fn(Int, Round) fails nothing) {
+  db.rounds.with_prefix(member.circle_id, (key, stored) => {
+    if stored.read(member.reader) is some(found) { visit(key.1, found) }
+  })
+}
+
 // The round that isn't over yet, with its number. Only the newest can be.
 pub fn round_in_play(db: State, member: Member) -> (Int, Round)? {
   number = round_count(db, member)

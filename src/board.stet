@@ -33,6 +33,7 @@ pub data Board {
   turn: Turn,
   riddler: Text,
   am_riddler: Bool,
+  riddler_points: Int,
   answer: Text?,
   lines: List<Text>,
   rows: List<Row>,
@@ -62,6 +63,7 @@ pub fn show(db: State, member: Member, number: Int, round: Round, now: Moment) -
     },
     riddler: account.name_of(db, round.riddler),
     am_riddler: round.riddler == viewer,
+    riddler_points: round.riddler_points(),
     answer: round.answer_for(viewer).map(answer => Text(answer)),
     lines: round.lines.map(line => Text(line)),
     rows: rows_of(db, viewer, round.guesses),

@@ -142,11 +142,6 @@ pub fn Round.awaited(self) -> List<Text> {
 
 // ## Points
 
-pub fn Round.points(self, player: Str) -> Int {
-  if player == @riddler { return @riddler_points() }
-  @guesses.filter(guess => guess.author == player).sum(guess => guess.points())
-}
-
 pub fn Round.riddler_points(self) -> Int {
   if @stage == :solved { riddler_points_per_line * @lines.size } else { 0 }
 }

@@ -60,7 +60,14 @@ pub fn vote(edit round: Round, voter: Str, fits: [Int]) {
   round.vote(voter, votes, start)
 }
 
-fn scores(round: Round) -> List<Int> { friends.map(player => round.points(player)) }
+// What Ann, Bo, Cy and Di have earned.
+fn scores(round: Round) -> List<Int> {
+  friends.map(player => if player == round.riddler {
+    round.riddler_points()
+  } else {
+    round.guesses.filter(it => it.author == player).sum(it => it.points())
+  })
+}
 
 test "a guess keeps earning until a line shuts it out, and a solved riddle pays its riddler" {
   var round = towel()

@@ -8,6 +8,7 @@ import ./circles
 import ./membership
 import ./reset
 import ./rounds
+import ./scores
 import ./state { database }
 
 // To keep one user from filling the server, add `calls_per_tenant` (`stet doc OVERLOAD`).
@@ -25,6 +26,7 @@ pub fn add(edit router: backend.Router) {
   membership.add_routes(edit router)
   reset.add_routes(edit router)
   rounds.add_routes(edit router)
+  scores.add_routes(edit router)
   backend.add_sign_out(edit router, database)
   router.background(() => account_mail.send_links(database))
 }

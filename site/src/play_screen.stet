@@ -3,6 +3,7 @@ import ../../share/game { min_guessers }
 import ../../src/board { Board }
 import ../../src/circles { CircleDetails }
 import ../../src/membership
+import ../../src/scores { Standing }
 import ./circle_layout { CircleLayout }
 import ./grid { Grid }
 import ./guessing { GuessForm }
@@ -10,6 +11,7 @@ import ./invitation { InvitationLink }
 import ./new_riddle { NewRiddleForm }
 import ./riddle_card { RiddleCard }
 import ./riddling { RiddlersTurn }
+import ./scoreboard { ScoreList }
 import ./turn_clock { TurnClock }
 import ./voting { BallotForm }
 import ./waiting { Waiting }
@@ -17,6 +19,9 @@ import ./waiting { Waiting }
 view PlayScreen(id: Text) at "/circles/{id}" in CircleLayout {
   live circle = await Server.circles.details(id)
   live latest = await Server.board.latest(id)
+  live scoreboard = await Server.scores.scoreboard(id)
+  live is_in_play = @latest?.turn.stage.is_over() == false
+  live is_riddling = @is_in_play and @latest?.am_riddler == true
   live is_sitting_out = @circle.players.any(player => player.is_me and not player.is_playing)
 
   <div class="play">
@@ -37,8 +42,19 @@ view PlayScreen(id: Text) at "/circles/{id}" in CircleLayout {
         }
         <Grid board={board}/>
       }
-      if @latest?.turn.stage.is_over() != false { <BetweenRounds id={id} circle={@circle}/> }
+      if not @is_in_play {
+        <BetweenRounds id={id} circle={@circle} up_next={@scoreboard.up_next}/>
+      }
     </div>
+    <aside class="card stack" aria-label="Scores">
+      <h2>"Scores"</h2>
+      <ScoreList standings={@scoreboard.standings}/>
+      if not @is_sitting_out and not @is_riddling {
+        <button class="ghost small" on.click={await Server.membership.set_playing(id, false)}>
+          "Sit out for now"
+        </button>
+      }
+    </aside>
   </div>
 }
 
@@ -54,7 +70,7 @@ view TurnPanel(board: Board) {
   </div>
 }
 
-view BetweenRounds(id: Text, circle: CircleDetails) {
+view BetweenRounds(id: Text, circle: CircleDetails, up_next: Standing?) {
   live others = circle.players.count(player => player.is_playing and not player.is_me)
 
   <div class="card stack turn">
@@ -65,7 +81,15 @@ view BetweenRounds(id: Text, circle: CircleDetails) {
       </p>
       <InvitationLink invitation={circle.invitation}/>
     } else {
-      <h2>"Write a riddle"</h2>
+      <hgroup>
+        if up_next is some(next) and not next.is_me {
+          <h2>"{next.name} is up next"</h2>
+          <p>"But if you've got a good one, anyone can go."</p>
+        } else {
+          <h2>"It's your turn to riddle"</h2>
+          <p>"Think of something, and write one line that's true of it."</p>
+        }
+      </hgroup>
       <NewRiddleForm circle_id={id}/>
     }
   </div>

@@ -7,9 +7,12 @@ import ../../src/circles { Player }
 import ../../src/membership
 import ./circle_layout { CircleLayout }
 import ./invitation { InvitationLink }
+import ./scoreboard { ScoreTable }
+import ../../src/scores
 
 view PlayersScreen(id: Text) at "/circles/{id}/players" in CircleLayout {
   live circle = await Server.circles.details(id)
+  live scoreboard = await Server.scores.scoreboard(id)
 
   action leave() {
     skip if running
@@ -38,6 +41,10 @@ view PlayersScreen(id: Text) at "/circles/{id}/players" in CircleLayout {
     }
   }
 
+  <div class="card stack">
+    <h2>"Where the points came from"</h2>
+    <ScoreTable standings={@scoreboard.standings}/>
+  </div>
   <div class="columns">
     <div class="card stack">
       <h2>"Members"</h2>

@@ -34,6 +34,8 @@ strong { color: var(--gold) }
 .answer { flex-wrap: wrap; align-items: baseline }
 .answer strong { font: 700 clamp(1.6rem, 4vw, 2.2rem) / 1.1 var(--font-heading) }
 
+.outcome { flex-basis: 100% }
+
 @media (prefers-reduced-motion: no-preference) {
   .verse li, .answer strong { animation: arrive .6s ease-out }
 }

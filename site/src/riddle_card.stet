@@ -2,6 +2,7 @@
 import icons { Icon }
 import ../../share/game { max_lines }
 import ../../src/board { Board }
+import ./phrases { name_list }
 
 pub view RiddleCard(board: Board) {
   live is_over = board.turn.stage.is_over()
@@ -20,7 +21,11 @@ pub view RiddleCard(board: Board) {
     </ol>
     if board.answer is some(answer) {
       if @is_over {
-        <footer class="answer"><span>"The answer is"</span><strong>{answer}</strong></footer>
+        <footer class="answer">
+          <span>"The answer is"</span>
+          <strong>{answer}</strong>
+          <p class="outcome">{outcome(board)}</p>
+        </footer>
       } else {
         <footer class="secret">
           <Icon name={icons.lock}/>
@@ -29,4 +34,13 @@ pub view RiddleCard(board: Board) {
       }
     }
   </article>
+}
+
+fn outcome(board: Board) -> Text {
+  solvers = board.rows.filter(row => row.status is :correct | :accepted).map(row => row.author)
+  match board.turn.stage {
+    :solved => "{name_list(solvers)} got it on line {board.lines.size}, so {board.riddler} earns {board.riddler_points} points."
+    :stumped => "Nobody got it, so {board.riddler} earns nothing."
+    else => "The round was ended early."
+  }
 }

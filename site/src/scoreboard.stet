@@ -1,0 +1,41 @@
+// The scoreboard, in brief beside the game and in full on the players' screen.
+import avatar { Avatar }
+import extra/data_table
+import ../../src/scores { Standing }
+
+pub view ScoreList(standings: List<Standing>) {
+  <ol class="score-list">
+    for standing in standings {
+      <li
+        class.away={not standing.is_playing}
+        class.leader={standing.rank == 1 and standing.points > 0}
+      >
+        <span class="rank">"{standing.rank}"</span>
+        <Avatar name={standing.name}/>
+        <div class="who">
+          <span class="name">{standing.name}</span>
+          if not standing.is_playing {
+            <small>"Sitting out"</small>
+          } else if standing.latest > 0 {
+            <small class="gain">"+{standing.latest} this riddle"</small>
+          }
+        </div>
+        <strong class="total">"{standing.points}"</strong>
+      </li>
+    }
+  </ol>
+}
+
+pub view ScoreTable(standings: List<Standing>) {
+  live columns = [
+    data_table.column("name", "Player"),
+    data_table.column("from_fits", "Wrong but fitting"),
+    data_table.column("from_answers", "Right answers"),
+    data_table.column("from_riddles", "As riddler"),
+    data_table.column("points", "Total"),
+  ]
+  live table =
+    data_table.table(standings, standing => standing.id, @columns, default_sort: "-points")
+
+  <data_table.Table table={@table} label="Where the points came from" class="score-table"/>
+}

@@ -1,0 +1,57 @@
+import test_tabs { css }
+import server/scenarios
+import ./circles { Party }
+import ./main { play }
+import ./playing { settle, table_tab }
+import ./round { riddle }
+import ./rounds { play_line, send_guess, send_line, send_votes, towel_party }
+
+with scenarios, test_tabs
+
+// Ann's riddle is solved on its third line, which gives her 6. Bo has 2 for his sponge,
+// Cy has 1 and then 6 for the answer, and Di has nothing.
+pub fn solved_party() -> Party {
+  friends = towel_party()
+  play_line(friends, ["sponge", "robe", "moon"], [1, 1, 0])
+  send_line(friends, "I get wetter as I dry.")
+  play_line(friends, ["mop", "", ""], [2, 1, 0, 0])
+  send_line(friends, "You throw me in when you give up.")
+  play_line(friends, ["hat", "towel", ""])
+  friends
+}
+
+test "the scoreboard adds up each round, and those who are level share a rank" {
+  play(() => {
+    Party { id, ann, bo, cy, di } = solved_party()
+    tab = table_tab(di, id)
+    expect tab.texts(css(".score-list .name")) == ["Cy", "Ann", "Bo", "Di"]
+    expect tab.texts(css(".total")) == ["7", "6", "2", "0"]
+    expect tab.is_visible("Cy got it on line 3, so Ann earns 6 points.")
+
+    // In Bo's round, Ann's wrong guess fits and brings her level with Cy.
+    bo.send(Server.rounds.start(id, riddle))
+    send_guess(ann, id, "soap")
+    for player in [copy cy, copy di] { send_guess(player, id, "") }
+    for player in [cy, di] { send_votes(player, id, [1]) }
+    settle()
+    expect tab.texts(css(".score-list .name")) == ["Ann", "Cy", "Bo", "Di"]
+    expect tab.texts(css(".rank")) == ["1", "1", "3", "4"]
+    expect tab.texts(css(".gain")) == ["+1 this riddle"]
+
+    tab.click("Players")
+    expect tab.texts(css(".score-table tbody td")).chunks(5).map(row => row.join(" "))
+      == ["Ann 1 0 6 7", "Cy 1 6 0 7", "Bo 2 0 0 2", "Di 0 0 0 0"]
+  })
+}
+
+test "the player who has gone longest without a riddle is up next, unless they sit out" {
+  play(() => {
+    Party { id, bo, cy, .. } = solved_party()
+    (first, second) = (table_tab(bo, id), table_tab(cy, id))
+    expect first.is_visible("It's your turn to riddle") and second.is_visible("Bo is up next")
+    first.click("Sit out for now")
+    settle()
+    expect second.is_visible("It's your turn to riddle")
+    expect second.has_text(css(".score-list .away"), "Bo")
+  })
+}
