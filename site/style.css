@@ -4,6 +4,7 @@
 
 :root {
   --radius: 12px;
+  --font-size: 15px;
   --font-heading: "Iowan Old Style", "Palatino Linotype", Palatino, Charter, Georgia, serif;
   --ink: #2a1b4d;
   --gold: #ffcf5c;
@@ -18,6 +19,7 @@
 body { background: light-dark(#faf6ee, #16131c) }
 .shell > main.flow { max-width: 70rem }
 .card { overflow-wrap: anywhere }
+h2 { font: 700 1.35rem / 1.25 var(--font-heading) }
 
 .eyebrow { font-size: .78rem; font-weight: 600; letter-spacing: .09em; text-transform: uppercase }
 
@@ -26,6 +28,9 @@ body { background: light-dark(#faf6ee, #16131c) }
 .one-line > :first-child { flex: 1 1 12rem; width: auto }
 .one-line > div input { width: 100% }
 form.one-line { align-items: start }
+
+.caution { flex: 1; align-self: center }
+.members li { align-items: center; gap: .75rem }
 
 .sign-in { width: 100%; max-width: 24rem; margin-inline: auto }
 .signed-out { visibility: hidden }

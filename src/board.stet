@@ -40,6 +40,7 @@ pub data Board {
   task: Task,
   own_guess: OwnGuess,
   awaited: List<Text>,
+  handed_in: List<Text>,
   deadline: Moment,
   is_overdue: Bool,
 }
@@ -70,6 +71,7 @@ pub fn show(db: State, member: Member, number: Int, round: Round, now: Moment) -
     task: task_of(viewer, round),
     own_guess: own_guess(viewer, round),
     awaited: round.awaited().map(player => account.name_of(db, player)),
+    handed_in: round.handed_in().map(player => account.name_of(db, player)),
     deadline: round.deadline(),
     is_overdue: not round.stage.is_over() and now >= round.deadline(),
   }

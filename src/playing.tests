@@ -50,13 +50,13 @@ test "the riddler posts a line, and nobody sees a guess or the answer until all 
     second.click("Pass")
     settle()
     expect first.is_visible("Your guess, “sponge”, stays sealed until all are in.")
-    expect riddler.is_visible("Waiting for Di")
+    expect riddler.is_visible("Waiting for Di") and riddler.texts(css(".sealed")) == ["Bo", "Cy"]
     expect not riddler.screen().contains("sponge") and not second.screen().contains("sponge")
 
     send_guess(di, id, "Towel!")
     settle()
     expect second.texts(css(".answer strong")) == ["a towel"]
-    expect grid_row(second, 1) == ["sponge", "0"]
+    expect grid_row(second, 1) == ["sponge", "The round ended before a vote", "0"]
     expect grid_row(second, 2) == ["Towel!", "That's the answer!", "6"]
   })
 }
@@ -202,6 +202,7 @@ test "the riddler ends a round early, and anyone can then start the next" {
     tab = table_tab(friends.cy, friends.id)
     expect tab.texts(css(".answer strong")) == ["a towel"]
 
+    tab.click("Write a riddle")
     tab.click("Inspire me")
     idea = tab.value("The secret answer")
     tab.type("The first line", "Guess me.")

@@ -140,6 +140,15 @@ pub fn Round.awaited(self) -> List<Text> {
   }
 }
 
+// The players who have done their part at this stage.
+pub fn Round.handed_in(self) -> List<Text> {
+  match @stage {
+    :guessing => @sealed.map(it => it.author)
+    :voting => @ballots.map(it => it.voter)
+    else => []
+  }
+}
+
 // ## Points
 
 pub fn Round.riddler_points(self) -> Int {

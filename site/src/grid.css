@@ -4,7 +4,7 @@
 
 th, td { padding: .45rem .15rem; text-align: center; vertical-align: middle; white-space: normal }
 th:first-child { width: 32%; text-align: start }
-.unwritten { opacity: .45 }
+.unwritten { color: color-mix(in srgb, var(--muted-foreground) 55%, transparent) }
 
 .guess-text { display: block; font: 600 1.05rem / 1.25 var(--font-heading); color: var(--foreground) }
 small { display: block; font-weight: 400; color: var(--muted-foreground) }
@@ -26,6 +26,7 @@ small { display: block; font-weight: 400; color: var(--muted-foreground) }
 .fits { background: var(--fits); color: var(--fits-text) }
 .fails { background: var(--fails); color: var(--fails-text) }
 .found { background: var(--found); color: var(--found-text) }
+.unjudged { font-weight: 400; color: var(--muted-foreground) }
 .open { border: 1.5px dashed var(--border); color: var(--muted-foreground) }
 
 @media (max-width: 40rem) {

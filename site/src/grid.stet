@@ -43,6 +43,11 @@ view GridRow(row: Row, board: Board) {
     match row.status {
       :correct => <AnswerCell>"That's the answer!"</AnswerCell>
       :accepted => <AnswerCell>"Close enough, says {board.riddler}"</AnswerCell>
+      :standing if row.cells.is_empty() and board.turn.stage.is_over() => {
+        <td colspan={max_lines}>
+          <span class="cell unjudged">"The round ended before a vote"</span>
+        </td>
+      }
       :standing | :shut_out => {
         is_up_for_vote = row.status == :standing and not board.turn.stage.is_over()
         for i in 0..max_lines {

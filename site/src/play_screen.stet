@@ -1,14 +1,12 @@
 // The screen where a circle plays: the riddle, whatever it needs from this player, and the grid.
-import ../../share/game { min_guessers }
 import ../../src/board { Board }
-import ../../src/circles { CircleDetails }
+import ../../src/circles
 import ../../src/membership
-import ../../src/scores { Standing }
+import ../../src/scores
 import ./circle_layout { CircleLayout }
 import ./grid { Grid }
 import ./guessing { GuessForm }
-import ./invitation { InvitationLink }
-import ./new_riddle { NewRiddleForm }
+import ./new_riddle { BetweenRounds }
 import ./riddle_card { RiddleCard }
 import ./riddling { RiddlersTurn }
 import ./scoreboard { ScoreList }
@@ -34,23 +32,25 @@ view PlayScreen(id: Text) at "/circles/{id}" in CircleLayout {
           </button>
         </div>
       }
-      if @latest is some(board) {
-        <RiddleCard board={board}/>
-        if not board.turn.stage.is_over() {
-          // Nothing that was typed or chosen for one step is carried into the next.
-          <TurnPanel board={board} key={board.turn}/>
-        }
-        <Grid board={board}/>
+      if @latest is some(board) { <RiddleCard board={board}/> }
+      if @latest is some(board) and @is_in_play {
+        // Nothing that was typed or chosen for one step is carried into the next.
+        <TurnPanel board={board} key={board.turn}/>
+      } else {
+        <BetweenRounds
+          id={id}
+          circle={@circle}
+          up_next={@scoreboard.up_next}
+          is_first={@latest is none}
+        />
       }
-      if not @is_in_play {
-        <BetweenRounds id={id} circle={@circle} up_next={@scoreboard.up_next}/>
-      }
+      if @latest is some(board) { <Grid board={board}/> }
     </div>
     <aside class="card stack" aria-label="Scores">
       <h2>"Scores"</h2>
       <ScoreList standings={@scoreboard.standings}/>
       if not @is_sitting_out and not @is_riddling {
-        <button class="ghost small" on.click={await Server.membership.set_playing(id, false)}>
+        <button class="small" on.click={await Server.membership.set_playing(id, false)}>
           "Sit out for now"
         </button>
       }
@@ -67,30 +67,5 @@ view TurnPanel(board: Board) {
       :nothing => <Waiting board={board}/>
     }
     <TurnClock board={board}/>
-  </div>
-}
-
-view BetweenRounds(id: Text, circle: CircleDetails, up_next: Standing?) {
-  live others = circle.players.count(player => player.is_playing and not player.is_me)
-
-  <div class="card stack turn">
-    if @others < min_guessers {
-      <h2>"Gather your friends"</h2>
-      <p>
-        "A riddle needs {min_guessers} people to guess at it, so you need {min_guessers - @others} more. Send them this link."
-      </p>
-      <InvitationLink invitation={circle.invitation}/>
-    } else {
-      <hgroup>
-        if up_next is some(next) and not next.is_me {
-          <h2>"{next.name} is up next"</h2>
-          <p>"But if you've got a good one, anyone can go."</p>
-        } else {
-          <h2>"It's your turn to riddle"</h2>
-          <p>"Think of something, and write one line that's true of it."</p>
-        }
-      </hgroup>
-      <NewRiddleForm circle_id={id}/>
-    }
   </div>
 }

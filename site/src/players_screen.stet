@@ -57,14 +57,14 @@ view PlayersScreen(id: Text) at "/circles/{id}/players" in CircleLayout {
           />
         }
       </ul>
-      <div><button class="ghost danger" on.click={leave()}>"Leave this circle"</button></div>
+      <div><button on.click={leave()}>"Leave this circle"</button></div>
     </div>
     <div class="card stack">
       <h2>"Invite friends"</h2>
       <p class="muted">"Anyone who has this link can join, up to {max_members} members."</p>
       <InvitationLink invitation={@circle.invitation}/>
       if @circle.am_host {
-        <div><button class="ghost" on.click={replace_link()}>"Replace the link"</button></div>
+        <div><button on.click={replace_link()}>"Replace the link"</button></div>
       }
     </div>
   </div>
@@ -90,9 +90,7 @@ view MemberRow(circle_id: Text, player: Player, may_remove: Bool) {
     <div class="name">{player.name}</div>
     if player.is_host { <span class="badge">"Host"</span> }
     if may_remove {
-      <button class="ghost small" aria-label="Remove {player.name}" on.click={remove()}>
-        "Remove"
-      </button>
+      <button class="small" aria-label="Remove {player.name}" on.click={remove()}>"Remove"</button>
     }
   </li>
 }

@@ -10,6 +10,8 @@
 
 header { display: flex; align-items: center; justify-content: space-between; gap: 1rem; color: #cdbcf0 }
 
+p { margin: 0 }
+
 .pips { display: flex; flex: none; gap: .3rem }
 .pips span { width: 1.1rem; height: .3rem; border-radius: 1rem; background: #ffffff30 }
 .pips .used { background: var(--gold) }

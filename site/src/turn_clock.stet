@@ -59,7 +59,7 @@ pub view TurnClock(board: Board) {
       <button class="small" on.click={move_on()}>"Go on without them"</button>
     }
     if board.am_riddler {
-      <button class="ghost small end" on.click={end_early()}>"End the round"</button>
+      <button class="link end" on.click={end_early()}>"End the round"</button>
     }
   </div>
 }

@@ -7,5 +7,6 @@
 
 .choices { display: flex; flex: 1 1 20rem; flex-wrap: wrap; gap: .35rem }
 .choices button { border-radius: 2rem }
-.yes[aria-pressed=true] { border-color: currentColor; background: var(--fits); color: var(--fits-text) }
-.no[aria-pressed=true] { border-color: currentColor; background: var(--fails); color: var(--fails-text) }
+.choices [aria-pressed=true] { box-shadow: inset 0 0 0 2px currentColor }
+.yes[aria-pressed=true] { background: var(--fits); color: var(--fits-text) }
+.no[aria-pressed=true] { background: var(--fails); color: var(--fails-text) }

@@ -11,7 +11,7 @@ pub view BallotForm(board: Board, rows: List<Int>) {
 
   <hgroup>
     <h2>"Be honest. Does it fit?"</h2>
-    <p>"None of these is the answer. Could it have been, going by every line so far?"</p>
+    <p>"None of these matched the answer. Which could have, going by every line so far?"</p>
   </hgroup>
   <ul class="ballot">
     for row in board.rows if rows.has(row.index) {

@@ -1,4 +1,5 @@
 // What a player sees while the round needs nothing from them.
+import icons { Icon }
 import ../../src/board { Board }
 import ./phrases { name_list }
 
@@ -15,4 +16,14 @@ pub view Waiting(board: Board) {
       }
     </p>
   </hgroup>
+  if board.turn.stage != :riddling {
+    <ul class="envelopes">
+      for i, name in board.handed_in key i {
+        <li class="sealed"><Icon name={icons.mail_check}/><span>{name}</span></li>
+      }
+      for i, name in board.awaited key i {
+        <li class="thinking"><Icon name={icons.ellipsis}/><span>{name}</span></li>
+      }
+    </ul>
+  }
 }
