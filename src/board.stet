@@ -53,6 +53,11 @@ export query latest(user: User, db: State, now: Now, circle_id: Text) -> Board? 
   show(db, member, number, access.round(db, member, number), now)
 }
 
+export query numbered(user: User, db: State, now: Now, circle_id: Text, number: Int) -> Board {
+  member = access.member(db, user, circle_id)
+  show(db, member, number, access.round(db, member, number), now)
+}
+
 pub fn show(db: State, member: Member, number: Int, round: Round, now: Moment) -> Board {
   viewer = member.id
   Board {

@@ -4,6 +4,7 @@ import server/http
 import ./account
 import ./account_mail
 import ./board
+import ./book
 import ./circles
 import ./membership
 import ./reset
@@ -22,6 +23,7 @@ pub fn config() -> http.Config {
 pub fn add(edit router: backend.Router) {
   account.add_routes(edit router)
   board.add_routes(edit router)
+  book.add_routes(edit router)
   circles.add_routes(edit router)
   membership.add_routes(edit router)
   reset.add_routes(edit router)

@@ -3,6 +3,7 @@ import calls { CallError }
 import site
 import ./layout { Layout }
 import ./account_screen
+import ./book_screens
 import ./home_screen
 import ./invitation
 import ./play_screen

@@ -15,6 +15,9 @@ pub view CircleLayout(id: Text, children: view()) at "/circles/{id}" in Shell {
         <a href="/circles/{id}" aria-current={if @section == "" { "page" }}>
           "Play"
         </a>
+        <a href="/circles/{id}/riddles" aria-current={if @section == "riddles" { "page" }}>
+          "Riddle book"
+        </a>
         <a href="/circles/{id}/players" aria-current={if @section == "players" { "page" }}>
           "Players"
         </a>

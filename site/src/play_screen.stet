@@ -45,6 +45,9 @@ view PlayScreen(id: Text) at "/circles/{id}" in CircleLayout {
         />
       }
       if @latest is some(board) { <Grid board={board}/> }
+      if @latest?.turn.round is some(number) and number > 1 and @is_in_play {
+        <p><a href="/circles/{id}/riddles/{number - 1}">"See how the last riddle ended"</a></p>
+      }
     </div>
     <aside class="card stack" aria-label="Scores">
       <h2>"Scores"</h2>
