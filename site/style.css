@@ -29,6 +29,7 @@ h2 { font: 700 1.35rem / 1.25 var(--font-heading) }
 .one-line > div input { width: 100% }
 form.one-line { align-items: start }
 
+.faces { display: flex; flex-wrap: wrap; gap: .2rem }
 .caution { flex: 1; align-self: center }
 .members li { align-items: center; gap: .75rem }
 

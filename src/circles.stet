@@ -1,11 +1,16 @@
 // Starting a circle, and seeing the ones that a user is in.
 import server/backend { Tx, User }
-import ./access
+import ../share/stage { Stage }
+import ./access { Member }
 import ./account
 import ./circle { Circle, CircleName, Seat }
 import ./state { State }
 
-pub data ListedCircle { key id: Text, name: Text, players: List<Text> }
+// Where a circle's round has got to.
+pub data Activity { latest_line: Text, stage: Stage, awaited: List<Text>, is_my_move: Bool }
+
+// `activity` is none between rounds.
+pub data ListedCircle { key id: Text, name: Text, players: List<Text>, activity: Activity? }
 
 // The newest comes first.
 export query mine(user: User, db: State) -> List<ListedCircle> {
@@ -15,8 +20,20 @@ export query mine(user: User, db: State) -> List<ListedCircle> {
       id,
       name: member.circle.name,
       players: member.circle.seats.map(seat => account.name_of(db, seat.player)),
+      activity: activity(db, member),
     }
   })
+}
+
+fn activity(db: State, member: Member) -> Activity? {
+  (_, round) = try access.round_in_play(db, member)
+  awaited = round.awaited()
+  Activity {
+    latest_line: round.lines[round.lines.size - 1],
+    stage: round.stage,
+    awaited: awaited.map(player => account.name_of(db, player)),
+    is_my_move: awaited.has(member.id),
+  }
 }
 
 pub data Player { key id: Text, name: Text, is_me: Bool, is_host: Bool, is_playing: Bool }

@@ -1,48 +1,77 @@
 // The first screen lists the user's circles, and starts new ones.
+import avatar { Avatar }
 import router
-import ../../src/circles { ListedCircle }
-import ./layout { Field, Shell }
+import ../../src/circles { Activity, ListedCircle }
+import ./layout { Shell }
+import ./phrases { name_list }
 
 view HomeScreen() at "/" in Shell {
   live mine = await Server.circles.mine()
 
+  if @mine.any(listed => listed.activity?.is_my_move == true) {
+    <title>"Your move! · That Fits Too"</title>
+  }
   <main class="flow">
     <h1>"Your circles"</h1>
     if @mine.is_empty() {
-      <p class="empty">
-        "You aren't in a circle yet. Start one, or open a friend's invitation link."
+      <p class="muted">
+        "A circle is three or more friends who riddle each other. Start one, or open a friend's invitation link."
       </p>
+    } else {
+      <ul class="circles">
+        for listed in @mine { <CircleCard listed={listed}/> }
+      </ul>
     }
-    <ul class="circles">
-      for listed in @mine { <CircleCard listed={listed}/> }
-    </ul>
     <NewCircleForm/>
   </main>
 }
 
 view CircleCard(listed: ListedCircle) {
-  <li class="card stack">
+  <li class="card" class.my-move={listed.activity?.is_my_move == true}>
     <h2><a href="/circles/{listed.id}">{listed.name}</a></h2>
-    <p class="muted">{listed.players.join(", ")}</p>
+    if listed.activity is some(activity) {
+      <p class="latest-line">"“{activity.latest_line}”"</p>
+      <p class="state">{describe(activity)}</p>
+    } else {
+      <p class="latest-line muted">"No riddle just now"</p>
+      <p class="state">"Anyone can start one"</p>
+    }
+    <div class="faces" role="img" aria-label={name_list(listed.players)}>
+      for i, name in listed.players key i { <Avatar name={name}/> }
+    </div>
   </li>
 }
 
+fn describe(activity: Activity) -> Text {
+  if not activity.is_my_move { return "Waiting for {name_list(activity.awaited)}" }
+  match activity.stage {
+    :guessing => "Your turn to guess"
+    :voting => "Your turn to vote"
+    else => "Your riddle needs you"
+  }
+}
+
 view NewCircleForm() {
-  <form
-    class="card"
-    on.submit={
-      id = await Server.circles.create(form)
-      router.push("/circles/{id}")
-    }
-  >
+  <div class="card stack new-circle">
     <h2>"Start a circle"</h2>
-    <Field
-      label="Circle name"
-      name="name"
-      placeholder="Sunday Sphinxes"
-      required
-      autocomplete="off"
-    />
-    <button class="primary">"Start the circle"</button>
-  </form>
+    <form
+      class="one-line"
+      key={1}
+      on.submit={
+        id = await Server.circles.create(form)
+        router.push("/circles/{id}")
+      }
+    >
+      <div>
+        <input
+          name="name"
+          aria-label="Circle name"
+          placeholder="A name, such as Sunday Sphinxes"
+          required
+          autocomplete="off"
+        />
+      </div>
+      <button class="primary">"Start the circle"</button>
+    </form>
+  </div>
 }

@@ -1,5 +1,6 @@
 // What the screens share.
 import avatar { Avatar }
+import tab
 import widgets/dialog
 import widgets/toasts
 import ../../src/account
@@ -23,6 +24,16 @@ pub view Shell(children: view()) in Layout {
 
   // Keeps every screen up to date with what the other players do.
   task live { await Server.follow_changes() }
+
+  // That rests while the tab is hidden, which is when its title should say that it's their move.
+  task check_while_hidden {
+    run while not tab.visible
+
+    loop {
+      await sleep(20s)
+      Server.refresh()
+    }
+  }
 
   <div class="shell">
     <header>

@@ -22,6 +22,9 @@ view PlayScreen(id: Text) at "/circles/{id}" in CircleLayout {
   live is_riddling = @is_in_play and @latest?.am_riddler == true
   live is_sitting_out = @circle.players.any(player => player.is_me and not player.is_playing)
 
+  if @latest is some(board) and board.task != :nothing {
+    <title>"Your move! · {@circle.name}"</title>
+  }
   <div class="play">
     <div class="stack">
       if @is_sitting_out {
