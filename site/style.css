@@ -21,6 +21,14 @@ body { background: light-dark(#faf6ee, #16131c) }
 .card { overflow-wrap: anywhere }
 h2 { font: 700 1.35rem / 1.25 var(--font-heading) }
 
+.brand { display: flex; align-items: center; gap: .55rem; font: 700 1.25rem var(--font-heading); color: var(--foreground); text-decoration: none }
+.mark { display: grid; place-items: center; width: 2rem; height: 2rem; border-radius: 9px; background: #54348f; color: var(--gold) }
+.mark svg { color: inherit }
+.account-link { display: flex; text-decoration: none }
+
+.invitation { justify-items: center; align-items: center; text-align: center; padding-block: 2.5rem }
+.invitation > * { align-self: center; justify-content: center; margin-block: 0 }
+
 .eyebrow { font-size: .78rem; font-weight: 600; letter-spacing: .09em; text-transform: uppercase }
 
 /* A field with its buttons beside it. */

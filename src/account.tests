@@ -19,7 +19,6 @@ pub fn mailed_code(name: Str, since: Checkpoint) -> Text {
 }
 
 pub fn join_by_form(tab: BrowserTab, name: Str) {
-  tab.click("Create an account")
   tab.type("Name", name)
   tab.type("Email", "{name}@example.com")
   tab.type("Password", "a-password")
@@ -49,6 +48,7 @@ test "signing in takes the right password, which its owner can change" with scen
 test "someone joins by the form, and a sign-out clears every tab" with scenarios, test_tabs {
   play(() => {
     tab = open_tab("/")
+    tab.click("Create an account")
     join_by_form(tab, "Ann")
     expect tab.is_visible("Your circles")
     open_tab("/").click("Sign out")
@@ -62,5 +62,16 @@ test "nobody can join with an address that already has an account" with scenario
     expect anonymous()
       .send(Server.account.join("Mal", "ANN@example.com", "another-password")) fails _
     expect anonymous().send(Server.account.sign_in("ann@example.com", "another-password")) fails _
+  })
+}
+
+test "the rules are there for a visitor, and a press away for a player" with scenarios, test_tabs {
+  play(() => {
+    expect open_tab("/").is_visible("Vote on what fits")
+    tab = joined("Ann").open_tab("/account", browser: "phone")
+    tab.click("How to play")
+    expect tab.is_visible("Vote on what fits")
+    tab.click("Got it")
+    expect not tab.is_visible("Vote on what fits")
   })
 }

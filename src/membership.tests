@@ -81,6 +81,7 @@ test "a friend with no account follows a copied link into the circle" with test_
     expect host.copied()?.ends_with(path) == true and host.copied()?.starts_with("http") == true
 
     guest = open_tab(path, browser: "phone")
+    expect guest.screen().contains("A friend has invited you")
     join_by_form(guest, "Ed")
     expect guest.is_visible("Ann, Bo, Cy, Di")
     guest.click("Join the circle")

@@ -2,6 +2,7 @@
 import avatar { Avatar }
 import router
 import ../../src/circles { Activity, ListedCircle }
+import ./how_to_play { ExampleRound, Steps }
 import ./layout { Shell }
 import ./phrases { name_list }
 
@@ -23,6 +24,10 @@ view HomeScreen() at "/" in Shell {
       </ul>
     }
     <NewCircleForm/>
+    if @mine.is_empty() {
+      <section><h2>"How it's played"</h2><Steps/></section>
+      <ExampleRound/>
+    }
   </main>
 }
 

@@ -1,9 +1,11 @@
 // What the screens share.
 import avatar { Avatar }
+import icons { Icon }
 import tab
 import widgets/dialog
 import widgets/toasts
 import ../../src/account
+import ./how_to_play { Steps }
 import ./sign_in { SignInAgain }
 
 // Goes around every screen.
@@ -21,6 +23,7 @@ pub view Layout(children: view()) {
 // Goes around the screens that need an account.
 pub view Shell(children: view()) in Layout {
   live name = await Server.account.my_name()
+  var is_reading_rules = false
 
   // Keeps every screen up to date with what the other players do.
   task live { await Server.follow_changes() }
@@ -37,16 +40,33 @@ pub view Shell(children: view()) in Layout {
 
   <div class="shell">
     <header>
-      <a class="brand" href="/">"That Fits Too"</a>
+      <Brand/>
       <div class="row end">
+        <button class="ghost" aria-label="How to play" on.click={@is_reading_rules = true}>
+          <Icon name={icons.circle_question_mark}/>
+          <span class="wide-only">"How to play"</span>
+        </button>
         <a class="account-link" href="/account" aria-label="Your account"><Avatar name={@name}/></a>
         <button class="ghost" on.click={Server.sign_out("/")}>"Sign out"</button>
       </div>
     </header>
     children()
   </div>
+  if @is_reading_rules {
+    <dialog.Dialog aria-label="The rules" on.close={@is_reading_rules = false}>
+      <div class="stack">
+        <h2>"How to play"</h2>
+        <Steps/>
+        <button class="primary" on.click={@is_reading_rules = false}>"Got it"</button>
+      </div>
+    </dialog.Dialog>
+  }
   <dialog.ConfirmDialog/>
   <toasts.ToastList/>
+}
+
+pub view Brand() {
+  <a class="brand" href="/"><span class="mark"><Icon name={icons.puzzle}/></span>"That Fits Too"</a>
 }
 
 // An input and its label. If what's typed is refused, Stet puts the reason after the label, inside

@@ -3,11 +3,13 @@ import calls
 import ../../src/account
 import ./layout { Field }
 
-pub view SignInForm() {
-  var is_joining = false
+pub view SignInForm(is_new: Bool = false) {
+  var is_joining = is_new
 
   <div class="card stack sign-in">
-    <h1>"Welcome"</h1>
+    <h2>
+      if @is_joining { "Pull up a chair" } else { "Welcome back" }
+    </h2>
     if @is_joining {
       <JoinForm/>
     } else {
@@ -45,7 +47,7 @@ view JoinForm() {
   }
 
   <form on.submit={join(form)}>
-    <Field label="Name" name="name" required autocomplete="nickname" autofocus/>
+    <Field label="Name" name="name" required autocomplete="nickname"/>
     <Field label="Email" name="email" type="email" required autocomplete="username"/>
     <Field label="Password" name="password" type="password" required autocomplete="new-password"/>
     <button class="primary">"Join"</button>
