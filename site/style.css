@@ -17,11 +17,10 @@
 }
 
 body { background: light-dark(#faf6ee, #16131c) }
-.shell > main.flow { max-width: 70rem }
 .card { overflow-wrap: anywhere }
 h2 { font: 700 1.35rem / 1.25 var(--font-heading) }
 
-.brand { display: flex; align-items: center; gap: .55rem; font: 700 1.25rem var(--font-heading); color: var(--foreground); text-decoration: none }
+.brand { display: flex; align-items: center; gap: .55rem; font: 700 1.25rem var(--font-heading); color: var(--foreground); text-decoration: none; white-space: nowrap }
 .mark { display: grid; place-items: center; width: 2rem; height: 2rem; border-radius: 9px; background: #54348f; color: var(--gold) }
 .mark svg { color: inherit }
 .account-link { display: flex; text-decoration: none }
@@ -42,6 +41,7 @@ form.one-line { align-items: start }
 .members li { align-items: center; gap: .75rem }
 
 .sign-in { width: 100%; max-width: 24rem; margin-inline: auto }
+.sign-in button { width: 100% }
 .signed-out { visibility: hidden }
 .sign-in-again { width: 26rem; border: 0; background: none; box-shadow: none }
 .sign-in-again[open] { display: grid; gap: 1rem }

@@ -47,7 +47,7 @@ test "a user sees the circles that they've started, newest first, and nobody els
       tab.click("Start the circle")
     }
 
-    expect ann.open_tab("/").texts(css(".circles h2")) == ["Work", "Family"]
+    expect ann.open_tab("/").texts(css(".circle h2")) == ["Work", "Family"]
   })
 }
 

@@ -112,6 +112,6 @@ test "a member leaves, and is back at their own circles" with test_tabs {
     tab = bo.open_tab("/circles/{id}/players")
     tab.click("Leave this circle")
     tab.click("Leave")
-    expect tab.address() == "/" and tab.count(css(".circles li")) == 0
+    expect tab.address() == "/" and tab.count(css(".circle")) == 0
   })
 }

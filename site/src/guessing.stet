@@ -23,8 +23,6 @@ pub view GuessForm(board: Board) {
       />
     </div>
     <button class="primary"><Icon name={icons.mail}/>"Seal it"</button>
-    <button type="button" class="ghost" on.click={await Server.rounds.pass(board.turn)}>
-      "Pass"
-    </button>
+    <button type="button" on.click={await Server.rounds.pass(board.turn)}>"Pass"</button>
   </form>
 }

@@ -1,6 +1,7 @@
 // The first screen lists the user's circles, and starts new ones.
 import avatar { Avatar }
 import router
+import ../../share/game { min_guessers }
 import ../../src/circles { Activity, ListedCircle }
 import ./how_to_play { ExampleRound, Steps }
 import ./layout { Shell }
@@ -18,12 +19,11 @@ view HomeScreen() at "/" in Shell {
       <p class="muted">
         "A circle is three or more friends who riddle each other. Start one, or open a friend's invitation link."
       </p>
-    } else {
-      <ul class="circles">
-        for listed in @mine { <CircleCard listed={listed}/> }
-      </ul>
     }
-    <NewCircleForm/>
+    <ul class="circles">
+      for listed in @mine { <CircleCard listed={listed}/> }
+      <NewCircleForm/>
+    </ul>
     if @mine.is_empty() {
       <section><h2>"How it's played"</h2><Steps/></section>
       <ExampleRound/>
@@ -32,14 +32,20 @@ view HomeScreen() at "/" in Shell {
 }
 
 view CircleCard(listed: ListedCircle) {
-  <li class="card" class.my-move={listed.activity?.is_my_move == true}>
+  <li class="card circle" class.my-move={listed.activity?.is_my_move == true}>
     <h2><a href="/circles/{listed.id}">{listed.name}</a></h2>
     if listed.activity is some(activity) {
       <p class="latest-line">"“{activity.latest_line}”"</p>
       <p class="state">{describe(activity)}</p>
     } else {
       <p class="latest-line muted">"No riddle just now"</p>
-      <p class="state">"Anyone can start one"</p>
+      <p class="state">
+        if listed.players.size > min_guessers {
+          "Anyone can start one"
+        } else {
+          "Invite some friends"
+        }
+      </p>
     }
     <div class="faces" role="img" aria-label={name_list(listed.players)}>
       for i, name in listed.players key i { <Avatar name={name}/> }
@@ -57,7 +63,7 @@ fn describe(activity: Activity) -> Text {
 }
 
 view NewCircleForm() {
-  <div class="card stack new-circle">
+  <li class="card new-circle">
     <h2>"Start a circle"</h2>
     <form
       class="one-line"
@@ -78,5 +84,5 @@ view NewCircleForm() {
       </div>
       <button class="primary">"Start the circle"</button>
     </form>
-  </div>
+  </li>
 }

@@ -47,7 +47,10 @@ pub view Shell(children: view()) in Layout {
           <span class="wide-only">"How to play"</span>
         </button>
         <a class="account-link" href="/account" aria-label="Your account"><Avatar name={@name}/></a>
-        <button class="ghost" on.click={Server.sign_out("/")}>"Sign out"</button>
+        <button class="ghost" aria-label="Sign out" on.click={Server.sign_out("/")}>
+          <Icon name={icons.log_out}/>
+          <span class="wide-only">"Sign out"</span>
+        </button>
       </div>
     </header>
     children()

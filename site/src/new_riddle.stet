@@ -26,7 +26,7 @@ pub view BetweenRounds(id: Text, circle: CircleDetails, up_next: Standing?, is_f
       <hgroup>
         <h2>"Gather your friends"</h2>
         <p>
-          "A riddle needs {min_guessers} people to guess at it, so you need {@missing} more. Send them this link."
+          "A riddle needs {min_guessers} people to guess at it, so you need {@missing} more. Send them this link, or ask anyone who is sitting out to come back."
         </p>
       </hgroup>
       <InvitationLink invitation={circle.invitation}/>

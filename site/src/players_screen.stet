@@ -42,7 +42,10 @@ view PlayersScreen(id: Text) at "/circles/{id}/players" in CircleLayout {
   }
 
   <div class="card stack">
-    <h2>"Where the points came from"</h2>
+    <hgroup>
+      <h2>"Where the points came from"</h2>
+      <p>"Wrong guesses that fit, right answers, and riddles that someone solved."</p>
+    </hgroup>
     <ScoreTable standings={@scoreboard.standings}/>
   </div>
   <div class="columns">

@@ -8,7 +8,7 @@
   overflow-wrap: anywhere;
 }
 
-header { display: flex; align-items: center; justify-content: space-between; gap: 1rem; color: #cdbcf0 }
+header { display: flex; align-items: center; justify-content: space-between; gap: 1rem; margin: 0; color: #cdbcf0 }
 
 p { margin: 0 }
 

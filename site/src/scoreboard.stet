@@ -28,14 +28,19 @@ pub view ScoreList(standings: List<Standing>) {
 
 pub view ScoreTable(standings: List<Standing>) {
   live columns = [
-    data_table.column("name", "Player"),
-    data_table.column("from_fits", "Wrong but fitting"),
-    data_table.column("from_answers", "Right answers"),
-    data_table.column("from_riddles", "As riddler"),
+    data_table.column("name", "Player", cell_class: "wrap"),
+    data_table.column("from_fits", "Fits"),
+    data_table.column("from_answers", "Solves"),
+    data_table.column("from_riddles", "Riddles"),
     data_table.column("points", "Total"),
   ]
   live table =
     data_table.table(standings, standing => standing.id, @columns, default_sort: "-points")
 
-  <data_table.Table table={@table} label="Where the points came from" class="score-table"/>
+  <data_table.Table
+    table={@table}
+    label="Where the points came from"
+    class="score-table"
+    cards={false}
+  />
 }
