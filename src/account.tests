@@ -2,6 +2,7 @@
 import test_tabs { BrowserTab, open_tab }
 import server/scenarios { Checkpoint, TestClient, anonymous, as_user, becomes_true, last_as_reply }
 import ./main { play }
+import ./rounds { board_of, towel_party }
 
 // `Server.FILE.NAME(…)` makes the call that the page would. A client's `send` sends it and returns
 // the result, or fails as it would on the page. `post_call` returns the whole reply.
@@ -73,5 +74,15 @@ test "the rules are there for a visitor, and a press away for a player" with sce
     expect tab.is_visible("Vote on what fits")
     tab.click("Got it")
     expect not tab.is_visible("Vote on what fits")
+  })
+}
+
+test "a player changes their name, and their friends see it" with scenarios, test_tabs {
+  play(() => {
+    friends = towel_party()
+    tab = friends.ann.open_tab("/account")
+    tab.type("The name that your friends see", "Annie")
+    tab.click("Change name")
+    expect board_of(friends.bo, friends.id).riddler == "Annie"
   })
 }

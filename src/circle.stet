@@ -1,9 +1,11 @@
 // A circle is a group of friends who play together.
 import calls
+import unicode
 import ../share/game { max_members }
 
 pub type CircleName = Text
-  where not it.is_blank() and it.char_count() <= 40, "Enter a name of up to 40 characters."
+  where not unicode.trim(it).is_empty() and it.char_count() <= 40,
+    "Enter a name of up to 40 characters."
 
 // A member who isn't playing can watch, and nobody waits for them.
 pub data Seat { player: Text, is_playing: Bool = true }

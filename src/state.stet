@@ -1,5 +1,6 @@
 // What the server saves, and the rules that every change has to follow. Rows are held in memory,
 // and each change is synced to a log on disk before the reply is sent.
+import unicode
 import server/members
 import server/private_rows { Private }
 import server/saved_state
@@ -9,7 +10,8 @@ import ./round { Round }
 
 // A form shows the message that follows each `where`.
 pub type UserName = Text
-  where not it.is_blank() and it.char_count() <= 30, "Enter a name of up to 30 characters."
+  where not unicode.trim(it).is_empty() and it.char_count() <= 30,
+    "Enter a name of up to 30 characters."
 
 pub data CircleIndexes { member: store.Index<Text>, invitation: store.Index<Text> }
 
