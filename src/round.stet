@@ -3,6 +3,7 @@
 part absences
 part history
 part moves
+part secrecy
 
 import calls
 import unicode
@@ -10,7 +11,10 @@ import server/store
 import ../share/game { max_lines, min_guessers, riddler_points_per_line }
 import ../share/pace { Pace }
 import ../share/stage { Stage }
+import ./access { Member }
+import ./board
 import ./guess { Ballot, Guess, Phrase, Vote }
+import ./state { State }
 import ./wording
 
 pub type Line = Text
@@ -118,8 +122,6 @@ fn Round.has_guessed(self, player: Str) -> Bool { @sealed.any(it => it.author ==
 
 fn Round.has_voted(self, player: Str) -> Bool { @ballots.any(it => it.voter == player) }
 
-fn Round.has_a_say(self, player: Str) -> Bool { not @rows_to_judge(player).is_empty() }
-
 // The rows of the grid that go on a guesser's ballot.
 pub fn Round.rows_to_judge(self, voter: Str) -> List<Int> {
   var rows = List<Int>()
@@ -130,11 +132,16 @@ pub fn Round.rows_to_judge(self, voter: Str) -> List<Int> {
   rows
 }
 
-// The players who have to act before the round can go on.
+// The players who still have to act before the round can go on.
 pub fn Round.awaited(self) -> List<Text> {
+  done = @handed_in()
+  @with_a_part().filter(player => not done.has(player))
+}
+
+fn Round.with_a_part(self) -> List<Text> {
   match @stage {
-    :guessing => @guessers.filter(player => not @has_guessed(player))
-    :voting => @guessers.filter(player => not @has_voted(player) and @has_a_say(player))
+    :guessing => @guessers
+    :voting => @guessers.filter(player => not @rows_to_judge(player).is_empty())
     :riddling => [@riddler]
     :solved | :stumped | :called_off => []
   }

@@ -1,0 +1,44 @@
+// Proves that a round's secrets make no difference to the board that a player is sent.
+part of round
+
+// Nothing calls this. It shows the board for any two rounds that differ only in what's hidden from
+// the viewer, and claims that they're the same.
+pub fn board_keeps_secrets(
+  db: State,
+  viewer: Member,
+  number: Int,
+  now: Moment,
+  first: Round,
+  second: Round,
+) -> ProofOnly<Bool> fails nothing {
+  proved require differ_only_in_secrets(first, second, viewer.id)
+  claim result
+
+  prove identical(first.handed_in(), second.handed_in())
+  prove identical(first.awaited(), second.awaited())
+  prove first.sealed_by(viewer.id) == second.sealed_by(viewer.id)
+  prove first.rows_to_judge(viewer.id) == second.rows_to_judge(viewer.id)
+  first_board = board.show(db, viewer, number, first, now)
+  second_board = board.show(db, viewer, number, second, now)
+  proof_only(identical(first_board, second_board))
+}
+
+// The secrets are the answer, what anyone else has sealed, and what's on the ballots. Who has
+// handed one in isn't secret.
+spec fn differ_only_in_secrets(first: Round, second: Round, viewer: Str) -> Bool {
+  is_answer_secret = viewer != first.riddler and first.stage is :guessing | :voting | :riddling
+  identical(second, Round {
+    ..first,
+    answer: second.answer,
+    sealed: second.sealed,
+    ballots: second.ballots,
+  })
+    and (is_answer_secret or first.answer == second.answer)
+    and first.sealed.size == second.sealed.size
+    and first.ballots.size == second.ballots.size
+    and every i in 0..first.sealed.size {
+      first.sealed[i].author == second.sealed[i].author
+        and (first.sealed[i].author != viewer or first.sealed[i] == second.sealed[i])
+    }
+    and every i in 0..first.ballots.size { first.ballots[i].voter == second.ballots[i].voter }
+}
