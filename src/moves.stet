@@ -5,6 +5,12 @@ part of round
 
 // Hands in a guess for the latest line, or a pass if `text` is none.
 pub fn Round.guess(edit self, player: Str, text: Phrase?, now: Moment) {
+  // Anyone who is being waited for can pass, or make any guess that isn't on the grid.
+  spec is_new = text is none
+    or (old @guesses).all(it => text is some(typed) and not wording.is_same(it.text, typed))
+  claim succeeds == (old @stage == :guessing and (old @awaited()).has(player) and is_new)
+  claim if succeeds { @sealed.has(SealedGuess { author: player, text }) }
+
   if player == @riddler { fail calls.forbidden("You can't guess at your own riddle.") }
   if @stage != :guessing {
     fail calls.invalid("The guesses for this line have been opened.")
@@ -105,6 +111,15 @@ fn Round.advance(edit self, now: Moment) {
 fn Round.open_guesses(edit self, now: Moment) {
   proved require @stage == :guessing and every guesser in @guessers { @has_guessed(guesser) }
 
+  // No guess is lost on its way to the grid.
+  claim every sealed in @sealed {
+    if sealed.text is some(text) {
+      any row in (old @guesses).size..@guesses.size {
+        @guesses[row].author == sealed.author and @guesses[row].text == text
+      }
+    }
+  }
+
   opened = @sealed.filter_map(it => @opened(it))
   @guesses.extend(opened)
   @stage = if opened.any(it => it.verdict == :correct) { :solved } else { :voting }
@@ -123,7 +138,19 @@ fn Round.opened(self, sealed: SealedGuess) -> Guess? {
 }
 
 fn Round.count_votes(edit self, now: Moment) {
-  proved require @stage == :voting
+  proved require @stage == :voting and @awaited().is_empty()
+
+  // A guess that's still standing gets a cell for every line, and one that's shut out gets no more.
+  claim every row, was in old @guesses {
+    @guesses[row].tallies.size == if was.is_standing() { @lines.size } else { was.tallies.size }
+  }
+
+  // Each new cell counts the ballots of everyone but the guess's author.
+  claim every row, was in old @guesses {
+    every i in was.tallies.size..@guesses[row].tallies.size {
+      @guesses[row].tallies[i] == was.tally(row, i + 1, @ballots)
+    }
+  }
 
   for row in 0..@guesses.size { @guesses[row].judge(row, @lines.size, @ballots) }
   @stage = :riddling
