@@ -1,4 +1,5 @@
 import server/access_test { Customer }
+import server/request_search
 import server/scenarios { TestClient, wait }
 import ./account { joined }
 import ./circles { id_of, invited }
@@ -20,6 +21,11 @@ test "each route keeps circles apart" with scenarios {
     // membership.tests checks that the link they had stops working.
     :outlives_removal("/_calls/membership/peek /_calls/membership/join"),
   ])
+}
+
+test "no request breaks a rule or gets a 500" (seed: request_search.Seed) with scenarios {
+  set_time_limit(5m)
+  request_search.run(play, seed, set_up_circle)
 }
 
 // This is called for each of two circles, on one server.
