@@ -1,0 +1,90 @@
+#!/usr/bin/env python3
+"""Plays the largest round through the built server: twelve players, five lines and the longest texts.
+
+The guessers all act at once, and the server is killed and started again halfway through.
+"""
+import json
+import os
+import subprocess
+import time
+import urllib.request
+import uuid
+from concurrent.futures import ThreadPoolExecutor
+
+URL = os.environ["URL"]
+
+
+def start_server():
+    server = subprocess.Popen([os.environ["PROGRAM"]], stderr=subprocess.DEVNULL)
+    for _ in range(300):
+        try:
+            urllib.request.urlopen(f"{URL}/healthz")
+            return server
+        except OSError:
+            time.sleep(0.1)
+    server.kill()
+    raise SystemExit("the server didn't start")
+
+
+class Player:
+    def __init__(self, name):
+        self.browser = urllib.request.build_opener(urllib.request.HTTPCookieProcessor())
+        self.call("account/join", name=name, email=f"{name}@example.com", password="wetter-as-it-dries")
+
+    def call(self, export, **arguments):
+        headers = {"Content-Type": "application/json", "Idempotency-Key": str(uuid.uuid4()), "Origin": URL}
+        request = urllib.request.Request(f"{URL}/_calls/{export}", json.dumps(arguments).encode(), headers)
+        return json.loads(self.browser.open(request, timeout=30).read() or "null")
+
+
+def all_at_once(players, act):
+    with ThreadPoolExecutor(len(players)) as pool:
+        list(pool.map(act, players))
+
+
+def play_line(circle, guessers, line):
+    def guess(player):
+        turn = player.call("board/latest", circle_id=circle)["turn"]
+        player.call("rounds/guess", turn=turn, text=f"{line} {guessers.index(player)} ".ljust(60, "🧽"))
+
+    def vote(player):
+        board = player.call("board/latest", circle_id=circle)
+        votes = [{"row": row["index"], "fits_through": line} for row in board["rows"] if not row["is_mine"]]
+        player.call("rounds/vote", turn=board["turn"], votes=votes)
+
+    all_at_once(guessers, guess)
+    all_at_once(guessers, vote)
+
+
+def main():
+    server = start_server()
+    try:
+        riddler, *guessers = [Player(f"player{number}") for number in range(12)]
+        circle = riddler.call("circles/create", name="A full circle")
+        invitation = riddler.call("circles/details", circle_id=circle)["invitation"]
+        all_at_once(guessers, lambda player: player.call("membership/join", invitation=invitation))
+        riddle = {"answer": "é" * 60, "first_line": "é" * 140, "pace": "live"}
+        riddler.call("rounds/start", circle_id=circle, riddle=riddle)
+
+        for line in range(1, 6):
+            play_line(circle, guessers, line)
+            if line == 3:
+                server.kill()
+                server.wait()
+                server = start_server()
+            turn = riddler.call("board/latest", circle_id=circle)["turn"]
+            if line < 5:
+                riddler.call("rounds/add_line", turn=turn, line="é" * 140)
+            else:
+                riddler.call("rounds/reveal_answer", turn=turn)
+
+        # Each guesser made five guesses, and each of those fitted all five lines.
+        standings = riddler.call("scores/scoreboard", circle_id=circle)["standings"]
+        assert [standing["points"] for standing in standings] == [25] * 11 + [0], standings
+    finally:
+        server.kill()
+        server.wait()
+
+
+if __name__ == "__main__":
+    main()
