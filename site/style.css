@@ -16,7 +16,7 @@
   --found-text: light-dark(#664700, #ffdf8f);
 }
 
-body { background: light-dark(#faf6ee, #16131c) }
+body { background: light-dark(#faf6ee, var(--background)) }
 .card { overflow-wrap: anywhere }
 h2 { font: 700 1.35rem / 1.25 var(--font-heading) }
 
@@ -37,7 +37,7 @@ h2 { font: 700 1.35rem / 1.25 var(--font-heading) }
 form.one-line { align-items: start }
 
 .faces { display: flex; flex-wrap: wrap; gap: .2rem }
-.caution { flex: 1; align-self: center }
+.caution { flex: 1 1 16rem; align-self: center }
 .members li { align-items: center; gap: .75rem }
 
 .sign-in { width: 100%; max-width: 24rem; margin-inline: auto }
@@ -47,3 +47,10 @@ form.one-line { align-items: start }
 .sign-in-again[open] { display: grid; gap: 1rem }
 .sign-in-again > .row { order: -1 }
 .sign-in-again::backdrop { background: var(--background) }
+
+/* All five columns of the score table have to fit on a phone. */
+@media (max-width: 40rem) {
+  .score-table :is(th, td) { min-width: 0; padding-inline: .3rem; font-size: .85rem }
+  .score-table .player-name { max-width: 4.5rem; overflow: hidden; text-overflow: ellipsis }
+  .score-table th button { padding-inline: 0; margin-inline: 0; gap: 0 }
+}

@@ -111,7 +111,7 @@ fn cells_of(guess: Guess) -> List<Cell> {
   shown.map(tally => Cell { yes: tally.yes, voters: tally.voters, fits: tally.is_majority() })
 }
 
-pub fn task_of(viewer: Str, round: Round) -> Task {
+fn task_of(viewer: Str, round: Round) -> Task {
   if not round.awaited().has(viewer) { return :nothing }
   match round.stage {
     :guessing => :guess

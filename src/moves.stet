@@ -77,7 +77,7 @@ pub fn Round.accept(edit self, player: Str, row: Int, now: Moment) {
   @since = now
 }
 
-pub fn Round.is_on_latest_line(self, row: Int) -> Bool { @guesses.get(row)?.line == @lines.size }
+fn Round.is_on_latest_line(self, row: Int) -> Bool { @guesses.get(row)?.line == @lines.size }
 
 // Ends the round unsolved, after the fifth line's vote or before it.
 pub fn Round.reveal_answer(edit self, player: Str, now: Moment) {

@@ -4,7 +4,8 @@ import server/scenarios { TestClient, becomes_true, wait }
 import ./account { joined }
 import ./circles { Party, party }
 import ./main { play }
-import ./rounds { board_of, play_line, send_guess, send_line, send_votes, towel_party }
+import ./round { riddle }
+import ./rounds { board_of, play_line, send_guess, send_line, send_votes, towel_party, turn_of }
 
 with scenarios, test_tabs
 
@@ -89,6 +90,7 @@ test "a guess is sealed once, whatever the network does" {
 
 // ## Voting, and the riddler's turn
 
+// `choice` is "That fits too", or the number of the line at which the guess fails.
 fn choose(tab: BrowserTab, guess: Str, choice: Str) {
   tab.click(css("[aria-label=\"{guess}\"] button", text: choice))
 }
@@ -104,11 +106,11 @@ test "the ballot has the others' guesses, and the grid shows the votes once all 
     // Di's moon was shut out, and her mop is her own.
     tab = table_tab(di, id)
     expect tab.texts(css(".candidate strong")) == ["sponge", "robe", "soap", "bath mat"]
-    expect tab.texts(css(".ballot li:first-child button")) == ["That fits too", "Fails at line 2"]
+    expect tab.texts(css(".ballot li:first-child button")) == ["That fits too", "2"]
     choose(tab, "Bo's sponge", "That fits too")
-    choose(tab, "Cy's robe", "Fails at line 2")
-    choose(tab, "Bo's soap", "Fails at line 1")
-    choose(tab, "Bo's soap", "Fails at line 2")
+    choose(tab, "Cy's robe", "2")
+    choose(tab, "Bo's soap", "1")
+    choose(tab, "Bo's soap", "2")
     expect tab.is_disabled("Send my votes") and tab.is_visible("1 left to judge")
 
     // Someone else's ballot arrives, and what Di has chosen stays.
@@ -211,5 +213,36 @@ test "the riddler ends a round early, and anyone can then start the next" {
     expect tab.is_visible("Riddle 2, by Cy") and tab.texts(css(".secret strong")) == [idea]
     wait(1h)
     expect not board_of(friends.cy, friends.id).is_overdue
+  })
+}
+
+test "a guess that arrives after the round has moved on is refused, and its player is told" {
+  play(() => {
+    friends = towel_party()
+    play_line(friends, ["sponge", "robe"])
+    late = table_tab(friends.di, friends.id)
+    wait(3m)
+    late.set_network(:late_request(2s))
+    guess(late, "towel")
+    friends.bo.send(Server.rounds.move_on(turn_of(friends.bo, friends.id)))
+    expect becomes_true(
+      10s,
+      () => late.screen().contains("The round has moved on since you saw it"),
+    )
+    expect board_of(friends.bo, friends.id).rows.size == 2
+  })
+}
+
+test "of two friends who lock in a riddle at once, the second is told, and gets to guess" {
+  play(() => {
+    Party { id, ann, bo, .. } = party()
+    slow = table_tab(bo, id)
+    slow.type("The secret answer", "a candle")
+    slow.type("The first line", "I'm tall when I'm young.")
+    slow.set_network(:late_request(2s))
+    slow.click("Lock it in")
+    ann.send(Server.rounds.start(id, riddle))
+    expect becomes_true(10s, () => slow.screen().contains("Someone has just started a riddle"))
+    expect becomes_true(10s, () => slow.is_visible("Seal it"))
   })
 }

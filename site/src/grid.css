@@ -32,5 +32,5 @@ small { display: block; font-weight: 400; color: var(--muted-foreground) }
 @media (max-width: 40rem) {
   th, td { padding-inline: .08rem }
   thead th:last-child { width: 3rem }
-  .fits, .fails { flex-direction: column; font-size: .7rem; line-height: 1.1 }
+  .fits, .fails { flex-direction: column; font-size: .7rem; line-height: 1.1; white-space: nowrap }
 }

@@ -77,7 +77,7 @@ view NewCircleForm() {
         <input
           name="name"
           aria-label="Circle name"
-          placeholder="A name, such as Sunday Sphinxes"
+          placeholder="Give it a name"
           required
           autocomplete="off"
         />

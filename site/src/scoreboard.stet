@@ -28,7 +28,7 @@ pub view ScoreList(standings: List<Standing>) {
 
 pub view ScoreTable(standings: List<Standing>) {
   live columns = [
-    data_table.column("name", "Player", cell_class: "wrap"),
+    data_table.column("name", "Player", cell_class: "player-name"),
     data_table.column("from_fits", "Fits"),
     data_table.column("from_answers", "Solves"),
     data_table.column("from_riddles", "Riddles"),

@@ -11,13 +11,13 @@ pub view BallotForm(board: Board, rows: List<Int>) {
 
   <hgroup>
     <h2>"Be honest. Does it fit?"</h2>
-    <p>"None of these matched the answer. Which could have, going by every line so far?"</p>
+    <p>"None of these matched the answer. Say whether each fits every line so far, or pick the first line that rules it out."</p>
   </hgroup>
   <ul class="ballot">
     for row in board.rows if rows.has(row.index) {
       <BallotRow
         row={row}
-        line_count={board.lines.size}
+        lines={board.lines}
         choice={@choices.get(row.index)}
         on.choose={@choices[row.index] = value}
       />
@@ -38,7 +38,7 @@ pub view BallotForm(board: Board, rows: List<Int>) {
 }
 
 // A guess that's been voted on before is only judged against the new line.
-view BallotRow(row: Row, line_count: Int, choice: Int?, on.choose: Int) {
+view BallotRow(row: Row, lines: List<Text>, choice: Int?, on.choose: Int) {
   live first_open_line = row.cells.size + 1
 
   <li>
@@ -53,14 +53,23 @@ view BallotRow(row: Row, line_count: Int, choice: Int?, on.choose: Int) {
       </small>
     </div>
     <div class="choices" role="group" aria-label="{row.author}'s {row.text}">
-      <button class="yes" aria-pressed={choice == line_count} on.click={on.choose(line_count)}>
+      <button class="yes" aria-pressed={choice == lines.size} on.click={on.choose(lines.size)}>
         "That fits too"
       </button>
-      for line in @first_open_line..=line_count {
-        <button class="no" aria-pressed={choice == line - 1} on.click={on.choose(line - 1)}>
-          "Fails at line {line}"
-        </button>
-      }
+      <span class="lines">
+        <span class="muted" aria-hidden="true">"or fails at line"</span>
+        for line in @first_open_line..=lines.size {
+          <button
+            class="no"
+            aria-label="Fails at line {line}"
+            title={lines[line - 1]}
+            aria-pressed={choice == line - 1}
+            on.click={on.choose(line - 1)}
+          >
+            "{line}"
+          </button>
+        }
+      </span>
     </div>
   </li>
 }
