@@ -130,6 +130,7 @@ test "the ballot has the others' guesses, and the grid shows the votes once all 
     expect grid_row(riddler, 6) == ["mop", "1/2", "0"]
     expect riddler.texts(css(".cell.fails")) == ["1/2", "0/2", "0/2", "1/2"]
     expect riddler.texts(css("ul.standing li")) == ["sponge", "bath mat"]
+    expect riddler.texts(css(".near-misses button")) == ["soap", "bath mat", "mop"]
 
     riddler.type("Your next line", "You throw me in when you give up.")
     riddler.click("Post line 3")
@@ -166,7 +167,7 @@ test "after the fifth line's vote, the riddler can only reveal the answer" {
     expect not riddler.is_visible("Your next line")
     riddler.click("Reveal the answer")
     expect grid_row(riddler, 1) == ["robe", "2/2", "2/2", "2/2", "2/2", "2/2", "5"]
-    expect board_of(friends.bo, friends.id).turn.stage == :stumped
+    expect riddler.is_visible("Nobody got it, so Ann earns nothing.")
   })
 }
 
@@ -203,6 +204,7 @@ test "the riddler ends a round early, and anyone can then start the next" {
     riddler.click("End it")
     tab = table_tab(friends.cy, friends.id)
     expect tab.texts(css(".answer strong")) == ["a towel"]
+    expect tab.is_visible("The round was ended early.")
 
     tab.click("Write a riddle")
     tab.click("Inspire me")

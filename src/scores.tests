@@ -1,10 +1,10 @@
 import test_tabs { css }
 import server/scenarios
-import ./circles { Party }
+import ./circles { Party, party }
 import ./main { play }
 import ./playing { settle, table_tab }
 import ./round { riddle }
-import ./rounds { play_line, send_guess, send_line, send_votes, towel_party }
+import ./rounds { play_line, send_guess, send_line, send_votes, towel_party, turn_of }
 
 with scenarios, test_tabs
 
@@ -53,5 +53,17 @@ test "the player who has gone longest without a riddle is up next, unless they s
     settle()
     expect second.is_visible("It's your turn to riddle")
     expect second.has_text(css(".score-list .away"), "Bo")
+  })
+}
+
+test "once everyone has had a go, the turn goes to whoever's riddle was longest ago" {
+  play(() => {
+    Party { id, ann, bo, cy, di } = party()
+    for riddler in [copy ann, cy, bo, di, copy ann] {
+      riddler.send(Server.rounds.start(id, riddle))
+      riddler.send(Server.rounds.reveal_answer(turn_of(riddler, id)))
+    }
+
+    expect table_tab(ann, id).is_visible("Cy is up next")
   })
 }

@@ -11,7 +11,9 @@ pub view BallotForm(board: Board, rows: List<Int>) {
 
   <hgroup>
     <h2>"Be honest. Does it fit?"</h2>
-    <p>"None of these matched the answer. Say whether each fits every line so far, or pick the first line that rules it out."</p>
+    <p>
+      "None of these matched the answer. Say whether each fits every line so far, or pick the first line that rules it out."
+    </p>
   </hgroup>
   <ul class="ballot">
     for row in board.rows if rows.has(row.index) {
