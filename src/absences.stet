@@ -22,6 +22,8 @@ pub fn Round.deal_out(edit self, player: Str, now: Moment) {
 pub fn Round.move_on(edit self, player: Str, now: Moment) -> List<Text> {
   // Nobody is left behind before their time is up, or after they've done their part.
   claim if succeeds { now >= old @since + @pace.limit and result == old @awaited() }
+  claim if succeeds and old @stage == :guessing { result.all(left => not @has_guessed(left)) }
+  claim if succeeds and old @stage == :voting { result.all(left => not @has_voted(left)) }
   claim every guesser in old @guessers {
     @guessers.has(guesser) or (succeeds and result.has(guesser))
   }

@@ -44,7 +44,11 @@ pub fn Guess.lines_fitted(self) -> Size {
 }
 
 // Whether it's a wrong guess that no line has shut out yet.
-pub fn Guess.is_standing(self) -> Bool { @verdict == :wrong and @lines_fitted() == @tallies.size }
+pub fn Guess.is_standing(self) -> Bool {
+  claim result == (@verdict == :wrong and @tallies.all(tally => tally.is_majority()))
+
+  @verdict == :wrong and @lines_fitted() == @tallies.size
+}
 
 pub fn Guess.points(self) -> Size {
   claim if @verdict != :wrong { result == points_for_answer }

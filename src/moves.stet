@@ -11,6 +11,11 @@ pub fn Round.guess(edit self, player: Str, text: Phrase?, now: Moment) {
   claim succeeds == (old @stage == :guessing and (old @awaited()).has(player) and is_new)
   claim if succeeds { @sealed.has(SealedGuess { author: player, text }) }
 
+  // The last one in opens them all, and no earlier one does.
+  claim if succeeds {
+    (@stage != :guessing) == (old @guessers).all(guesser => @has_guessed(guesser))
+  }
+
   if player == @riddler { fail calls.forbidden("You can't guess at your own riddle.") }
   if @stage != :guessing {
     fail calls.invalid("The guesses for this line have been opened.")
