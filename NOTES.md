@@ -15,7 +15,7 @@
 
 ## Rules that must always hold
 Who may see and do what:
-- A visitor can sign in, create an account and read how to play, and nothing else.
+- A visitor can create an account, sign in, reset a password and read how to play, and nothing else.
 - Friends play in a circle. Only its members see its name, players, riddles and scores, except that
   whoever has its invitation link sees its name and who is in it, and can join.
 - Only a circle's host can remove someone else from it. Nobody is in charge of the whole site.
@@ -36,7 +36,7 @@ The game:
 ## Other rules that a player would notice
 - A circle has up to 12 members, and plays one round at a time. Any member can start the next.
 - A line can only be posted while at least two others are playing, since someone has to vote.
-- A tied vote isn't a majority.
+- A tied vote isn't a majority, and a guess that nobody is left to vote on is shut out.
 - A guesser may pass on a line, and still votes on it.
 - Case, accents, spaces, everyday punctuation and a leading "a", "an" or "the" don't matter in a
   guess. A plural is a different word, which the riddler can accept as a near miss.
@@ -53,5 +53,8 @@ The game:
 - The riddler can end a round early, and it ends if they leave. The answer is shown, points that
   were earned are kept, and guesses that were still sealed are never opened.
 - Removing someone replaces the invitation link, so that they can't use it to come back.
+- The host can also replace the link at any time.
+- The scoreboard lists current members, and someone who comes back gets their points back. Whoever
+  has gone longest without a riddle is shown as up next.
 - If the host leaves, whoever has been in the circle longest takes over. Once everyone has left,
   nobody can get back in.
