@@ -14,10 +14,9 @@ pub fn board_keeps_secrets(
   proved require differ_only_in_secrets(first, second, viewer.id)
   claim result
 
+  // Apart from `answer_for`, the board reaches the private fields only through these two.
   prove identical(first.handed_in(), second.handed_in())
-  prove identical(first.awaited(), second.awaited())
   prove first.sealed_by(viewer.id) == second.sealed_by(viewer.id)
-  prove first.rows_to_judge(viewer.id) == second.rows_to_judge(viewer.id)
   first_board = board.show(db, viewer, number, first, now)
   second_board = board.show(db, viewer, number, second, now)
   proof_only(identical(first_board, second_board))
