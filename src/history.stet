@@ -6,15 +6,24 @@ pub fn Round.continues(self, earlier: Round) -> Bool {
   if earlier.stage.is_over() { return self == earlier }
   @riddler == earlier.riddler
     and @answer == earlier.answer
+    and @pace == earlier.pace
     and begins_with(@lines, earlier.lines)
     and @keeps_grid_of(earlier)
     and @keeps_what_was_handed_in(earlier)
 }
 
-// The grid can gain rows and cells, but those that it has stay as they are.
+// The grid can gain rows and cells, but those that it has stay as they are. The one exception is
+// that a wrong guess on the latest line can be accepted, once its vote is over.
 fn Round.keeps_grid_of(self, earlier: Round) -> Bool {
-  @guesses.size >= earlier.guesses.size
-    and every row in 0..earlier.guesses.size { keeps_row(@guesses[row], earlier.guesses[row]) }
+  @guesses.size >= earlier.guesses.size and every row in 0..earlier.guesses.size {
+    keeps_row(@guesses[row], earlier.guesses[row]) and @keeps_verdict(row, earlier)
+  }
+}
+
+fn Round.keeps_verdict(self, row: Int, earlier: Round) -> Bool {
+  (verdict, was) = (@guesses[row].verdict, earlier.guesses[row])
+  verdict == was.verdict
+    or (verdict == :accepted and earlier.stage == :riddling and was.line == earlier.lines.size)
 }
 
 fn keeps_row(guess: Guess, earlier: Guess) -> Bool {

@@ -233,16 +233,37 @@ test "a round doesn't continue an earlier one if anything in that was edited or 
   expect later.continues(earlier) and not earlier.continues(later)
 
   var edited = copy later
-  match each(0..6) {
+  match each(0..9) {
     0 => edited.answer = "a flannel"
     1 => edited.lines[0] = "I live in the kitchen."
     2 => edited.riddler = "ed"
     3 => edited.guesses[0].text = "soap"
     4 => edited.guesses[1].author = "di"
-    else => edited.guesses[1].tallies[0].yes = 2
+    5 => edited.guesses[1].tallies[0].yes = 2
+    6 => edited.guesses[0].line = 0
+    7 => edited.pace = :relaxed
+    else => edited.guesses[0].verdict = :correct
   }
 
   expect not edited.continues(earlier)
+}
+
+// The round as it would be if a row were accepted, whether or not that's allowed.
+fn with_accepted(round: Round, row: Int) -> Round {
+  var guesses = copy round.guesses
+  guesses[row].verdict = :accepted
+  Round { ..round, guesses, stage: :solved }
+}
+
+test "a verdict only changes when a guess on the latest line is accepted, after its vote" {
+  var round = towel()
+  all_guess(edit round, ["sponge", "", ""])
+  all_vote(edit round, [1])
+  round.add_line("ann", "I get wetter as I dry.", friends, start)
+  all_guess(edit round, ["", "bath towel", ""])
+  expect not with_accepted(round, 1).continues(round)
+  all_vote(edit round, [2, 2])
+  expect with_accepted(round, 1).continues(round) and not with_accepted(round, 0).continues(round)
 }
 
 test "a sealed guess can't be swapped, and a finished round can't be reopened" {
