@@ -64,6 +64,9 @@ pub fn Guess.points(self) -> Size {
 }
 
 pub fn Ballot.says_fits(self, row: Int, line: Int) -> Bool {
+  // A ballot says yes only if it has a vote on that very guess, which reaches as far as the line.
+  claim result == any vote in @votes { vote.row == row and line <= vote.fits_through }
+
   @votes.any(vote => vote.row == row and vote.fits_through >= line)
 }
 

@@ -41,6 +41,31 @@ pub fn Round.guess(edit self, player: Str, text: Phrase?, now: Moment) {
 
 // Hands in a ballot, which has a vote for each of the player's `rows_to_judge`, in order.
 pub fn Round.vote(edit self, player: Str, votes: [Vote], now: Moment) {
+  // Any guesser who hasn't voted can, whatever their votes say, and nobody else can.
+  spec may_vote =
+    old @stage == :voting and (old @guessers).has(player) and not old @has_voted(player)
+  claim succeeds == (may_vote and votes.map(vote => vote.row) == old @rows_to_judge(player))
+  claim if fails { identical(self, old self) }
+
+  // It's kept as it was sent, and says that each guess fits just the lines that its vote reaches.
+  claim if succeeds { @ballots == old @ballots + [Ballot { voter: player, votes }] }
+  claim if succeeds {
+    every vote in votes {
+      every line in 1..=@lines.size {
+        @ballots[@ballots.size - 1].says_fits(vote.row, line) == (line <= vote.fits_through)
+      }
+    }
+  }
+
+  // The last one in starts the count, and no earlier one does.
+  spec is_last = every guesser in old @guessers {
+    guesser == player or not old @owes_ballot(guesser)
+  }
+
+  claim if succeeds {
+    @stage == if is_last { Stage.riddling } else { Stage.voting }
+  }
+
   if player == @riddler { fail calls.forbidden("The riddler doesn't vote.") }
   if @stage != :voting { fail calls.invalid("There's no vote going on just now.") }
   if not @guessers.has(player) { fail calls.invalid("You can vote from the next line on.") }
@@ -50,6 +75,10 @@ pub fn Round.vote(edit self, player: Str, votes: [Vote], now: Moment) {
   }
 
   @ballots.push(Ballot { voter: player, votes })
+  prove every guesser in @guessers {
+    @owes_ballot(guesser) == (guesser != player and old @owes_ballot(guesser))
+  }
+
   @advance(now)
 }
 
@@ -107,6 +136,15 @@ fn Round.check_riddlers_turn(self, player: Str) {
 
 // Goes on to the next stage if nobody is holding this one up.
 fn Round.advance(edit self, now: Moment) {
+  claim if old @stage == :voting {
+    @stage
+      == if (old @guessers).any(guesser => old @owes_ballot(guesser)) {
+        Stage.voting
+      } else {
+        Stage.riddling
+      }
+  }
+
   if @stage == :guessing and @awaited().is_empty() { @open_guesses(now) }
 
   // This follows at once if there's nothing to vote on.

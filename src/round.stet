@@ -122,11 +122,35 @@ fn Round.has_guessed(self, player: Str) -> Bool { @sealed.any(it => it.author ==
 
 fn Round.has_voted(self, player: Str) -> Bool { @ballots.any(it => it.voter == player) }
 
+spec fn Round.has_guess_to_judge(self, player: Str) -> Bool {
+  any guess in @guesses { guess.is_standing() and guess.author != player }
+}
+
+spec fn Round.owes_ballot(self, player: Str) -> Bool {
+  @has_guess_to_judge(player) and not @has_voted(player)
+}
+
 // The rows of the grid that go on a guesser's ballot.
 pub fn Round.rows_to_judge(self, voter: Str) -> List<Int> {
+  // They're the others' guesses that are still standing, each once, from the top down.
+  claim every row in result { 0 <= row < @guesses.size }
+  claim every row, guess in @guesses {
+    result.has(row) == (guess.is_standing() and guess.author != voter)
+  }
+
+  claim every i in 0..result.size {
+    every j in 0..i { result[j] < result[i] }
+  }
+
+  claim result.is_empty() == not @has_guess_to_judge(voter)
+
   var rows = List<Int>()
   for row, guess in @guesses {
     if guess.is_standing() and guess.author != voter { rows.push(row) }
+  }
+
+  prove if rows.size > 0 {
+    @guesses[rows[0]].is_standing() and @guesses[rows[0]].author != voter
   }
 
   rows
@@ -134,6 +158,15 @@ pub fn Round.rows_to_judge(self, voter: Str) -> List<Int> {
 
 // The players who still have to act before the round can go on.
 pub fn Round.awaited(self) -> List<Text> {
+  claim every player: Text {
+    result.has(player) == match @stage {
+      :guessing => @guessers.has(player) and not @has_guessed(player)
+      :voting => @guessers.has(player) and @owes_ballot(player)
+      :riddling => player == @riddler
+      else => false
+    }
+  }
+
   done = @handed_in()
   @with_a_part().filter(player => not done.has(player))
 }

@@ -104,6 +104,20 @@ test "a ballot has one vote on each of the others' guesses, and each guesser has
   expect vote(edit round, each("bo", "ann", "ed"), [1, 1, 1]) fails _
 }
 
+test "a vote for lines that don't exist earns no more than the lines that do" {
+  var round = towel()
+  all_guess(edit round, ["sponge", "robe", ""])
+  all_vote(edit round, [Int.max_value(), Int.min_value()])
+  expect scores(round) == [0, 1, 0, 0]
+
+  // Nor is it carried over to the next line.
+  round.add_line("ann", "I get wetter as I dry.", friends, start)
+  all_guess(edit round, ["", "", ""])
+  expect round.awaited() == ["cy", "di"]
+  all_vote(edit round, [1])
+  expect scores(round) == [0, 1, 0, 0]
+}
+
 test "nobody waits for a guesser who has nothing to vote on" {
   var one_guess = towel(), no_guesses = towel()
   all_guess(edit one_guess, ["sponge", "", ""])
