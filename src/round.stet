@@ -1,6 +1,7 @@
 // One riddle, from its first line to its answer. The answer, the sealed guesses and the ballots are
 // private to this module, so other code can only learn of them through the functions here.
 part absences
+part grid
 part history
 part moves
 part secrecy
@@ -39,6 +40,8 @@ pub type Round {
   ballots: List<Ballot> = [],
 }
   claim every method { @continues(old self) }
+  claim every method { @adds_just_the_sealed_guesses(old self) }
+  claim every method { @adds_one_row_each(old self) }
   claim 1 <= @lines.size <= max_lines
   claim not @guessers.has(@riddler)
   // No guess reaches the grid until every guesser on its line has handed one in.
