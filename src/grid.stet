@@ -22,3 +22,39 @@ pub spec fn Round.adds_one_row_each(self, earlier: Round) -> Bool {
     }
   }
 }
+
+// ## Cells
+
+// Whether a line's vote has been counted since `earlier`.
+spec fn Round.was_counted(self, earlier: Round) -> Bool {
+  earlier.stage is :guessing | :voting and @stage == :riddling
+}
+
+// Whether a row is yet to come, or was still standing.
+spec fn Round.is_open_to_votes(self, row: Int) -> Bool {
+  row >= @guesses.size or @guesses[row].is_standing()
+}
+
+spec fn Round.cell_count(self, row: Int) -> Int {
+  if row < @guesses.size { @guesses[row].tallies.size } else { 0 }
+}
+
+// The grid gains cells only when a vote is counted. Each guess that was standing then has one for
+// every line, and each new cell is the tally of the ballots that were handed in.
+pub spec fn Round.adds_just_the_counted_cells(self, earlier: Round) -> Bool {
+  every row, guess in @guesses {
+    is_judged = @was_counted(earlier) and earlier.is_open_to_votes(row)
+    guess.tallies.size == (if is_judged { @lines.size } else { earlier.cell_count(row) })
+      and every i in earlier.cell_count(row)..guess.tallies.size {
+        guess.tallies[i] == guess.tally(row, i + 1, @ballots)
+      }
+  }
+}
+
+// No guess is judged until every guesser on the line, apart from its author, has voted.
+pub spec fn Round.counts_only_a_full_vote(self, earlier: Round) -> Bool {
+  every row, guess in @guesses {
+    guess.tallies.size == earlier.cell_count(row)
+      or every guesser in @guessers { guesser == guess.author or @has_voted(guesser) }
+  }
+}

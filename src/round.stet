@@ -42,6 +42,8 @@ pub type Round {
   claim every method { @continues(old self) }
   claim every method { @adds_just_the_sealed_guesses(old self) }
   claim every method { @adds_one_row_each(old self) }
+  claim every method { @adds_just_the_counted_cells(old self) }
+  claim every method { @counts_only_a_full_vote(old self) }
   claim 1 <= @lines.size <= max_lines
   claim not @guessers.has(@riddler)
   // No guess reaches the grid until every guesser on its line has handed one in.
