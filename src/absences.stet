@@ -5,6 +5,14 @@ pub fn Round.deadline(self) -> Moment { @since + @pace.limit }
 
 // Lets a player guess at the latest line, if its guesses are still sealed.
 pub fn Round.deal_in(edit self, player: Str, now: Moment) {
+  spec is_let_in =
+    old @stage == :guessing and player != old @riddler and not (old @guessers).has(player)
+  claim identical(
+    self,
+    if is_let_in { Round { ..old self, guessers: @guessers, since: now } } else { old self },
+  )
+  claim if is_let_in { @guessers == old @guessers + [Text(player)] }
+
   if @stage != :guessing or player == @riddler or @guessers.has(player) { return }
   @guessers.push(player)
   @since = now  // They get as long as everyone else did.
@@ -12,6 +20,14 @@ pub fn Round.deal_in(edit self, player: Str, now: Moment) {
 
 // Stops waiting for a player. Whatever they've handed in still counts.
 pub fn Round.deal_out(edit self, player: Str, now: Moment) {
+  // Nobody else is taken off the list of guessers, or put on it.
+  claim every other: Text {
+    other == player or @guessers.has(other) == (old @guessers).has(other)
+  }
+
+  claim @stage.is_over() or not @guessers.has(player)
+  claim @sealed == old @sealed and @ballots == old @ballots
+
   if @stage.is_over() { return }
   if player == @riddler { return @end_unsolved(now) }
   @guessers.retain(guesser => guesser != player)

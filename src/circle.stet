@@ -19,7 +19,13 @@ pub fn Circle.has(self, player: Str) -> Bool { @seats.any(seat => seat.player ==
 // The host is whoever has been in the circle longest.
 pub fn Circle.is_host(self, player: Str) -> Bool { @seats.first()?.player == player }
 
+pub fn Circle.is_playing(self, player: Str) -> Bool {
+  @seats.any(seat => seat.player == player and seat.is_playing)
+}
+
 pub fn Circle.playing(self) -> List<Text> {
+  claim every player: Text { result.has(player) == @is_playing(player) }
+
   @seats.filter(seat => seat.is_playing).map(seat => seat.player)
 }
 
@@ -32,10 +38,34 @@ pub fn Circle.add(edit self, player: Str) {
   @seats.push(Seat { player })
 }
 
-pub fn Circle.remove(edit self, player: Str) { @seats.retain(seat => seat.player != player) }
+pub fn Circle.remove(edit self, player: Str) {
+  // Everyone else keeps their seat.
+  claim every other: Text { @has(other) == (old @has(other) and other != player) }
+  claim every seat in @seats { (old @seats).has(seat) and seat.player != player }
+
+  @seats.retain(seat => seat.player != player)
+}
 
 pub fn Circle.set_playing(edit self, player: Str, is_playing: Bool) {
+  // No other seat changes.
+  claim @seats.size == old @seats.size
+  claim every i, seat in old @seats {
+    @seats[i] == if seat.player == player { Seat { ..seat, is_playing } } else { seat }
+  }
+
   for edit seat in @seats {
     if seat.player == player { seat.is_playing = is_playing }
+  }
+}
+
+pub fn Circle.sit_out(edit self, players: [Text]) {
+  // No other seat changes.
+  claim @seats.size == old @seats.size
+  claim every i, seat in old @seats {
+    @seats[i] == if players.has(seat.player) { Seat { ..seat, is_playing: false } } else { seat }
+  }
+
+  for edit seat in @seats {
+    if players.has(seat.player) { seat.is_playing = false }
   }
 }

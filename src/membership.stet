@@ -80,6 +80,11 @@ fn unseat(edit db: State, member: Member, player: Str, now: Moment) {
 }
 
 fn renew_invitation(edit db: State, edit tx: Tx, host: Member) {
+  claim identical(db.rounds, old db.rounds)
+  claim every id: Text {
+    identical(db.circles.row(id)?.seats, old db.circles.row(id)?.seats)
+  }
+
   invitation = tx.new_id()
   _ = db.circles.update(host.circle_id, circle => { circle.invitation = invitation })
 }

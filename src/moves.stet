@@ -86,6 +86,11 @@ pub fn Round.vote(edit self, player: Str, votes: [Vote], now: Moment) {
 
 // Posts the next line, for whichever of the circle's members are playing now.
 pub fn Round.add_line(edit self, player: Str, line: Line, players: [Text], now: Moment) {
+  // A new line waits for everyone who is playing.
+  claim if succeeds {
+    @lines == old @lines + [line] and @is_fresh_line_for(players, now)
+  }
+
   @check_riddlers_turn(player)
   if @lines.size >= max_lines {
     fail calls.invalid("A riddle can't have more than five lines.")
@@ -136,6 +141,10 @@ fn Round.check_riddlers_turn(self, player: Str) {
 
 // Goes on to the next stage if nobody is holding this one up.
 fn Round.advance(edit self, now: Moment) {
+  claim if old @stage == :guessing {
+    (@stage != :guessing) == (old @guessers).all(guesser => @has_guessed(guesser))
+  }
+
   claim if old @stage == :voting {
     @stage
       == if (old @guessers).any(guesser => old @owes_ballot(guesser)) {

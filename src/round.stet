@@ -44,6 +44,8 @@ pub type Round {
   claim every method { @adds_one_row_each(old self) }
   claim every method { @adds_just_the_counted_cells(old self) }
   claim every method { @counts_only_a_full_vote(old self) }
+  // Only these moves change who a line is waiting for, and each has a claim that says how.
+  claim every method except [add_line, deal_in, deal_out, move_on] { @guessers == old @guessers }
   claim 1 <= @lines.size <= max_lines
   claim not @guessers.has(@riddler)
   // No guess reaches the grid until every guesser on its line has handed one in.
@@ -87,6 +89,18 @@ pub data Riddle { answer: Phrase, first_line: Line, pace: Pace }
 
 // `players` are the circle's members who are playing, and may include the riddler.
 pub fn Round.new(riddler: Str, riddle: Riddle, players: [Text], now: Moment) -> Round {
+  claim succeeds == (players.count(player => player != riddler) >= 2)
+
+  // It has the riddle as it was sent, and waits for everyone else who is playing.
+  claim if succeeds {
+    result.riddler == riddler
+      and result.answer == riddle.answer
+      and result.lines == [riddle.first_line]
+      and result.pace == riddle.pace
+      and result.guesses.is_empty()
+      and result.is_fresh_line_for(players, now)
+  }
+
   Round {
     riddler,
     pace: riddle.pace,
@@ -95,6 +109,18 @@ pub fn Round.new(riddler: Str, riddle: Riddle, players: [Text], now: Moment) -> 
     guessers: guessers_among(players, riddler),
     since: now,
   }
+}
+
+// Whether the latest line has just been posted, with nothing handed in, and is waiting for all of
+// `players` but the riddler.
+spec fn Round.is_fresh_line_for(self, players: [Text], now: Moment) -> Bool {
+  @stage == :guessing
+    and @since == now
+    and @sealed.is_empty()
+    and @ballots.is_empty()
+    and every player: Text {
+      @guessers.has(player) == (players.has(player) and player != @riddler)
+    }
 }
 
 fn guessers_among(players: [Text], riddler: Str) -> List<Text> {

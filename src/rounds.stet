@@ -57,9 +57,7 @@ export mutation move_on(user: User, edit db: State, now: Now, turn: Turn) {
   member = access.member(db, user, turn.circle_id)
   var late = List<Text>()
   play(edit db, member, turn, (edit round) => { late = round.move_on(member.id, now) })
-  _ = db.circles.update(member.circle_id, circle => {
-    for player in late { circle.set_playing(player, false) }
-  })
+  _ = db.circles.update(member.circle_id, circle => circle.sit_out(late))
 }
 
 fn play(edit db: State, member: Member, turn: Turn, make_move: fn(edit Round) fails CallError) {

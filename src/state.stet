@@ -6,6 +6,7 @@ import server/private_rows { Private }
 import server/saved_state
 import server/store
 import ./circle { Circle }
+import ./fair_play { Move }
 import ./round { Round }
 
 // A form shows the message that follows each `where`.
@@ -85,7 +86,26 @@ pub State is saved_state.Stored {
     kept_never_edited =
       tx.keeps_rule("the answer, the lines and the guesses are never edited", never_edited)
     proved require kept_never_edited
+
+    waits_for_all = all_moves(before, after, move => move.waits_for_all_who_play())
+    kept_waits_for_all = tx.keeps_rule("nobody who is playing is left out of a line", waits_for_all)
+    proved require kept_waits_for_all
+
+    drops_fairly = all_moves(before, after, move => move.drops_only_the_absent(tx.user_id, tx.now))
+    kept_drops_fairly =
+      tx.keeps_rule("a guesser is only dropped if they go or are late", drops_fairly)
+    proved require kept_drops_fairly
   }
+}
+
+// Whether `rule` is true of each round that was started or changed.
+fn all_moves(before: State, after: State, rule: fn(Move) -> Bool) -> Bool {
+  after.rounds.all_changes(before.rounds, (key, earlier, later) => {
+    reader = private_rows.read_as(key.0)
+    circle = after.circles.get(key.0) else return false
+    round = later?.read(reader) else return false
+    rule(Move { circle, earlier: earlier?.read(reader), later: round })
+  })
 }
 
 // Whether everyone in `source`, apart from `player`, is in `target` too.

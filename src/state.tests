@@ -2,7 +2,7 @@
 // would notice if a rule were weakened or removed.
 
 import ./circle { Seat }
-import ./round { Riddle, friends, riddle, start, towel }
+import ./round { Riddle, all_guess, friends, riddle, start, towel }
 
 fn circle_of(players: [Str]) -> Circle {
   Circle { name: "Sphinxes", invitation: "link", seats: players.map(player => Seat { player }) }
@@ -12,16 +12,25 @@ fn put_round(edit current: State, round: Round) {
   current.rounds.put(("1", 1), Private("1", round))
 }
 
-// Returns whether the rules let `user_id` make this edit, where Ann hosts Bo and Cy, and has
+// Returns the rule that `user_id` would break by this edit, where Ann hosts Bo, Cy and Di, and has
 // posted a riddle.
-fn is_allowed(user_id: Str, make_edit: fn(edit State)) -> Bool {
+fn broken_by(
+  user_id: Str,
+  make_edit: fn(edit State),
+  round: Round = towel(),
+  now: Moment = start,
+) -> Text? {
   var before = State {}
-  before.circles.insert("1", circle_of(["ann", "bo", "cy"]))
-  put_round(edit before, towel())
-  var after = copy before, tx = saved_state.fake_tx(user_id, Moment.epoch())
+  before.circles.insert("1", circle_of(["ann", "bo", "cy", "di"]))
+  put_round(edit before, round)
+  var after = copy before, tx = saved_state.fake_tx(user_id, now)
   make_edit(edit after)
   saved_state.run_rules(before, after, edit tx)
-  tx.broken_rule is none
+  tx.broken_rule.map(error => "{error}")
+}
+
+fn is_allowed(user_id: Str, make_edit: fn(edit State)) -> Bool {
+  broken_by(user_id, make_edit) is none
 }
 
 test "nobody sets someone else's name" {
@@ -34,13 +43,13 @@ fn may_seat(user_id: Str, players: [Str]) -> Bool {
 }
 
 test "nobody is put in a circle by someone else" {
-  expect may_seat("di", ["ann", "bo", "cy", "di"])
-  expect not may_seat("ann", ["ann", "bo", "cy", "di"])
+  expect may_seat("ed", ["ann", "bo", "cy", "di", "ed"])
+  expect not may_seat("ann", ["ann", "bo", "cy", "di", "ed"])
 }
 
 test "only the host removes someone else" {
-  expect may_seat(each("ann", "cy"), ["ann", "bo"])
-  expect not may_seat(each("bo", "di"), ["ann", "bo"])
+  expect may_seat(each("ann", "cy"), ["ann", "bo", "di"])
+  expect not may_seat(each("bo", "ed"), ["ann", "bo", "di"])
   expect not is_allowed("bo", current => current.circles.remove("1"))
 }
 
@@ -48,13 +57,53 @@ test "only a circle's members play in it" {
   var guessed = towel()
   guessed.guess("bo", "sponge", start)
   expect is_allowed("bo", current => put_round(edit current, guessed))
-  expect not is_allowed("di", current => put_round(edit current, guessed))
+  expect broken_by("ed", current => put_round(edit current, guessed))
+    == "only a circle's members play in it"
 }
 
 test "a round can't be swapped for one with another answer or line, or be removed" {
   edited =
     each(Riddle { ..riddle, answer: "a sponge" }, Riddle { ..riddle, first_line: "I'm soft." })
   swapped = Round("ann", edited, friends, start)
-  expect not is_allowed("ann", current => put_round(edit current, swapped))
-  expect not is_allowed("ann", current => current.rounds.remove(("1", 1)))
+  rule = "the answer, the lines and the guesses are never edited"
+  expect broken_by("ann", current => put_round(edit current, swapped)) == rule
+  expect broken_by("ann", current => current.rounds.remove(("1", 1))) == rule
+}
+
+test "nobody who is playing is left out of a line" {
+  rule = "nobody who is playing is left out of a line"
+  var passed = towel(), dropped = towel()
+  all_guess(edit passed, ["", "", ""])
+  var for_all = copy passed, for_two = copy passed
+  for_all.add_line("ann", "I get wetter as I dry.", friends, start)
+  for_two.add_line("ann", "I get wetter as I dry.", ["bo", "cy"], start)
+  expect broken_by("ann", current => put_round(edit current, for_all), round: passed) is none
+  expect broken_by("ann", current => put_round(edit current, for_two), round: passed) == rule
+
+  dropped.deal_out("di", start)
+  expect broken_by("di", current => put_round(edit current, dropped)) == rule
+}
+
+// Has Di sit out, and stops waiting for her.
+fn bench_di(edit current: State, round: Round) {
+  var without_di = copy round
+  without_di.deal_out("di", start)
+  put_round(edit current, without_di)
+  _ = current.circles.update("1", circle => circle.set_playing("di", false))
+}
+
+test "a guesser is only dropped if they go or are late" {
+  rule = "a guesser is only dropped if they go or are late"
+  expect broken_by("di", current => bench_di(edit current, towel())) is none
+  expect broken_by("bo", current => bench_di(edit current, towel()), now: start + 3m) is none
+  expect broken_by("bo", current => bench_di(edit current, towel()), now: start + 179s) == rule
+
+  var guessed = towel()
+  guessed.guess("di", "sponge", start)
+  expect broken_by(
+    "bo",
+    current => bench_di(edit current, guessed),
+    round: guessed,
+    now: start + 3m,
+  ) == rule
 }

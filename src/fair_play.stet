@@ -1,0 +1,35 @@
+// Who may do what to a round, judged only by how it differs once they've done it. `State.rules`
+// asks these of every change, whichever route made it.
+import ./circle { Circle }
+import ./round { Round }
+
+// `earlier` is none for a round that has just been started. `circle` is as the change leaves it.
+pub data Move { circle: read Circle, earlier: read Round?, later: read Round }
+
+fn Move.posts_a_line(self) -> Bool { @earlier?.lines.size != @later.lines.size }
+
+// A new line waits for everyone who is playing, and goes on waiting for as long as they are.
+pub fn Move.waits_for_all_who_play(self) -> Bool {
+  @circle.seats.all(seat => {
+    is_due = if @posts_a_line() {
+      seat.player != @later.riddler
+    } else {
+      @earlier?.guessers.has(seat.player) == true
+    }
+
+    not (seat.is_playing and is_due) or @later.guessers.has(seat.player)
+  })
+}
+
+// Nobody is taken off a line by someone else, unless they're out of the circle or out of time.
+pub fn Move.drops_only_the_absent(self, player: Str, now: Moment) -> Bool {
+  earlier = @earlier else return true
+  @posts_a_line() or earlier.guessers.all(guesser => {
+    @later.guessers.has(guesser) or guesser == player or @is_absent(guesser, now)
+  })
+}
+
+fn Move.is_absent(self, player: Str, now: Moment) -> Bool {
+  not @circle.has(player)
+    or (@earlier is some(earlier) and now >= earlier.deadline() and earlier.awaited().has(player))
+}
