@@ -3,3 +3,5 @@
 pub type Stage = guessing | voting | riddling | solved | stumped | called_off
 
 pub fn Stage.is_over(self) -> Bool { self is :solved | :stumped | :called_off }
+
+pub fn Stage.is_unsolved(self) -> Bool { self is :stumped | :called_off }

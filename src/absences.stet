@@ -28,6 +28,9 @@ pub fn Round.deal_out(edit self, player: Str, now: Moment) {
   claim @stage.is_over() or not @guessers.has(player)
   claim @sealed == old @sealed and @ballots == old @ballots
 
+  // The round can't go on without its riddler, but it can without anyone else.
+  claim if not old @stage.is_over() { @stage.is_unsolved() == (player == @riddler) }
+
   if @stage.is_over() { return }
   if player == @riddler { return @end_unsolved(now) }
   @guessers.retain(guesser => guesser != player)
@@ -43,6 +46,9 @@ pub fn Round.move_on(edit self, player: Str, now: Moment) -> List<Text> {
   claim every guesser in old @guessers {
     @guessers.has(guesser) or (succeeds and result.has(guesser))
   }
+
+  // It only ends the round if it's the riddler who is late.
+  claim if succeeds { @stage.is_unsolved() == (old @stage == :riddling) }
 
   late = @awaited()
   if @stage.is_over() { fail calls.invalid("This round is already over.") }

@@ -8,6 +8,17 @@ pub data Move { circle: read Circle, earlier: read Round?, later: read Round }
 
 fn Move.posts_a_line(self) -> Bool { @earlier?.lines.size != @later.lines.size }
 
+// Whoever starts a round is its riddler, and nobody else adds a line or accepts a near miss.
+pub fn Move.leaves_the_riddle_to_its_riddler(self, player: Str) -> Bool {
+  accepts = @later.has_accepted() and @earlier?.has_accepted() != true
+  player == @later.riddler or not (@posts_a_line() or accepts)
+}
+
+// A round only ends unsolved by its riddler's choice, or once they're out of the circle or of time.
+pub fn Move.ends_fairly(self, player: Str, now: Moment) -> Bool {
+  not @later.stage.is_unsolved() or player == @later.riddler or @is_absent(@later.riddler, now)
+}
+
 // A new line waits for everyone who is playing, and goes on waiting for as long as they are.
 pub fn Move.waits_for_all_who_play(self) -> Bool {
   @circle.seats.all(seat => {

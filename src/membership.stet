@@ -44,20 +44,26 @@ export mutation set_playing(
 }
 
 export mutation leave(user: User, edit db: State, now: Now, circle_id: Text) {
-  unseat(edit db, access.member(db, user, circle_id), user.id, now)
+  member = access.member(db, user, circle_id)
+  deal_out(edit db, member, member.id, now)
+  _ = db.circles.update(circle_id, circle => circle.remove(member.id))
 }
 
 export mutation remove(user: User, edit db: State, edit tx: Tx, circle_id: Text, player: Text) {
   host = access.host(db, user, circle_id)
   if not host.circle.has(player) { fail calls.invalid("They've already left this circle.") }
-  unseat(edit db, host, player, tx.now)
-
-  // Otherwise they could come straight back in.
-  renew_invitation(edit db, edit tx, host)
+  deal_out(edit db, host, player, tx.now)
+  invitation = tx.new_id()
+  _ = db.circles.update(circle_id, circle => {
+    circle.invitation = invitation  // Otherwise they could come straight back in.
+    circle.remove(player)
+  })
 }
 
 export mutation replace_invitation(user: User, edit db: State, edit tx: Tx, circle_id: Text) {
-  renew_invitation(edit db, edit tx, access.host(db, user, circle_id))
+  host = access.host(db, user, circle_id)
+  invitation = tx.new_id()
+  _ = db.circles.update(host.circle_id, circle => { circle.invitation = invitation })
 }
 
 fn deal_in(edit db: State, member: Member, now: Moment) {
@@ -72,19 +78,4 @@ fn deal_out(edit db: State, member: Member, player: Str, now: Moment) {
   var round = copy found
   round.deal_out(player, now)
   access.put_round(edit db, member, number, round)
-}
-
-fn unseat(edit db: State, member: Member, player: Str, now: Moment) {
-  deal_out(edit db, member, player, now)
-  _ = db.circles.update(member.circle_id, circle => circle.remove(player))
-}
-
-fn renew_invitation(edit db: State, edit tx: Tx, host: Member) {
-  claim identical(db.rounds, old db.rounds)
-  claim every id: Text {
-    identical(db.circles.row(id)?.seats, old db.circles.row(id)?.seats)
-  }
-
-  invitation = tx.new_id()
-  _ = db.circles.update(host.circle_id, circle => { circle.invitation = invitation })
 }

@@ -86,6 +86,11 @@ pub fn Round.vote(edit self, player: Str, votes: [Vote], now: Moment) {
 
 // Posts the next line, for whichever of the circle's members are playing now.
 pub fn Round.add_line(edit self, player: Str, line: Line, players: [Text], now: Moment) {
+  claim succeeds
+    == (old @is_riddlers_turn(player)
+      and old @lines.size < 5
+      and players.count(other => other != player) >= 2)
+
   // A new line waits for everyone who is playing.
   claim if succeeds {
     @lines == old @lines + [line] and @is_fresh_line_for(players, now)
@@ -106,6 +111,18 @@ pub fn Round.add_line(edit self, player: Str, line: Line, players: [Text], now: 
 
 // Counts a near miss, such as "bath towel", as the answer.
 pub fn Round.accept(edit self, player: Str, row: Int, now: Moment) {
+  claim succeeds
+    == (old @is_riddlers_turn(player)
+      and 0 <= row < old @guesses.size
+      and old @guesses[row].line == @lines.size)
+
+  // That guess counts as the answer, and no other does.
+  claim if succeeds {
+    every i, guess in @guesses {
+      guess.verdict == if i == row { Verdict.accepted } else { Verdict.wrong }
+    }
+  }
+
   @check_riddlers_turn(player)
   if not @is_on_latest_line(row) {
     fail calls.invalid("Only a guess from the latest line can count as the answer.")
@@ -120,6 +137,11 @@ fn Round.is_on_latest_line(self, row: Int) -> Bool { @guesses.get(row)?.line == 
 
 // Ends the round unsolved, after the fifth line's vote or before it.
 pub fn Round.reveal_answer(edit self, player: Str, now: Moment) {
+  claim succeeds == (player == @riddler and old @stage is :guessing | :voting | :riddling)
+  claim if succeeds {
+    @stage is :stumped | :called_off and @guesses == old @guesses
+  }
+
   if player != @riddler {
     fail calls.forbidden("Only the riddler can reveal the answer.")
   }
@@ -127,6 +149,10 @@ pub fn Round.reveal_answer(edit self, player: Str, now: Moment) {
   if @stage.is_over() { fail calls.invalid("This round is already over.") }
 
   @end_unsolved(now)
+}
+
+spec fn Round.is_riddlers_turn(self, player: Str) -> Bool {
+  player == @riddler and @stage == :riddling
 }
 
 fn Round.check_riddlers_turn(self, player: Str) {

@@ -14,7 +14,7 @@ import ../share/pace { Pace }
 import ../share/stage { Stage }
 import ./access { Member }
 import ./board
-import ./guess { Ballot, Guess, Phrase, Vote }
+import ./guess { Ballot, Guess, Phrase, Verdict, Vote }
 import ./state { State }
 import ./wording
 
@@ -44,7 +44,12 @@ pub type Round {
   claim every method { @adds_one_row_each(old self) }
   claim every method { @adds_just_the_counted_cells(old self) }
   claim every method { @counts_only_a_full_vote(old self) }
-  // Only these moves change who a line is waiting for, and each has a claim that says how.
+  // Each of these four is left to the moves that it lists, which claim who may make them and when.
+  claim every method except [add_line] { @lines == old @lines }
+  claim every method except [accept] { @has_accepted() == old @has_accepted() }
+  claim every method except [reveal_answer, deal_out, move_on, end_unsolved] {
+    @stage.is_unsolved() == old @stage.is_unsolved()
+  }
   claim every method except [add_line, deal_in, deal_out, move_on] { @guessers == old @guessers }
   claim 1 <= @lines.size <= max_lines
   claim not @guessers.has(@riddler)
@@ -221,6 +226,8 @@ pub fn Round.handed_in(self) -> List<Text> {
 }
 
 // ## Points
+
+pub fn Round.has_accepted(self) -> Bool { @guesses.any(guess => guess.verdict == :accepted) }
 
 pub fn Round.riddler_points(self) -> Int {
   if @stage == :solved { riddler_points_per_line * @lines.size } else { 0 }

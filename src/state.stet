@@ -87,6 +87,15 @@ pub State is saved_state.Stored {
       tx.keeps_rule("the answer, the lines and the guesses are never edited", never_edited)
     proved require kept_never_edited
 
+    by_riddler = all_moves(before, after, move => move.leaves_the_riddle_to_its_riddler(tx.user_id))
+    kept_by_riddler = tx.keeps_rule("only the riddler posts a line or accepts a guess", by_riddler)
+    proved require kept_by_riddler
+
+    ends_fairly = all_moves(before, after, move => move.ends_fairly(tx.user_id, tx.now))
+    kept_ends_fairly =
+      tx.keeps_rule("only the riddler, or their absence, ends a round early", ends_fairly)
+    proved require kept_ends_fairly
+
     waits_for_all = all_moves(before, after, move => move.waits_for_all_who_play())
     kept_waits_for_all = tx.keeps_rule("nobody who is playing is left out of a line", waits_for_all)
     proved require kept_waits_for_all

@@ -2,14 +2,14 @@
 // would notice if a rule were weakened or removed.
 
 import ./circle { Seat }
-import ./round { Riddle, all_guess, friends, riddle, start, towel }
+import ./round { Riddle, all_guess, all_vote, friends, riddle, start, towel }
 
 fn circle_of(players: [Str]) -> Circle {
   Circle { name: "Sphinxes", invitation: "link", seats: players.map(player => Seat { player }) }
 }
 
-fn put_round(edit current: State, round: Round) {
-  current.rounds.put(("1", 1), Private("1", round))
+fn put_round(edit current: State, round: Round, number: Int = 1) {
+  current.rounds.put(("1", number), Private("1", round))
 }
 
 // Returns the rule that `user_id` would break by this edit, where Ann hosts Bo, Cy and Di, and has
@@ -106,4 +106,51 @@ test "a guesser is only dropped if they go or are late" {
     round: guessed,
     now: start + 3m,
   ) == rule
+}
+
+test "only the riddler posts a line or accepts a guess" {
+  rule = "only the riddler posts a line or accepts a guess"
+  var voted = towel()
+  all_guess(edit voted, ["bath towel", "", ""])
+  all_vote(edit voted, [1])
+  var next = copy voted
+  if each(true, false) {
+    next.accept("ann", 0, start)
+  } else {
+    next.add_line("ann", "I get wetter as I dry.", friends, start)
+  }
+
+  expect broken_by("ann", current => put_round(edit current, next), round: voted) is none
+  expect broken_by("bo", current => put_round(edit current, next), round: voted) == rule
+}
+
+test "nobody starts a round in someone else's name" {
+  over = called_off(towel())
+  expect broken_by("ann", current => put_round(edit current, towel(), number: 2), round: over)
+    is none
+  expect broken_by("bo", current => put_round(edit current, towel(), number: 2), round: over)
+    == "only the riddler posts a line or accepts a guess"
+}
+
+fn called_off(round: Round) -> Round {
+  var over = copy round
+  over.reveal_answer("ann", start)
+  over
+}
+
+// Returns the rule that `user_id` would break by calling off Ann's round.
+fn broken_by_ending(user_id: Str, round: Round, now: Moment) -> Text? {
+  broken_by(user_id, current => put_round(edit current, called_off(round)), round: round, now: now)
+}
+
+test "only the riddler, or their absence, ends a round early" {
+  rule = "only the riddler, or their absence, ends a round early"
+  var anns_turn = towel()
+  all_guess(edit anns_turn, ["", "", ""])
+  expect broken_by_ending("ann", towel(), start) is none
+  expect broken_by_ending("bo", anns_turn, start + 3m) is none
+  expect broken_by_ending("bo", anns_turn, start + 179s) == rule
+
+  // Time is up here too, but it isn't Ann who is late.
+  expect broken_by_ending("bo", towel(), start + 3m) == rule
 }
