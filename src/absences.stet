@@ -26,7 +26,6 @@ pub fn Round.deal_out(edit self, player: Str, now: Moment) {
   }
 
   claim @stage.is_over() or not @guessers.has(player)
-  claim @sealed == old @sealed and @ballots == old @ballots
 
   // The round can't go on without its riddler, but it can without anyone else.
   claim if not old @stage.is_over() { @stage.is_unsolved() == (player == @riddler) }

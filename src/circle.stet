@@ -25,6 +25,9 @@ pub fn Circle.is_playing(self, player: Str) -> Bool {
 
 pub fn Circle.playing(self) -> List<Text> {
   claim every player: Text { result.has(player) == @is_playing(player) }
+  claim every seat in @seats {
+    if seat.is_playing { result.has(seat.player) }
+  }
 
   @seats.filter(seat => seat.is_playing).map(seat => seat.player)
 }

@@ -19,6 +19,12 @@ pub fn Move.ends_fairly(self, player: Str, now: Moment) -> Bool {
   not @later.stage.is_unsolved() or player == @later.riddler or @is_absent(@later.riddler, now)
 }
 
+// Nobody guesses or votes in someone else's name, and a new line starts with neither.
+pub fn Move.speaks_only_for(self, player: Str) -> Bool {
+  if @posts_a_line() { return @later.has_nothing_handed_in() }
+  @earlier is some(earlier) and @later.adds_only_from(earlier, player)
+}
+
 // A new line waits for everyone who is playing, and goes on waiting for as long as they are.
 pub fn Move.waits_for_all_who_play(self) -> Bool {
   @circle.seats.all(seat => {

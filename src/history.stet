@@ -39,6 +39,14 @@ fn Round.keeps_what_was_handed_in(self, earlier: Round) -> Bool {
     or (begins_with(@sealed, earlier.sealed) and begins_with(@ballots, earlier.ballots))
 }
 
+// Whether each guess and ballot that `earlier` didn't have for the latest line is this player's.
+pub fn Round.adds_only_from(self, earlier: Round, player: Str) -> Bool {
+  (every i in earlier.sealed.size..@sealed.size { @sealed[i].author == player })
+    and every i in earlier.ballots.size..@ballots.size { @ballots[i].voter == player }
+}
+
+pub fn Round.has_nothing_handed_in(self) -> Bool { @sealed.is_empty() and @ballots.is_empty() }
+
 fn begins_with<T: Equal>(items: [T], first_items: [T]) -> Bool {
   items.size >= first_items.size and every i in 0..first_items.size { items[i] == first_items[i] }
 }

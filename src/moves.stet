@@ -9,7 +9,9 @@ pub fn Round.guess(edit self, player: Str, text: Phrase?, now: Moment) {
   spec is_new = text is none
     or (old @guesses).all(it => text is some(typed) and not wording.is_same(it.text, typed))
   claim succeeds == (old @stage == :guessing and (old @awaited()).has(player) and is_new)
-  claim if succeeds { @sealed.has(SealedGuess { author: player, text }) }
+  claim if succeeds {
+    @sealed == old @sealed + [SealedGuess { author: player, text }]
+  }
 
   // The last one in opens them all, and no earlier one does.
   claim if succeeds {
@@ -45,7 +47,6 @@ pub fn Round.vote(edit self, player: Str, votes: [Vote], now: Moment) {
   spec may_vote =
     old @stage == :voting and (old @guessers).has(player) and not old @has_voted(player)
   claim succeeds == (may_vote and votes.map(vote => vote.row) == old @rows_to_judge(player))
-  claim if fails { identical(self, old self) }
 
   // It's kept as it was sent, and says that each guess fits just the lines that its vote reaches.
   claim if succeeds { @ballots == old @ballots + [Ballot { voter: player, votes }] }
@@ -167,6 +168,7 @@ fn Round.check_riddlers_turn(self, player: Str) {
 
 // Goes on to the next stage if nobody is holding this one up.
 fn Round.advance(edit self, now: Moment) {
+  claim @can_go_on()
   claim if old @stage == :guessing {
     (@stage != :guessing) == (old @guessers).all(guesser => @has_guessed(guesser))
   }

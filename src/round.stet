@@ -40,11 +40,18 @@ pub type Round {
   ballots: List<Ballot> = [],
 }
   claim every method { @continues(old self) }
+  claim every pub method { succeeds or identical(self, old self) }
+  // No move leaves the round waiting for nobody.
+  claim every pub method {
+    if old @can_go_on() { @can_go_on() }
+  }
   claim every method { @adds_just_the_sealed_guesses(old self) }
   claim every method { @adds_one_row_each(old self) }
   claim every method { @adds_just_the_counted_cells(old self) }
   claim every method { @counts_only_a_full_vote(old self) }
-  // Each of these four is left to the moves that it lists, which claim who may make them and when.
+  // Each of these six is left to the moves that it lists, which claim who may make them and when.
+  claim every method except [guess, add_line] { @sealed == old @sealed }
+  claim every method except [vote, add_line] { @ballots == old @ballots }
   claim every method except [add_line] { @lines == old @lines }
   claim every method except [accept] { @has_accepted() == old @has_accepted() }
   claim every method except [reveal_answer, deal_out, move_on, end_unsolved] {
@@ -104,6 +111,7 @@ pub fn Round.new(riddler: Str, riddle: Riddle, players: [Text], now: Moment) -> 
       and result.pace == riddle.pace
       and result.guesses.is_empty()
       and result.is_fresh_line_for(players, now)
+      and result.can_go_on()
   }
 
   Round {
@@ -119,13 +127,9 @@ pub fn Round.new(riddler: Str, riddle: Riddle, players: [Text], now: Moment) -> 
 // Whether the latest line has just been posted, with nothing handed in, and is waiting for all of
 // `players` but the riddler.
 spec fn Round.is_fresh_line_for(self, players: [Text], now: Moment) -> Bool {
-  @stage == :guessing
-    and @since == now
-    and @sealed.is_empty()
-    and @ballots.is_empty()
-    and every player: Text {
-      @guessers.has(player) == (players.has(player) and player != @riddler)
-    }
+  @stage == :guessing and @since == now and @has_nothing_handed_in() and every player: Text {
+    @guessers.has(player) == (players.has(player) and player != @riddler)
+  }
 }
 
 fn guessers_among(players: [Text], riddler: Str) -> List<Text> {
@@ -164,6 +168,15 @@ spec fn Round.has_guess_to_judge(self, player: Str) -> Bool {
 
 spec fn Round.owes_ballot(self, player: Str) -> Bool {
   @has_guess_to_judge(player) and not @has_voted(player)
+}
+
+// Whether guessing or voting, if it's under way, has someone left to finish it.
+pub spec fn Round.can_go_on(self) -> Bool {
+  match @stage {
+    :guessing => any guesser in @guessers { not @has_guessed(guesser) }
+    :voting => any guesser in @guessers { @owes_ballot(guesser) }
+    else => true
+  }
 }
 
 // The rows of the grid that go on a guesser's ballot.

@@ -96,6 +96,10 @@ pub State is saved_state.Stored {
       tx.keeps_rule("only the riddler, or their absence, ends a round early", ends_fairly)
     proved require kept_ends_fairly
 
+    in_own_name = all_moves(before, after, move => move.speaks_only_for(tx.user_id))
+    kept_in_own_name = tx.keeps_rule("nobody guesses or votes for someone else", in_own_name)
+    proved require kept_in_own_name
+
     waits_for_all = all_moves(before, after, move => move.waits_for_all_who_play())
     kept_waits_for_all = tx.keeps_rule("nobody who is playing is left out of a line", waits_for_all)
     proved require kept_waits_for_all

@@ -2,7 +2,7 @@
 // would notice if a rule were weakened or removed.
 
 import ./circle { Seat }
-import ./round { Riddle, all_guess, all_vote, friends, riddle, start, towel }
+import ./round { Riddle, all_guess, all_vote, friends, riddle, start, towel, vote }
 
 fn circle_of(players: [Str]) -> Circle {
   Circle { name: "Sphinxes", invitation: "link", seats: players.map(player => Seat { player }) }
@@ -153,4 +153,23 @@ test "only the riddler, or their absence, ends a round early" {
 
   // Time is up here too, but it isn't Ann who is late.
   expect broken_by_ending("bo", towel(), start + 3m) == rule
+}
+
+test "nobody guesses or votes for someone else" {
+  var earlier = towel()
+  is_vote = each(false, true)
+  if is_vote { all_guess(edit earlier, ["sponge", "robe", ""]) }
+  var later = copy earlier
+  if is_vote { vote(edit later, "bo", [1, 1]) } else { later.guess("bo", "sponge", start) }
+  expect broken_by("bo", current => put_round(edit current, later), round: earlier) is none
+  expect broken_by(each("ann", "cy"), current => put_round(edit current, later), round: earlier)
+    == "nobody guesses or votes for someone else"
+}
+
+test "a new round doesn't come with a guess already in it" {
+  var guessed = towel()
+  guessed.guess("bo", "towel", start)
+  over = called_off(towel())
+  expect broken_by("ann", current => put_round(edit current, guessed, number: 2), round: over)
+    == "nobody guesses or votes for someone else"
 }
