@@ -78,6 +78,17 @@ pub fn round_in_play(db: State, member: Member) -> (Int, Round)? {
   if newest.stage.is_over() { none } else { (number, newest) }
 }
 
+pub fn finished_count(db: State, member: Member) -> Int {
+  claim if succeeds and db.is_valid() and member.reader.owner == member.circle_id {
+    every number in 1..=result { db.has_finished(member.circle_id, number) }
+  }
+
+  count = round_count(db, member)
+  is_in_play = round_in_play(db, member) is not none
+  proof if count > 0 and db.is_valid() { state.older_rounds_are_over(db, member.circle_id, count) }
+  if is_in_play { count - 1 } else { count }
+}
+
 pub fn add_round(edit db: State, member: Member, take round: Round) {
   db.rounds.insert(
     (member.circle_id, round_count(db, member) + 1),

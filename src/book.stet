@@ -26,8 +26,7 @@ const page_size = 12
 // The newest comes first.
 export query page(user: User, db: State, circle_id: Text, before: Int?) -> BookPage {
   member = access.member(db, user, circle_id)
-  in_play = if access.round_in_play(db, member) is none { 0 } else { 1 }
-  past_newest = access.round_count(db, member) - in_play + 1
+  past_newest = access.finished_count(db, member) + 1
   end = (before else past_newest).clamp(1, past_newest)
   first = max(1, end - page_size)
 
@@ -40,6 +39,8 @@ export query page(user: User, db: State, circle_id: Text, before: Int?) -> BookP
 }
 
 fn entry(db: State, viewer: Str, number: Int, round: Round) -> Entry {
+  proved require if db.is_valid() { round.stage.is_over() }
+
   Entry {
     number,
     riddler: account.name_of(db, round.riddler),

@@ -17,7 +17,11 @@ import ./routes
 import ./state { database }
 
 // Only a circle's members, and the store's rules, can look inside its rounds.
-claim never uses private_rows.read_as except [access.member, state.State.rules]
+claim never uses private_rows.read_as except [
+  access.member,
+  state.State.rules,
+  state.State.invariants,
+]
 
 fn main() {
   system.private_file_modes()  // so that this machine's other users can't read what it saves

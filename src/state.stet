@@ -1,5 +1,7 @@
 // What the server saves, and the rules that every change has to follow. Rows are held in memory,
 // and each change is synced to a log on disk before the reply is sent.
+part sequence
+
 import unicode
 import server/members
 import server/private_rows { Private }
@@ -108,6 +110,18 @@ pub State is saved_state.Stored {
     kept_drops_fairly =
       tx.keeps_rule("a guesser is only dropped if they go or are late", drops_fairly)
     proved require kept_drops_fairly
+
+    // `invariants` checks this one.
+    if not tx.skips_proof {
+      proved require if before.is_valid() { after.is_valid() }
+    }
+  }
+
+  // This runs after every change too, and on all the rows when a new build starts.
+  fn invariants(before: State, after: State, edit checks: saved_state.Checks) {
+    in_order =
+      after.rounds.all_changes(before.rounds, (key, _, _) => after.is_in_place(key.0, key.1))
+    checks.guard_rule("only a circle's newest round is in play", in_order)
   }
 }
 

@@ -173,3 +173,13 @@ test "a new round doesn't come with a guess already in it" {
   expect broken_by("ann", current => put_round(edit current, guessed, number: 2), round: over)
     == "nobody guesses or votes for someone else"
 }
+
+test "only a circle's newest round is in play" {
+  rule = "only a circle's newest round is in play"
+  expect broken_by("ann", current => put_round(edit current, towel(), number: 2)) == rule
+
+  // Rounds are found by counting them, so their numbers can't have gaps.
+  (over, number) = (called_off(towel()), each(-1, 0, 3))
+  expect broken_by("ann", current => put_round(edit current, towel(), number: number), round: over)
+    == rule
+}
