@@ -243,5 +243,9 @@ pub fn Round.handed_in(self) -> List<Text> {
 pub fn Round.has_accepted(self) -> Bool { @guesses.any(guess => guess.verdict == :accepted) }
 
 pub fn Round.riddler_points(self) -> Int {
+  // A riddle pays 2 a line if someone gets it, so one that nobody can solve pays nothing.
+  claim result == if @guesses.any(guess => guess.verdict != :wrong) { 2 * @lines.size } else { 0 }
+  claim 0 <= result <= 10
+
   if @stage == :solved { riddler_points_per_line * @lines.size } else { 0 }
 }

@@ -3,6 +3,7 @@ import fields
 import server/backend { User }
 import ./access
 import ./account
+import ./guess { Guess }
 import ./round { Round }
 import ./state { State }
 
@@ -45,6 +46,11 @@ export query scoreboard(user: User, db: State, circle_id: Text) -> Scoreboard {
 
 // The rounds have to come oldest first.
 fn Standing.add(edit self, number: Int, round: Round) {
+  claim @id == old @id and @latest == earned_in(round, @id) and @points == old @points + @latest
+  claim @from_fits == old @from_fits + round.guesses.sum(guess => fit_points(guess, @id))
+  claim @from_answers == old @from_answers + round.guesses.sum(guess => answer_points(guess, @id))
+  claim @from_riddles == old @from_riddles + riddle_points(round, @id)
+
   @latest = 0
   if round.riddler == @id {
     @last_riddle = number
@@ -64,8 +70,43 @@ fn Standing.add(edit self, number: Int, round: Round) {
 
 // The highest comes first, and those who are level share a rank.
 fn ranked(standings: [Standing]) -> List<Standing> {
+  // Only the order and the ranks change.
+  claim result.size == standings.size
+  claim every shown in result {
+    any standing in standings { shown == Standing { ..standing, rank: shown.rank } }
+  }
+
+  claim every standing in standings {
+    any shown in result { shown.id == standing.id }
+  }
+
+  claim every i in 1..result.size { result[i - 1].points >= result[i].points }
+  claim every shown in result {
+    shown.rank == 1 + standings.count(other => other.points > shown.points)
+  }
+
   standings.sorted_by(it => -it.points).map(standing => Standing {
     ..standing,
     rank: 1 + standings.count(other => other.points > standing.points),
   })
+}
+
+// ## What a player has earned
+
+spec fn earned_in(round: Round, player: Str) -> Int {
+  round.guesses.sum(guess => fit_points(guess, player))
+    + round.guesses.sum(guess => answer_points(guess, player))
+    + riddle_points(round, player)
+}
+
+spec fn fit_points(guess: Guess, player: Str) -> Int {
+  if guess.author == player and guess.verdict == :wrong { guess.points() } else { 0 }
+}
+
+spec fn answer_points(guess: Guess, player: Str) -> Int {
+  if guess.author == player and guess.verdict != :wrong { 6 } else { 0 }
+}
+
+spec fn riddle_points(round: Round, player: Str) -> Int {
+  if round.riddler == player { round.riddler_points() } else { 0 }
 }
