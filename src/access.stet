@@ -63,11 +63,18 @@ pub fn round(db: State, member: Member, number: Int) -> Round {
   fail calls.not_found("This circle has no such riddle.")
 }
 
-// Goes from the oldest to the newest, without copying them.
-pub fn each_round(db: State, member: Member, visit: fn(Int, Round) fails nothing) {
-  db.rounds.with_prefix(member.circle_id, (key, stored) => {
-    if stored.read(member.reader) is some(found) { visit(key.1, found) }
+// Shows `visit` a round, without copying it.
+pub fn visit_round(db: State, member: Member, number: Int, visit: fn(Round) fails nothing) {
+  _ = db.rounds.read((member.circle_id, number), stored => {
+    if stored.read(member.reader) is some(found) { visit(found) }
   })
+}
+
+// The same round, for a claim. A proof's texts and numbers can be too large for any key.
+pub spec fn saved_round(db: State, circle_id: Text, number: Int) -> Round? {
+  if circle_id.size > Size.max_items() or not (1 <= number <= Int.max_value()) { return none }
+  stored = try db.rounds.row((circle_id, number))
+  stored.read(private_rows.read_as(circle_id))
 }
 
 // The round that isn't over yet, with its number. Only the newest can be.

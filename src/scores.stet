@@ -3,7 +3,6 @@ import fields
 import server/backend { User }
 import ./access
 import ./account
-import ./guess { Guess }
 import ./round { Round }
 import ./state { State }
 
@@ -28,6 +27,20 @@ pub Standing is fields.Fields
 pub data Scoreboard { standings: List<Standing>, up_next: Standing? }
 
 export query scoreboard(user: User, db: State, circle_id: Text) -> Scoreboard {
+  // Each member is listed, with just what they've earned in each of this circle's rounds.
+  spec count = db.rounds.count_in(:under(circle_id))
+  claim if succeeds {
+    every shown in result.standings { shown.adds_up(db, circle_id, count) }
+  }
+
+  claim if succeeds {
+    db.circles.row(circle_id) is some(circle)
+      and result.standings.size == circle.seats.size
+      and every seat in circle.seats {
+        any shown in result.standings { shown.id == seat.player }
+      }
+  }
+
   member = access.member(db, user, circle_id)
   var standings = member.circle.seats.map(seat => Standing {
     id: seat.player,
@@ -36,20 +49,30 @@ export query scoreboard(user: User, db: State, circle_id: Text) -> Scoreboard {
     is_playing: seat.is_playing,
   })
 
-  access.each_round(db, member, (number, round) => {
-    for edit standing in standings { standing.add(number, round) }
-  })
+  // Rounds are numbered from 1, with no gaps (src/sequence.stet).
+  for done in 0..access.round_count(db, member) {
+    invariant standings.size == member.circle.seats.size
+    invariant every i, standing in standings {
+      standing.id == member.circle.seats[i].player and standing.adds_up(db, circle_id, done)
+    }
+
+    access.visit_round(db, member, done + 1, round => add_round(edit standings, done + 1, round))
+  }
 
   up_next = standings.filter(it => it.is_playing).min_by(it => it.last_riddle)
   Scoreboard { standings: ranked(standings), up_next }
 }
 
+fn add_round(edit standings: List<Standing>, number: Int, round: Round) {
+  claim standings.size == old standings.size
+  claim every i, was in old standings { standings[i].is_after(was, round) }
+
+  for edit standing in standings { standing.add(number, round) }
+}
+
 // The rounds have to come oldest first.
 fn Standing.add(edit self, number: Int, round: Round) {
-  claim @id == old @id and @latest == earned_in(round, @id) and @points == old @points + @latest
-  claim @from_fits == old @from_fits + round.guesses.sum(guess => fit_points(guess, @id))
-  claim @from_answers == old @from_answers + round.guesses.sum(guess => answer_points(guess, @id))
-  claim @from_riddles == old @from_riddles + riddle_points(round, @id)
+  claim @is_after(old self, round)
 
   @latest = 0
   if round.riddler == @id {
@@ -93,18 +116,37 @@ fn ranked(standings: [Standing]) -> List<Standing> {
 
 // ## What a player has earned
 
-spec fn earned_in(round: Round, player: Str) -> Int {
-  round.guesses.sum(guess => fit_points(guess, player))
-    + round.guesses.sum(guess => answer_points(guess, player))
-    + riddle_points(round, player)
+// Whether its figures are the totals of a circle's first `count` rounds.
+spec fn Standing.adds_up(self, db: State, circle_id: Text, count: Int) -> Bool {
+  rounds = range_list(0, count).map(i => access.saved_round(db, circle_id, i + 1))
+  @from_fits == rounds.sum(round => if round is some(r) { fit_points(r, @id) } else { 0 })
+    and @from_answers
+      == rounds.sum(round => if round is some(r) { answer_points(r, @id) } else { 0 })
+    and @from_riddles
+      == rounds.sum(round => if round is some(r) { riddle_points(r, @id) } else { 0 })
+    and @points == @from_fits + @from_answers + @from_riddles
 }
 
-spec fn fit_points(guess: Guess, player: Str) -> Int {
-  if guess.author == player and guess.verdict == :wrong { guess.points() } else { 0 }
+// Whether it's `earlier` with one more round added.
+spec fn Standing.is_after(self, earlier: Standing, round: Round) -> Bool {
+  @id == earlier.id
+    and @from_fits == earlier.from_fits + fit_points(round, @id)
+    and @from_answers == earlier.from_answers + answer_points(round, @id)
+    and @from_riddles == earlier.from_riddles + riddle_points(round, @id)
+    and @latest == fit_points(round, @id) + answer_points(round, @id) + riddle_points(round, @id)
+    and @points == earlier.points + @latest
 }
 
-spec fn answer_points(guess: Guess, player: Str) -> Int {
-  if guess.author == player and guess.verdict != :wrong { 6 } else { 0 }
+spec fn fit_points(round: Round, player: Str) -> Int {
+  round.guesses.sum(it => if it.author == player and it.verdict == :wrong {
+    it.points()
+  } else {
+    0
+  })
+}
+
+spec fn answer_points(round: Round, player: Str) -> Int {
+  round.guesses.sum(it => if it.author == player and it.verdict != :wrong { 6 } else { 0 })
 }
 
 spec fn riddle_points(round: Round, player: Str) -> Int {

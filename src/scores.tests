@@ -1,10 +1,11 @@
 import test_tabs { css }
 import server/scenarios
-import ./circles { Party, party }
+import ./circles { Party, invitation, party }
 import ./main { play }
 import ./playing { settle, table_tab }
 import ./round { riddle }
 import ./rounds { play_line, send_guess, send_line, send_votes, towel_party, turn_of }
+import ./membership
 
 with scenarios, test_tabs
 
@@ -65,5 +66,18 @@ test "once everyone has had a go, the turn goes to whoever's riddle was longest 
     }
 
     expect table_tab(ann, id).is_visible("Cy is up next")
+  })
+}
+
+test "points stay in the circle where they were earned, and come back with their player" {
+  play(() => {
+    Party { id, ann, cy, .. } = solved_party()
+    other = cy.send(Server.circles.create("Cy's own"))
+    expect cy.send(Server.scores.scoreboard(other)).standings.map(it => it.points) == [0]
+
+    cy.send(Server.membership.leave(id))
+    expect ann.send(Server.scores.scoreboard(id)).standings.map(it => it.points) == [6, 2, 0]
+    _ = cy.send(Server.membership.join(invitation(ann, id)))
+    expect ann.send(Server.scores.scoreboard(id)).standings.map(it => it.points) == [7, 6, 2, 0]
   })
 }
