@@ -1,11 +1,16 @@
 // Each of these plays a scene twice, changing only one secret. The others then try every query and
 // mutation, and the test fails if any reply differs.
-import server/scenarios { anonymous }
+import server/scenarios { Reply, TestClient, anonymous, wait }
 import server/two_worlds
-import ./circles { Party, party }
+import ./board { Cell }
+import ./circles { Party, invited, party }
+import ./guess { Vote }
 import ./main { play }
+import ./membership
 import ./round { Riddle, riddle }
-import ./rounds { towel_party, turn_of }
+import ./rounds {
+  Turn, board_of, play_line, send_guess, send_line, send_votes, towel_party, turn_of,
+}
 
 with scenarios
 
@@ -32,24 +37,149 @@ test "nothing tells the riddler or another guesser what's been sealed" {
   set_time_limit(5m)
   is_pass = each(false, true)
   two_worlds.run(play, worlds => {
-    Party { id, ann, bo, cy, .. } = towel_party()
+    Party { id, ann, bo, cy, di } = second_round_party()
+    for name in ["Ed", "Flo"] { _ = invited(ann, id, name) }
     turn = turn_of(bo, id)
     other = if is_pass { Server.rounds.pass(turn) } else { Server.rounds.guess(turn, "towel") }
     _ = worlds.secretly_either(
       owner: bo,
-      outsiders: [ann, cy],
+      outsiders: [ann, cy, di],
       () => bo.post_call(Server.rounds.guess(turn, "sponge")),
       () => bo.post_call(other),
     )
 
     // Cy isn't told that Bo has made the same guess.
     cy.send(Server.rounds.guess(turn, "sponge"))
+    di.send(Server.rounds.pass(turn))
+    try_refused_moves([ann, cy, di], turn)
+  })
+}
+
+// Ann has just posted the towel again, after a round in which each move has worked. two_worlds only
+// varies a request that it has seen succeed.
+fn second_round_party() -> Party {
+  friends = towel_party()
+  Party { id, ann, bo, di, .. } = friends
+  play_line(friends, ["", ""])
+  wait(3m)
+  bo.send(Server.rounds.move_on(turn_of(bo, id)))
+  di.send(Server.membership.set_playing(id, true))
+  send_line(friends, "I get wetter as I dry.")
+  play_line(friends, ["flannel", "", ""], [2])
+  ann.send(Server.rounds.accept(turn_of(ann, id), 0))
+  ann.send(Server.rounds.start(id, riddle))
+  friends
+}
+
+// A refusal could give a secret away too.
+fn try_refused_moves(players: [TestClient], turn: Turn) {
+  for player in players {
     for call in [
+      Server.rounds.guess(turn, "sponge"),
       Server.rounds.pass(turn),
       Server.rounds.vote(turn, []),
+      Server.rounds.vote(turn, [Vote { row: 0, fits_through: 0 }]),
       Server.rounds.move_on(turn),
+      Server.rounds.add_line(turn, "I'm no sponge."),
+      Server.rounds.accept(turn, 0),
     ] {
-      _ = cy.post_call(call)
+      expect player.send(call) fails _
     }
+  }
+}
+
+// A vote or going on would open Bo's guess, so those come after its round has been called off.
+test "a guess that's never opened stays secret through a pass, a vote and going on" {
+  set_time_limit(5m)
+  two_worlds.run(play, worlds => {
+    Party { id, ann, bo, cy, di } = towel_party()
+    turn = turn_of(bo, id)
+    _ = worlds.secretly_either(
+      owner: bo,
+      outsiders: [ann, cy],
+      () => bo.post_call(Server.rounds.guess(turn, "sponge")),
+      () => bo.post_call(Server.rounds.guess(turn, "towel")),
+    )
+
+    cy.send(Server.rounds.pass(turn))
+    try_refused_moves([ann, cy], turn)
+    ann.send(Server.rounds.reveal_answer(turn_of(ann, id)))
+
+    di.send(Server.rounds.start(id, riddle))
+    send_guess(ann, id, "")
+    send_guess(cy, id, "sponge")
+    wait(3m)
+    cy.send(Server.rounds.move_on(turn_of(cy, id)))
+    ann.send(Server.rounds.vote(turn_of(ann, id), [Vote { row: 0, fits_through: 1 }]))
+    expect board_of(cy, id).rows.map(row => row.points) == [1]
+  })
+}
+
+// ## Ballots
+
+// Only Di has guessed, so there's one row to vote on. Ed and Flo haven't voted either, so no single
+// request can finish the vote.
+fn voting_party() -> Party {
+  friends = second_round_party()
+  for name in ["Ed", "Flo"] {
+    send_guess(invited(friends.ann, friends.id, name), friends.id, "")
+  }
+
+  play_line(friends, ["", "", "sponge"])
+  friends
+}
+
+// two_worlds wants a secret's owner to be able to see it, and not even a voter is sent their
+// ballot. So they also note it in the name of a circle that's theirs alone.
+fn vote_and_note(voter: TestClient, turn: Turn, fits_through: Int) -> Reply {
+  _ = voter.send(Server.circles.create("I said {fits_through}"))
+  reply = voter.post_call(Server.rounds.vote(turn, [Vote { row: 0, fits_through }]))
+  expect reply.status() < 300
+  reply
+}
+
+test "nothing tells anyone how a vote is going" {
+  set_time_limit(5m)
+  two_worlds.run(play, worlds => {
+    Party { id, ann, bo, cy, di } = voting_party()
+    turn = turn_of(bo, id)
+    _ = worlds.secretly_either(
+      owner: bo,
+      outsiders: [ann, cy, di],
+      () => vote_and_note(bo, turn, 1),
+      () => vote_and_note(bo, turn, 0),
+    )
+
+    // Cy isn't told whether Bo agrees, and Di isn't told how her guess is doing.
+    send_votes(cy, id, [1])
+    di.send(Server.rounds.vote(turn, []))
+    try_refused_moves([ann, cy, di], turn)
+    expect board_of(ann, id).awaited == ["Ed", "Flo"]
+  })
+}
+
+test "once a vote is counted, nothing tells who voted which way" {
+  set_time_limit(5m)
+  two_worlds.run(play, worlds => {
+    Party { id, ann, bo, cy, di } = voting_party()
+    turn = turn_of(bo, id)
+    _ = worlds.secretly_either(
+      owner: bo,
+      outsiders: [ann, di],
+      () => {
+        send_votes(cy, id, [0])
+        vote_and_note(bo, turn, 1)
+      },
+      () => {
+        send_votes(cy, id, [1])
+        vote_and_note(bo, turn, 0)
+      },
+    )
+
+    wait(3m)
+    di.send(Server.rounds.move_on(turn))
+    try_refused_moves([ann], turn)
+    try_refused_moves([di], turn_of(di, id))
+    expect board_of(ann, id).rows[0].cells == [Cell { yes: 1, voters: 2, fits: false }]
   })
 }
