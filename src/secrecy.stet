@@ -1,4 +1,5 @@
-// Proves that a round's secrets make no difference to the board that a player is sent.
+// Proves that a round's secrets make no difference to the board that a player is sent, or to
+// whether their move is refused.
 part of round
 
 // Nothing calls this. It shows the board for any two rounds that differ only in what's hidden from
@@ -20,6 +21,51 @@ pub fn board_keeps_secrets(
   first_board = board.show(db, viewer, number, first, now)
   second_board = board.show(db, viewer, number, second, now)
   proof_only(identical(first_board, second_board))
+}
+
+// Each move that can be refused.
+pub type Attempt =
+  | guess(Phrase?)
+  | vote(List<Vote>)
+  | add_line(Line, players: List<Text>)
+  | accept(row: Int)
+  | reveal_answer
+  | move_on
+
+// Nothing calls this either. A move is taken in both rounds, or refused in the same words.
+pub fn refusals_keep_secrets(
+  player: Str,
+  attempt: Attempt,
+  now: Moment,
+  first: Round,
+  second: Round,
+) -> ProofOnly<Bool> fails nothing {
+  proved require differ_only_in_secrets(first, second, player)
+  claim result
+
+  prove first.has_guessed(player) == second.has_guessed(player)
+  prove first.has_voted(player) == second.has_voted(player)
+  prove identical(first.handed_in(), second.handed_in())
+  first_refusal = refusal(first, player, attempt, now)
+  second_refusal = refusal(second, player, attempt, now)
+  proof_only(identical(first_refusal, second_refusal))
+}
+
+fn refusal(take round: Round, player: Str, attempt: Attempt, now: Moment) -> calls.CallError? {
+  {
+    match attempt {
+      :guess(text) => round.guess(player, text, now)
+      :vote(votes) => round.vote(player, votes, now)
+      :add_line(line, players) => round.add_line(player, line, players, now)
+      :accept(row) => round.accept(player, row, now)
+      :reveal_answer => round.reveal_answer(player, now)
+      :move_on => _ = round.move_on(player, now)
+    }
+  } catch error {
+    return error
+  }
+
+  none
 }
 
 // The secrets are the answer, what anyone else has sealed, and what's on the ballots. Who has
