@@ -45,6 +45,7 @@ pub fn Circle.remove(edit self, player: Str) {
   // Everyone else keeps their seat.
   claim every other: Text { @has(other) == (old @has(other) and other != player) }
   claim every seat in @seats { (old @seats).has(seat) and seat.player != player }
+  claim if (old @seats).first() is some(host) and host.player != player { @is_host(host.player) }
 
   @seats.retain(seat => seat.player != player)
 }

@@ -56,19 +56,30 @@ pub State is saved_state.Stored {
     State { names, circles, rounds } = after
 
     only_own_name = names.all_changes(before.names, (id, _, _) => id == tx.user_id)
-    tx.guard_rule("nobody sets someone else's name", only_own_name)
+    kept_only_own_name = tx.keeps_rule("nobody sets someone else's name", only_own_name)
+    proved require kept_only_own_name
 
     joins_freely = circles.all_changes(before.circles, (_, earlier, later) => {
       has_the_others(earlier, later, tx.user_id)
     })
 
-    tx.guard_rule("nobody is put in a circle by someone else", joins_freely)
+    kept_joins_freely = tx.keeps_rule("nobody is put in a circle by someone else", joins_freely)
+    proved require kept_joins_freely
 
     host_removes = circles.all_changes(before.circles, (_, earlier, later) => {
       earlier?.is_host(tx.user_id) == true or has_the_others(later, earlier, tx.user_id)
     })
 
-    tx.guard_rule("only the host removes someone else", host_removes)
+    kept_host_removes = tx.keeps_rule("only the host removes someone else", host_removes)
+    proved require kept_host_removes
+
+    keeps_host = circles.all_changes(before.circles, (_, earlier, later) => {
+      host = earlier?.seats.first()?.player else return true
+      later?.has(host) != true or later?.is_host(host) == true
+    })
+
+    kept_keeps_host = tx.keeps_rule("a host stays the host until they leave", keeps_host)
+    proved require kept_keeps_host
 
     // This counts someone who joins or leaves in the same change.
     members_play = rounds.all_changes(before.rounds, (key, _, _) => {

@@ -53,6 +53,11 @@ test "only the host removes someone else" {
   expect not is_allowed("bo", current => current.circles.remove("1"))
 }
 
+test "a host stays the host until they leave" {
+  expect may_seat("ann", ["bo", "cy", "di"])
+  expect not may_seat("bo", ["bo", "ann", "cy", "di"])
+}
+
 test "only a circle's members play in it" {
   var guessed = towel()
   guessed.guess("bo", "sponge", start)
