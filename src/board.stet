@@ -83,6 +83,12 @@ pub fn show(db: State, member: Member, number: Int, round: Round, now: Moment) -
 }
 
 fn rows_of(db: State, viewer: Str, guesses: [Guess]) -> List<Row> {
+  // The grid shows each guess with the points that the scoreboard gives it.
+  claim result.size == guesses.size
+  claim every i, guess in guesses {
+    result[i].index == i and result[i].text == guess.text and result[i].points == guess.points()
+  }
+
   List.filled_by(guesses.size, index => {
     guess = guesses[index]
     Row {
@@ -107,6 +113,15 @@ fn status_of(guess: Guess) -> RowStatus {
 }
 
 fn cells_of(guess: Guess) -> List<Cell> {
+  // It ticks just the lines that the guess fitted, and shows the one that shut it out.
+  claim result.size
+    == guess.lines_fitted() + if guess.tallies.all(it => it.is_majority()) { 0 } else { 1 }
+  claim every i, cell in result {
+    cell.fits == (i < guess.lines_fitted())
+      and cell.yes == guess.tallies[i].yes
+      and cell.voters == guess.tallies[i].voters
+  }
+
   shown = guess.tallies[..min(guess.lines_fitted() + 1, guess.tallies.size)]
   shown.map(tally => Cell { yes: tally.yes, voters: tally.voters, fits: tally.is_majority() })
 }
