@@ -40,6 +40,10 @@ fn set_up_circle(name: Str) -> Customer {
   leaver.send(Server.membership.set_playing(id, false))
   removal = host.new_call(Server.membership.remove(id, id_of(leaver, id)))
   make_every_move(name, id, host, guesser, passer)
+
+  // The search only tries a removal if it has seen one work.
+  removed = invited(host, id, "removed-{name}")
+  host.send(Server.membership.remove(id, id_of(removed, id)))
   Customer {
     people: [host, guesser, passer],
     refused: [(signed_out, "/_calls/account/my_name")],

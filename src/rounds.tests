@@ -2,7 +2,7 @@
 import tasks
 import server/scenarios { TestClient, kill, start, wait }
 import ./account { joined }
-import ./board { Board }
+import ./board { Board, Cell }
 import ./circles { Party, id_of, invited, party }
 import ./main
 import ./round { riddle }
@@ -113,6 +113,36 @@ test "of four friends who start a riddle at once, one does, and the other three 
       board = board_of(players[0], id)
       expect board.turn == Turn { circle_id: id, round: 1, line: 1, stage: :voting }
         and board.rows.size == 3
+    })
+  })
+}
+
+test "if the last ballot races going on without it, just one of them works" {
+  main.play(() => {
+    friends = towel_party()
+    Party { id, bo, cy, di, .. } = friends
+    play_line(friends, ["sponge", "", ""])
+    send_votes(cy, id, [1])
+    wait(3m)
+    turn = turn_of(bo, id)
+    voting = Server.rounds.vote(turn, [Vote { row: 0, fits_through: 0 }])
+    simulate(only: [], () => {
+      worked = tasks.map_index(2, i => {
+        reply = if i == 0 {
+          di.post_call(voting)
+        } else {
+          bo.post_call(Server.rounds.move_on(turn))
+        }
+
+        not reply.contains("has moved on")
+      })
+
+      // Di's no would tie the vote, and without it she sits out.
+      (has_voted, board) = (worked[0], board_of(bo, id))
+      expect worked[1] == not has_voted and board.turn.stage == :riddling
+      expect board.rows[0].cells
+        == [Cell { yes: 1, voters: if has_voted { 2 } else { 1 }, fits: not has_voted }]
+      expect bo.send(Server.circles.details(id)).players[3].is_playing == has_voted
     })
   })
 }
