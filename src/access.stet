@@ -3,6 +3,7 @@
 import calls
 import server/backend { User }
 import server/private_rows { Private, Reader }
+import server/store
 import ./circle { Circle }
 import ./round { Round }
 import ./state { State }
@@ -63,18 +64,17 @@ pub fn round(db: State, member: Member, number: Int) -> Round {
   fail calls.not_found("This circle has no such riddle.")
 }
 
-// Shows `visit` a round, without copying it.
-pub fn visit_round(db: State, member: Member, number: Int, visit: fn(Round) fails nothing) {
-  _ = db.rounds.read((member.circle_id, number), stored => {
-    if stored.read(member.reader) is some(found) { visit(found) }
-  })
+// Goes from the oldest to the newest. Look inside each with `Member.open`, which doesn't copy it.
+pub inline fn each_round(db: State, member: Member) -> store.Iter<(Text, Int), Private<Round>> {
+  from db
+
+  db.rounds.all().under(member.circle_id)
 }
 
-// The same round, for a claim. A proof's texts and numbers can be too large for any key.
-pub spec fn saved_round(db: State, circle_id: Text, number: Int) -> Round? {
-  if circle_id.size > Size.max_items() or not (1 <= number <= Int.max_value()) { return none }
-  stored = try db.rounds.row((circle_id, number))
-  stored.read(private_rows.read_as(circle_id))
+pub fn Member.open(self, stored: Private<Round>) -> read Round? {
+  from stored
+
+  stored.read(@reader)
 }
 
 // The round that isn't over yet, with its number. Only the newest can be.

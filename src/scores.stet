@@ -1,6 +1,9 @@
 // A circle's scoreboard. It's worked out from the rounds each time, so it can't disagree with them.
+part totals
+
 import fields
 import server/backend { User }
+import server/private_rows { Private }
 import ./access
 import ./account
 import ./round { Round }
@@ -28,9 +31,9 @@ pub data Scoreboard { standings: List<Standing>, up_next: Standing? }
 
 export query scoreboard(user: User, db: State, circle_id: Text) -> Scoreboard {
   // Each member is listed, with just what they've earned in each of this circle's rounds.
-  spec count = db.rounds.count_in(:under(circle_id))
+  spec rounds = db.rounds.all().under(circle_id).rows_left()
   claim if succeeds {
-    every shown in result.standings { shown.adds_up(db, circle_id, count) }
+    every shown in result.standings { shown.adds_up(circle_id, rounds, SpecMap()) }
   }
 
   claim if succeeds {
@@ -49,16 +52,30 @@ export query scoreboard(user: User, db: State, circle_id: Text) -> Scoreboard {
     is_playing: seat.is_playing,
   })
 
-  // Rounds are numbered from 1, with no gaps (src/sequence.stet).
-  for done in 0..access.round_count(db, member) {
+  spec var left = rounds
+  for row in access.each_round(db, member) {
+    invariant every key: (Text, Int) { identical(left.get(key), _rest.rows_left().get(key)) }
     invariant standings.size == member.circle.seats.size
     invariant every i, standing in standings {
-      standing.id == member.circle.seats[i].player and standing.adds_up(db, circle_id, done)
+      standing.id == member.circle.seats[i].player and standing.adds_up(circle_id, rounds, left)
     }
 
-    access.visit_round(db, member, done + 1, round => add_round(edit standings, done + 1, round))
+    key = row.key()
+    row.read(stored => {
+      prove identical(left.get(key), some(stored))
+      if member.open(stored) is some(round) { add_round(edit standings, key.1, round) }
+    })
+
+    prove every standing in standings {
+      standing.adds_up(circle_id, rounds, left.without(key))
+    } by {
+      total_without(left, key, circle_id, standing.id)
+    }
+
+    spec left = left.without(key)
   }
 
+  prove left.is_empty()
   up_next = standings.filter(it => it.is_playing).min_by(it => it.last_riddle)
   Scoreboard { standings: ranked(standings), up_next }
 }
@@ -112,43 +129,4 @@ fn ranked(standings: [Standing]) -> List<Standing> {
     ..standing,
     rank: 1 + standings.count(other => other.points > standing.points),
   })
-}
-
-// ## What a player has earned
-
-// Whether its figures are the totals of a circle's first `count` rounds.
-spec fn Standing.adds_up(self, db: State, circle_id: Text, count: Int) -> Bool {
-  rounds = range_list(0, count).map(i => access.saved_round(db, circle_id, i + 1))
-  @from_fits == rounds.sum(round => if round is some(r) { fit_points(r, @id) } else { 0 })
-    and @from_answers
-      == rounds.sum(round => if round is some(r) { answer_points(r, @id) } else { 0 })
-    and @from_riddles
-      == rounds.sum(round => if round is some(r) { riddle_points(r, @id) } else { 0 })
-    and @points == @from_fits + @from_answers + @from_riddles
-}
-
-// Whether it's `earlier` with one more round added.
-spec fn Standing.is_after(self, earlier: Standing, round: Round) -> Bool {
-  @id == earlier.id
-    and @from_fits == earlier.from_fits + fit_points(round, @id)
-    and @from_answers == earlier.from_answers + answer_points(round, @id)
-    and @from_riddles == earlier.from_riddles + riddle_points(round, @id)
-    and @latest == fit_points(round, @id) + answer_points(round, @id) + riddle_points(round, @id)
-    and @points == earlier.points + @latest
-}
-
-spec fn fit_points(round: Round, player: Str) -> Int {
-  round.guesses.sum(it => if it.author == player and it.verdict == :wrong {
-    it.points()
-  } else {
-    0
-  })
-}
-
-spec fn answer_points(round: Round, player: Str) -> Int {
-  round.guesses.sum(it => if it.author == player and it.verdict != :wrong { 6 } else { 0 })
-}
-
-spec fn riddle_points(round: Round, player: Str) -> Int {
-  if round.riddler == player { round.riddler_points() } else { 0 }
 }
