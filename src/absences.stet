@@ -29,6 +29,7 @@ pub fn Round.deal_out(edit self, player: Str, now: Moment) {
 
   // The round can't go on without its riddler, but it can without anyone else.
   claim if not old @stage.is_over() { @stage.is_unsolved() == (player == @riddler) }
+  claim @keeps_time(old self, now)
 
   if @stage.is_over() { return }
   if player == @riddler { return @end_unsolved(now) }
@@ -48,6 +49,7 @@ pub fn Round.move_on(edit self, player: Str, now: Moment) -> List<Text> {
 
   // It only ends the round if it's the riddler who is late.
   claim if succeeds { @stage.is_unsolved() == (old @stage == :riddling) }
+  claim @keeps_time(old self, now)
 
   late = @awaited()
   if @stage.is_over() { fail calls.invalid("This round is already over.") }

@@ -59,6 +59,9 @@ export query numbered(user: User, db: State, now: Now, circle_id: Text, number: 
 }
 
 pub fn show(db: State, member: Member, number: Int, round: Round, now: Moment) -> Board {
+  claim identical(result.rows, rows_of(db, member.id, round.guesses))
+  claim result.riddler_points == round.riddler_points()
+
   viewer = member.id
   Board {
     turn: Turn {
@@ -86,7 +89,10 @@ fn rows_of(db: State, viewer: Str, guesses: [Guess]) -> List<Row> {
   // The grid shows each guess with the points that the scoreboard gives it.
   claim result.size == guesses.size
   claim every i, guess in guesses {
-    result[i].index == i and result[i].text == guess.text and result[i].points == guess.points()
+    result[i].index == i
+      and result[i].text == guess.text
+      and result[i].points == guess.points()
+      and result[i].cells == cells_of(guess)
   }
 
   List.filled_by(guesses.size, index => {

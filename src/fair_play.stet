@@ -46,6 +46,12 @@ pub fn Move.drops_only_the_absent(self, player: Str, now: Moment) -> Bool {
   })
 }
 
+// Each step's clock starts when the step does, and is never set back, so nobody is late too soon.
+pub fn Move.gives_full_time(self, now: Moment) -> Bool {
+  is_same_step = not @posts_a_line() and @earlier?.stage == @later.stage
+  @later.since == now or (is_same_step and @earlier?.since == @later.since)
+}
+
 fn Move.is_absent(self, player: Str, now: Moment) -> Bool {
   not @circle.has(player)
     or (@earlier is some(earlier) and now >= earlier.deadline() and earlier.awaited().has(player))

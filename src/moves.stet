@@ -18,6 +18,8 @@ pub fn Round.guess(edit self, player: Str, text: Phrase?, now: Moment) {
     (@stage != :guessing) == (old @guessers).all(guesser => @has_guessed(guesser))
   }
 
+  claim @keeps_time(old self, now)
+
   if player == @riddler { fail calls.forbidden("You can't guess at your own riddle.") }
   if @stage != :guessing {
     fail calls.invalid("The guesses for this line have been opened.")
@@ -66,6 +68,8 @@ pub fn Round.vote(edit self, player: Str, votes: [Vote], now: Moment) {
   claim if succeeds {
     @stage == if is_last { Stage.riddling } else { Stage.voting }
   }
+
+  claim @keeps_time(old self, now)
 
   if player == @riddler { fail calls.forbidden("The riddler doesn't vote.") }
   if @stage != :voting { fail calls.invalid("There's no vote going on just now.") }
@@ -166,9 +170,15 @@ fn Round.check_riddlers_turn(self, player: Str) {
 
 // ## From one stage to the next
 
+// Whether the clock has started again just if the stage has changed.
+spec fn Round.keeps_time(self, earlier: Round, now: Moment) -> Bool {
+  @since == if @stage == earlier.stage { earlier.since } else { now }
+}
+
 // Goes on to the next stage if nobody is holding this one up.
 fn Round.advance(edit self, now: Moment) {
   claim @can_go_on()
+  claim @keeps_time(old self, now)
   claim if old @stage == :guessing {
     (@stage != :guessing) == (old @guessers).all(guesser => @has_guessed(guesser))
   }

@@ -44,6 +44,14 @@ export query scoreboard(user: User, db: State, circle_id: Text) -> Scoreboard {
       }
   }
 
+  // The highest comes first, and those who are level share a rank.
+  claim if succeeds {
+    every i in 1..result.standings.size {
+      (above, below) = (result.standings[i - 1], result.standings[i])
+      above.points > below.points or (above.points == below.points and above.rank == below.rank)
+    }
+  }
+
   member = access.member(db, user, circle_id)
   var standings = member.circle.seats.map(seat => Standing {
     id: seat.player,

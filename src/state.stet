@@ -122,6 +122,10 @@ pub State is saved_state.Stored {
       tx.keeps_rule("a guesser is only dropped if they go or are late", drops_fairly)
     proved require kept_drops_fairly
 
+    full_time = all_moves(before, after, move => move.gives_full_time(tx.now))
+    kept_full_time = tx.keeps_rule("each step gets its full time", full_time)
+    proved require kept_full_time
+
     // `invariants` checks this one.
     if not tx.skips_proof {
       proved require if before.is_valid() { after.is_valid() }

@@ -137,15 +137,20 @@ test "nobody starts a round in someone else's name" {
     == "only the riddler posts a line or accepts a guess"
 }
 
-fn called_off(round: Round) -> Round {
+fn called_off(round: Round, now: Moment = start) -> Round {
   var over = copy round
-  over.reveal_answer("ann", start)
+  over.reveal_answer("ann", now)
   over
 }
 
 // Returns the rule that `user_id` would break by calling off Ann's round.
 fn broken_by_ending(user_id: Str, round: Round, now: Moment) -> Text? {
-  broken_by(user_id, current => put_round(edit current, called_off(round)), round: round, now: now)
+  broken_by(
+    user_id,
+    current => put_round(edit current, called_off(round, now: now)),
+    round: round,
+    now: now,
+  )
 }
 
 test "only the riddler, or their absence, ends a round early" {
@@ -186,5 +191,16 @@ test "only a circle's newest round is in play" {
   // Rounds are found by counting them, so their numbers can't have gaps.
   (over, number) = (called_off(towel()), each(-1, 0, 3))
   expect broken_by("ann", current => put_round(edit current, towel(), number: number), round: over)
+    == rule
+}
+
+test "each step gets its full time" {
+  var waiting = towel()
+  all_guess(edit waiting, ["sponge", "robe"])
+  now = start + 2m
+  (since, rule): (Moment, Text?) = each((now, none), (start, "each step gets its full time"))
+  var opened = copy waiting
+  opened.guess("di", none, since)
+  expect broken_by("di", current => put_round(edit current, opened), round: waiting, now: now)
     == rule
 }
