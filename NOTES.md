@@ -12,6 +12,9 @@
   accept a near miss, such as "bath towel". Everyone then sees that, beside the real answer.
 - **What if someone never hands in a guess?** Once time is up, the others can go on without them.
   They're then no longer one of that line's guessers, for "all are in" or for a majority.
+- **Should coming back restart everyone's clock?** Here it does, each time. So while another guess
+  is still missing, a guesser can put off the deadline for ever by sitting out and coming back. The
+  host can remove them, or the riddler can end the round.
 
 ## Rules that must always hold
 Who may see and do what:
@@ -20,9 +23,13 @@ Who may see and do what:
   whoever has its invitation link sees its name and who is in it, and can join.
 - Only a circle's host can remove someone else from it. Nobody is in charge of the whole site.
 - Only the riddler adds lines or accepts a near miss. The riddler never guesses or votes.
+- Only the riddler ends a round early, unless they've left, been removed or run out of time.
+- Nobody guesses or votes in someone else's name.
 
 The game:
+- A circle plays one round at a time.
 - The answer can never be edited, and nor can a line that has been posted.
+- A line waits for everyone who was playing when it was posted, until they go or are late.
 - Nobody but the riddler sees the answer until the round is over.
 - Nobody sees another's guess until all the guesses for that line are in, not even the riddler.
 - Nobody sees how a vote is going until all the votes are in.
@@ -34,7 +41,7 @@ The game:
 - A round that's over never changes.
 
 ## Other rules that a player would notice
-- A circle has up to 12 members, and plays one round at a time. Any member can start the next.
+- A circle has up to 12 members. Any of them can start the next round.
 - A line can only be posted while at least two others are playing, since someone has to vote.
 - A tied vote isn't a majority, and a guess that nobody is left to vote on is shut out.
 - A guesser may pass on a line, and still votes on it.
@@ -50,8 +57,8 @@ The game:
 - Someone who joins or comes back while guesses are sealed plays that line, and its clock starts
   again. At any other time they play from the next line.
 - A guess or a vote that's been handed in still counts if its player then sits out or leaves.
-- The riddler can end a round early, and it ends if they leave. The answer is shown, points that
-  were earned are kept, and guesses that were still sealed are never opened.
+- The riddler can end a round early, and it ends if they leave or are removed. The answer is shown,
+  points that were earned are kept, and guesses that were still sealed are never opened.
 - Removing someone replaces the invitation link, so that they can't use it to come back.
 - The host can also replace the link at any time.
 - The scoreboard lists current members, and someone who comes back gets their points back. Whoever

@@ -9,23 +9,41 @@ A riddle game for 3 to 12 friends, in which wrong answers that fit earn points. 
 Create an account, start a circle, and send its link to two friends. To try it alone, open the link in two other browsers or profiles. NOTES.md has the rules, and what was decided where SPEC.md is silent.
 
 ## What's proved
-- No request can edit an answer, a posted line, a guess or a ballot, or change a round that's over. Only a circle's members can change its rounds.
-- No guess reaches the grid until every guesser on its line has handed one in, and then they all do. A guesser who is being waited for can always pass, or make a new guess.
-- The board that a player is sent is the same whatever the others have sealed and whatever is on the ballots. Unless they're the riddler or the round is over, it's also the same whatever the answer is. That's proved of the function that builds the board. That every reply keeps the answer and the guesses secret is only tested.
-- A round has at most five lines. It's solved just when a guess on the grid matches the answer or has been accepted. Which words match is only tested.
-- Nobody hands in two guesses or two ballots for a line, and the riddler hands in none.
-- A vote fills in a cell for each line of each guess that's still standing, from the ballots of everyone but its author. A wrong guess earns a point for each consecutive cell, from the first, that has a majority. Reading each ballot, waiting for them all, and adding up the scoreboard are only tested.
-- Going on without late guessers works only once their time is up, and never drops one who has done their part.
+These hold for every route that saves, including any that's added later. Each save checks them too.
+- No request can edit an answer, a pace, a posted line, a guess, a ballot or a cell of the grid, or change a round that's over. A verdict only changes when a guess on the latest line is accepted, after its vote.
+- Only a circle's members can change its rounds, and nobody guesses or votes in someone else's name.
+- Only the riddler posts a line or accepts a near miss. Only they can end a round unsolved, unless they're out of the circle, or their own turn's time is up.
+- A new line waits for everyone who is playing. Nobody is taken off it by someone else, unless they're out of the circle, or still haven't done their part when time is up. That a newcomer is added to a sealed line, and that nobody else is made to sit out, are only tested.
+- Each step's clock starts when the step does, and is never restarted from an earlier time.
+- Only a circle's newest round can be in play, so the riddle book is never asked to show one that is. Rounds that another build saved are checked for this when the server starts.
+- Nobody is put in a circle by someone else, only its host removes someone else, and a host stays the host until they leave. Nobody sets someone else's name.
+
+These hold for the game's moves. That each route hands a move what the player sent is only tested.
+- A guesser who is being waited for can always pass, or make a new guess. No guess reaches the grid until every guesser on its line has handed one in. Then they all do, each once, and nothing else does.
+- During a vote, any guesser who hasn't voted can. Their ballot has to have one vote on each of the others' standing guesses, and is kept as it was sent. It says that a guess fits just the lines that its vote reaches. The last ballot that's owed starts the count, and no earlier one does.
+- Nobody hands in two guesses or two ballots for a line, and the riddler hands in none. A new line starts with none.
+- A count fills in a cell for each line of each guess that's still standing, from the ballots of everyone but its author. It waits until all the line's other guessers have voted, and no cell is filled in any other way.
+- The riddler can always reveal the answer of a round that's in play. On their turn they can accept any guess from the latest line, or add a line if two others are playing. A round has at most five lines.
+- A round is solved just when a guess on the grid matches the answer or has been accepted. Which words match is only tested.
+- Going on without late guessers works only once their time is up, and never drops one who has done their part. A guesser who sits out or leaves takes nobody else off the line.
+- No move leaves a round waiting for nobody, and one that's refused changes nothing.
+
+Points:
+- A wrong guess earns a point for each consecutive cell, from the first, that has a majority. The answer earns 6. The riddler earns 2 a line if the riddle is solved, and otherwise nothing. The board's grid has those cells and points.
+- The scoreboard lists every member, with the sum of what they've earned in each of that circle's rounds, and its three parts. The highest comes first, and those who are level share a rank. Who is up next, and which round counts as "this riddle", are only tested.
+
+Secrets:
+- The board that a player is sent is the same whatever the others have sealed and whatever is on the ballots. Unless they're the riddler or the round is over, it's also the same whatever the answer is. So is whether their move is refused, and in what words. That's proved of the function that builds the board, and of the moves that are listed in src/secrecy.stet. That every other reply keeps these secrets is only tested.
 
 The proofs take the word of Stet's store and sign-in, and say nothing of a call that panics.
 
 ## What's only tested
-Every save also checks that nobody is put in a circle by someone else, and that only its host removes anyone. The rest is only tested: who may make each move, who may see a circle, invitations, accounts, and everything on the page. The tests compare generated games with a model of the scoring, and try stale screens, races, lost replies, strangers and crashes. test/full_circle.py plays the largest round through the built server.
+Who may see a circle, invitations, accounts, the book's contents, refusing a move from a stale screen, and everything on the page. The tests compare generated games with a model of the scoring, and try stale screens, races, lost replies, strangers and crashes. src/secrets.tests plays the whole server twice, with a different answer, sealed guess or ballot, and compares what the others are sent by every route but the one that sets a forgotten password. test/full_circle.py plays the largest round through the built server.
 
 Nothing can check that a line is true, or that a vote is honest. Anyone can make an account, and addresses aren't confirmed, so a circle trusts whoever has its link. A vote shows only as a count, but in a small circle that can give a voter away.
 
 ## The code
-Start with src/round.stet, which is the game, and its parts: moves, absences, history and secrecy. src/guess.stet scores a guess, src/state.stet has what's saved, and src/access.stet says who may see it. The page is in site/src/, and share/ has what both sides use.
+Start with src/round.stet, which is the game, and its parts: moves, absences, history, grid and secrecy. src/guess.stet scores a guess, and src/scores.stet adds the points up. src/state.stet has what's saved and the rules for every change, with src/fair_play.stet and src/sequence.stet, and src/access.stet says who may see it. The page is in site/src/, and share/ has what both sides use.
 
 The page uses Stet's look, icons, avatars, dialogs, toasts, relative times and data table. The grid of guesses is a plain table, since extra/data_table turns rows into cards on a phone or scrolls them, and has no row headings or cells that span columns. A circle's sections are links, and not widgets/tabs, so that each has an address.
 
