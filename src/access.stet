@@ -39,6 +39,15 @@ pub fn circle_ids(db: State, user: User) -> List<Text> {
 pub fn Member.is_host(self) -> Bool { @circle.is_host(@id) }
 
 pub fn host(db: State, user: User, circle_id: Str) -> Member {
+  claim if succeeds {
+    result.id == user.id
+      and result.circle_id == circle_id
+      and result.reader.owner == circle_id
+      and db.circles.row(circle_id) is some(saved)
+      and identical(result.circle, saved)
+      and saved.is_host(user.id)
+  }
+
   found = member(db, user, circle_id)
   if not found.is_host() { fail calls.forbidden("Only the circle's host can do that.") }
   found

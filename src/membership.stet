@@ -49,11 +49,18 @@ export mutation leave(user: User, edit db: State, now: Now, circle_id: Text) {
   _ = db.circles.update(circle_id, circle => circle.remove(member.id))
 }
 
-export mutation remove(user: User, edit db: State, edit tx: Tx, circle_id: Text, player: Text) {
+export mutation remove(
+  user: User,
+  edit db: State,
+  edit tx: Tx,
+  now: Now,
+  circle_id: Text,
+  player: Text,
+) {
+  invitation = tx.new_id()
   host = access.host(db, user, circle_id)
   if not host.circle.has(player) { fail calls.invalid("They've already left this circle.") }
-  deal_out(edit db, host, player, tx.now)
-  invitation = tx.new_id()
+  deal_out(edit db, host, player, now)
   _ = db.circles.update(circle_id, circle => {
     circle.invitation = invitation  // Otherwise they could come straight back in.
     circle.remove(player)
