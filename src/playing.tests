@@ -153,6 +153,18 @@ test "the riddler accepts a near miss, and everyone sees that beside the real an
   })
 }
 
+test "two friends who made the same near miss both get the answer's points" {
+  play(() => {
+    friends = towel_party()
+    play_line(friends, ["bath towel", "A bath towel", "hand towel"], [1, 1, 1])
+    riddler = table_tab(friends.ann, friends.id)
+    riddler.click(each("Accept Bo's bath towel", "Accept Cy's A bath towel"))
+    riddler.click("Count it")
+    expect riddler.texts(css(".guess-grid .points")) == ["6", "6", "1"]
+    expect riddler.is_visible("Bo and Cy got it on line 1, so Ann earns 2 points.")
+  })
+}
+
 test "after the fifth line's vote, the riddler can only reveal the answer" {
   play(() => {
     friends = towel_party()
