@@ -23,6 +23,17 @@ pub spec fn Round.adds_one_row_each(self, earlier: Round) -> Bool {
   }
 }
 
+// Friends who make the same guess on the same line are either all right or all wrong.
+pub spec fn Round.judges_twins_alike(self) -> Bool {
+  every first in @guesses {
+    every second in @guesses {
+      if first.line == second.line and wording.is_same(first.text, second.text) {
+        first.verdict == second.verdict
+      }
+    }
+  }
+}
+
 // ## Cells
 
 // Whether a line's vote has been counted since `earlier`.

@@ -47,6 +47,10 @@ pub type Round {
   }
   claim every method { @adds_just_the_sealed_guesses(old self) }
   claim every method { @adds_one_row_each(old self) }
+  // This is about moves, since a round that an earlier build saved may not meet it.
+  claim every method {
+    if old @judges_twins_alike() { @judges_twins_alike() }
+  }
   claim every method { @adds_just_the_counted_cells(old self) }
   claim every method { @counts_only_a_full_vote(old self) }
   // Each of these six is left to the moves that it lists, which claim who may make them and when.
