@@ -49,7 +49,8 @@ The game:
   guess. A plural is a different word, which the riddler can accept as a near miss.
 - A guess that's already on the grid can't be made again. If two people make the same one at the
   same time, each gets a row, and each row is voted on.
-- A near miss can be accepted only from the latest line, after its vote.
+- A near miss can be accepted only from the latest line, after its vote. It then counts for everyone
+  who made it.
 - The riddler sets the pace: 3 minutes or a day for each step. Nothing happens by itself when time
   is up, and a late guess or vote still counts until someone goes on without it.
 - Going on without a guesser makes them sit out until they come back. Going on without the riddler

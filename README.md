@@ -24,7 +24,7 @@ These hold for the game's moves. That each route hands a move what the player se
 - Nobody hands in two guesses or two ballots for a line, and the riddler hands in none. A new line starts with none.
 - A count fills in a cell for each line of each guess that's still standing, from the ballots of everyone but its author. It waits until all the line's other guessers have voted, and no cell is filled in any other way.
 - The riddler can always reveal the answer of a round that's in play. On their turn they can accept any guess from the latest line, or add a line if two others are playing. A round has at most five lines.
-- A round is solved just when a guess on the grid matches the answer or has been accepted. Which words match is only tested.
+- A round is solved just when a guess on the grid matches the answer or has been accepted. Friends who make the same guess on a line are all right or all wrong. Which words match is only tested.
 - Going on without late guessers works only once their time is up, and never drops one who has done their part. A guesser who sits out or leaves takes nobody else off the line.
 - No move leaves a round waiting for nobody, and one that's refused changes nothing.
 

@@ -77,6 +77,7 @@ fn deal_in(edit db: State, member: Member, now: Moment) {
   (number, found) = access.round_in_play(db, member) else return
   var round = copy found
   round.deal_in(member.id, now)
+  prove round.lines.size == found.lines.size and round.adds_only_from(found, member.id)
   access.put_round(edit db, member, number, round)
 }
 
@@ -84,5 +85,6 @@ fn deal_out(edit db: State, member: Member, player: Str, now: Moment) {
   (number, found) = access.round_in_play(db, member) else return
   var round = copy found
   round.deal_out(player, now)
+  prove round.lines.size == found.lines.size and round.adds_only_from(found, member.id)
   access.put_round(edit db, member, number, round)
 }

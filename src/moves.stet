@@ -121,21 +121,31 @@ pub fn Round.accept(edit self, player: Str, row: Int, now: Moment) {
       and 0 <= row < old @guesses.size
       and old @guesses[row].line == @lines.size)
 
-  // That guess counts as the answer, and no other does.
+  // That guess counts as the answer, for everyone who made it on this line, and no other does.
   claim if succeeds {
-    every i, guess in @guesses {
-      guess.verdict == if i == row { Verdict.accepted } else { Verdict.wrong }
+    every guess in @guesses {
+      is_it = guess.line == @lines.size and wording.is_same(guess.text, @guesses[row].text)
+      guess.verdict == if is_it { Verdict.accepted } else { Verdict.wrong }
     }
   }
+
+  claim @keeps_time(old self, now)
 
   @check_riddlers_turn(player)
   if not @is_on_latest_line(row) {
     fail calls.invalid("Only a guess from the latest line can count as the answer.")
   }
 
-  @guesses[row].verdict = :accepted
+  @guesses = accepting(@guesses[row], @guesses)
   @stage = :solved
   @since = now
+}
+
+fn accepting(near_miss: Guess, guesses: [Guess]) -> List<Guess> {
+  guesses.map(guess => {
+    is_twin = guess.line == near_miss.line and wording.is_same(guess.text, near_miss.text)
+    Guess { ..guess, verdict: if is_twin { :accepted } else { guess.verdict } }
+  })
 }
 
 fn Round.is_on_latest_line(self, row: Int) -> Bool { @guesses.get(row)?.line == @lines.size }

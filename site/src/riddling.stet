@@ -76,7 +76,7 @@ view NearMissButton(turn: Turn, row: Row) {
   action accept() {
     skip if running
 
-    detail = "The round ends, and {row.author} gets {points_for_answer} points. Everyone will see what your answer was."
+    detail = "The round ends, and {row.author} gets {points_for_answer} points, as does anyone who made the same guess. Everyone will see what your answer was."
     if await dialog.confirm(
       "Count “{row.text}” as the answer?",
       detail: detail,
