@@ -36,6 +36,20 @@ test "a correct guess ends the round, and shows everyone the answer" {
   expect round.guesses.map(it => it.verdict) == [:wrong, :correct, :correct]
 }
 
+test "the answer is recognized with a phone's or another language's punctuation" {
+  (answer, typed): (Phrase, Text) = each(
+    ("a towel", "towel…"),
+    ("Mission: Impossible", "mission impossible"),
+    ("toalla", "¿toalla?"),
+    ("毛巾", "毛巾。"),
+    ("❤\u{fe0f}", "❤"),
+  )
+
+  var round = Round("ann", Riddle { ..riddle, answer }, friends, start)
+  all_guess(edit round, [typed, "", ""])
+  expect round.stage == :solved
+}
+
 test "wrong guesses go to a vote, and a pass gets no row" {
   var round = towel()
   all_guess(edit round, ["sponge", "", "robe"])
