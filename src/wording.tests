@@ -22,3 +22,38 @@ test "an answer can be just an article, a mark or an emoji" {
   expect is_same("?", " ? ") and not is_same("?", "!")
   expect is_same("🧽", "a 🧽") and not is_same("🧽", "🧻")
 }
+
+// Every character that has a Unicode property, or is in a category.
+fn all_with(property: Str) -> List<Char> {
+  ranges = unicode.property_ranges(property) else panic("Unicode has {property}")
+  var found = List<Char>()
+  for range in ranges.chunks(2) {
+    for code in range[0]..=range[1] { found.push(Char.of(u32(code)) else never) }
+  }
+
+  found
+}
+
+test "no language's stops, dashes, quotes or brackets matter, wherever they are" {
+  for mark in all_with(each("Terminal_Punctuation", "Quotation_Mark", "Pd", "Ps", "Pe")) {
+    for typed in ["{mark}ice cream", "ice{mark}cream", "ice {mark} cream", "ice cream{mark}"] {
+      expect is_same("ice cream", typed)
+    }
+  }
+}
+
+test "nothing that's invisible matters, unless it makes one flag into another" {
+  for hidden in all_with("Default_Ignorable_Code_Point") {
+    if hidden is '\u{e0020}'..='\u{e007f}' { continue }
+    expect is_same("a towel", "{hidden}a{hidden} tow{hidden}el") and is_same("?", "?{hidden}")
+  }
+
+  expect not is_same(
+    "🏴\u{e0067}\u{e0062}\u{e0065}\u{e006e}\u{e0067}\u{e007f}",
+    "🏴\u{e0067}\u{e0062}\u{e0073}\u{e0063}\u{e0074}\u{e007f}",
+  )
+}
+
+test "a digit, a symbol, or a mark that stands for a word always matters" {
+  for c in all_with("N") + all_with("S") + "#%&*/@".chars.list() { expect not is_same("C", "C{c}") }
+}
