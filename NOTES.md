@@ -45,8 +45,9 @@ The game:
 - A line can only be posted while at least two others are playing, since someone has to vote.
 - A tied vote isn't a majority, and a guess that nobody is left to vote on is shut out.
 - A guesser may pass on a line, and still votes on it.
-- Case, accents, spaces, everyday punctuation and a leading "a", "an" or "the" don't matter in a
-  guess. A plural is a different word, which the riddler can accept as a near miss.
+- Case, accents, spaces, any language's everyday punctuation, invisible characters and a leading
+  "a", "an" or "the" don't matter in a guess. A plural is a different word, which the riddler can
+  accept as a near miss.
 - A guess that's already on the grid can't be made again. If two people make the same one at the
   same time, each gets a row, and each row is voted on.
 - A near miss can be accepted only from the latest line, after its vote. It then counts for everyone

@@ -7,10 +7,10 @@ const articles: List<Text> = ["a", "an", "the"]
 pub fn is_same(first: Str, second: Str) -> Bool { key(first) == key(second) }
 
 fn key(phrase: Str) -> Text {
-  folded = unicode.nfd(unicode.name_key(phrase))
+  folded = unicode.nfd(unicode.name_key(without_invisibles(phrase)))
   var bare = ""
   for c in folded.chars {
-    if not is_ignored(c) { bare.push_char(c) }
+    if not (is_accent(c) or is_punctuation(c)) { bare.push_char(c) }
   }
 
   words = unicode.words(bare)
@@ -21,8 +21,30 @@ fn key(phrase: Str) -> Text {
   words[if has_article { 1 } else { 0 }..].join("")
 }
 
-// Other symbols count, so that "C++" isn't "C".
-fn is_ignored(c: Char) -> Bool {
-  is_accent = c is '\u{300}'..='\u{36f}'
-  is_accent or c is '.' | ',' | '!' | '?' | '-' | '\'' | '"' | '‘' | '’' | '“' | '”'
+// Keyboards and pasted text bring these along. Tags stay, since they say which flag an emoji is.
+fn without_invisibles(phrase: Str) -> Text {
+  var visible = ""
+  for c in phrase.chars {
+    is_tag = c is '\u{e0020}'..='\u{e007f}'
+    if is_tag or not unicode.is_default_ignorable(c) { visible.push_char(c) }
+  }
+
+  visible
+}
+
+fn is_accent(c: Char) -> Bool { c is '\u{300}'..='\u{36f}' }
+
+// The marks that end a clause in some language, as the first and last code of each run.
+const stops: List<Int> =
+  unicode.property_ranges("Terminal_Punctuation") else panic("Unicode has this property")
+
+// Symbols count, and so do marks that stand for a word, so that "C++" and "C#" aren't "C".
+fn is_punctuation(c: Char) -> Bool {
+  match unicode.category(c) {
+    :dash_punctuation | :open_punctuation | :close_punctuation => true
+    :initial_punctuation | :final_punctuation => true
+    :other_punctuation => c is '\'' | '"' | '\u{ff07}' | '\u{ff02}' | '…' | '·' | '¡' | '¿'
+      or stops.chunks(2).any(run => run[0] <= Int(c) <= run[1])
+    else => false
+  }
 }
