@@ -50,6 +50,13 @@ test "the answer is recognized with a phone's or another language's punctuation"
   expect round.stage == :solved
 }
 
+test "a different number isn't the answer" {
+  (answer, typed): (Phrase, Text) = each(("-40", "40"), ("1.5", "15"), ("3,14", "314"), (".5", "5"))
+  var round = Round("ann", Riddle { ..riddle, answer }, friends, start)
+  all_guess(edit round, [typed, "", ""])
+  expect round.stage == :voting
+}
+
 test "wrong guesses go to a vote, and a pass gets no row" {
   var round = towel()
   all_guess(edit round, ["sponge", "", "robe"])
