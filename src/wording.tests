@@ -57,3 +57,34 @@ test "nothing that's invisible matters, unless it makes one flag into another" {
 test "a digit, a symbol, or a mark that stands for a word always matters" {
   for c in all_with("N") + all_with("S") + "#%&*/@".chars.list() { expect not is_same("C", "C{c}") }
 }
+
+// ## Numbers
+
+// From -12.0 to 12.0 by tenths, each as its value and one of the ways that people write it.
+fn numerals(minus: Str, point: Str) -> List<(Int, Text)> {
+  var all = List<(Int, Text)>()
+  for tenths in -120..=120 {
+    (whole, tenth) = (tenths.abs() / 10, tenths.abs() % 10)
+    sign = if tenths < 0 { minus } else { "" }
+    all.push((tenths, if tenth == 0 { "{sign}{whole}" } else { "{sign}{whole}{point}{tenth}" }))
+  }
+
+  all
+}
+
+test "two numbers are the same just when they're equal, however they're written" {
+  (before, after) = each(("", ""), ("the ", " degrees"), ("(", ")."))
+  typed_numerals = numerals(each("-", "–", "−"), each(".", ","))
+  for (value, answer) in numerals("-", ".") {
+    for (typed_value, typed) in typed_numerals {
+      expect is_same("{before}{answer}{after}", "{before}{typed}{after}") == (value == typed_value)
+    }
+  }
+}
+
+test "a mark beside a digit only matters if it changes the number" {
+  expect is_same("1,000,000", "1000000") and is_same("42", each("42.", "…42", "...42", "“42”!"))
+  expect is_same("Catch-22", each("catch 22", "Catch - 22")) and is_same("No.1", "no 1")
+  expect is_same("7-11", "7 11")
+  expect not is_same("10:30", "1030") and not is_same("-.5", each(".5", "-5"))
+}
