@@ -48,6 +48,8 @@ The game:
 - Case, accents, spaces, any language's everyday punctuation, invisible characters and a leading
   "a", "an" or "the" don't matter in a guess. A plural is a different word, which the riddler can
   accept as a near miss.
+- A number's minus, decimal point or colon does matter, so "-40" isn't "40", and "1.5" isn't "15".
+  A comma in a number is a decimal point, unless just three digits follow it.
 - A guess that's already on the grid can't be made again. If two people make the same one at the
   same time, each gets a row, and each row is voted on.
 - A near miss can be accepted only from the latest line, after its vote. It then counts for everyone

@@ -8,9 +8,14 @@ pub fn is_same(first: Str, second: Str) -> Bool { key(first) == key(second) }
 
 fn key(phrase: Str) -> Text {
   folded = unicode.nfd(unicode.name_key(without_invisibles(phrase)))
+  chars = folded.chars.list()
   var bare = ""
-  for c in folded.chars {
-    if not (is_accent(c) or is_punctuation(c)) { bare.push_char(c) }
+  for i, c in chars {
+    if number_mark(chars[..i].last() else ' ', c, chars[i + 1..]) is some(mark) {
+      bare.push_char(mark)
+    } else if not (is_accent(c) or is_punctuation(c)) {
+      bare.push_char(c)
+    }
   }
 
   words = unicode.words(bare)
@@ -30,6 +35,22 @@ fn without_invisibles(phrase: Str) -> Text {
   }
 
   visible
+}
+
+// If `c` is a number's minus, point or colon, returns the usual way to write that. A hyphen after a
+// word, as in "Catch-22", isn't one, and nor is a comma that marks off thousands.
+fn number_mark(previous: Char, c: Char, rest: [Char]) -> Char? {
+  digit_count = rest.find_where(next => not next.is_digit()) else rest.size
+  is_inside = previous.is_digit() and digit_count > 0
+  is_in_front = not unicode.is_word_char(previous)
+    and (digit_count > 0 or (rest is ['.', next, ..] and next.is_digit()))
+  match c {
+    '-' | '–' | '−' if is_in_front => '-'
+    '.' if is_inside or (is_in_front and digit_count > 0 and previous != '.') => '.'
+    ',' if is_inside and digit_count != 3 => '.'
+    ':' if is_inside => ':'
+    else => none
+  }
 }
 
 fn is_accent(c: Char) -> Bool { c is '\u{300}'..='\u{36f}' }
