@@ -3,7 +3,7 @@ import tasks
 import server/scenarios { TestClient, kill, start, wait }
 import ./account { joined }
 import ./board { Board, Cell }
-import ./circles { Party, id_of, invited, party }
+import ./circles { Party, id_of, invitation, invited, party }
 import ./main
 import ./round { riddle }
 import ./membership
@@ -180,6 +180,30 @@ test "a guesser who is left behind sits out until they come back" {
     expect board_of(bo, id).awaited == ["Bo", "Cy"]
     di.send(Server.membership.set_playing(id, true))
     expect board_of(bo, id).awaited == ["Bo", "Cy", "Di"]
+  })
+}
+
+test "going out and coming back doesn't put off the deadline" {
+  main.play(() => {
+    friends = towel_party()
+    Party { id, ann, bo, cy, .. } = friends
+    play_line(friends, ["sponge"])
+    wait(3m)
+
+    // Bo has guessed, and Cy hasn't. Di is still missing, which keeps the line open.
+    staller = each(copy bo, cy)
+    if each(true, false) {
+      for is_playing in [false, true] {
+        staller.send(Server.membership.set_playing(id, is_playing))
+      }
+    } else {
+      staller.send(Server.membership.leave(id))
+      _ = staller.send(Server.membership.join(invitation(ann, id)))
+    }
+
+    expect board_of(bo, id).is_overdue
+    bo.send(Server.rounds.move_on(turn_of(bo, id)))
+    expect board_of(bo, id).rows.map(row => row.text) == ["sponge"]
   })
 }
 
