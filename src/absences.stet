@@ -3,6 +3,24 @@ part of round
 
 pub fn Round.deadline(self) -> Moment { @since + @pace.limit }
 
+fn Round.has_been_on_the_line(self, player: Str) -> Bool {
+  @guessers.has(player) or @departed.has(player)
+}
+
+pub spec fn Round.waits_longer_only_for_a_newcomer(self, earlier: Round) -> Bool {
+  if @lines.size == earlier.lines.size and @stage == earlier.stage and @since != earlier.since {
+    @stage == :guessing and any guesser in @guessers { not earlier.has_been_on_the_line(guesser) }
+  }
+}
+
+pub spec fn Round.remembers_who_was_on_the_line(self, earlier: Round) -> Bool {
+  if @lines.size == earlier.lines.size and @stage == :guessing {
+    every player: Text {
+      if earlier.has_been_on_the_line(player) { @has_been_on_the_line(player) }
+    }
+  }
+}
+
 // Lets a player guess at the latest line, if its guesses are still sealed.
 pub fn Round.deal_in(edit self, player: Str, now: Moment) {
   spec is_let_in =
@@ -33,6 +51,7 @@ pub fn Round.deal_out(edit self, player: Str, now: Moment) {
 
   if @stage.is_over() { return }
   if player == @riddler { return @end_unsolved(now) }
+  if @guessers.has(player) and not @departed.has(player) { @departed.push(player) }
   @guessers.retain(guesser => guesser != player)
   @advance(now)
 }

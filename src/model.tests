@@ -135,7 +135,7 @@ fn take_step(edit round: Round, step: Step, now: Moment) {
   }
 }
 
-test "however players come and go, a round never gets stuck or takes points back" (
+test "however players come and go, a round never gets stuck, stalls or takes points back" (
   steps: List<Step>,
 ) {
   var round = Round("ann", riddle, guessers[..3], start)
@@ -145,5 +145,9 @@ test "however players come and go, a round never gets stuck or takes points back
     expect not round.awaited().is_empty()
     for row, guess in earlier.guesses { expect round.guesses[row].points() >= guess.points() }
     expect round.guesses.all(it => it.points() <= round.lines.size)
+
+    // All three are there when each line is posted, so none of them is ever a newcomer.
+    is_same_step = round.lines.size == earlier.lines.size and round.stage == earlier.stage
+    expect not is_same_step or round.deadline() == earlier.deadline()
   }
 }

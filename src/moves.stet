@@ -110,6 +110,7 @@ pub fn Round.add_line(edit self, player: Str, line: Line, players: [Text], now: 
   @lines.push(line)
   @sealed.clear()
   @ballots.clear()
+  @departed.clear()
   @stage = :guessing
   @since = now
 }

@@ -25,8 +25,8 @@ pub type Line = Text
 // `text` is none for a pass.
 pub data SealedGuess { author: Text, text: Phrase? }
 
-// `guessers`, `sealed` and `ballots` are for the latest line. `guesses` has the rows of the grid,
-// and `since` is when the stage began.
+// `guessers`, `sealed` and `ballots` are for the latest line, and `departed` has the guessers who
+// have ever left it. `guesses` has the rows of the grid, and `since` is when the stage began.
 pub type Round {
   pub readonly riddler: Text,
   pub readonly pace: Pace,
@@ -38,6 +38,7 @@ pub type Round {
   answer: Phrase,
   sealed: List<SealedGuess> = [],
   ballots: List<Ballot> = [],
+  departed: List<Text> = [],
 }
   claim every method { @continues(old self) }
   claim every pub method { succeeds or identical(self, old self) }
@@ -45,6 +46,9 @@ pub type Round {
   claim every pub method {
     if old @can_go_on() { @can_go_on() }
   }
+  // Together, these let each player put off a line's deadline once at most, by first arriving.
+  claim every method { @waits_longer_only_for_a_newcomer(old self) }
+  claim every method { @remembers_who_was_on_the_line(old self) }
   claim every method { @adds_just_the_sealed_guesses(old self) }
   claim every method { @adds_one_row_each(old self) }
   // This is about moves, since a round that an earlier build saved may not meet it.
