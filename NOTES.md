@@ -12,9 +12,6 @@
   accept a near miss, such as "bath towel". Everyone then sees that, beside the real answer.
 - **What if someone never hands in a guess?** Once time is up, the others can go on without them.
   They're then no longer one of that line's guessers, for "all are in" or for a majority.
-- **Should coming back restart everyone's clock?** Here it does, each time. So while another guess
-  is still missing, a guesser can put off the deadline for ever by sitting out and coming back. The
-  host can remove them, or the riddler can end the round.
 
 ## Rules that must always hold
 Who may see and do what:
@@ -58,8 +55,8 @@ The game:
   is up, and a late guess or vote still counts until someone goes on without it.
 - Going on without a guesser makes them sit out until they come back. Going on without the riddler
   ends the round.
-- Someone who joins or comes back while guesses are sealed plays that line, and its clock starts
-  again. At any other time they play from the next line.
+- Someone who joins or comes back while guesses are sealed plays that line. Its clock starts again,
+  unless they've been on that line before. At any other time they play from the next line.
 - A guess or a vote that's been handed in still counts if its player then sits out or leaves.
 - The riddler can end a round early, and it ends if they leave or are removed. The answer is shown,
   points that were earned are kept, and guesses that were still sealed are never opened.

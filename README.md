@@ -26,6 +26,7 @@ These hold for the game's moves. That each route hands a move what the player se
 - The riddler can always reveal the answer of a round that's in play. On their turn they can accept any guess from the latest line, or add a line if two others are playing. A round has at most five lines.
 - A round is solved just when a guess on the grid matches the answer or has been accepted. Friends who make the same guess on a line are all right or all wrong. Which words match is only tested.
 - Going on without late guessers works only once their time is up, and never drops one who has done their part. A guesser who sits out or leaves takes nobody else off the line.
+- A step's deadline is only put off when someone joins a sealed line that they haven't been on before. Going out and coming back doesn't move it.
 - No move leaves a round waiting for nobody, and one that's refused changes nothing.
 
 Points:

@@ -27,13 +27,18 @@ pub fn Round.deal_in(edit self, player: Str, now: Moment) {
     old @stage == :guessing and player != old @riddler and not (old @guessers).has(player)
   claim identical(
     self,
-    if is_let_in { Round { ..old self, guessers: @guessers, since: now } } else { old self },
+    if is_let_in { Round { ..old self, guessers: @guessers, since: @since } } else { old self },
   )
   claim if is_let_in { @guessers == old @guessers + [Text(player)] }
+  claim if is_let_in {
+    @since == if (old @departed).has(player) { old @since } else { now }
+  }
 
   if @stage != :guessing or player == @riddler or @guessers.has(player) { return }
+
+  // A newcomer gets as long as everyone else did. Someone who comes back has had that already.
+  if not @has_been_on_the_line(player) { @since = now }
   @guessers.push(player)
-  @since = now  // They get as long as everyone else did.
 }
 
 // Stops waiting for a player. Whatever they've handed in still counts.

@@ -39,8 +39,8 @@ export mutation set_playing(
     fail calls.invalid("Finish your riddle, or end the round, before you sit out.")
   }
 
-  _ = db.circles.update(circle_id, circle => circle.set_playing(member.id, is_playing))
   if is_playing { deal_in(edit db, member, now) } else { deal_out(edit db, member, member.id, now) }
+  _ = db.circles.update(circle_id, circle => circle.set_playing(member.id, is_playing))
 }
 
 export mutation leave(user: User, edit db: State, now: Now, circle_id: Text) {
@@ -77,6 +77,7 @@ fn deal_in(edit db: State, member: Member, now: Moment) {
   (number, found) = access.round_in_play(db, member) else return
   var round = copy found
   round.deal_in(member.id, now)
+  prove every guesser in found.guessers { round.guessers.has(guesser) }
   prove round.lines.size == found.lines.size and round.adds_only_from(found, member.id)
   access.put_round(edit db, member, number, round)
 }
@@ -85,6 +86,7 @@ fn deal_out(edit db: State, member: Member, player: Str, now: Moment) {
   (number, found) = access.round_in_play(db, member) else return
   var round = copy found
   round.deal_out(player, now)
+  prove every guesser in found.guessers { guesser == player or round.guessers.has(guesser) }
   prove round.lines.size == found.lines.size and round.adds_only_from(found, member.id)
   access.put_round(edit db, member, number, round)
 }

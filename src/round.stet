@@ -135,9 +135,13 @@ pub fn Round.new(riddler: Str, riddle: Riddle, players: [Text], now: Moment) -> 
 // Whether the latest line has just been posted, with nothing handed in, and is waiting for all of
 // `players` but the riddler.
 spec fn Round.is_fresh_line_for(self, players: [Text], now: Moment) -> Bool {
-  @stage == :guessing and @since == now and @has_nothing_handed_in() and every player: Text {
-    @guessers.has(player) == (players.has(player) and player != @riddler)
-  }
+  @stage == :guessing
+    and @since == now
+    and @has_nothing_handed_in()
+    and @departed.is_empty()
+    and every player: Text {
+      @guessers.has(player) == (players.has(player) and player != @riddler)
+    }
 }
 
 fn guessers_among(players: [Text], riddler: Str) -> List<Text> {

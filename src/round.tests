@@ -257,6 +257,18 @@ test "a newcomer guesses at a line that's still sealed, with a full clock" {
   expect round.awaited() == ["ed"] and round.deadline() == start + 63m
 }
 
+test "someone who left an earlier line gets a full clock on this one, but only once" {
+  var round = towel()
+  round.deal_out("di", start)
+  all_guess(edit round, ["", ""])
+  round.add_line("ann", "I get wetter as I dry.", ["bo", "cy"], start)
+  for now in [start + 1m, start + 2m] {
+    round.deal_in("di", now)
+    expect round.awaited() == ["bo", "cy", "di"] and round.deadline() == start + 4m
+    round.deal_out("di", now)
+  }
+}
+
 // ## History
 
 test "a round doesn't continue an earlier one if anything in that was edited or undone" {
