@@ -5,13 +5,30 @@
   against every line from the first, so one that's made on line 3 and fits all three earns 3.
 - **What does the right answer earn, and the riddler?** The spec scores only wrong guesses. Here the
   right answer earns 6, which is more than any wrong guess can. The riddler earns 2 for each line if
-  the riddle is solved, and nothing if it isn't, so an untrue line doesn't pay.
+  the riddle is solved, and nothing if it isn't.
 - **Is the last line voted on?** The fifth is: it's guessed at and voted on, and then the riddler
   reveals the answer. A line on which someone guesses the answer isn't, since that ends the round.
 - **Who says that a guess is right?** The app does, if it's the same words. The riddler can also
   accept a near miss, such as "bath towel". Everyone then sees that, beside the real answer.
-- **What if someone never hands in a guess?** Once time is up, the others can go on without them.
-  They're then no longer one of that line's guessers, for "all are in" or for a majority.
+- **Should the guessers have a say in a near miss?** Here they don't. A riddler whom nobody has
+  solved can accept any guess on line 5, even one that was voted out, and earn 10 and give 6. It
+  could take a majority, or earn the riddler nothing.
+- **What if someone never hands in a guess or a vote?** Once time is up, the others can go on
+  without them. They're then no longer one of that line's guessers, for "all are in" or for a
+  majority, and nor is someone who sits out or is removed first. So one yes can be a majority, and a
+  guess with no voters is shut out for good. They could count as a no, or the guess could wait.
+- **May a round be ended in the middle of a vote?** Here the riddler can end it, and so can the host
+  by removing the riddler. Nobody then earns anything from that line. The vote could finish first.
+- **Should the riddler's clock run while too few are playing to post a line?** Here it does, so the
+  one guesser who is left can end the round when it runs out. It could wait for a second guesser.
+- **Should the host approve who joins?** Here whoever has the link gets in, under any name, even
+  another member's. So one person with several accounts can guess at their own riddle, outvote the
+  others, or restart the clock and add a row to the grid with each account. Someone who leaves
+  before they can be removed keeps a working link, until the host replaces it.
+- **Should an account have limits?** It has none on circles, rounds or requests, and nothing is ever
+  deleted, so a stranger with a script could in time fill the server's memory.
+- **Should a half-filled ballot be kept on the device?** Here it isn't, so a reload or a visit to
+  another screen clears it. Keeping it would leave how someone voted in their browser.
 
 ## Rules that must always hold
 Who may see and do what:
@@ -53,8 +70,8 @@ The game:
   who made it.
 - The riddler sets the pace: 3 minutes or a day for each step. Nothing happens by itself when time
   is up, and a late guess or vote still counts until someone goes on without it.
-- Going on without a guesser makes them sit out until they come back. Going on without the riddler
-  ends the round.
+- Going on without a player makes them sit out until they come back. Going on without the riddler
+  also ends the round.
 - Someone who joins or comes back while guesses are sealed plays that line. Its clock starts again,
   unless they've been on that line before. At any other time they play from the next line.
 - A guess or a vote that's been handed in still counts if its player then sits out or leaves.

@@ -22,7 +22,7 @@ These hold for the game's moves. That each route hands a move what the player se
 - A guesser who is being waited for can always pass, or make a new guess. No guess reaches the grid until every guesser on its line has handed one in. Then they all do, each once, and nothing else does.
 - During a vote, any guesser who hasn't voted can. Their ballot has to have one vote on each of the others' standing guesses, and is kept as it was sent. It says that a guess fits just the lines that its vote reaches. The last ballot that's owed starts the count, and no earlier one does.
 - Nobody hands in two guesses or two ballots for a line, and the riddler hands in none. A new line starts with none.
-- A count fills in a cell for each line of each guess that's still standing, from the ballots of everyone but its author. It waits until all the line's other guessers have voted, and no cell is filled in any other way.
+- A count fills in a cell for each line of each guess that's still standing, from the ballots of everyone but its author. It waits until all the line's other guessers have voted, apart from any who have gone or been left behind. No cell is filled in any other way.
 - The riddler can always reveal the answer of a round that's in play. On their turn they can accept any guess from the latest line, or add a line if two others are playing. A round has at most five lines.
 - A round is solved just when a guess on the grid matches the answer or has been accepted. Friends who make the same guess on a line are all right or all wrong. Which words match is only tested.
 - Going on without late guessers works only once their time is up, and never drops one who has done their part. A guesser who sits out or leaves takes nobody else off the line.
@@ -41,7 +41,7 @@ The proofs take the word of Stet's store and sign-in, and say nothing of a call 
 ## What's only tested
 Who may see a circle, invitations, accounts, the book's contents, refusing a move from a stale screen, and everything on the page. The tests compare generated games with a model of the scoring, and try stale screens, races, lost replies, strangers and crashes. src/secrets.tests plays the whole server twice, with a different answer, sealed guess or ballot, and compares what the others are sent by every route but the one that sets a forgotten password. test/full_circle.py plays the largest round through the built server.
 
-Nothing can check that a line is true, or that a vote is honest. Anyone can make an account, and addresses aren't confirmed, so a circle trusts whoever has its link. A vote shows only as a count, but in a small circle that can give a voter away.
+Nothing can check that a line is true, that a vote is honest, or that an accepted guess was close. Anyone can make an account, and addresses aren't confirmed, so a circle trusts whoever has its link. Every rule above is about accounts, and one person can have several. A vote shows only as a count, but in a small circle that can give a voter away.
 
 ## The code
 Start with src/round.stet, which is the game, and its parts: moves, absences, history, grid and secrecy. src/guess.stet scores a guess, and src/scores.stet adds the points up. src/state.stet has what's saved and the rules for every change, with src/fair_play.stet and src/sequence.stet, and src/access.stet says who may see it. The page is in site/src/, and share/ has what both sides use.
