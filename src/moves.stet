@@ -222,6 +222,7 @@ fn Round.open_guesses(edit self, now: Moment) {
   }
 
   opened = @sealed.filter_map(it => @opened(it))
+  prove opened.size == @sealed.filter(it => it.text is not none).size
   @guesses.extend(opened)
   @stage = if opened.any(it => it.verdict == :correct) { :solved } else { :voting }
   @since = now
