@@ -51,6 +51,8 @@ The page uses Stet's look, icons, avatars, dialogs, toasts, relative times and d
 ## Putting it online
 Stet's pages are experimental.
 
+**Accounts have no limits.** Anyone who can reach the server can make accounts, and each can start any number of circles and rounds, and send any number of requests. Nothing is ever deleted, and it's all held in memory, so a stranger with a script could fill the server's memory and disk. Run it where only people you trust can reach it, or behind a proxy that limits requests, and watch how it grows.
+
 For a hosting service, run `stet release --verify --target x86_64-linux-gnu` and then `stet deploy docker`, which adds a Dockerfile and out/backup. Ship everything in out/, and give it these settings. `stet doc DEPLOY BACKUPS` has the rest.
 - HOST=0.0.0.0 serves other machines, and PORT is 8080 by default. HOSTS lists the names that people call it by, separated by commas, such as riddles.example.com or a router's nas.lan or nas.fritz.box. The server refuses any other, apart from an address or a local name such as localhost.
 - STET_BEHIND_PROXY=https says that a proxy in front of it handles TLS. With no proxy, as on a local network, set it to `none`. Passwords and cookies then travel unencrypted.
