@@ -1,0 +1,115 @@
+// Scenes in which a vote is interrupted, missed or lost, and what the count then gives.
+import test_tabs { css }
+import server/scenarios { kill, start, wait }
+import ./book
+import ./circles { Party, id_of, invitation, party }
+import ./main { play }
+import ./membership
+import ./playing { grid_row, settle, table_tab }
+import ./round { riddle }
+import ./rounds { board_of, play_line, send_guess, send_line, send_votes, towel_party, turn_of }
+import ./scores
+
+with scenarios, test_tabs
+
+// Everyone has passed until line 5, where Bo's sponge and Cy's mop are up for a vote.
+fn last_vote() -> Party {
+  friends = towel_party()
+  for number in 2..=5 {
+    play_line(friends, ["", "", ""])
+    send_line(friends, "Line {number}")
+  }
+
+  play_line(friends, ["sponge", "mop", ""])
+  friends
+}
+
+// Bo and Cy have each said that the other's guess fits all five lines.
+fn waiting_for_di() -> Party {
+  friends = last_vote()
+  for voter in [copy friends.bo, copy friends.cy] { send_votes(voter, friends.id, [5, 5]) }
+  friends
+}
+
+fn totals(friends: Party) -> List<Text> {
+  friends.bo.send(Server.scores.scoreboard(friends.id)).standings.map(it => "{it.name} {it.points}")
+}
+
+// ## A riddler who doesn't wait for the count
+
+test "the riddler can't end the round until its vote is counted" {
+  play(() => {
+    friends = waiting_for_di()
+    Party { id, ann, di, .. } = friends
+    expect ann.send(Server.rounds.reveal_answer(turn_of(ann, id))) fails e
+      and e.message == "You can end the round once the vote is counted."
+    riddler = table_tab(ann, id)
+    expect riddler.is_visible("You can end the round once the vote is counted.")
+    expect not riddler.is_visible("End the round")
+
+    send_votes(di, id, [5, 5])
+    settle()
+    expect riddler.is_visible("End the round")
+    riddler.click("Reveal the answer")
+    expect totals(friends) == ["Bo 5", "Cy 5", "Ann 0", "Di 0"]
+  })
+}
+
+type Finish = votes | sits_out | leaves | is_removed | is_left_behind
+
+test "a vote goes on without its riddler, and however it finishes, it's counted and the round ends" {
+  play(() => {
+    friends = waiting_for_di()
+    Party { id, ann, bo, di, .. } = friends
+    before = board_of(bo, id)
+    wait(1m)
+    ann.send(Server.membership.leave(id))
+    kill()
+    start([])
+    expect board_of(bo, id) == before and before.awaited == ["Di"] and before.answer is none
+    expect bo.send(Server.book.page(id, none)).entries.is_empty()
+
+    finish: Finish = each(:votes, :sits_out, :leaves, :is_removed, :is_left_behind)
+    match finish {
+      :votes => send_votes(di, id, [5, 5])
+      :sits_out => di.send(Server.membership.set_playing(id, false))
+      :leaves => di.send(Server.membership.leave(id))
+      :is_removed => bo.send(Server.membership.remove(id, id_of(di, id)))
+      :is_left_behind => {
+        wait(2m)
+        bo.send(Server.rounds.move_on(turn_of(bo, id)))
+      }
+    }
+
+    (tab, cell) = (table_tab(bo, id), if finish == :votes { "2/2" } else { "1/1" })
+    expect turn_of(bo, id).stage == :stumped and tab.texts(css(".answer strong")) == ["a towel"]
+    expect grid_row(tab, 1) == ["sponge", cell, cell, cell, cell, cell, "5"]
+    expect grid_row(tab, 2) == ["mop", cell, cell, cell, cell, cell, "5"]
+    expect totals(friends)[..2] == ["Bo 5", "Cy 5"]
+  })
+}
+
+test "a riddler who rejoins before the count has their turn as usual" {
+  play(() => {
+    Party { id, ann, bo, di, .. } = waiting_for_di()
+    ann.send(Server.membership.leave(id))
+    _ = ann.send(Server.membership.join(invitation(bo, id)))
+    send_votes(di, id, [5, 5])
+    expect board_of(ann, id).task == :riddle and board_of(bo, id).answer is none
+  })
+}
+
+test "the host can't wipe out a vote by removing the riddler" {
+  play(() => {
+    friends = party()
+    Party { id, ann, bo, cy, di } = friends
+    di.send(Server.rounds.start(id, riddle))
+    send_guess(bo, id, "sponge")
+    for passer in [copy ann, copy cy] { send_guess(passer, id, "") }
+    ann.send(Server.membership.remove(id, id_of(di, id)))
+    expect board_of(bo, id).awaited == ["Ann", "Cy"] and board_of(bo, id).answer is none
+
+    for voter in [copy ann, copy cy] { send_votes(voter, id, [1]) }
+    expect turn_of(bo, id).stage == :called_off and totals(friends) == ["Bo 1", "Ann 0", "Cy 0"]
+  })
+}
