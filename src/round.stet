@@ -57,6 +57,10 @@ pub type Round {
   }
   claim every method { @adds_just_the_counted_cells(old self) }
   claim every method { @counts_only_a_full_vote(old self) }
+  // The only way out of a vote is its count, so the round can't end or show its answer before then.
+  claim every method {
+    if old @stage == :voting { @stage == :voting or @was_counted(old self) }
+  }
   // Each of these six is left to the moves that it lists, which claim who may make them and when.
   claim every method except [guess, add_line] { @sealed == old @sealed }
   claim every method except [vote, add_line] { @ballots == old @ballots }
