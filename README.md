@@ -13,6 +13,7 @@ These hold for every route that saves, including any that's added later. Each sa
 - No request can edit an answer, a pace, a posted line, a guess, a ballot or a cell of the grid, or change a round that's over. A verdict only changes when a guess on the latest line is accepted, after its vote.
 - Only a circle's members can change its rounds, and nobody guesses or votes in someone else's name.
 - Only the riddler posts a line or accepts a near miss. Only they can end a round unsolved, unless they're out of the circle, or their own turn's time is up.
+- No move leaves a round in play without its riddler in the circle, unless a vote is still going on.
 - A new line waits for everyone who is playing. Nobody is taken off it by someone else, unless they're out of the circle, or still haven't done their part when time is up. That a newcomer is added to a sealed line, and that nobody else is made to sit out, are only tested.
 - Each step's clock starts when the step does, and is never restarted from an earlier time.
 - Only a circle's newest round can be in play, so the riddle book is never asked to show one that is. Rounds that another build saved are checked for this when the server starts.
@@ -23,7 +24,8 @@ These hold for the game's moves. That each route hands a move what the player se
 - During a vote, any guesser who hasn't voted can. Their ballot has to have one vote on each of the others' standing guesses, and is kept as it was sent. It says that a guess fits just the lines that its vote reaches. The last ballot that's owed starts the count, and no earlier one does.
 - Nobody hands in two guesses or two ballots for a line, and the riddler hands in none. A new line starts with none.
 - A count fills in a cell for each line of each guess that's still standing, from the ballots of everyone but its author. It waits until all the line's other guessers have voted, apart from any who have gone or been left behind. No cell is filled in any other way.
-- The riddler can always reveal the answer of a round that's in play. On their turn they can accept any guess from the latest line, or add a line if two others are playing. A round has at most five lines.
+- The only way out of a vote is its count, so no move ends a round during one. The riddler's going changes nothing in a vote, not even its deadline.
+- The riddler can reveal the answer of a round that's in play, except during a vote. On their turn they can accept any guess from the latest line, or add a line if two others are playing. A round has at most five lines.
 - A round is solved just when a guess on the grid matches the answer or has been accepted. Friends who make the same guess on a line are all right or all wrong. Which words match is only tested.
 - Going on without late guessers works only once their time is up, and never drops one who has done their part. A guesser who sits out or leaves takes nobody else off the line.
 - A step's deadline is only put off when someone joins a sealed line that they haven't been on before. Going out and coming back doesn't move it.

@@ -50,12 +50,20 @@ pub fn Round.deal_out(edit self, player: Str, now: Moment) {
 
   claim @stage.is_over() or not @guessers.has(player)
 
-  // The round can't go on without its riddler, but it can without anyone else.
-  claim if not old @stage.is_over() { @stage.is_unsolved() == (player == @riddler) }
+  // Only a vote can go on without the riddler, but any stage can without anyone else.
+  claim if not old @stage.is_over() {
+    @stage.is_unsolved() == (player == @riddler and old @stage != :voting)
+  }
+
+  claim if player == @riddler and old @stage == :voting { identical(self, old self) }
   claim @keeps_time(old self, now)
 
   if @stage.is_over() { return }
-  if player == @riddler { return @end_unsolved(now) }
+  if player == @riddler {
+    if @stage != :voting { @end_unsolved(now) }
+    return
+  }
+
   if @guessers.has(player) and not @departed.has(player) { @departed.push(player) }
   @guessers.retain(guesser => guesser != player)
   @advance(now)

@@ -1,8 +1,11 @@
 // Scenes in which a vote is interrupted, missed or lost, and what the count then gives.
+import tasks
 import test_tabs { css }
 import server/scenarios { kill, start, wait }
+import ./board { Cell }
 import ./book
 import ./circles { Party, id_of, invitation, party }
+import ./guess { Vote }
 import ./main { play }
 import ./membership
 import ./playing { grid_row, settle, table_tab }
@@ -111,5 +114,24 @@ test "the host can't wipe out a vote by removing the riddler" {
 
     for voter in [copy ann, copy cy] { send_votes(voter, id, [1]) }
     expect turn_of(bo, id).stage == :called_off and totals(friends) == ["Bo 1", "Ann 0", "Cy 0"]
+  })
+}
+
+test "if the last ballot races the riddler's leaving, it's counted and the round ends" {
+  play(() => {
+    friends = towel_party()
+    Party { id, ann, bo, cy, di } = friends
+    play_line(friends, ["sponge", "", ""])
+    send_votes(cy, id, [1])
+    voting = Server.rounds.vote(turn_of(di, id), [Vote { row: 0, fits_through: 1 }])
+    simulate(only: [], () => {
+      _ = tasks.map_index(2, i => {
+        if i == 0 { di.post_call(voting) } else { ann.post_call(Server.membership.leave(id)) }
+      })
+
+      board = board_of(bo, id)
+      expect board.turn.stage == :called_off
+      expect board.rows[0].cells == [Cell { yes: 2, voters: 2, fits: true }]
+    })
   })
 }

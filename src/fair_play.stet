@@ -19,6 +19,11 @@ pub fn Move.ends_fairly(self, player: Str, now: Moment) -> Bool {
   not @later.stage.is_unsolved() or player == @later.riddler or @is_absent(@later.riddler, now)
 }
 
+// Once its riddler is out of the circle, a round only goes on for as long as its vote does.
+pub fn Move.ends_without_its_riddler(self) -> Bool {
+  @circle.has(@later.riddler) or @later.stage == :voting or @later.stage.is_over()
+}
+
 // Nobody guesses or votes in someone else's name, and a new line starts with neither.
 pub fn Move.speaks_only_for(self, player: Str) -> Bool {
   if @posts_a_line() { return @later.has_nothing_handed_in() }

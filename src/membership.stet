@@ -79,7 +79,7 @@ fn deal_in(edit db: State, member: Member, now: Moment) {
   round.deal_in(member.id, now)
   prove every guesser in found.guessers { round.guessers.has(guesser) }
   prove round.lines.size == found.lines.size and round.adds_only_from(found, member.id)
-  access.put_round(edit db, member, number, round)
+  access.put_round(edit db, member, number, round, now)
 }
 
 fn deal_out(edit db: State, member: Member, player: Str, now: Moment) {
@@ -88,5 +88,5 @@ fn deal_out(edit db: State, member: Member, player: Str, now: Moment) {
   round.deal_out(player, now)
   prove every guesser in found.guessers { guesser == player or round.guessers.has(guesser) }
   prove round.lines.size == found.lines.size and round.adds_only_from(found, member.id)
-  access.put_round(edit db, member, number, round)
+  access.put_round(edit db, member, number, round, now)
 }

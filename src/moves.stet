@@ -151,9 +151,9 @@ fn accepting(near_miss: Guess, guesses: [Guess]) -> List<Guess> {
 
 fn Round.is_on_latest_line(self, row: Int) -> Bool { @guesses.get(row)?.line == @lines.size }
 
-// Ends the round unsolved, after the fifth line's vote or before it.
+// Ends the round unsolved, after the fifth line's vote or earlier, but never during a vote.
 pub fn Round.reveal_answer(edit self, player: Str, now: Moment) {
-  claim succeeds == (player == @riddler and old @stage is :guessing | :voting | :riddling)
+  claim succeeds == (player == @riddler and old @stage is :guessing | :riddling)
   claim if succeeds {
     @stage is :stumped | :called_off and @guesses == old @guesses
   }
@@ -163,6 +163,9 @@ pub fn Round.reveal_answer(edit self, player: Str, now: Moment) {
   }
 
   if @stage.is_over() { fail calls.invalid("This round is already over.") }
+  if @stage == :voting {
+    fail calls.invalid("You can end the round once the vote is counted.")
+  }
 
   @end_unsolved(now)
 }
@@ -260,7 +263,7 @@ fn Round.count_votes(edit self, now: Moment) {
 }
 
 fn Round.end_unsolved(edit self, now: Moment) {
-  proved require not @stage.is_over()
+  proved require @stage is :guessing | :riddling
 
   @stage = if @stage == :riddling and @lines.size == max_lines { :stumped } else { :called_off }
   @since = now

@@ -23,49 +23,55 @@ export mutation start(user: User, edit db: State, now: Now, circle_id: Text, rid
 
 export mutation guess(user: User, edit db: State, now: Now, turn: Turn, text: Phrase) {
   member = access.member(db, user, turn.circle_id)
-  play(edit db, member, turn, (edit round) => round.guess(member.id, text, now))
+  play(edit db, member, turn, now, (edit round) => round.guess(member.id, text, now))
 }
 
 export mutation pass(user: User, edit db: State, now: Now, turn: Turn) {
   member = access.member(db, user, turn.circle_id)
-  play(edit db, member, turn, (edit round) => round.guess(member.id, none, now))
+  play(edit db, member, turn, now, (edit round) => round.guess(member.id, none, now))
 }
 
 export mutation vote(user: User, edit db: State, now: Now, turn: Turn, votes: List<Vote>) {
   member = access.member(db, user, turn.circle_id)
-  play(edit db, member, turn, (edit round) => round.vote(member.id, votes, now))
+  play(edit db, member, turn, now, (edit round) => round.vote(member.id, votes, now))
 }
 
 export mutation add_line(user: User, edit db: State, now: Now, turn: Turn, line: Line) {
   member = access.member(db, user, turn.circle_id)
   players = member.circle.playing()
-  play(edit db, member, turn, (edit round) => round.add_line(member.id, line, players, now))
+  play(edit db, member, turn, now, (edit round) => round.add_line(member.id, line, players, now))
 }
 
 export mutation accept(user: User, edit db: State, now: Now, turn: Turn, row: Int) {
   member = access.member(db, user, turn.circle_id)
-  play(edit db, member, turn, (edit round) => round.accept(member.id, row, now))
+  play(edit db, member, turn, now, (edit round) => round.accept(member.id, row, now))
 }
 
 export mutation reveal_answer(user: User, edit db: State, now: Now, turn: Turn) {
   member = access.member(db, user, turn.circle_id)
-  play(edit db, member, turn, (edit round) => round.reveal_answer(member.id, now))
+  play(edit db, member, turn, now, (edit round) => round.reveal_answer(member.id, now))
 }
 
 // Those who were late sit out from now on, so that the next step doesn't wait for them too.
 export mutation move_on(user: User, edit db: State, now: Now, turn: Turn) {
   member = access.member(db, user, turn.circle_id)
   var late = List<Text>()
-  play(edit db, member, turn, (edit round) => { late = round.move_on(member.id, now) })
+  play(edit db, member, turn, now, (edit round) => { late = round.move_on(member.id, now) })
   _ = db.circles.update(member.circle_id, circle => circle.sit_out(late))
 }
 
-fn play(edit db: State, member: Member, turn: Turn, make_move: fn(edit Round) fails CallError) {
+fn play(
+  edit db: State,
+  member: Member,
+  turn: Turn,
+  now: Moment,
+  make_move: fn(edit Round) fails CallError,
+) {
   var round = access.round(db, member, turn.round)
   if turn.line != round.lines.size or turn.stage != round.stage {
     fail calls.invalid("The round has moved on since you saw it, so that didn't count.")
   }
 
   make_move(edit round)
-  access.put_round(edit db, member, turn.round, round)
+  access.put_round(edit db, member, turn.round, round, now)
 }

@@ -154,6 +154,10 @@ test "nothing tells anyone how a vote is going" {
     send_votes(cy, id, [1])
     di.send(Server.rounds.vote(turn, []))
     try_refused_moves([ann, cy, di], turn)
+    for player in [copy ann, cy, di] {
+      expect player.send(Server.rounds.reveal_answer(turn)) fails _
+    }
+
     expect board_of(ann, id).awaited == ["Ed", "Flo"]
   })
 }

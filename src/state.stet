@@ -109,6 +109,10 @@ pub State is saved_state.Stored {
       tx.keeps_rule("only the riddler, or their absence, ends a round early", ends_fairly)
     proved require kept_ends_fairly
 
+    has_riddler = all_moves(before, after, move => move.ends_without_its_riddler())
+    kept_has_riddler = tx.keeps_rule("only a vote goes on without the riddler", has_riddler)
+    proved require kept_has_riddler
+
     in_own_name = all_moves(before, after, move => move.speaks_only_for(tx.user_id))
     kept_in_own_name = tx.keeps_rule("nobody guesses or votes for someone else", in_own_name)
     proved require kept_in_own_name

@@ -23,6 +23,10 @@ fn broken_by(
   var before = State {}
   before.circles.insert("1", circle_of(["ann", "bo", "cy", "di"]))
   put_round(edit before, round)
+  broken_in(before, user_id, make_edit, now: now)
+}
+
+fn broken_in(before: State, user_id: Str, make_edit: fn(edit State), now: Moment = start) -> Text? {
   var after = copy before, tx = saved_state.fake_tx(user_id, now)
   make_edit(edit after)
   saved_state.run_rules(before, after, edit tx)
@@ -163,6 +167,21 @@ test "only the riddler, or their absence, ends a round early" {
 
   // Time is up here too, but it isn't Ann who is late.
   expect broken_by_ending("bo", towel(), start + 3m) == rule
+}
+
+test "only a vote goes on without the riddler" {
+  var voting = towel()
+  all_guess(edit voting, ["sponge", "", ""])
+  is_last = each(false, true)
+  if is_last { vote(edit voting, "cy", [1]) }
+  var voted = copy voting
+  vote(edit voted, "di", [1])
+
+  var before = State {}
+  before.circles.insert("1", circle_of(["bo", "cy", "di"]))
+  put_round(edit before, voting)
+  rule: Text? = if is_last { "only a vote goes on without the riddler" } else { none }
+  expect broken_in(before, "di", current => put_round(edit current, voted)) == rule
 }
 
 test "nobody guesses or votes for someone else" {

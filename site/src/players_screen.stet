@@ -17,7 +17,7 @@ view PlayersScreen(id: Text) at "/circles/{id}/players" in CircleLayout {
   action leave() {
     skip if running
 
-    detail = "You'll need an invitation to come back. If you're the riddler, your round will end."
+    detail = "You'll need an invitation to come back. If you're the riddler, your round will end, once any vote is counted."
     if await dialog.confirm(
       "Leave {@circle.name}?",
       detail: detail,

@@ -58,7 +58,9 @@ pub view TurnClock(board: Board) {
     if board.is_overdue and board.task == :nothing {
       <button class="small" on.click={move_on()}>"Go on without them"</button>
     }
-    if board.am_riddler {
+    if board.am_riddler and board.turn.stage == :voting {
+      <small class="muted end">"You can end the round once the vote is counted."</small>
+    } else if board.am_riddler {
       <button class="link end" on.click={end_early()}>"End the round"</button>
     }
   </div>
