@@ -135,3 +135,39 @@ test "if the last ballot races the riddler's leaving, it's counted and the round
     })
   })
 }
+
+// ## Accepting a guess that was voted out
+
+test "only a guess that fits every line is offered, or can be accepted" {
+  play(() => {
+    friends = last_vote()
+    Party { id, ann, .. } = friends
+    play_line(friends, [], [4, 5])
+    expect ann.send(Server.rounds.accept(turn_of(ann, id), 0)) fails e
+      and e.message == "You can only accept a guess that a majority has said fits every line."
+
+    riddler = table_tab(ann, id)
+    expect riddler.texts(css(".near-misses button")) == ["mop"]
+    riddler.click("Accept Cy's mop")
+    riddler.click("Count it")
+    expect totals(friends) == ["Ann 10", "Cy 6", "Bo 4", "Di 0"]
+  })
+}
+
+test "if two friends made the same guess, one row that fits is enough, and it counts for both" {
+  play(() => {
+    friends = towel_party()
+    Party { id, ann, bo, cy, di } = friends
+    play_line(friends, ["bath towel", "Bath Towel", ""])
+    send_votes(cy, id, [0, 1])
+    for voter in [bo, di] { send_votes(voter, id, [1, 1]) }
+    riddler = table_tab(ann, id)
+    expect grid_row(riddler, 1) == ["bath towel", "1/2", "0"]
+    expect grid_row(riddler, 2) == ["Bath Towel", "2/2", "1"]
+    expect riddler.texts(css(".near-misses button")) == ["Bath Towel"]
+
+    // Either row names the same guess.
+    ann.send(Server.rounds.accept(turn_of(ann, id), each(1, 0)))
+    expect totals(friends) == ["Bo 6", "Cy 6", "Ann 2", "Di 0"]
+  })
+}
