@@ -34,6 +34,23 @@ pub spec fn Round.judges_twins_alike(self) -> Bool {
   }
 }
 
+// Whether a majority has said that a guess fits every line, in the row of anyone who made it.
+spec fn Round.was_voted_through(self, guess: Guess) -> Bool {
+  any twin in @guesses {
+    twin.line == guess.line
+      and wording.is_same(twin.text, guess.text)
+      and twin.tallies.size == @lines.size
+      and every tally in twin.tallies { tally.is_majority() }
+  }
+}
+
+// This leaves out a round that was solved already, since an earlier build may have saved it.
+pub spec fn Round.accepts_only_what_fits(self, earlier: Round) -> Bool {
+  earlier.stage == :solved or every guess in @guesses {
+    if guess.verdict == :accepted { @was_voted_through(guess) }
+  }
+}
+
 // ## Cells
 
 // Whether a line's vote has been counted since `earlier`.

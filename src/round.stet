@@ -55,6 +55,7 @@ pub type Round {
   claim every method {
     if old @judges_twins_alike() { @judges_twins_alike() }
   }
+  claim every method { @accepts_only_what_fits(old self) }
   claim every method { @adds_just_the_counted_cells(old self) }
   claim every method { @counts_only_a_full_vote(old self) }
   // The only way out of a vote is its count, so the round can't end or show its answer before then.
