@@ -25,7 +25,8 @@ These hold for the game's moves. That each route hands a move what the player se
 - Nobody hands in two guesses or two ballots for a line, and the riddler hands in none. A new line starts with none.
 - A count fills in a cell for each line of each guess that's still standing, from the ballots of everyone but its author. It waits until all the line's other guessers have voted, apart from any who have gone or been left behind. No cell is filled in any other way.
 - The only way out of a vote is its count, so no move ends a round during one. The riddler's going changes nothing in a vote, not even its deadline.
-- The riddler can reveal the answer of a round that's in play, except during a vote. On their turn they can accept any guess from the latest line, or add a line if two others are playing. A round has at most five lines.
+- The riddler can reveal the answer of a round that's in play, except during a vote. On their turn they can add a line if two others are playing. A round has at most five lines.
+- On their turn, the riddler can accept a guess from the latest line just when a majority has said that it fits every line, in the row of at least one friend who made it. No move accepts any other.
 - A round is solved just when a guess on the grid matches the answer or has been accepted. Friends who make the same guess on a line are all right or all wrong. Which words match is only tested.
 - Going on without late guessers works only once their time is up, and never drops one who has done their part. A guesser who sits out or leaves takes nobody else off the line.
 - A step's deadline is only put off when someone joins a sealed line that they haven't been on before. Going out and coming back doesn't move it.

@@ -1,6 +1,7 @@
 // A guess is one row of the grid. This file counts the votes on it, and works out what it earns.
 import unicode
 import ../share/game { points_for_answer }
+import ./wording
 
 // An answer, or a guess at one.
 pub type Phrase = Text
@@ -48,6 +49,11 @@ pub fn Guess.is_standing(self) -> Bool {
   claim result == (@verdict == :wrong and @tallies.all(tally => tally.is_majority()))
 
   @verdict == :wrong and @lines_fitted() == @tallies.size
+}
+
+// Whether they're the same words on the same line. Every guess is its own twin.
+pub fn Guess.is_twin_of(self, other: Guess) -> Bool {
+  @line == other.line and wording.is_same(@text, other.text)
 }
 
 pub fn Guess.points(self) -> Size {

@@ -120,7 +120,8 @@ pub fn Round.accept(edit self, player: Str, row: Int, now: Moment) {
   claim succeeds
     == (old @is_riddlers_turn(player)
       and 0 <= row < old @guesses.size
-      and old @guesses[row].line == @lines.size)
+      and old @guesses[row].line == @lines.size
+      and (old self).was_voted_through(old @guesses[row]))
 
   // That guess counts as the answer, for everyone who made it on this line, and no other does.
   claim if succeeds {
@@ -137,15 +138,19 @@ pub fn Round.accept(edit self, player: Str, row: Int, now: Moment) {
     fail calls.invalid("Only a guess from the latest line can count as the answer.")
   }
 
+  if not @guesses.any(it => it.is_twin_of(@guesses[row]) and it.lines_fitted() == @lines.size) {
+    fail calls.invalid("You can only accept a guess that a majority has said fits every line.")
+  }
+
   @guesses = accepting(@guesses[row], @guesses)
   @stage = :solved
   @since = now
 }
 
 fn accepting(near_miss: Guess, guesses: [Guess]) -> List<Guess> {
-  guesses.map(guess => {
-    is_twin = guess.line == near_miss.line and wording.is_same(guess.text, near_miss.text)
-    Guess { ..guess, verdict: if is_twin { :accepted } else { guess.verdict } }
+  guesses.map(guess => Guess {
+    ..guess,
+    verdict: if guess.is_twin_of(near_miss) { :accepted } else { guess.verdict },
   })
 }
 

@@ -130,7 +130,7 @@ test "the ballot has the others' guesses, and the grid shows the votes once all 
     expect grid_row(riddler, 6) == ["mop", "1/2", "0"]
     expect riddler.texts(css(".cell.fails")) == ["1/2", "0/2", "0/2", "1/2"]
     expect riddler.texts(css("ul.standing li")) == ["sponge", "bath mat"]
-    expect riddler.texts(css(".near-misses button")) == ["soap", "bath mat", "mop"]
+    expect riddler.texts(css(".near-misses button")) == ["bath mat"]
 
     riddler.type("Your next line", "You throw me in when you give up.")
     riddler.click("Post line 3")

@@ -5,17 +5,19 @@ import ../../src/board { Board, Row }
 import ../../src/rounds { Turn }
 
 pub view RiddlersTurn(board: Board) {
-  live newest = board.rows.filter(row => row.line == board.lines.size)
+  live near_misses = board.rows.filter(row => {
+    row.line == board.lines.size and row.cells.count(cell => cell.fits) == board.lines.size
+  })
 
   if board.lines.size < max_lines {
     <NextLineForm board={board}/>
   } else {
     <LastWord turn={board.turn}/>
   }
-  if not @newest.is_empty() {
+  if not @near_misses.is_empty() {
     <div class="near-misses">
       <small class="muted">"Is one of these your answer in other words?"</small>
-      for row in @newest { <NearMissButton turn={board.turn} row={row}/> }
+      for row in @near_misses { <NearMissButton turn={board.turn} row={row}/> }
     </div>
   }
 }
