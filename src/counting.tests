@@ -171,3 +171,66 @@ test "if two friends made the same guess, one row that fits is enough, and it co
     expect totals(friends) == ["Bo 6", "Cy 6", "Ann 2", "Di 0"]
   })
 }
+
+// ## A guess that nobody voted on
+
+// Di sits out, so Bo and Cy are each other's only voters.
+fn two_guessers() -> Party {
+  friends = towel_party()
+  friends.di.send(Server.membership.set_playing(friends.id, false))
+  play_line(friends, ["sponge", "mat"])
+  friends
+}
+
+test "a guess whose only voter sits out waits, and the next vote judges it on both lines" {
+  play(() => {
+    friends = two_guessers()
+    Party { id, ann, bo, cy, .. } = friends
+    send_votes(bo, id, [1, 1])
+    cy.send(Server.membership.set_playing(id, false))
+    riddler = table_tab(ann, id)
+    expect board_of(ann, id).rows.all(row => row.status == :standing)
+    expect grid_row(riddler, 1) == ["sponge", "?", "0"]
+    expect grid_row(riddler, 2) == ["mat", "1/1", "1"]
+    expect riddler.texts(css(".missed-vote")) == ["Not voted on yet"]
+    expect riddler.texts(css(".near-misses button")) == ["mat"]
+    expect ann.send(Server.rounds.accept(turn_of(ann, id), 0)) fails e
+      and e.message.contains("a majority has said fits")
+
+    cy.send(Server.membership.set_playing(id, true))
+    send_line(friends, "I get wetter as I dry.")
+    play_line(friends, ["", ""])
+    voter = table_tab(cy, id)
+    expect voter.texts(css(".candidate small")) == ["Bo's guess hasn't been voted on yet"]
+    expect voter.texts(css(".ballot button")) == ["That fits too", "1", "2"]
+    play_line(friends, [], [2, 2])
+    settle()
+    expect grid_row(riddler, 1) == ["sponge", "1/1", "1/1", "2"]
+    expect grid_row(riddler, 2) == ["mat", "1/1", "1/1", "2"]
+    expect riddler.count(css(".missed-vote")) == 0
+  })
+}
+
+test "a guess whose only voter is left behind keeps its points, and earns no more if the round ends" {
+  play(() => {
+    friends = two_guessers()
+    Party { id, ann, bo, .. } = friends
+    play_line(friends, [], [1, 1])
+    send_line(friends, "I get wetter as I dry.")
+    play_line(friends, ["mop", ""])
+    send_votes(bo, id, [2, 2, 2])
+    tab = table_tab(bo, id)
+    expect tab.count(css(".missed-vote")) == 0
+    wait(3m)
+    bo.send(Server.rounds.move_on(turn_of(bo, id)))
+    settle()
+    expect grid_row(tab, 1) == ["sponge", "1/1", "?", "1"]
+    expect tab.texts(css(".missed-vote")) == ["Not voted on since line 1", "Not voted on yet"]
+
+    ann.send(Server.rounds.reveal_answer(turn_of(ann, id)))
+    settle()
+    expect grid_row(tab, 1) == ["sponge", "1/1", "1"]
+    expect grid_row(tab, 3) == ["mop", "The round ended before a vote", "0"]
+    expect totals(friends) == ["Cy 2", "Bo 1", "Ann 0", "Di 0"]
+  })
+}
