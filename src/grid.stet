@@ -86,3 +86,14 @@ pub spec fn Round.counts_only_a_full_vote(self, earlier: Round) -> Bool {
       or every guesser in @guessers { guesser == guess.author or @has_voted(guesser) }
   }
 }
+
+// No guess is shut out unless another guesser's ballot says that it doesn't fit every line.
+pub spec fn Round.shuts_out_only_on_a_no(self, earlier: Round) -> Bool {
+  every row, guess in @guesses {
+    if earlier.is_open_to_votes(row) and guess.verdict == :wrong and not guess.is_standing() {
+      any ballot in @ballots {
+        ballot.voter != guess.author and not ballot.says_fits(row, @lines.size)
+      }
+    }
+  }
+}

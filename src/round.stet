@@ -58,6 +58,7 @@ pub type Round {
   claim every method { @accepts_only_what_fits(old self) }
   claim every method { @adds_just_the_counted_cells(old self) }
   claim every method { @counts_only_a_full_vote(old self) }
+  claim every method { @shuts_out_only_on_a_no(old self) }
   // The only way out of a vote is its count, so the round can't end or show its answer before then.
   claim every method {
     if old @stage == :voting { @stage == :voting or @was_counted(old self) }
