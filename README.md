@@ -23,7 +23,7 @@ These hold for the game's moves. That each route hands a move what the player se
 - A guesser who is being waited for can always pass, or make a new guess. No guess reaches the grid until every guesser on its line has handed one in. Then they all do, each once, and nothing else does.
 - During a vote, any guesser who hasn't voted can. Their ballot has to have one vote on each of the others' standing guesses, and is kept as it was sent. It says that a guess fits just the lines that its vote reaches. The last ballot that's owed starts the count, and no earlier one does.
 - Nobody hands in two guesses or two ballots for a line, and the riddler hands in none. A new line starts with none.
-- A count fills in a cell for each line of each guess that's still standing, from the ballots of everyone but its author. It waits until all the line's other guessers have voted, apart from any who have gone or been left behind. No cell is filled in any other way.
+- A count fills in a cell for each line of each guess that's still standing, from the ballots of everyone but its author. If there are none, that guess gets no new cells. The count waits until all the line's other guessers have voted, apart from any who have gone or been left behind. No cell is filled in any other way, and no move shuts a guess out unless someone else's ballot is against it.
 - The only way out of a vote is its count, so no move ends a round during one. The riddler's going changes nothing in a vote, not even its deadline.
 - The riddler can reveal the answer of a round that's in play, except during a vote. On their turn they can add a line if two others are playing. A round has at most five lines.
 - On their turn, the riddler can accept a guess from the latest line just when a majority has said that it fits every line, in the row of at least one friend who made it. No move accepts any other.

@@ -67,11 +67,15 @@ spec fn Round.cell_count(self, row: Int) -> Int {
   if row < @guesses.size { @guesses[row].tallies.size } else { 0 }
 }
 
-// The grid gains cells only when a vote is counted. Each guess that was standing then has one for
-// every line, and each new cell is the tally of the ballots that were handed in.
+spec fn Round.has_voter_for(self, guess: Guess) -> Bool {
+  any ballot in @ballots { ballot.voter != guess.author }
+}
+
+// The grid gains cells only when a vote is counted. Each standing guess that someone else voted on
+// then has one for every line, and each new cell is the tally of the ballots that were handed in.
 pub spec fn Round.adds_just_the_counted_cells(self, earlier: Round) -> Bool {
   every row, guess in @guesses {
-    is_judged = @was_counted(earlier) and earlier.is_open_to_votes(row)
+    is_judged = @was_counted(earlier) and earlier.is_open_to_votes(row) and @has_voter_for(guess)
     guess.tallies.size == (if is_judged { @lines.size } else { earlier.cell_count(row) })
       and every i in earlier.cell_count(row)..guess.tallies.size {
         guess.tallies[i] == guess.tally(row, i + 1, @ballots)

@@ -91,8 +91,9 @@ pub fn Guess.tally(self, row: Int, line: Int, ballots: [Ballot]) -> Tally {
   Tally { yes: others.count(ballot => ballot.says_fits(row, line)), voters: others.size }
 }
 
-// Fills in the cells that a standing guess lacks, now that there are `line_count` lines.
+// Fills in the cells that a standing guess lacks, now that there are `line_count` lines. If nobody
+// else has voted, they wait for the next vote.
 pub fn Guess.judge(edit self, row: Int, line_count: Size, ballots: [Ballot]) {
-  if not @is_standing() { return }
+  if not @is_standing() or ballots.all(ballot => ballot.voter == @author) { return }
   for i in @tallies.size..line_count { @tallies.push(@tally(row, i + 1, ballots)) }
 }

@@ -41,6 +41,17 @@ test "a later vote can't change an earlier cell, or bring back a guess that's sh
   expect standing == sponge([(1, 1), (0, 1)]) and shut_out == sponge([(0, 1)])
 }
 
+test "a guess waits if nobody else has voted, but a saved cell of 0 of 0 stays as it is" {
+  var waiting = sponge([(1, 1)]), saved = sponge([(0, 0)])
+  ballots: List<Ballot> = each([], [ballot("bo", 2)])
+  waiting.judge(0, 2, ballots)
+  expect waiting == sponge([(1, 1)]) and waiting.is_standing()
+
+  waiting.judge(0, 3, [ballot("cy", 2)])
+  saved.judge(0, 3, [ballot("cy", 3)])
+  expect waiting == sponge([(1, 1), (1, 1), (0, 1)]) and saved == sponge([(0, 0)])
+}
+
 test "a vote on one row doesn't count for another" {
   expect sponge().tally(1, 1, [ballot("cy", 1)]) == Tally { yes: 0, voters: 1 }
 }

@@ -7,7 +7,7 @@ type GuesserCount = Int where 2 <= it <= 5
 type Attempt = pass | wrong | another_wrong | right
 
 // One line of a game. `opinions` is read round and round, for each voter, guess and line.
-data Script { attempts: [Attempt; 5], opinions: [u8; 7] }
+data Script { attempts: [Attempt; 5], opinions: [u8; 7], skips_vote: [Bool; 5] }
 
 const guessers: List<Text> = ["bo", "cy", "di", "ed", "flo"]
 
@@ -24,7 +24,11 @@ fn fits_through(scripts: [Script], voter: Int, author: Int, made_on: Int, line_c
   line_count
 }
 
-// A guess is voted on from its own line to the last that has a vote. At each of those votes, a
+fn voters_for(author: Int, script: Script, count: Int) -> List<Int> {
+  List.filled_by(count, i => i).filter(voter => voter != author and not script.skips_vote[voter])
+}
+
+// A guess is judged on a line at the first vote, once both exist, at which anyone else votes. A
 // voter stops at the first line that they doubt.
 fn expected_points(scripts: [Script], count: Int, author: Int) -> Int {
   solved_on = scripts.find_where(script => script.attempts[..count].has(:right)).map(i => i + 1)
@@ -35,9 +39,10 @@ fn expected_points(scripts: [Script], count: Int, author: Int) -> Int {
   for made_on in 1..=last_voted {
     if scripts[made_on - 1].attempts[author] == :pass { continue }
     for line in 1..=last_voted {
+      votes = scripts[max(line, made_on) - 1..last_voted].map(it => voters_for(author, it, count))
+      voters = votes.first_where(it => not it.is_empty()) else break
       var yes = 0, no = 0
-      for voter in 0..count {
-        if voter == author { continue }
+      for voter in voters {
         if fits_through(scripts, voter, author, made_on, line) == line { yes += 1 } else { no += 1 }
       }
 
@@ -62,9 +67,15 @@ fn play_line(edit round: Round, scripts: [Script], count: Int) {
 
   if round.stage != :voting { return }
   for name in round.awaited() {
+    voter = guessers.find(name) else never
+    if scripts[line - 1].skips_vote[voter] {
+      round.deal_out(name, start)
+      continue
+    }
+
     votes = round.rows_to_judge(name).map(row => {
       guess = round.guesses[row]
-      (voter, author) = (guessers.find(name) else never, guessers.find(guess.author) else never)
+      author = guessers.find(guess.author) else never
       Vote { row, fits_through: fits_through(scripts, voter, author, guess.line, line) }
     })
 

@@ -250,9 +250,10 @@ fn Round.opened(self, sealed: SealedGuess) -> Guess? {
 fn Round.count_votes(edit self, now: Moment) {
   proved require @stage == :voting and @awaited().is_empty()
 
-  // A guess that's still standing gets a cell for every line, and one that's shut out gets no more.
+  // A standing guess that someone else voted on gets a cell for every line, and no other gets any.
   claim every row, was in old @guesses {
-    @guesses[row].tallies.size == if was.is_standing() { @lines.size } else { was.tallies.size }
+    is_judged = was.is_standing() and @has_voter_for(was)
+    @guesses[row].tallies.size == if is_judged { @lines.size } else { was.tallies.size }
   }
 
   // Each new cell counts the ballots of everyone but the guess's author.

@@ -39,6 +39,13 @@ view GridRow(row: Row, board: Board) {
     <th scope="row">
       <span class="guess-text">{row.text}</span>
       <small>"{row.author}, on line {row.line}"</small>
+      if has_missed_a_vote(row, board) {
+        if not row.cells.is_empty() {
+          <small class="missed-vote">"Not voted on since line {row.cells.size}"</small>
+        } else if not board.turn.stage.is_over() {
+          <small class="missed-vote">"Not voted on yet"</small>
+        }
+      }
     </th>
     match row.status {
       :correct => <AnswerCell>"That's the answer!"</AnswerCell>
@@ -63,6 +70,13 @@ view GridRow(row: Row, board: Board) {
     }
     <td class="points">"{row.points}"</td>
   </tr>
+}
+
+// Whether it was standing at the last count, and nobody else voted on it.
+fn has_missed_a_vote(row: Row, board: Board) -> Bool {
+  is_counted = board.turn.stage is :riddling | :stumped
+  last_counted = if is_counted { board.lines.size } else { board.lines.size - 1 }
+  row.status == :standing and row.line <= last_counted and row.cells.size < last_counted
 }
 
 view AnswerCell(children: view()) {

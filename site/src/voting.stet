@@ -39,7 +39,7 @@ pub view BallotForm(board: Board, rows: List<Int>) {
   </div>
 }
 
-// A guess that's been voted on before is only judged against the new line.
+// A guess is only judged against the lines that it has no cell for.
 view BallotRow(row: Row, lines: List<Text>, choice: Int?, on.choose: Int) {
   live first_open_line = row.cells.size + 1
 
@@ -47,8 +47,12 @@ view BallotRow(row: Row, lines: List<Text>, choice: Int?, on.choose: Int) {
     <div class="candidate">
       <strong>{row.text}</strong>
       <small>
-        if row.cells.is_empty() {
+        if row.line == lines.size {
           "{row.author}'s new guess"
+        } else if row.cells.is_empty() {
+          "{row.author}'s guess hasn't been voted on yet"
+        } else if @first_open_line < lines.size {
+          "{row.author}'s guess hasn't been voted on since line {row.cells.size}"
         } else {
           "{row.author}'s guess has fitted until now"
         }
