@@ -1,0 +1,71 @@
+// Scenes in which two friends want the same name.
+import test_tabs { css }
+import server/scenarios { TestClient, anonymous, as_user }
+import ./account { UserName, joined }
+import ./circles { Party, invitation, party }
+import ./main { play }
+import ./membership
+
+with scenarios, test_tabs
+
+// Makes an account whose address is its own, whoever else has its name.
+fn namesake(name: UserName) -> TestClient {
+  joining = Server.account.join(name, "namesake@example.com", "a-password")
+  as_user("namesake").with_login(anonymous().post_call(joining))
+}
+
+// Changes their name at /account, and returns whether that worked.
+fn renames(player: TestClient, name: Str) -> Bool {
+  tab = player.open_tab("/account")
+  tab.type("The name that your friends see", name)
+  tab.click("Change name")
+  is_refused = tab.is_visible("Someone in Sunday Sphinxes already has that name.")
+  expect (player.send(Server.account.my_name()) == name) == not is_refused
+  tab.close()
+  not is_refused
+}
+
+test "nobody joins a circle under a current member's name" {
+  play(() => {
+    Party { id, ann, bo, .. } = party()
+    other = namesake(each("Bo", "bo", " BO\u{a0}"))
+    joining = Server.membership.join(invitation(ann, id))
+    expect other.send(joining) fails e and e.message.contains("already has your name")
+    expect other.send(Server.circles.mine()).is_empty()
+
+    // The name is free once Bo has left, and then it's Bo who can't come back under it.
+    bo.send(Server.membership.leave(id))
+    expect other.send(joining) == id
+    expect bo.send(joining) fails e and e.message.contains("already has your name")
+  })
+}
+
+test "someone whose name is taken changes it on the invitation's screen, and can't change it back" {
+  play(() => {
+    Party { id, ann, bo, .. } = party()
+    other = namesake("bo")
+    tab = other.open_tab("/join/{invitation(ann, id)}")
+    expect tab.is_visible("Someone in this circle already has your name. Change yours to join.")
+    expect tab.is_disabled("Join the circle")
+    tab.type("The name that your friends see", "Bo K")
+    tab.click("Change name")
+    tab.click("Join the circle")
+    expect tab.texts(css(".score-list .name")) == ["Ann", "Bo", "Cy", "Di", "Bo K"]
+
+    expect not renames(other, "BO")
+    expect renames(bo, "BO") and renames(joined("Ed"), "BO")
+  })
+}
+
+test "a new name is compared with those in each of the player's circles" {
+  play(() => {
+    ed = joined("Ed")
+    _ = ed.send(Server.circles.create("Older"))
+    Party { id, ann, cy, .. } = party()
+    _ = ed.send(Server.membership.join(invitation(ann, id)))
+    _ = ed.send(Server.circles.create("Newer"))
+    expect renames(cy, "Émile") and not renames(ed, " éMILE ")
+    ed.send(Server.membership.leave(id))
+    expect renames(ed, "émile")
+  })
+}
