@@ -1,5 +1,6 @@
 // What the server saves, and the rules that every change has to follow. Rows are held in memory,
 // and each change is synced to a log on disk before the reply is sent.
+part namesakes
 part sequence
 
 import unicode
@@ -20,6 +21,10 @@ pub data CircleIndexes { member: store.Index<Text>, invitation: store.Index<Text
 
 pub CircleIndexes is store.Indexes<Text, Circle> {
   fn add_keys(edit self, _id: Text, circle: Circle) {
+    claim every player: Text {
+      @member.has(player) == (old @member.has(player) or circle.has(player))
+    }
+
     for seat in circle.seats { @member.add(seat.player) }
 
     // An old link mustn't hand the riddles of a circle that everyone has left to a stranger.
@@ -65,6 +70,14 @@ pub State is saved_state.Stored {
 
     kept_joins_freely = tx.keeps_rule("nobody is put in a circle by someone else", joins_freely)
     proved require kept_joins_freely
+
+    joins_apart = joins_under_free_names(before, after)
+    kept_joins_apart = tx.keeps_rule("nobody joins under a member's name", joins_apart)
+    proved require kept_joins_apart
+
+    stays_apart = changes_to_free_names(before, after)
+    kept_stays_apart = tx.keeps_rule("nobody takes a fellow member's name", stays_apart)
+    proved require kept_stays_apart
 
     host_removes = circles.all_changes(before.circles, (_, earlier, later) => {
       earlier?.is_host(tx.user_id) == true or has_the_others(later, earlier, tx.user_id)

@@ -51,6 +51,36 @@ test "nobody is put in a circle by someone else" {
   expect not may_seat("ann", ["ann", "bo", "cy", "di", "ed"])
 }
 
+// Ann, Bo and a second Bo are in a circle, as an earlier build allowed. Ed and Flo aren't.
+pub fn two_bos() -> State {
+  var current = State {}
+  current.circles.insert("1", circle_of(["ann", "bo", "bo2"]))
+  names: List<(Text, UserName)> = [
+    ("ann", "Ann"), ("bo", "Bo"), ("bo2", "Bo"), ("ed", " ANN "), ("flo", "Flo"),
+  ]
+  for (id, name) in names { current.names.insert(id, name) }
+  current
+}
+
+fn broken_by_joining(player: Str) -> Text? {
+  joined = circle_of(["ann", "bo", "bo2", player])
+  broken_in(two_bos(), player, current => current.circles.put("1", joined))
+}
+
+test "nobody joins under a member's name" {
+  expect broken_by_joining("flo") is none
+  expect broken_by_joining("ed") == "nobody joins under a member's name"
+}
+
+fn broken_by_renaming(player: Str, name: UserName) -> Text? {
+  broken_in(two_bos(), player, current => current.names.put(player, name))
+}
+
+test "nobody takes a fellow member's name" {
+  expect broken_by_renaming(each("bo", "flo"), each("BO", "Bo K")) is none
+  expect broken_by_renaming("bo", "ann ") == "nobody takes a fellow member's name"
+}
+
 test "only the host removes someone else" {
   expect may_seat(each("ann", "cy"), ["ann", "bo", "di"])
   expect not may_seat(each("bo", "ed"), ["ann", "bo", "di"])
