@@ -18,6 +18,7 @@ These hold for every route that saves, including any that's added later. Each sa
 - Each step's clock starts when the step does, and is never restarted from an earlier time.
 - Only a circle's newest round can be in play, so the riddle book is never asked to show one that is. Rounds that another build saved are checked for this when the server starts.
 - Nobody is put in a circle by someone else, only its host removes someone else, and a host stays the host until they leave. Nobody sets someone else's name.
+- Nobody joins a circle under a current member's name, or changes their name to that of someone in one of their circles, whatever the case or the surrounding spaces. That a free name is allowed is only tested.
 
 These hold for the game's moves. That each route hands a move what the player sent is only tested.
 - A guesser who is being waited for can always pass, or make a new guess. No guess reaches the grid until every guesser on its line has handed one in. Then they all do, each once, and nothing else does.

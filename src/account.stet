@@ -1,6 +1,9 @@
 // Joining, signing in, and a user's own account.
 import calls { Edit }
+import unicode
 import server/backend { Password, Session, User }
+import ./access
+import ./circle { Circle }
 import ./state { database, State }
 
 pub type UserName = state.UserName
@@ -9,10 +12,31 @@ pub fn name_of(db: State, user_id: Str) -> UserName {
   db.names.get(user_id) else panic("joining saves a name")
 }
 
+fn is_same_name(first: Str, second: Str) -> Bool {
+  unicode.name_key(first) == unicode.name_key(second)
+}
+
+// Whether anyone in the circle, apart from this user, goes by `name`.
+pub fn is_name_taken(db: State, circle: Circle, user_id: Str, name: Str) -> Bool {
+  circle.seats.any(seat => seat.player != user_id and is_same_name(name_of(db, seat.player), name))
+}
+
 export query my_name(user: User, db: State) -> UserName { name_of(db, user.id) }
 
 export mutation rename(user: User, edit db: State, name: Edit<UserName>) -> UserName {
-  new_name = name.over(name_of(db, user.id))
+  old_name = name_of(db, user.id)
+  new_name = name.over(old_name)
+
+  // Two members who already have one name can still change how they write it.
+  if not is_same_name(old_name, new_name) {
+    for id in access.circle_ids(db, user) {
+      circle = access.member(db, user, id).circle
+      if is_name_taken(db, circle, user.id, new_name) {
+        fail calls.invalid("Someone in {circle.name} already has that name.")
+      }
+    }
+  }
+
   db.names.put(user.id, new_name)
   new_name
 }

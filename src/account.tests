@@ -3,6 +3,7 @@ import test_tabs { BrowserTab, open_tab }
 import server/scenarios { Checkpoint, TestClient, anonymous, as_user, becomes_true, last_as_reply }
 import ./main { play }
 import ./rounds { board_of, towel_party }
+import ./state { two_bos }
 
 // `Server.FILE.NAME(…)` makes the call that the page would. A client's `send` sends it and returns
 // the result, or fails as it would on the page. `post_call` returns the whole reply.
@@ -85,4 +86,13 @@ test "a player changes their name, and their friends see it" with scenarios, tes
     tab.click("Change name")
     expect board_of(friends.bo, friends.id).riddler == "Annie"
   })
+}
+
+test "one of two members who already have one name can rewrite it, or give it up for good" {
+  var db = two_bos()
+  bo = backend.fake_user("bo2")
+  expect rename(bo, edit db, Edit.of<UserName>("Bo", "BO")) == "BO"
+  expect rename(bo, edit db, Edit.of<UserName>("BO", "Bo K")) == "Bo K"
+  expect rename(bo, edit db, Edit.of<UserName>("Bo K", "Bo")) fails calls.CallError(e)
+    and e.message == "Someone in Sphinxes already has that name."
 }

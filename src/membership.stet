@@ -6,7 +6,12 @@ import ./account
 import ./state { State }
 
 // `my_circle` is the circle's id, if the user is in it already.
-pub data Invitation { circle_name: Text, players: List<Text>, my_circle: Text? }
+pub data Invitation {
+  circle_name: Text,
+  players: List<Text>,
+  my_circle: Text?,
+  is_name_taken: Bool,
+}
 
 export query peek(user: User, db: State, invitation: Text) -> Invitation {
   (id, circle) = access.invited_to(db, invitation)
@@ -14,16 +19,22 @@ export query peek(user: User, db: State, invitation: Text) -> Invitation {
     circle_name: circle.name,
     players: circle.seats.map(seat => account.name_of(db, seat.player)),
     my_circle: if circle.has(user.id) { id } else { none },
+    is_name_taken: account.is_name_taken(db, circle, user.id, account.name_of(db, user.id)),
   }
 }
 
 // Returns the circle's id.
 export mutation join(user: User, edit db: State, now: Now, invitation: Text) -> Text {
   (id, found) = access.invited_to(db, invitation)
+  if found.has(user.id) { return id }
   var circle = copy found
   circle.add(user.id)
+  if account.is_name_taken(db, circle, user.id, account.name_of(db, user.id)) {
+    fail calls.invalid("Someone in this circle already has your name. Change yours to join.")
+  }
+
   db.circles.put(id, circle)
-  if not found.has(user.id) { deal_in(edit db, access.member(db, user, id), now) }
+  deal_in(edit db, access.member(db, user, id), now)
   id
 }
 

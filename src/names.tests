@@ -1,4 +1,6 @@
 // Scenes in which two friends want the same name.
+import calls { Edit }
+import tasks
 import test_tabs { css }
 import server/scenarios { TestClient, anonymous, as_user }
 import ./account { UserName, joined }
@@ -67,5 +69,23 @@ test "a new name is compared with those in each of the player's circles" {
     expect renames(cy, "Émile") and not renames(ed, " éMILE ")
     ed.send(Server.membership.leave(id))
     expect renames(ed, "émile")
+  })
+}
+
+test "of three people who race for one name, by joining or by changing theirs, one gets it" {
+  play(() => {
+    Party { id, ann, bo, cy, .. } = party()
+    (ed, link) = (joined("Ed"), invitation(ann, id))
+    simulate(only: [], () => {
+      replies = tasks.map_index(3, i => match i {
+        0 => ed.post_call(Server.membership.join(link))
+        1 => bo.post_call(Server.account.rename(Edit.of<UserName>("Bo", "ED")))
+        else => cy.post_call(Server.account.rename(Edit.of<UserName>("Cy", "ed")))
+      })
+
+      expect replies.count(reply => reply.contains("already has")) == 2
+      players = ann.send(Server.circles.details(id)).players
+      expect players.count(player => player.name.lower_ascii() == "ed") == 1
+    })
   })
 }

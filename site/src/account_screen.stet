@@ -15,7 +15,7 @@ view AccountScreen() at "/account" in Shell {
   </main>
 }
 
-view NameForm(name: UserName) {
+pub view NameForm(name: UserName) {
   var draft = Draft.of(name)
 
   <form

@@ -4,7 +4,9 @@ import browser
 import icons { Icon }
 import router
 import widgets/toasts
+import ../../src/account
 import ../../src/membership
+import ./account_screen { NameForm }
 import ./layout { Shell }
 
 pub view InvitationLink(invitation: Str) {
@@ -35,6 +37,8 @@ pub view InvitationLink(invitation: Str) {
 
 view JoinScreen(invitation: Text) at "/join/{invitation}" in Shell {
   live invited = await Server.membership.peek(invitation)
+  live my_name = await Server.account.my_name()
+  live needs_new_name = @invited.my_circle is none and @invited.is_name_taken
 
   <title>"Join {@invited.circle_name}"</title>
   <main class="flow narrow">
@@ -50,6 +54,7 @@ view JoinScreen(invitation: Text) at "/join/{invitation}" in Shell {
       } else {
         <button
           class="primary"
+          disabled={@needs_new_name}
           on.click={
             id = await Server.membership.join(invitation)
             router.replace("/circles/{id}")
@@ -59,5 +64,11 @@ view JoinScreen(invitation: Text) at "/join/{invitation}" in Shell {
         </button>
       }
     </div>
+    if @needs_new_name {
+      <p class="alert warning" role="alert">
+        "Someone in this circle already has your name. Change yours to join."
+      </p>
+      <NameForm name={@my_name}/>
+    }
   </main>
 }
