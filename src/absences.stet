@@ -8,12 +8,16 @@ fn Round.has_been_on_the_line(self, player: Str) -> Bool {
 }
 
 pub spec fn Round.waits_longer_only_for_a_newcomer(self, earlier: Round) -> Bool {
+  opaque
+
   if @lines.size == earlier.lines.size and @stage == earlier.stage and @since != earlier.since {
     @stage == :guessing and any guesser in @guessers { not earlier.has_been_on_the_line(guesser) }
   }
 }
 
 pub spec fn Round.remembers_who_was_on_the_line(self, earlier: Round) -> Bool {
+  opaque
+
   if @lines.size == earlier.lines.size and @stage == :guessing {
     every player: Text {
       if earlier.has_been_on_the_line(player) { @has_been_on_the_line(player) }
@@ -59,14 +63,21 @@ pub fn Round.deal_out(edit self, player: Str, now: Moment) {
   claim @keeps_time(old self, now)
 
   if @stage.is_over() { return }
-  if player == @riddler {
-    if @stage != :voting { @end_unsolved(now) }
-    return
-  }
-
+  if player == @riddler { return @lose_riddler(now) }
   if @guessers.has(player) and not @departed.has(player) { @departed.push(player) }
   @guessers.retain(guesser => guesser != player)
   @advance(now)
+}
+
+// Ends the round for want of a riddler, unless it's over or has a vote to finish.
+pub fn Round.lose_riddler(edit self, now: Moment) {
+  claim if old @stage is :guessing | :riddling {
+    @stage.is_unsolved() and identical(self, Round { ..old self, stage: @stage, since: now })
+  } else {
+    identical(self, old self)
+  }
+
+  if @stage is :guessing | :riddling { @end_unsolved(now) }
 }
 
 // Goes on without those who are holding the round up, and returns them.

@@ -114,6 +114,6 @@ pub fn add_round(edit db: State, member: Member, take round: Round) {
 
 pub fn put_round(edit db: State, member: Member, number: Int, take round: Round, now: Moment) {
   // A vote outlasts a riddler who goes, and whichever move has it counted then ends the round.
-  if not member.circle.has(round.riddler) { round.deal_out(round.riddler, now) }
+  if not member.circle.has(round.riddler) { round.lose_riddler(now) }
   db.rounds.put((member.circle_id, number), Private(member.circle_id, round))
 }

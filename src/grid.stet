@@ -6,6 +6,8 @@ part of round
 // The grid gains rows only when a line's guesses are opened. They're then just the guesses that
 // were sealed, in the order that they came in.
 pub spec fn Round.adds_just_the_sealed_guesses(self, earlier: Round) -> Bool {
+  opaque
+
   are_opened = earlier.stage == :guessing and @stage is :voting | :riddling | :solved
   made = if are_opened { @sealed.filter(it => it.text is not none) } else { [] }
   @guesses.size == earlier.guesses.size + made.size and every i, sealed in made {
@@ -16,6 +18,8 @@ pub spec fn Round.adds_just_the_sealed_guesses(self, earlier: Round) -> Bool {
 
 // Nobody earns twice from one line, and the riddler never gets a row.
 pub spec fn Round.adds_one_row_each(self, earlier: Round) -> Bool {
+  opaque
+
   every row in earlier.guesses.size..@guesses.size {
     @guesses[row].author != @riddler and every above in 0..row {
       @guesses[above].author != @guesses[row].author or @guesses[above].line != @guesses[row].line
@@ -25,6 +29,8 @@ pub spec fn Round.adds_one_row_each(self, earlier: Round) -> Bool {
 
 // Friends who make the same guess on the same line are either all right or all wrong.
 pub spec fn Round.judges_twins_alike(self) -> Bool {
+  opaque
+
   every first in @guesses {
     every second in @guesses {
       if first.line == second.line and wording.is_same(first.text, second.text) {
@@ -46,6 +52,8 @@ spec fn Round.was_voted_through(self, guess: Guess) -> Bool {
 
 // This leaves out a round that was solved already, since an earlier build may have saved it.
 pub spec fn Round.accepts_only_what_fits(self, earlier: Round) -> Bool {
+  opaque
+
   earlier.stage == :solved or every guess in @guesses {
     if guess.verdict == :accepted { @was_voted_through(guess) }
   }
@@ -74,6 +82,8 @@ spec fn Round.has_voter_for(self, guess: Guess) -> Bool {
 // The grid gains cells only when a vote is counted. Each standing guess that someone else voted on
 // then has one for every line, and each new cell is the tally of the ballots that were handed in.
 pub spec fn Round.adds_just_the_counted_cells(self, earlier: Round) -> Bool {
+  opaque
+
   every row, guess in @guesses {
     is_judged = @was_counted(earlier) and earlier.is_open_to_votes(row) and @has_voter_for(guess)
     guess.tallies.size == (if is_judged { @lines.size } else { earlier.cell_count(row) })
@@ -85,6 +95,8 @@ pub spec fn Round.adds_just_the_counted_cells(self, earlier: Round) -> Bool {
 
 // No guess is judged until every guesser on the line, apart from its author, has voted.
 pub spec fn Round.counts_only_a_full_vote(self, earlier: Round) -> Bool {
+  opaque
+
   every row, guess in @guesses {
     guess.tallies.size == earlier.cell_count(row)
       or every guesser in @guessers { guesser == guess.author or @has_voted(guesser) }
@@ -93,6 +105,8 @@ pub spec fn Round.counts_only_a_full_vote(self, earlier: Round) -> Bool {
 
 // No guess is shut out unless another guesser's ballot says that it doesn't fit every line.
 pub spec fn Round.shuts_out_only_on_a_no(self, earlier: Round) -> Bool {
+  opaque
+
   every row, guess in @guesses {
     if earlier.is_open_to_votes(row) and guess.verdict == :wrong and not guess.is_standing() {
       any ballot in @ballots {

@@ -68,7 +68,7 @@ pub type Round {
   claim every method except [vote, add_line] { @ballots == old @ballots }
   claim every method except [add_line] { @lines == old @lines }
   claim every method except [accept] { @has_accepted() == old @has_accepted() }
-  claim every method except [reveal_answer, deal_out, move_on, end_unsolved] {
+  claim every method except [reveal_answer, deal_out, lose_riddler, move_on, end_unsolved] {
     @stage.is_unsolved() == old @stage.is_unsolved()
   }
   claim every method except [add_line, deal_in, deal_out, move_on] { @guessers == old @guessers }
