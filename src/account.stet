@@ -28,17 +28,33 @@ export mutation rename(user: User, edit db: State, name: Edit<UserName>) -> User
   new_name = name.over(old_name)
 
   // Two members who already have one name can still change how they write it.
-  if not is_same_name(old_name, new_name) {
-    for id in access.circle_ids(db, user) {
-      circle = access.member(db, user, id).circle
-      if is_name_taken(db, circle, user.id, new_name) {
-        fail calls.invalid("Someone in {circle.name} already has that name.")
-      }
-    }
-  }
-
+  if not is_same_name(old_name, new_name) { check_name_is_free(db, user, new_name) }
   db.names.put(user.id, new_name)
   new_name
+}
+
+fn check_name_is_free(db: State, user: User, name: Str) {
+  claim if succeeds {
+    every id in access.circle_ids(db, user) { is_free_in(db, id, user.id, name) }
+  }
+
+  ids = access.circle_ids(db, user)
+  for done, id in ids {
+    invariant every i in 0..done { is_free_in(db, ids[i], user.id, name) }
+
+    circle = access.member(db, user, id).circle
+    if is_name_taken(db, circle, user.id, name) {
+      fail calls.invalid("Someone in {circle.name} already has that name.")
+    }
+  }
+}
+
+spec fn is_free_in(db: State, circle_id: Text, user_id: Str, name: Str) -> Bool {
+  db.circles.row(circle_id) is some(circle) and every seat in circle.seats {
+    if seat.player != user_id and db.names.row(seat.player) is some(other) {
+      unicode.name_key(other) != unicode.name_key(name)
+    }
+  }
 }
 
 // The function that's passed last runs in the transaction that adds the user.
