@@ -1,7 +1,11 @@
 # Notes
 
 ## Open questions about the spec
-None.
+- **Can a near miss that had to wait be accepted later?** Here it can't. Its own line had no vote on
+  it, and by the next vote it's no longer from the latest line. It earns as a wrong guess does.
+- **Should names that only look alike count as one?** Here just case, surrounding spaces and how an
+  accent is encoded are ignored. So a second "Bo" can get in with an invisible character or a
+  Cyrillic "о", and a second "Bo K" with two spaces.
 
 ## Rules that must always hold
 Who may see and do what:
@@ -37,6 +41,7 @@ The game:
 - Nobody can join under a current member's name, or change theirs to that of someone in any of their
   circles. Case and surrounding spaces don't make a name different. The invitation's screen lets
   someone whose name is taken change it there.
+- A name is free once its member has left, so they may have to change theirs to come back.
 - Two members who already have one name play on, and either can change its case or spaces.
 - An account has no limit on its circles, rounds or requests.
 - A line can only be posted while at least two others are playing, since someone has to vote. The

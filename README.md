@@ -13,7 +13,7 @@ These hold for every route that saves, including any that's added later. Each sa
 - No request can edit an answer, a pace, a posted line, a guess, a ballot or a cell of the grid, or change a round that's over. A verdict only changes when a guess on the latest line is accepted, after its vote.
 - Only a circle's members can change its rounds, and nobody guesses or votes in someone else's name.
 - Only the riddler posts a line or accepts a near miss. Only they can end a round unsolved, unless they're out of the circle, or their own turn's time is up.
-- No move leaves a round in play without its riddler in the circle, unless a vote is still going on.
+- If the riddler is out of the circle, any change that finishes a vote ends the round too. That their going ends it at other times is only tested.
 - A new line waits for everyone who is playing. Nobody is taken off it by someone else, unless they're out of the circle, or still haven't done their part when time is up. That a newcomer is added to a sealed line, and that nobody else is made to sit out, are only tested.
 - Each step's clock starts when the step does, and is never restarted from an earlier time.
 - Only a circle's newest round can be in play, so the riddle book is never asked to show one that is. Rounds that another build saved are checked for this when the server starts.
@@ -48,7 +48,7 @@ Who may see a circle, invitations, accounts, the book's contents, refusing a mov
 Nothing can check that a line is true, that a vote is honest, or that an accepted guess was close. Anyone can make an account, and addresses aren't confirmed, so a circle trusts whoever has its link. Every rule above is about accounts, and one person can have several. A vote shows only as a count, but in a small circle that can give a voter away.
 
 ## The code
-Start with src/round.stet, which is the game, and its parts: moves, absences, history, grid and secrecy. src/guess.stet scores a guess, and src/scores.stet adds the points up. src/state.stet has what's saved and the rules for every change, with src/fair_play.stet and src/sequence.stet, and src/access.stet says who may see it. The page is in site/src/, and share/ has what both sides use.
+Start with src/round.stet, which is the game, and its parts: moves, absences, history, grid and secrecy. src/guess.stet scores a guess, and src/scores.stet adds the points up. src/state.stet has what's saved and the rules for every change, with src/fair_play.stet, src/namesakes.stet and src/sequence.stet, and src/access.stet says who may see it. The page is in site/src/, and share/ has what both sides use.
 
 The page uses Stet's look, icons, avatars, dialogs, toasts, relative times and data table. The grid of guesses is a plain table, since extra/data_table turns rows into cards on a phone or scrolls them, and has no row headings or cells that span columns. A circle's sections are links, and not widgets/tabs, so that each has an address.
 
