@@ -1,11 +1,9 @@
 # Notes
 
 ## Open questions about the spec
-- **Can a near miss that had to wait be accepted later?** Here it can't. Its own line had no vote on
-  it, and by the next vote it's no longer from the latest line. It earns as a wrong guess does.
-- **Should names that only look alike count as one?** Here just case, surrounding spaces and how an
-  accent is encoded are ignored. So a second "Bo" can get in with an invisible character or a
-  Cyrillic "о", and a second "Bo K" with two spaces.
+- **Does a juror who is made to sit out lose their place on the jury?** Here they do, as one who
+  chooses to does. So going on without someone in the next round, which can be after 3 minutes, also
+  takes them off any open challenge, and may bring its ruling before its day is up.
 
 ## Rules that must always hold
 Who may see and do what:
@@ -33,14 +31,24 @@ The game:
 - No guess is newly shut out without a vote against it.
 - No guess is accepted unless a majority said that it fits every line so far.
 - A round ends on a correct answer or the fifth line. It never has a sixth.
-- A round that's over never changes.
+- A round that's over never changes. A ruling changes only what it earns and how it's marked.
+
+Challenges:
+- A challenge never alters what was played: the answer, lines, guesses and cells stay, and so does
+  any round in play.
+- A challenge moves no points before its ruling, and a ruling never changes.
+- Nobody votes on their own riddle or their own near miss.
+- No challenge is upheld on one person's word.
+- Nobody sees how a challenge's vote is going until its ruling, and then only the count.
+- No challenge, reply or juror's vote is edited or withdrawn, or made in someone else's name.
 
 ## Other rules that a player would notice
 - A circle has up to 12 members. Any of them can start the next round.
 - Whoever has the link may join, without the host's approval.
 - Nobody can join under a current member's name, or change theirs to that of someone in any of their
-  circles. Case and surrounding spaces don't make a name different. The invitation's screen lets
-  someone whose name is taken change it there.
+  circles. The invitation's screen lets someone whose name is taken change it there.
+- Case, invisible characters, and surrounding or repeated spaces don't make a name different. An
+  accent does, and so does a letter from another alphabet.
 - A name is free once its member has left, so they may have to change theirs to come back.
 - Two members who already have one name play on, and either can change its case or spaces.
 - An account has no limit on its circles, rounds or requests.
@@ -69,6 +77,7 @@ The game:
   as "bath towel", is the riddler's call, and everyone then sees it beside the real answer.
 - A near miss can be accepted only from the latest line, after its vote. If several friends made it,
   one row that fits every line is enough. The page offers just such rows, and it counts for them all.
+- A near miss that had to wait for a vote can't be accepted later. It earns as a wrong guess does.
 - The riddler sets the pace: 3 minutes or a day for each step. Nothing happens by itself when time
   is up, and a late guess or vote still counts until someone goes on without it.
 - Going on without a player makes them sit out until they come back. Going on without the riddler
@@ -86,3 +95,30 @@ The game:
   has gone longest without a riddle is shown as up next.
 - If the host leaves, whoever has been in the circle longest takes over. Once everyone has left,
   nobody can get back in.
+
+Challenges:
+- For two days after a round ends, however it ended, a member can challenge one of its lines as
+  untrue, or its accepted near miss as too far off. At exactly 48 hours it's too late.
+- Each line, and the near miss, can be challenged once. Several challenges can be open together, and
+  play goes on meanwhile.
+- The challenger gives a reason, and the riddler can reply once while it's open. Each is up to 140
+  characters, and can't be blank.
+- The jury is everyone who is playing when the challenge is made, apart from that round's riddler
+  and, for a near miss, everyone who made that guess. Nobody is added later.
+- The challenger has to be on the jury, with at least one other, and counts as agreeing. Each other
+  juror agrees or disagrees, once.
+- A juror who sits out, leaves or is removed is off the jury for good, though a vote that they've
+  handed in counts. The challenge goes on if its challenger or the riddler goes.
+- The ruling comes as soon as no juror is left to vote. From 24 hours after the challenge was made,
+  whatever the pace, any member whom it isn't waiting for can have it counted without the late.
+  Until then a late vote counts. Nobody is made to sit out.
+- If only the challenger voted, it lapses. That costs nothing, and anyone on a new jury can make it
+  again within the two days. The lapsed one stays with its round, and so does its reply.
+- Otherwise it's upheld if more than half of those who voted agree. If not, it fails, and costs the
+  challenger 1 point.
+- Once any challenge to a round is upheld, its riddler gets −3 in place of what they earned. If it
+  was to a line, the riddle stays solved, and every guess keeps its points.
+- An overturned near miss earns as a wrong guess, each row by its own cells, and the riddle counts
+  as unsolved. It can then be the book's best wrong guess.
+- Totals can go below zero. The −3 is under Riddles, an overturned near miss under Fits, and failed
+  challenges under Challenges. They count toward "this riddle" only while their round is the newest.
