@@ -1,9 +1,9 @@
 // Joining, signing in, and a user's own account.
 import calls { Edit }
-import unicode
 import server/backend { Password, Session, User }
 import ./access
 import ./circle { Circle }
+import ./names
 import ./state { database, State }
 
 pub type UserName = state.UserName
@@ -12,13 +12,9 @@ pub fn name_of(db: State, user_id: Str) -> UserName {
   db.names.get(user_id) else panic("joining saves a name")
 }
 
-fn is_same_name(first: Str, second: Str) -> Bool {
-  unicode.name_key(first) == unicode.name_key(second)
-}
-
 // Whether anyone in the circle, apart from this user, goes by `name`.
 pub fn is_name_taken(db: State, circle: Circle, user_id: Str, name: Str) -> Bool {
-  circle.seats.any(seat => seat.player != user_id and is_same_name(name_of(db, seat.player), name))
+  circle.seats.any(seat => seat.player != user_id and names.is_same(name_of(db, seat.player), name))
 }
 
 export query my_name(user: User, db: State) -> UserName { name_of(db, user.id) }
@@ -28,7 +24,7 @@ export mutation rename(user: User, edit db: State, name: Edit<UserName>) -> User
   new_name = name.over(old_name)
 
   // Two members who already have one name can still change how they write it.
-  if not is_same_name(old_name, new_name) { check_name_is_free(db, user, new_name) }
+  if not names.is_same(old_name, new_name) { check_name_is_free(db, user, new_name) }
   db.names.put(user.id, new_name)
   new_name
 }
@@ -52,7 +48,7 @@ fn check_name_is_free(db: State, user: User, name: Str) {
 spec fn is_free_in(db: State, circle_id: Text, user_id: Str, name: Str) -> Bool {
   db.circles.row(circle_id) is some(circle) and every seat in circle.seats {
     if seat.player != user_id and db.names.row(seat.player) is some(other) {
-      unicode.name_key(other) != unicode.name_key(name)
+      not names.is_same(other, name)
     }
   }
 }

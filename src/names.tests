@@ -1,4 +1,4 @@
-// Scenes in which two friends want the same name.
+// Which names are the same, and scenes in which two friends want one.
 import calls { Edit }
 import tasks
 import test_tabs { css }
@@ -39,6 +39,40 @@ test "nobody joins a circle under a current member's name" {
     bo.send(Server.membership.leave(id))
     expect other.send(joining) == id
     expect bo.send(joining) fails e and e.message.contains("already has your name")
+  })
+}
+
+test "invisible characters and repeated spaces don't make a name different" {
+  expect is_same(
+    "Bo K",
+    each(
+      "Bo  K",
+      "Bo\t\u{a0}K",
+      "Bo \u{200b} K",
+      "\u{feff} B\u{ad}o K\u{200d}",
+      "Bo K\u{e0041}",
+      "Bo K\u{3164}",
+      "Bo\u{2800}K\u{2800}",
+      "Bo K\u{1}\u{7f}\u{fff9}",
+    ),
+  )
+  expect is_same("Zoé", "Zoe\u{200b}\u{301}")
+}
+
+test "a missing space, an accent or a letter from another alphabet does" {
+  expect not is_same("Bo K", each("BoK", "Bo\u{200b}K", "Bó K", "B\u{43e} K", "Bo K."))
+}
+
+test "nobody gets a member's name by adding a space or an invisible character" {
+  play(() => {
+    Party { id, ann, bo, cy, .. } = party()
+    expect renames(bo, "Bo K")
+    (name, is_free): (UserName, Bool) =
+      each(("Bo  K", false), ("Bo K\u{200b}", false), ("B\u{43e} K", true))
+    reply = namesake(name).post_call(Server.membership.join(invitation(ann, id)))
+    expect reply.contains("already has your name") == not is_free
+    expect ann.send(Server.circles.details(id)).players.size == if is_free { 5 } else { 4 }
+    expect not renames(cy, name)
   })
 }
 

@@ -28,5 +28,5 @@ fn State.has_namesake(self, circle: Circle, player: Str) -> Bool {
 }
 
 fn are_alike(first: UserName?, second: UserName?) -> Bool {
-  first is some(one) and second is some(other) and unicode.name_key(one) == unicode.name_key(other)
+  first is some(one) and second is some(other) and is_same(one, other)
 }

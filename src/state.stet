@@ -10,6 +10,7 @@ import server/saved_state
 import server/store
 import ./circle { Circle }
 import ./fair_play { Move }
+import ./names { is_same }
 import ./round { Round }
 
 // A form shows the message that follows each `where`.

@@ -78,7 +78,8 @@ fn broken_by_renaming(player: Str, name: UserName) -> Text? {
 
 test "nobody takes a fellow member's name" {
   expect broken_by_renaming(each("bo", "flo"), each("BO", "Bo K")) is none
-  expect broken_by_renaming("bo", "ann ") == "nobody takes a fellow member's name"
+  expect broken_by_renaming("bo", each("ann ", "A\u{200b}nn"))
+    == "nobody takes a fellow member's name"
 }
 
 test "only the host removes someone else" {
