@@ -5,6 +5,7 @@ import server/backend { User }
 import server/private_rows { Private, Reader }
 import server/store
 import ./circle { Circle }
+import ./docket { Docket }
 import ./round { Round }
 import ./state { State }
 
@@ -116,4 +117,21 @@ pub fn put_round(edit db: State, member: Member, number: Int, take round: Round,
   // A vote outlasts a riddler who goes, and whichever move has it counted then ends the round.
   if not member.circle.has(round.riddler) { round.lose_riddler(now) }
   db.rounds.put((member.circle_id, number), Private(member.circle_id, round))
+}
+
+// ## Challenges
+// Any member gets a round's docket too. Each Challenge then keeps its own votes secret.
+
+pub fn docket(db: State, member: Member, number: Int) -> Docket {
+  stored = db.dockets.get((member.circle_id, number)) else return Docket {}
+  stored.read(member.reader) else panic("a docket belongs to its circle")
+}
+
+// The numbers of the rounds that have an open challenge, oldest first.
+pub fn rounds_under_challenge(db: State, member: Member) -> List<Int> {
+  db.dockets.all_with_key(it => it.open, member.circle_id).keys().map(key => key.1)
+}
+
+pub fn put_docket(edit db: State, member: Member, number: Int, take docket: Docket) {
+  db.dockets.put((member.circle_id, number), Private(member.circle_id, docket))
 }

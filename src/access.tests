@@ -2,6 +2,7 @@ import server/access_test { Customer }
 import server/request_search
 import server/scenarios { TestClient, wait }
 import ./account { joined }
+import ./challenges { ChallengeId }
 import ./circles { id_of, invited }
 import ./main { play }
 import ./membership
@@ -40,6 +41,7 @@ fn set_up_circle(name: Str) -> Customer {
   leaver.send(Server.membership.set_playing(id, false))
   removal = host.new_call(Server.membership.remove(id, id_of(leaver, id)))
   make_every_move(name, id, host, guesser, passer)
+  challenge_first_riddle(name, id, host, guesser, passer)
 
   // The search only tries a removal if it has seen one work.
   removed = invited(host, id, "removed-{name}")
@@ -77,4 +79,22 @@ fn make_every_move(
   guesser.send(Server.rounds.move_on(turn_of(guesser, id)))
   passer.send(Server.membership.set_playing(id, true))
   riddler.send(Server.rounds.add_line(turn_of(riddler, id), "{name} last line"))
+}
+
+// This leaves a challenge open, and a line and the near miss still to be challenged.
+fn challenge_first_riddle(
+  name: Str,
+  id: Str,
+  riddler: TestClient,
+  challenger: TestClient,
+  juror: TestClient,
+) {
+  first = ChallengeId { circle_id: id, round: 1, index: 0 }
+  challenger.send(Server.challenges.make(id, 1, :line(1), "{name} reason"))
+  riddler.send(Server.challenges.reply(first, "{name} reply"))
+  wait(24h)
+  _ = challenger.send(Server.challenges.count(first))
+  challenger.send(Server.challenges.make(id, 1, :line(1), "{name} second reason"))
+  _ = juror.send(Server.challenges.vote(ChallengeId { ..first, index: 1 }, true))
+  challenger.send(Server.challenges.make(id, 2, :line(2), "{name} open reason"))
 }

@@ -2,6 +2,7 @@
 // module, so other code only learns their count, and only from the ruling.
 import calls
 import unicode
+import server/store
 import ../share/game { min_jurors, time_to_judge }
 
 // A challenger's reason, or the riddler's reply.
@@ -41,6 +42,8 @@ pub type Challenge {
       and not @awaited.has(vote.juror)
       and every j in 0..i { @votes[j].juror != vote.juror }
   }
+
+pub Challenge is store.Row
 
 pub fn Challenge.new(
   challenger: Str,

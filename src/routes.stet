@@ -5,7 +5,9 @@ import ./account
 import ./account_mail
 import ./board
 import ./book
+import ./challenges
 import ./circles
+import ./hearings
 import ./membership
 import ./reset
 import ./rounds
@@ -24,7 +26,9 @@ pub fn add(edit router: backend.Router) {
   account.add_routes(edit router)
   board.add_routes(edit router)
   book.add_routes(edit router)
+  challenges.add_routes(edit router)
   circles.add_routes(edit router)
+  hearings.add_routes(edit router)
   membership.add_routes(edit router)
   reset.add_routes(edit router)
   rounds.add_routes(edit router)

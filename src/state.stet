@@ -9,6 +9,7 @@ import server/private_rows { Private }
 import server/saved_state
 import server/store
 import ./circle { Circle }
+import ./docket { Docket }
 import ./fair_play { Move }
 import ./names { is_same }
 import ./round { Round }
@@ -33,6 +34,15 @@ pub CircleIndexes is store.Indexes<Text, Circle> {
   }
 }
 
+// `open` is the id of a circle whose round has an open challenge.
+pub data DocketIndexes { open: store.Index<Text> }
+
+pub DocketIndexes is store.Indexes<(Text, Int), Private<Docket>> {
+  fn add_keys(edit self, key: (Text, Int), stored: Private<Docket>) {
+    if stored.read_for_index(@open).has_open_challenge() { @open.add(key.0) }
+  }
+}
+
 pub type State {
   // By user id. Others are shown these, and never an email address.
   pub names: store.Table<Text, UserName> = store.Table(),
@@ -40,6 +50,9 @@ pub type State {
 
   // By circle, which owns the row, and then by number, counting from 1.
   pub rounds: store.Table<(Text, Int), Private<Round>> = store.Table(),
+
+  // By the key of their round. One that hasn't been challenged has no row.
+  pub dockets: store.Table<(Text, Int), Private<Docket>, store.InMemory, DocketIndexes> = store.Table(),
 }
 
 pub State is store.Tables
@@ -59,7 +72,7 @@ pub State is saved_state.Stored {
   // This runs after every change, and if a rule is broken, nothing is saved. `stet prove` also
   // shows that no mutation can break one that's followed by `proved require`.
   fn rules(before: State, after: State, edit tx: saved_state.Tx) {
-    State { names, circles, rounds } = after
+    State { names, circles, rounds, dockets: _ } = after
 
     only_own_name = names.all_changes(before.names, (id, _, _) => id == tx.user_id)
     kept_only_own_name = tx.keeps_rule("nobody sets someone else's name", only_own_name)

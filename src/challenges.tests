@@ -1,0 +1,176 @@
+// Scenes that challenge a riddle by calling the server directly. challenge.tests has the jury's own
+// rules.
+import server/scenarios { TestClient, wait }
+import ./account { joined }
+import ./circles { Party, invited, party }
+import ./hearings
+import ./main { play }
+import ./membership
+import ./round { riddle }
+import ./rounds { board_of, play_line, send_guess, send_line, send_votes, towel_party, turn_of }
+
+with scenarios
+
+// Bo's sponge fits line 1, and Cy gets the towel on line 2. So Cy has 6, Ann 4, Bo 1 and Di 0.
+pub fn wheels_party() -> Party {
+  friends = towel_party()
+  play_line(friends, ["sponge", "", ""], [1])
+  send_line(friends, "I have wheels")
+  play_line(friends, ["", "towel", ""])
+  friends
+}
+
+// On line 5, Bo's sponge has fitted four lines and Cy's mop all five. It's Ann's turn.
+fn before_the_mop_is_accepted() -> Party {
+  friends = towel_party()
+  for number in 2..=5 {
+    play_line(friends, ["", "", ""])
+    send_line(friends, "Line {number}")
+  }
+
+  play_line(friends, ["sponge", "mop", ""], [4, 5])
+  friends
+}
+
+fn accept(friends: Party, row: Int) {
+  friends.ann.send(Server.rounds.accept(turn_of(friends.ann, friends.id), row))
+}
+
+// Ann has accepted the mop, so she has 10, Cy 6 and Bo 4.
+pub fn mop_party() -> Party {
+  friends = before_the_mop_is_accepted()
+  accept(friends, 1)
+  friends
+}
+
+// Challenges part of the first riddle.
+pub fn send_challenge(player: TestClient, circle_id: Str, target: Target) -> ChallengeId {
+  player.send(Server.challenges.make(circle_id, 1, target, "That's not so."))
+  player.send(Server.hearings.open(circle_id)).last()?.id else panic("it's open")
+}
+
+pub fn agree(juror: TestClient, id: ChallengeId) -> Ruling? {
+  juror.send(Server.challenges.vote(id, true))
+}
+
+pub fn disagree(juror: TestClient, id: ChallengeId) -> Ruling? {
+  juror.send(Server.challenges.vote(id, false))
+}
+
+// Who each open challenge is waiting for.
+fn awaited(viewer: TestClient, circle_id: Str) -> List<Text> {
+  viewer.send(Server.hearings.open(circle_id)).map(it => it.awaited.join(" "))
+}
+
+fn upheld(agreed: Int, voted: Int) -> Ruling { Ruling { outcome: :upheld, agreed, voted } }
+
+test "the riddler replies once and can't vote, and the last vote brings the ruling" {
+  play(() => {
+    Party { id, ann, bo, cy, di } = wheels_party()
+    wheels = send_challenge(bo, id, :line(2))
+    ann.send(Server.challenges.reply(wheels, "Mine has."))
+    expect ann.send(Server.challenges.reply(wheels, "It does!")) fails e
+      and e.message.contains("already replied")
+    expect disagree(ann, wheels) fails e and e.kind is :forbidden
+    expect agree(cy, wheels) is none and awaited(ann, id) == ["Di"]
+    expect disagree(di, wheels) == upheld(2, 3) and awaited(ann, id).is_empty()
+
+    first_line = send_challenge(cy, id, :line(1))
+    expect agree(bo, first_line) is none and agree(di, first_line) == upheld(3, 3)
+  })
+}
+
+test "only what a finished round has can be challenged, once, and not by its riddler" {
+  play(() => {
+    Party { id, ann, bo, cy, di } = wheels_party()
+    for target in [Target.line(0), :line(3), :line(Int.min_value()), :near_miss] {
+      expect send_challenge(bo, id, target) fails e and e.message.contains("isn't part of")
+    }
+
+    expect send_challenge(ann, id, :line(1)) fails e and e.message.contains("your own riddle")
+    expect send_challenge(joined("Mal"), id, :line(1)) fails e and e.kind is :not_found
+    wheels = send_challenge(bo, id, :line(2))
+    expect send_challenge(di, id, :line(2)) fails e and e.message.contains("already been")
+    expect agree(di, ChallengeId { ..wheels, index: each(-1, 1) }) fails e and e.kind is :not_found
+
+    _ = send_challenge(cy, id, :line(1))
+    expect awaited(ann, id) == ["Cy Di", "Bo Di"]
+  })
+}
+
+test "a near miss is challenged once its round is over, and not by whoever made it" {
+  play(() => {
+    friends = before_the_mop_is_accepted()
+    Party { id, bo, cy, di, .. } = friends
+    expect send_challenge(bo, id, each(:line(1), :near_miss)) fails e
+      and e.message.contains("while it's in play")
+    accept(friends, 1)
+    expect send_challenge(cy, id, :near_miss) fails e and e.message.contains("your own near miss")
+    mop = send_challenge(bo, id, :near_miss)
+    expect disagree(cy, mop) fails e and e.kind is :forbidden
+    expect agree(di, mop) == upheld(2, 2)
+
+    // Cy still has a say on the lines.
+    _ = send_challenge(bo, id, :line(5))
+    expect awaited(bo, id) == ["Cy Di"]
+  })
+}
+
+test "nobody who made the near miss is on its jury, and nor is anyone who is sitting out" {
+  play(() => {
+    friends = party()
+    Party { id, ann, bo, cy, di } = friends
+    ed = invited(ann, id, "Ed")
+    ann.send(Server.rounds.start(id, riddle))
+    play_line(friends, ["mop", "Mop", ""])
+    send_guess(ed, id, "")
+    for voter in [copy bo, copy cy] { send_votes(voter, id, [1, 1]) }
+    for voter in [copy di, copy ed] { send_votes(voter, id, [0, 1]) }
+    accept(friends, 1)
+
+    ed.send(Server.membership.set_playing(id, false))
+    expect send_challenge(di, id, :near_miss) fails e and e.message.contains("a second juror")
+    expect send_challenge(ed, id, :near_miss) fails e and e.message.contains("You're sitting out")
+    ed.send(Server.membership.set_playing(id, true))
+    expect agree(ed, send_challenge(di, id, :near_miss)) == upheld(2, 2)
+  })
+}
+
+test "after a day it can be counted without a late juror, who plays on in the next round" {
+  play(() => {
+    Party { id, ann, bo, cy, di } = wheels_party()
+    wheels = send_challenge(bo, id, :line(2))
+    _ = agree(cy, wheels)
+    cy.send(Server.rounds.start(id, riddle))
+    ed = invited(ann, id, "Ed")
+    expect awaited(ed, id) == ["Di"]
+    expect agree(ed, wheels) fails e and e.kind is :forbidden
+
+    counting = Server.challenges.count(wheels)
+    wait(23h)
+    expect bo.send(counting) fails e and e.message == "The jury still has time."
+    wait(2h)
+    in_play = board_of(di, id)
+    expect di.send(counting) fails e and e.message.contains("waiting for you")
+    expect ann.send(counting) == upheld(2, 2)
+    expect ann.send(Server.circles.details(id)).players.all(it => it.is_playing)
+    expect board_of(di, id) == in_play and in_play.task == :guess
+  })
+}
+
+test "one that lapses can be made again within the two days, and can be voted on after them" {
+  play(() => {
+    Party { id, bo, cy, di, .. } = wheels_party()
+    first = send_challenge(bo, id, :line(2))
+    wait(25h)
+    expect bo.send(Server.challenges.count(first))
+      == Ruling { outcome: :lapsed, agreed: 1, voted: 1 }
+
+    // A vote from a screen that still shows the first doesn't land on the second.
+    second = send_challenge(bo, id, :line(2))
+    expect disagree(cy, first) fails e and e.message.contains("had its ruling")
+    wait(25h)
+    expect send_challenge(bo, id, :line(1)) fails e and e.message.contains("for two days")
+    expect agree(cy, second) is none and agree(di, second) == upheld(3, 3)
+  })
+}

@@ -1,0 +1,94 @@
+// A docket has the challenges to one round. It's kept beside the round, which never changes.
+import calls
+import server/store
+import ../share/game { time_to_challenge }
+import ./challenge { Challenge, Remark, Target }
+import ./round { Round }
+import ./wording
+
+// The oldest comes first, and those that lapsed stay.
+pub data Docket { challenges: List<Challenge> = [] }
+
+pub Docket is store.Row
+
+// Makes a challenge. `players` are the circle's members who are playing.
+pub fn Docket.add(
+  edit self,
+  round: Round,
+  player: Str,
+  target: Target,
+  reason: Remark,
+  players: [Text],
+  now: Moment,
+) {
+  claim succeeds
+    == (round.stage.is_over()
+      and now < round.since + 48h
+      and is_part_of(round, target)
+      and (old @challenges).all(it => it.target != target or it.ruling()?.outcome == :lapsed)
+      and players.has(player)
+      and not has_a_stake(round, target, player)
+      and players.any(other => other != player and not has_a_stake(round, target, other)))
+
+  claim if fails { identical(self, old self) }
+  claim if succeeds {
+    added = @challenges[@challenges.size - 1]
+    @challenges == old @challenges + [added]
+      and added.challenger == player
+      and added.target == target
+      and added.reason == reason
+      and added.made == now
+      and added.is_untouched()
+      and every other: Text {
+        added.awaited.has(other)
+          == (players.has(other) and other != player and not has_a_stake(round, target, other))
+      }
+  }
+
+  if @objection(round, player, target, now) is some(why) { fail calls.invalid(why) }
+  jury = players.filter(it => not has_a_stake(round, target, it))
+  @challenges.push(Challenge(player, target, reason, jury, now))
+}
+
+// Why a player can't challenge this, whoever is playing.
+fn Docket.objection(self, round: Round, player: Str, target: Target, now: Moment) -> Text? {
+  if not round.stage.is_over() { return "A round can't be challenged while it's in play." }
+  if now >= closing_time(round) { return "A round can only be challenged for two days." }
+  if not is_part_of(round, target) { return "That isn't part of this riddle." }
+  if player == round.riddler { return "You can't challenge your own riddle." }
+  if has_a_stake(round, target, player) { return "You can't challenge your own near miss." }
+  if @challenges.any(it => it.target == target and it.ruling()?.outcome != :lapsed) {
+    return "That has already been challenged."
+  }
+
+  none
+}
+
+pub fn closing_time(round: Round) -> Moment { round.since + time_to_challenge }
+
+fn is_part_of(round: Round, target: Target) -> Bool {
+  claim if target is :line(number) { result == (1 <= number <= round.lines.size) }
+  claim if target == :near_miss { result == any guess in round.guesses { guess.verdict == :accepted } }
+
+  match target {
+    :line(number) => number >= 1 and number <= round.lines.size
+    :near_miss => round.has_accepted()
+  }
+}
+
+// Whether it's this player's own riddle, or their own near miss.
+fn has_a_stake(round: Round, target: Target, player: Str) -> Bool {
+  player == round.riddler or (target == :near_miss and made_the_near_miss(round, player))
+}
+
+// This goes by the words, since an earlier build may have accepted just one of two such rows.
+fn made_the_near_miss(round: Round, player: Str) -> Bool {
+  claim if round.guesses.any(it => it.author == player and it.verdict == :accepted) { result }
+
+  round.guesses.any(own => {
+    own.author == player
+      and round.guesses.any(it => it.verdict == :accepted and wording.is_same(it.text, own.text))
+  })
+}
+
+pub fn Docket.has_open_challenge(self) -> Bool { @challenges.any(it => it.is_open()) }
