@@ -52,6 +52,20 @@ export mutation count(user: User, edit db: State, now: Now, id: ChallengeId) -> 
   hear(edit db, member, id, (edit it) => it.count_without_the_late(member.id, now))
 }
 
+// Call this once someone has stopped playing. It takes them off every jury, which may bring a
+// ruling.
+pub fn excuse_absent_jurors(edit db: State, member: Member) {
+  claim changes_only_dockets(old db, db)
+
+  circle = db.circles.get(member.circle_id) else panic("a circle is never deleted")
+  players = circle.playing()
+  for number in access.rounds_under_challenge(db, member) {
+    var docket = access.docket(db, member, number)
+    docket.wait_only_for(players)
+    access.put_docket(edit db, member, number, docket)
+  }
+}
+
 fn hear(
   edit db: State,
   member: Member,

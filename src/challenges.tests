@@ -1,8 +1,9 @@
 // Scenes that challenge a riddle by calling the server directly. challenge.tests has the jury's own
 // rules.
-import server/scenarios { TestClient, wait }
+import tasks
+import server/scenarios { TestClient, kill, start, wait }
 import ./account { joined }
-import ./circles { Party, invited, party }
+import ./circles { Party, id_of, invitation, invited, party }
 import ./hearings
 import ./main { play }
 import ./membership
@@ -172,5 +173,120 @@ test "one that lapses can be made again within the two days, and can be voted on
     wait(25h)
     expect send_challenge(bo, id, :line(1)) fails e and e.message.contains("for two days")
     expect agree(cy, second) is none and agree(di, second) == upheld(3, 3)
+  })
+}
+
+// ## Absences
+
+type Going = sits_out | leaves | is_removed | is_left_behind
+
+// Has Cy stop playing, and then come back.
+fn cy_goes_and_returns(friends: Party, going: Going) {
+  Party { id, ann, bo, cy, di } = friends
+  match going {
+    :sits_out => cy.send(Server.membership.set_playing(id, false))
+    :leaves => cy.send(Server.membership.leave(id))
+    :is_removed => ann.send(Server.membership.remove(id, id_of(cy, id)))
+    :is_left_behind => {
+      ann.send(Server.rounds.start(id, riddle))
+      for passer in [copy bo, copy di] { send_guess(passer, id, "") }
+      wait(3m)
+      bo.send(Server.rounds.move_on(turn_of(bo, id)))
+    }
+  }
+
+  _ = cy.send(Server.membership.join(invitation(ann, id)))
+  cy.send(Server.membership.set_playing(id, true))
+}
+
+test "a juror who goes is off every jury for good, though a vote that they've handed in counts" {
+  play(() => {
+    friends = wheels_party()
+    Party { id, bo, cy, di, .. } = friends
+    (wheels, first_line) = (send_challenge(bo, id, :line(2)), send_challenge(bo, id, :line(1)))
+    _ = agree(cy, first_line)
+    cy_goes_and_returns(friends, each(:sits_out, :leaves, :is_removed, :is_left_behind))
+    expect agree(cy, wheels) fails e and e.kind is :forbidden
+    expect disagree(di, wheels) == Ruling { outcome: :failed, agreed: 1, voted: 2 }
+    expect disagree(di, first_line) == upheld(2, 3)
+    expect send_challenge(di, id, :line(2)) fails e and e.message.contains("already been")
+  })
+}
+
+test "the last juror's going brings the ruling, in each round that's been challenged" {
+  play(() => {
+    friends = wheels_party()
+    Party { id, ann, bo, di, .. } = friends
+    _ = agree(di, send_challenge(bo, id, :line(2)))
+    bo.send(Server.rounds.start(id, riddle))
+    bo.send(Server.rounds.reveal_answer(turn_of(bo, id)))
+    ann.send(Server.challenges.make(id, 2, :line(1), "It's in the kitchen."))
+    expect awaited(ann, id) == ["Cy", "Cy Di"]
+    cy_goes_and_returns(friends, each(:sits_out, :leaves, :is_removed, :is_left_behind))
+    expect awaited(ann, id) == ["Di"]
+  })
+}
+
+test "a challenge goes on without its riddler or its challenger, and across a restart" {
+  play(() => {
+    Party { id, ann, bo, cy, di } = towel_party()
+    ann.send(Server.membership.leave(id))
+    first_line = send_challenge(bo, id, :line(1))
+    _ = agree(cy, first_line)
+    if each(false, true) { bo.send(Server.membership.leave(id)) }
+    kill()
+    start([])
+    expect agree(di, first_line) == upheld(3, 3)
+  })
+}
+
+// ## Races and crashes
+
+test "of three friends who challenge a line at once, one does, and the other two vote at once" {
+  play(() => {
+    Party { id, bo, cy, di, .. } = wheels_party()
+    players = [bo, cy, di]
+    making = Server.challenges.make(id, 1, :line(2), "Towels have no wheels.")
+    voting = Server.challenges.vote(ChallengeId { circle_id: id, round: 1, index: 0 }, true)
+    simulate(only: [], () => {
+      made = tasks.map_index(3, i => players[i].post_call(making))
+      expect made.count(reply => reply.contains("already been challenged")) == 2
+      votes = tasks.map_index(6, i => players[i % 3].post_call(voting))
+      expect votes.count(reply => reply.contains("upheld")) == 1
+      expect votes.count(reply => reply.contains("has already") or reply.contains("already in"))
+        == 4
+    })
+  })
+}
+
+test "if a late vote races the count, just one of them brings the ruling" {
+  play(() => {
+    Party { id, bo, cy, di, .. } = wheels_party()
+    wheels = send_challenge(bo, id, :line(2))
+    _ = disagree(cy, wheels)
+    wait(24h)
+    simulate(only: [], () => {
+      replies = tasks.map_index(2, i => {
+        if i == 0 {
+          di.post_call(Server.challenges.vote(wheels, true))
+        } else {
+          bo.post_call(Server.challenges.count(wheels))
+        }
+      })
+
+      expect replies.count(reply => reply.contains("had its ruling")) == 1
+      expect replies[0].contains("upheld") != replies[1].contains("failed")
+    })
+  })
+}
+
+test "the last vote counts once, even if the server crashes or its disk fails" {
+  play(() => {
+    Party { id, bo, cy, di, .. } = wheels_party()
+    wheels = send_challenge(bo, id, :line(2))
+    _ = agree(cy, wheels)
+    same_call = di.with_header("idempotency-key", "last-vote")
+    _ = simulate(() => same_call.post_call(Server.challenges.vote(wheels, false)))
+    expect disagree(same_call, wheels) == upheld(2, 3)
   })
 }

@@ -92,3 +92,8 @@ fn made_the_near_miss(round: Round, player: Str) -> Bool {
 }
 
 pub fn Docket.has_open_challenge(self) -> Bool { @challenges.any(it => it.is_open()) }
+
+// Takes everyone but `players` off each jury that's still waiting for them.
+pub fn Docket.wait_only_for(edit self, players: [Text]) {
+  for edit challenge in @challenges { challenge.wait_only_for(players) }
+}

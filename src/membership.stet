@@ -3,6 +3,7 @@ import calls
 import server/backend { Now, Tx, User }
 import ./access { Member }
 import ./account
+import ./challenges
 import ./state { State }
 
 // `my_circle` is the circle's id, if the user is in it already.
@@ -52,12 +53,14 @@ export mutation set_playing(
 
   if is_playing { deal_in(edit db, member, now) } else { deal_out(edit db, member, member.id, now) }
   _ = db.circles.update(circle_id, circle => circle.set_playing(member.id, is_playing))
+  if not is_playing { challenges.excuse_absent_jurors(edit db, member) }
 }
 
 export mutation leave(user: User, edit db: State, now: Now, circle_id: Text) {
   member = access.member(db, user, circle_id)
   deal_out(edit db, member, member.id, now)
   _ = db.circles.update(circle_id, circle => circle.remove(member.id))
+  challenges.excuse_absent_jurors(edit db, member)
 }
 
 export mutation remove(
@@ -76,6 +79,8 @@ export mutation remove(
     circle.invitation = invitation  // Otherwise they could come straight back in.
     circle.remove(player)
   })
+
+  challenges.excuse_absent_jurors(edit db, host)
 }
 
 export mutation replace_invitation(user: User, edit db: State, edit tx: Tx, circle_id: Text) {

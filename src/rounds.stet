@@ -3,6 +3,7 @@ import calls { CallError }
 import server/backend { Now, User }
 import ../share/stage { Stage }
 import ./access { Member }
+import ./challenges
 import ./guess { Phrase, Vote }
 import ./round { Line, Riddle, Round }
 import ./state { State }
@@ -58,6 +59,7 @@ export mutation move_on(user: User, edit db: State, now: Now, turn: Turn) {
   var late = List<Text>()
   play(edit db, member, turn, now, (edit round) => { late = round.move_on(member.id, now) })
   _ = db.circles.update(member.circle_id, circle => circle.sit_out(late))
+  challenges.excuse_absent_jurors(edit db, member)
 }
 
 fn play(
