@@ -194,3 +194,8 @@ pub fn Challenge.continues(self, earlier: Challenge) -> Bool {
 
 // Whether it's open, with no reply and no vote but the challenger's.
 pub fn Challenge.is_untouched(self) -> Bool { @is_open() and @reply is none and @votes.is_empty() }
+
+// Whether each vote that `earlier` didn't have is this player's.
+pub fn Challenge.adds_votes_only_from(self, earlier: Challenge, player: Str) -> Bool {
+  every i in earlier.votes.size..@votes.size { @votes[i].juror == player }
+}

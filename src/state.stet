@@ -1,5 +1,6 @@
 // What the server saves, and the rules that every change has to follow. Rows are held in memory,
 // and each change is synced to a log on disk before the reply is sent.
+part juries
 part namesakes
 part sequence
 
@@ -10,6 +11,7 @@ import server/saved_state
 import server/store
 import ./circle { Circle }
 import ./docket { Docket }
+import ./fair_hearing { Step }
 import ./fair_play { Move }
 import ./names { is_same }
 import ./round { Round }
@@ -52,7 +54,8 @@ pub type State {
   pub rounds: store.Table<(Text, Int), Private<Round>> = store.Table(),
 
   // By the key of their round. One that hasn't been challenged has no row.
-  pub dockets: store.Table<(Text, Int), Private<Docket>, store.InMemory, DocketIndexes> = store.Table(),
+  pub dockets: store.Table<(Text, Int), Private<Docket>, store.InMemory, DocketIndexes> =
+    store.Table(),
 }
 
 pub State is store.Tables
@@ -72,7 +75,7 @@ pub State is saved_state.Stored {
   // This runs after every change, and if a rule is broken, nothing is saved. `stet prove` also
   // shows that no mutation can break one that's followed by `proved require`.
   fn rules(before: State, after: State, edit tx: saved_state.Tx) {
-    State { names, circles, rounds, dockets: _ } = after
+    State { names, circles, rounds, dockets } = after
 
     only_own_name = names.all_changes(before.names, (id, _, _) => id == tx.user_id)
     kept_only_own_name = tx.keeps_rule("nobody sets someone else's name", only_own_name)
@@ -156,6 +159,39 @@ pub State is saved_state.Stored {
     full_time = all_moves(before, after, move => move.gives_full_time(tx.now))
     kept_full_time = tx.keeps_rule("each step gets its full time", full_time)
     proved require kept_full_time
+
+    members_judge = dockets.all_changes(before.dockets, (key, _, _) => {
+      before.circles.get(key.0)?.has(tx.user_id) == true
+    })
+
+    kept_members_judge =
+      tx.keeps_rule("only a circle's members touch its challenges", members_judge)
+    proved require kept_members_judge
+
+    is_final = challenges_continue(before, after)
+    kept_is_final = tx.keeps_rule("a challenge and its ruling are never edited", is_final)
+    proved require kept_is_final
+
+    in_time = all_steps(before, after, step => step.is_in_time(tx.now))
+    kept_in_time = tx.keeps_rule("a round is only challenged for two days after it ends", in_time)
+    proved require kept_in_time
+
+    fair_jury = all_steps(before, after, step => step.has_a_fair_jury())
+    kept_fair_jury = tx.keeps_rule("a jury is all who play and have no stake", fair_jury)
+    proved require kept_fair_jury
+
+    own_word = all_steps(before, after, step => step.speaks_only_for(tx.user_id))
+    kept_own_word = tx.keeps_rule("nobody challenges, replies or judges for someone else", own_word)
+    proved require kept_own_word
+
+    keeps_jurors = all_steps(before, after, step => step.drops_only_the_absent(tx.user_id, tx.now))
+    kept_keeps_jurors =
+      tx.keeps_rule("a juror is only dropped if they go or are late", keeps_jurors)
+    proved require kept_keeps_jurors
+
+    excused = absent_jurors_are_excused(before, after)
+    kept_excused = tx.keeps_rule("no jury waits for someone who has stopped playing", excused)
+    proved require kept_excused
 
     // `invariants` checks this one.
     if not tx.skips_proof {

@@ -1,6 +1,7 @@
 // These tests break each rule in `State.rules` on purpose. The mutations never do, so nothing else
 // would notice if a rule were weakened or removed.
 
+import ./challenge { Challenge, Target }
 import ./circle { Seat }
 import ./round { Riddle, all_guess, all_vote, friends, riddle, start, towel, vote }
 
@@ -253,4 +254,109 @@ test "each step gets its full time" {
   opened.guess("di", none, since)
   expect broken_by("di", current => put_round(edit current, opened), round: waiting, now: now)
     == rule
+}
+
+// ## Challenges
+
+// Ann has accepted Bo's bath towel.
+fn near_miss() -> Round {
+  var round = towel()
+  all_guess(edit round, ["bath towel", "", ""])
+  all_vote(edit round, [1])
+  round.accept("ann", 0, start)
+  round
+}
+
+fn by_cy(jurors: [Text], target: Target = :line(1), now: Moment = start) -> Challenge {
+  Challenge("cy", target, "It doesn't.", jurors, now)
+}
+
+fn put_docket(edit current: State, challenges: [Challenge]) {
+  current.dockets.put(("1", 1), Private("1", Docket { challenges }))
+}
+
+fn broken_by_making(
+  user_id: Str,
+  challenge: Challenge,
+  round: Round = near_miss(),
+  now: Moment = start,
+) -> Text? {
+  broken_by(user_id, current => put_docket(edit current, [challenge]), round: round, now: now)
+}
+
+const jury: List<Text> = ["bo", "cy", "di"]
+
+// Cy has challenged line 1, and Bo and Di have yet to vote.
+fn under_challenge() -> State {
+  var current = State {}
+  current.circles.insert("1", circle_of(["ann", "bo", "cy", "di"]))
+  put_round(edit current, near_miss())
+  put_docket(edit current, [by_cy(jury)])
+  current
+}
+
+fn broken_by_saving(user_id: Str, challenges: [Challenge], now: Moment = start) -> Text? {
+  broken_in(under_challenge(), user_id, current => put_docket(edit current, challenges), now: now)
+}
+
+test "a round is only challenged for two days after it ends" {
+  rule = "a round is only challenged for two days after it ends"
+  (last, late) = (start + 48h - 1ms, start + 48h)
+  expect broken_by_making("cy", by_cy(jury, now: last), now: last) is none
+  expect broken_by_making("cy", by_cy(jury, now: each(start, late)), now: late) == rule
+  expect broken_by_making("cy", by_cy(jury), now: last) == rule
+  expect broken_by_making("cy", by_cy(jury), round: towel()) == rule
+}
+
+test "a jury is all who play and have no stake" {
+  expect broken_by_making("cy", by_cy(["cy", "di"], target: :near_miss)) is none
+  unfair = each(
+    by_cy(jury, target: :near_miss),
+    by_cy(friends),
+    by_cy(["cy", "di"]),
+    by_cy(["bo", "cy", "di", "ed"]),
+    Challenge("bo", :near_miss, "I was lucky.", jury, start),
+  )
+
+  expect broken_by_making(unfair.challenger, unfair) == "a jury is all who play and have no stake"
+}
+
+test "nobody challenges, replies or judges for someone else" {
+  rule = "nobody challenges, replies or judges for someone else"
+  var voted = by_cy(jury), replied = by_cy(jury)
+  voted.vote("di", true)
+  replied.add_reply("ann", "ann", "It does.")
+  expect broken_by_saving("di", [voted]) is none and broken_by_saving("ann", [replied]) is none
+  expect broken_by_saving("bo", [each(voted, replied)]) == rule
+  expect broken_by_making("bo", by_cy(jury)) == rule and broken_by_making("cy", replied) == rule
+  expect broken_by_making("cy", voted) == "a jury is all who play and have no stake"
+}
+
+test "a challenge can't be swapped for another, or be withdrawn" {
+  rule = "a challenge and its ruling are never edited"
+  expect broken_by_saving("cy", [Challenge("cy", :line(1), "On second thoughts.", jury, start)])
+    == rule
+  expect broken_by_saving("cy", []) == rule
+  expect broken_in(under_challenge(), "cy", current => current.dockets.remove(("1", 1))) == rule
+}
+
+test "a juror is only dropped if they go or are late, and only by a member" {
+  var counted = by_cy(jury)
+  counted.wait_only_for([])
+  expect broken_by_saving("cy", [counted], now: start + 24h) is none
+  expect broken_by_saving("cy", [counted], now: start + 24h - 1ms)
+    == "a juror is only dropped if they go or are late"
+  expect broken_by_saving("ed", [counted], now: start + 24h)
+    == "only a circle's members touch its challenges"
+}
+
+test "no jury waits for someone who has stopped playing" {
+  var excused = by_cy(jury)
+  excused.wait_only_for(["bo"])
+  (challenge, rule): (Challenge, Text?) =
+    each((excused, none), (by_cy(jury), "no jury waits for someone who has stopped playing"))
+  expect broken_in(under_challenge(), "ann", current => {
+    current.circles.put("1", circle_of(["ann", "bo", "cy"]))
+    put_docket(edit current, [challenge])
+  }) == rule
 }

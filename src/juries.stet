@@ -1,0 +1,44 @@
+// The store's rules about challenges. fair_hearing.stet has those that are about one at a time.
+part of state
+
+fn challenges_continue(before: State, after: State) -> Bool {
+  after.dockets.all_changes(before.dockets, (key, earlier, later) => {
+    reader = private_rows.read_as(key.0)
+    was = earlier?.read(reader) else return true
+    later?.read(reader) is some(docket)
+      and docket.challenges.size >= was.challenges.size
+      and every i, challenge in was.challenges { docket.challenges[i].continues(challenge) }
+  })
+}
+
+// Whether `rule` is true of each challenge in each docket that was started or changed.
+fn all_steps(before: State, after: State, rule: fn(Step) -> Bool) -> Bool {
+  after.dockets.all_changes(before.dockets, (key, earlier, later) => {
+    reader = private_rows.read_as(key.0)
+    circle = after.circles.get(key.0) else return false
+    stored = after.rounds.get(key) else return false
+    round = stored.read(reader) else return false
+    docket = later?.read(reader) else return false
+    every i, challenge in docket.challenges {
+      rule(Step {
+        circle,
+        round,
+        earlier: earlier?.read(reader)?.challenges.get(i),
+        later: challenge,
+      })
+    }
+  })
+}
+
+// Whoever stops playing is off every jury by the end of the same change.
+fn absent_jurors_are_excused(before: State, after: State) -> Bool {
+  after.circles.all_changes(before.circles, (id, earlier, later) => {
+    after.dockets.all_with_key(it => it.open, id).keys().all(key => {
+      stored = after.dockets.get(key) else return true
+      docket = stored.read(private_rows.read_as(id)) else return true
+      docket.challenges.all(challenge => challenge.awaited.all(juror => {
+        later?.is_playing(juror) == true or earlier?.is_playing(juror) != true
+      }))
+    })
+  })
+}
