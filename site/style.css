@@ -48,7 +48,7 @@ form.one-line { align-items: start }
 .sign-in-again > .row { order: -1 }
 .sign-in-again::backdrop { background: var(--background) }
 
-/* All five columns of the score table have to fit on a phone. */
+/* All six columns of the score table have to fit on a phone. */
 @media (max-width: 40rem) {
   .score-table :is(th, td) { min-width: 0; padding-inline: .3rem; font-size: .85rem }
   .score-table .player-name { max-width: 4.5rem; overflow: hidden; text-overflow: ellipsis }

@@ -8,6 +8,7 @@ import ./hearings
 import ./main { play }
 import ./membership
 import ./round { riddle }
+import ./scores
 import ./rounds { board_of, play_line, send_guess, send_line, send_votes, towel_party, turn_of }
 
 with scenarios
@@ -63,6 +64,11 @@ fn awaited(viewer: TestClient, circle_id: Str) -> List<Text> {
   viewer.send(Server.hearings.open(circle_id)).map(it => it.awaited.join(" "))
 }
 
+fn totals(viewer: TestClient, circle_id: Str) -> Text {
+  standings = viewer.send(Server.scores.scoreboard(circle_id)).standings
+  standings.map(it => "{it.name} {it.points}").join(", ")
+}
+
 fn upheld(agreed: Int, voted: Int) -> Ruling { Ruling { outcome: :upheld, agreed, voted } }
 
 test "the riddler replies once and can't vote, and the last vote brings the ruling" {
@@ -74,10 +80,13 @@ test "the riddler replies once and can't vote, and the last vote brings the ruli
       and e.message.contains("already replied")
     expect disagree(ann, wheels) fails e and e.kind is :forbidden
     expect agree(cy, wheels) is none and awaited(ann, id) == ["Di"]
+    expect totals(ann, id) == "Cy 6, Ann 4, Bo 1, Di 0"
     expect disagree(di, wheels) == upheld(2, 3) and awaited(ann, id).is_empty()
+    expect totals(ann, id) == "Cy 6, Bo 1, Di 0, Ann -3"
 
     first_line = send_challenge(cy, id, :line(1))
     expect agree(bo, first_line) is none and agree(di, first_line) == upheld(3, 3)
+    expect totals(ann, id) == "Cy 6, Bo 1, Di 0, Ann -3"
   })
 }
 
@@ -109,7 +118,8 @@ test "a near miss is challenged once its round is over, and not by whoever made 
     expect send_challenge(cy, id, :near_miss) fails e and e.message.contains("your own near miss")
     mop = send_challenge(bo, id, :near_miss)
     expect disagree(cy, mop) fails e and e.kind is :forbidden
-    expect agree(di, mop) == upheld(2, 2)
+    expect totals(bo, id) == "Ann 10, Cy 6, Bo 4, Di 0"
+    expect agree(di, mop) == upheld(2, 2) and totals(bo, id) == "Cy 5, Bo 4, Di 0, Ann -3"
 
     // Cy still has a say on the lines.
     _ = send_challenge(bo, id, :line(5))
@@ -128,12 +138,14 @@ test "nobody who made the near miss is on its jury, and nor is anyone who is sit
     for voter in [copy bo, copy cy] { send_votes(voter, id, [1, 1]) }
     for voter in [copy di, copy ed] { send_votes(voter, id, [0, 1]) }
     accept(friends, 1)
+    expect totals(ann, id) == "Bo 6, Cy 6, Ann 2, Di 0, Ed 0"
 
     ed.send(Server.membership.set_playing(id, false))
     expect send_challenge(di, id, :near_miss) fails e and e.message.contains("a second juror")
     expect send_challenge(ed, id, :near_miss) fails e and e.message.contains("You're sitting out")
     ed.send(Server.membership.set_playing(id, true))
     expect agree(ed, send_challenge(di, id, :near_miss)) == upheld(2, 2)
+    expect totals(ann, id) == "Cy 1, Bo 0, Di 0, Ed 0, Ann -3"
   })
 }
 
@@ -154,6 +166,7 @@ test "after a day it can be counted without a late juror, who plays on in the ne
     in_play = board_of(di, id)
     expect di.send(counting) fails e and e.message.contains("waiting for you")
     expect ann.send(counting) == upheld(2, 2)
+    expect totals(ann, id) == "Cy 6, Bo 1, Di 0, Ed 0, Ann -3"
     expect ann.send(Server.circles.details(id)).players.all(it => it.is_playing)
     expect board_of(di, id) == in_play and in_play.task == :guess
   })
@@ -166,6 +179,7 @@ test "one that lapses can be made again within the two days, and can be voted on
     wait(25h)
     expect bo.send(Server.challenges.count(first))
       == Ruling { outcome: :lapsed, agreed: 1, voted: 1 }
+    expect totals(bo, id) == "Cy 6, Ann 4, Bo 1, Di 0"
 
     // A vote from a screen that still shows the first doesn't land on the second.
     second = send_challenge(bo, id, :line(2))
@@ -208,6 +222,7 @@ test "a juror who goes is off every jury for good, though a vote that they've ha
     cy_goes_and_returns(friends, each(:sits_out, :leaves, :is_removed, :is_left_behind))
     expect agree(cy, wheels) fails e and e.kind is :forbidden
     expect disagree(di, wheels) == Ruling { outcome: :failed, agreed: 1, voted: 2 }
+    expect totals(bo, id) == "Cy 6, Ann 4, Bo 0, Di 0"
     expect disagree(di, first_line) == upheld(2, 3)
     expect send_challenge(di, id, :line(2)) fails e and e.message.contains("already been")
   })
@@ -223,7 +238,7 @@ test "the last juror's going brings the ruling, in each round that's been challe
     ann.send(Server.challenges.make(id, 2, :line(1), "It's in the kitchen."))
     expect awaited(ann, id) == ["Cy", "Cy Di"]
     cy_goes_and_returns(friends, each(:sits_out, :leaves, :is_removed, :is_left_behind))
-    expect awaited(ann, id) == ["Di"]
+    expect awaited(ann, id) == ["Di"] and totals(ann, id).ends_with("Ann -3")
   })
 }
 
@@ -237,6 +252,8 @@ test "a challenge goes on without its riddler or its challenger, and across a re
     kill()
     start([])
     expect agree(di, first_line) == upheld(3, 3)
+    _ = ann.send(Server.membership.join(invitation(cy, id)))
+    expect totals(ann, id).ends_with("Cy 0, Di 0, Ann -3")
   })
 }
 
@@ -276,6 +293,12 @@ test "if a late vote races the count, just one of them brings the ruling" {
 
       expect replies.count(reply => reply.contains("had its ruling")) == 1
       expect replies[0].contains("upheld") != replies[1].contains("failed")
+      expect totals(bo, id)
+        == if replies[0].contains("upheld") {
+          "Cy 6, Bo 1, Di 0, Ann -3"
+        } else {
+          "Cy 6, Ann 4, Bo 0, Di 0"
+        }
     })
   })
 }

@@ -1,8 +1,9 @@
 // A docket has the challenges to one round. It's kept beside the round, which never changes.
 import calls
 import server/store
-import ../share/game { time_to_challenge }
+import ../share/game { cost_of_failed_challenge, riddler_points_if_upheld, time_to_challenge }
 import ./challenge { Challenge, Remark, Target }
+import ./guess { Guess }
 import ./round { Round }
 import ./wording
 
@@ -68,7 +69,9 @@ pub fn closing_time(round: Round) -> Moment { round.since + time_to_challenge }
 
 fn is_part_of(round: Round, target: Target) -> Bool {
   claim if target is :line(number) { result == (1 <= number <= round.lines.size) }
-  claim if target == :near_miss { result == any guess in round.guesses { guess.verdict == :accepted } }
+  claim if target == :near_miss {
+    result == any guess in round.guesses { guess.verdict == :accepted }
+  }
 
   match target {
     :line(number) => number >= 1 and number <= round.lines.size
@@ -96,4 +99,48 @@ pub fn Docket.has_open_challenge(self) -> Bool { @challenges.any(it => it.is_ope
 // Takes everyone but `players` off each jury that's still waiting for them.
 pub fn Docket.wait_only_for(edit self, players: [Text]) {
   for edit challenge in @challenges { challenge.wait_only_for(players) }
+}
+
+// ## What the rulings change
+
+pub fn Docket.has_upheld(self, target: Target) -> Bool {
+  @challenges.any(it => it.target == target and it.ruling()?.outcome == :upheld)
+}
+
+pub fn Docket.overturns(self, guess: Guess) -> Bool {
+  guess.verdict == :accepted and @has_upheld(:near_miss)
+}
+
+// An overturned near miss earns as a wrong guess does.
+pub fn Docket.points_for(self, guess: Guess) -> Size {
+  claim result
+    == if guess.verdict == :accepted
+        and @challenges.any(it => it.target == :near_miss and it.ruling()?.outcome == :upheld) {
+          Guess { ..guess, verdict: :wrong }.points()
+        } else {
+          guess.points()
+        }
+
+  if @overturns(guess) { guess.lines_fitted() } else { guess.points() }
+}
+
+pub fn Docket.riddler_points(self, round: Round) -> Int {
+  claim result
+    == if @challenges.any(it => it.ruling()?.outcome == :upheld) {
+      -3
+    } else {
+      round.riddler_points()
+    }
+
+  is_upheld = @challenges.any(it => it.ruling()?.outcome == :upheld)
+  if is_upheld { riddler_points_if_upheld } else { round.riddler_points() }
+}
+
+// What a player's failed challenges have cost them.
+pub fn Docket.cost_to(self, player: Str) -> Size {
+  claim result
+    == @challenges.count(it => it.challenger == player and it.ruling()?.outcome == :failed)
+
+  failed = @challenges.count(it => it.challenger == player and it.ruling()?.outcome == :failed)
+  failed * cost_of_failed_challenge
 }

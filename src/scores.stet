@@ -1,4 +1,5 @@
-// A circle's scoreboard. It's worked out from the rounds each time, so it can't disagree with them.
+// A circle's scoreboard. It's worked out from the rounds and their rulings each time, so it can't
+// disagree with them.
 part totals
 
 import fields
@@ -6,6 +7,8 @@ import server/backend { User }
 import server/private_rows { Private }
 import ./access
 import ./account
+import ./docket { Docket }
+import ./guess { Guess }
 import ./round { Round }
 import ./state { State }
 
@@ -20,6 +23,7 @@ pub data Standing {
   from_fits: Int = 0,
   from_answers: Int = 0,
   from_riddles: Int = 0,
+  from_challenges: Int = 0,
   latest: Int = 0,
   last_riddle: Int = 0,
 }
@@ -33,7 +37,7 @@ export query scoreboard(user: User, db: State, circle_id: Text) -> Scoreboard {
   // Each member is listed, with just what they've earned in each of this circle's rounds.
   spec rounds = db.rounds.all().under(circle_id).rows_left()
   claim if succeeds {
-    every shown in result.standings { shown.adds_up(circle_id, rounds, SpecMap()) }
+    every shown in result.standings { shown.adds_up(db, circle_id, rounds, SpecMap()) }
   }
 
   claim if succeeds {
@@ -65,19 +69,20 @@ export query scoreboard(user: User, db: State, circle_id: Text) -> Scoreboard {
     invariant every key: (Text, Int) { identical(left.get(key), _rest.rows_left().get(key)) }
     invariant standings.size == member.circle.seats.size
     invariant every i, standing in standings {
-      standing.id == member.circle.seats[i].player and standing.adds_up(circle_id, rounds, left)
+      standing.id == member.circle.seats[i].player and standing.adds_up(db, circle_id, rounds, left)
     }
 
     key = row.key()
+    docket = access.docket(db, member, key.1)
     row.read(stored => {
       prove identical(left.get(key), some(stored))
-      if member.open(stored) is some(round) { add_round(edit standings, key.1, round) }
+      if member.open(stored) is some(round) { add_round(edit standings, key.1, round, docket) }
     })
 
     prove every standing in standings {
-      standing.adds_up(circle_id, rounds, left.without(key))
+      standing.adds_up(db, circle_id, rounds, left.without(key))
     } by {
-      total_without(left, key, circle_id, standing.id)
+      total_without(db, left, key, circle_id, standing.id)
     }
 
     spec left = left.without(key)
@@ -88,31 +93,35 @@ export query scoreboard(user: User, db: State, circle_id: Text) -> Scoreboard {
   Scoreboard { standings: ranked(standings), up_next }
 }
 
-fn add_round(edit standings: List<Standing>, number: Int, round: Round) {
+fn add_round(edit standings: List<Standing>, number: Int, round: Round, docket: Docket) {
   claim standings.size == old standings.size
-  claim every i, was in old standings { standings[i].is_after(was, round) }
+  claim every i, was in old standings { standings[i].is_after(was, round, docket) }
 
-  for edit standing in standings { standing.add(number, round) }
+  for edit standing in standings { standing.add(number, round, docket) }
 }
 
 // The rounds have to come oldest first.
-fn Standing.add(edit self, number: Int, round: Round) {
-  claim @is_after(old self, round)
+fn Standing.add(edit self, number: Int, round: Round, docket: Docket) {
+  claim @is_after(old self, round, docket)
 
   @latest = 0
   if round.riddler == @id {
     @last_riddle = number
-    @latest = round.riddler_points()
+    @latest = docket.riddler_points(round)
     @from_riddles += @latest
   }
 
   for guess in round.guesses {
     if guess.author != @id { continue }
-    points = guess.points()
+    points = docket.points_for(guess)
     @latest += points
-    if guess.verdict == :wrong { @from_fits += points } else { @from_answers += points }
+    is_wrong = guess.verdict == :wrong or docket.overturns(guess)
+    if is_wrong { @from_fits += points } else { @from_answers += points }
   }
 
+  cost = docket.cost_to(@id)
+  @from_challenges -= cost
+  @latest -= cost
   @points += @latest
 }
 

@@ -1,5 +1,6 @@
 import test_tabs { css }
 import server/scenarios
+import ./challenges { agree, disagree, mop_party, send_challenge }
 import ./circles { Party, invitation, party }
 import ./main { play }
 import ./playing { settle, table_tab }
@@ -40,8 +41,8 @@ test "the scoreboard adds up each round, and those who are level share a rank" {
     expect tab.texts(css(".gain")) == ["+1 this riddle"]
 
     tab.click("Players")
-    expect tab.texts(css(".score-table tbody td")).chunks(5).map(row => row.join(" "))
-      == ["Ann 1 0 6 7", "Cy 1 6 0 7", "Bo 2 0 0 2", "Di 0 0 0 0"]
+    expect tab.texts(css(".score-table tbody td")).chunks(6).map(row => row.join(" "))
+      == ["Ann 1 0 6 0 7", "Cy 1 6 0 0 7", "Bo 2 0 0 0 2", "Di 0 0 0 0 0"]
   })
 }
 
@@ -79,5 +80,32 @@ test "points stay in the circle where they were earned, and come back with their
     expect ann.send(Server.scores.scoreboard(id)).standings.map(it => it.points) == [6, 2, 0]
     _ = cy.send(Server.membership.join(invitation(ann, id)))
     expect ann.send(Server.scores.scoreboard(id)).standings.map(it => it.points) == [7, 6, 2, 0]
+  })
+}
+
+test "rulings count under their own columns, and toward their own round's share" {
+  play(() => {
+    Party { id, ann, bo, cy, di } = mop_party()
+    _ = agree(di, send_challenge(bo, id, :near_miss))
+    for line in 1..=2 {
+      failing = send_challenge(di, id, :line(line))
+      for juror in [copy bo, copy cy] { _ = disagree(juror, failing) }
+    }
+
+    tab = table_tab(ann, id)
+    expect tab.texts(css(".score-list .name")) == ["Cy", "Bo", "Di", "Ann"]
+    expect tab.texts(css(".total")) == ["5", "4", "-2", "-3"]
+    expect tab.texts(css(".gain, .loss"))
+      == ["+5 this riddle", "+4 this riddle", "-2 this riddle", "-3 this riddle"]
+
+    // This one fails during the next round, but belongs to the first.
+    late = send_challenge(bo, id, :line(3))
+    cy.send(Server.rounds.start(id, riddle))
+    for juror in [cy, di] { _ = disagree(juror, late) }
+    settle()
+    expect tab.count(css(".gain, .loss")) == 0
+    tab.click("Players")
+    expect tab.texts(css(".score-table tbody td")).chunks(6).map(row => row.join(" "))
+      == ["Cy 5 0 0 0 5", "Bo 4 0 0 -1 3", "Di 0 0 0 -2 -2", "Ann 0 0 -3 0 -3"]
   })
 }

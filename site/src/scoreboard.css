@@ -7,4 +7,5 @@
 .who { display: grid; flex: 1; min-width: 0; line-height: 1.25 }
 .who small, .away .name { color: var(--muted-foreground) }
 .who .gain { color: var(--fits-text) }
+.who .loss { color: var(--fails-text) }
 .total { flex: none; font: 700 1.3rem var(--font-heading) }

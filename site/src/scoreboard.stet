@@ -18,6 +18,8 @@ pub view ScoreList(standings: List<Standing>) {
             <small>"Sitting out"</small>
           } else if standing.latest > 0 {
             <small class="gain">"+{standing.latest} this riddle"</small>
+          } else if standing.latest < 0 {
+            <small class="loss">"{standing.latest} this riddle"</small>
           }
         </div>
         <strong class="total">"{standing.points}"</strong>
@@ -32,6 +34,7 @@ pub view ScoreTable(standings: List<Standing>) {
     data_table.column("from_fits", "Fits"),
     data_table.column("from_answers", "Solves"),
     data_table.column("from_riddles", "Riddles"),
+    data_table.column("from_challenges", "Challenges"),
     data_table.column("points", "Total"),
   ]
   live table =
