@@ -2,6 +2,7 @@
 import server/backend { Now, User }
 import ./access { Member }
 import ./account
+import ./docket { Docket }
 import ./guess { Guess }
 import ./round { Round }
 import ./rounds { Turn }
@@ -9,7 +10,8 @@ import ./state { State }
 
 pub data Cell { yes: Int, voters: Int, fits: Bool }
 
-pub type RowStatus = standing | shut_out | correct | accepted
+// `overturned` is a near miss that was accepted, and now counts as a wrong guess.
+pub type RowStatus = standing | shut_out | correct | accepted | overturned
 
 // A guess on the grid. `cells` ends with the line that shut it out, if one has.
 pub data Row {
@@ -36,6 +38,7 @@ pub data Board {
   riddler_points: Int,
   answer: Text?,
   lines: List<Text>,
+  untrue_lines: List<Int>,
   rows: List<Row>,
   task: Task,
   own_guess: OwnGuess,
@@ -50,17 +53,18 @@ export query latest(user: User, db: State, now: Now, circle_id: Text) -> Board? 
   member = access.member(db, user, circle_id)
   number = access.round_count(db, member)
   if number == 0 { return none }
-  show(db, member, number, access.round(db, member, number), now)
+  show(db, member, number, access.round(db, member, number), access.docket(db, member, number), now)
 }
 
 export query numbered(user: User, db: State, now: Now, circle_id: Text, number: Int) -> Board {
   member = access.member(db, user, circle_id)
-  show(db, member, number, access.round(db, member, number), now)
+  show(db, member, number, access.round(db, member, number), access.docket(db, member, number), now)
 }
 
-pub fn show(db: State, member: Member, number: Int, round: Round, now: Moment) -> Board {
-  claim identical(result.rows, rows_of(db, member.id, round.guesses))
-  claim result.riddler_points == round.riddler_points()
+pub fn show(db: State, member: Member, number: Int, round: Round, docket: Docket, now: Moment) -> Board {
+  claim identical(result.rows, rows_of(db, member.id, round.guesses, docket))
+  claim result.riddler_points == docket.riddler_points(round)
+  claim result.untrue_lines == docket.untrue_lines(round)
 
   viewer = member.id
   Board {
@@ -72,10 +76,11 @@ pub fn show(db: State, member: Member, number: Int, round: Round, now: Moment) -
     },
     riddler: account.name_of(db, round.riddler),
     am_riddler: round.riddler == viewer,
-    riddler_points: round.riddler_points(),
+    riddler_points: docket.riddler_points(round),
     answer: round.answer_for(viewer).map(answer => Text(answer)),
     lines: round.lines.map(line => Text(line)),
-    rows: rows_of(db, viewer, round.guesses),
+    untrue_lines: docket.untrue_lines(round),
+    rows: rows_of(db, viewer, round.guesses, docket),
     task: task_of(viewer, round),
     own_guess: own_guess(viewer, round),
     awaited: round.awaited().map(player => account.name_of(db, player)),
@@ -85,13 +90,13 @@ pub fn show(db: State, member: Member, number: Int, round: Round, now: Moment) -
   }
 }
 
-fn rows_of(db: State, viewer: Str, guesses: [Guess]) -> List<Row> {
+fn rows_of(db: State, viewer: Str, guesses: [Guess], docket: Docket) -> List<Row> {
   // The grid shows each guess with the points that the scoreboard gives it.
   claim result.size == guesses.size
   claim every i, guess in guesses {
     result[i].index == i
       and result[i].text == guess.text
-      and result[i].points == guess.points()
+      and result[i].points == docket.points_for(guess)
       and result[i].cells == cells_of(guess)
   }
 
@@ -103,9 +108,9 @@ fn rows_of(db: State, viewer: Str, guesses: [Guess]) -> List<Row> {
       author: account.name_of(db, guess.author),
       is_mine: guess.author == viewer,
       line: guess.line,
-      status: status_of(guess),
+      status: if docket.overturns(guess) { :overturned } else { status_of(guess) },
       cells: cells_of(guess),
-      points: guess.points(),
+      points: docket.points_for(guess),
     }
   })
 }

@@ -2,6 +2,7 @@
 import server/backend { User }
 import ./access
 import ./account
+import ./docket { Docket }
 import ./round { Round }
 import ./state { State }
 
@@ -12,8 +13,11 @@ pub data Entry {
   key number: Int,
   riddler: Text,
   lines: List<Text>,
+  untrue_lines: List<Int>,
   answer: Text,
   is_solved: Bool,
+  is_near_miss_overturned: Bool,
+  riddler_points: Int,
   ended: Moment,
   decoy: Decoy?,
 }
@@ -32,28 +36,37 @@ export query page(user: User, db: State, circle_id: Text, before: Int?) -> BookP
 
   var entries = List<Entry>()
   for number in reverse first..end {
-    entries.push(entry(db, member.id, number, access.round(db, member, number)))
+    (round, docket) = (access.round(db, member, number), access.docket(db, member, number))
+    entries.push(entry(db, member.id, number, round, docket))
   }
 
   BookPage { entries, older: if first > 1 { first } else { none } }
 }
 
-fn entry(db: State, viewer: Str, number: Int, round: Round) -> Entry {
+fn entry(db: State, viewer: Str, number: Int, round: Round, docket: Docket) -> Entry {
   proved require if db.is_valid() { round.stage.is_over() }
 
   Entry {
     number,
     riddler: account.name_of(db, round.riddler),
     lines: round.lines.map(line => Text(line)),
+    untrue_lines: docket.untrue_lines(round),
     answer: round.answer_for(viewer) else panic("only the newest round can be in play"),
-    is_solved: round.stage == :solved,
+    is_solved: round.stage == :solved and not docket.has_upheld(:near_miss),
+    is_near_miss_overturned: docket.has_upheld(:near_miss),
+    riddler_points: docket.riddler_points(round),
     ended: round.since,
-    decoy: decoy(db, round),
+    decoy: decoy(db, round, docket),
   }
 }
 
-fn decoy(db: State, round: Round) -> Decoy? {
-  scoring = round.guesses.filter(guess => guess.verdict == :wrong and guess.points() > 0)
-  best = try scoring.min_by(guess => -guess.points())
-  Decoy { text: best.text, author: account.name_of(db, best.author), points: best.points() }
+fn decoy(db: State, round: Round, docket: Docket) -> Decoy? {
+  scoring =
+    round.guesses.filter(guess => docket.counts_as_wrong(guess) and docket.points_for(guess) > 0)
+  best = try scoring.min_by(guess => -docket.points_for(guess))
+  Decoy {
+    text: best.text,
+    author: account.name_of(db, best.author),
+    points: docket.points_for(best),
+  }
 }

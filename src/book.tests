@@ -1,10 +1,11 @@
 import test_tabs { css }
 import server/scenarios
+import ./challenges { agree, mop_party, send_challenge, wheels_party }
 import ./circles { Party, party }
 import ./main { play }
 import ./playing { grid_row, table_tab }
 import ./round { Riddle, riddle }
-import ./rounds { turn_of }
+import ./rounds { towel_party, turn_of }
 import ./scores { solved_party }
 
 with scenarios, test_tabs
@@ -56,5 +57,62 @@ test "the second page starts where the first one ends" {
       and not tab.is_visible("Older riddles")
     expect ann.send(Server.book.page(id, Int.min_value())).entries.is_empty()
     expect ann.send(Server.book.page(id, Int.max_value())).entries.size == 12
+  })
+}
+
+test "an overturned near miss is marked on the card, the grid and the book, and earns by its cells" {
+  play(() => {
+    Party { id, bo, di, .. } = mop_party()
+    mop = send_challenge(bo, id, :near_miss)
+    expect grid_row(table_tab(bo, id), 2) == ["mop", "Close enough, says Ann", "6"]
+    _ = agree(di, mop)
+    tab = table_tab(di, id)
+    expect tab.texts(css(".outcome"))
+      == ["“mop” was ruled too far off, so Ann gets -3 points and the riddle is unsolved."]
+    expect grid_row(tab, 1) == ["sponge", "2/2", "2/2", "2/2", "2/2", "0/2", "4"]
+    expect grid_row(tab, 2) == ["mop", "2/2", "2/2", "2/2", "2/2", "2/2", "5"]
+    expect tab.count(css(".overturned .fits")) == 5
+    expect tab.texts(css(".ruled, .untrue")) == ["Ruled too far off"]
+
+    tab.click("Riddle book")
+    expect tab.texts(css(".entry .badge, .penalty"))
+      == ["Unsolved", "The near miss was ruled too far off, so Ann gets -3 points."]
+    tab.click("Show the answer")
+    expect tab.is_visible("Cy's “mop” fitted 5 lines too.")
+  })
+}
+
+test "an untrue line is marked on the card, the grid and the book, and the riddle stays solved" {
+  play(() => {
+    Party { id, bo, cy, di, .. } = wheels_party()
+    wheels = send_challenge(bo, id, :line(2))
+    for juror in [copy cy, copy di] { _ = agree(juror, wheels) }
+    cy.send(Server.rounds.start(id, riddle))
+    tab = table_tab(di, id)
+    expect tab.count(css(".ruled, .untrue")) == 0
+
+    tab.click("Riddle book")
+    expect tab.texts(css(".entry .badge, .entry s, .penalty")) == [
+      "Solved",
+      "I have wheels",
+      "Ruled untrue",
+      "A challenge was upheld, so Ann gets -3 points.",
+    ]
+    tab.click("The grid of riddle 1")
+    expect tab.texts(css(".verse s, .outcome"))
+      == ["I have wheels", "Cy got it on line 2. A challenge was upheld, so Ann gets -3 points."]
+    expect tab.count(css(".ruled")) == 1 and tab.texts(css("th:nth-child(3) .ruled")) == ["Untrue"]
+    expect tab.texts(css(".guess-grid .points")) == ["1", "6"]
+  })
+}
+
+test "the card of a round that was ended early gives the riddler's loss too" {
+  play(() => {
+    Party { id, ann, bo, cy, di } = towel_party()
+    ann.send(Server.rounds.reveal_answer(turn_of(ann, id)))
+    first_line = send_challenge(bo, id, :line(1))
+    for juror in [cy, di] { _ = agree(juror, first_line) }
+    expect table_tab(ann, id).texts(css(".outcome"))
+      == ["The round was ended early. A challenge was upheld, so Ann gets -3 points."]
   })
 }

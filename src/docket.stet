@@ -107,8 +107,20 @@ pub fn Docket.has_upheld(self, target: Target) -> Bool {
   @challenges.any(it => it.target == target and it.ruling()?.outcome == :upheld)
 }
 
+pub fn Docket.untrue_lines(self, round: Round) -> List<Int> {
+  claim every number: Int {
+    result.has(number) == (1 <= number <= round.lines.size and @has_upheld(:line(number)))
+  }
+
+  List.filled_by(round.lines.size, i => i + 1).filter(number => @has_upheld(:line(number)))
+}
+
 pub fn Docket.overturns(self, guess: Guess) -> Bool {
   guess.verdict == :accepted and @has_upheld(:near_miss)
+}
+
+pub fn Docket.counts_as_wrong(self, guess: Guess) -> Bool {
+  guess.verdict == :wrong or @overturns(guess)
 }
 
 // An overturned near miss earns as a wrong guess does.

@@ -14,6 +14,7 @@ import ../share/pace { Pace }
 import ../share/stage { Stage }
 import ./access { Member }
 import ./board
+import ./docket { Docket }
 import ./guess { Ballot, Guess, Phrase, Verdict, Vote }
 import ./state { State }
 import ./wording

@@ -115,8 +115,7 @@ fn Standing.add(edit self, number: Int, round: Round, docket: Docket) {
     if guess.author != @id { continue }
     points = docket.points_for(guess)
     @latest += points
-    is_wrong = guess.verdict == :wrong or docket.overturns(guess)
-    if is_wrong { @from_fits += points } else { @from_answers += points }
+    if docket.counts_as_wrong(guess) { @from_fits += points } else { @from_answers += points }
   }
 
   cost = docket.cost_to(@id)

@@ -8,6 +8,7 @@ pub fn board_keeps_secrets(
   db: State,
   viewer: Member,
   number: Int,
+  docket: Docket,
   now: Moment,
   first: Round,
   second: Round,
@@ -18,8 +19,8 @@ pub fn board_keeps_secrets(
   // Apart from `answer_for`, the board reaches the private fields only through these two.
   prove identical(first.handed_in(), second.handed_in())
   prove first.sealed_by(viewer.id) == second.sealed_by(viewer.id)
-  first_board = board.show(db, viewer, number, first, now)
-  second_board = board.show(db, viewer, number, second, now)
+  first_board = board.show(db, viewer, number, first, docket, now)
+  second_board = board.show(db, viewer, number, second, docket, now)
   proof_only(identical(first_board, second_board))
 }
 

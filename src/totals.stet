@@ -4,8 +4,7 @@ part of scores
 type Source = fits | answers | riddles | challenges
 type Rounds = SpecMap<(Text, Int), Private<Round>>
 
-// Whether a guess was wrong, or is a near miss that's been overturned.
-spec fn counts_as_wrong(guess: Guess, docket: Docket) -> Bool {
+spec fn is_wrong_or_overturned(guess: Guess, docket: Docket) -> Bool {
   guess.verdict == :wrong
     or (guess.verdict == :accepted and any it in docket.challenges {
       it.target == :near_miss and it.ruling()?.outcome == :upheld
@@ -14,12 +13,12 @@ spec fn counts_as_wrong(guess: Guess, docket: Docket) -> Bool {
 
 spec fn earned(round: Round, docket: Docket, player: Str, source: Source) -> Int {
   match source {
-    :fits => round.guesses.sum(it => if it.author == player and counts_as_wrong(it, docket) {
+    :fits => round.guesses.sum(it => if it.author == player and is_wrong_or_overturned(it, docket) {
       it.lines_fitted()
     } else {
       0
     })
-    :answers => round.guesses.sum(it => if it.author == player and not counts_as_wrong(it, docket) {
+    :answers => round.guesses.sum(it => if it.author == player and not is_wrong_or_overturned(it, docket) {
       6
     } else {
       0

@@ -4,7 +4,7 @@ import ../../src/board
 import ../../src/book { Entry }
 import ./circle_layout { CircleLayout }
 import ./grid { Grid }
-import ./riddle_card { RiddleCard }
+import ./riddle_card { RiddleCard, VerseLine }
 
 view BookScreen(id: Text, before: Int? = none) at "/circles/{id}/riddles" in CircleLayout {
   live page = await Server.book.page(id, before)
@@ -33,8 +33,16 @@ view BookEntry(circle_id: Text, entry: Entry) {
       </span>
     </div>
     <blockquote>
-      for i, line in entry.lines key i { <p>{line}</p> }
+      for i, line in entry.lines key i {
+        <p><VerseLine text={line} is_untrue={entry.untrue_lines.has(i + 1)}/></p>
+      }
     </blockquote>
+    if entry.is_near_miss_overturned or not entry.untrue_lines.is_empty() {
+      <p class="danger penalty">
+        if entry.is_near_miss_overturned { "The near miss was ruled too far off" } else { "A challenge was upheld" }
+        ", so {entry.riddler} gets {entry.riddler_points} points."
+      </p>
+    }
     <details>
       <summary>"Show the answer"</summary>
       <strong>{entry.answer}</strong>

@@ -18,6 +18,7 @@ pub view Grid(board: Board) {
               >
                 <span class="wide-only">"Line "</span>
                 "{line}"
+                if board.untrue_lines.has(line) { <small class="ruled">"Untrue"</small> }
               </th>
             }
             <th scope="col">"Points"</th>
@@ -39,6 +40,7 @@ view GridRow(row: Row, board: Board) {
     <th scope="row">
       <span class="guess-text">{row.text}</span>
       <small>"{row.author}, on line {row.line}"</small>
+      if row.status == :overturned { <small class="ruled">"Ruled too far off"</small> }
       if has_missed_a_vote(row, board) {
         if not row.cells.is_empty() {
           <small class="missed-vote">"Not voted on since line {row.cells.size}"</small>
@@ -50,12 +52,12 @@ view GridRow(row: Row, board: Board) {
     match row.status {
       :correct => <AnswerCell>"That's the answer!"</AnswerCell>
       :accepted => <AnswerCell>"Close enough, says {board.riddler}"</AnswerCell>
-      :standing if row.cells.is_empty() and board.turn.stage.is_over() => {
+      :standing | :overturned if row.cells.is_empty() and board.turn.stage.is_over() => {
         <td colspan={max_lines}>
           <span class="cell unjudged">"The round ended before a vote"</span>
         </td>
       }
-      :standing | :shut_out => {
+      :standing | :shut_out | :overturned => {
         is_up_for_vote = row.status == :standing and not board.turn.stage.is_over()
         for i in 0..max_lines {
           <td>

@@ -44,6 +44,7 @@ const example = Board {
     "The more I dry, the wetter I get.",
     "Boxers throw me in when they've had enough.",
   ],
+  untrue_lines: [],
   rows: [
     wrong_guess(0, "a mirror", "Sam", line: 1, yes_votes: [2, 0]),
     wrong_guess(1, "a bathrobe", "Noor", line: 1, yes_votes: [2, 2]),

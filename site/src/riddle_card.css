@@ -30,6 +30,7 @@ p { margin: 0 }
 
 .verse li::before { content: counter(line); font: 700 .85rem var(--font-sans); color: var(--gold) }
 .verse .newest { color: #fff }
+.untrue { background: var(--fails); color: var(--fails-text); font: 600 .75rem var(--font-sans); vertical-align: middle; white-space: nowrap }
 
 footer { display: flex; align-items: center; gap: .6rem; padding-top: 1rem; border-top: 1px solid #ffffff26; color: #cdbcf0 }
 strong { color: var(--gold) }

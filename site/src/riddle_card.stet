@@ -16,7 +16,9 @@ pub view RiddleCard(board: Board) {
     </header>
     <ol class="verse" aria-live="polite">
       for i, line in board.lines key i {
-        <li class.newest={@is_over or i == board.lines.size - 1}>{line}</li>
+        <li class.newest={@is_over or i == board.lines.size - 1}>
+          <VerseLine text={line} is_untrue={board.untrue_lines.has(i + 1)}/>
+        </li>
       }
     </ol>
     if board.answer is some(answer) {
@@ -36,8 +38,31 @@ pub view RiddleCard(board: Board) {
   </article>
 }
 
+pub view VerseLine(text: Str, is_untrue: Bool) {
+  if is_untrue {
+    <span><s>{text}</s> " " <span class="badge danger untrue">"Ruled untrue"</span></span>
+  } else {
+    {text}
+  }
+}
+
 fn outcome(board: Board) -> Text {
+  penalty = "so {board.riddler} gets {board.riddler_points} points"
+  if board.rows.first_where(row => row.status == :overturned) is some(near_miss) {
+    return "“{near_miss.text}” was ruled too far off, {penalty} and the riddle is unsolved."
+  }
+
   solvers = board.rows.filter(row => row.status is :correct | :accepted).map(row => row.author)
+  if not board.untrue_lines.is_empty() {
+    ending = match board.turn.stage {
+      :solved => "{name_list(solvers)} got it on line {board.lines.size}."
+      :stumped => "Nobody got it."
+      else => "The round was ended early."
+    }
+
+    return "{ending} A challenge was upheld, {penalty}."
+  }
+
   match board.turn.stage {
     :solved => "{name_list(solvers)} got it on line {board.lines.size}, so {board.riddler} earns {board.riddler_points} points."
     :stumped => "Nobody got it, so {board.riddler} earns nothing."
