@@ -4,6 +4,7 @@ import ./access { Member }
 import ./account
 import ./docket { Docket }
 import ./guess { Guess }
+import ./hearings { Hearing }
 import ./round { Round }
 import ./rounds { Turn }
 import ./state { State }
@@ -46,6 +47,7 @@ pub data Board {
   handed_in: List<Text>,
   deadline: Moment,
   is_overdue: Bool,
+  hearings: List<Hearing>,
 }
 
 // The circle's newest round, which may be over.
@@ -87,6 +89,7 @@ pub fn show(db: State, member: Member, number: Int, round: Round, docket: Docket
     handed_in: round.handed_in().map(player => account.name_of(db, player)),
     deadline: round.deadline(),
     is_overdue: not round.stage.is_over() and now >= round.deadline(),
+    hearings: hearings.show_all(db, member, number, round, docket, now),
   }
 }
 

@@ -4,6 +4,7 @@ import ../../src/board
 import ../../src/book { Entry }
 import ./circle_layout { CircleLayout }
 import ./grid { Grid }
+import ./hearing_card { HearingCard }
 import ./riddle_card { RiddleCard, VerseLine }
 
 view BookScreen(id: Text, before: Int? = none) at "/circles/{id}/riddles" in CircleLayout {
@@ -71,5 +72,6 @@ view RiddleScreen(id: Text, number: Int) at "/circles/{id}/riddles/{number}" in 
   <div class="stack past-riddle">
     <RiddleCard board={@shown}/>
     <Grid board={@shown}/>
+    for hearing in @shown.hearings { <HearingCard hearing={hearing}/> }
   </div>
 }

@@ -66,6 +66,7 @@ const example = Board {
   handed_in: [],
   deadline: Moment.epoch(),
   is_overdue: false,
+  hearings: [],
 }
 
 // The example has three guessers, so each guess has two voters.

@@ -1,11 +1,13 @@
 // The screen where a circle plays: the riddle, whatever it needs from this player, and the grid.
 import ../../src/board { Board }
 import ../../src/circles
+import ../../src/hearings
 import ../../src/membership
 import ../../src/scores
 import ./circle_layout { CircleLayout }
 import ./grid { Grid }
 import ./guessing { GuessForm }
+import ./hearing_card { HearingCard }
 import ./new_riddle { BetweenRounds }
 import ./riddle_card { RiddleCard }
 import ./riddling { RiddlersTurn }
@@ -18,11 +20,12 @@ view PlayScreen(id: Text) at "/circles/{id}" in CircleLayout {
   live circle = await Server.circles.details(id)
   live latest = await Server.board.latest(id)
   live scoreboard = await Server.scores.scoreboard(id)
+  live open_hearings = await Server.hearings.open(id)
   live is_in_play = @latest?.turn.stage.is_over() == false
   live is_riddling = @is_in_play and @latest?.am_riddler == true
   live is_sitting_out = @circle.players.any(player => player.is_me and not player.is_playing)
 
-  if @latest is some(board) and board.task != :nothing {
+  if (@latest is some(board) and board.task != :nothing) or @open_hearings.any(it => it.is_my_move) {
     <title>"Your move! · {@circle.name}"</title>
   }
   <div class="play">
@@ -47,7 +50,11 @@ view PlayScreen(id: Text) at "/circles/{id}" in CircleLayout {
           is_first={@latest is none}
         />
       }
-      if @latest is some(board) { <Grid board={board}/> }
+      for hearing in @open_hearings { <HearingCard hearing={hearing}/> }
+      if @latest is some(board) {
+        <Grid board={board}/>
+        for hearing in board.hearings if hearing.ruling is not none { <HearingCard hearing={hearing}/> }
+      }
       if @latest?.turn.round is some(number) and number > 1 and @is_in_play {
         <p><a href="/circles/{id}/riddles/{number - 1}">"See how the last riddle ended"</a></p>
       }
