@@ -2,9 +2,9 @@
 import server/backend { Now, User }
 import ./access { Member }
 import ./account
-import ./docket { Docket }
+import ./docket { Docket, closing_time }
 import ./guess { Guess }
-import ./hearings { Hearing }
+import ./hearings { Hearing, Offer }
 import ./round { Round }
 import ./rounds { Turn }
 import ./state { State }
@@ -48,6 +48,8 @@ pub data Board {
   deadline: Moment,
   is_overdue: Bool,
   hearings: List<Hearing>,
+  offers: List<Offer>,
+  challenges_close: Moment,
 }
 
 // The circle's newest round, which may be over.
@@ -90,6 +92,8 @@ pub fn show(db: State, member: Member, number: Int, round: Round, docket: Docket
     deadline: round.deadline(),
     is_overdue: not round.stage.is_over() and now >= round.deadline(),
     hearings: hearings.show_all(db, member, number, round, docket, now),
+    offers: hearings.offers(member, number, round, docket, now),
+    challenges_close: closing_time(round),
   }
 }
 

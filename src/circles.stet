@@ -9,8 +9,14 @@ import ./state { State }
 // Where a circle's round has got to.
 pub data Activity { latest_line: Text, stage: Stage, awaited: List<Text>, is_my_move: Bool }
 
-// `activity` is none between rounds.
-pub data ListedCircle { key id: Text, name: Text, players: List<Text>, activity: Activity? }
+// `activity` is none between rounds. A challenge can be waiting for the user's vote at any time.
+pub data ListedCircle {
+  key id: Text,
+  name: Text,
+  players: List<Text>,
+  activity: Activity?,
+  is_awaited_juror: Bool,
+}
 
 // The newest comes first.
 export query mine(user: User, db: State) -> List<ListedCircle> {
@@ -21,6 +27,7 @@ export query mine(user: User, db: State) -> List<ListedCircle> {
       name: member.circle.name,
       players: member.circle.seats.map(seat => account.name_of(db, seat.player)),
       activity: activity(db, member),
+      is_awaited_juror: is_awaited_juror(db, member),
     }
   })
 }
@@ -34,6 +41,12 @@ fn activity(db: State, member: Member) -> Activity? {
     awaited: awaited.map(player => account.name_of(db, player)),
     is_my_move: awaited.has(member.id),
   }
+}
+
+fn is_awaited_juror(db: State, member: Member) -> Bool {
+  access.rounds_under_challenge(db, member).any(number => {
+    access.docket(db, member, number).challenges.any(it => it.awaited.has(member.id))
+  })
 }
 
 pub data Player { key id: Text, name: Text, is_me: Bool, is_host: Bool, is_playing: Bool }

@@ -65,6 +65,12 @@ fn Docket.objection(self, round: Round, player: Str, target: Target, now: Moment
   none
 }
 
+// What a player can challenge, once they and a second juror are playing.
+pub fn Docket.targets_for(self, round: Round, player: Str, now: Moment) -> List<Target> {
+  targets = List.filled_by(round.lines.size, i => Target.line(i + 1)) + [Target.near_miss]
+  targets.filter(target => @objection(round, player, target, now) is none)
+}
+
 pub fn closing_time(round: Round) -> Moment { round.since + time_to_challenge }
 
 fn is_part_of(round: Round, target: Target) -> Bool {

@@ -26,6 +26,9 @@ pub data Hearing {
   ruling: Ruling?,
 }
 
+// Something that this player may challenge.
+pub data Offer { circle_id: Text, round: Int, target: Target, disputed: Text }
+
 // Every challenge in the circle that has yet to get its ruling, from the oldest round on.
 export query open(user: User, db: State, now: Now, circle_id: Text) -> List<Hearing> {
   member = access.member(db, user, circle_id)
@@ -76,6 +79,15 @@ pub fn show(
     is_overdue: challenge.is_open() and now >= challenge.deadline(),
     ruling: challenge.ruling(),
   }
+}
+
+pub fn offers(member: Member, number: Int, round: Round, docket: Docket, now: Moment) -> List<Offer> {
+  docket.targets_for(round, member.id, now).map(target => Offer {
+    circle_id: member.circle_id,
+    round: number,
+    target,
+    disputed: words_of(round, target),
+  })
 }
 
 fn words_of(round: Round, target: Target) -> Text {

@@ -1,5 +1,5 @@
 // Scenes that challenge a riddle, and judge it, through the page.
-import test_tabs { css }
+import test_tabs { BrowserTab, css }
 import server/scenarios { becomes_true, wait }
 import ./challenges { agree, disagree, mop_party, send_challenge, wheels_party }
 import ./circles { Party, invited }
@@ -86,5 +86,77 @@ test "a round's page in the book has its open challenges, and those that failed 
     expect tab.texts(css(".hearing.open .quoted")) == ["a towel", "mop"]
     tab.click("Agree, it's too far off")
     expect tab.texts(css(".ruling")) == ["Failed, 1 of 3", "Lapsed", "Upheld, 2 of 2"]
+  })
+}
+
+// ## Making a challenge
+
+fn offers(tab: BrowserTab) -> List<Text> { tab.texts(css(".offers button")) }
+
+test "a finished round offers each player just what they may challenge" {
+  play(() => {
+    Party { id, ann, bo, cy, di } = mop_party()
+    _ = send_challenge(di, id, :line(2))
+    lines: List<Text> = [
+      "Challenge line 1", "Challenge line 3", "Challenge line 4", "Challenge line 5",
+    ]
+    expect offers(table_tab(bo, id)) == lines + ["Challenge the near miss"]
+    expect offers(table_tab(cy, id)) == lines and table_tab(ann, id).count(css(".offers")) == 0
+  })
+}
+
+test "the offers move to the book with their round, and end two days after it did" {
+  play(() => {
+    Party { id, bo, cy, .. } = wheels_party()
+    wait(48h - 1m)
+    cy.send(Server.rounds.start(id, riddle))
+    tab = table_tab(bo, id)
+    expect offers(tab).is_empty()
+    tab.click("See how the last riddle ended")
+    expect offers(tab) == ["Challenge line 1", "Challenge line 2"]
+    expect becomes_true(2m, () => offers(tab).is_empty())
+  })
+}
+
+test "a challenge needs a reason, and goes to its own round even if the next has started" {
+  play(() => {
+    Party { id, bo, cy, .. } = wheels_party()
+    tab = table_tab(bo, id)
+    tab.click("Challenge line 2")
+    expect tab.is_visible("“I have wheels”")
+    tab.type("Why is it untrue?", "x".repeat(141))
+    tab.click("Send the challenge")
+    expect tab.is_visible("Write up to 140 characters.")
+
+    tab.type("Why is it untrue?", "Towels have no wheels.")
+    cy.send(Server.rounds.start(id, riddle))
+    settle()
+    tab.click("Send the challenge")
+    expect not tab.is_visible("Send the challenge") and tab.is_visible("Riddle 2, by Cy")
+    expect tab.texts(css(".hearing dd, .awaited"))
+      == ["a towel", "I have wheels", "Towels have no wheels.", "Waiting for Cy and Di"]
+  })
+}
+
+test "the list of circles tells a juror that it's their move, until they've voted" {
+  play(() => {
+    Party { id, ann, bo, cy, di } = wheels_party()
+    wheels = send_challenge(bo, id, :line(2))
+    (challenger, first, second) = (bo.open_tab("/"), cy.open_tab("/"), di.open_tab("/"))
+    expect challenger.texts(css(".state")) == ["Anyone can start one"]
+    expect first.texts(css(".my-move .state")) == ["Your turn to judge a challenge"]
+    expect first.title() == "Your move! · That Fits Too"
+
+    cy.send(Server.rounds.start(id, riddle))
+    settle()
+    expect first.texts(css(".my-move .state")) == ["Your turn to judge a challenge"]
+    expect second.is_visible("Your turn to guess, and a challenge needs your vote")
+    _ = agree(cy, wheels)
+    settle()
+    expect first.count(css(".my-move")) == 0 and first.is_visible("Waiting for Ann, Bo and Di")
+
+    tab = ann.open_tab("/")
+    tab.click("How to play")
+    expect tab.has_text(css("dialog"), "the riddler gets -3 for the round")
   })
 }

@@ -2,6 +2,7 @@
 import locale
 import ../../src/board
 import ../../src/book { Entry }
+import ./challenging { ChallengeOffers }
 import ./circle_layout { CircleLayout }
 import ./grid { Grid }
 import ./hearing_card { HearingCard }
@@ -72,6 +73,7 @@ view RiddleScreen(id: Text, number: Int) at "/circles/{id}/riddles/{number}" in 
   <div class="stack past-riddle">
     <RiddleCard board={@shown}/>
     <Grid board={@shown}/>
+    <ChallengeOffers board={@shown}/>
     for hearing in @shown.hearings { <HearingCard hearing={hearing}/> }
   </div>
 }

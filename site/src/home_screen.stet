@@ -10,7 +10,7 @@ import ./phrases { name_list }
 view HomeScreen() at "/" in Shell {
   live mine = await Server.circles.mine()
 
-  if @mine.any(listed => listed.activity?.is_my_move == true) {
+  if @mine.any(is_my_move) {
     <title>"Your move! · That Fits Too"</title>
   }
   <main class="flow">
@@ -32,25 +32,31 @@ view HomeScreen() at "/" in Shell {
 }
 
 view CircleCard(listed: ListedCircle) {
-  <li class="card circle" class.my-move={listed.activity?.is_my_move == true}>
+  <li class="card circle" class.my-move={is_my_move(listed)}>
     <h2><a href="/circles/{listed.id}">{listed.name}</a></h2>
     if listed.activity is some(activity) {
       <p class="latest-line">"“{activity.latest_line}”"</p>
-      <p class="state">{describe(activity)}</p>
     } else {
       <p class="latest-line muted">"No riddle just now"</p>
-      <p class="state">
-        if listed.players.size > min_guessers {
-          "Anyone can start one"
-        } else {
-          "Invite some friends"
-        }
-      </p>
     }
+    <p class="state">{state_of(listed)}</p>
     <div class="faces" role="img" aria-label={name_list(listed.players)}>
       for i, name in listed.players key i { <Avatar name={name}/> }
     </div>
   </li>
+}
+
+fn is_my_move(listed: ListedCircle) -> Bool {
+  listed.is_awaited_juror or listed.activity?.is_my_move == true
+}
+
+fn state_of(listed: ListedCircle) -> Text {
+  match (listed.activity, listed.is_awaited_juror) {
+    (some(activity), true) if activity.is_my_move => "{describe(activity)}, and a challenge needs your vote"
+    (_, true) => "Your turn to judge a challenge"
+    (some(activity), false) => describe(activity)
+    (none, false) => if listed.players.size > min_guessers { "Anyone can start one" } else { "Invite some friends" }
+  }
 }
 
 fn describe(activity: Activity) -> Text {

@@ -1,5 +1,5 @@
 // The rules, and a round that shows them at work.
-import ../../share/game { points_for_answer, riddler_points_per_line }
+import ../../share/game { cost_of_failed_challenge, points_for_answer, riddler_points_if_upheld, riddler_points_per_line }
 import ../../src/board { Board, Cell, Row, RowStatus }
 import ../../src/rounds { Turn }
 import ./grid { Grid }
@@ -22,6 +22,10 @@ pub view Steps() {
     <li>
       <strong>"Shut them out"</strong>
       "The riddler adds a true line that rules those out, up to five in all. They earn {riddler_points_per_line} points a line, but only if someone solves it."
+    </li>
+    <li class="challenges">
+      <strong>"Challenge a riddle"</strong>
+      "For two days after a round, you can challenge a line as untrue, or a near miss as too far off. The riddler can reply once. Everyone else who is playing votes in secret, but nobody on their own near miss, and after a day it can be counted without the late. If most who vote agree, the riddler gets {riddler_points_if_upheld} for the round, and an overturned near miss earns as a wrong guess. If not, you lose {cost_of_failed_challenge}. If nobody else votes, it lapses and costs nothing."
     </li>
   </ol>
 }
@@ -67,6 +71,8 @@ const example = Board {
   deadline: Moment.epoch(),
   is_overdue: false,
   hearings: [],
+  offers: [],
+  challenges_close: Moment.epoch(),
 }
 
 // The example has three guessers, so each guess has two voters.

@@ -4,6 +4,7 @@ import ../../src/circles
 import ../../src/hearings
 import ../../src/membership
 import ../../src/scores
+import ./challenging { ChallengeOffers }
 import ./circle_layout { CircleLayout }
 import ./grid { Grid }
 import ./guessing { GuessForm }
@@ -53,6 +54,7 @@ view PlayScreen(id: Text) at "/circles/{id}" in CircleLayout {
       for hearing in @open_hearings { <HearingCard hearing={hearing}/> }
       if @latest is some(board) {
         <Grid board={board}/>
+        <ChallengeOffers board={board}/>
         for hearing in board.hearings if hearing.ruling is not none { <HearingCard hearing={hearing}/> }
       }
       if @latest?.turn.round is some(number) and number > 1 and @is_in_play {
