@@ -48,9 +48,12 @@ form.one-line { align-items: start }
 .sign-in-again > .row { order: -1 }
 .sign-in-again::backdrop { background: var(--background) }
 
-/* All six columns of the score table have to fit on a phone. */
+/* All six columns of the score table have to fit on a phone, so the headings of its numbers stand on end. */
 @media (max-width: 40rem) {
   .score-table :is(th, td) { min-width: 0; padding-inline: .3rem; font-size: .85rem }
   .score-table .player-name { max-width: 4.5rem; overflow: hidden; text-overflow: ellipsis }
   .score-table th button { padding-inline: 0; margin-inline: 0; gap: 0 }
+  .score-table thead th { vertical-align: bottom; padding-bottom: .4rem }
+  .score-table :is(th, td):not(:first-child) { text-align: center }
+  .score-table thead th:not(:first-child) button { writing-mode: vertical-rl; rotate: 180deg; flex-direction: row; width: auto; height: auto }
 }

@@ -101,7 +101,7 @@ test "an untrue line is marked on the card, the grid and the book, and the riddl
     tab.click("The grid of riddle 1")
     expect tab.texts(css(".verse s, .outcome"))
       == ["I have wheels", "Cy got it on line 2. A challenge was upheld, so Ann gets -3 points."]
-    expect tab.count(css(".ruled")) == 1 and tab.texts(css("th:nth-child(3) .ruled")) == ["Untrue"]
+    expect tab.count(css(".ruled")) == 1 and tab.count(css("th:nth-child(3) .ruled")) == 1
     expect tab.texts(css(".guess-grid .points")) == ["1", "6"]
   })
 }

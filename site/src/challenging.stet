@@ -1,6 +1,6 @@
 // Challenging a line or the near miss of a finished round.
+import locale
 import widgets/dialog
-import widgets/relative_time { RelativeTime }
 import ../../share/game { cost_of_failed_challenge, riddler_points_if_upheld }
 import ../../src/board { Board }
 import ../../src/challenges
@@ -16,11 +16,7 @@ pub view ChallengeOffers(board: Board) {
     <div class="card stack offers">
       <hgroup>
         <h2>"Was it fair?"</h2>
-        <p>
-          "You can put it to a jury of the others. Challenges close "
-          <RelativeTime at={board.challenges_close}/>
-          "."
-        </p>
+        <p>"Until {locale.date_time(board.challenges_close)}, you can put it to a jury."</p>
       </hgroup>
       <div class="row">
         for offer in board.offers key offer.target {

@@ -10,7 +10,7 @@ th:first-child { width: 32%; text-align: start }
 small { display: block; font-weight: 400; color: var(--muted-foreground) }
 .mine small { color: var(--primary-text) }
 th small.ruled { font-weight: 600; color: var(--fails-text) }
-thead .ruled { font-size: .65rem; white-space: nowrap }
+thead .ruled :global(svg) { color: inherit }
 .missed-vote { font-style: italic }
 .shut_out .guess-text { color: var(--muted-foreground); text-decoration: line-through 1px }
 .points { font-size: 1.1rem; font-weight: 700; font-variant-numeric: tabular-nums }

@@ -18,7 +18,9 @@ pub view Grid(board: Board) {
               >
                 <span class="wide-only">"Line "</span>
                 "{line}"
-                if board.untrue_lines.has(line) { <small class="ruled">"Untrue"</small> }
+                if board.untrue_lines.has(line) {
+                  <small class="ruled" role="img" aria-label="Ruled untrue"><Icon name={icons.flag}/></small>
+                }
               </th>
             }
             <th scope="col">"Points"</th>
@@ -30,6 +32,7 @@ pub view Grid(board: Board) {
       </table>
       <p class="muted legend">
         "Each cell shows how many of the other guessers said that it fits."
+        if not board.untrue_lines.is_empty() { " A flag marks a line that was ruled untrue." }
       </p>
     </div>
   }

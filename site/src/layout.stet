@@ -58,7 +58,8 @@ pub view Shell(children: view()) in Layout {
   if @is_reading_rules {
     <dialog.Dialog aria-label="The rules" on.close={@is_reading_rules = false}>
       <div class="stack">
-        <h2>"How to play"</h2>
+        // With the focus on the button, a phone would open this scrolled to its end.
+        <h2 tabindex="-1" autofocus>"How to play"</h2>
         <Steps/>
         <button class="primary" on.click={@is_reading_rules = false}>"Got it"</button>
       </div>
