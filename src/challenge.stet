@@ -1,9 +1,15 @@
 // One challenge to a finished round, from its reason to its ruling. The votes are private to this
 // module, so other code only learns their count, and only from the ruling.
+part jury_secrecy
+
 import calls
 import unicode
 import server/store
 import ../share/game { min_jurors, time_to_judge }
+import ./challenges { ChallengeId }
+import ./hearings
+import ./round { Round }
+import ./state { State }
 
 // A challenger's reason, or the riddler's reply.
 pub type Remark = Text

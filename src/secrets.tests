@@ -3,6 +3,7 @@
 import server/scenarios { Reply, TestClient, anonymous, wait }
 import server/two_worlds
 import ./board { Cell }
+import ./challenges { ChallengeId, agree, disagree, send_challenge }
 import ./circles { Party, invited, party }
 import ./guess { Vote }
 import ./main { play }
@@ -11,6 +12,7 @@ import ./round { Riddle, riddle }
 import ./rounds {
   Turn, board_of, play_line, send_guess, send_line, send_votes, towel_party, turn_of,
 }
+import ./hearings
 
 with scenarios
 
@@ -185,5 +187,69 @@ test "once a vote is counted, nothing tells who voted which way" {
     try_refused_moves([ann], turn)
     try_refused_moves([di], turn_of(di, id))
     expect board_of(ann, id).rows[0].cells == [Cell { yes: 1, voters: 2, fits: false }]
+  })
+}
+
+// ## Challenges
+
+// Di has challenged the first riddle's second line. Ed and Flo are on the jury too, so no single
+// request can bring its ruling.
+fn challenged_party() -> (Party, ChallengeId) {
+  friends = second_round_party()
+  for name in ["Ed", "Flo"] { _ = invited(friends.ann, friends.id, name) }
+  (friends, send_challenge(friends.di, friends.id, :line(2)))
+}
+
+fn judge_and_note(juror: TestClient, challenge: ChallengeId, agrees: Bool) -> Reply {
+  _ = juror.send(Server.circles.create("I said {agrees}"))
+  reply = juror.post_call(Server.challenges.vote(challenge, agrees))
+  expect reply.status() < 300
+  reply
+}
+
+test "nothing tells anyone how a challenge's vote is going" {
+  set_time_limit(5m)
+  two_worlds.run(play, worlds => {
+    (Party { id, ann, bo, cy, di }, challenge) = challenged_party()
+    _ = worlds.secretly_either(
+      owner: bo,
+      outsiders: [ann, cy, di],
+      () => judge_and_note(bo, challenge, true),
+      () => judge_and_note(bo, challenge, false),
+    )
+
+    // With Cy's vote, three of the five agree in one world, which still doesn't end it.
+    expect agree(cy, challenge) is none
+    ann.send(Server.challenges.reply(challenge, "But I do."))
+    _ = send_challenge(cy, id, :line(1))
+    for player in [copy ann, cy, di] {
+      expect disagree(player, challenge) fails _
+      expect player.send(Server.challenges.count(challenge)) fails _
+      expect send_challenge(player, id, :line(2)) fails _
+    }
+
+    expect ann.send(Server.hearings.open(id))[0].awaited == ["Ed", "Flo"]
+  })
+}
+
+test "once a challenge has its ruling, nothing tells who voted which way" {
+  set_time_limit(5m)
+  two_worlds.run(play, worlds => {
+    (Party { ann, bo, cy, di, .. }, challenge) = challenged_party()
+    _ = worlds.secretly_either(
+      owner: bo,
+      outsiders: [ann, di],
+      () => {
+        _ = disagree(cy, challenge)
+        judge_and_note(bo, challenge, true)
+      },
+      () => {
+        _ = agree(cy, challenge)
+        judge_and_note(bo, challenge, false)
+      },
+    )
+
+    wait(24h)
+    expect di.send(Server.challenges.count(challenge))?.agreed == 2
   })
 }
