@@ -1,7 +1,8 @@
 #!/usr/bin/env python3
 """Plays the largest round through the built server: twelve players, five lines and the longest texts.
 
-The guessers all act at once, and the server is killed and started again halfway through.
+The guessers all act at once, and the server is killed and started again halfway through. They then
+challenge every line.
 """
 import json
 import os
@@ -56,6 +57,22 @@ def play_line(circle, guessers, line):
     all_at_once(guessers, vote)
 
 
+def challenge_every_line(circle, riddler, guessers):
+    for line in range(1, 6):
+        guessers[0].call("challenges/make", circle_id=circle, number=1, target={"line": line}, reason="🧽" * 140)
+    ids = [hearing["id"] for hearing in riddler.call("hearings/open", circle_id=circle)]
+    for challenge in ids:
+        riddler.call("challenges/reply", id=challenge, text="🧽" * 140)
+
+    # With the challenger, six of the eleven agree about the first line, and five about the others.
+    def vote(player):
+        for challenge in ids:
+            agrees = guessers.index(player) < (6 if challenge == ids[0] else 5)
+            player.call("challenges/vote", id=challenge, agrees=agrees)
+
+    all_at_once(guessers[1:], vote)
+
+
 def main():
     server = start_server()
     try:
@@ -81,6 +98,10 @@ def main():
         # Each guesser made five guesses, and each of those fitted all five lines.
         standings = riddler.call("scores/scoreboard", circle_id=circle)["standings"]
         assert [standing["points"] for standing in standings] == [25] * 11 + [0], standings
+
+        challenge_every_line(circle, riddler, guessers)
+        standings = riddler.call("scores/scoreboard", circle_id=circle)["standings"]
+        assert [standing["points"] for standing in standings] == [25] * 10 + [21, -3], standings
     finally:
         server.kill()
         server.wait()

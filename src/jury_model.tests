@@ -1,0 +1,151 @@
+// Challenges a round in generated ways, through the server, and compares each reply and score with
+// what the ticket's own words give.
+import calls
+import server/scenarios { TestClient, wait }
+import ./challenge { Target }
+import ./challenges { ChallengeId, mop_party }
+import ./circles { Party, invited }
+import ./hearings
+import ./main { play }
+import ./membership
+import ./scores
+
+// Ann has 10 for her riddle, Bo 4 for his sponge, and Cy 6 for the mop, which fitted five lines.
+type Who = ann | bo | cy | di | ed
+type Part = first_line | last_line | mop
+
+// A vote or a count is about the newest challenge to that part. `all_vote` has everyone try.
+type Step =
+  | challenge(Who, Part)
+  | vote(Who, Part, agrees: Bool)
+  | all_vote(Part, agrees: [Bool; 5])
+  | count(Who, Part)
+  | sit_out(Who)
+  | come_back(Who)
+  | thirteen_hours
+
+data Case { challenger: Who, about: Part, hour: Int, late: List<Who>, ayes: Int = 1, noes: Int = 0 }
+
+data Model { hour: Int = 0, away: List<Who> = [], cases: List<Case> = [] }
+
+fn Case.has_lapsed(self) -> Bool { @late.is_empty() and @ayes + @noes == 1 }
+
+fn Case.is_upheld(self) -> Bool { @late.is_empty() and not @has_lapsed() and @ayes > @noes }
+
+fn Case.has_failed(self) -> Bool { @late.is_empty() and @ayes <= @noes }
+
+fn Model.newest(self, about: Part) -> Int? { @cases.find_last_where(it => it.about == about) }
+
+fn Model.challenge(edit self, who: Who, about: Part) -> Bool {
+  jury =
+    Who.all.filter(it => it != :ann and not @away.has(it) and not (about == :mop and it == :cy))
+  is_taken = @cases.any(it => it.about == about and not it.has_lapsed())
+  if @hour >= 48 or is_taken or not jury.has(who) or jury.size < 2 { return false }
+  @cases.push(Case { challenger: who, about, hour: @hour, late: jury.filter(it => it != who) })
+  true
+}
+
+fn Model.vote(edit self, who: Who, about: Part, agrees: Bool) -> Bool {
+  index = @newest(about) else return false
+  edit case = @cases[index]
+  if not case.late.has(who) { return false }
+  case.late.retain(it => it != who)
+  if agrees { case.ayes += 1 } else { case.noes += 1 }
+  true
+}
+
+fn Model.count(edit self, who: Who, about: Part) -> Bool {
+  index = @newest(about) else return false
+  case = @cases[index]
+  if case.late.is_empty() or case.late.has(who) or @hour - case.hour < 24 { return false }
+  @cases[index].late.clear()
+  true
+}
+
+// A player's Fits, Solves, Riddles and Challenges.
+fn Model.points(self, who: Who) -> List<Int> {
+  lost = -Int(@cases.count(it => it.challenger == who and it.has_failed()))
+  match who {
+    :ann => [0, 0, if @cases.any(it => it.is_upheld()) { -3 } else { 10 }, lost]
+    :bo => [4, 0, 0, lost]
+    :cy if @cases.any(it => it.about == :mop and it.is_upheld()) => [5, 0, 0, lost]
+    :cy => [0, 6, 0, lost]
+    else => [0, 0, 0, lost]
+  }
+}
+
+table target_of(about: Part) -> Target {
+  :first_line => :line(1)
+  :last_line  => :line(5)
+  :mop        => :near_miss
+}
+
+fn id_in(model: Model, circle_id: Str, about: Part) -> ChallengeId {
+  ChallengeId { circle_id, round: 1, index: model.newest(about) else -1 }
+}
+
+fn works(attempt: fn() fails calls.CallError) -> Bool {
+  attempt() catch e {
+    expect e.kind is :invalid | :forbidden | :not_found
+    return false
+  }
+
+  true
+}
+
+fn take_step(edit model: Model, id: Str, players: [TestClient], step: Step) {
+  match step {
+    :challenge(who, about) => {
+      making = Server.challenges.make(id, 1, target_of(about), "That's not so.")
+      expect works(() => players[Int(who)].send(making)) == model.challenge(who, about)
+    }
+    :vote(who, about, agrees) => {
+      voting = Server.challenges.vote(id_in(model, id, about), agrees)
+      expect works(() => { _ = players[Int(who)].send(voting) }) == model.vote(who, about, agrees)
+    }
+    :all_vote(about, agrees) => for who in Who.all {
+      take_step(edit model, id, players, :vote(who, about, agrees[Int(who)]))
+    }
+    :count(who, about) => {
+      counting = Server.challenges.count(id_in(model, id, about))
+      expect works(() => { _ = players[Int(who)].send(counting) }) == model.count(who, about)
+    }
+    :sit_out(who) => {
+      players[Int(who)].send(Server.membership.set_playing(id, false))
+      model.away.push(who)
+      for edit case in model.cases { case.late.retain(it => it != who) }
+    }
+    :come_back(who) => {
+      players[Int(who)].send(Server.membership.set_playing(id, true))
+      model.away.retain(it => it != who)
+    }
+    :thirteen_hours => {
+      wait(13h)
+      model.hour += 13
+    }
+  }
+}
+
+test "however a round is challenged, the juries and the scores are as the ticket says" (
+  steps: [Step; 30],
+) with scenarios {
+  set_time_limit(5m)
+  play(() => {
+    Party { id, ann, bo, cy, di } = mop_party()
+    players = [copy ann, bo, cy, di, invited(ann, id, "Ed")]
+    var model = Model {}
+    for step in steps {
+      take_step(edit model, id, players, step)
+      expect ann.send(Server.hearings.open(id)).map(it => it.awaited.join(" ").lower_ascii())
+        == model.cases
+          .filter(it => not it.late.is_empty())
+          .map(it => it.late.map(who => who.name).join(" "))
+
+      for it in ann.send(Server.scores.scoreboard(id)).standings {
+        expected = model.points(Who.from_name(it.name.lower_ascii()) else never)
+        expect [it.from_fits, it.from_answers, it.from_riddles, it.from_challenges] == expected
+        expect it.points == expected.sum() and it.latest == it.points
+      }
+    }
+  })
+}
