@@ -65,7 +65,14 @@ export query numbered(user: User, db: State, now: Now, circle_id: Text, number: 
   show(db, member, number, access.round(db, member, number), access.docket(db, member, number), now)
 }
 
-pub fn show(db: State, member: Member, number: Int, round: Round, docket: Docket, now: Moment) -> Board {
+pub fn show(
+  db: State,
+  member: Member,
+  number: Int,
+  round: Round,
+  docket: Docket,
+  now: Moment,
+) -> Board {
   claim identical(result.rows, rows_of(db, member.id, round.guesses, docket))
   claim result.riddler_points == docket.riddler_points(round)
   claim result.untrue_lines == docket.untrue_lines(round)

@@ -35,7 +35,9 @@ export query open(user: User, db: State, now: Now, circle_id: Text) -> List<Hear
   var hearings = List<Hearing>()
   for number in access.rounds_under_challenge(db, member) {
     (round, docket) = (access.round(db, member, number), access.docket(db, member, number))
-    hearings.extend(show_all(db, member, number, round, docket, now).filter(it => it.ruling is none))
+    hearings.extend(
+      show_all(db, member, number, round, docket, now).filter(it => it.ruling is none)
+    )
   }
 
   hearings
@@ -81,7 +83,13 @@ pub fn show(
   }
 }
 
-pub fn offers(member: Member, number: Int, round: Round, docket: Docket, now: Moment) -> List<Offer> {
+pub fn offers(
+  member: Member,
+  number: Int,
+  round: Round,
+  docket: Docket,
+  now: Moment,
+) -> List<Offer> {
   docket.targets_for(round, member.id, now).map(target => Offer {
     circle_id: member.circle_id,
     round: number,

@@ -41,7 +41,12 @@ pub fn refusals_keep_secrets(
   proof_only(identical(first_refusal, second_refusal))
 }
 
-fn refusal(take challenge: Challenge, player: Str, attempt: Attempt, now: Moment) -> calls.CallError? {
+fn refusal(
+  take challenge: Challenge,
+  player: Str,
+  attempt: Attempt,
+  now: Moment,
+) -> calls.CallError? {
   {
     match attempt {
       :reply(text, riddler) => challenge.add_reply(player, riddler, text)
@@ -60,5 +65,6 @@ spec fn differ_only_in_votes(first: Challenge, second: Challenge) -> Bool {
   identical(second, Challenge { ..first, votes: second.votes })
     and first.votes.size == second.votes.size
     and every i in 0..first.votes.size { first.votes[i].juror == second.votes[i].juror }
-    and (first.is_open() or first.votes.count(it => it.agrees) == second.votes.count(it => it.agrees))
+    and (first.is_open()
+      or first.votes.count(it => it.agrees) == second.votes.count(it => it.agrees))
 }

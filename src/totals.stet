@@ -18,11 +18,9 @@ spec fn earned(round: Round, docket: Docket, player: Str, source: Source) -> Int
     } else {
       0
     })
-    :answers => round.guesses.sum(it => if it.author == player and not is_wrong_or_overturned(it, docket) {
-      6
-    } else {
-      0
-    })
+    :answers => round.guesses.sum(
+      it => if it.author == player and not is_wrong_or_overturned(it, docket) { 6 } else { 0 }
+    )
     :riddles => if round.riddler == player { docket.riddler_points(round) } else { 0 }
     :challenges => -docket.cost_to(player)
   }

@@ -41,7 +41,11 @@ view BookEntry(circle_id: Text, entry: Entry) {
     </blockquote>
     if entry.is_near_miss_overturned or not entry.untrue_lines.is_empty() {
       <p class="danger penalty">
-        if entry.is_near_miss_overturned { "The near miss was ruled too far off" } else { "A challenge was upheld" }
+        if entry.is_near_miss_overturned {
+          "The near miss was ruled too far off"
+        } else {
+          "A challenge was upheld"
+        }
         ", so {entry.riddler} gets {entry.riddler_points} points."
       </p>
     }

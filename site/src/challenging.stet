@@ -20,12 +20,16 @@ pub view ChallengeOffers(board: Board) {
       </hgroup>
       <div class="row">
         for offer in board.offers key offer.target {
-          <button class="small" on.click={@chosen = offer}>"Challenge {target_name(offer.target)}"</button>
+          <button class="small" on.click={@chosen = offer}>
+            "Challenge {target_name(offer.target)}"
+          </button>
         }
       </div>
     </div>
   }
-  if @chosen is some(offer) { <ChallengeDialog offer={offer} on.close={@chosen = none}/> }
+  if @chosen is some(offer) {
+    <ChallengeDialog offer={offer} on.close={@chosen = none}/>
+  }
 }
 
 view ChallengeDialog(offer: Offer, on.close) {
@@ -39,7 +43,13 @@ view ChallengeDialog(offer: Offer, on.close) {
     >
       <h2>"Challenge {target_name(offer.target)} of riddle {offer.round}"</h2>
       <p class="disputed">"“{offer.disputed}”"</p>
-      <Field label="Why is it {fault(offer.target)}?" name="reason" required autocomplete="off" autofocus/>
+      <Field
+        label="Why is it {fault(offer.target)}?"
+        name="reason"
+        required
+        autocomplete="off"
+        autofocus
+      />
       <small class="muted">
         "If it's upheld, the riddler gets {riddler_points_if_upheld} points for the round. If it fails, you lose {cost_of_failed_challenge}. You can't edit or withdraw it."
       </small>

@@ -19,7 +19,9 @@ pub view Grid(board: Board) {
                 <span class="wide-only">"Line "</span>
                 "{line}"
                 if board.untrue_lines.has(line) {
-                  <small class="ruled" role="img" aria-label="Ruled untrue"><Icon name={icons.flag}/></small>
+                  <small class="ruled" role="img" aria-label="Ruled untrue">
+                    <Icon name={icons.flag}/>
+                  </small>
                 }
               </th>
             }

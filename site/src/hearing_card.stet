@@ -29,7 +29,9 @@ pub view HearingCard(hearing: Hearing) {
         </span>
       }
     </div>
-    <h2>"{hearing.challenger} says that {target_name(hearing.target)} is {fault(hearing.target)}"</h2>
+    <h2>
+      "{hearing.challenger} says that {target_name(hearing.target)} is {fault(hearing.target)}"
+    </h2>
     <dl class="sides">
       <dt>"The answer"</dt>
       <dd class="quoted">{hearing.answer else ""}</dd>
@@ -74,16 +76,28 @@ view Jury(hearing: Hearing) {
   }
 
   if hearing.may_reply {
-    <form class="one-line" key={hearing.id} on.submit={await Server.challenges.reply(hearing.id, form)}>
+    <form
+      class="one-line"
+      key={hearing.id}
+      on.submit={await Server.challenges.reply(hearing.id, form)}
+    >
       <div>
-        <input name="text" aria-label="Your reply" placeholder="Your one reply" required autocomplete="off"/>
+        <input
+          name="text"
+          aria-label="Your reply"
+          placeholder="Your one reply"
+          required
+          autocomplete="off"
+        />
       </div>
       <button>"Send my reply"</button>
     </form>
   }
   if hearing.is_my_move {
     <div class="row">
-      <button disabled={vote.running} on.click={vote(true)}>"Agree, it's {fault(hearing.target)}"</button>
+      <button disabled={vote.running} on.click={vote(true)}>
+        "Agree, it's {fault(hearing.target)}"
+      </button>
       <button disabled={vote.running} on.click={vote(false)}>"Disagree"</button>
       <small class="muted">"You can't change your vote afterwards."</small>
     </div>
@@ -121,4 +135,6 @@ pub fn target_name(target: Target) -> Text {
   if target is :line(number) { "line {number}" } else { "the near miss" }
 }
 
-pub fn fault(target: Target) -> Text { if target == :near_miss { "too far off" } else { "untrue" } }
+pub fn fault(target: Target) -> Text {
+  if target == :near_miss { "too far off" } else { "untrue" }
+}

@@ -52,10 +52,15 @@ fn is_my_move(listed: ListedCircle) -> Bool {
 
 fn state_of(listed: ListedCircle) -> Text {
   match (listed.activity, listed.is_awaited_juror) {
-    (some(activity), true) if activity.is_my_move => "{describe(activity)}, and a challenge needs your vote"
+    (some(activity), true) if activity.is_my_move =>
+      "{describe(activity)}, and a challenge needs your vote"
     (_, true) => "Your turn to judge a challenge"
     (some(activity), false) => describe(activity)
-    (none, false) => if listed.players.size > min_guessers { "Anyone can start one" } else { "Invite some friends" }
+    (none, false) => if listed.players.size > min_guessers {
+      "Anyone can start one"
+    } else {
+      "Invite some friends"
+    }
   }
 }
 

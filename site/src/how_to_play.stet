@@ -1,5 +1,7 @@
 // The rules, and a round that shows them at work.
-import ../../share/game { cost_of_failed_challenge, points_for_answer, riddler_points_if_upheld, riddler_points_per_line }
+import ../../share/game {
+  cost_of_failed_challenge, points_for_answer, riddler_points_if_upheld, riddler_points_per_line,
+}
 import ../../src/board { Board, Cell, Row, RowStatus }
 import ../../src/rounds { Turn }
 import ./grid { Grid }

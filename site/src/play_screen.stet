@@ -26,7 +26,8 @@ view PlayScreen(id: Text) at "/circles/{id}" in CircleLayout {
   live is_riddling = @is_in_play and @latest?.am_riddler == true
   live is_sitting_out = @circle.players.any(player => player.is_me and not player.is_playing)
 
-  if (@latest is some(board) and board.task != :nothing) or @open_hearings.any(it => it.is_my_move) {
+  if (@latest is some(board) and board.task != :nothing)
+      or @open_hearings.any(it => it.is_my_move) {
     <title>"Your move! · {@circle.name}"</title>
   }
   <div class="play">
@@ -55,7 +56,9 @@ view PlayScreen(id: Text) at "/circles/{id}" in CircleLayout {
       if @latest is some(board) {
         <Grid board={board}/>
         <ChallengeOffers board={board}/>
-        for hearing in board.hearings if hearing.ruling is not none { <HearingCard hearing={hearing}/> }
+        for hearing in board.hearings if hearing.ruling is not none {
+          <HearingCard hearing={hearing}/>
+        }
       }
       if @latest?.turn.round is some(number) and number > 1 and @is_in_play {
         <p><a href="/circles/{id}/riddles/{number - 1}">"See how the last riddle ended"</a></p>

@@ -44,7 +44,9 @@ view PlayersScreen(id: Text) at "/circles/{id}/players" in CircleLayout {
   <div class="card stack">
     <hgroup>
       <h2>"Where the points came from"</h2>
-      <p>"Wrong guesses that fit, right answers, riddles that were solved or overturned, and challenges that failed."</p>
+      <p>
+        "Wrong guesses that fit, right answers, riddles that were solved or overturned, and challenges that failed."
+      </p>
     </hgroup>
     <ScoreTable standings={@scoreboard.standings}/>
   </div>
