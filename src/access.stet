@@ -17,6 +17,8 @@ pub check Member {
   reader: Reader,
 }
 
+pub spec fn Member.reads_own_circle(self) -> Bool { @reader.owner == @circle_id }
+
 // A stranger gets the same answer whether or not the circle exists.
 pub fn member(db: State, user: User, circle_id: Str) -> Member {
   claim if succeeds {
@@ -129,6 +131,16 @@ pub fn docket(db: State, member: Member, number: Int) -> Docket {
 
 // The numbers of the rounds that have an open challenge, oldest first.
 pub fn rounds_under_challenge(db: State, member: Member) -> List<Int> {
+  claim every number: Int {
+    if db.is_under_challenge((member.circle_id, number)) { result.has(number) }
+  }
+
+  claim every number in result { db.dockets.row((member.circle_id, number)) is not none }
+
+  claim every i in 0..result.size {
+    every j in 0..i { result[j] != result[i] }
+  }
+
   db.dockets.all_with_key(it => it.open, member.circle_id).keys().map(key => key.1)
 }
 

@@ -135,6 +135,7 @@ pub fn Challenge.add_reply(edit self, player: Str, riddler: Str, reply: Remark) 
 
 pub fn Challenge.vote(edit self, player: Str, agrees: Bool) {
   claim succeeds == (old @awaited).has(player)
+  claim @adds_votes_only_from(old self, player)
   claim if succeeds {
     @votes == old @votes + [JurorVote { juror: player, agrees }] and every juror: Text {
       @awaited.has(juror) == ((old @awaited).has(juror) and juror != player)
@@ -154,11 +155,16 @@ pub fn Challenge.vote(edit self, player: Str, agrees: Bool) {
 // Stops waiting for any juror who isn't one of `players`. A vote that's been handed in still
 // counts.
 pub fn Challenge.wait_only_for(edit self, players: [Text]) {
+  claim @differs_only_in_awaited(old self)
   claim every juror: Text {
     @awaited.has(juror) == ((old @awaited).has(juror) and players.has(juror))
   }
 
   @awaited.retain(juror => players.has(juror))
+}
+
+pub spec fn Challenge.differs_only_in_awaited(self, earlier: Challenge) -> Bool {
+  identical(self, Challenge { ..earlier, awaited: @awaited })
 }
 
 pub fn Challenge.count_without_the_late(edit self, player: Str, now: Moment) {

@@ -4,7 +4,7 @@ import calls { CallError }
 import server/backend { Now, User }
 import ./access { Member }
 import ./challenge { Challenge, Remark, Ruling, Target }
-import ./state { State }
+import ./state { State, treats_dockets_fairly }
 
 // `index` is its place in the round's docket. One that's made again after a lapse gets a new place,
 // so a vote or a reply never lands on a reason that its player hasn't read.
@@ -20,16 +20,27 @@ export mutation make(
   reason: Remark,
 ) {
   claim changes_only_dockets(old db, db)
+  claim if succeeds { treats_dockets_fairly((old db).dockets, db, user.id, now) }
 
   member = access.member(db, user, circle_id)
   round = access.round(db, member, number)
   var docket = access.docket(db, member, number)
   docket.add(round, member.id, target, reason, member.circle.playing(), now)
+  proof state.making_is_fair(
+    member.circle,
+    round,
+    state.docket_at(db.dockets, (circle_id, number)),
+    docket,
+    now,
+  )
   access.put_docket(edit db, member, number, docket)
 }
 
 export mutation reply(user: User, edit db: State, id: ChallengeId, text: Remark) {
   claim changes_only_dockets(old db, db)
+  claim every now: Moment {
+    fails or treats_dockets_fairly((old db).dockets, db, user.id, now)
+  }
 
   member = access.member(db, user, id.circle_id)
   round = access.round(db, member, id.round)
@@ -39,14 +50,22 @@ export mutation reply(user: User, edit db: State, id: ChallengeId, text: Remark)
 // Returns the ruling, if this was the last vote.
 export mutation vote(user: User, edit db: State, id: ChallengeId, agrees: Bool) -> Ruling? {
   claim changes_only_dockets(old db, db)
+  claim every now: Moment {
+    fails or treats_dockets_fairly((old db).dockets, db, user.id, now)
+  }
 
   member = access.member(db, user, id.circle_id)
-  hear(edit db, member, id, (edit it) => it.vote(member.id, agrees))
+  hear(edit db, member, id, (edit it) => {
+    spec was = it
+    it.vote(member.id, agrees)
+    proof state.voting_is_fair(member.circle, was, it, member.id)
+  })
 }
 
 // Returns the ruling. Unlike going on in a round, this makes nobody sit out.
 export mutation count(user: User, edit db: State, now: Now, id: ChallengeId) -> Ruling? {
   claim changes_only_dockets(old db, db)
+  claim if succeeds { treats_dockets_fairly((old db).dockets, db, user.id, now) }
 
   member = access.member(db, user, id.circle_id)
   hear(edit db, member, id, (edit it) => it.count_without_the_late(member.id, now))
@@ -55,15 +74,34 @@ export mutation count(user: User, edit db: State, now: Now, id: ChallengeId) -> 
 // Call this once someone has stopped playing. It takes them off every jury, which may bring a
 // ruling.
 pub fn excuse_absent_jurors(edit db: State, member: Member) {
+  proved require member.reads_own_circle()
   claim changes_only_dockets(old db, db)
+  claim db.waits_only_for_players(member.circle_id)
+  claim every player: Text, now: Moment { treats_dockets_fairly((old db).dockets, db, player, now) }
+  claim every key: (Text, Int) {
+    key.0 == member.circle_id or identical(db.dockets.row(key), (old db).dockets.row(key))
+  }
 
   circle = db.circles.get(member.circle_id) else panic("a circle is never deleted")
-  players = circle.playing()
-  for number in access.rounds_under_challenge(db, member) {
+  numbers = access.rounds_under_challenge(db, member)
+  for done, number in numbers {
+    invariant changes_only_dockets(old db, db)
+    invariant state.has_excused_in(
+      (old db).dockets,
+      db.dockets,
+      member.circle_id,
+      circle,
+      numbers[..done],
+    )
+
     var docket = access.docket(db, member, number)
-    docket.wait_only_for(players)
+    prove not numbers[..done].has(number)
+    prove identical(state.docket_at((old db).dockets, (member.circle_id, number)), some(docket))
+    docket.excuse_the_absent(circle)
     access.put_docket(edit db, member, number, docket)
   }
+
+  proof state.excusing_all_is_fair(old db, db, member.circle_id, circle, numbers)
 }
 
 fn hear(
@@ -79,6 +117,7 @@ fn hear(
 
   make_move(edit docket.challenges[id.index])
   ruling = docket.challenges[id.index].ruling()
+  proof state.leaving_alone_is_fair(member.circle, db.round_at((member.circle_id, id.round)))
   access.put_docket(edit db, member, id.round, docket)
   ruling
 }

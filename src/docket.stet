@@ -3,9 +3,10 @@ import calls
 import server/store
 import ../share/game { cost_of_failed_challenge, riddler_points_if_upheld, time_to_challenge }
 import ./challenge { Challenge, Remark, Target }
+import ./circle { Circle }
+import ./fair_hearing { is_their_own, may_be_their_own }
 import ./guess { Guess }
 import ./round { Round }
-import ./wording
 
 // The oldest comes first, and those that lapsed stay.
 pub data Docket { challenges: List<Challenge> = [] }
@@ -44,6 +45,22 @@ pub fn Docket.add(
         added.awaited.has(other)
           == (players.has(other) and other != player and not has_a_stake(round, target, other))
       }
+  }
+
+  // Nobody judges their own riddle or their own near miss.
+  claim if succeeds {
+    not is_their_own(round, target, player)
+      and every juror in @challenges[@challenges.size - 1].awaited {
+        players.has(juror) and not is_their_own(round, target, juror)
+      }
+  }
+
+  claim if succeeds {
+    every other in players {
+      other == player
+        or @challenges[@challenges.size - 1].awaited.has(other)
+        or may_be_their_own(round, target, other)
+    }
   }
 
   if @objection(round, player, target, now) is some(why) { fail calls.invalid(why) }
@@ -87,24 +104,49 @@ fn is_part_of(round: Round, target: Target) -> Bool {
 
 // Whether it's this player's own riddle, or their own near miss.
 fn has_a_stake(round: Round, target: Target, player: Str) -> Bool {
+  claim if is_their_own(round, target, player) { result }
+  claim if result { may_be_their_own(round, target, player) }
+
   player == round.riddler or (target == :near_miss and made_the_near_miss(round, player))
 }
 
 // This goes by the words, since an earlier build may have accepted just one of two such rows.
 fn made_the_near_miss(round: Round, player: Str) -> Bool {
-  claim if round.guesses.any(it => it.author == player and it.verdict == :accepted) { result }
-
   round.guesses.any(own => {
-    own.author == player
-      and round.guesses.any(it => it.verdict == :accepted and wording.is_same(it.text, own.text))
+    own.author == player and round.guesses.any(it => it.verdict == :accepted and it.is_twin_of(own))
   })
 }
 
 pub fn Docket.has_open_challenge(self) -> Bool { @challenges.any(it => it.is_open()) }
 
-// Takes everyone but `players` off each jury that's still waiting for them.
-pub fn Docket.wait_only_for(edit self, players: [Text]) {
+// Takes anyone who isn't playing off each jury that's still waiting for them.
+pub fn Docket.excuse_the_absent(edit self, circle: Circle) {
+  claim @has_excused_the_absent(old self, circle)
+
+  players = circle.playing()
   for edit challenge in @challenges { challenge.wait_only_for(players) }
+}
+
+pub spec fn Docket.has_excused_the_absent(self, earlier: Docket, circle: Circle) -> Bool {
+  opaque
+
+  @challenges.size == earlier.challenges.size and every i, was in earlier.challenges {
+    @challenges[i].differs_only_in_awaited(was) and every juror: Text {
+      @challenges[i].awaited.has(juror) == (was.awaited.has(juror) and circle.is_playing(juror))
+    }
+  }
+}
+
+pub spec fn Docket.waits_only_for_players(self, circle: Circle) -> Bool {
+  every challenge in @challenges {
+    every juror in challenge.awaited { circle.is_playing(juror) }
+  }
+}
+
+// No challenge is taken out, and each continues what it was.
+pub fn Docket.continues(self, earlier: Docket) -> Bool {
+  @challenges.size >= earlier.challenges.size
+    and every i, was in earlier.challenges { @challenges[i].continues(was) }
 }
 
 // ## What the rulings change
@@ -161,4 +203,17 @@ pub fn Docket.cost_to(self, player: Str) -> Size {
 
   failed = @challenges.count(it => it.challenger == player and it.ruling()?.outcome == :failed)
   failed * cost_of_failed_challenge
+}
+
+// While a challenge is open, or if it lapses, everyone has the points that they'd have without it.
+pub proof fn only_a_ruling_moves_points(docket: Docket, at: Int, without: Docket) {
+  require 0 <= at < docket.challenges.size
+  require docket.challenges[at].is_open() or docket.challenges[at].ruling()?.outcome == :lapsed
+  require without.challenges == docket.challenges[..at] + docket.challenges[at + 1..]
+  claim every round: Round {
+    without.riddler_points(round) == docket.riddler_points(round)
+  }
+
+  claim every guess: Guess { without.points_for(guess) == docket.points_for(guess) }
+  claim every player: Text { without.cost_to(player) == docket.cost_to(player) }
 }

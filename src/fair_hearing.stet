@@ -1,45 +1,64 @@
 // Who may do what to a round's challenges, judged only by how its docket differs once they've done
 // it. `State.rules` asks these of every change, whichever route made it.
-import ./challenge { Challenge }
+import ./challenge { Challenge, Target }
 import ./circle { Circle }
 import ./round { Round }
-import ./wording
 
 // `earlier` is none for a challenge that has just been made. `circle` and `round` are as the change
 // leaves them.
-pub data Step { circle: read Circle, round: read Round, earlier: read Challenge?, later: read Challenge }
+pub data Step {
+  circle: read Circle,
+  round: read Round?,
+  earlier: read Challenge?,
+  later: read Challenge,
+}
 
 // A challenge is made in the two days after its round ends, and its own day starts then.
 pub fn Step.is_in_time(self, now: Moment) -> Bool {
-  @earlier is not none or (@round.stage.is_over() and now < @round.since + 48h and @later.made == now)
+  @earlier is not none
+    or (@round is some(round)
+      and round.stage.is_over()
+      and now < round.since + 48h
+      and @later.made == now)
 }
 
-// A new jury is everyone who is playing and has no stake in it. `Challenge.continues` adds nobody.
+// A new jury has nobody whose riddle or near miss it is, and `Challenge.continues` adds nobody. It
+// has everyone else who is playing, unless they may have made the same guess.
 pub fn Step.has_a_fair_jury(self) -> Bool {
   if @earlier is not none { return true }
-  @may_judge(@later.challenger)
-    and @later.awaited.all(juror => @may_judge(juror))
+  round = @round else return false
+  (challenger, target) = (@later.challenger, @later.target)
+  @circle.is_playing(challenger)
+    and not is_their_own(round, target, challenger)
+    and @later.awaited.all(
+      juror => @circle.is_playing(juror) and not is_their_own(round, target, juror)
+    )
     and @circle.seats.all(seat => {
-      seat.player == @later.challenger or @later.awaited.has(seat.player) or not @may_judge(seat.player)
+      is_on_it = seat.player == challenger or @later.awaited.has(seat.player)
+      is_on_it or not seat.is_playing or may_be_their_own(round, target, seat.player)
     })
 }
 
-fn Step.may_judge(self, player: Str) -> Bool {
-  made_the_near_miss = @round.guesses.any(own => {
-    own.author == player
-      and @round.guesses.any(it => it.verdict == :accepted and wording.is_same(it.text, own.text))
-  })
+pub fn is_their_own(round: Round, target: Target, player: Str) -> Bool {
+  player == round.riddler
+    or (target == :near_miss
+      and round.guesses.any(it => it.author == player and it.verdict == :accepted))
+}
 
-  @circle.is_playing(player)
-    and player != @round.riddler
-    and not (@later.target == :near_miss and made_the_near_miss)
+// Whether it's their riddle, or they guessed on the near miss's line, in whatever words.
+pub fn may_be_their_own(round: Round, target: Target, player: Str) -> Bool {
+  player == round.riddler
+    or (target == :near_miss and round.guesses.any(own => {
+      own.author == player
+        and round.guesses.any(it => it.verdict == :accepted and it.line == own.line)
+    }))
 }
 
 // Nobody challenges or votes in someone else's name, and only the riddler replies.
 pub fn Step.speaks_only_for(self, player: Str) -> Bool {
   earlier = @earlier else return @later.challenger == player and @later.is_untouched()
   @later.adds_votes_only_from(earlier, player)
-    and (@later.reply == earlier.reply or player == @round.riddler)
+    and (@later.reply == earlier.reply or @round?.riddler == player)
 }
 
 // Nobody loses their vote to someone else, unless they've stopped playing or the day is up.

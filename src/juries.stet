@@ -5,9 +5,7 @@ fn challenges_continue(before: State, after: State) -> Bool {
   after.dockets.all_changes(before.dockets, (key, earlier, later) => {
     reader = private_rows.read_as(key.0)
     was = earlier?.read(reader) else return true
-    later?.read(reader) is some(docket)
-      and docket.challenges.size >= was.challenges.size
-      and every i, challenge in was.challenges { docket.challenges[i].continues(challenge) }
+    later?.read(reader)?.continues(was) == true
   })
 }
 
@@ -16,13 +14,12 @@ fn all_steps(before: State, after: State, rule: fn(Step) -> Bool) -> Bool {
   after.dockets.all_changes(before.dockets, (key, earlier, later) => {
     reader = private_rows.read_as(key.0)
     circle = after.circles.get(key.0) else return false
-    stored = after.rounds.get(key) else return false
-    round = stored.read(reader) else return false
+    stored_round = after.rounds.get(key)
     docket = later?.read(reader) else return false
     every i, challenge in docket.challenges {
       rule(Step {
         circle,
-        round,
+        round: stored_round?.read(reader),
         earlier: earlier?.read(reader)?.challenges.get(i),
         later: challenge,
       })

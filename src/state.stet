@@ -1,6 +1,7 @@
 // What the server saves, and the rules that every change has to follow. Rows are held in memory,
 // and each change is synced to a log on disk before the reply is sent.
 part juries
+part jury_proofs
 part namesakes
 part sequence
 
@@ -9,6 +10,7 @@ import server/members
 import server/private_rows { Private }
 import server/saved_state
 import server/store
+import ./challenge { Challenge }
 import ./circle { Circle }
 import ./docket { Docket }
 import ./fair_hearing { Step }
@@ -45,6 +47,8 @@ pub DocketIndexes is store.Indexes<(Text, Int), Private<Docket>> {
   }
 }
 
+pub type Dockets = store.Table<(Text, Int), Private<Docket>, store.InMemory, DocketIndexes>
+
 pub type State {
   // By user id. Others are shown these, and never an email address.
   pub names: store.Table<Text, UserName> = store.Table(),
@@ -54,8 +58,7 @@ pub type State {
   pub rounds: store.Table<(Text, Int), Private<Round>> = store.Table(),
 
   // By the key of their round. One that hasn't been challenged has no row.
-  pub dockets: store.Table<(Text, Int), Private<Docket>, store.InMemory, DocketIndexes> =
-    store.Table(),
+  pub dockets: Dockets = store.Table(),
 }
 
 pub State is store.Tables
@@ -169,29 +172,30 @@ pub State is saved_state.Stored {
     proved require kept_members_judge
 
     is_final = challenges_continue(before, after)
-    kept_is_final = tx.keeps_rule("a challenge and its ruling are never edited", is_final)
-    proved require kept_is_final
+    tx.guard_rule("a challenge and its ruling are never edited", is_final)
 
     in_time = all_steps(before, after, step => step.is_in_time(tx.now))
-    kept_in_time = tx.keeps_rule("a round is only challenged for two days after it ends", in_time)
-    proved require kept_in_time
+    tx.guard_rule("a round is only challenged for two days after it ends", in_time)
 
     fair_jury = all_steps(before, after, step => step.has_a_fair_jury())
-    kept_fair_jury = tx.keeps_rule("a jury is all who play and have no stake", fair_jury)
-    proved require kept_fair_jury
+    tx.guard_rule("a jury is all who play and have no stake", fair_jury)
 
     own_word = all_steps(before, after, step => step.speaks_only_for(tx.user_id))
-    kept_own_word = tx.keeps_rule("nobody challenges, replies or judges for someone else", own_word)
-    proved require kept_own_word
+    tx.guard_rule("nobody challenges, replies or judges for someone else", own_word)
 
     keeps_jurors = all_steps(before, after, step => step.drops_only_the_absent(tx.user_id, tx.now))
-    kept_keeps_jurors =
-      tx.keeps_rule("a juror is only dropped if they go or are late", keeps_jurors)
-    proved require kept_keeps_jurors
+    tx.guard_rule("a juror is only dropped if they go or are late", keeps_jurors)
 
     excused = absent_jurors_are_excused(before, after)
-    kept_excused = tx.keeps_rule("no jury waits for someone who has stopped playing", excused)
-    proved require kept_excused
+    tx.guard_rule("no jury waits for someone who has stopped playing", excused)
+
+    // These say what the six rules above do, in the form that the routes claim it.
+    if not tx.skips_proof {
+      proved require treats_dockets_fairly(before.dockets, after, tx.user_id, tx.now)
+      proved require every id: Text {
+        all_play_on(before, after, id) or after.waits_only_for_players(id)
+      }
+    }
 
     // `invariants` checks this one.
     if not tx.skips_proof {

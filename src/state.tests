@@ -1,7 +1,7 @@
 // These tests break each rule in `State.rules` on purpose. The mutations never do, so nothing else
 // would notice if a rule were weakened or removed.
 
-import ./challenge { Challenge, Target }
+import ./challenge { Target }
 import ./circle { Seat }
 import ./round { Riddle, all_guess, all_vote, friends, riddle, start, towel, vote }
 
