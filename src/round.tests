@@ -320,3 +320,12 @@ test "a sealed guess can't be swapped, and a finished round can't be reopened" {
   over.reveal_answer("ann", start)
   expect not robe.continues(sponge) and not towel().continues(over)
 }
+
+// Bo and Cy both guessed the mop, and an earlier build accepted only Bo's row.
+pub fn half_accepted() -> Round {
+  var round = towel()
+  all_guess(edit round, ["mop", "Mop", ""])
+  all_vote(edit round, [1, 1])
+  guesses = [Guess { ..round.guesses[0], verdict: :accepted }, copy round.guesses[1]]
+  Round { ..round, guesses, stage: :solved }
+}
