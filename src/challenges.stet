@@ -115,9 +115,16 @@ fn hear(
     fail calls.not_found("This riddle has no such challenge.")
   }
 
+  spec was = docket
   make_move(edit docket.challenges[id.index])
   ruling = docket.challenges[id.index].ruling()
-  proof state.leaving_alone_is_fair(member.circle, db.round_at((member.circle_id, id.round)))
+  proof state.one_step_decides(
+    member.circle,
+    db.round_at((member.circle_id, id.round)),
+    was,
+    docket,
+    id.index,
+  )
   access.put_docket(edit db, member, id.round, docket)
   ruling
 }

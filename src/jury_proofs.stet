@@ -88,13 +88,42 @@ pub spec fn is_fair_step(
     and step.drops_only_the_absent(player, now)
 }
 
-pub proof fn leaving_alone_is_fair(circle: Circle, round: Round?) {
+proof fn leaving_alone_is_fair(circle: Circle, round: Round?) {
   claim every challenge: Challenge, player: Text, now: Moment {
     is_fair_step(circle, round, challenge, challenge, player, now)
   }
 }
 
-pub proof fn excusing_is_fair(circle: Circle, round: Round?, earlier: Docket, later: Docket) {
+// If only one challenge has changed, the docket is treated as fairly as that one is.
+pub proof fn one_step_decides(
+  circle: Circle,
+  round: Round?,
+  earlier: Docket,
+  later: Docket,
+  index: Int,
+) {
+  require later.challenges.size == earlier.challenges.size and 0 <= index < later.challenges.size
+  require every i, challenge in later.challenges {
+    i == index or identical(challenge, earlier.challenges[i])
+  }
+
+  claim every player: Text, now: Moment {
+    if is_fair_step(
+      circle,
+      round,
+      earlier.challenges[index],
+      later.challenges[index],
+      player,
+      now,
+    ) {
+      follows_fairly(circle, round, earlier, later, player, now)
+    }
+  }
+
+  leaving_alone_is_fair(circle, round)
+}
+
+proof fn excusing_is_fair(circle: Circle, round: Round?, earlier: Docket, later: Docket) {
   require later.has_excused_the_absent(earlier, circle)
   claim every player: Text, now: Moment {
     follows_fairly(circle, round, earlier, later, player, now)
