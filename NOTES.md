@@ -1,9 +1,9 @@
 # Notes
 
 ## Open questions about the spec
-- **Does a juror who is made to sit out lose their place on the jury?** Here they do, as one who
-  chooses to does. So going on without someone in the next round, which can be after 3 minutes, also
-  takes them off any open challenge, and may bring its ruling before its day is up.
+- **Should someone who was made to sit out be on new juries too?** The ticket says that those are
+  chosen as before, so they aren't. Two friends can therefore still get a quick ruling by going on
+  without everyone else first, and only then challenging.
 
 ## Rules that must always hold
 Who may see and do what:
@@ -39,8 +39,15 @@ Challenges:
 - A challenge moves no points before its ruling, and a ruling never changes.
 - Nobody votes on their own riddle or their own near miss.
 - No challenge is upheld on one person's word.
+- No juror loses their vote before the challenge is a day old, unless they choose to go or are
+  removed.
 - Nobody sees how a challenge's vote is going until its ruling, and then only the count.
 - No challenge, reply or juror's vote is edited or withdrawn, or made in someone else's name.
+
+Notes on words that have come up before:
+- A note never changes what can be played, or what it earns.
+- A note speaks only of this circle, and only to its members.
+- A note gives away no sealed guess, and no answer of a round that's in play.
 
 ## Other rules that a player would notice
 - A circle has up to 12 members. Any of them can start the next round.
@@ -107,8 +114,10 @@ Challenges:
   and, for a near miss, everyone who made that guess. Nobody is added later.
 - The challenger has to be on the jury, with at least one other, and counts as agreeing. Each other
   juror agrees or disagrees, once.
-- A juror who sits out, leaves or is removed is off the jury for good, though a vote that they've
-  handed in counts. The challenge goes on if its challenger or the riddler goes.
+- A juror who chooses to sit out, leaves or is removed is off the jury for good, though a vote that
+  they've handed in counts. The challenge goes on if its challenger or the riddler goes.
+- A juror who is made to sit out keeps their place on every jury, is told that it's their move, and
+  can vote without coming back in. Voting doesn't bring them back in.
 - The ruling comes as soon as no juror is left to vote. From 24 hours after the challenge was made,
   whatever the pace, any member whom it isn't waiting for can have it counted without the late.
   Until then a late vote counts. Nobody is made to sit out.
@@ -122,3 +131,15 @@ Challenges:
   as unsolved. It can then be the book's best wrong guess.
 - Totals can go below zero. The −3 is under Riddles, an overturned near miss under Fits, and failed
   challenges under Challenges. They count toward "this riddle" only while their round is the newest.
+
+Notes on words that have come up before:
+- Under the guess box and the secret answer box, a note follows the whole of what's in the box,
+  whether it was typed or put there by "Inspire me". Words match as a guess does the answer.
+- If it was an answer in this circle, the note is "That was the answer to riddle 3." Otherwise, if it
+  was guessed, it's "Bo guessed that in riddle 2." Otherwise there's none, and a blank box has none.
+- Every riddle counts, however old and however it ended, and the newest is named. An accepted near
+  miss is a guess.
+- The riddle in play counts by the guesses on its grid. Its answer counts once it's over, and a
+  sealed guess that's never opened never does.
+- Of several friends who guessed it in that riddle, the first to seal it is named, by their present
+  name, even if they've left.
