@@ -86,6 +86,8 @@ pub fn Challenge.new(
 
 pub fn Challenge.is_open(self) -> Bool { not @awaited.is_empty() }
 
+pub fn Challenge.has_vote_from(self, player: Str) -> Bool { @votes.any(it => it.juror == player) }
+
 pub fn Challenge.deadline(self) -> Moment { @made + time_to_judge }
 
 pub fn Challenge.ruling(self) -> Ruling? {
@@ -143,7 +145,7 @@ pub fn Challenge.vote(edit self, player: Str, agrees: Bool) {
   }
 
   @check_is_open()
-  if player == @challenger or @votes.any(it => it.juror == player) {
+  if player == @challenger or @has_vote_from(player) {
     fail calls.invalid("Your vote on this challenge is already in.")
   }
 
@@ -152,15 +154,14 @@ pub fn Challenge.vote(edit self, player: Str, agrees: Bool) {
   @votes.push(JurorVote { juror: player, agrees })
 }
 
-// Stops waiting for any juror who isn't one of `players`. A vote that's been handed in still
-// counts.
-pub fn Challenge.wait_only_for(edit self, players: [Text]) {
+// Stops waiting for one juror. A vote that they've handed in still counts.
+pub fn Challenge.excuse(edit self, leaver: Str) {
   claim @differs_only_in_awaited(old self)
   claim every juror: Text {
-    @awaited.has(juror) == ((old @awaited).has(juror) and players.has(juror))
+    @awaited.has(juror) == ((old @awaited).has(juror) and juror != leaver)
   }
 
-  @awaited.retain(juror => players.has(juror))
+  @awaited.retain(juror => juror != leaver)
 }
 
 pub spec fn Challenge.differs_only_in_awaited(self, earlier: Challenge) -> Bool {

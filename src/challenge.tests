@@ -52,7 +52,7 @@ test "the riddler replies once, and only while it's open" {
     and e.message.contains("already replied")
   expect challenge.reply == "Mine has."
 
-  ruled.wait_only_for([])
+  for juror in ["cy", "di"] { ruled.excuse(juror) }
   expect ruled.add_reply("ann", "ann", "Wait!") fails e and e.message.contains("had its ruling")
 }
 
@@ -60,9 +60,9 @@ test "a juror who goes is off the jury, though a vote that they've handed in cou
   var challenge = challenged()
   has_voted = each(true, false)
   if has_voted { challenge.vote("cy", true) }
-  challenge.wait_only_for(["di"])
+  challenge.excuse("cy")
   expect challenge.awaited == ["di"]
-  challenge.wait_only_for(["cy"])
+  challenge.excuse("di")
   expect challenge.ruling()
     == if has_voted {
       Ruling { outcome: :upheld, agreed: 2, voted: 2 }
@@ -101,6 +101,6 @@ test "a challenge doesn't continue one whose words, jury, votes or ruling it has
 
   expect earlier.continues(earlier) and not edited.continues(earlier)
   var ruled = copy earlier
-  ruled.wait_only_for([])
+  ruled.excuse("di")
   expect ruled.continues(earlier) and not earlier.continues(ruled)
 }

@@ -4,6 +4,7 @@ import calls { CallError }
 import server/backend { Now, User }
 import ./access { Member }
 import ./challenge { Challenge, Remark, Ruling, Target }
+import ./fair_hearing { has_given_up_their_vote }
 import ./state { State, treats_dockets_fairly }
 
 // `index` is its place in the round's docket. One that's made again after a lapse gets a new place,
@@ -71,18 +72,19 @@ export mutation count(user: User, edit db: State, now: Now, id: ChallengeId) -> 
   hear(edit db, member, id, (edit it) => it.count_without_the_late(member.id, now))
 }
 
-// Call this once someone has stopped playing. It takes them off every jury, which may bring a
-// ruling.
-pub fn excuse_absent_jurors(edit db: State, member: Member) {
+// Call this once a player has chosen to sit out, left or been removed. It takes them off every
+// jury, which may bring a ruling.
+pub fn excuse_juror(edit db: State, member: Member, leaver: Text) {
   proved require member.reads_own_circle()
+  proved require db.circles.row(member.circle_id) is some(circle)
+    and has_given_up_their_vote(circle, leaver, member.id)
   claim changes_only_dockets(old db, db)
-  claim db.waits_only_for_players(member.circle_id)
-  claim every player: Text, now: Moment { treats_dockets_fairly((old db).dockets, db, player, now) }
+  claim db.is_off_every_jury(member.circle_id, leaver)
+  claim every now: Moment { treats_dockets_fairly((old db).dockets, db, member.id, now) }
   claim every key: (Text, Int) {
     key.0 == member.circle_id or identical(db.dockets.row(key), (old db).dockets.row(key))
   }
 
-  circle = db.circles.get(member.circle_id) else panic("a circle is never deleted")
   numbers = access.rounds_under_challenge(db, member)
   for done, number in numbers {
     invariant changes_only_dockets(old db, db)
@@ -90,18 +92,18 @@ pub fn excuse_absent_jurors(edit db: State, member: Member) {
       (old db).dockets,
       db.dockets,
       member.circle_id,
-      circle,
+      leaver,
       numbers[..done],
     )
 
     var docket = access.docket(db, member, number)
     prove not numbers[..done].has(number)
     prove identical(state.docket_at((old db).dockets, (member.circle_id, number)), some(docket))
-    docket.excuse_the_absent(circle)
+    docket.excuse(leaver)
     access.put_docket(edit db, member, number, docket)
   }
 
-  proof state.excusing_all_is_fair(old db, db, member.circle_id, circle, numbers)
+  proof state.excusing_all_is_fair(old db, db, member.circle_id, leaver, member.id, numbers)
 }
 
 fn hear(

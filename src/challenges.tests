@@ -192,21 +192,25 @@ test "one that lapses can be made again within the two days, and can be voted on
 
 // ## Absences
 
-type Going = sits_out | leaves | is_removed | is_left_behind
+type Going = sits_out | leaves | is_removed
 
-// Has Cy stop playing, and then come back.
+// Ann riddles again, and Bo goes on without Cy.
+fn leave_cy_behind(friends: Party) {
+  Party { id, ann, bo, di, .. } = friends
+  ann.send(Server.rounds.start(id, riddle))
+  for passer in [copy bo, copy di] { send_guess(passer, id, "") }
+  wait(3m)
+  bo.send(Server.rounds.move_on(turn_of(bo, id)))
+}
+
+// Has Cy go, perhaps when already made to sit out, and then come back.
 fn cy_goes_and_returns(friends: Party, going: Going) {
-  Party { id, ann, bo, cy, di } = friends
+  Party { id, ann, cy, .. } = friends
+  if each(false, true) { leave_cy_behind(friends) }
   match going {
     :sits_out => cy.send(Server.membership.set_playing(id, false))
     :leaves => cy.send(Server.membership.leave(id))
     :is_removed => ann.send(Server.membership.remove(id, id_of(cy, id)))
-    :is_left_behind => {
-      ann.send(Server.rounds.start(id, riddle))
-      for passer in [copy bo, copy di] { send_guess(passer, id, "") }
-      wait(3m)
-      bo.send(Server.rounds.move_on(turn_of(bo, id)))
-    }
   }
 
   _ = cy.send(Server.membership.join(invitation(ann, id)))
@@ -219,7 +223,7 @@ test "a juror who goes is off every jury for good, though a vote that they've ha
     Party { id, bo, cy, di, .. } = friends
     (wheels, first_line) = (send_challenge(bo, id, :line(2)), send_challenge(bo, id, :line(1)))
     _ = agree(cy, first_line)
-    cy_goes_and_returns(friends, each(:sits_out, :leaves, :is_removed, :is_left_behind))
+    cy_goes_and_returns(friends, each(:sits_out, :leaves, :is_removed))
     expect agree(cy, wheels) fails e and e.kind is :forbidden
     expect disagree(di, wheels) == Ruling { outcome: :failed, agreed: 1, voted: 2 }
     expect totals(bo, id) == "Cy 6, Ann 4, Bo 0, Di 0"
@@ -237,8 +241,41 @@ test "the last juror's going brings the ruling, in each round that's been challe
     bo.send(Server.rounds.reveal_answer(turn_of(bo, id)))
     ann.send(Server.challenges.make(id, 2, :line(1), "It's in the kitchen."))
     expect awaited(ann, id) == ["Cy", "Cy Di"]
-    cy_goes_and_returns(friends, each(:sits_out, :leaves, :is_removed, :is_left_behind))
+    cy_goes_and_returns(friends, each(:sits_out, :leaves, :is_removed))
     expect awaited(ann, id) == ["Di"] and totals(ann, id).ends_with("Ann -3")
+  })
+}
+
+test "a juror who is made to sit out stays on every jury when another goes, but joins no new one" {
+  play(() => {
+    friends = mop_party()
+    Party { id, ann, bo, cy, di } = friends
+    (first, second) = (send_challenge(bo, id, :line(1)), send_challenge(bo, id, :line(2)))
+    leave_cy_behind(friends)
+    _ = send_challenge(bo, id, :line(3))
+    expect awaited(ann, id) == ["Cy Di", "Cy Di", "Di"]
+    expect send_challenge(cy, id, :line(4)) fails e and e.message.contains("You're sitting out")
+
+    di.send(each(Server.membership.set_playing(id, false), Server.membership.leave(id)))
+    expect awaited(ann, id) == ["Cy", "Cy"] and agree(cy, first) == upheld(2, 2)
+    expect ann.send(Server.circles.details(id)).players
+      .any(it => it.name == "Cy" and not it.is_playing)
+
+    // The day is still the limit.
+    wait(24h)
+    expect bo.send(Server.challenges.count(second))?.outcome == :lapsed
+  })
+}
+
+test "a juror keeps their place if the others go on without them as the next riddler" {
+  play(() => {
+    Party { id, ann, bo, cy, di } = wheels_party()
+    _ = agree(di, send_challenge(bo, id, :line(2)))
+    cy.send(Server.rounds.start(id, riddle))
+    for passer in [copy ann, copy bo, copy di] { send_guess(passer, id, "") }
+    wait(3m)
+    bo.send(Server.rounds.move_on(turn_of(bo, id)))
+    expect awaited(ann, id) == ["Cy"]
   })
 }
 

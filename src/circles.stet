@@ -44,9 +44,8 @@ fn activity(db: State, member: Member) -> Activity? {
 }
 
 fn is_awaited_juror(db: State, member: Member) -> Bool {
-  access.rounds_under_challenge(db, member).any(number => {
-    access.docket(db, member, number).challenges.any(it => it.awaited.has(member.id))
-  })
+  access.rounds_under_challenge(db, member)
+    .any(number => { access.docket(db, member, number).waits_for(member.id) })
 }
 
 pub data Player { key id: Text, name: Text, is_me: Bool, is_host: Bool, is_playing: Bool }

@@ -3,7 +3,6 @@ import calls
 import server/store
 import ../share/game { cost_of_failed_challenge, riddler_points_if_upheld, time_to_challenge }
 import ./challenge { Challenge, Remark, Target }
-import ./circle { Circle }
 import ./fair_hearing { is_their_own, may_be_their_own }
 import ./guess { Guess }
 import ./round { Round }
@@ -119,27 +118,22 @@ fn made_the_near_miss(round: Round, player: Str) -> Bool {
 
 pub fn Docket.has_open_challenge(self) -> Bool { @challenges.any(it => it.is_open()) }
 
-// Takes anyone who isn't playing off each jury that's still waiting for them.
-pub fn Docket.excuse_the_absent(edit self, circle: Circle) {
-  claim @has_excused_the_absent(old self, circle)
+pub fn Docket.waits_for(self, juror: Str) -> Bool { @challenges.any(it => it.awaited.has(juror)) }
 
-  players = circle.playing()
-  for edit challenge in @challenges { challenge.wait_only_for(players) }
+// Takes one player, and nobody else, off each jury that's still waiting for them.
+pub fn Docket.excuse(edit self, leaver: Str) {
+  claim @has_excused(old self, leaver)
+
+  for edit challenge in @challenges { challenge.excuse(leaver) }
 }
 
-pub spec fn Docket.has_excused_the_absent(self, earlier: Docket, circle: Circle) -> Bool {
+pub spec fn Docket.has_excused(self, earlier: Docket, leaver: Str) -> Bool {
   opaque
 
   @challenges.size == earlier.challenges.size and every i, was in earlier.challenges {
     @challenges[i].differs_only_in_awaited(was) and every juror: Text {
-      @challenges[i].awaited.has(juror) == (was.awaited.has(juror) and circle.is_playing(juror))
+      @challenges[i].awaited.has(juror) == (was.awaited.has(juror) and juror != leaver)
     }
-  }
-}
-
-pub spec fn Docket.waits_only_for_players(self, circle: Circle) -> Bool {
-  every challenge in @challenges {
-    every juror in challenge.awaited { circle.is_playing(juror) }
   }
 }
 

@@ -61,10 +61,17 @@ pub fn Step.speaks_only_for(self, player: Str) -> Bool {
     and (@later.reply == earlier.reply or @round?.riddler == player)
 }
 
-// Nobody loses their vote to someone else, unless they've stopped playing or the day is up.
-pub fn Step.drops_only_the_absent(self, player: Str, now: Moment) -> Bool {
+// Until the day is up, a challenge waits for each juror who hasn't voted or given up their vote.
+pub fn Step.drops_only_those_who_go(self, player: Str, now: Moment) -> Bool {
   earlier = @earlier else return true
   now >= earlier.made + 24h or earlier.awaited.all(juror => {
-    @later.awaited.has(juror) or juror == player or not @circle.is_playing(juror)
+    @later.awaited.has(juror)
+      or @later.has_vote_from(juror)
+      or has_given_up_their_vote(@circle, juror, player)
   })
+}
+
+// Whether `player`'s change leaves a juror out of the circle, or sitting out by their own doing.
+pub fn has_given_up_their_vote(circle: Circle, juror: Str, player: Str) -> Bool {
+  not circle.has(juror) or (juror == player and not circle.is_playing(juror))
 }

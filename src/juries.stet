@@ -27,15 +27,22 @@ fn all_steps(before: State, after: State, rule: fn(Step) -> Bool) -> Bool {
   })
 }
 
-// Whoever stops playing is off every jury by the end of the same change.
-fn absent_jurors_are_excused(before: State, after: State) -> Bool {
+// Whoever chooses to sit out, leaves or is removed is off every jury by the end of the same change.
+fn leavers_are_excused(before: State, after: State, player: Str) -> Bool {
   after.circles.all_changes(before.circles, (id, earlier, later) => {
     after.dockets.all_with_key(it => it.open, id).keys().all(key => {
       stored = after.dockets.get(key) else return true
       docket = stored.read(private_rows.read_as(id)) else return true
-      docket.challenges.all(challenge => challenge.awaited.all(juror => {
-        later?.is_playing(juror) == true or earlier?.is_playing(juror) != true
-      }))
+      docket.challenges.all(
+        challenge => challenge.awaited.all(juror => not goes(earlier, later, juror, player))
+      )
     })
   })
+}
+
+// Whether `player`'s change takes a juror out of the circle, or is that juror's own sitting out.
+fn goes(earlier: Circle?, later: Circle?, juror: Str, player: Str) -> Bool {
+  is_out = earlier?.has(juror) == true and later?.has(juror) != true
+  sits_out = earlier?.is_playing(juror) == true and later?.is_playing(juror) != true
+  is_out or (sits_out and juror == player)
 }

@@ -8,6 +8,8 @@ import ./circles { Party, invited }
 import ./hearings
 import ./main { play }
 import ./membership
+import ./round { riddle }
+import ./rounds { send_guess, turn_of }
 import ./scores
 
 // Ann has 10 for her riddle, Bo 4 for his sponge, and Cy 6 for the mop, which fitted five lines.
@@ -21,12 +23,13 @@ type Step =
   | all_vote(Part, agrees: [Bool; 5])
   | count(Who, Part)
   | sit_out(Who)
+  | leave_behind(Who)
   | come_back(Who)
   | thirteen_hours
 
 data Case { challenger: Who, about: Part, hour: Int, late: List<Who>, ayes: Int = 1, noes: Int = 0 }
 
-data Model { hour: Int = 0, away: List<Who> = [], cases: List<Case> = [] }
+data Model { hour: Int = 0, away: List<Who> = [], cases: List<Case> = [], is_newest: Bool = true }
 
 fn Case.has_lapsed(self) -> Bool { @late.is_empty() and @ayes + @noes == 1 }
 
@@ -93,6 +96,19 @@ fn works(attempt: fn() fails calls.CallError) -> Bool {
   true
 }
 
+// Ann riddles again, goes on without one guesser, and ends the round. It earns nobody anything.
+fn play_round_without(late: Who, id: Str, players: [TestClient], guessers: [Who]) {
+  ann = players[Int(Who.ann)]
+  ann.send(Server.rounds.start(id, riddle))
+  for who in guessers {
+    if who != late { send_guess(players[Int(who)], id, "") }
+  }
+
+  wait(3m)
+  ann.send(Server.rounds.move_on(turn_of(ann, id)))
+  ann.send(Server.rounds.reveal_answer(turn_of(ann, id)))
+}
+
 fn take_step(edit model: Model, id: Str, players: [TestClient], step: Step) {
   match step {
     :challenge(who, about) => {
@@ -114,6 +130,13 @@ fn take_step(edit model: Model, id: Str, players: [TestClient], step: Step) {
       players[Int(who)].send(Server.membership.set_playing(id, false))
       model.away.push(who)
       for edit case in model.cases { case.late.retain(it => it != who) }
+    }
+    :leave_behind(who) => {
+      guessers = Who.all.filter(it => it != :ann and not model.away.has(it))
+      if guessers.size < 2 or not guessers.has(who) { return }
+      play_round_without(who, id, players, guessers)
+      model.away.push(who)
+      model.is_newest = false
     }
     :come_back(who) => {
       players[Int(who)].send(Server.membership.set_playing(id, true))
@@ -144,7 +167,8 @@ test "however a round is challenged, the juries and the scores are as the ticket
       for it in ann.send(Server.scores.scoreboard(id)).standings {
         expected = model.points(Who.from_name(it.name.lower_ascii()) else never)
         expect [it.from_fits, it.from_answers, it.from_riddles, it.from_challenges] == expected
-        expect it.points == expected.sum() and it.latest == it.points
+        expect it.points == expected.sum()
+          and it.latest == if model.is_newest { it.points } else { 0 }
       }
     }
   })

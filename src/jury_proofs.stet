@@ -16,19 +16,11 @@ pub spec fn State.is_under_challenge(self, key: (Text, Int)) -> Bool {
   docket_at(@dockets, key) is some(docket) and docket.has_open_challenge()
 }
 
-spec fn all_play_on(before: State, after: State, circle_id: Text) -> Bool {
-  earlier = before.circles.row(circle_id) else return true
-  after.circles.row(circle_id) is some(later)
-    and every seat in earlier.seats { not seat.is_playing or later.is_playing(seat.player) }
-}
-
-pub spec fn State.waits_only_for_players(self, circle_id: Text) -> Bool {
+pub spec fn State.is_off_every_jury(self, circle_id: Text, juror: Text) -> Bool {
   opaque
 
-  @circles.row(circle_id) is some(circle) and every number: Int {
-    if docket_at(@dockets, (circle_id, number)) is some(docket) {
-      docket.waits_only_for_players(circle)
-    }
+  every number: Int {
+    if docket_at(@dockets, (circle_id, number)) is some(docket) { not docket.waits_for(juror) }
   }
 }
 
@@ -85,7 +77,7 @@ pub spec fn is_fair_step(
     and step.is_in_time(now)
     and step.has_a_fair_jury()
     and step.speaks_only_for(player)
-    and step.drops_only_the_absent(player, now)
+    and step.drops_only_those_who_go(player, now)
 }
 
 proof fn leaving_alone_is_fair(circle: Circle, round: Round?) {
@@ -123,11 +115,16 @@ pub proof fn one_step_decides(
   leaving_alone_is_fair(circle, round)
 }
 
-proof fn excusing_is_fair(circle: Circle, round: Round?, earlier: Docket, later: Docket) {
-  require later.has_excused_the_absent(earlier, circle)
-  claim every player: Text, now: Moment {
-    follows_fairly(circle, round, earlier, later, player, now)
-  }
+proof fn excusing_is_fair(
+  circle: Circle,
+  round: Round?,
+  earlier: Docket,
+  later: Docket,
+  leaver: Text,
+  player: Text,
+) {
+  require later.has_excused(earlier, leaver) and has_given_up_their_vote(circle, leaver, player)
+  claim every now: Moment { follows_fairly(circle, round, earlier, later, player, now) }
 }
 
 pub proof fn making_is_fair(
@@ -155,6 +152,7 @@ pub proof fn making_is_fair(
 pub proof fn voting_is_fair(circle: Circle, earlier: Challenge, later: Challenge, player: Text) {
   require later.continues(earlier)
     and later.adds_votes_only_from(earlier, player)
+    and later.has_vote_from(player)
     and later.reply == earlier.reply
   require every juror in earlier.awaited { juror == player or later.awaited.has(juror) }
   claim every round: Round?, now: Moment {
@@ -162,13 +160,12 @@ pub proof fn voting_is_fair(circle: Circle, earlier: Challenge, later: Challenge
   }
 }
 
-// Whether the absent have been taken off the juries of these rounds, and no other docket has
-// changed.
+// Whether `leaver` has been taken off the juries of these rounds, and no other docket has changed.
 pub spec fn has_excused_in(
   before: Dockets,
   after: Dockets,
   circle_id: Text,
-  circle: Circle,
+  leaver: Text,
   numbers: [Int],
 ) -> Bool {
   opaque
@@ -177,7 +174,7 @@ pub spec fn has_excused_in(
     if key.0 == circle_id and numbers.has(key.1) {
       docket_at(before, key) is some(was)
         and docket_at(after, key) is some(docket)
-        and docket.has_excused_the_absent(was, circle)
+        and docket.has_excused(was, leaver)
     } else {
       identical(after.row(key), before.row(key))
     }
@@ -188,38 +185,38 @@ pub proof fn excusing_all_is_fair(
   before: State,
   after: State,
   circle_id: Text,
-  circle: Circle,
+  leaver: Text,
+  player: Text,
   numbers: [Int],
 ) {
-  require identical(after.circles.row(circle_id), some(circle))
+  require after.circles.row(circle_id) is some(circle)
+    and has_given_up_their_vote(circle, leaver, player)
   require every number: Int {
     if before.is_under_challenge((circle_id, number)) { numbers.has(number) }
   }
 
-  require has_excused_in(before.dockets, after.dockets, circle_id, circle, numbers)
-  claim every player: Text, now: Moment {
-    treats_dockets_fairly(before.dockets, after, player, now)
-  }
-
-  claim after.waits_only_for_players(circle_id)
+  require has_excused_in(before.dockets, after.dockets, circle_id, leaver, numbers)
+  claim every now: Moment { treats_dockets_fairly(before.dockets, after, player, now) }
+  claim after.is_off_every_jury(circle_id, leaver)
   claim every key: (Text, Int) {
     key.0 == circle_id or identical(after.dockets.row(key), before.dockets.row(key))
   }
 
-  prove every key: (Text, Int), player: Text, now: Moment {
+  prove every key: (Text, Int), now: Moment {
     is_treated_fairly(before.dockets, after, key, player, now)
   } by {
     if key.0 == circle_id
         and numbers.has(key.1)
+        and after.circles.row(circle_id) is some(circle)
         and docket_at(before.dockets, key) is some(was)
         and docket_at(after.dockets, key) is some(docket) {
-      excusing_is_fair(circle, after.round_at(key), was, docket)
+      excusing_is_fair(circle, after.round_at(key), was, docket, leaver, player)
     }
   }
 
   prove every number: Int {
     if docket_at(after.dockets, (circle_id, number)) is some(docket) {
-      docket.waits_only_for_players(circle)
+      not docket.waits_for(leaver)
     }
   } by {
     cases numbers.has(number)

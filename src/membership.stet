@@ -53,14 +53,14 @@ export mutation set_playing(
 
   if is_playing { deal_in(edit db, member, now) } else { deal_out(edit db, member, member.id, now) }
   _ = db.circles.update(circle_id, circle => circle.set_playing(member.id, is_playing))
-  if not is_playing { challenges.excuse_absent_jurors(edit db, member) }
+  if not is_playing { challenges.excuse_juror(edit db, member, member.id) }
 }
 
 export mutation leave(user: User, edit db: State, now: Now, circle_id: Text) {
   member = access.member(db, user, circle_id)
   deal_out(edit db, member, member.id, now)
   _ = db.circles.update(circle_id, circle => circle.remove(member.id))
-  challenges.excuse_absent_jurors(edit db, member)
+  challenges.excuse_juror(edit db, member, member.id)
 }
 
 export mutation remove(
@@ -80,7 +80,7 @@ export mutation remove(
     circle.remove(player)
   })
 
-  challenges.excuse_absent_jurors(edit db, host)
+  challenges.excuse_juror(edit db, host, player)
 }
 
 export mutation replace_invitation(user: User, edit db: State, edit tx: Tx, circle_id: Text) {

@@ -3,7 +3,6 @@ import calls { CallError }
 import server/backend { Now, User }
 import ../share/stage { Stage }
 import ./access { Member }
-import ./challenges
 import ./guess { Phrase, Vote }
 import ./round { Line, Riddle, Round }
 import ./state { State }
@@ -53,13 +52,15 @@ export mutation reveal_answer(user: User, edit db: State, now: Now, turn: Turn) 
   play(edit db, member, turn, now, (edit round) => round.reveal_answer(member.id, now))
 }
 
-// Those who were late sit out from now on, so that the next step doesn't wait for them too.
+// Those who were late sit out from now on, so that the next step doesn't wait for them too. They
+// keep their place on every jury.
 export mutation move_on(user: User, edit db: State, now: Now, turn: Turn) {
+  claim identical(db.dockets, (old db).dockets)
+
   member = access.member(db, user, turn.circle_id)
   var late = List<Text>()
   play(edit db, member, turn, now, (edit round) => { late = round.move_on(member.id, now) })
   _ = db.circles.update(member.circle_id, circle => circle.sit_out(late))
-  challenges.excuse_absent_jurors(edit db, member)
 }
 
 fn play(

@@ -13,7 +13,7 @@ import server/store
 import ./challenge { Challenge }
 import ./circle { Circle }
 import ./docket { Docket }
-import ./fair_hearing { Step }
+import ./fair_hearing { Step, has_given_up_their_vote }
 import ./fair_play { Move }
 import ./names { is_same }
 import ./round { Round }
@@ -183,17 +183,20 @@ pub State is saved_state.Stored {
     own_word = all_steps(before, after, step => step.speaks_only_for(tx.user_id))
     tx.guard_rule("nobody challenges, replies or judges for someone else", own_word)
 
-    keeps_jurors = all_steps(before, after, step => step.drops_only_the_absent(tx.user_id, tx.now))
+    keeps_jurors =
+      all_steps(before, after, step => step.drops_only_those_who_go(tx.user_id, tx.now))
     tx.guard_rule("a juror is only dropped if they go or are late", keeps_jurors)
 
-    excused = absent_jurors_are_excused(before, after)
-    tx.guard_rule("no jury waits for someone who has stopped playing", excused)
+    excused = leavers_are_excused(before, after, tx.user_id)
+    tx.guard_rule("no jury waits for someone who has gone", excused)
 
     // These say what the six rules above do, in the form that the routes claim it.
     if not tx.skips_proof {
       proved require treats_dockets_fairly(before.dockets, after, tx.user_id, tx.now)
-      proved require every id: Text {
-        all_play_on(before, after, id) or after.waits_only_for_players(id)
+      proved require every id: Text, juror: Text {
+        if goes(before.circles.row(id), circles.row(id), juror, tx.user_id) {
+          after.is_off_every_jury(id, juror)
+        }
       }
     }
 

@@ -342,7 +342,7 @@ test "a challenge can't be swapped for another, or be withdrawn" {
 
 test "a juror is only dropped if they go or are late, and only by a member" {
   var counted = by_cy(jury)
-  counted.wait_only_for([])
+  counted.count_without_the_late("cy", start + 24h)
   expect broken_by_saving("cy", [counted], now: start + 24h) is none
   expect broken_by_saving("cy", [counted], now: start + 24h - 1ms)
     == "a juror is only dropped if they go or are late"
@@ -350,12 +350,36 @@ test "a juror is only dropped if they go or are late, and only by a member" {
     == "only a circle's members touch its challenges"
 }
 
-test "no jury waits for someone who has stopped playing" {
+fn without_di() -> Challenge {
   var excused = by_cy(jury)
-  excused.wait_only_for(["bo"])
-  (challenge, rule): (Challenge, Text?) =
-    each((excused, none), (by_cy(jury), "no jury waits for someone who has stopped playing"))
-  expect broken_in(under_challenge(), "ann", current => {
+  excused.excuse("di")
+  excused
+}
+
+// Returns the rule that `user_id` would break by having Di sit out, with this challenge.
+fn broken_by_benching(user_id: Str, challenge: Challenge) -> Text? {
+  broken_in(under_challenge(), user_id, current => {
+    _ = current.circles.update("1", circle => circle.set_playing("di", false))
+    put_docket(edit current, [challenge])
+  })
+}
+
+test "a juror who sits out only loses their vote if that's their own choice" {
+  rule = "a juror is only dropped if they go or are late"
+  expect broken_by_benching("di", without_di()) is none
+  expect broken_by_benching("bo", by_cy(jury)) is none
+  expect broken_by_benching(each("ann", "bo"), without_di()) == rule
+  expect broken_by_saving("di", [without_di()]) == rule
+}
+
+test "no jury waits for someone who has gone" {
+  has_gone = "no jury waits for someone who has gone"
+  expect broken_by_benching("di", by_cy(jury)) == has_gone
+
+  var before = under_challenge()
+  _ = before.circles.update("1", circle => circle.set_playing("di", each(true, false)))
+  (challenge, rule): (Challenge, Text?) = each((without_di(), none), (by_cy(jury), has_gone))
+  expect broken_in(before, each("ann", "di"), current => {
     current.circles.put("1", circle_of(["ann", "bo", "cy"]))
     put_docket(edit current, [challenge])
   }) == rule
