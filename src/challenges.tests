@@ -22,6 +22,15 @@ pub fn wheels_party() -> Party {
   friends
 }
 
+// The same, but Di also guessed the sponge, just after Bo.
+pub fn sponge_party() -> Party {
+  friends = towel_party()
+  play_line(friends, ["sponge", "", "Sponge"], [1, 1])
+  send_line(friends, "I get wetter as I dry.")
+  play_line(friends, ["", "towel", ""])
+  friends
+}
+
 // On line 5, Bo's sponge has fitted four lines and Cy's mop all five. It's Ann's turn.
 fn before_the_mop_is_accepted() -> Party {
   friends = towel_party()
@@ -336,6 +345,27 @@ test "if a late vote races the count, just one of them brings the ruling" {
         } else {
           "Cy 6, Ann 4, Bo 0, Di 0"
         }
+    })
+  })
+}
+
+test "a juror's vote counts, however it races with going on without them and another's going" {
+  play(() => {
+    Party { id, ann, bo, cy, di } = wheels_party()
+    wheels = send_challenge(bo, id, :line(2))
+    ann.send(Server.rounds.start(id, riddle))
+    for passer in [copy bo, copy di] { send_guess(passer, id, "") }
+    wait(3m)
+    turn = turn_of(bo, id)
+    simulate(only: [], () => {
+      replies = tasks.map_index(3, i => match i {
+        0 => bo.post_call(Server.rounds.move_on(turn))
+        1 => di.post_call(Server.membership.set_playing(id, false))
+        else => cy.post_call(Server.challenges.vote(wheels, true))
+      })
+
+      expect replies.all(reply => reply.status() < 300)
+      expect totals(bo, id) == "Cy 6, Bo 1, Di 0, Ann -3"
     })
   })
 }

@@ -1,12 +1,13 @@
 // Scenes that challenge a riddle, and judge it, through the page.
 import test_tabs { BrowserTab, css }
 import server/scenarios { becomes_true, wait }
-import ./challenges { agree, disagree, mop_party, send_challenge, wheels_party }
+import ./challenges { agree, disagree, mop_party, send_challenge, sponge_party, wheels_party }
 import ./circles { Party, invited }
 import ./main { play }
+import ./membership
 import ./playing { settle, table_tab }
 import ./round { riddle }
-import ./rounds
+import ./rounds { send_guess, turn_of }
 
 with scenarios, test_tabs
 
@@ -86,6 +87,39 @@ test "a round's page in the book has its open challenges, and those that failed 
     expect tab.texts(css(".hearing.open .quoted")) == ["a towel", "mop"]
     tab.click("Agree, it's too far off")
     expect tab.texts(css(".ruling")) == ["Failed, 1 of 3", "Lapsed", "Upheld, 2 of 2"]
+  })
+}
+
+test "a juror who was made to sit out is told that it's their move, and votes from there" {
+  play(() => {
+    Party { id, ann, bo, cy, di } = sponge_party()
+    ed = invited(ann, id, "Ed")
+    _ = agree(cy, send_challenge(bo, id, :line(1)))
+    bo.send(Server.rounds.start(id, riddle))
+    send_guess(cy, id, "")
+    wait(3m)
+    bo.send(Server.rounds.move_on(turn_of(bo, id)))
+    expect table_tab(bo, id).texts(css(".awaited")) == ["Waiting for Di and Ed"]
+    cy.send(Server.membership.set_playing(id, false))
+    expect di.open_tab("/").texts(css(".my-move .state")) == ["Your turn to judge a challenge"]
+
+    juror = table_tab(di, id)
+    expect juror.texts(css(".sitting-out span, .awaited")) == [
+      "You're sitting out, but it's your move: a challenge needs your vote.",
+      "Waiting for Di and Ed",
+    ]
+    expect juror.title() == "Your move! · Sunday Sphinxes"
+    juror.click("Disagree")
+    expect juror.texts(css(".sitting-out span, .awaited"))
+      == ["You're sitting out, so nobody is waiting for you.", "Waiting for Ed"]
+
+    last = table_tab(ed, id)
+    last.click("Come back in")
+    settle()
+    expect last.texts(css(".awaited")) == ["Waiting for Ed"]
+    last.click("Sit out for now")
+    last.click("See how the last riddle ended")
+    expect last.texts(css(".ruling")) == ["Upheld, 2 of 3"]
   })
 }
 

@@ -25,16 +25,20 @@ view PlayScreen(id: Text) at "/circles/{id}" in CircleLayout {
   live is_in_play = @latest?.turn.stage.is_over() == false
   live is_riddling = @is_in_play and @latest?.am_riddler == true
   live is_sitting_out = @circle.players.any(player => player.is_me and not player.is_playing)
+  live is_awaited_juror = @open_hearings.any(it => it.is_my_move)
 
-  if (@latest is some(board) and board.task != :nothing)
-      or @open_hearings.any(it => it.is_my_move) {
+  if (@latest is some(board) and board.task != :nothing) or @is_awaited_juror {
     <title>"Your move! · {@circle.name}"</title>
   }
   <div class="play">
     <div class="stack">
       if @is_sitting_out {
         <div class="alert sitting-out">
-          <span>"You're sitting out, so nobody is waiting for you."</span>
+          if @is_awaited_juror {
+            <span>"You're sitting out, but it's your move: a challenge needs your vote."</span>
+          } else {
+            <span>"You're sitting out, so nobody is waiting for you."</span>
+          }
           <button class="primary small" on.click={await Server.membership.set_playing(id, true)}>
             "Come back in"
           </button>
