@@ -8,6 +8,7 @@ import ./circle { Circle }
 import ./docket { Docket }
 import ./round { Round }
 import ./state { State }
+import ./wording
 
 // A user in one of their circles. Only this module can make one, so the check can't be skipped.
 pub check Member {
@@ -106,6 +107,18 @@ pub fn finished_count(db: State, member: Member) -> Int {
   is_in_play = round_in_play(db, member) is not none
   proof if count > 0 and db.is_valid() { state.older_rounds_are_over(db, member.circle_id, count) }
   if is_in_play { count - 1 } else { count }
+}
+
+// The number of the newest finished round whose answer is the same words as `text`.
+pub fn last_with_answer(db: State, member: Member, text: Str) -> Int? {
+  words = (member.circle_id, wording.key(text))
+  db.rounds.all_with_key(it => it.answer, words).keys().last()?.1
+}
+
+// The number of the newest finished round that has those words on its grid.
+pub fn last_with_guess(db: State, member: Member, text: Str) -> Int? {
+  words = (member.circle_id, wording.key(text))
+  db.rounds.all_with_key(it => it.guess, words).keys().last()?.1
 }
 
 pub fn add_round(edit db: State, member: Member, take round: Round) {

@@ -168,6 +168,13 @@ pub fn Round.answer_for(self, viewer: Str) -> Phrase? {
   if viewer == @riddler or @stage.is_over() { @answer } else { none }
 }
 
+// The answer, once everyone may see it.
+pub fn Round.revealed_answer(self) -> Phrase? {
+  claim (result is none) == (@stage is :guessing | :voting | :riddling)
+
+  if @stage.is_over() { @answer } else { none }
+}
+
 // What the viewer has handed in for the latest line.
 pub fn Round.sealed_by(self, viewer: Str) -> SealedGuess? {
   claim if result is some(found) { found.author == viewer }

@@ -9,6 +9,7 @@ import ./challenges
 import ./circles
 import ./hearings
 import ./membership
+import ./repeats
 import ./reset
 import ./rounds
 import ./scores
@@ -30,6 +31,7 @@ pub fn add(edit router: backend.Router) {
   circles.add_routes(edit router)
   hearings.add_routes(edit router)
   membership.add_routes(edit router)
+  repeats.add_routes(edit router)
   reset.add_routes(edit router)
   rounds.add_routes(edit router)
   scores.add_routes(edit router)

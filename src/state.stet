@@ -17,6 +17,7 @@ import ./fair_hearing { Step, has_given_up_their_vote }
 import ./fair_play { Move }
 import ./names { is_same }
 import ./round { Round }
+import ./wording
 
 // A form shows the message that follows each `where`.
 pub type UserName = Text
@@ -38,6 +39,19 @@ pub CircleIndexes is store.Indexes<Text, Circle> {
   }
 }
 
+// Each key is a circle's id and a `wording.key`. Any code can read those, and a round that's in
+// play has secrets and changes at every move, so only finished rounds have any.
+pub data RoundIndexes { answer: store.Index<(Text, Text)>, guess: store.Index<(Text, Text)> }
+
+pub RoundIndexes is store.Indexes<(Text, Int), Private<Round>> {
+  fn add_keys(edit self, key: (Text, Int), stored: Private<Round>) {
+    round = stored.read_for_index(@answer)
+    answer = round.revealed_answer() else return
+    @answer.add((key.0, wording.key(answer)))
+    for guess in round.guesses { @guess.add((key.0, wording.key(guess.text))) }
+  }
+}
+
 // `open` is the id of a circle whose round has an open challenge.
 pub data DocketIndexes { open: store.Index<Text> }
 
@@ -55,7 +69,8 @@ pub type State {
   pub circles: store.Table<Text, Circle, store.InMemory, CircleIndexes> = store.Table(),  // by id
 
   // By circle, which owns the row, and then by number, counting from 1.
-  pub rounds: store.Table<(Text, Int), Private<Round>> = store.Table(),
+  pub rounds: store.Table<(Text, Int), Private<Round>, store.InMemory, RoundIndexes> =
+    store.Table(),
 
   // By the key of their round. One that hasn't been challenged has no row.
   pub dockets: Dockets = store.Table(),

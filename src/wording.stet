@@ -6,7 +6,8 @@ const articles: List<Text> = ["a", "an", "the"]
 // "The Ice-Cream!" is the same as "icecream", but "ice creams" isn't.
 pub fn is_same(first: Str, second: Str) -> Bool { key(first) == key(second) }
 
-fn key(phrase: Str) -> Text {
+// What `is_same` compares.
+pub fn key(phrase: Str) -> Text {
   folded = unicode.nfd(unicode.name_key(without_invisibles(phrase)))
   chars = folded.chars.list()
   var bare = ""

@@ -1,0 +1,136 @@
+// Scenes that ask the server whether a word has come up before.
+import calls { Edit }
+import server/scenarios { TestClient, anonymous, kill, start }
+import ./account { UserName, joined }
+import ./challenges { agree, mop_party, send_challenge, sponge_party }
+import ./circles { Party, id_of, invitation }
+import ./guess { Phrase }
+import ./main { play }
+import ./membership
+import ./round { Riddle, riddle }
+import ./rounds { send_guess, send_votes, turn_of }
+
+with scenarios
+
+fn note(player: TestClient, circle_id: Str, text: Str) -> Repeat? {
+  player.send(Server.repeats.find(circle_id, text))
+}
+
+pub fn send_riddle(riddler: TestClient, circle_id: Str, answer: Phrase) {
+  riddler.send(Server.rounds.start(circle_id, Riddle { ..riddle, answer }))
+}
+
+fn call_off(riddler: TestClient, circle_id: Str) {
+  riddler.send(Server.rounds.reveal_answer(turn_of(riddler, circle_id)))
+}
+
+test "an accepted near miss is a guess, and an answer outranks a newer guess" {
+  play(() => {
+    Party { id, ann, bo, cy, di } = sponge_party()
+    send_riddle(bo, id, "a candle")
+    send_guess(cy, id, "torch")
+    send_guess(di, id, "towel")
+    send_guess(ann, id, "")
+    for voter in [copy ann, copy cy, copy di] { send_votes(voter, id, [1, 0]) }
+    expect note(di, id, "towel") == :answer(1)
+    bo.send(Server.rounds.accept(turn_of(bo, id), 0))
+    expect note(cy, id, "torch") == :guess("Cy", 2)
+    expect note(cy, id, "candle") == :answer(2) and note(cy, id, "towel") == :answer(1)
+  })
+}
+
+test "a ruling changes no note" {
+  play(() => {
+    Party { id, bo, di, .. } = mop_party()
+    expect agree(di, send_challenge(bo, id, :near_miss))?.outcome == :upheld
+    expect note(bo, id, "mop") == :guess("Cy", 1) and note(bo, id, "towel") == :answer(1)
+  })
+}
+
+test "the newest riddle is named, with the first friend who guessed it there" {
+  play(() => {
+    Party { id, ann, bo, cy, di } = sponge_party()
+    send_riddle(bo, id, "Towel")
+    for guesser in [copy di, copy ann, copy cy] { send_guess(guesser, id, "the sponge") }
+    expect note(cy, id, "sponge") == :guess("Di", 2)
+    for voter in [copy ann, copy cy, copy di] { send_votes(voter, id, [0, 0, 0]) }
+    call_off(bo, id)
+    expect note(cy, id, "sponge") == :guess("Di", 2) and note(cy, id, "towel") == :answer(2)
+  })
+}
+
+test "an answer only counts once its round is over, and a guess once it's been opened" {
+  play(() => {
+    Party { id, ann, bo, cy, .. } = sponge_party()
+    send_riddle(bo, id, "a candle")
+    send_guess(cy, id, "torch")
+    send_guess(ann, id, "sponge")
+    for player in [copy ann, copy bo, copy cy] {
+      expect note(player, id, "candle") is none and note(player, id, "torch") is none
+      expect note(player, id, "sponge") == :guess("Bo", 1)
+    }
+
+    call_off(bo, id)
+    expect note(cy, id, "candle") == :answer(2) and note(cy, id, "torch") is none
+    expect note(cy, id, "sponge") == :guess("Bo", 1)
+  })
+}
+
+test "an old guess has its author's present name, and only in its own circle" {
+  play(() => {
+    Party { id, ann, bo, cy, di } = sponge_party()
+    _ = bo.send(Server.account.rename(Edit.of<UserName>("Bo", "Bob")))
+    bo.send(Server.membership.leave(id))
+    for number in 1..=30 {
+      send_riddle(cy, id, "word {number}")
+      for guesser in [copy ann, copy di] { send_guess(guesser, id, "word {number}") }
+    }
+
+    kill()
+    start([])
+    expect note(ann, id, "sponge") == :guess("Bob", 1) and note(ann, id, "word 30") == :answer(31)
+
+    other = ann.send(Server.circles.create("Another"))
+    for friend in [cy, di] {
+      _ = friend.send(Server.membership.join(invitation(ann, other)))
+    }
+
+    expect note(ann, other, "sponge") is none and note(ann, other, "towel") is none
+  })
+}
+
+test "only a member is told, even about an empty box" {
+  play(() => {
+    Party { id, ann, bo, cy, di } = sponge_party()
+    bo.send(Server.membership.leave(id))
+    ann.send(Server.membership.remove(id, id_of(cy, id)))
+    di.send(Server.membership.set_playing(id, false))
+    expect note(di, id, "towel") == :answer(1)
+    expect note(anonymous(), id, "towel") fails e and e.kind is :signed_out
+    for outsider in [bo, cy, joined("Mal")] {
+      for text in ["towel", "moon", ""] {
+        expect note(outsider, id, text) fails e and e.kind is :not_found
+      }
+    }
+  })
+}
+
+test "odd words match as a guess would, and a blank box matches nothing" {
+  play(() => {
+    Party { id, ann, .. } = sponge_party()
+
+    // Folding makes the last of these eighteen times as long.
+    answers: List<Phrase> = ["\u{200b}", "?", "-40", "a\u{0}b", "\u{fdfa}".repeat(60)]
+    for i, answer in answers {
+      send_riddle(ann, id, answer)
+      call_off(ann, id)
+      expect note(ann, id, answer) == :answer(i + 2)
+    }
+
+    for text in ["", " ", "!", "40", "a", "towel ".repeat(2), "x".repeat(20_000)] {
+      expect note(ann, id, text) is none
+    }
+
+    expect note(ann, id, "towel" + "!".repeat(60)) == :answer(1)
+  })
+}
