@@ -20,7 +20,7 @@ pub fn send_riddle(riddler: TestClient, circle_id: Str, answer: Phrase) {
   riddler.send(Server.rounds.start(circle_id, Riddle { ..riddle, answer }))
 }
 
-fn call_off(riddler: TestClient, circle_id: Str) {
+pub fn call_off(riddler: TestClient, circle_id: Str) {
   riddler.send(Server.rounds.reveal_answer(turn_of(riddler, circle_id)))
 }
 

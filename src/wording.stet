@@ -41,6 +41,7 @@ fn without_invisibles(phrase: Str) -> Text {
 // If `c` is a number's minus, point or colon, returns the usual way to write that. A hyphen after a
 // word, as in "Catch-22", isn't one, and nor is a comma that marks off thousands.
 fn number_mark(previous: Char, c: Char, rest: [Char]) -> Char? {
+  if c.is_digit() { return none }  // so that a long number isn't read again from each digit
   digit_count = rest.find_where(next => not next.is_digit()) else rest.size
   is_inside = previous.is_digit() and digit_count > 0
   is_in_front = not unicode.is_word_char(previous)

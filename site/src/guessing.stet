@@ -3,8 +3,11 @@ import icons { Icon }
 import ../../share/game { points_for_answer }
 import ../../src/board { Board }
 import ../../src/rounds
+import ./repeat_note { RepeatNote }
 
 pub view GuessForm(board: Board) {
+  var text = ""
+
   <hgroup>
     <h2>"What could it be?"</h2>
     <p>
@@ -15,13 +18,16 @@ pub view GuessForm(board: Board) {
     <div>
       <input
         name="text"
+        value={edit @text}
         aria-label="Your guess"
+        aria-describedby="repeat-note"
         placeholder="Your guess"
         required
         autocomplete="off"
         autofocus
       />
     </div>
+    <RepeatNote circle_id={board.turn.circle_id} text={@text}/>
     <button class="primary"><Icon name={icons.mail}/>"Seal it"</button>
     <button type="button" on.click={await Server.rounds.pass(board.turn)}>"Pass"</button>
   </form>

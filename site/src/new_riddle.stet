@@ -7,6 +7,7 @@ import ../../src/rounds
 import ../../src/scores { Standing }
 import ./invitation { InvitationLink }
 import ./layout { Field }
+import ./repeat_note { RepeatNote }
 
 const ideas: List<Text> = [
   "a candle", "a mirror", "a shadow", "an echo", "a map", "a piano", "an egg", "a stamp", "a comb",
@@ -66,9 +67,11 @@ view NewRiddleForm(circle_id: Text) {
         label="The secret answer"
         name="answer"
         value={edit @answer}
+        aria-describedby="repeat-note"
         required
         autocomplete="off"
       />
+      <RepeatNote circle_id={circle_id} text={@answer}/>
       <button type="button" on.click={@answer = ideas[Random.below(ideas.size)]}>
         <Icon name={icons.dices}/>
         "Inspire me"
