@@ -14,6 +14,8 @@ pub view GuessForm(board: Board) {
       "The answer earns {points_for_answer} points. A wrong guess that fits everything so far earns {board.lines.size}."
     </p>
   </hgroup>
+
+  // allow(unchecked-edit): the box starts empty, and its note replaces nothing.
   <form class="one-line" key={board.turn} on.submit={await Server.rounds.guess(board.turn, form)}>
     <div>
       <input

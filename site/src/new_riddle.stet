@@ -61,6 +61,7 @@ view UpNext(player: Standing?) {
 view NewRiddleForm(circle_id: Text) {
   var answer = ""
 
+  // allow(unchecked-edit): the box starts empty, and its note replaces nothing.
   <form key={circle_id} on.submit={await Server.rounds.start(circle_id, form)}>
     <div class="one-line">
       <Field
