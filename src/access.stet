@@ -111,14 +111,24 @@ pub fn finished_count(db: State, member: Member) -> Int {
 
 // The number of the newest finished round whose answer is the same words as `text`.
 pub fn last_with_answer(db: State, member: Member, text: Str) -> Int? {
+  claim if result is some(last) { db.was_answer(member.circle_id, last, text) }
+  claim every number: Int {
+    if db.was_answer(member.circle_id, number, text) { result is some(last) and number <= last }
+  }
+
   words = (member.circle_id, wording.key(text))
-  db.rounds.all_with_key(it => it.answer, words).keys().last()?.1
+  db.rounds.all_with_key(it => it.answer, words).keys().map(key => key.1).max()
 }
 
-// The number of the newest finished round that has those words on its grid.
+// The number of the newest round that has those words on its grid.
 pub fn last_with_guess(db: State, member: Member, text: Str) -> Int? {
+  claim if result is some(last) { db.was_guess(member.circle_id, last, text) }
+  claim every number: Int {
+    if db.was_guess(member.circle_id, number, text) { result is some(last) and number <= last }
+  }
+
   words = (member.circle_id, wording.key(text))
-  db.rounds.all_with_key(it => it.guess, words).keys().last()?.1
+  db.rounds.all_with_key(it => it.guess, words).keys().map(key => key.1).max()
 }
 
 pub fn add_round(edit db: State, member: Member, take round: Round) {

@@ -4,6 +4,7 @@ part juries
 part jury_proofs
 part namesakes
 part sequence
+part word_index
 
 import unicode
 import server/members
@@ -15,6 +16,7 @@ import ./circle { Circle }
 import ./docket { Docket }
 import ./fair_hearing { Step, has_given_up_their_vote }
 import ./fair_play { Move }
+import ./guess { Guess }
 import ./names { is_same }
 import ./round { Round }
 import ./wording
@@ -36,19 +38,6 @@ pub CircleIndexes is store.Indexes<Text, Circle> {
 
     // An old link mustn't hand the riddles of a circle that everyone has left to a stranger.
     if not circle.seats.is_empty() { @invitation.add_unique(circle.invitation) }
-  }
-}
-
-// Each key is a circle's id and a `wording.key`. Any code can read those, and a round that's in
-// play has secrets and changes at every move, so only finished rounds have any.
-pub data RoundIndexes { answer: store.Index<(Text, Text)>, guess: store.Index<(Text, Text)> }
-
-pub RoundIndexes is store.Indexes<(Text, Int), Private<Round>> {
-  fn add_keys(edit self, key: (Text, Int), stored: Private<Round>) {
-    round = stored.read_for_index(@answer)
-    answer = round.revealed_answer() else return
-    @answer.add((key.0, wording.key(answer)))
-    for guess in round.guesses { @guess.add((key.0, wording.key(guess.text))) }
   }
 }
 
