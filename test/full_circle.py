@@ -2,7 +2,7 @@
 """Plays the largest round through the built server: twelve players, five lines and the longest texts.
 
 The guessers all act at once, and the server is killed and started again halfway through. They then
-challenge every line.
+challenge every line. Each guess and the answer are looked up as words that have come up before.
 """
 import json
 import os
@@ -43,10 +43,26 @@ def all_at_once(players, act):
         list(pool.map(act, players))
 
 
+def guess_text(line, index):
+    return f"{line} {index} ".ljust(60, "🧽")
+
+
+def check_notes(circle, guessers, answer_note):
+    def check(player):
+        index = guessers.index(player)
+        for line in range(1, 6):
+            note = player.call("repeats/find", circle_id=circle, text=guess_text(line, index))
+            assert note == {"guess": [f"player{index + 1}", 1]}, note
+        assert player.call("repeats/find", circle_id=circle, text="E" * 60) == answer_note
+        assert player.call("repeats/find", circle_id=circle, text="1" * 500_000) is None
+
+    all_at_once(guessers, check)
+
+
 def play_line(circle, guessers, line):
     def guess(player):
         turn = player.call("board/latest", circle_id=circle)["turn"]
-        player.call("rounds/guess", turn=turn, text=f"{line} {guessers.index(player)} ".ljust(60, "🧽"))
+        player.call("rounds/guess", turn=turn, text=guess_text(line, guessers.index(player)))
 
     def vote(player):
         board = player.call("board/latest", circle_id=circle)
@@ -93,7 +109,9 @@ def main():
             if line < 5:
                 riddler.call("rounds/add_line", turn=turn, line="é" * 140)
             else:
+                check_notes(circle, guessers, None)
                 riddler.call("rounds/reveal_answer", turn=turn)
+                check_notes(circle, guessers, {"answer": 1})
 
         # Each guesser made five guesses, and each of those fitted all five lines.
         standings = riddler.call("scores/scoreboard", circle_id=circle)["standings"]
