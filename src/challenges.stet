@@ -69,7 +69,11 @@ export mutation count(user: User, edit db: State, now: Now, id: ChallengeId) -> 
   claim if succeeds { treats_dockets_fairly((old db).dockets, db, user.id, now) }
 
   member = access.member(db, user, id.circle_id)
-  hear(edit db, member, id, (edit it) => it.count_without_the_late(member.id, now))
+  hear(edit db, member, id, (edit it) => {
+    spec was = it
+    it.count_without_the_late(member.id, now)
+    proof state.counting_is_fair(member.circle, was, it, member.id, now)
+  })
 }
 
 // Call this once a player has chosen to sit out, left or been removed. It takes them off every

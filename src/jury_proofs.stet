@@ -160,6 +160,18 @@ pub proof fn voting_is_fair(circle: Circle, earlier: Challenge, later: Challenge
   }
 }
 
+pub proof fn counting_is_fair(
+  circle: Circle,
+  earlier: Challenge,
+  later: Challenge,
+  player: Text,
+  now: Moment,
+) {
+  require later.continues(earlier) and later.differs_only_in_awaited(earlier)
+  require now >= earlier.made + 24h
+  claim every round: Round? { is_fair_step(circle, round, earlier, later, player, now) }
+}
+
 // Whether `leaver` has been taken off the juries of these rounds, and no other docket has changed.
 pub spec fn has_excused_in(
   before: Dockets,
