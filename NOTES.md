@@ -135,6 +135,7 @@ Challenges:
 Notes on words that have come up before:
 - Under the guess box and the secret answer box, a note follows the whole of what's in the box,
   whether it was typed or put there by "Inspire me". Words match as a guess does the answer.
+- A note goes as soon as the box changes, and the next comes once typing has paused for 200 ms.
 - If it was an answer in this circle, the note is "That was the answer to riddle 3." Otherwise, if it
   was guessed, it's "Bo guessed that in riddle 2." Otherwise there's none, and a blank box has none.
 - Every riddle counts, however old and however it ended, and the newest is named. An accepted near

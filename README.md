@@ -1,6 +1,6 @@
 # That Fits Too
 
-A riddle game for 3 to 12 friends, in which wrong answers that fit earn points. One friend locks in an answer and posts a line. The others seal a guess each, and then vote on which wrong guesses honestly fit. The riddler adds a line to shut those out, until someone gets it or five lines are up. For two days afterwards, the guessers can challenge a line or an accepted near miss, and a jury of the players rules on it. Friends play in a private circle, which has an invitation link, a scoreboard and a book of its past riddles.
+A riddle game for 3 to 12 friends, in which wrong answers that fit earn points. One friend locks in an answer and posts a line. The others seal a guess each, and then vote on which wrong guesses honestly fit. The riddler adds a line to shut those out, until someone gets it or five lines are up. For two days afterwards, the guessers can challenge a line or an accepted near miss, and a jury of the players rules on it. Friends play in a private circle, which has an invitation link, a scoreboard and a book of its past riddles. As someone types a guess or an answer, a note says if it has come up in that circle before.
 
     stet run --watch    # serves it at http://127.0.0.1:8081, with no settings
     stet test           # runs the tests, which need Node 22.15 or later
@@ -22,7 +22,7 @@ These hold for every route that saves, including any that's added later. Each sa
 - Only a circle's members can touch its challenges. Nobody challenges or votes in someone else's name, and only the riddler replies.
 - No request can edit or withdraw a challenge, a reply or a juror's vote, add someone to a jury, or change a challenge that has its ruling.
 - A challenge is only made once its round is over, and less than 48 hours after that. Its jury has only members who are playing, and never the riddler or, for a near miss, anyone whose row was accepted.
-- Whoever stops playing is off every jury in the same change. Nobody else loses their vote to someone else until the challenge is a day old.
+- Until a challenge is a day old, a juror only loses their vote if they're out of the circle, or by a request of their own that leaves them sitting out. Whoever leaves, is removed, or is playing and chooses to sit out is off every jury in the same change. That someone who is already sitting out can choose it too is only tested.
 
 These hold for the game's moves. That each route hands a move what the player sent is only tested.
 - A guesser who is being waited for can always pass, or make a new guess. No guess reaches the grid until every guesser on its line has handed one in. Then they all do, each once, and nothing else does.
@@ -38,10 +38,15 @@ These hold for the game's moves. That each route hands a move what the player se
 - No move leaves a round waiting for nobody, and one that's refused changes nothing.
 
 These hold for challenges. That each route hands on what the player sent, and that a challenge that's saved is then shown, are only tested.
-- Making a challenge, replying, voting and having it counted change no round, whether finished or in play, and make nobody sit out.
+- Making a challenge, replying, voting and having it counted change no round, whether finished or in play, and make nobody sit out. Going on without someone in a round changes no challenge.
 - A member can challenge a line or the accepted near miss just when it's in time, any earlier challenge to it has lapsed, and they and at least one other are on its jury. The jury is everyone who is playing, apart from the riddler and, for a near miss, those who made it. Which words are the same guess is only tested.
 - The riddler can reply just once, while it's open. Each juror who is awaited can vote, and nobody is counted twice. Anyone it isn't waiting for can have it counted just when it's still open after 24 hours.
 - It has a ruling just when no juror is left to vote. It lapses if only the challenger voted, is upheld if more agree than disagree, and otherwise fails. It's never upheld unless someone besides the challenger agreed, and never fails unless someone disagreed.
+
+These hold for the server's reply about a word. Which words match, and how the page follows its box and words the note, are only tested.
+- Only a circle's member gets a reply. It only names an answer of that circle's finished rounds, or a guess on one of its grids, so it never has a sealed guess or the answer of a round that's in play.
+- Unless the box is blank, no such answer or guess is missed. An answer outranks any guess, and otherwise the newest riddle is named. A guess has the present name of whoever has the first such row.
+- Asking changes nothing, since a query can't save. That no move waits for a note, or is refused because of one, is only tested.
 
 Points:
 - A wrong guess earns a point for each consecutive cell, from the first, that has a majority. The answer earns 6. The riddler earns 2 a line if the riddle is solved, and otherwise nothing.
@@ -50,18 +55,18 @@ Points:
 - The scoreboard lists every member, with the sum of what they've earned in each of that circle's rounds, and its four parts. The highest comes first, and those who are level share a rank. Who is up next, and which round counts as "this riddle", are only tested.
 
 Secrets:
-- The board that a player is sent is the same whatever the others have sealed and whatever is on the ballots. Unless they're the riddler or the round is over, it's also the same whatever the answer is. So is whether their move is refused, and in what words. That's proved of the function that builds the board, and of the moves that are listed in src/secrecy.stet. That every other reply keeps these secrets is only tested.
+- The board that a player is sent is the same whatever the others have sealed and whatever is on the ballots. Unless they're the riddler or the round is over, it's also the same whatever the answer is. So is whether their move is refused, and in what words. That's proved of the function that builds the board, and of the moves that are listed in src/secrecy.stet. That every other reply, apart from a note, keeps these secrets is only tested.
 - What a player is shown of a challenge is the same whichever way its jurors voted, until the ruling, and then depends only on the count. So is whether their reply, vote or count is refused, and in what words. That's proved of the function that shows one challenge, and of the moves that are listed in src/jury_secrecy.stet. The other replies are only tested.
 
 The proofs take the word of Stet's store and sign-in, and say nothing of a call that panics.
 
 ## What's only tested
-Who may see a circle, invitations, accounts, the book's contents, refusing a move from a stale screen, and everything on the page. The tests compare generated games with a model of the scoring, and generated challenges with a model of the juries, and try stale screens, races, lost replies, strangers and crashes. src/secrets.tests plays the whole server twice, with a different answer, sealed guess, ballot or juror's vote, and compares what the others are sent by every route but the one that sets a forgotten password. test/full_circle.py plays the largest round through the built server, and challenges every line of it.
+Who may see a circle, invitations, accounts, the book's contents, refusing a move from a stale screen, and everything on the page. The tests compare generated games with a model of the scoring, and generated challenges with a model of the juries, and try stale screens, races, lost replies, strangers and crashes. src/secrets.tests plays the whole server twice, with a different answer, sealed guess, ballot or juror's vote, and compares what the others are sent by every route but the one that sets a forgotten password. test/full_circle.py plays the largest round through the built server, looks up each of its words, and challenges every line of it.
 
 Nothing can check that a line is true, that a vote is honest, or that an accepted guess was close. A challenge only puts that to the players. Anyone can make an account, and addresses aren't confirmed, so a circle trusts whoever has its link. Every rule above is about accounts, and one person can have several. A vote shows only as a count, but in a small circle that can give a voter away.
 
 ## The code
-Start with src/round.stet, which is the game, and its parts: moves, absences, history, grid and secrecy. src/challenge.stet is one challenge, src/docket.stet has a round's challenges and what their rulings change, src/guess.stet scores a guess, and src/scores.stet adds the points up. src/state.stet has what's saved and the rules for every change, with src/fair_play.stet, src/fair_hearing.stet, src/juries.stet, src/namesakes.stet and src/sequence.stet, and src/access.stet says who may see it. The page is in site/src/, and share/ has what both sides use.
+Start with src/round.stet, which is the game, and its parts: moves, absences, history, grid and secrecy. src/challenge.stet is one challenge, src/docket.stet has a round's challenges and what their rulings change, src/guess.stet scores a guess, src/scores.stet adds the points up, and src/repeats.stet finds a word that has come up before. src/state.stet has what's saved and the rules for every change, with src/fair_play.stet, src/fair_hearing.stet, src/juries.stet, src/namesakes.stet, src/sequence.stet and src/word_index.stet, and src/access.stet says who may see it. The page is in site/src/, and share/ has what both sides use.
 
 The page uses Stet's look, icons, avatars, dialogs, toasts, relative times and data table. The grid of guesses is a plain table, since extra/data_table turns rows into cards on a phone or scrolls them, and has no row headings or cells that span columns. A circle's sections are links, and not widgets/tabs, so that each has an address.
 
