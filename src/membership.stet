@@ -90,19 +90,55 @@ export mutation replace_invitation(user: User, edit db: State, edit tx: Tx, circ
 }
 
 fn deal_in(edit db: State, member: Member, now: Moment) {
+  proved require member.reads_own_circle()
+  claim identical(db, State { ..old db, rounds: db.rounds })
+  claim if succeeds and (old db).is_valid() { db.is_valid() }
+  claim every key: (Text, Int) { fails or is_dealt_fairly(old db, db, key, member, none, now) }
+
   (number, found) = access.round_in_play(db, member) else return
   var round = copy found
   round.deal_in(member.id, now)
-  prove every guesser in found.guessers { round.guessers.has(guesser) }
-  prove round.lines.size == found.lines.size and round.adds_only_from(found, member.id)
   access.put_round(edit db, member, number, round, now)
 }
 
-fn deal_out(edit db: State, member: Member, player: Str, now: Moment) {
+fn deal_out(edit db: State, member: Member, player: Text, now: Moment) {
+  proved require member.reads_own_circle()
+  claim identical(db, State { ..old db, rounds: db.rounds })
+  claim if succeeds and (old db).is_valid() { db.is_valid() }
+  claim every key: (Text, Int) {
+    fails or is_dealt_fairly(old db, db, key, member, player, now)
+  }
+
   (number, found) = access.round_in_play(db, member) else return
   var round = copy found
   round.deal_out(player, now)
-  prove every guesser in found.guessers { guesser == player or round.guessers.has(guesser) }
-  prove round.lines.size == found.lines.size and round.adds_only_from(found, member.id)
   access.put_round(edit db, member, number, round, now)
+}
+
+// All that the store's rules need to know of a round once someone has come, or `leaver` has gone.
+// It keeps the round's own moves out of each route's proof.
+spec fn is_dealt_fairly(
+  before: State,
+  after: State,
+  key: (Text, Int),
+  member: Member,
+  leaver: Text?,
+  now: Moment,
+) -> Bool {
+  if identical(after.rounds.row(key), before.rounds.row(key)) { return true }
+  earlier = before.round_at(key) else return false
+  later = after.round_at(key) else return false
+  has_riddler = later.riddler != leaver and member.circle.has(later.riddler)
+  key.0 == member.circle_id
+    and later.continues(earlier)
+    and later.lines.size == earlier.lines.size
+    and later.has_accepted() == earlier.has_accepted()
+    and later.adds_only_from(earlier, member.id)
+    and (later.since == now or (later.stage == earlier.stage and later.since == earlier.since))
+    and (if has_riddler {
+      not later.stage.is_unsolved()
+    } else {
+      later.stage == :voting or later.stage.is_over()
+    })
+    and every guesser in earlier.guessers { guesser == leaver or later.guessers.has(guesser) }
 }
