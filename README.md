@@ -43,7 +43,7 @@ These hold for challenges. That each route hands on what the player sent, and th
 - The riddler can reply just once, while it's open. Each juror who is awaited can vote, and nobody is counted twice. Anyone it isn't waiting for can have it counted just when it's still open after 24 hours.
 - It has a ruling just when no juror is left to vote. It lapses if only the challenger voted, is upheld if more agree than disagree, and otherwise fails. It's never upheld unless someone besides the challenger agreed, and never fails unless someone disagreed.
 
-These hold for the server's reply about a word. Which words match, and how the page follows its box and words the note, are only tested.
+These hold for the server's reply about a word. Which words match, that a member always gets a reply, and how the page follows its box and words the note, are only tested.
 - Only a circle's member gets a reply. It only names an answer of that circle's finished rounds, or a guess on one of its grids, so it never has a sealed guess or the answer of a round that's in play.
 - Unless the box is blank, no such answer or guess is missed. An answer outranks any guess, and otherwise the newest riddle is named. A guess has the present name of whoever has the first such row.
 - Asking changes nothing, since a query can't save. That no move waits for a note, or is refused because of one, is only tested.
