@@ -32,3 +32,35 @@ README.md or NOTES.md allows each of these. I saw each happen, and it could hurt
 - **One vote can be a majority.** In a circle of six, Bo went on without three voters, and his guess earned its point by 1 of 1. A count of one also shows how that person voted.
 - **A second account can win the riddler's own round.** One joined by the link during line 1, guessed the answer, and earned 6 for itself and 2 for the riddler.
 - **Accounts have no limits.** One made 2,000 circles in a second.
+
+## 2027-01-09, at 9a662cc
+
+### What I tried
+This looked where the review above didn't. Its three bugs are still open.
+- Data from four older builds, with random play before and after each upgrade, and going back to each. Scores and grids were kept, every old word got a note, and a build that would drop data didn't start.
+- A saved file that was cut short, damaged, missing or reached through a link, and two servers on one folder. Each start was refused or had the latest move.
+- Password resets through a mail relay, a used link, and a link from before a change of password.
+- In Chromium: plain HTTP under a local name, eight tabs, a page left open over an upgrade, signing in over the riddler's screen, dialogs left open while others act, odd names, and a phone 320 px wide. In a scene, a page left open for two days.
+- A circle with 500 of the largest rounds and 2,500 open challenges. The five calls that I timed took under 40 ms each.
+
+I found no leaked secret, lost data, wrong total or crash. I couldn't try `stet deploy docker`, out/backup or the check that `--verify` adds, since this toolchain lacks their tools.
+
+### Bugs
+1. **"Go on without Di?" also puts out a player whom it didn't name.** In a live round, Bo guesses, Cy sits out and Di does nothing. After 3 minutes Bo presses "Go on without them", and is asked "Go on without Di?" Cy presses "Come back in", and two seconds later Bo presses "Go on".
+   - Right: Cy stays in, or Bo is asked again, since he only agreed to go on without Di.
+   - Seen: the dialog still names only Di, and both Di and Cy are made to sit out. Cy loses his guess and his vote on that line, so Bo's guess has no voter. Bo isn't warned.
+2. **More words are matched wrongly.** These are like bugs 2 and 3 above, with other characters. Ann locks in the first text, and Bo guesses the second.
+   - Right: "3·14" isn't "314", since a number's decimal point matters, and "≠" isn't "=". "Rubik´s cube", as it's often typed on a German keyboard, is "Rubik's cube", since neither accents nor punctuation matter. The same goes for "Hawaiʻi" and "Hawai'i", and for the two Ukrainian apostrophes in "м’яч" and "мʼяч".
+   - Seen: the first two pairs solve the riddle, and the last three are called wrong and go to a vote.
+3. **One invisible character gives a circle two Bos, and turns other players' text backwards.** With Bo in the circle, someone joins whose name is U+202E, the right-to-left override, followed by "oB". It takes a player who means to do it.
+   - Right: the name is refused, or shows as "oB". NOTES.md says that no two members have the same name, and that invisible characters don't make one different.
+   - Seen: the scores and the members both list "Bo" twice. Cy's screen says "txen pu si Bo", "1 enil no ,Bo" and "Waiting for yC dna Bo".
+
+### For the owner to decide
+README.md or NOTES.md allows each of these, or is silent. I saw each happen, and it could hurt a player.
+- **Someone who has left can put their words in a member's mouth.** Bo challenged with the reason "Ann is a cheat", left, and changed his name to Cy. Di then saw "Cy says that line 1 is untrue", with that as "Cy's reason", and Bo's guess got the note "Cy guessed that in riddle 1."
+- **The last member to leave loses the riddle book for good, and is told otherwise.** The dialog says "You'll need an invitation to come back", but the invitation then stops working.
+- **A riddler can be ruled against unheard.** Ann's list of circles didn't mention the challenge, and the jury finished while she was typing her reply. The next riddle had begun, so the challenge just left her play screen, and her 2 became −3 with no word of why.
+- **The riddle book doesn't say that it's your move.** A live round began while Di was reading it, and neither the page nor its title changed, though her 3 minutes were running.
+- **Marks between digits are dropped,** apart from those that NOTES.md lists. So "21" solves the score "2-1", "511" solves 5'11", and "11/2" solves "1 1/2". A slash is always kept, so "ACDC" doesn't solve "AC/DC".
+- **A name or a line can look blank.** One zero-width space is taken as either, so the board can wait for someone with no name.
