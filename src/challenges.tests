@@ -288,6 +288,59 @@ test "a juror keeps their place if the others go on without them as the next rid
   })
 }
 
+// Ed has joined too, and Bo has solved Ann's towel on line 1. So Bo has 6 and Ann 2.
+fn party_of_five() -> (Party, TestClient) {
+  friends = towel_party()
+  ed = invited(friends.ann, friends.id, "Ed")
+  play_line(friends, ["towel", "", ""])
+  send_guess(ed, friends.id, "")
+  (friends, ed)
+}
+
+// Bo riddles, and goes on without everyone but Cy.
+fn leave_all_but_cy_behind(friends: Party) {
+  Party { id, bo, cy, .. } = friends
+  bo.send(Server.rounds.start(id, riddle))
+  send_guess(cy, id, "")
+  wait(3m)
+  bo.send(Server.rounds.move_on(turn_of(bo, id)))
+}
+
+test "two friends can't get a quick ruling by going on without the others first" {
+  play(() => {
+    (friends, ed) = party_of_five()
+    Party { id, bo, cy, di, .. } = friends
+    leave_all_but_cy_behind(friends)
+    kill()
+    start([])
+    first_line = send_challenge(bo, id, :line(1))
+    expect agree(cy, first_line) is none and awaited(bo, id) == ["Di Ed"]
+    for juror in [copy di, copy ed] {
+      expect juror.send(Server.circles.mine())[0].is_awaited_juror
+      expect juror.send(Server.hearings.open(id))[0].is_my_move
+    }
+
+    expect disagree(di, first_line) is none
+    expect disagree(ed, first_line) == Ruling { outcome: :failed, agreed: 2, voted: 4 }
+    expect totals(bo, id) == "Bo 5, Ann 2, Cy 0, Di 0, Ed 0"
+    expect bo.send(Server.circles.details(id)).players.map(it => it.is_playing)
+      == [false, true, true, false, false]
+  })
+}
+
+test "someone who was made to sit out can challenge, and someone who chose to is left off" {
+  play(() => {
+    (friends, ed) = party_of_five()
+    Party { id, bo, cy, di, .. } = friends
+    ed.send(Server.membership.set_playing(id, false))
+    leave_all_but_cy_behind(friends)
+    first_line = send_challenge(di, id, :line(1))
+    expect awaited(di, id) == ["Bo Cy"]
+    expect agree(bo, first_line) is none and disagree(cy, first_line) == upheld(2, 3)
+    expect totals(bo, id) == "Bo 6, Cy 0, Di 0, Ed 0, Ann -3"
+  })
+}
+
 test "a challenge goes on without its riddler or its challenger, and across a restart" {
   play(() => {
     Party { id, ann, bo, cy, di } = towel_party()
