@@ -26,7 +26,7 @@ export mutation make(
   member = access.member(db, user, circle_id)
   round = access.round(db, member, number)
   var docket = access.docket(db, member, number)
-  docket.add(round, member.id, target, reason, member.circle.playing(), now)
+  docket.add(round, member.id, target, reason, member.circle.jury_pool(), now)
   proof state.making_is_fair(
     member.circle,
     round,

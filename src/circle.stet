@@ -10,6 +10,12 @@ pub type CircleName = Text
 // A member who isn't playing can watch, and nobody waits for them.
 pub data Seat { player: Text, is_playing: Bool = true }
 
+pub fn Seat.may_judge(self) -> Bool {
+  claim if @is_playing { result }
+
+  @is_playing
+}
+
 // The seats are in the order that people joined.
 pub data Circle { name: CircleName, invitation: Text, seats: List<Seat> }
   where seats.size <= max_members
@@ -30,6 +36,20 @@ pub fn Circle.playing(self) -> List<Text> {
   }
 
   @seats.filter(seat => seat.is_playing).map(seat => seat.player)
+}
+
+// Whether new juries have this member on them, unless they have a stake.
+pub fn Circle.may_judge(self, player: Str) -> Bool {
+  @seats.any(seat => seat.player == player and seat.may_judge())
+}
+
+pub fn Circle.jury_pool(self) -> List<Text> {
+  claim every player: Text { result.has(player) == @may_judge(player) }
+  claim every seat in @seats {
+    if seat.may_judge() { result.has(seat.player) }
+  }
+
+  @seats.filter(seat => seat.may_judge()).map(seat => seat.player)
 }
 
 pub fn Circle.add(edit self, player: Str) {

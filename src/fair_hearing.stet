@@ -23,19 +23,19 @@ pub fn Step.is_in_time(self, now: Moment) -> Bool {
 }
 
 // A new jury has nobody whose riddle or near miss it is, and `Challenge.continues` adds nobody. It
-// has everyone else who is playing, unless they may have made the same guess.
+// has everyone else who may judge, unless they may have made the same guess.
 pub fn Step.has_a_fair_jury(self) -> Bool {
   if @earlier is not none { return true }
   round = @round else return false
   (challenger, target) = (@later.challenger, @later.target)
-  @circle.is_playing(challenger)
+  @circle.may_judge(challenger)
     and not is_their_own(round, target, challenger)
     and @later.awaited.all(
-      juror => @circle.is_playing(juror) and not is_their_own(round, target, juror)
+      juror => @circle.may_judge(juror) and not is_their_own(round, target, juror)
     )
     and @circle.seats.all(seat => {
       is_on_it = seat.player == challenger or @later.awaited.has(seat.player)
-      is_on_it or not seat.is_playing or may_be_their_own(round, target, seat.player)
+      is_on_it or not seat.may_judge() or may_be_their_own(round, target, seat.player)
     })
 }
 

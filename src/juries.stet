@@ -27,6 +27,18 @@ fn all_steps(before: State, after: State, rule: fn(Step) -> Bool) -> Bool {
   })
 }
 
+// Short of removing them, nothing that `player` does keeps another member off new juries, or puts
+// them back on.
+fn judges_by_own_choice(before: State, after: State, player: Str) -> Bool {
+  after.circles.all_changes(before.circles, (_, earlier, later) => {
+    was = earlier else return true
+    circle = later else return true
+    circle.seats.all(
+      seat => seat.player == player or circle.may_judge(seat.player) == was.may_judge(seat.player)
+    )
+  })
+}
+
 // Whoever chooses to sit out, leaves or is removed is off every jury by the end of the same change.
 fn leavers_are_excused(before: State, after: State, player: Str) -> Bool {
   after.circles.all_changes(before.circles, (id, earlier, later) => {

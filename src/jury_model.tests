@@ -29,7 +29,14 @@ type Step =
 
 data Case { challenger: Who, about: Part, hour: Int, late: List<Who>, ayes: Int = 1, noes: Int = 0 }
 
-data Model { hour: Int = 0, away: List<Who> = [], cases: List<Case> = [], is_newest: Bool = true }
+// `away` has everyone who is sitting out, and `by_choice` those of them who chose to.
+data Model {
+  hour: Int = 0,
+  away: List<Who> = [],
+  by_choice: List<Who> = [],
+  cases: List<Case> = [],
+  is_newest: Bool = true,
+}
 
 fn Case.has_lapsed(self) -> Bool { @late.is_empty() and @ayes + @noes == 1 }
 
@@ -40,8 +47,9 @@ fn Case.has_failed(self) -> Bool { @late.is_empty() and @ayes <= @noes }
 fn Model.newest(self, about: Part) -> Int? { @cases.find_last_where(it => it.about == about) }
 
 fn Model.challenge(edit self, who: Who, about: Part) -> Bool {
-  jury =
-    Who.all.filter(it => it != :ann and not @away.has(it) and not (about == :mop and it == :cy))
+  jury = Who.all.filter(
+    it => it != :ann and not @by_choice.has(it) and not (about == :mop and it == :cy)
+  )
   is_taken = @cases.any(it => it.about == about and not it.has_lapsed())
   if @hour >= 48 or is_taken or not jury.has(who) or jury.size < 2 { return false }
   @cases.push(Case { challenger: who, about, hour: @hour, late: jury.filter(it => it != who) })
@@ -129,6 +137,7 @@ fn take_step(edit model: Model, id: Str, players: [TestClient], step: Step) {
     :sit_out(who) => {
       players[Int(who)].send(Server.membership.set_playing(id, false))
       model.away.push(who)
+      model.by_choice.push(who)
       for edit case in model.cases { case.late.retain(it => it != who) }
     }
     :leave_behind(who) => {
@@ -141,6 +150,7 @@ fn take_step(edit model: Model, id: Str, players: [TestClient], step: Step) {
     :come_back(who) => {
       players[Int(who)].send(Server.membership.set_playing(id, true))
       model.away.retain(it => it != who)
+      model.by_choice.retain(it => it != who)
     }
     :thirteen_hours => {
       wait(13h)

@@ -167,6 +167,10 @@ pub State is saved_state.Stored {
     kept_full_time = tx.keeps_rule("each step gets its full time", full_time)
     proved require kept_full_time
 
+    own_choice = judges_by_own_choice(before, after, tx.user_id)
+    kept_own_choice = tx.keeps_rule("only a member decides whether they're on juries", own_choice)
+    proved require kept_own_choice
+
     members_judge = dockets.all_changes(before.dockets, (key, _, _) => {
       before.circles.get(key.0)?.has(tx.user_id) == true
     })
@@ -182,7 +186,7 @@ pub State is saved_state.Stored {
     tx.guard_rule("a round is only challenged for two days after it ends", in_time)
 
     fair_jury = all_steps(before, after, step => step.has_a_fair_jury())
-    tx.guard_rule("a jury is all who play and have no stake", fair_jury)
+    tx.guard_rule("a jury is all who may judge and have no stake", fair_jury)
 
     own_word = all_steps(before, after, step => step.speaks_only_for(tx.user_id))
     tx.guard_rule("nobody challenges, replies or judges for someone else", own_word)

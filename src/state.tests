@@ -308,7 +308,7 @@ test "a round is only challenged for two days after it ends" {
   expect broken_by_making("cy", by_cy(jury), round: towel()) == rule
 }
 
-test "a jury is all who play and have no stake" {
+test "a jury is all who may judge and have no stake" {
   expect broken_by_making("cy", by_cy(["cy", "di"], target: :near_miss)) is none
   unfair = each(
     by_cy(jury, target: :near_miss),
@@ -318,7 +318,8 @@ test "a jury is all who play and have no stake" {
     Challenge("bo", :near_miss, "I was lucky.", jury, start),
   )
 
-  expect broken_by_making(unfair.challenger, unfair) == "a jury is all who play and have no stake"
+  expect broken_by_making(unfair.challenger, unfair)
+    == "a jury is all who may judge and have no stake"
 }
 
 test "nobody challenges, replies or judges for someone else" {
@@ -329,7 +330,7 @@ test "nobody challenges, replies or judges for someone else" {
   expect broken_by_saving("di", [voted]) is none and broken_by_saving("ann", [replied]) is none
   expect broken_by_saving("bo", [each(voted, replied)]) == rule
   expect broken_by_making("bo", by_cy(jury)) == rule and broken_by_making("cy", replied) == rule
-  expect broken_by_making("cy", voted) == "a jury is all who play and have no stake"
+  expect broken_by_making("cy", voted) == "a jury is all who may judge and have no stake"
 }
 
 test "a challenge can't be swapped for another, or be withdrawn" {
