@@ -1,9 +1,7 @@
 # Notes
 
 ## Open questions about the spec
-- **Should someone who was made to sit out be on new juries too?** The ticket says that those are
-  chosen as before, so they aren't. Two friends can therefore still get a quick ruling by going on
-  without everyone else first, and only then challenging.
+None.
 
 ## Rules that must always hold
 Who may see and do what:
@@ -41,6 +39,7 @@ Challenges:
 - No challenge is upheld on one person's word.
 - No juror loses their vote before the challenge is a day old, unless they choose to go or are
   removed.
+- Going on without someone never keeps them off a jury, whether it's before the challenge or after.
 - Nobody sees how a challenge's vote is going until its ruling, and then only the count.
 - No challenge, reply or juror's vote is edited or withdrawn, or made in someone else's name.
 
@@ -110,14 +109,16 @@ Challenges:
   play goes on meanwhile.
 - The challenger gives a reason, and the riddler can reply once while it's open. Each is up to 140
   characters, and can't be blank.
-- The jury is everyone who is playing when the challenge is made, apart from that round's riddler
-  and, for a near miss, everyone who made that guess. Nobody is added later.
+- The jury is everyone who is playing or was made to sit out when the challenge is made, apart from
+  that round's riddler and, for a near miss, everyone who made that guess. Nobody is added later.
+- Someone who chose to sit out is left off new juries. So is someone who has been sitting out since
+  before the app recorded why, though they stay on any jury that they were on.
 - The challenger has to be on the jury, with at least one other, and counts as agreeing. Each other
   juror agrees or disagrees, once.
 - A juror who chooses to sit out, leaves or is removed is off the jury for good, though a vote that
   they've handed in counts. The challenge goes on if its challenger or the riddler goes.
 - A juror who is made to sit out keeps their place on every jury, is told that it's their move, and
-  can vote without coming back in. Voting doesn't bring them back in.
+  can vote or challenge without coming back in. Neither brings them back in.
 - The ruling comes as soon as no juror is left to vote. From 24 hours after the challenge was made,
   whatever the pace, any member whom it isn't waiting for can have it counted without the late.
   Until then a late vote counts. Nobody is made to sit out.

@@ -36,9 +36,10 @@ Rounds:
 Challenges:
 - Only a circle's members can change its challenges. Nobody challenges or votes in someone else's name, and only the riddler replies.
 - No request can edit or withdraw a challenge, a reply or a juror's vote, add someone to a jury, or change a challenge that has its ruling.
-- A challenge is only made in the 48 hours after its round ends. Its jurors are all playing when it's made. They never include the riddler or, for a near miss, anyone whose guess was accepted.
-- Until a challenge is a day old, nobody can take away another's vote, except by removing them from the circle. Making a juror sit out doesn't. That such a juror's own later moves leave them on the jury is only tested.
-- A juror who leaves, is removed or chooses to sit out is off every jury at once. For one who had already been made to sit out, that choice is only tested.
+- A challenge is only made in the 48 hours after its round ends. None of its jurors has chosen to sit out. They never include the riddler or, for a near miss, anyone whose guess was accepted.
+- Until a challenge is a day old, nobody can take away another's vote, except by removing them from the circle. Making a juror sit out doesn't, and nor does any move of their own but leaving or choosing to sit out.
+- Nobody can keep another member off new juries, except by removing them. So someone who was made to sit out is on them, just as if they were playing.
+- A juror who leaves, is removed or chooses to sit out is off every jury at once. For one who has been sitting out since before the app recorded why, that choice isn't proved.
 
 ### Playing a round
 A line's guessers are those who are playing it, and not any who have gone or been left behind.
@@ -57,7 +58,7 @@ A line's guessers are those who are playing it, and not any who have gone or bee
 ### Judging a challenge
 - Making a challenge, replying, voting and having it counted change no round, and make nobody sit out. Going on without someone in a round changes no challenge.
 - A member can challenge a line or the accepted near miss just when it's in time, any earlier challenge to it has lapsed, and they and at least one other are on its jury.
-- The jury is everyone who is playing, apart from the riddler and, for a near miss, those who made it. That it includes those who guessed something else on the near miss's line is only tested.
+- The jury is everyone who is playing or was made to sit out, apart from the riddler and, for a near miss, those who made it. That it includes those who guessed something else on the near miss's line is only tested.
 - The riddler can reply just once, while it's open. Each juror who is awaited can vote, and nobody is counted twice. After 24 hours, and no sooner, any member whom it isn't waiting for can have it counted.
 - It has a ruling just when no juror is left to vote. It lapses if only the challenger voted. Otherwise it's upheld if more agree than disagree, counting the challenger, and fails if not. So it's never upheld unless someone else agreed, and never fails unless someone disagreed.
 
@@ -97,5 +98,5 @@ Stet's pages are experimental.
 For a hosting service, run `stet release --verify --target x86_64-linux-gnu` and then `stet deploy docker`, which adds a Dockerfile and out/backup. Ship everything in out/, and give it these settings. `stet doc DEPLOY BACKUPS` has the rest.
 - HOST=0.0.0.0 serves other machines, and PORT is 8080 by default. HOSTS lists the names that people call it by, separated by commas, such as riddles.example.com or a router's nas.lan or nas.fritz.box. The server refuses any other, apart from an address or a local name such as localhost.
 - STET_BEHIND_PROXY=https says that a proxy in front of it handles TLS. With no proxy, as on a local network, set it to `none`. Passwords and cookies then travel unencrypted.
-- DATA is the folder that it saves in, which has to be on a disk that lasts. After the first start, set DATA_THERE=1, so that it won't start empty if that disk is missing. Back it up with `out/backup --from FOLDER --to NEW_FOLDER`, and never with cp. Once a round has been challenged, a build from before challenges won't start on that data unless it's told to drop them.
+- DATA is the folder that it saves in, which has to be on a disk that lasts. After the first start, set DATA_THERE=1, so that it won't start empty if that disk is missing. Back it up with `out/backup --from FOLDER --to NEW_FOLDER`, and never with cp. Once a round has been challenged, a build from before challenges won't start on that data unless it's told to drop them. Nor will a build from before it recorded who was made to sit out, once someone has been.
 - Mail is optional, and is only for forgotten passwords, which can't be reset without it. SMTP is the mail relay's HOST:PORT, and SMTP_LOGIN is user:password@HOST if it needs a login. MAIL_FROM is the sender's address, and SITE_URL is where a mail's links lead.

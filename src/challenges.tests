@@ -136,7 +136,7 @@ test "a near miss is challenged once its round is over, and not by whoever made 
   })
 }
 
-test "nobody who made the near miss is on its jury, and nor is anyone who is sitting out" {
+test "nobody who made the near miss is on its jury, and nor is anyone who chose to sit out" {
   play(() => {
     friends = party()
     Party { id, ann, bo, cy, di } = friends
@@ -255,18 +255,18 @@ test "the last juror's going brings the ruling, in each round that's been challe
   })
 }
 
-test "a juror who is made to sit out stays on every jury when another goes, but joins no new one" {
+test "a juror who is made to sit out stays on every jury when another goes, and is on new ones" {
   play(() => {
     friends = mop_party()
     Party { id, ann, bo, cy, di } = friends
     (first, second) = (send_challenge(bo, id, :line(1)), send_challenge(bo, id, :line(2)))
     leave_cy_behind(friends)
     _ = send_challenge(bo, id, :line(3))
-    expect awaited(ann, id) == ["Cy Di", "Cy Di", "Di"]
-    expect send_challenge(cy, id, :line(4)) fails e and e.message.contains("You're sitting out")
+    _ = send_challenge(cy, id, :line(4))
+    expect awaited(ann, id) == ["Cy Di", "Cy Di", "Cy Di", "Bo Di"]
 
     di.send(each(Server.membership.set_playing(id, false), Server.membership.leave(id)))
-    expect awaited(ann, id) == ["Cy", "Cy"] and agree(cy, first) == upheld(2, 2)
+    expect awaited(ann, id) == ["Cy", "Cy", "Cy", "Bo"] and agree(cy, first) == upheld(2, 2)
     expect ann.send(Server.circles.details(id)).players
       .any(it => it.name == "Cy" and not it.is_playing)
 

@@ -7,14 +7,11 @@ pub type CircleName = Text
   where not unicode.trim(it).is_empty() and it.char_count() <= 40,
     "Enter a name of up to 40 characters."
 
-// A member who isn't playing can watch, and nobody waits for them.
-pub data Seat { player: Text, is_playing: Bool = true }
+// A member who isn't playing can watch, and no round waits for them. They chose that, unless
+// `is_left_behind` says that the others went on without them.
+pub data Seat { player: Text, is_playing: Bool = true, is_left_behind: Bool = false }
 
-pub fn Seat.may_judge(self) -> Bool {
-  claim if @is_playing { result }
-
-  @is_playing
-}
+pub fn Seat.may_judge(self) -> Bool { @is_playing or @is_left_behind }
 
 // The seats are in the order that people joined.
 pub data Circle { name: CircleName, invitation: Text, seats: List<Seat> }
@@ -70,26 +67,43 @@ pub fn Circle.remove(edit self, player: Str) {
   @seats.retain(seat => seat.player != player)
 }
 
+// This is a player's own choice.
 pub fn Circle.set_playing(edit self, player: Str, is_playing: Bool) {
   // No other seat changes.
   claim @seats.size == old @seats.size
   claim every i, seat in old @seats {
-    @seats[i] == if seat.player == player { Seat { ..seat, is_playing } } else { seat }
+    @seats[i]
+      == if seat.player == player {
+        Seat { ..seat, is_playing, is_left_behind: false }
+      } else {
+        seat
+      }
   }
 
   for edit seat in @seats {
-    if seat.player == player { seat.is_playing = is_playing }
+    if seat.player == player { seat = Seat { ..seat, is_playing, is_left_behind: false } }
   }
 }
 
-pub fn Circle.sit_out(edit self, players: [Text]) {
-  // No other seat changes.
+// Makes these players sit out.
+pub fn Circle.leave_behind(edit self, players: [Text]) {
+  // No other seat changes, and nor does who may judge.
   claim @seats.size == old @seats.size
-  claim every i, seat in old @seats {
-    @seats[i] == if players.has(seat.player) { Seat { ..seat, is_playing: false } } else { seat }
+  claim every i, was in old @seats {
+    @seats[i].player == was.player
+      and @seats[i].is_playing == (was.is_playing and not players.has(was.player))
+      and @seats[i].may_judge() == was.may_judge()
+      and (players.has(was.player) or @seats[i] == was)
+  }
+
+  claim every player: Text {
+    @has(player) == old @has(player) and @may_judge(player) == old @may_judge(player)
   }
 
   for edit seat in @seats {
-    if players.has(seat.player) { seat.is_playing = false }
+    if seat.is_playing and players.has(seat.player) {
+      seat.is_playing = false
+      seat.is_left_behind = true
+    }
   }
 }

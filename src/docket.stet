@@ -12,7 +12,7 @@ pub data Docket { challenges: List<Challenge> = [] }
 
 pub Docket is store.Row
 
-// Makes a challenge. `players` are the circle's members who are playing.
+// Makes a challenge. `players` are the circle's members who may judge.
 pub fn Docket.add(
   edit self,
   round: Round,
@@ -67,7 +67,7 @@ pub fn Docket.add(
   @challenges.push(Challenge(player, target, reason, jury, now))
 }
 
-// Why a player can't challenge this, whoever is playing.
+// Why a player can't challenge this, whoever may judge.
 fn Docket.objection(self, round: Round, player: Str, target: Target, now: Moment) -> Text? {
   if not round.stage.is_over() { return "A round can't be challenged while it's in play." }
   if now >= closing_time(round) { return "A round can only be challenged for two days." }
@@ -81,7 +81,7 @@ fn Docket.objection(self, round: Round, player: Str, target: Target, now: Moment
   none
 }
 
-// What a player can challenge, once they and a second juror are playing.
+// What a player can challenge, once they and a second juror may judge.
 pub fn Docket.targets_for(self, round: Round, player: Str, now: Moment) -> List<Target> {
   targets = List.filled_by(round.lines.size, i => Target.line(i + 1)) + [Target.near_miss]
   targets.filter(target => @objection(round, player, target, now) is none)

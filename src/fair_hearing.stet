@@ -73,5 +73,5 @@ pub fn Step.drops_only_those_who_go(self, player: Str, now: Moment) -> Bool {
 
 // Whether `player`'s change leaves a juror out of the circle, or sitting out by their own doing.
 pub fn has_given_up_their_vote(circle: Circle, juror: Str, player: Str) -> Bool {
-  not circle.has(juror) or (juror == player and not circle.is_playing(juror))
+  not circle.has(juror) or (juror == player and not circle.may_judge(juror))
 }

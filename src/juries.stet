@@ -55,6 +55,6 @@ fn leavers_are_excused(before: State, after: State, player: Str) -> Bool {
 // Whether `player`'s change takes a juror out of the circle, or is that juror's own sitting out.
 fn goes(earlier: Circle?, later: Circle?, juror: Str, player: Str) -> Bool {
   is_out = earlier?.has(juror) == true and later?.has(juror) != true
-  sits_out = earlier?.is_playing(juror) == true and later?.is_playing(juror) != true
+  sits_out = earlier?.may_judge(juror) == true and later?.may_judge(juror) != true
   is_out or (sits_out and juror == player)
 }

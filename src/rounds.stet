@@ -53,14 +53,56 @@ export mutation reveal_answer(user: User, edit db: State, now: Now, turn: Turn) 
 }
 
 // Those who were late sit out from now on, so that the next step doesn't wait for them too. They
-// keep their place on every jury.
+// keep their place on every jury, and are on new ones.
 export mutation move_on(user: User, edit db: State, now: Now, turn: Turn) {
   claim identical(db.dockets, (old db).dockets)
 
   member = access.member(db, user, turn.circle_id)
+  late = drop_the_late(edit db, member, turn, now)
+  _ = db.circles.update(member.circle_id, circle => circle.leave_behind(late))
+}
+
+fn drop_the_late(edit db: State, member: Member, turn: Turn, now: Moment) -> List<Text> {
+  proved require member.reads_own_circle()
+  claim identical(db, State { ..old db, rounds: db.rounds })
+  claim if succeeds and (old db).is_valid() { db.is_valid() }
+  claim if succeeds {
+    every key: (Text, Int) { has_gone_on_fairly(old db, db, key, member, result, now) }
+  }
+
   var late = List<Text>()
   play(edit db, member, turn, now, (edit round) => { late = round.move_on(member.id, now) })
-  _ = db.circles.update(member.circle_id, circle => circle.sit_out(late))
+  late
+}
+
+// All that the store's rules need to know of a round once it has gone on without `late`. It keeps
+// the round's own moves out of the route's proof.
+spec fn has_gone_on_fairly(
+  before: State,
+  after: State,
+  key: (Text, Int),
+  member: Member,
+  late: [Text],
+  now: Moment,
+) -> Bool {
+  if identical(after.rounds.row(key), before.rounds.row(key)) { return true }
+  earlier = before.round_at(key) else return false
+  later = after.round_at(key) else return false
+  has_riddler = member.circle.has(later.riddler)
+  key.0 == member.circle_id
+    and now >= earlier.deadline()
+    and late == earlier.awaited()
+    and later.continues(earlier)
+    and later.lines.size == earlier.lines.size
+    and later.has_accepted() == earlier.has_accepted()
+    and later.adds_only_from(earlier, member.id)
+    and (later.since == now or (later.stage == earlier.stage and later.since == earlier.since))
+    and (if has_riddler {
+      not later.stage.is_unsolved() or late.has(later.riddler)
+    } else {
+      later.stage == :voting or later.stage.is_over()
+    })
+    and every guesser in earlier.guessers { late.has(guesser) or later.guessers.has(guesser) }
 }
 
 fn play(

@@ -125,25 +125,33 @@ test "nobody who is playing is left out of a line" {
   expect broken_by("di", current => put_round(edit current, dropped)) == rule
 }
 
+// Has Di sit out, by her own choice or by `user_id`'s.
+fn seat_di_out(edit current: State, user_id: Str) {
+  _ = current.circles.update("1", circle => {
+    if user_id == "di" { circle.set_playing("di", false) } else { circle.leave_behind(["di"]) }
+  })
+}
+
 // Has Di sit out, and stops waiting for her.
-fn bench_di(edit current: State, round: Round) {
+fn bench_di(edit current: State, user_id: Str, round: Round) {
   var without_di = copy round
   without_di.deal_out("di", start)
   put_round(edit current, without_di)
-  _ = current.circles.update("1", circle => circle.set_playing("di", false))
+  seat_di_out(edit current, user_id)
 }
 
 test "a guesser is only dropped if they go or are late" {
   rule = "a guesser is only dropped if they go or are late"
-  expect broken_by("di", current => bench_di(edit current, towel())) is none
-  expect broken_by("bo", current => bench_di(edit current, towel()), now: start + 3m) is none
-  expect broken_by("bo", current => bench_di(edit current, towel()), now: start + 179s) == rule
+  expect broken_by("di", current => bench_di(edit current, "di", towel())) is none
+  expect broken_by("bo", current => bench_di(edit current, "bo", towel()), now: start + 3m) is none
+  expect broken_by("bo", current => bench_di(edit current, "bo", towel()), now: start + 179s)
+    == rule
 
   var guessed = towel()
   guessed.guess("di", "sponge", start)
   expect broken_by(
     "bo",
-    current => bench_di(edit current, guessed),
+    current => bench_di(edit current, "bo", guessed),
     round: guessed,
     now: start + 3m,
   ) == rule
@@ -360,7 +368,7 @@ fn without_di() -> Challenge {
 // Returns the rule that `user_id` would break by having Di sit out, with this challenge.
 fn broken_by_benching(user_id: Str, challenge: Challenge) -> Text? {
   broken_in(under_challenge(), user_id, current => {
-    _ = current.circles.update("1", circle => circle.set_playing("di", false))
+    seat_di_out(edit current, user_id)
     put_docket(edit current, [challenge])
   })
 }
@@ -371,6 +379,41 @@ test "a juror who sits out only loses their vote if that's their own choice" {
   expect broken_by_benching("bo", by_cy(jury)) is none
   expect broken_by_benching(each("ann", "bo"), without_di()) == rule
   expect broken_by_saving("di", [without_di()]) == rule
+}
+
+// Di has been made to sit out by Bo, or has chosen to.
+fn with_di_out(user_id: Str, challenges: [Challenge]) -> State {
+  var current = under_challenge()
+  seat_di_out(edit current, user_id)
+  put_docket(edit current, challenges)
+  current
+}
+
+test "only a member decides whether they're on juries" {
+  is_playing = each(false, true)
+  before = with_di_out(if is_playing { "di" } else { "bo" }, [])
+  (user_id, rule): (Text, Text?) =
+    each(("di", none), ("ann", "only a member decides whether they're on juries"))
+  expect broken_in(before, user_id, current => {
+    _ = current.circles.update("1", circle => circle.set_playing("di", is_playing))
+  }) == rule
+}
+
+test "a new jury has someone who was made to sit out, and nobody who chose to" {
+  (user_id, has_di) = (each("bo", "di"), each(false, true))
+  challenge = by_cy(if has_di { jury } else { ["bo", "cy"] })
+  is_fair = has_di == (user_id == "bo")
+  rule: Text? = if is_fair { none } else { "a jury is all who may judge and have no stake" }
+  expect broken_in(with_di_out(user_id, []), "cy", current => put_docket(edit current, [challenge]))
+    == rule
+}
+
+test "a juror who was made to sit out only loses their vote by then choosing to" {
+  before = with_di_out("bo", [by_cy(jury)])
+  expect broken_in(before, "di", current => put_docket(edit current, [without_di()]))
+    == "a juror is only dropped if they go or are late"
+  expect broken_in(before, "di", current => seat_di_out(edit current, "di"))
+    == "no jury waits for someone who has gone"
 }
 
 test "no jury waits for someone who has gone" {

@@ -27,7 +27,7 @@ pub view Steps() {
     </li>
     <li class="challenges">
       <strong>"Challenge a riddle"</strong>
-      "For two days after a round, you can challenge a line as untrue, or a near miss as too far off. The riddler can reply once. Everyone else who is playing votes in secret, but nobody on their own near miss, and after a day it can be counted without the late. If most who vote agree, the riddler gets {riddler_points_if_upheld} for the round, and an overturned near miss earns as a wrong guess. If not, you lose {cost_of_failed_challenge}. If nobody else votes, it lapses and costs nothing."
+      "For two days after a round, you can challenge a line as untrue, or a near miss as too far off. The riddler can reply once. Everyone else votes in secret, unless they've chosen to sit out or it's their own near miss, and after a day it can be counted without the late. If most who vote agree, the riddler gets {riddler_points_if_upheld} for the round, and an overturned near miss earns as a wrong guess. If not, you lose {cost_of_failed_challenge}. If nobody else votes, it lapses and costs nothing."
     </li>
   </ol>
 }
