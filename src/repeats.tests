@@ -3,12 +3,12 @@ import calls { Edit }
 import server/scenarios { TestClient, anonymous, kill, start }
 import ./account { UserName, joined }
 import ./challenges { agree, mop_party, send_challenge, sponge_party }
-import ./circles { Party, id_of, invitation }
+import ./circles { Party, id_of, invitation, party }
 import ./guess { Phrase }
 import ./main { play }
 import ./membership
 import ./round { Riddle, riddle }
-import ./rounds { send_guess, send_votes, turn_of }
+import ./rounds { board_of, play_line, send_guess, send_votes, turn_of }
 
 with scenarios
 
@@ -132,5 +132,43 @@ test "odd words match as a guess would, and a blank box matches nothing" {
     }
 
     expect note(ann, id, "towel" + "!".repeat(60)) == :answer(1)
+  })
+}
+
+// ## Which words match
+
+// Ann locks in `answer`, Bo guesses `typed`, and the others pass.
+fn party_guessing(answer: Phrase, typed: Str) -> Party {
+  friends = party()
+  send_riddle(friends.ann, friends.id, answer)
+  play_line(friends, [typed, "", ""])
+  friends
+}
+
+test "a different number goes to a vote, and its note says that it was a guess" {
+  (answer, typed): (Phrase, Text) = each(
+    ("-£5", "£5"),
+    ("１．５", "１５"),
+    ("－４０", "４０"),
+    ("１０：３０", "１０３０"),
+    ("۱.۵", "۱۵"),
+    ("3·14", "314"),
+  )
+
+  play(() => {
+    friends = party_guessing(answer, typed)
+    Party { id, ann, cy, .. } = friends
+    expect board_of(ann, id).turn.stage == :voting
+    play_line(friends, [], [1])
+    call_off(ann, id)
+    expect note(cy, id, typed) == :guess("Bo", 1) and note(cy, id, answer) == :answer(1)
+  })
+}
+
+test "the same number solves the riddle" {
+  (answer, typed): (Phrase, Text) = each(("1,000", "1000"), ("Catch-22", "catch 22"))
+  play(() => {
+    Party { id, ann, .. } = party_guessing(answer, typed)
+    expect board_of(ann, id).turn.stage == :solved
   })
 }
