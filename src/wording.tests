@@ -82,9 +82,66 @@ test "two numbers are the same just when they're equal, however they're written"
   }
 }
 
+// Rewrites the digits 0 to 9 in `text`.
+fn in_digits(digits: [Char], text: Str) -> Text {
+  var written = ""
+  for c in text.chars {
+    written.push_char(if c.to_digit(10) is some(n) { digits[n] } else { c })
+  }
+
+  written
+}
+
+test "in every script's digits, and however its marks are typed, a number matches only itself" {
+  // Each list has the ways to write one number.
+  numbers: List<List<Text>> = [
+    ["15", "15.", "(15)"],
+    ["-15", "‐15", "‑15", "‒15", "–15", "−15", "－15", "﹣15"],
+    [
+      "1.5", "1,5", "1．5", "1﹒5", "1·5", "1٫5", "1・5", "1･5", "1。5", "1｡5", "1۔5", "1，5",
+      "1﹐5", "1،5",
+    ],
+    ["-1.5", "－1．5"],
+    ["1:5", "1：5", "1﹕5"],
+    [".15", "．15", "·15"],
+    ["-.15", "－．15"],
+    ["1500", "1,500", "1，500"],
+    ["1.500", "1·500"],
+  ]
+
+  for digits in all_with("Nd").chunks(10) {
+    for i, ways in numbers {
+      for j, others in numbers {
+        for way in ways {
+          expect is_same(in_digits(digits, way), in_digits(digits, others[0])) == (i == j)
+        }
+      }
+    }
+  }
+}
+
+test "beside any currency sign, an amount matches only itself" {
+  forms = each(
+    ["$15", "-$15", "$1.5", "-$1.5", "$.15", "-$.15"],
+    ["$ 15", "−$ 15", "$ 1,5", "－$ 1,5", "$ .15", "-$ .15"],
+    ["US$15", "-US$15", "US$1.5", "-US$1.5", "US$.15", "-US$.15"],
+    ["$15", "$-15", "$1.5", "$-1.5", "$.15", "$-.15"],
+    ["15$", "-15$", "1.5$", "-1.5$", ".15$", "-.15$"],
+  )
+
+  for sign in all_with("Sc") {
+    amounts = forms.map(form => form.replace("$", "{sign}"))
+    for first in amounts {
+      for second in amounts {
+        expect is_same("only {first}!", "only {second}") == (first == second)
+      }
+    }
+  }
+}
+
 test "a mark beside a digit only matters if it changes the number" {
   expect is_same("1,000,000", "1000000") and is_same("42", each("42.", "…42", "...42", "“42”!"))
   expect is_same("Catch-22", each("catch 22", "Catch - 22")) and is_same("No.1", "no 1")
-  expect is_same("7-11", "7 11")
+  expect is_same("7-11", "7 11") and is_same("£5-£10", "£5 £10") and is_same("-$", "$")
   expect not is_same("10:30", "1030") and not is_same("-.5", each(".5", "-5"))
 }
