@@ -76,7 +76,9 @@ Notes on words that have come up before:
   "a", "an" or "the" don't matter in a guess. A plural is a different word, which the riddler can
   accept as a near miss.
 - A number's minus, decimal point or colon does matter, so "-40" isn't "40", and "1.5" isn't "15".
-  A comma in a number is a decimal point, unless just three digits follow it.
+  That goes for any script's digits, and beside a currency sign, as in "-£5" or "-US$ 5".
+- A comma in a number is a decimal point, unless just three digits follow it. So is a middle dot, or
+  a Chinese, Japanese or Urdu full stop, between two digits.
 - A guess that's already on the grid can't be made again. If two people make the same one at the
   same time, each gets a row, and each row is voted on.
 - The app says that a guess is right if it's the same words. A near miss that fits every line, such

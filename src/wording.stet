@@ -41,18 +41,45 @@ fn without_invisibles(phrase: Str) -> Text {
 // If `c` is a number's minus, point or colon, returns the usual way to write that. A hyphen after a
 // word, as in "Catch-22", isn't one, and nor is a comma that marks off thousands.
 fn number_mark(previous: Char, c: Char, rest: [Char]) -> Char? {
-  if c.is_digit() { return none }  // so that a long number isn't read again from each digit
-  digit_count = rest.find_where(next => not next.is_digit()) else rest.size
-  is_inside = previous.is_digit() and digit_count > 0
+  if unicode.is_digit(c) { return none }  // so that a long number isn't read again from each digit
+  digit_count = count_leading(rest, unicode.is_digit)
+  is_inside = unicode.is_digit(previous) and digit_count > 0
   is_in_front = not unicode.is_word_char(previous)
-    and (digit_count > 0 or (rest is ['.', next, ..] and next.is_digit()))
   match c {
-    '-' | '–' | '−' if is_in_front => '-'
-    '.' if is_inside or (is_in_front and digit_count > 0 and previous != '.') => '.'
-    ',' if is_inside and digit_count != 3 => '.'
-    ':' if is_inside => ':'
-    else => none
+    '-' | '\u{2010}'..='\u{2013}' | '−' | '－' | '﹣'
+      if is_in_front and starts_with_number(past_currency(rest)) => '-'
+    ',' | '，' | '﹐' | '\u{60c}' if is_inside and digit_count != 3 => '.'
+    ':' | '：' | '﹕' if is_inside => ':'
+
+    // These are only a point between digits. In front, they've ended a sentence or begun a list.
+    '。' | '｡' | '\u{6d4}' | '・' | '･' if is_inside => '.'
+    else => {
+      is_leading = is_in_front and digit_count > 0 and not is_point(previous)
+      if is_point(c) and (is_inside or is_leading) { '.' } else { none }
+    }
   }
+}
+
+fn is_point(c: Char) -> Bool { c is '.' | '．' | '﹒' | '·' | '\u{66b}' }
+
+fn starts_with_number(chars: [Char]) -> Bool {
+  match chars {
+    [first, second, ..] if is_point(first) => unicode.is_digit(second)
+    [first, ..] => unicode.is_digit(first)
+    else => false
+  }
+}
+
+// Skips a currency sign at the start, such as "£", "US$" or "€ ".
+fn past_currency(chars: [Char]) -> [Char] {
+  at = count_leading(chars, unicode.is_letter)
+  if at == chars.size or unicode.category(chars[at]) != :currency_symbol { return chars }
+  rest = chars[at + 1..]
+  rest[count_leading(rest, c => c.is_space())..]
+}
+
+fn count_leading(chars: [Char], is_counted: fn(Char) -> Bool) -> Size {
+  chars.find_where(c => not is_counted(c)) else chars.size
 }
 
 fn is_accent(c: Char) -> Bool { c is '\u{300}'..='\u{36f}' }

@@ -98,8 +98,20 @@ test "in every script's digits, and however its marks are typed, a number matche
     ["15", "15.", "(15)"],
     ["-15", "‐15", "‑15", "‒15", "–15", "−15", "－15", "﹣15"],
     [
-      "1.5", "1,5", "1．5", "1﹒5", "1·5", "1٫5", "1・5", "1･5", "1。5", "1｡5", "1۔5", "1，5",
-      "1﹐5", "1،5",
+      "1.5",
+      "1,5",
+      "1．5",
+      "1﹒5",
+      "1·5",
+      "1\u{66b}5",
+      "1・5",
+      "1･5",
+      "1。5",
+      "1｡5",
+      "1\u{6d4}5",
+      "1，5",
+      "1﹐5",
+      "1\u{60c}5",
     ],
     ["-1.5", "－1．5"],
     ["1:5", "1：5", "1﹕5"],
