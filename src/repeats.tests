@@ -8,7 +8,7 @@ import ./guess { Phrase }
 import ./main { play }
 import ./membership
 import ./round { Riddle, riddle }
-import ./rounds { board_of, play_line, send_guess, send_votes, turn_of }
+import ./rounds { board_of, play_line, send_guess, send_line, send_votes, turn_of }
 
 with scenarios
 
@@ -170,5 +170,48 @@ test "the same number solves the riddle" {
   play(() => {
     Party { id, ann, .. } = party_guessing(answer, typed)
     expect board_of(ann, id).turn.stage == :solved
+  })
+}
+
+const spellings: List<(Phrase, Text)> = [
+  ("Rubik´s cube", "Rubik's cube"),
+  ("Hawaiʻi", "Hawai'i"),
+  ("м’яч", "мʼяч"),
+  ("ג׳ירפה", "ג'ירפה"),
+  ("アイス・クリーム", "アイスクリーム"),
+  ("Łódź", "Lodz"),
+  ("smørrebrød", "smorrebrod"),
+  ("ışık", "Işık"),
+]
+
+test "another spelling solves the riddle, and its note says that it was the answer" {
+  (answer, typed) = spellings[each(0..spellings.size)]
+  play(() => {
+    Party { id, ann, .. } = party_guessing(answer, typed)
+    board = board_of(ann, id)
+    expect board.rows.map(row => row.points) == [6] and board.riddler_points == 2
+    expect note(ann, id, typed) == :answer(1)
+  })
+}
+
+test "another spelling of a guess is a repeat on the grid, and another number isn't" {
+  (first, second) = spellings[each(0..spellings.size)]
+  play(() => {
+    friends = party_guessing("a towel", first)
+    play_line(friends, [], [1])
+    send_line(friends, "I get wetter as I dry.")
+    expect send_guess(friends.cy, friends.id, second) fails e
+      and e.message.contains("already on the grid")
+    play_line(friends, ["-£5", "", ""], [2, 2])
+    send_line(friends, "Boxers throw me in.")
+    send_guess(friends.cy, friends.id, "£5")
+  })
+}
+
+test "another word goes to a vote" {
+  (answer, typed): (Phrase, Text) = each(("かき", "かぎ"), ("acorn", "corn"), ("C++", "C"))
+  play(() => {
+    Party { id, ann, .. } = party_guessing(answer, typed)
+    expect board_of(ann, id).turn.stage == :voting
   })
 }
