@@ -42,6 +42,42 @@ test "no language's stops, dashes, quotes or brackets matter, wherever they are"
   }
 }
 
+// What keyboards have for an apostrophe, and what languages write one as. Unicode calls most of
+// these letters or symbols.
+const apostrophes = "'’‘‛＇´`\u{ff40}′\u{2035}ʹʻʼʽʾʿˈˊ\u{02cb}ꞌꞋ΄᾽᾿\u{55a}\u{5f3}\u{1fef}\u{1ffd}"
+
+test "no apostrophe or middle dot matters, wherever it is, and nor does Hebrew's quote" {
+  for mark in "{apostrophes}·・･\u{5f4}".chars {
+    for typed in ["{mark}ice cream", "ice{mark}cream", "ice {mark} cream", "ice cream{mark}"] {
+      expect is_same("ice cream", typed)
+    }
+  }
+}
+
+// Each plain letter, and then those that Unicode names as it with a stroke or a bar. Eth is here
+// too, since its capital is a D with a stroke.
+const letter_families: List<Text> = [
+  "aⱥ", "bƀ", "cȼꞓ", "dđꟈð", "eɇꬳ", "fꞙ", "gǥꞡ", "hħ", "iɨ", "jɉɟ", "kꝁꝃꝅꞣ", "lłƚⱡꝉ", "nꞥ", "oøɵꝋ",
+  "pᵽꝑ", "qꝗꝙ", "rɍꞧ", "sꞩꟊ", "tŧⱦ", "uʉꞹ", "vꝟ", "yɏ", "zƶ",
+]
+
+test "a letter with a stroke is that letter, in either case, and is no other" {
+  for family in letter_families {
+    for letter in family.chars {
+      for plain in "abcdefghijklmnopqrstuvwxyz".chars {
+        for typed in [letter, unicode.upper_char(letter)] {
+          expect is_same("x{typed}x", "x{plain}x") == family.starts_with("{plain}")
+        }
+      }
+    }
+  }
+}
+
+test "every Latin letter matches its own capital, and dotted and dotless i are one letter" {
+  for letter in all_with("Latin") { expect is_same("x{letter}x", unicode.upper("x{letter}x")) }
+  expect is_same(each("ılık", "ILIK", "ilik", "İLİK"), each("ılık", "ILIK", "ilik", "İLİK"))
+}
+
 test "nothing that's invisible matters, unless it makes one flag into another" {
   for hidden in all_with("Default_Ignorable_Code_Point") {
     if hidden is '\u{e0020}'..='\u{e007f}' { continue }
@@ -54,8 +90,10 @@ test "nothing that's invisible matters, unless it makes one flag into another" {
   )
 }
 
-test "a digit, a symbol, or a mark that stands for a word always matters" {
-  for c in all_with("N") + all_with("S") + "#%&*/@".chars.list() { expect not is_same("C", "C{c}") }
+test "a digit, a symbol, or a mark that stands for a word matters, unless it's an apostrophe" {
+  for c in all_with("N") + all_with("S") + "#%&*/@".chars.list() {
+    expect is_same("C", "C{c}") == apostrophes.contains("{c}")
+  }
 }
 
 // ## Numbers
