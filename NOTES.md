@@ -75,6 +75,9 @@ Notes on words that have come up before:
 - Case, accents, spaces, any language's everyday punctuation, invisible characters and a leading
   "a", "an" or "the" don't matter in a guess. A plural is a different word, which the riddler can
   accept as a near miss.
+- Whatever is commonly typed as an apostrophe is punctuation, and so is the Japanese middle dot. A
+  stroke through a Latin letter is an accent, so ł, ø and ð are l, o and d. Dotted and dotless i are
+  one letter. None of this applies to names.
 - A number's minus, decimal point or colon does matter, so "-40" isn't "40", and "1.5" isn't "15".
   That goes for any script's digits, and beside a currency sign, as in "-£5" or "-US$ 5".
 - A comma in a number is a decimal point, unless just three digits follow it. So is a middle dot, or

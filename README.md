@@ -8,9 +8,18 @@ A riddle game for 3 to 12 friends, in which wrong answers that fit earn points. 
 
 Create an account, start a circle, and send its link to two friends. To try it alone, open the link in two other browsers or profiles. NOTES.md has the rules, and what was decided where SPEC.md is silent.
 
+## Which words match
+One rule decides whether a guess is the answer, whether it's already on the grid, and what a note says. NOTES.md has it. No rule gets every spelling right, and this one has these limits:
+- A lone leading "A" is always taken for the article, so "A B C" isn't "ABC", and "A frame" isn't "A-frame". Other languages' articles count as words.
+- Most marks between digits are dropped, so "2-1" is "21", and 5'11" is "511". Spaces are too, so "1 1/2" is "11/2".
+- A minus only counts if it touches its number or its currency sign, and doesn't follow a letter. So "- 5" is "5", and "x-5" is "x5".
+- Numbers are compared as they're written, so "１５" isn't "15", and "-£5" isn't "£-5". Fractions such as ½, and numerals such as 五, aren't digits, so a minus or a point beside one is dropped.
+- Symbols and slashes are kept, so "AC/DC" isn't "ACDC". But a line through a symbol is dropped, so "≠" is "=".
+- A letter that's really two, or is one of its own, isn't spelled out, so "æ" isn't "ae". Hebrew and Arabic vowel marks count.
+
 ## What's proved
 These rules share four gaps, which are only tested:
-- Which words match, and which names count as the same. REVIEWS.md has words that are matched wrongly.
+- Which words match, and which names count as the same.
 - That each route hands on what the player sent, and that the page shows what the server replied.
 - That the answer which is shown to players, or looked up for a note, is the one that was locked in.
 - That a step's time is 3 minutes or a day, as its pace says.

@@ -15,7 +15,7 @@ pub fn key(phrase: Str) -> Text {
     if number_mark(chars[..i].last() else ' ', c, chars[i + 1..]) is some(mark) {
       bare.push_char(mark)
     } else if not (is_accent(c) or is_punctuation(c)) {
-      bare.push_char(c)
+      bare.push_char(plain_letter(c))
     }
   }
 
@@ -84,17 +84,57 @@ fn count_leading(chars: [Char], is_counted: fn(Char) -> Bool) -> Size {
 
 fn is_accent(c: Char) -> Bool { c is '\u{300}'..='\u{36f}' }
 
+// Unicode doesn't take a stroke off a letter, as it does other accents. Nothing says which language
+// a word is in, so a dotless i is an i too. `c` is in lower case.
+table plain_letter(c: Char) -> Char {
+  'ⱥ'                      => 'a'
+  'ƀ'                      => 'b'
+  'ȼ' or 'ꞓ'               => 'c'
+  'đ' or 'ꟈ' or 'ð'        => 'd'
+  'ɇ' or 'ꬳ'               => 'e'
+  'ꞙ'                      => 'f'
+  'ǥ' or 'ꞡ'               => 'g'
+  'ħ'                      => 'h'
+  'ɨ' or 'ı'               => 'i'
+  'ɉ' or 'ɟ'               => 'j'
+  'ꝁ' or 'ꝃ' or 'ꝅ' or 'ꞣ' => 'k'
+  'ł' or 'ƚ' or 'ⱡ' or 'ꝉ' => 'l'
+  'ꞥ'                      => 'n'
+  'ø' or 'ɵ' or 'ꝋ'        => 'o'
+  'ᵽ' or 'ꝑ'               => 'p'
+  'ꝗ' or 'ꝙ'               => 'q'
+  'ɍ' or 'ꞧ'               => 'r'
+  'ꞩ' or 'ꟊ'               => 's'
+  'ŧ' or 'ⱦ'               => 't'
+  'ʉ' or 'ꞹ'               => 'u'
+  'ꝟ'                      => 'v'
+  'ɏ'                      => 'y'
+  'ƶ'                      => 'z'
+  _                        => c
+}
+
 // The marks that end a clause in some language, as the first and last code of each run.
 const stops: List<Int> =
   unicode.property_ranges("Terminal_Punctuation") else panic("Unicode has this property")
 
 // Symbols count, and so do marks that stand for a word, so that "C++" and "C#" aren't "C".
 fn is_punctuation(c: Char) -> Bool {
+  if is_apostrophe(c) { return true }
   match unicode.category(c) {
     :dash_punctuation | :open_punctuation | :close_punctuation => true
     :initial_punctuation | :final_punctuation => true
-    :other_punctuation => c is '\'' | '"' | '\u{ff07}' | '\u{ff02}' | '…' | '·' | '¡' | '¿'
+    :other_punctuation => c is '"' | '\u{ff02}' | '\u{5f4}' | '…' | '·' | '・' | '･' | '¡' | '¿'
       or stops.chunks(2).any(run => run[0] <= Int(c) <= run[1])
     else => false
   }
+}
+
+// What's commonly typed for one, apart from the curly quotes.
+table is_apostrophe(c: Char) -> Bool {
+  '\'' or '\u{ff07}'                    => true
+  '´' or '`' or '\u{ff40}' or '\u{2ca}' or '\u{2cb}' or '\u{2c8}' => true  // an accent by itself
+  '\u{2032}' or '\u{2035}' or '\u{2b9}' => true  // primes
+  '\u{2bb}'..='\u{2bf}' or '\u{a78c}'   => true  // letters, as in Hawaiian and Ukrainian
+  '\u{384}' or '\u{1fbd}' or '\u{1fbf}' or '\u{55a}' or '\u{5f3}' => true  // Greek, Armenian, Hebrew
+  _                                     => false
 }

@@ -43,8 +43,8 @@ test "no language's stops, dashes, quotes or brackets matter, wherever they are"
 }
 
 // What keyboards have for an apostrophe, and what languages write one as. Unicode calls most of
-// these letters or symbols.
-const apostrophes = "'’‘‛＇´`\u{ff40}′\u{2035}ʹʻʼʽʾʿˈˊ\u{02cb}ꞌꞋ΄᾽᾿\u{55a}\u{5f3}\u{1fef}\u{1ffd}"
+// these letters or symbols. The last three are the Greek one with an accent on it.
+const apostrophes = "'’‘‛＇´`\u{ff40}′\u{2035}ʹʻʼʽʾʿˈˊ\u{02cb}ꞌꞋ΄᾽᾿\u{55a}\u{5f3}\u{1fef}\u{1ffd}\u{1fcd}\u{1fce}\u{1fcf}"
 
 test "no apostrophe or middle dot matters, wherever it is, and nor does Hebrew's quote" {
   for mark in "{apostrophes}·・･\u{5f4}".chars {
