@@ -6,6 +6,7 @@ import ./circles { Party, party }
 import ./main { play }
 import ./round { riddle }
 import ./rounds { board_of, play_line, send_guess, send_line, send_votes, towel_party, turn_of }
+import ./membership
 
 with scenarios, test_tabs
 
@@ -205,6 +206,36 @@ test "once time is up, the others go on without a guesser, who can come back for
     play_line(friends, [], [1, 1])
     send_line(friends, "I get wetter as I dry.")
     expect becomes_true(5s, () => late.is_visible("Seal it"))
+  })
+}
+
+fn sitting_out(tab: BrowserTab) -> List<Text> { tab.texts(css(".score-list .away .name")) }
+
+test "going on doesn't count if it would put out someone whom the question didn't name" {
+  play(() => {
+    Party { id, bo, cy, .. } = towel_party()
+    send_guess(bo, id, "sponge")
+    cy.send(Server.membership.set_playing(id, false))
+    wait(3m)
+    tab = table_tab(bo, id)
+    tab.click("Go on without them")
+    expect tab.is_visible("Go on without Di?")
+    cy.send(Server.membership.set_playing(id, true))
+    settle()
+    tab.click("Go on")
+    settle()
+    expect sitting_out(tab).is_empty() and tab.is_visible("Waiting for Cy and Di")
+    expect tab.screen()
+      .contains("The round is now waiting for someone else too, so that didn't count.")
+
+    tab.click("Go on without them")
+    expect tab.is_visible("Go on without Cy and Di?")
+    send_guess(cy, id, "mop")
+    settle()
+    tab.click("Go on")
+    settle()
+    expect sitting_out(tab) == ["Di"] and board_of(bo, id).turn.stage == :voting
+    expect tab.texts(css(".guess-text")) == ["sponge", "mop"]
   })
 }
 
