@@ -80,8 +80,15 @@ pub fn Round.lose_riddler(edit self, now: Moment) {
   if @stage is :guessing | :riddling { @end_unsolved(now) }
 }
 
-// Goes on without those who are holding the round up, and returns them.
-pub fn Round.move_on(edit self, player: Str, now: Moment) -> List<Text> {
+// Goes on without those who are holding the round up, and returns them. `named` are those whom the
+// player was asked about.
+pub fn Round.move_on(edit self, player: Str, named: [Text], now: Moment) -> List<Text> {
+  // Once time is up, anyone else can go on, so long as they were asked about all who are late.
+  claim succeeds
+    == (not old @stage.is_over()
+      and now >= old @since + @pace.limit
+      and every left in old @awaited() { left != player and named.has(left) })
+
   // Nobody is left behind before their time is up, or after they've done their part.
   claim if succeeds { now >= old @since + @pace.limit and result == old @awaited() }
   claim if succeeds and old @stage == :guessing { result.all(left => not @has_guessed(left)) }

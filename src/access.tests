@@ -7,7 +7,7 @@ import ./circles { id_of, invited }
 import ./main { play }
 import ./membership
 import ./round { Riddle }
-import ./rounds { send_guess, send_votes, turn_of }
+import ./rounds { going_on, send_guess, send_votes, turn_of }
 
 // This fails if a user can see or change what's in a circle that they aren't in. It finds each
 // export by itself.
@@ -76,7 +76,7 @@ fn make_every_move(
   riddler.send(Server.rounds.start(id, riddle))
   send_guess(guesser, id, "")
   wait(3m)
-  guesser.send(Server.rounds.move_on(turn_of(guesser, id)))
+  guesser.send(going_on(guesser, id))
   passer.send(Server.membership.set_playing(id, true))
   riddler.send(Server.rounds.add_line(turn_of(riddler, id), "{name} last line"))
 }

@@ -44,6 +44,7 @@ pub data Board {
   task: Task,
   own_guess: OwnGuess,
   awaited: List<Text>,
+  awaited_ids: List<Text>,
   handed_in: List<Text>,
   deadline: Moment,
   is_overdue: Bool,
@@ -95,6 +96,7 @@ pub fn show(
     task: task_of(viewer, round),
     own_guess: own_guess(viewer, round),
     awaited: round.awaited().map(player => account.name_of(db, player)),
+    awaited_ids: round.awaited(),
     handed_in: round.handed_in().map(player => account.name_of(db, player)),
     deadline: round.deadline(),
     is_overdue: not round.stage.is_over() and now >= round.deadline(),

@@ -9,7 +9,9 @@ import ./main { play }
 import ./membership
 import ./round { riddle }
 import ./scores
-import ./rounds { board_of, play_line, send_guess, send_line, send_votes, towel_party, turn_of }
+import ./rounds {
+  board_of, going_on, play_line, send_guess, send_line, send_votes, towel_party, turn_of,
+}
 
 with scenarios
 
@@ -209,7 +211,7 @@ fn leave_cy_behind(friends: Party) {
   ann.send(Server.rounds.start(id, riddle))
   for passer in [copy bo, copy di] { send_guess(passer, id, "") }
   wait(3m)
-  bo.send(Server.rounds.move_on(turn_of(bo, id)))
+  bo.send(going_on(bo, id))
 }
 
 // Has Cy go, perhaps when already made to sit out, and then come back.
@@ -283,7 +285,7 @@ test "a juror keeps their place if the others go on without them as the next rid
     cy.send(Server.rounds.start(id, riddle))
     for passer in [copy ann, copy bo, copy di] { send_guess(passer, id, "") }
     wait(3m)
-    bo.send(Server.rounds.move_on(turn_of(bo, id)))
+    bo.send(going_on(bo, id))
     expect awaited(ann, id) == ["Cy"]
   })
 }
@@ -303,7 +305,7 @@ fn leave_all_but_cy_behind(friends: Party) {
   bo.send(Server.rounds.start(id, riddle))
   send_guess(cy, id, "")
   wait(3m)
-  bo.send(Server.rounds.move_on(turn_of(bo, id)))
+  bo.send(going_on(bo, id))
 }
 
 test "two friends can't get a quick ruling by going on without the others first" {
@@ -409,10 +411,10 @@ test "a juror's vote counts, however it races with going on without them and ano
     ann.send(Server.rounds.start(id, riddle))
     for passer in [copy bo, copy di] { send_guess(passer, id, "") }
     wait(3m)
-    turn = turn_of(bo, id)
+    moving_on = going_on(bo, id)
     simulate(only: [], () => {
       replies = tasks.map_index(3, i => match i {
-        0 => bo.post_call(Server.rounds.move_on(turn))
+        0 => bo.post_call(moving_on)
         1 => di.post_call(Server.membership.set_playing(id, false))
         else => cy.post_call(Server.challenges.vote(wheels, true))
       })

@@ -10,7 +10,9 @@ import ./main { play }
 import ./membership
 import ./playing { grid_row, settle, table_tab }
 import ./round { riddle }
-import ./rounds { board_of, play_line, send_guess, send_line, send_votes, towel_party, turn_of }
+import ./rounds {
+  board_of, going_on, play_line, send_guess, send_line, send_votes, towel_party, turn_of,
+}
 import ./scores
 
 with scenarios, test_tabs
@@ -80,7 +82,7 @@ test "a vote goes on without its riddler, and however it finishes, it's counted 
       :is_removed => bo.send(Server.membership.remove(id, id_of(di, id)))
       :is_left_behind => {
         wait(2m)
-        bo.send(Server.rounds.move_on(turn_of(bo, id)))
+        bo.send(going_on(bo, id))
       }
     }
 
@@ -222,7 +224,7 @@ test "a guess whose only voter is left behind keeps its points, and earns no mor
     tab = table_tab(bo, id)
     expect tab.count(css(".missed-vote")) == 0
     wait(3m)
-    bo.send(Server.rounds.move_on(turn_of(bo, id)))
+    bo.send(going_on(bo, id))
     settle()
     expect grid_row(tab, 1) == ["sponge", "1/1", "?", "1"]
     expect tab.texts(css(".missed-vote")) == ["Not voted on since line 1", "Not voted on yet"]

@@ -7,7 +7,7 @@ import ./main { play }
 import ./membership
 import ./playing { settle, table_tab }
 import ./round { riddle }
-import ./rounds { send_guess, turn_of }
+import ./rounds { going_on, send_guess }
 
 with scenarios, test_tabs
 
@@ -98,7 +98,7 @@ test "a juror who was made to sit out is told that it's their move, and votes fr
     bo.send(Server.rounds.start(id, riddle))
     send_guess(cy, id, "")
     wait(3m)
-    bo.send(Server.rounds.move_on(turn_of(bo, id)))
+    bo.send(going_on(bo, id))
     expect table_tab(bo, id).texts(css(".awaited")) == ["Waiting for Di and Ed"]
     cy.send(Server.membership.set_playing(id, false))
     expect di.open_tab("/").texts(css(".my-move .state")) == ["Your turn to judge a challenge"]

@@ -9,7 +9,7 @@ import ./hearings
 import ./main { play }
 import ./membership
 import ./round { riddle }
-import ./rounds { send_guess, turn_of }
+import ./rounds { going_on, send_guess, turn_of }
 import ./scores
 
 // Ann has 10 for her riddle, Bo 4 for his sponge, and Cy 6 for the mop, which fitted five lines.
@@ -113,7 +113,7 @@ fn play_round_without(late: Who, id: Str, players: [TestClient], guessers: [Who]
   }
 
   wait(3m)
-  ann.send(Server.rounds.move_on(turn_of(ann, id)))
+  ann.send(going_on(ann, id))
   ann.send(Server.rounds.reveal_answer(turn_of(ann, id)))
 }
 

@@ -13,6 +13,8 @@ import server/http
 import server/private_rows
 import server/saved_state
 import ./access
+import ./circle
+import ./rounds
 import ./routes
 import ./state { database }
 
@@ -22,6 +24,9 @@ claim never uses private_rows.read_as except [
   state.State.rules,
   state.State.invariants,
 ]
+
+// Only going on makes someone sit out, and it claims that its player was asked about them.
+claim never uses circle.Circle.leave_behind except [rounds.move_on]
 
 fn main() {
   system.private_file_modes()  // so that this machine's other users can't read what it saves

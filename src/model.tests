@@ -142,7 +142,7 @@ fn take_step(edit round: Round, step: Step, now: Moment) {
     :add_line => round.add_line("ann", "Another line.", guessers[..3], now)
     :go(who) => round.deal_out(who.name, now)
     :come(who) => round.deal_in(who.name, now)
-    :move_on => _ = round.move_on("ann", now)
+    :move_on => _ = round.move_on("ann", round.awaited(), now)
   }
 }
 

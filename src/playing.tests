@@ -5,7 +5,7 @@ import ./account { joined }
 import ./circles { Party, party }
 import ./main { play }
 import ./round { riddle }
-import ./rounds { board_of, play_line, send_guess, send_line, send_votes, towel_party, turn_of }
+import ./rounds { board_of, going_on, play_line, send_guess, send_line, send_votes, towel_party }
 import ./membership
 
 with scenarios, test_tabs
@@ -269,7 +269,7 @@ test "a guess that arrives after the round has moved on is refused, and its play
     wait(3m)
     late.set_network(:late_request(2s))
     guess(late, "towel")
-    friends.bo.send(Server.rounds.move_on(turn_of(friends.bo, friends.id)))
+    friends.bo.send(going_on(friends.bo, friends.id))
     expect becomes_true(
       10s,
       () => late.screen().contains("The round has moved on since you saw it"),

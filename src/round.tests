@@ -205,9 +205,9 @@ test "a round that's ended early never opens its sealed guesses" {
 test "the others can go on without a late guesser, but only once time is up" {
   var round = towel()
   all_guess(edit round, ["sponge", "robe"])
-  expect round.move_on("bo", start + 179s) fails e and e.message == "They still have time."
-  expect round.move_on("di", start + 3m) fails e and e.message.contains("waiting for you")
-  expect round.move_on("bo", start + 3m) == ["di"]
+  expect round.move_on("bo", friends, start + 179s) fails e and e.message == "They still have time."
+  expect round.move_on("di", friends, start + 3m) fails e and e.message.contains("waiting for you")
+  expect round.move_on("bo", friends, start + 3m) == ["di"]
   expect round.stage == :voting and round.deadline() == start + 6m
 
   // Di can't guess after seeing the others', and is no longer needed for a majority.
@@ -219,15 +219,15 @@ test "the others can go on without a late guesser, but only once time is up" {
 
 test "a slow round gives everyone a day" {
   var round = Round("ann", Riddle { ..riddle, pace: :relaxed }, friends, start)
-  expect round.move_on("ann", start + 23h) fails _
-  expect round.move_on("ann", start + 24h) == ["bo", "cy", "di"]
+  expect round.move_on("ann", friends, start + 23h) fails _
+  expect round.move_on("ann", friends, start + 24h) == ["bo", "cy", "di"]
 }
 
 test "going on without the riddler ends the round, and keeps the points" {
   var round = towel()
   all_guess(edit round, ["sponge", "", ""])
   all_vote(edit round, [1])
-  expect round.move_on("cy", start + 3m) == ["ann"]
+  expect round.move_on("cy", friends, start + 3m) == ["ann"]
   expect round.stage == :called_off and scores(round) == [0, 1, 0, 0]
 }
 

@@ -53,16 +53,30 @@ export mutation reveal_answer(user: User, edit db: State, now: Now, turn: Turn) 
 }
 
 // Those who were late sit out from now on, so that the next step doesn't wait for them too. They
-// keep their place on every jury, and are on new ones.
-export mutation move_on(user: User, edit db: State, now: Now, turn: Turn) {
+// keep their place on every jury, and are on new ones. `named` has the ids of those whom the page's
+// question named.
+export mutation move_on(user: User, edit db: State, now: Now, turn: Turn, named: List<Text>) {
   claim identical(db.dockets, (old db).dockets)
 
+  // Nobody is made to sit out unless this player was asked about them.
+  claim every id: Text, player: Text {
+    if (old db).circles.row(id)?.is_playing(player) == true and not named.has(player) {
+      db.circles.row(id)?.is_playing(player) == true
+    }
+  }
+
   member = access.member(db, user, turn.circle_id)
-  late = drop_the_late(edit db, member, turn, now)
+  late = drop_the_late(edit db, member, turn, named, now)
   _ = db.circles.update(member.circle_id, circle => circle.leave_behind(late))
 }
 
-fn drop_the_late(edit db: State, member: Member, turn: Turn, now: Moment) -> List<Text> {
+fn drop_the_late(
+  edit db: State,
+  member: Member,
+  turn: Turn,
+  named: [Text],
+  now: Moment,
+) -> List<Text> {
   proved require member.reads_own_circle()
   claim identical(db, State { ..old db, rounds: db.rounds })
   claim if succeeds and (old db).is_valid() { db.is_valid() }
@@ -71,7 +85,7 @@ fn drop_the_late(edit db: State, member: Member, turn: Turn, now: Moment) -> Lis
   }
 
   var late = List<Text>()
-  play(edit db, member, turn, now, (edit round) => { late = round.move_on(member.id, now) })
+  play(edit db, member, turn, now, (edit round) => { late = round.move_on(member.id, named, now) })
   late
 }
 

@@ -16,6 +16,12 @@ pub fn board_of(player: TestClient, circle_id: Str) -> Board {
 
 pub fn turn_of(player: TestClient, circle_id: Str) -> Turn { board_of(player, circle_id).turn }
 
+// The call that goes on without whoever the round is waiting for now.
+pub fn going_on(player: TestClient, circle_id: Str) -> calls.ExportCall<()> {
+  board = board_of(player, circle_id)
+  Server.rounds.move_on(board.turn, board.awaited_ids)
+}
+
 // A party at which Ann has posted the first line about a towel.
 pub fn towel_party() -> Party {
   friends = party()
@@ -124,15 +130,11 @@ test "if the last ballot races going on without it, just one of them works" {
     play_line(friends, ["sponge", "", ""])
     send_votes(cy, id, [1])
     wait(3m)
-    turn = turn_of(bo, id)
+    (turn, moving_on) = (turn_of(bo, id), going_on(bo, id))
     voting = Server.rounds.vote(turn, [Vote { row: 0, fits_through: 0 }])
     simulate(only: [], () => {
       worked = tasks.map_index(2, i => {
-        reply = if i == 0 {
-          di.post_call(voting)
-        } else {
-          bo.post_call(Server.rounds.move_on(turn))
-        }
+        reply = if i == 0 { di.post_call(voting) } else { bo.post_call(moving_on) }
 
         not reply.contains("has moved on")
       })
@@ -166,7 +168,7 @@ test "a guesser who is left behind sits out until they come back" {
     friends = towel_party()
     Party { id, bo, di, .. } = friends
     play_line(friends, ["sponge", "robe"])
-    moving_on = Server.rounds.move_on(turn_of(bo, id))
+    moving_on = going_on(bo, id)
     expect bo.send(moving_on) fails e and e.message == "They still have time."
     wait(3m)
     bo.send(moving_on)
@@ -202,7 +204,7 @@ test "going out and coming back doesn't put off the deadline" {
     }
 
     expect board_of(bo, id).is_overdue
-    bo.send(Server.rounds.move_on(turn_of(bo, id)))
+    bo.send(going_on(bo, id))
     expect board_of(bo, id).rows.map(row => row.text) == ["sponge"]
   })
 }

@@ -31,7 +31,7 @@ pub type Attempt =
   | add_line(Line, players: List<Text>)
   | accept(row: Int)
   | reveal_answer
-  | move_on
+  | move_on(named: List<Text>)
 
 // Nothing calls this either. A move is taken in both rounds, or refused in the same words.
 pub fn refusals_keep_secrets(
@@ -60,7 +60,7 @@ fn refusal(take round: Round, player: Str, attempt: Attempt, now: Moment) -> cal
       :add_line(line, players) => round.add_line(player, line, players, now)
       :accept(row) => round.accept(player, row, now)
       :reveal_answer => round.reveal_answer(player, now)
-      :move_on => _ = round.move_on(player, now)
+      :move_on(named) => _ = round.move_on(player, named, now)
     }
   } catch error {
     return error

@@ -10,7 +10,7 @@ import ./main { play }
 import ./membership
 import ./round { Riddle, riddle }
 import ./rounds {
-  Turn, board_of, play_line, send_guess, send_line, send_votes, towel_party, turn_of,
+  Turn, board_of, going_on, play_line, send_guess, send_line, send_votes, towel_party, turn_of,
 }
 import ./hearings
 
@@ -64,7 +64,7 @@ fn second_round_party() -> Party {
   Party { id, ann, bo, di, .. } = friends
   play_line(friends, ["", ""])
   wait(3m)
-  bo.send(Server.rounds.move_on(turn_of(bo, id)))
+  bo.send(going_on(bo, id))
   di.send(Server.membership.set_playing(id, true))
   send_line(friends, "I get wetter as I dry.")
   play_line(friends, ["flannel", "", ""], [2])
@@ -81,7 +81,7 @@ fn try_refused_moves(players: [TestClient], turn: Turn) {
       Server.rounds.pass(turn),
       Server.rounds.vote(turn, []),
       Server.rounds.vote(turn, [Vote { row: 0, fits_through: 0 }]),
-      Server.rounds.move_on(turn),
+      Server.rounds.move_on(turn, board_of(player, turn.circle_id).awaited_ids),
       Server.rounds.add_line(turn, "I'm no sponge."),
       Server.rounds.accept(turn, 0),
     ] {
@@ -111,7 +111,7 @@ test "a guess that's never opened stays secret through a pass, a vote and going 
     send_guess(ann, id, "")
     send_guess(cy, id, "sponge")
     wait(3m)
-    cy.send(Server.rounds.move_on(turn_of(cy, id)))
+    cy.send(going_on(cy, id))
     ann.send(Server.rounds.vote(turn_of(ann, id), [Vote { row: 0, fits_through: 1 }]))
     expect board_of(cy, id).rows.map(row => row.points) == [1]
   })
@@ -183,7 +183,7 @@ test "once a vote is counted, nothing tells who voted which way" {
     )
 
     wait(3m)
-    di.send(Server.rounds.move_on(turn))
+    di.send(going_on(di, id))
     try_refused_moves([ann], turn)
     try_refused_moves([di], turn_of(di, id))
     expect board_of(ann, id).rows[0].cells == [Cell { yes: 1, voters: 2, fits: false }]

@@ -69,6 +69,7 @@ const example = Board {
   task: :nothing,
   own_guess: :missing,
   awaited: [],
+  awaited_ids: [],
   handed_in: [],
   deadline: Moment.epoch(),
   is_overdue: false,

@@ -9,11 +9,11 @@ import ./phrases { name_list }
 pub view TurnClock(board: Board) {
   live is_riddlers_turn = board.turn.stage == :riddling
 
-  // The question stays about the step that it was asked at, even if the round moves on meanwhile.
+  // The question stays about its own step and players, even if the round moves on meanwhile.
   action move_on() {
     skip if running
 
-    turn = copy board.turn
+    (turn, named) = (copy board.turn, copy board.awaited_ids)
     detail = if @is_riddlers_turn {
       "The round will end, and the answer will be shown."
     } else {
@@ -25,7 +25,7 @@ pub view TurnClock(board: Board) {
       detail: detail,
       accept: "Go on",
     ) {
-      await Server.rounds.move_on(turn)
+      await Server.rounds.move_on(turn, named)
     }
   }
 
