@@ -18,6 +18,7 @@ The game:
 - A circle plays one round at a time.
 - The answer can never be edited, and nor can a line that has been posted.
 - A line waits for everyone who was playing when it was posted, until they go or are late.
+- Nobody is made to sit out unless the player who went on was asked about them.
 - Nobody but the riddler sees the answer until the round is over.
 - Nobody sees another's guess until all the guesses for that line are in, not even the riddler.
 - Nobody sees how a vote is going until all the votes are in.
@@ -93,6 +94,8 @@ Notes on words that have come up before:
   is up, and a late guess or vote still counts until someone goes on without it.
 - Going on without a player makes them sit out until they come back. Going on without the riddler
   also ends the round.
+- If the step has come to wait for anyone whom "Go on without…?" didn't name, going on changes
+  nothing, and says why. If it waits for only some of those named, it goes on without just them.
 - Someone who joins or comes back while guesses are sealed plays that line. Its clock starts again,
   unless they've been on that line before. At any other time they play from the next line.
 - A guess or a vote that's been handed in still counts if its player then sits out or leaves.

@@ -60,7 +60,8 @@ A line's guessers are those who are playing it, and not any who have gone or bee
 - The riddler can reveal the answer at any time in a round, except during a vote. On their turn they can add a line if two others are playing. A round has at most five lines.
 - On their turn, the riddler can accept a guess from the latest line if a majority has said that it fits every line. If several friends made it, one such row is enough. No other guess can be accepted.
 - A round is solved just when a guess on the grid matches the answer or has been accepted. Friends who make the same guess on a line are all right or all wrong.
-- Nobody can go on without a guesser before time is up, or without one who has done their part. That they can go on once it's up is only tested. A guesser who sits out or leaves takes nobody else off the line.
+- Nobody can go on without a guesser before time is up, or without one who has done their part. A guesser who sits out or leaves takes nobody else off the line.
+- Once time is up, anyone whom the step isn't waiting for can go on, just when their request names everyone whom it is waiting for. Going on makes nobody else sit out. That the request names those whom the page's question did is only tested.
 - A step's deadline is only put off when someone joins a sealed line for the first time. Going out and coming back doesn't move it.
 - No move leaves a round waiting for nobody, and one that's refused changes nothing.
 

@@ -104,6 +104,10 @@ pub fn Round.move_on(edit self, player: Str, named: [Text], now: Moment) -> List
   late = @awaited()
   if @stage.is_over() { fail calls.invalid("This round is already over.") }
   if late.has(player) { fail calls.invalid("The others are waiting for you too.") }
+  if late.any(it => not named.has(it)) {
+    fail calls.invalid("The round is now waiting for someone else too, so that didn't count.")
+  }
+
   if now < @deadline() { fail calls.invalid("They still have time.") }
 
   if @stage == :riddling {

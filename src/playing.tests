@@ -224,12 +224,12 @@ test "going on doesn't count if it would put out someone whom the question didn'
     settle()
     tab.click("Go on")
     settle()
-    expect sitting_out(tab).is_empty() and tab.is_visible("Waiting for Cy and Di")
+    expect sitting_out(tab).is_empty() and tab.is_visible("Waiting for Di and Cy")
     expect tab.screen()
       .contains("The round is now waiting for someone else too, so that didn't count.")
 
     tab.click("Go on without them")
-    expect tab.is_visible("Go on without Cy and Di?")
+    expect tab.is_visible("Go on without Di and Cy?")
     send_guess(cy, id, "mop")
     settle()
     tab.click("Go on")

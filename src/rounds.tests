@@ -149,6 +149,25 @@ test "if the last ballot races going on without it, just one of them works" {
   })
 }
 
+test "if coming back races going on without someone else, whoever came back isn't put out" {
+  main.play(() => {
+    Party { id, bo, cy, .. } = towel_party()
+    send_guess(bo, id, "sponge")
+    cy.send(Server.membership.set_playing(id, false))
+    wait(3m)
+    (moving_on, coming_back) = (going_on(bo, id), Server.membership.set_playing(id, true))
+    simulate(only: [], () => {
+      replies = tasks.map_index(2, i => {
+        if i == 0 { bo.post_call(moving_on) } else { cy.post_call(coming_back) }
+      })
+
+      is_refused = replies[0].contains("someone else too")
+      expect bo.send(Server.circles.details(id)).players.map(it => it.is_playing)
+        == [true, true, true, is_refused]
+    })
+  })
+}
+
 test "the last guess opens the others once, even if the server crashes or its disk fails" {
   main.play(() => {
     friends = towel_party()
@@ -182,6 +201,29 @@ test "a guesser who is left behind sits out until they come back" {
     expect board_of(bo, id).awaited == ["Bo", "Cy"]
     di.send(Server.membership.set_playing(id, true))
     expect board_of(bo, id).awaited == ["Bo", "Cy", "Di"]
+  })
+}
+
+test "going on goes by who was named, whatever they're called now, and a newcomer wasn't" {
+  main.play(() => {
+    friends = towel_party()
+    Party { id, ann, bo, di, .. } = friends
+    play_line(friends, ["sponge", "robe"])
+    wait(3m)
+    without_di = going_on(bo, id)
+    _ = di.send(Server.account.rename(calls.Edit.of<account.UserName>("Di", "Dee")))
+    ed = invited(ann, id, "Ed")
+    before = board_of(bo, id)
+    expect bo.send(without_di) fails e and e.message.contains("someone else too")
+    expect board_of(bo, id) == before
+
+    send_guess(ed, id, "")
+    wait(3m)
+    bo.send(without_di)
+    expect bo.send(Server.circles.details(id)).players
+        .filter(it => not it.is_playing)
+        .map(it => it.name)
+      == ["Dee"]
   })
 }
 
