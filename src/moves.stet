@@ -229,15 +229,14 @@ fn Round.open_guesses(edit self, now: Moment) {
     }
   }
 
-  opened = @sealed.filter_map(it => @opened(it))
-  prove opened.size == @sealed.filter(it => it.text is not none).size
+  opened = @sealed.filter(it => it.text is not none).map(it => @opened(it))
   @guesses.extend(opened)
   @stage = if opened.any(it => it.verdict == :correct) { :solved } else { :voting }
   @since = now
 }
 
-fn Round.opened(self, sealed: SealedGuess) -> Guess? {
-  text = try sealed.text
+fn Round.opened(self, sealed: SealedGuess) -> Guess {
+  text = sealed.text else panic("a pass isn't opened")
   is_correct = wording.is_same(text, @answer)
   Guess {
     author: sealed.author,

@@ -8,6 +8,8 @@ pub fn is_same(first: Str, second: Str) -> Bool { key(first) == key(second) }
 
 // What `is_same` compares.
 pub fn key(phrase: Str) -> Text {
+  claim never panics
+
   folded = unicode.nfd(unicode.name_key(without_invisibles(phrase)))
   chars = folded.chars.list()
   var bare = ""
@@ -124,7 +126,7 @@ fn is_punctuation(c: Char) -> Bool {
     :dash_punctuation | :open_punctuation | :close_punctuation => true
     :initial_punctuation | :final_punctuation => true
     :other_punctuation => c is '"' | '\u{ff02}' | '\u{5f4}' | '…' | '·' | '・' | '･' | '¡' | '¿'
-      or stops.chunks(2).any(run => run[0] <= Int(c) <= run[1])
+      or stops.chunks(2).any(run => run is [first, last] and first <= Int(c) <= last)
     else => false
   }
 }
