@@ -13,6 +13,7 @@ Who may see and do what:
 - Only the riddler ends a round early, unless they've left, been removed or run out of time.
 - Nobody guesses or votes in someone else's name.
 - No joining or change of name gives two members of a circle the same name.
+- Nothing that a player types turns other text backwards.
 
 The game:
 - A circle plays one round at a time.
@@ -56,6 +57,8 @@ Notes on words that have come up before:
   circles. The invitation's screen lets someone whose name is taken change it there.
 - Case, invisible characters, and surrounding or repeated spaces don't make a name different. An
   accent does, and so does a letter from another alphabet.
+- Unicode's direction controls are left out of whatever a player typed when it's shown, however old
+  it is. Hebrew and Arabic read from right to left, and don't change the order of what's around them.
 - A name is free once its member has left, so they may have to change theirs to come back.
 - Two members who already have one name play on, and either can change its case or spaces.
 - An account has no limit on its circles, rounds or requests.

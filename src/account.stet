@@ -1,6 +1,7 @@
 // Joining, signing in, and a user's own account.
 import calls { Edit }
 import server/backend { Password, Session, User }
+import ../share/typed_text { shown, undirected }
 import ./access
 import ./circle { Circle }
 import ./names
@@ -8,25 +9,33 @@ import ./state { database, State }
 
 pub type UserName = state.UserName
 
-pub fn name_of(db: State, user_id: Str) -> UserName {
+pub fn saved_name(db: State, user_id: Str) -> UserName {
   db.names.get(user_id) else panic("joining saves a name")
 }
 
+// Their name as players are shown it.
+pub fn name_of(db: State, user_id: Str) -> Text { shown(saved_name(db, user_id)) }
+
+// A name as its owner edits it, with no direction controls, unless there's nothing else to it.
+fn editable(name: UserName) -> UserName { UserName.of(undirected(name)) else name }
+
 // Whether anyone in the circle, apart from this user, goes by `name`.
 pub fn is_name_taken(db: State, circle: Circle, user_id: Str, name: Str) -> Bool {
-  circle.seats.any(seat => seat.player != user_id and names.is_same(name_of(db, seat.player), name))
+  circle.seats.any(
+    seat => seat.player != user_id and names.is_same(saved_name(db, seat.player), name)
+  )
 }
 
-export query my_name(user: User, db: State) -> UserName { name_of(db, user.id) }
+export query my_name(user: User, db: State) -> UserName { editable(saved_name(db, user.id)) }
 
 export mutation rename(user: User, edit db: State, name: Edit<UserName>) -> UserName {
-  old_name = name_of(db, user.id)
-  new_name = name.over(old_name)
+  old_name = saved_name(db, user.id)
+  new_name = name.over(editable(old_name))
 
   // Two members who already have one name can still change how they write it.
   if not names.is_same(old_name, new_name) { check_name_is_free(db, user, new_name) }
   db.names.put(user.id, new_name)
-  new_name
+  editable(new_name)
 }
 
 fn check_name_is_free(db: State, user: User, name: Str) {
@@ -40,7 +49,7 @@ fn check_name_is_free(db: State, user: User, name: Str) {
 
     circle = access.member(db, user, id).circle
     if is_name_taken(db, circle, user.id, name) {
-      fail calls.invalid("Someone in {circle.name} already has that name.")
+      fail calls.invalid("Someone in {shown(circle.name)} already has that name.")
     }
   }
 }

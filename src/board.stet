@@ -1,5 +1,6 @@
 // A round as one player sees it.
 import server/backend { Now, User }
+import ../share/typed_text { shown }
 import ./access { Member }
 import ./account
 import ./docket { Docket, closing_time }
@@ -89,8 +90,8 @@ pub fn show(
     riddler: account.name_of(db, round.riddler),
     am_riddler: round.riddler == viewer,
     riddler_points: docket.riddler_points(round),
-    answer: round.answer_for(viewer).map(answer => Text(answer)),
-    lines: round.lines.map(line => Text(line)),
+    answer: round.answer_for(viewer).map(answer => shown(answer)),
+    lines: round.lines.map(line => shown(line)),
     untrue_lines: docket.untrue_lines(round),
     rows: rows_of(db, viewer, round.guesses, docket),
     task: task_of(viewer, round),
@@ -111,7 +112,7 @@ fn rows_of(db: State, viewer: Str, guesses: [Guess], docket: Docket) -> List<Row
   claim result.size == guesses.size
   claim every i, guess in guesses {
     result[i].index == i
-      and result[i].text == guess.text
+      and result[i].text == shown(guess.text)
       and result[i].points == docket.points_for(guess)
       and result[i].cells == cells_of(guess)
   }
@@ -120,7 +121,7 @@ fn rows_of(db: State, viewer: Str, guesses: [Guess], docket: Docket) -> List<Row
     guess = guesses[index]
     Row {
       index,
-      text: guess.text,
+      text: shown(guess.text),
       author: account.name_of(db, guess.author),
       is_mine: guess.author == viewer,
       line: guess.line,
@@ -149,8 +150,8 @@ fn cells_of(guess: Guess) -> List<Cell> {
       and cell.voters == guess.tallies[i].voters
   }
 
-  shown = guess.tallies[..min(guess.lines_fitted() + 1, guess.tallies.size)]
-  shown.map(tally => Cell { yes: tally.yes, voters: tally.voters, fits: tally.is_majority() })
+  judged = guess.tallies[..min(guess.lines_fitted() + 1, guess.tallies.size)]
+  judged.map(tally => Cell { yes: tally.yes, voters: tally.voters, fits: tally.is_majority() })
 }
 
 fn task_of(viewer: Str, round: Round) -> Task {
@@ -164,5 +165,5 @@ fn task_of(viewer: Str, round: Round) -> Task {
 
 fn own_guess(viewer: Str, round: Round) -> OwnGuess {
   sealed = round.sealed_by(viewer) else return :missing
-  if sealed.text is some(text) { :sealed(text) } else { :passed }
+  if sealed.text is some(text) { :sealed(shown(text)) } else { :passed }
 }

@@ -1,5 +1,6 @@
 // The riddle book has a circle's finished riddles.
 import server/backend { User }
+import ../share/typed_text { shown }
 import ./access
 import ./account
 import ./docket { Docket }
@@ -49,9 +50,9 @@ fn entry(db: State, viewer: Str, number: Int, round: Round, docket: Docket) -> E
   Entry {
     number,
     riddler: account.name_of(db, round.riddler),
-    lines: round.lines.map(line => Text(line)),
+    lines: round.lines.map(line => shown(line)),
     untrue_lines: docket.untrue_lines(round),
-    answer: round.answer_for(viewer) else panic("only the newest round can be in play"),
+    answer: shown(round.answer_for(viewer) else panic("only the newest round can be in play")),
     is_solved: round.stage == :solved and not docket.has_upheld(:near_miss),
     is_near_miss_overturned: docket.has_upheld(:near_miss),
     riddler_points: docket.riddler_points(round),
@@ -65,7 +66,7 @@ fn decoy(db: State, round: Round, docket: Docket) -> Decoy? {
     round.guesses.filter(guess => docket.counts_as_wrong(guess) and docket.points_for(guess) > 0)
   best = try scoring.min_by(guess => -docket.points_for(guess))
   Decoy {
-    text: best.text,
+    text: shown(best.text),
     author: account.name_of(db, best.author),
     points: docket.points_for(best),
   }

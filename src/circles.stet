@@ -1,6 +1,7 @@
 // Starting a circle, and seeing the ones that a user is in.
 import server/backend { Tx, User }
 import ../share/stage { Stage }
+import ../share/typed_text { shown }
 import ./access { Member }
 import ./account
 import ./circle { Circle, CircleName, Seat }
@@ -24,7 +25,7 @@ export query mine(user: User, db: State) -> List<ListedCircle> {
     member = access.member(db, user, id)
     ListedCircle {
       id,
-      name: member.circle.name,
+      name: shown(member.circle.name),
       players: member.circle.seats.map(seat => account.name_of(db, seat.player)),
       activity: activity(db, member),
       is_awaited_juror: is_awaited_juror(db, member),
@@ -36,7 +37,7 @@ fn activity(db: State, member: Member) -> Activity? {
   (_, round) = try access.round_in_play(db, member)
   awaited = round.awaited()
   Activity {
-    latest_line: round.lines[round.lines.size - 1],
+    latest_line: shown(round.lines[round.lines.size - 1]),
     stage: round.stage,
     awaited: awaited.map(player => account.name_of(db, player)),
     is_my_move: awaited.has(member.id),
@@ -64,7 +65,7 @@ export query details(user: User, db: State, circle_id: Text) -> CircleDetails {
   })
 
   CircleDetails {
-    name: circle.name,
+    name: shown(circle.name),
     invitation: circle.invitation,
     am_host: member.is_host(),
     players,

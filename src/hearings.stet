@@ -1,5 +1,6 @@
 // Challenges as one player sees them.
 import server/backend { Now, User }
+import ../share/typed_text { shown }
 import ./access { Member }
 import ./account
 import ./challenge { Challenge, Ruling, Target }
@@ -69,11 +70,11 @@ pub fn show(
     id,
     challenger: account.name_of(db, challenge.challenger),
     riddler: account.name_of(db, round.riddler),
-    answer: round.answer_for(viewer).map(answer => Text(answer)),
+    answer: round.answer_for(viewer).map(answer => shown(answer)),
     target: challenge.target,
-    disputed: words_of(round, challenge.target),
-    reason: challenge.reason,
-    reply: challenge.reply.map(reply => Text(reply)),
+    disputed: shown(words_of(round, challenge.target)),
+    reason: shown(challenge.reason),
+    reply: challenge.reply.map(reply => shown(reply)),
     awaited: challenge.awaited.map(juror => account.name_of(db, juror)),
     is_my_move: challenge.awaited.has(viewer),
     may_reply: viewer == round.riddler and challenge.is_open() and challenge.reply is none,
@@ -94,7 +95,7 @@ pub fn offers(
     circle_id: member.circle_id,
     round: number,
     target,
-    disputed: words_of(round, target),
+    disputed: shown(words_of(round, target)),
   })
 }
 

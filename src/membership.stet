@@ -1,6 +1,7 @@
 // Joining a circle by its invitation, sitting out for a while, and leaving.
 import calls
 import server/backend { Now, Tx, User }
+import ../share/typed_text { shown }
 import ./access { Member }
 import ./account
 import ./challenges
@@ -17,10 +18,10 @@ pub data Invitation {
 export query peek(user: User, db: State, invitation: Text) -> Invitation {
   (id, circle) = access.invited_to(db, invitation)
   Invitation {
-    circle_name: circle.name,
+    circle_name: shown(circle.name),
     players: circle.seats.map(seat => account.name_of(db, seat.player)),
     my_circle: if circle.has(user.id) { id } else { none },
-    is_name_taken: account.is_name_taken(db, circle, user.id, account.name_of(db, user.id)),
+    is_name_taken: account.is_name_taken(db, circle, user.id, account.saved_name(db, user.id)),
   }
 }
 
@@ -30,7 +31,7 @@ export mutation join(user: User, edit db: State, now: Now, invitation: Text) -> 
   if found.has(user.id) { return id }
   var circle = copy found
   circle.add(user.id)
-  if account.is_name_taken(db, circle, user.id, account.name_of(db, user.id)) {
+  if account.is_name_taken(db, circle, user.id, account.saved_name(db, user.id)) {
     fail calls.invalid("Someone in this circle already has your name. Change yours to join.")
   }
 

@@ -1,6 +1,7 @@
 // Whether a word has come up in a circle before. This only reads, and no move asks it.
 import unicode
 import server/backend { User }
+import ../share/typed_text { shown }
 import ./access
 import ./account
 import ./state { State }
@@ -16,7 +17,8 @@ export query find(user: User, db: State, circle_id: Text, text: Text) -> Repeat?
   claim if succeeds and result is some(:guess(name, named)) {
     db.round_at((circle_id, named)) is some(round)
       and round.guesses.first_where(it => wording.is_same(it.text, text)) is some(first)
-      and db.names.row(first.author) == name
+      and db.names.row(first.author) is some(saved)
+      and name == shown(saved)
   }
 
   // No riddle is missed. An answer outranks any guess, and otherwise the newest is named.

@@ -7,7 +7,6 @@ import ./account { UserName, joined }
 import ./challenges { ChallengeId }
 import ./circles { Party, invitation, invited, party }
 import ./main { play }
-import ./membership
 import ./playing { settle, table_tab }
 import ./round { Riddle, riddle }
 import ./rounds { send_guess, send_votes, turn_of }
@@ -31,7 +30,7 @@ test "a name with a right-to-left override reads forwards, and a Hebrew one is s
 
     (tab, dina) = (table_tab(cy, id), "\u{2068}דינה\u{2069}")
     expect tab.texts(css(".score-list .name")) == ["Ann", "Bo", "Cy", dina, "oB"]
-    expect tab.texts(css(".score-list .avatar")) == ["A", "B", "C", "ד", "O"]
+    expect tab.texts(css(".score-list .avatar")) == ["A", "B", "C", "ד", "o"]
     expect tab.is_visible("Waiting for Ann, Bo, {dina} and oB")
     expect bo.open_tab("/circles/{id}/players").texts(css(".members .name"))
       == ["Ann", "Bo", "Cy", dina, "oB"]
@@ -65,7 +64,7 @@ fn is_contained(text: Str) -> Bool {
 fn hostile(word: Str) -> Text { "{word}\u{2069}\u{202e}\u{2067}\u{200f}א\u{202b}" }
 
 fn check(tab: BrowserTab) {
-  expect is_contained(tab.screen()) and is_contained(tab.title())
+  for text in tab.screen().lines() + [tab.title()] { expect is_contained(text) }
 }
 
 fn check_screens(players: [TestClient], id: Str) {

@@ -77,6 +77,8 @@ test "old texts that show as nothing still open, and their round and challenge g
     send_votes(ivy, id, [1])
     expect board_of(gus, id).rows.map(row => row.points) == [1]
 
+    expect table_tab(gus, id).texts(css(".score-list .name"))[2..] == ["suG", ""]
+
     // Hal was on this jury before he was made to sit out, so he still is.
     challenge = gus.send(Server.hearings.open(id))[0].id
     expect agree(ivy, challenge) is none and disagree(hal, challenge)?.voted == 3

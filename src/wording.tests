@@ -1,3 +1,5 @@
+import ../share/typed_text { all_with }
+
 test "case, articles, spaces, accents and punctuation don't matter" {
   expect is_same("towel", each("Towel", "  a towel ", "THE TOWEL!", "“towel”", "towel?"))
   expect is_same("ice cream", each("icecream", "An ice-cream", "ice\u{a0}cream"))
@@ -21,17 +23,6 @@ test "an answer can be just an article, a mark or an emoji" {
   expect is_same("A", "a") and is_same("A", "an A") and not is_same("a", "the")
   expect is_same("?", " ? ") and not is_same("?", "!")
   expect is_same("🧽", "a 🧽") and not is_same("🧽", "🧻")
-}
-
-// Every character that has a Unicode property, or is in a category.
-fn all_with(property: Str) -> List<Char> {
-  ranges = unicode.property_ranges(property) else panic("Unicode has {property}")
-  var found = List<Char>()
-  for range in ranges.chunks(2) {
-    for code in range[0]..=range[1] { found.push(Char.of(u32(code)) else never) }
-  }
-
-  found
 }
 
 test "no language's stops, dashes, quotes or brackets matter, wherever they are" {

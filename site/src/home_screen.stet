@@ -1,8 +1,8 @@
 // The first screen lists the user's circles, and starts new ones.
-import avatar { Avatar }
 import router
 import ../../share/game { min_guessers }
 import ../../src/circles { Activity, ListedCircle }
+import ./face { Face }
 import ./how_to_play { ExampleRound, Steps }
 import ./layout { Shell }
 import ./phrases { name_list }
@@ -41,7 +41,7 @@ view CircleCard(listed: ListedCircle) {
     }
     <p class="state">{state_of(listed)}</p>
     <div class="faces" role="img" aria-label={name_list(listed.players)}>
-      for i, name in listed.players key i { <Avatar name={name}/> }
+      for i, name in listed.players key i { <Face name={name}/> }
     </div>
   </li>
 }

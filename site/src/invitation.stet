@@ -1,5 +1,4 @@
 // The link that brings friends into a circle, and the screen that it opens.
-import avatar { Avatar }
 import browser
 import icons { Icon }
 import router
@@ -7,6 +6,7 @@ import widgets/toasts
 import ../../src/account
 import ../../src/membership
 import ./account_screen { NameForm }
+import ./face { Face }
 import ./layout { Shell }
 
 pub view InvitationLink(invitation: Str) {
@@ -46,7 +46,7 @@ view JoinScreen(invitation: Text) at "/join/{invitation}" in Shell {
       <p class="eyebrow">"You're invited to play in"</p>
       <h1>{@invited.circle_name}</h1>
       <div class="faces">
-        for i, name in @invited.players key i { <Avatar name={name}/> }
+        for i, name in @invited.players key i { <Face name={name}/> }
       </div>
       <p class="muted">{@invited.players.join(", ")}</p>
       if @invited.my_circle is some(id) {

@@ -1,10 +1,10 @@
 // What the screens share.
-import avatar { Avatar }
 import icons { Icon }
 import tab
 import widgets/dialog
 import widgets/toasts
 import ../../src/account
+import ./face { Face }
 import ./how_to_play { Steps }
 import ./sign_in { SignInAgain }
 
@@ -46,7 +46,7 @@ pub view Shell(children: view()) in Layout {
           <Icon name={icons.circle_question_mark}/>
           <span class="wide-only">"How to play"</span>
         </button>
-        <a class="account-link" href="/account" aria-label="Your account"><Avatar name={@name}/></a>
+        <a class="account-link" href="/account" aria-label="Your account"><Face name={@name}/></a>
         <button class="ghost" aria-label="Sign out" on.click={Server.sign_out("/")}>
           <Icon name={icons.log_out}/>
           <span class="wide-only">"Sign out"</span>

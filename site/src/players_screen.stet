@@ -1,11 +1,11 @@
 // Who is in a circle, and the ways in and out of it.
-import avatar { Avatar }
 import router
 import widgets/dialog
 import ../../share/game { max_members }
 import ../../src/circles { Player }
 import ../../src/membership
 import ./circle_layout { CircleLayout }
+import ./face { Face }
 import ./invitation { InvitationLink }
 import ./scoreboard { ScoreTable }
 import ../../src/scores
@@ -91,7 +91,7 @@ view MemberRow(circle_id: Text, player: Player, may_remove: Bool) {
   }
 
   <li>
-    <Avatar name={player.name}/>
+    <Face name={player.name}/>
     <div class="name">{player.name}</div>
     if player.is_host { <span class="badge">"Host"</span> }
     if may_remove {

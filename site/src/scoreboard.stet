@@ -1,7 +1,7 @@
 // The scoreboard, in brief beside the game and in full on the players' screen.
-import avatar { Avatar }
 import extra/data_table
 import ../../src/scores { Standing }
+import ./face { Face }
 
 pub view ScoreList(standings: List<Standing>) {
   <ol class="score-list">
@@ -11,7 +11,7 @@ pub view ScoreList(standings: List<Standing>) {
         class.leader={standing.rank == 1 and standing.points > 0}
       >
         <span class="rank">"{standing.rank}"</span>
-        <Avatar name={standing.name}/>
+        <Face name={standing.name}/>
         <div class="who">
           <span class="name">{standing.name}</span>
           if not standing.is_playing {
