@@ -1,4 +1,5 @@
-// Text that a player has typed. It's saved as it came, so this applies to old text too.
+// Text that a player has typed, which is saved as it came.
+import unicode
 
 // How it's shown. It can't reorder the text around it, or be made to read backwards itself.
 pub fn shown(typed: Str) -> Text {
@@ -27,4 +28,19 @@ pub fn undirected(typed: Str) -> Text {
 fn is_right_to_left(c: Char) -> Bool {
   c is '\u{590}'..='\u{8ff}' | '\u{fb1d}'..='\u{fdff}' | '\u{fe70}'..='\u{fefc}'
     or c is '\u{10800}'..='\u{10fff}' | '\u{1e800}'..='\u{1efff}'
+}
+
+// Whether it has only spaces and invisible characters. New text can't be, though old text may.
+pub fn shows_nothing(typed: Str) -> Bool {
+  typed.chars.all(c => c.is_space() or c == blank_braille or is_invisible(c))
+}
+
+// Unicode calls this a symbol, but it looks just like a space.
+pub const blank_braille = '\u{2800}'
+
+// A tab or a line break is a control too, but it shows as a space.
+pub fn is_invisible(c: Char) -> Bool {
+  unicode.is_default_ignorable(c)
+    or c is '\u{0}'..='\u{8}' | '\u{e}'..='\u{1f}' | '\u{7f}'..='\u{84}' | '\u{86}'..='\u{9f}'
+    or c is '\u{fff9}'..='\u{fffc}'  // These mark off an annotation, or stand for an object.
 }

@@ -28,3 +28,14 @@ test "other text is shown as it was typed" {
   typed = each("Bo", " Zoé  K. ", "毛巾", "👩\u{200d}🚀", "❤\u{fe0f}", "\u{200b}")
   expect shown(typed) == typed
 }
+
+test "spaces, controls and whatever Unicode says is invisible show nothing, until a letter joins them" {
+  for c in all_with(each("White_Space", "Cc", "Default_Ignorable_Code_Point"))
+      + ['\u{2800}', '\u{fffc}'] {
+    expect shows_nothing("{c} {c}\u{200b}") and not shows_nothing("{c}a{c}")
+  }
+}
+
+test "any other digit, mark or emoji shows something" {
+  for c in all_with(each("N", "P", "Emoji", "Hebrew", "Han")) { expect not shows_nothing("{c}") }
+}

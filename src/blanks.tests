@@ -1,7 +1,6 @@
 // Scenes that try a text which shows as nothing in each place where a player can type.
 import test_tabs { BrowserTab, css, open_tab }
 import server/scenarios
-import ./account
 import ./challenges { send_challenge, wheels_party }
 import ./main { play }
 import ./playing { table_tab }

@@ -2,7 +2,7 @@
 import calls
 import server/store
 import ../share/game { cost_of_failed_challenge, riddler_points_if_upheld, time_to_challenge }
-import ./challenge { Challenge, Remark, Target }
+import ./challenge { Challenge, NewRemark, Target }
 import ./fair_hearing { is_their_own, may_be_their_own }
 import ./guess { Guess }
 import ./round { Round }
@@ -18,7 +18,7 @@ pub fn Docket.add(
   round: Round,
   player: Str,
   target: Target,
-  reason: Remark,
+  reason: NewRemark,
   players: [Text],
   now: Moment,
 ) {

@@ -12,16 +12,20 @@ import server/store
 import ../share/game { max_lines, min_guessers, riddler_points_per_line }
 import ../share/pace { Pace }
 import ../share/stage { Stage }
+import ../share/typed_text { shows_nothing }
 import ./access { Member }
 import ./board
 import ./docket { Docket }
-import ./guess { Ballot, Guess, Phrase, Verdict, Vote }
+import ./guess { Ballot, Guess, NewPhrase, Phrase, Verdict, Vote }
 import ./state { State }
 import ./wording
 
 pub type Line = Text
   where not unicode.trim(it).is_empty() and it.char_count() <= 140,
     "Write a line of up to 140 characters."
+
+// What a player can send now. One that was saved earlier may show nothing.
+pub type NewLine = Line where not shows_nothing(it), "Write a line of up to 140 characters."
 
 // `text` is none for a pass.
 pub data SealedGuess { author: Text, text: Phrase? }

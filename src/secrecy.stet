@@ -26,9 +26,9 @@ pub fn board_keeps_secrets(
 
 // Each move that can be refused.
 pub type Attempt =
-  | guess(Phrase?)
+  | guess(NewPhrase?)
   | vote(List<Vote>)
-  | add_line(Line, players: List<Text>)
+  | add_line(NewLine, players: List<Text>)
   | accept(row: Int)
   | reveal_answer
   | move_on(named: List<Text>)

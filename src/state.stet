@@ -11,6 +11,7 @@ import server/members
 import server/private_rows { Private }
 import server/saved_state
 import server/store
+import ../share/typed_text { shows_nothing }
 import ./challenge { Challenge }
 import ./circle { Circle }
 import ./docket { Docket }
@@ -87,6 +88,11 @@ pub State is saved_state.Stored {
     only_own_name = names.all_changes(before.names, (id, _, _) => id == tx.user_id)
     kept_only_own_name = tx.keeps_rule("nobody sets someone else's name", only_own_name)
     proved require kept_only_own_name
+
+    are_visible = names.all_new_values(before.names, name => name, name => not shows_nothing(name))
+      and circles.all_new_values(before.circles, it => it.name, name => not shows_nothing(name))
+    kept_are_visible = tx.keeps_rule("a new name shows something", are_visible)
+    proved require kept_are_visible
 
     joins_freely = circles.all_changes(before.circles, (_, earlier, later) => {
       has_the_others(earlier, later, tx.user_id)

@@ -43,6 +43,13 @@ test "nobody sets someone else's name" {
   expect not is_allowed("bo", current => current.names.put("ann", "Ann"))
 }
 
+test "a new name shows something" {
+  rule = "a new name shows something"
+  blank = Circle { ..circle_of(["ann", "bo", "cy", "di"]), name: "\u{200b}" }
+  expect broken_by("ann", current => current.names.put("ann", "\u{200b}")) == rule
+  expect broken_by("ann", current => current.circles.put("1", blank)) == rule
+}
+
 fn may_seat(user_id: Str, players: [Str]) -> Bool {
   is_allowed(user_id, current => current.circles.put("1", circle_of(players)))
 }
