@@ -59,6 +59,8 @@ Notes on words that have come up before:
   accent does, and so does a letter from another alphabet.
 - Unicode's direction controls are left out of whatever a player typed when it's shown, however old
   it is. Hebrew and Arabic read from right to left, and don't change the order of what's around them.
+- A new name, circle's name, answer, line, guess, reason or reply that has only spaces and invisible
+  characters is refused as an empty one is. One that's already saved stays, and shows as nothing.
 - A name is free once its member has left, so they may have to change theirs to come back.
 - Two members who already have one name play on, and either can change its case or spaces.
 - An account has no limit on its circles, rounds or requests.

@@ -32,6 +32,7 @@ These hold for every route that saves, including any that's added later. Each sa
 Circles:
 - Nobody is put in a circle by someone else. Only its host removes someone else, and a host stays the host until they leave.
 - Nobody sets someone else's name, joins a circle under a member's name, or takes the name of someone in one of their circles. That a free name is allowed is only tested.
+- No new name of a player or a circle has only spaces and invisible characters. For answers, lines, guesses, reasons and replies, that's checked on every call. Which characters are invisible is only tested.
 
 Rounds:
 - No request can edit an answer, a pace, a posted line, a guess, a ballot or a cell of the grid, or change a round that's over. A wrong guess only becomes right by being accepted, on the latest line and after its vote.

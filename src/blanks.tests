@@ -81,3 +81,31 @@ test "a text that shows as nothing is refused as an empty one is, and a joined e
     expect box.tab.screen().contains(astronaut)
   })
 }
+
+test "the server refuses one in the same words, whatever the page does" {
+  play(() => {
+    friends = towel_party()
+    turn = `{CIRCLE,"round":1,"line":1,"stage":"guessing"}`
+    circle = `"circle_id":"ID"`.replace("ID", friends.id)
+    for (path, body) in [
+      ("account/join", `{"name":TEXT,"email":"ed@example.com","password":"a-password"}`),
+      ("account/rename", `{"name":{"was":"Bo","now":TEXT}}`),
+      ("circles/create", `{"name":TEXT}`),
+      ("rounds/start", `{CIRCLE,"riddle":{"answer":TEXT,"first_line":"Hm.","pace":"live"}}`),
+      ("rounds/start", `{CIRCLE,"riddle":{"answer":"kite","first_line":TEXT,"pace":"live"}}`),
+      ("rounds/guess", `{"turn":TURN,"text":TEXT}`),
+      ("rounds/add_line", `{"turn":TURN,"line":TEXT}`),
+      ("challenges/make", `{CIRCLE,"number":1,"target":{"line":1},"reason":TEXT}`),
+      ("challenges/reply", `{"id":{CIRCLE,"round":1,"index":0},"text":TEXT}`),
+    ] {
+      request = body.replace("TURN", turn).replace("CIRCLE", circle)
+      replies = [`""`, `"\u200b"`, `" \u0000 "`].map(
+        text => friends.bo.post("/_calls/{path}", request.replace("TEXT", text))
+      )
+      expect replies[0].status() == 400 and replies[0].contains("characters.")
+      expect replies.all(
+        reply => reply.status() == 400 and reply.text_at("message") == replies[0].text_at("message")
+      )
+    }
+  })
+}

@@ -3,7 +3,7 @@
 import calls { CallError }
 import server/backend { Now, User }
 import ./access { Member }
-import ./challenge { Challenge, Remark, Ruling, Target }
+import ./challenge { Challenge, NewRemark, Ruling, Target }
 import ./fair_hearing { has_given_up_their_vote }
 import ./state { State, treats_dockets_fairly }
 
@@ -18,7 +18,7 @@ export mutation make(
   circle_id: Text,
   number: Int,
   target: Target,
-  reason: Remark,
+  reason: NewRemark,
 ) {
   claim changes_only_dockets(old db, db)
   claim if succeeds { treats_dockets_fairly((old db).dockets, db, user.id, now) }
@@ -37,7 +37,7 @@ export mutation make(
   access.put_docket(edit db, member, number, docket)
 }
 
-export mutation reply(user: User, edit db: State, id: ChallengeId, text: Remark) {
+export mutation reply(user: User, edit db: State, id: ChallengeId, text: NewRemark) {
   claim changes_only_dockets(old db, db)
   claim every now: Moment {
     fails or treats_dockets_fairly((old db).dockets, db, user.id, now)

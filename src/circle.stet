@@ -2,10 +2,15 @@
 import calls
 import unicode
 import ../share/game { max_members }
+import ../share/typed_text { shows_nothing }
 
 pub type CircleName = Text
   where not unicode.trim(it).is_empty() and it.char_count() <= 40,
     "Enter a name of up to 40 characters."
+
+// What a player can send now. One that was saved earlier may show nothing.
+pub type NewCircleName = CircleName
+  where not shows_nothing(it), "Enter a name of up to 40 characters."
 
 // A member who isn't playing can watch, and no round waits for them. They chose that, unless
 // `is_left_behind` says that the others went on without them.

@@ -4,7 +4,7 @@ import ../share/stage { Stage }
 import ../share/typed_text { shown }
 import ./access { Member }
 import ./account
-import ./circle { Circle, CircleName, Seat }
+import ./circle { Circle, NewCircleName, Seat }
 import ./state { State }
 
 // Where a circle's round has got to.
@@ -73,7 +73,7 @@ export query details(user: User, db: State, circle_id: Text) -> CircleDetails {
 }
 
 // Returns the new circle's id.
-export mutation create(edit db: State, edit tx: Tx, name: CircleName) -> Text {
+export mutation create(edit db: State, edit tx: Tx, name: NewCircleName) -> Text {
   id = tx.new_id()
   db.circles.insert(id, Circle {
     name,

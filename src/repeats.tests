@@ -120,7 +120,7 @@ test "odd words match as a guess would, and a blank box matches nothing" {
     Party { id, ann, .. } = sponge_party()
 
     // Folding makes the last of these eighteen times as long.
-    answers: List<Phrase> = ["\u{200b}", "?", "-40", "a\u{0}b", "\u{fdfa}".repeat(60)]
+    answers: List<Phrase> = ["?", "-40", "a\u{0}b", "\u{fdfa}".repeat(60)]
     for i, answer in answers {
       send_riddle(ann, id, answer)
       call_off(ann, id)

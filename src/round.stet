@@ -116,7 +116,7 @@ pub type Round {
 pub Round is store.Row
 
 // What a riddler locks in to start a round.
-pub data Riddle { answer: Phrase, first_line: Line, pace: Pace }
+pub data Riddle { answer: NewPhrase, first_line: NewLine, pace: Pace }
 
 // `players` are the circle's members who are playing, and may include the riddler.
 pub fn Round.new(riddler: Str, riddle: Riddle, players: [Text], now: Moment) -> Round {

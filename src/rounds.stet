@@ -3,8 +3,8 @@ import calls { CallError }
 import server/backend { Now, User }
 import ../share/stage { Stage }
 import ./access { Member }
-import ./guess { Phrase, Vote }
-import ./round { Line, Riddle, Round }
+import ./guess { NewPhrase, Vote }
+import ./round { NewLine, Riddle, Round }
 import ./state { State }
 
 // Where the game stood on the player's screen. A move is refused if it has gone on since, so that
@@ -21,7 +21,7 @@ export mutation start(user: User, edit db: State, now: Now, circle_id: Text, rid
   _ = db.circles.update(circle_id, circle => circle.set_playing(member.id, true))
 }
 
-export mutation guess(user: User, edit db: State, now: Now, turn: Turn, text: Phrase) {
+export mutation guess(user: User, edit db: State, now: Now, turn: Turn, text: NewPhrase) {
   member = access.member(db, user, turn.circle_id)
   play(edit db, member, turn, now, (edit round) => round.guess(member.id, text, now))
 }
@@ -36,7 +36,7 @@ export mutation vote(user: User, edit db: State, now: Now, turn: Turn, votes: Li
   play(edit db, member, turn, now, (edit round) => round.vote(member.id, votes, now))
 }
 
-export mutation add_line(user: User, edit db: State, now: Now, turn: Turn, line: Line) {
+export mutation add_line(user: User, edit db: State, now: Now, turn: Turn, line: NewLine) {
   member = access.member(db, user, turn.circle_id)
   players = member.circle.playing()
   play(edit db, member, turn, now, (edit round) => round.add_line(member.id, line, players, now))

@@ -32,7 +32,7 @@ pub fn towel_party() -> Party {
 // Guesses, or passes if `text` is "".
 pub fn send_guess(player: TestClient, circle_id: Str, text: Str) {
   turn = turn_of(player, circle_id)
-  player.send(match Phrase.of(text) {
+  player.send(match NewPhrase.of(text) {
     some(phrase) => Server.rounds.guess(turn, phrase)
     none => Server.rounds.pass(turn)
   })
@@ -54,7 +54,7 @@ pub fn play_line(friends: Party, texts: [Str], fits: [Int] = []) {
   for guesser in guessers { send_votes(guesser, friends.id, fits) }
 }
 
-pub fn send_line(friends: Party, line: Line) {
+pub fn send_line(friends: Party, line: NewLine) {
   friends.ann.send(Server.rounds.add_line(turn_of(friends.ann, friends.id), line))
 }
 

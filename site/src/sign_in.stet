@@ -34,7 +34,7 @@ pub view SignInForm(is_new: Bool = false) {
 }
 
 view JoinForm() {
-  action join(name: account.UserName, email: Text, password: Text) {
+  action join(name: account.NewUserName, email: Text, password: Text) {
     skip if running
 
     await Server.account.join(name, email, password) catch error {
