@@ -19,7 +19,18 @@ with scenarios
 test "nothing tells a guesser what the answer is" {
   set_time_limit(5m)
   two_worlds.run(play, worlds => {
-    Party { id, ann, bo, .. } = party()
+    Party { id, ann, bo, cy, di } = party()
+
+    // two_worlds only varies a request that it has seen succeed.
+    ann.send(Server.rounds.start(id, Riddle { ..riddle, answer: "a kite" }))
+    send_guess(cy, id, "mop")
+    send_guess(bo, id, "")
+    wait(3m)
+    bo.send(going_on(bo, id))
+    send_votes(bo, id, [1])
+    ann.send(Server.rounds.reveal_answer(turn_of(ann, id)))
+    di.send(Server.membership.set_playing(id, true))
+
     _ = worlds.secretly_either(
       owner: ann,
       outsiders: [bo, anonymous()],
