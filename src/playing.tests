@@ -2,7 +2,7 @@
 import test_tabs { BrowserTab, css }
 import server/scenarios { TestClient, becomes_true, wait }
 import ./account { joined }
-import ./circles { Party, party }
+import ./circles { Party, invited, party }
 import ./main { play }
 import ./round { riddle }
 import ./rounds { board_of, going_on, play_line, send_guess, send_line, send_votes, towel_party }
@@ -236,6 +236,21 @@ test "going on doesn't count if it would put out someone whom the question didn'
     settle()
     expect sitting_out(tab) == ["Di"] and board_of(bo, id).turn.stage == :voting
     expect tab.texts(css(".guess-text")) == ["sponge", "mop"]
+  })
+}
+
+test "a player is told why going on didn't count if a newcomer arrived during the question" {
+  play(() => {
+    Party { id, ann, bo, .. } = towel_party()
+    send_guess(bo, id, "sponge")
+    wait(3m)
+    tab = table_tab(bo, id)
+    tab.click("Go on without them")
+    _ = invited(ann, id, "Ed")
+    settle()
+    tab.click("Go on")
+    expect tab.screen().contains("now waiting for someone else too")
+    expect tab.is_visible("Waiting for Cy, Di and Ed") and not tab.is_visible("Go on without them")
   })
 }
 

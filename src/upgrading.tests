@@ -12,6 +12,7 @@ import ./challenges { agree, disagree, send_challenge }
 import ./circles
 import ./hearings
 import ./main
+import ./membership
 import ./playing { table_tab }
 import ./repeats
 import ./rounds { board_of, send_votes }
@@ -83,5 +84,8 @@ test "old texts that show as nothing still open, and their round and challenge g
     challenge = gus.send(Server.hearings.open(id))[0].id
     expect agree(ivy, challenge) is none and disagree(hal, challenge)?.voted == 3
     expect ivy.open_tab("/circles/{id}/riddles/1").texts(css(".ruling")) == ["Upheld, 2 of 3"]
+
+    hal.send(Server.membership.set_playing(id, true))
+    expect hal.send(Server.circles.details(id)).players.all(it => it.is_playing)
   })
 }

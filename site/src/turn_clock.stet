@@ -55,9 +55,9 @@ pub view TurnClock(board: Board) {
         "Time is up. Be quick, or the others may go on without you."
       }
     </span>
-    if board.is_overdue and board.task == :nothing {
-      <button class="small" on.click={move_on()}>"Go on without them"</button>
-    }
+
+    // A newcomer starts the clock again. If that removed this, its question would go unexplained.
+    <button class="small" hidden={not board.is_overdue or board.task != :nothing} on.click={move_on()}>"Go on without them"</button>
     if board.am_riddler and board.turn.stage == :voting {
       <small class="muted end">"You can end the round once the vote is counted."</small>
     } else if board.am_riddler {
