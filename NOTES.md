@@ -1,7 +1,10 @@
 # Notes
 
 ## Open questions about the spec
-None.
+- **What about a round that's in play when the matching changes?** A guess that its grid already
+  calls wrong stays wrong, since no guess is edited, and its other spellings are then repeats. So if
+  "Rubik's cube" is on the grid and the answer is "Rubik´s cube", only a near miss can solve it.
+  Letting just the answer through would give it away. It's best to upgrade between rounds.
 
 ## Rules that must always hold
 Who may see and do what:
@@ -14,6 +17,8 @@ Who may see and do what:
 - Nobody guesses or votes in someone else's name.
 - No joining or change of name gives two members of a circle the same name.
 - Nothing that a player types turns other text backwards.
+- Everything that's already saved still opens, and an upgrade changes no finished round's result or
+  points.
 
 The game:
 - A circle plays one round at a time.

@@ -47,9 +47,10 @@ Challenges:
 - Only a circle's members can change its challenges. Nobody challenges or votes in someone else's name, and only the riddler replies.
 - No request can edit or withdraw a challenge, a reply or a juror's vote, add someone to a jury, or change a challenge that has its ruling.
 - A challenge is only made in the 48 hours after its round ends. None of its jurors has chosen to sit out. They never include the riddler or, for a near miss, anyone whose guess was accepted.
-- Until a challenge is a day old, nobody can take away another's vote, except by removing them from the circle. Making a juror sit out doesn't, and nor does any move of their own but leaving or choosing to sit out.
+- Until a challenge is a day old, nobody can take away another's vote, except by removing them from the circle. Making a juror sit out doesn't, and nor does any later move of that juror's but leaving or choosing to sit out.
 - Nobody can keep another member off new juries, except by removing them. So someone who was made to sit out is on them, just as if they were playing.
-- A juror who leaves, is removed or chooses to sit out is off every jury at once. For one who has been sitting out since before the app recorded why, that choice isn't proved.
+- A juror who leaves, is removed or chooses to sit out is off every jury at once.
+- Someone who has been sitting out since before the app recorded why counts as having chosen to. If they're still on an older jury, what their own moves do to that place isn't proved.
 
 ### Playing a round
 A line's guessers are those who are playing it, and not any who have gone or been left behind.
@@ -92,7 +93,7 @@ A line's guessers are those who are playing it, and not any who have gone or bee
 That's proved of the two functions that build those views. That the routes which send them add no secret, and that no other reply has one, are only tested, except for a note.
 
 ## What's only tested
-Who may see a circle, invitations, accounts, the book's contents, showing a challenge once it's saved, refusing a move from a stale screen, that typed text can't reorder other text, and everything on the page. The tests compare generated games with a model of the scoring, and generated challenges with a model of the juries, and try stale screens, races, lost replies, strangers and crashes. src/secrets.tests plays the whole server twice, with a different answer, sealed guess, ballot or juror's vote, and compares what the others are sent by every route but the one that sets a forgotten password. test/full_circle.py plays the largest round through the built server, looks up each of its words, and challenges every line of it.
+Who may see a circle, invitations, accounts, the book's contents, showing a challenge once it's saved, refusing a move from a stale screen, that typed text can't reorder other text, and everything on the page. The tests compare generated games with a model of the scoring, and generated challenges with a model of the juries, and try stale screens, races, lost replies, strangers and crashes. src/secrets.tests plays the whole server twice, with a different answer, sealed guess, ballot or juror's vote, and compares what the others are sent by every route but the one that sets a forgotten password. src/upgrading.tests starts the server on data that an earlier build saved. test/full_circle.py plays the largest round through the built server, looks up each of its words, and challenges every line of it.
 
 Nothing can check that a line is true, that a vote is honest, or that an accepted guess was close. A challenge only puts that to the players. Anyone can make an account, and addresses aren't confirmed, so a circle trusts whoever has its link. Every rule above is about accounts, and one person can have several. A vote shows only as a count, but in a small circle that can give a voter away.
 
