@@ -57,7 +57,13 @@ pub view TurnClock(board: Board) {
     </span>
 
     // A newcomer starts the clock again. If that removed this, its question would go unexplained.
-    <button class="small" hidden={not board.is_overdue or board.task != :nothing} on.click={move_on()}>"Go on without them"</button>
+    <button
+      class="small"
+      hidden={not board.is_overdue or board.task != :nothing}
+      on.click={move_on()}
+    >
+      "Go on without them"
+    </button>
     if board.am_riddler and board.turn.stage == :voting {
       <small class="muted end">"You can end the round once the vote is counted."</small>
     } else if board.am_riddler {
