@@ -16,6 +16,15 @@ One rule decides whether a guess is the answer, whether it's already on the grid
 - Numbers are compared as they're written, so "１５" isn't "15", and "-£5" isn't "£-5". Fractions such as ½, and numerals such as 五, aren't digits, so a minus or a point beside one is dropped.
 - Symbols and slashes are kept, so "AC/DC" isn't "ACDC". But a line through a symbol is dropped, so "≠" is "=".
 - A letter that's really two, or is one of its own, isn't spelled out, so "æ" isn't "ae". Hebrew and Arabic vowel marks count.
+- A control character, U+2800 or U+FFFC makes a guess different, though it doesn't show.
+
+## Other limits
+- A host can remove the jurors on their own riddle, and sitting out gives up a juror's vote with no warning.
+- A riddler can be ruled against before they've replied, and can end a round while a right guess is still sealed.
+- One vote can be a majority. The line that solves a riddle isn't voted on, so a wrong guess on it earns nothing.
+- Someone who has left can take a member's name, and their old words then show as that member's.
+- The last member to leave loses the riddle book, since nobody can get back into an empty circle.
+- The riddle book doesn't say when it's your move.
 
 ## What's proved
 These rules share four gaps, which are only tested:
@@ -106,6 +115,8 @@ The page uses Stet's look, icons, avatars, dialogs, toasts, relative times and d
 Stet's pages are experimental.
 
 **Accounts have no limits.** Anyone who can reach the server can make accounts, and each can start any number of circles and rounds, and send any number of requests. Nothing is ever deleted, and it's all held in memory, so a stranger with a script could fill the server's memory and disk. Run it where only people you trust can reach it, or behind a proxy that limits requests, and watch how it grows.
+
+**Upgrade between rounds.** A round that's in play stays as it is, so if a new build matches words differently, a guess that its grid calls wrong stays wrong. The answer may then be refused as a repeat of that guess, and only a near miss can solve the riddle.
 
 For a hosting service, run `stet release --verify --target x86_64-linux-gnu` and then `stet deploy docker`, which adds a Dockerfile and out/backup. Ship everything in out/, and give it these settings. `stet doc DEPLOY BACKUPS` has the rest.
 - HOST=0.0.0.0 serves other machines, and PORT is 8080 by default. HOSTS lists the names that people call it by, separated by commas, such as riddles.example.com or a router's nas.lan or nas.fritz.box. The server refuses any other, apart from an address or a local name such as localhost.
