@@ -1,13 +1,14 @@
 import server/access_test { Customer }
 import server/request_search
 import server/scenarios { TestClient, wait }
-import ./account { joined }
 import ./challenges { ChallengeId }
-import ./circles { id_of, invited }
+import ./circles
+import ./helpers/moves { going_on, send_guess, send_votes, turn_of }
+import ./helpers/players { id_of, invited, joined }
 import ./main { play }
 import ./membership
 import ./round { Riddle }
-import ./rounds { going_on, send_guess, send_votes, turn_of }
+import ./rounds
 
 // This fails if a user can see or change what's in a circle that they aren't in. It finds each
 // export by itself.

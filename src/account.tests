@@ -1,37 +1,11 @@
-// Scenes get their users from `joined`.
-import test_tabs { BrowserTab, open_tab }
-import server/scenarios { Checkpoint, TestClient, anonymous, as_user, becomes_true, last_as_reply }
+import test_tabs { open_tab }
+import server/scenarios { anonymous }
+import ./helpers/moves { board_of }
+import ./helpers/parties { towel_party }
+import ./helpers/players { joined }
+import ./helpers/tabs { join_by_form, sign_in_by_form }
 import ./main { play }
-import ./rounds { board_of, towel_party }
 import ./state { two_bos }
-
-// `Server.FILE.NAME(…)` makes the call that the page would. A client's `send` sends it and returns
-// the result, or fails as it would on the page. `post_call` returns the whole reply.
-pub fn joined(name: Str) -> TestClient {
-  joining = Server.account.join(name, "{name}@example.com", "a-password")
-  as_user(name).with_login(anonymous().post_call(joining))
-}
-
-// Returns the code at the end of the link in the newest mail to them.
-pub fn mailed_code(name: Str, since: Checkpoint) -> Text {
-  to_them: Text = "MAIL {name.lower_ascii()}@example.com"
-  expect becomes_true(20s, () => not since.outgoing_calls(to_them).is_empty())
-  line = copy last_as_reply(since.outgoing_calls(to_them)).body.lines()[0]
-  Text(line.cut('#').1 else line)
-}
-
-pub fn join_by_form(tab: BrowserTab, name: Str) {
-  tab.type("Name", name)
-  tab.type("Email", "{name}@example.com")
-  tab.type("Password", "a-password")
-  tab.click("Join")
-}
-
-pub fn sign_in_by_form(tab: BrowserTab, name: Str, password: Str) {
-  tab.type("Email", "{name}@example.com")
-  tab.type("Password", password)
-  tab.click("Sign in")
-}
 
 test "signing in takes the right password, which its owner can change" with scenarios, test_tabs {
   play(() => {

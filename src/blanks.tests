@@ -1,10 +1,10 @@
 // Scenes that try a text which shows as nothing in each place where a player can type.
 import test_tabs { BrowserTab, css, open_tab }
 import server/scenarios
-import ./challenges { send_challenge, wheels_party }
+import ./helpers/moves { send_challenge }
+import ./helpers/parties { play_line, towel_party, wheels_party }
+import ./helpers/tabs { table_tab }
 import ./main { play }
-import ./playing { table_tab }
-import ./rounds { play_line, towel_party }
 
 with scenarios, test_tabs
 

@@ -1,12 +1,11 @@
 import test_tabs { css }
 import server/scenarios
-import ./challenges { agree, mop_party, send_challenge, wheels_party }
-import ./circles { Party, party }
+import ./helpers/moves { agree, send_challenge, turn_of }
+import ./helpers/parties { Party, mop_party, party, solved_party, towel_party, wheels_party }
+import ./helpers/tabs { grid_row, table_tab }
 import ./main { play }
-import ./playing { grid_row, table_tab }
 import ./round { Riddle, riddle }
-import ./rounds { towel_party, turn_of }
-import ./scores { solved_party }
+import ./rounds
 
 with scenarios, test_tabs
 

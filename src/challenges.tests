@@ -2,82 +2,25 @@
 // rules.
 import tasks
 import server/scenarios { TestClient, kill, start, wait }
-import ./account { joined }
-import ./circles { Party, id_of, invitation, invited, party }
+import ./circles
 import ./hearings
+import ./helpers/moves {
+  agree, board_of, disagree, going_on, send_challenge, send_guess, send_votes, totals, turn_of,
+}
+import ./helpers/parties {
+  Party, accept, before_the_mop_is_accepted, mop_party, party, play_line, towel_party, wheels_party,
+}
+import ./helpers/players { id_of, invitation, invited, joined }
 import ./main { play }
 import ./membership
 import ./round { riddle }
-import ./scores
-import ./rounds {
-  board_of, going_on, play_line, send_guess, send_line, send_votes, towel_party, turn_of,
-}
+import ./rounds
 
 with scenarios
-
-// Bo's sponge fits line 1, and Cy gets the towel on line 2. So Cy has 6, Ann 4, Bo 1 and Di 0.
-pub fn wheels_party() -> Party {
-  friends = towel_party()
-  play_line(friends, ["sponge", "", ""], [1])
-  send_line(friends, "I have wheels")
-  play_line(friends, ["", "towel", ""])
-  friends
-}
-
-// The same, but Di also guessed the sponge, just after Bo.
-pub fn sponge_party() -> Party {
-  friends = towel_party()
-  play_line(friends, ["sponge", "", "Sponge"], [1, 1])
-  send_line(friends, "I get wetter as I dry.")
-  play_line(friends, ["", "towel", ""])
-  friends
-}
-
-// On line 5, Bo's sponge has fitted four lines and Cy's mop all five. It's Ann's turn.
-fn before_the_mop_is_accepted() -> Party {
-  friends = towel_party()
-  for number in 2..=5 {
-    play_line(friends, ["", "", ""])
-    send_line(friends, "Line {number}")
-  }
-
-  play_line(friends, ["sponge", "mop", ""], [4, 5])
-  friends
-}
-
-fn accept(friends: Party, row: Int) {
-  friends.ann.send(Server.rounds.accept(turn_of(friends.ann, friends.id), row))
-}
-
-// Ann has accepted the mop, so she has 10, Cy 6 and Bo 4.
-pub fn mop_party() -> Party {
-  friends = before_the_mop_is_accepted()
-  accept(friends, 1)
-  friends
-}
-
-// Challenges part of the first riddle.
-pub fn send_challenge(player: TestClient, circle_id: Str, target: Target) -> ChallengeId {
-  player.send(Server.challenges.make(circle_id, 1, target, "That's not so."))
-  player.send(Server.hearings.open(circle_id)).last()?.id else panic("it's open")
-}
-
-pub fn agree(juror: TestClient, id: ChallengeId) -> Ruling? {
-  juror.send(Server.challenges.vote(id, true))
-}
-
-pub fn disagree(juror: TestClient, id: ChallengeId) -> Ruling? {
-  juror.send(Server.challenges.vote(id, false))
-}
 
 // Who each open challenge is waiting for.
 fn awaited(viewer: TestClient, circle_id: Str) -> List<Text> {
   viewer.send(Server.hearings.open(circle_id)).map(it => it.awaited.join(" "))
-}
-
-fn totals(viewer: TestClient, circle_id: Str) -> Text {
-  standings = viewer.send(Server.scores.scoreboard(circle_id)).standings
-  standings.map(it => "{it.name} {it.points}").join(", ")
 }
 
 fn upheld(agreed: Int, voted: Int) -> Ruling { Ruling { outcome: :upheld, agreed, voted } }

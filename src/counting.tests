@@ -4,15 +4,15 @@ import test_tabs { css }
 import server/scenarios { kill, start, wait }
 import ./board { Cell }
 import ./book
-import ./circles { Party, id_of, invitation, party }
 import ./guess { Vote }
+import ./helpers/moves { board_of, going_on, send_guess, send_votes, turn_of }
+import ./helpers/parties { Party, party, play_line, send_line, towel_party }
+import ./helpers/players { id_of, invitation }
+import ./helpers/tabs { grid_row, settle, table_tab }
 import ./main { play }
 import ./membership
-import ./playing { grid_row, settle, table_tab }
 import ./round { riddle }
-import ./rounds {
-  board_of, going_on, play_line, send_guess, send_line, send_votes, towel_party, turn_of,
-}
+import ./rounds
 import ./scores
 
 with scenarios, test_tabs

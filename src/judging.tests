@@ -1,13 +1,15 @@
 // Scenes that challenge a riddle, and judge it, through the page.
 import test_tabs { BrowserTab, css }
 import server/scenarios { becomes_true, wait }
-import ./challenges { agree, disagree, mop_party, send_challenge, sponge_party, wheels_party }
-import ./circles { Party, invited }
+import ./challenges
+import ./helpers/moves { agree, disagree, going_on, send_challenge, send_guess }
+import ./helpers/parties { Party, mop_party, sponge_party, wheels_party }
+import ./helpers/players { invited }
+import ./helpers/tabs { settle, table_tab }
 import ./main { play }
 import ./membership
-import ./playing { settle, table_tab }
 import ./round { riddle }
-import ./rounds { going_on, send_guess }
+import ./rounds
 
 with scenarios, test_tabs
 

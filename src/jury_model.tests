@@ -3,13 +3,15 @@
 import calls
 import server/scenarios { TestClient, wait }
 import ./challenge { Target }
-import ./challenges { ChallengeId, mop_party }
-import ./circles { Party, invited }
+import ./challenges { ChallengeId }
 import ./hearings
+import ./helpers/moves { going_on, send_guess, turn_of }
+import ./helpers/parties { Party, mop_party }
+import ./helpers/players { invited }
 import ./main { play }
 import ./membership
 import ./round { riddle }
-import ./rounds { going_on, send_guess, turn_of }
+import ./rounds
 import ./scores
 
 // Ann has 10 for her riddle, Bo 4 for his sponge, and Cy 6 for the mop, which fitted five lines.

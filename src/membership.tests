@@ -1,8 +1,10 @@
 import tasks
 import test_tabs { css, open_tab }
 import server/scenarios { TestClient, anonymous, becomes_true }
-import ./account { join_by_form, joined }
-import ./circles { Party, id_of, invitation, invited, party }
+import ./circles
+import ./helpers/parties { Party, party }
+import ./helpers/players { id_of, invitation, invited, joined }
+import ./helpers/tabs { join_by_form }
 import ./main { play }
 
 with scenarios

@@ -3,8 +3,10 @@ import calls { Edit }
 import tasks
 import test_tabs { css }
 import server/scenarios { TestClient, anonymous, as_user }
-import ./account { UserName, joined }
-import ./circles { Party, invitation, party }
+import ./account { UserName }
+import ./circles
+import ./helpers/parties { Party, party }
+import ./helpers/players { invitation, joined }
 import ./main { play }
 import ./membership
 

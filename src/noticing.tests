@@ -3,13 +3,12 @@ import calls { Edit }
 import test_tabs { BrowserTab, css }
 import server/scenarios { wait }
 import ./account { UserName }
-import ./challenges { sponge_party }
-import ./circles { Party }
 import ./guess { Phrase }
+import ./helpers/moves { board_of, call_off, send_guess, send_riddle, send_votes, turn_of }
+import ./helpers/parties { Party, sponge_party }
+import ./helpers/tabs { settle, table_tab }
 import ./main { play }
-import ./playing { settle, table_tab }
-import ./repeats { call_off, send_riddle }
-import ./rounds { board_of, send_guess, send_votes, turn_of }
+import ./rounds
 
 with scenarios, test_tabs
 

@@ -1,31 +1,20 @@
 // Scenes that play through the page, with a tab for each friend.
 import test_tabs { BrowserTab, css }
-import server/scenarios { TestClient, becomes_true, wait }
-import ./account { joined }
-import ./circles { Party, invited, party }
+import server/scenarios { becomes_true, wait }
+import ./helpers/moves { board_of, going_on, send_guess, send_votes }
+import ./helpers/parties { Party, party, play_line, send_line, towel_party }
+import ./helpers/players { invited, joined }
+import ./helpers/tabs { grid_row, settle, table_tab }
 import ./main { play }
-import ./round { riddle }
-import ./rounds { board_of, going_on, play_line, send_guess, send_line, send_votes, towel_party }
 import ./membership
+import ./round { riddle }
+import ./rounds
 
 with scenarios, test_tabs
-
-pub fn table_tab(player: TestClient, circle_id: Str) -> BrowserTab {
-  player.open_tab("/circles/{circle_id}")
-}
-
-// Gives the other tabs time to hear of a change, and to take clicks again.
-pub fn settle() { wait(3s) }
 
 fn guess(tab: BrowserTab, text: Str) {
   tab.type("Your guess", text)
   tab.click("Seal it")
-}
-
-// One row of the grid, as its guess, its cells and its points.
-pub fn grid_row(tab: BrowserTab, number: Int) -> List<Text> {
-  row = ".guess-grid tbody tr:nth-child({number})"
-  tab.texts(css("{row} .guess-text, {row} .cell, {row} .points"))
 }
 
 test "a circle that's too small says how many more it needs" {

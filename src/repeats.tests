@@ -1,27 +1,22 @@
 // Scenes that ask the server whether a word has come up before.
 import calls { Edit }
 import server/scenarios { TestClient, anonymous, kill, start }
-import ./account { UserName, joined }
-import ./challenges { agree, mop_party, send_challenge, sponge_party }
-import ./circles { Party, id_of, invitation, party }
+import ./account { UserName }
+import ./circles
 import ./guess { Phrase }
+import ./helpers/moves {
+  agree, board_of, call_off, send_challenge, send_guess, send_riddle, send_votes, turn_of,
+}
+import ./helpers/parties { Party, mop_party, party, play_line, send_line, sponge_party }
+import ./helpers/players { id_of, invitation, joined }
 import ./main { play }
 import ./membership
-import ./round { Riddle, riddle }
-import ./rounds { board_of, play_line, send_guess, send_line, send_votes, turn_of }
+import ./rounds
 
 with scenarios
 
 fn note(player: TestClient, circle_id: Str, text: Str) -> Repeat? {
   player.send(Server.repeats.find(circle_id, text))
-}
-
-pub fn send_riddle(riddler: TestClient, circle_id: Str, answer: Phrase) {
-  riddler.send(Server.rounds.start(circle_id, Riddle { ..riddle, answer }))
-}
-
-pub fn call_off(riddler: TestClient, circle_id: Str) {
-  riddler.send(Server.rounds.reveal_answer(turn_of(riddler, circle_id)))
 }
 
 test "an accepted near miss is a guess, and an answer outranks a newer guess" {

@@ -1,62 +1,17 @@
 // Scenes that call the server directly, as anyone could. round.tests has the game's own rules.
 import tasks
-import server/scenarios { TestClient, kill, start, wait }
-import ./account { joined }
-import ./board { Board, Cell }
-import ./circles { Party, id_of, invitation, invited, party }
+import server/scenarios { kill, start, wait }
+import ./account
+import ./board { Cell }
+import ./circles
+import ./helpers/moves { board_of, going_on, send_guess, send_votes, turn_of }
+import ./helpers/parties { Party, party, play_line, send_line, towel_party }
+import ./helpers/players { id_of, invitation, invited, joined }
 import ./main
-import ./round { riddle }
 import ./membership
+import ./round { riddle }
 
 with scenarios
-
-pub fn board_of(player: TestClient, circle_id: Str) -> Board {
-  player.send(Server.board.latest(circle_id)) else panic("a round has been started")
-}
-
-pub fn turn_of(player: TestClient, circle_id: Str) -> Turn { board_of(player, circle_id).turn }
-
-// The call that goes on without whoever the round is waiting for now.
-pub fn going_on(player: TestClient, circle_id: Str) -> calls.ExportCall<()> {
-  board = board_of(player, circle_id)
-  Server.rounds.move_on(board.turn, board.awaited_ids)
-}
-
-// A party at which Ann has posted the first line about a towel.
-pub fn towel_party() -> Party {
-  friends = party()
-  friends.ann.send(Server.rounds.start(friends.id, riddle))
-  friends
-}
-
-// Guesses, or passes if `text` is "".
-pub fn send_guess(player: TestClient, circle_id: Str, text: Str) {
-  turn = turn_of(player, circle_id)
-  player.send(match NewPhrase.of(text) {
-    some(phrase) => Server.rounds.guess(turn, phrase)
-    none => Server.rounds.pass(turn)
-  })
-}
-
-// Says that each guess on their ballot fits through the line at its row of `fits`.
-pub fn send_votes(player: TestClient, circle_id: Str, fits: [Int]) {
-  board = board_of(player, circle_id)
-  :vote(rows) = board.task else return
-  votes = rows.map(row => Vote { row, fits_through: fits[row] })
-  player.send(Server.rounds.vote(board.turn, votes))
-}
-
-// Has Bo, Cy and Di guess, and then all vote alike if there's a vote.
-pub fn play_line(friends: Party, texts: [Str], fits: [Int] = []) {
-  guessers = [copy friends.bo, copy friends.cy, copy friends.di]
-  for i, text in texts { send_guess(guessers[i], friends.id, text) }
-  if fits.is_empty() { return }
-  for guesser in guessers { send_votes(guesser, friends.id, fits) }
-}
-
-pub fn send_line(friends: Party, line: NewLine) {
-  friends.ann.send(Server.rounds.add_line(turn_of(friends.ann, friends.id), line))
-}
 
 test "a round is played to its answer, across a restart" {
   main.play(() => {

@@ -1,26 +1,16 @@
 import test_tabs { css }
 import server/scenarios
-import ./challenges { agree, disagree, mop_party, send_challenge }
-import ./circles { Party, invitation, party }
+import ./circles
+import ./helpers/moves { agree, disagree, send_challenge, send_guess, send_votes, turn_of }
+import ./helpers/parties { Party, mop_party, party, solved_party }
+import ./helpers/players { invitation }
+import ./helpers/tabs { settle, table_tab }
 import ./main { play }
-import ./playing { settle, table_tab }
-import ./round { riddle }
-import ./rounds { play_line, send_guess, send_line, send_votes, towel_party, turn_of }
 import ./membership
+import ./round { riddle }
+import ./rounds
 
 with scenarios, test_tabs
-
-// Ann's riddle is solved on its third line, which gives her 6. Bo has 2 for his sponge,
-// Cy has 1 and then 6 for the answer, and Di has nothing.
-pub fn solved_party() -> Party {
-  friends = towel_party()
-  play_line(friends, ["sponge", "robe", "moon"], [1, 1, 0])
-  send_line(friends, "I get wetter as I dry.")
-  play_line(friends, ["mop", "", ""], [2, 1, 0, 0])
-  send_line(friends, "You throw me in when you give up.")
-  play_line(friends, ["hat", "towel", ""])
-  friends
-}
 
 test "the scoreboard adds up each round, and those who are level share a rank" {
   play(() => {

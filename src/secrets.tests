@@ -3,16 +3,19 @@
 import server/scenarios { Reply, TestClient, anonymous, wait }
 import server/two_worlds
 import ./board { Cell }
-import ./challenges { ChallengeId, agree, disagree, send_challenge }
-import ./circles { Party, invited, party }
+import ./challenges { ChallengeId }
+import ./circles
 import ./guess { Vote }
+import ./hearings
+import ./helpers/moves {
+  agree, board_of, disagree, going_on, send_challenge, send_guess, send_votes, turn_of,
+}
+import ./helpers/parties { Party, party, play_line, send_line, towel_party }
+import ./helpers/players { invited }
 import ./main { play }
 import ./membership
 import ./round { Riddle, riddle }
-import ./rounds {
-  Turn, board_of, going_on, play_line, send_guess, send_line, send_votes, towel_party, turn_of,
-}
-import ./hearings
+import ./rounds { Turn }
 
 with scenarios
 

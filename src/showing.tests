@@ -3,13 +3,16 @@ import calls { Edit }
 import test_tabs { BrowserTab, css }
 import unicode
 import server/scenarios { TestClient, wait }
-import ./account { UserName, joined }
+import ./account { UserName }
 import ./challenges { ChallengeId }
-import ./circles { Party, invitation, invited, party }
+import ./circles
+import ./helpers/moves { send_guess, send_votes, turn_of }
+import ./helpers/parties { Party, party }
+import ./helpers/players { invitation, invited, joined }
+import ./helpers/tabs { settle, table_tab }
 import ./main { play }
-import ./playing { settle, table_tab }
 import ./round { Riddle, riddle }
-import ./rounds { send_guess, send_votes, turn_of }
+import ./rounds
 
 with scenarios, test_tabs
 

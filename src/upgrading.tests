@@ -8,16 +8,15 @@
 // challenging that line, and Flo's reply. In riddle 2, Gus guessed U+200B and went on without Hal.
 import test_tabs { css }
 import server/scenarios { TestClient, anonymous, as_user, start, wait }
-import ./challenges { agree, disagree, send_challenge }
+import ./account
 import ./circles
 import ./hearings
+import ./helpers/moves { agree, board_of, disagree, send_challenge, send_votes }
+import ./helpers/tabs { table_tab }
 import ./main
 import ./membership
-import ./playing { table_tab }
 import ./repeats
-import ./rounds { board_of, send_votes }
 import ./scores
-import ./account
 
 with scenarios, test_tabs
 

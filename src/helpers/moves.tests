@@ -1,0 +1,73 @@
+// What one player can look at or do in a scene, by calling the server as the page would.
+import calls
+import server/scenarios { TestClient }
+import ../board { Board }
+import ../challenge { Ruling, Target }
+import ../challenges { ChallengeId }
+import ../guess { NewPhrase, Phrase, Vote }
+import ../hearings
+import ../round { Riddle, riddle }
+import ../rounds { Turn }
+import ../scores
+
+// ## Looking
+
+pub fn board_of(player: TestClient, circle_id: Str) -> Board {
+  player.send(Server.board.latest(circle_id)) else panic("a round has been started")
+}
+
+pub fn turn_of(player: TestClient, circle_id: Str) -> Turn { board_of(player, circle_id).turn }
+
+pub fn totals(viewer: TestClient, circle_id: Str) -> Text {
+  standings = viewer.send(Server.scores.scoreboard(circle_id)).standings
+  standings.map(it => "{it.name} {it.points}").join(", ")
+}
+
+// ## Playing a round
+
+pub fn send_riddle(riddler: TestClient, circle_id: Str, answer: Phrase) {
+  riddler.send(Server.rounds.start(circle_id, Riddle { ..riddle, answer }))
+}
+
+// Guesses, or passes if `text` is "".
+pub fn send_guess(player: TestClient, circle_id: Str, text: Str) {
+  turn = turn_of(player, circle_id)
+  player.send(match NewPhrase.of(text) {
+    some(phrase) => Server.rounds.guess(turn, phrase)
+    none => Server.rounds.pass(turn)
+  })
+}
+
+// Says that each guess on their ballot fits through the line at its row of `fits`.
+pub fn send_votes(player: TestClient, circle_id: Str, fits: [Int]) {
+  board = board_of(player, circle_id)
+  :vote(rows) = board.task else return
+  votes = rows.map(row => Vote { row, fits_through: fits[row] })
+  player.send(Server.rounds.vote(board.turn, votes))
+}
+
+pub fn call_off(riddler: TestClient, circle_id: Str) {
+  riddler.send(Server.rounds.reveal_answer(turn_of(riddler, circle_id)))
+}
+
+// The call that goes on without whoever the round is waiting for now.
+pub fn going_on(player: TestClient, circle_id: Str) -> calls.ExportCall<()> {
+  board = board_of(player, circle_id)
+  Server.rounds.move_on(board.turn, board.awaited_ids)
+}
+
+// ## Challenges
+
+// Challenges part of the first riddle.
+pub fn send_challenge(player: TestClient, circle_id: Str, target: Target) -> ChallengeId {
+  player.send(Server.challenges.make(circle_id, 1, target, "That's not so."))
+  player.send(Server.hearings.open(circle_id)).last()?.id else panic("it's open")
+}
+
+pub fn agree(juror: TestClient, id: ChallengeId) -> Ruling? {
+  juror.send(Server.challenges.vote(id, true))
+}
+
+pub fn disagree(juror: TestClient, id: ChallengeId) -> Ruling? {
+  juror.send(Server.challenges.vote(id, false))
+}
