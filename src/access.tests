@@ -3,7 +3,9 @@ import server/request_search
 import server/scenarios { TestClient, wait }
 import ./challenges { ChallengeId }
 import ./circles
-import ./helpers/moves { going_on, send_guess, send_votes, turn_of }
+import ./helpers/moves {
+  accept_guess, call_off, come_back, go_on, send_guess, send_votes, sit_out, turn_of,
+}
 import ./helpers/players { id_of, invited, joined }
 import ./main { play }
 import ./membership
@@ -39,7 +41,7 @@ fn set_up_circle(name: Str) -> Customer {
   id = host.send(Server.circles.create("{name} circle"))
   (guesser, passer) = (invited(host, id, "guesser-{name}"), invited(host, id, "passer-{name}"))
   leaver = invited(host, id, "left-{name}")
-  leaver.send(Server.membership.set_playing(id, false))
+  sit_out(leaver, id)
   removal = host.new_call(Server.membership.remove(id, id_of(leaver, id)))
   make_every_move(name, id, host, guesser, passer)
   challenge_first_riddle(name, id, host, guesser, passer)
@@ -67,18 +69,18 @@ fn make_every_move(
   send_guess(guesser, id, "{name} guess")
   send_guess(passer, id, "")
   send_votes(passer, id, [1])
-  riddler.send(Server.rounds.accept(turn_of(riddler, id), 0))
+  accept_guess(riddler, id, 0)
 
   riddler.send(Server.rounds.start(id, riddle))
   for player in [copy guesser, copy passer] { send_guess(player, id, "") }
   riddler.send(Server.rounds.add_line(turn_of(riddler, id), "{name} second line"))
-  riddler.send(Server.rounds.reveal_answer(turn_of(riddler, id)))
+  call_off(riddler, id)
 
   riddler.send(Server.rounds.start(id, riddle))
   send_guess(guesser, id, "")
   wait(3m)
-  guesser.send(going_on(guesser, id))
-  passer.send(Server.membership.set_playing(id, true))
+  go_on(guesser, id)
+  come_back(passer, id)
   riddler.send(Server.rounds.add_line(turn_of(riddler, id), "{name} last line"))
 }
 

@@ -1,18 +1,16 @@
 import test_tabs { css }
 import server/scenarios
-import ./helpers/moves { agree, send_challenge, turn_of }
+import ./helpers/moves { agree, call_off, send_challenge, send_riddle }
 import ./helpers/parties { Party, mop_party, party, solved_party, towel_party, wheels_party }
 import ./helpers/tabs { grid_row, table_tab }
 import ./main { play }
-import ./round { Riddle, riddle }
-import ./rounds
 
 with scenarios, test_tabs
 
 test "the book has each finished riddle, with its best wrong guess and its grid" {
   play(() => {
     Party { id, bo, di, .. } = solved_party()
-    bo.send(Server.rounds.start(id, Riddle { ..riddle, answer: "a candle" }))
+    send_riddle(bo, id, answer: "a candle")
     tab = table_tab(di, id)
     tab.click("Riddle book")
     expect tab.texts(css(".entry .eyebrow, .entry .badge")) == ["Riddle 1, by Ann", "Solved"]
@@ -41,8 +39,8 @@ test "the second page starts where the first one ends" {
     tab = ann.open_tab("/circles/{id}/riddles")
     expect tab.count(css(".empty")) == 1
     for _ in 0..14 {
-      ann.send(Server.rounds.start(id, riddle))
-      ann.send(Server.rounds.reveal_answer(turn_of(ann, id)))
+      send_riddle(ann, id)
+      call_off(ann, id)
     }
 
     tab.reload()
@@ -86,7 +84,7 @@ test "an untrue line is marked on the card, the grid and the book, and the riddl
     Party { id, bo, cy, di, .. } = wheels_party()
     wheels = send_challenge(bo, id, :line(2))
     for juror in [copy cy, copy di] { _ = agree(juror, wheels) }
-    cy.send(Server.rounds.start(id, riddle))
+    send_riddle(cy, id)
     tab = table_tab(di, id)
     expect tab.count(css(".ruled, .untrue")) == 0
 
@@ -108,7 +106,7 @@ test "an untrue line is marked on the card, the grid and the book, and the riddl
 test "the card of a round that was ended early gives the riddler's loss too" {
   play(() => {
     Party { id, ann, bo, cy, di } = towel_party()
-    ann.send(Server.rounds.reveal_answer(turn_of(ann, id)))
+    call_off(ann, id)
     first_line = send_challenge(bo, id, :line(1))
     for juror in [cy, di] { _ = agree(juror, first_line) }
     expect table_tab(ann, id).texts(css(".outcome"))

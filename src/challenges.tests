@@ -5,16 +5,15 @@ import server/scenarios { TestClient, kill, start, wait }
 import ./circles
 import ./hearings
 import ./helpers/moves {
-  agree, board_of, disagree, going_on, send_challenge, send_guess, send_votes, totals, turn_of,
+  accept_guess, agree, board_of, call_off, come_back, disagree, going_on, make_the_rest_sit_out,
+  send_challenge, send_guess, send_riddle, send_votes, sit_out, totals,
 }
 import ./helpers/parties {
-  Party, accept, before_the_mop_is_accepted, mop_party, party, play_line, towel_party, wheels_party,
+  Party, last_vote_party, mop_party, party, play_line, towel_party, wheels_party,
 }
 import ./helpers/players { id_of, invitation, invited, joined }
 import ./main { play }
 import ./membership
-import ./round { riddle }
-import ./rounds
 
 with scenarios
 
@@ -64,11 +63,12 @@ test "only what a finished round has can be challenged, once, and not by its rid
 
 test "a near miss is challenged once its round is over, and not by whoever made it" {
   play(() => {
-    friends = before_the_mop_is_accepted()
-    Party { id, bo, cy, di, .. } = friends
+    friends = last_vote_party()
+    Party { id, ann, bo, cy, di } = friends
+    play_line(friends, [], [4, 5])
     expect send_challenge(bo, id, each(:line(1), :near_miss)) fails e
       and e.message.contains("while it's in play")
-    accept(friends, 1)
+    accept_guess(ann, id, 1)
     expect send_challenge(cy, id, :near_miss) fails e and e.message.contains("your own near miss")
     mop = send_challenge(bo, id, :near_miss)
     expect disagree(cy, mop) fails e and e.kind is :forbidden
@@ -86,18 +86,18 @@ test "nobody who made the near miss is on its jury, and nor is anyone who chose 
     friends = party()
     Party { id, ann, bo, cy, di } = friends
     ed = invited(ann, id, "Ed")
-    ann.send(Server.rounds.start(id, riddle))
+    send_riddle(ann, id)
     play_line(friends, ["mop", "Mop", ""])
     send_guess(ed, id, "")
     for voter in [copy bo, copy cy] { send_votes(voter, id, [1, 1]) }
     for voter in [copy di, copy ed] { send_votes(voter, id, [0, 1]) }
-    accept(friends, 1)
+    accept_guess(ann, id, 1)
     expect totals(ann, id) == "Bo 6, Cy 6, Ann 2, Di 0, Ed 0"
 
-    ed.send(Server.membership.set_playing(id, false))
+    sit_out(ed, id)
     expect send_challenge(di, id, :near_miss) fails e and e.message.contains("a second juror")
     expect send_challenge(ed, id, :near_miss) fails e and e.message.contains("You're sitting out")
-    ed.send(Server.membership.set_playing(id, true))
+    come_back(ed, id)
     expect agree(ed, send_challenge(di, id, :near_miss)) == upheld(2, 2)
     expect totals(ann, id) == "Cy 1, Bo 0, Di 0, Ed 0, Ann -3"
   })
@@ -108,7 +108,7 @@ test "after a day it can be counted without a late juror, who plays on in the ne
     Party { id, ann, bo, cy, di } = wheels_party()
     wheels = send_challenge(bo, id, :line(2))
     _ = agree(cy, wheels)
-    cy.send(Server.rounds.start(id, riddle))
+    send_riddle(cy, id)
     ed = invited(ann, id, "Ed")
     expect awaited(ed, id) == ["Di"]
     expect agree(ed, wheels) fails e and e.kind is :forbidden
@@ -148,27 +148,18 @@ test "one that lapses can be made again within the two days, and can be voted on
 
 type Going = sits_out | leaves | is_removed
 
-// Ann riddles again, and Bo goes on without Cy.
-fn leave_cy_behind(friends: Party) {
-  Party { id, ann, bo, di, .. } = friends
-  ann.send(Server.rounds.start(id, riddle))
-  for passer in [copy bo, copy di] { send_guess(passer, id, "") }
-  wait(3m)
-  bo.send(going_on(bo, id))
-}
-
 // Has Cy go, perhaps when already made to sit out, and then come back.
 fn cy_goes_and_returns(friends: Party, going: Going) {
-  Party { id, ann, cy, .. } = friends
-  if each(false, true) { leave_cy_behind(friends) }
+  Party { id, ann, bo, cy, di } = friends
+  if each(false, true) { make_the_rest_sit_out(bo, id, ann, [bo, di]) }
   match going {
-    :sits_out => cy.send(Server.membership.set_playing(id, false))
+    :sits_out => sit_out(cy, id)
     :leaves => cy.send(Server.membership.leave(id))
     :is_removed => ann.send(Server.membership.remove(id, id_of(cy, id)))
   }
 
   _ = cy.send(Server.membership.join(invitation(ann, id)))
-  cy.send(Server.membership.set_playing(id, true))
+  come_back(cy, id)
 }
 
 test "a juror who goes is off every jury for good, though a vote that they've handed in counts" {
@@ -191,8 +182,8 @@ test "the last juror's going brings the ruling, in each round that's been challe
     friends = wheels_party()
     Party { id, ann, bo, di, .. } = friends
     _ = agree(di, send_challenge(bo, id, :line(2)))
-    bo.send(Server.rounds.start(id, riddle))
-    bo.send(Server.rounds.reveal_answer(turn_of(bo, id)))
+    send_riddle(bo, id)
+    call_off(bo, id)
     ann.send(Server.challenges.make(id, 2, :line(1), "It's in the kitchen."))
     expect awaited(ann, id) == ["Cy", "Cy Di"]
     cy_goes_and_returns(friends, each(:sits_out, :leaves, :is_removed))
@@ -202,10 +193,9 @@ test "the last juror's going brings the ruling, in each round that's been challe
 
 test "a juror who is made to sit out stays on every jury when another goes, and is on new ones" {
   play(() => {
-    friends = mop_party()
-    Party { id, ann, bo, cy, di } = friends
+    Party { id, ann, bo, cy, di } = mop_party()
     (first, second) = (send_challenge(bo, id, :line(1)), send_challenge(bo, id, :line(2)))
-    leave_cy_behind(friends)
+    make_the_rest_sit_out(bo, id, ann, [bo, di])
     _ = send_challenge(bo, id, :line(3))
     _ = send_challenge(cy, id, :line(4))
     expect awaited(ann, id) == ["Cy Di", "Cy Di", "Cy Di", "Bo Di"]
@@ -225,10 +215,7 @@ test "a juror keeps their place if the others go on without them as the next rid
   play(() => {
     Party { id, ann, bo, cy, di } = wheels_party()
     _ = agree(di, send_challenge(bo, id, :line(2)))
-    cy.send(Server.rounds.start(id, riddle))
-    for passer in [copy ann, copy bo, copy di] { send_guess(passer, id, "") }
-    wait(3m)
-    bo.send(going_on(bo, id))
+    make_the_rest_sit_out(bo, id, cy, [ann, bo, di])
     expect awaited(ann, id) == ["Cy"]
   })
 }
@@ -242,20 +229,10 @@ fn party_of_five() -> (Party, TestClient) {
   (friends, ed)
 }
 
-// Bo riddles, and goes on without everyone but Cy.
-fn leave_all_but_cy_behind(friends: Party) {
-  Party { id, bo, cy, .. } = friends
-  bo.send(Server.rounds.start(id, riddle))
-  send_guess(cy, id, "")
-  wait(3m)
-  bo.send(going_on(bo, id))
-}
-
 test "two friends can't get a quick ruling by going on without the others first" {
   play(() => {
-    (friends, ed) = party_of_five()
-    Party { id, bo, cy, di, .. } = friends
-    leave_all_but_cy_behind(friends)
+    (Party { id, bo, cy, di, .. }, ed) = party_of_five()
+    make_the_rest_sit_out(bo, id, bo, [cy])
     kill()
     start([])
     first_line = send_challenge(bo, id, :line(1))
@@ -275,10 +252,9 @@ test "two friends can't get a quick ruling by going on without the others first"
 
 test "someone who was made to sit out can challenge, and someone who chose to is left off" {
   play(() => {
-    (friends, ed) = party_of_five()
-    Party { id, bo, cy, di, .. } = friends
-    ed.send(Server.membership.set_playing(id, false))
-    leave_all_but_cy_behind(friends)
+    (Party { id, bo, cy, di, .. }, ed) = party_of_five()
+    sit_out(ed, id)
+    make_the_rest_sit_out(bo, id, bo, [cy])
     first_line = send_challenge(di, id, :line(1))
     expect awaited(di, id) == ["Bo Cy"]
     expect agree(bo, first_line) is none and disagree(cy, first_line) == upheld(2, 3)
@@ -351,7 +327,7 @@ test "a juror's vote counts, however it races with going on without them and ano
   play(() => {
     Party { id, ann, bo, cy, di } = wheels_party()
     wheels = send_challenge(bo, id, :line(2))
-    ann.send(Server.rounds.start(id, riddle))
+    send_riddle(ann, id)
     for passer in [copy bo, copy di] { send_guess(passer, id, "") }
     wait(3m)
     moving_on = going_on(bo, id)

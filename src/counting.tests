@@ -5,48 +5,32 @@ import server/scenarios { kill, start, wait }
 import ./board { Cell }
 import ./book
 import ./guess { Vote }
-import ./helpers/moves { board_of, going_on, send_guess, send_votes, turn_of }
-import ./helpers/parties { Party, party, play_line, send_line, towel_party }
+import ./helpers/moves {
+  accept_guess, board_of, call_off, come_back, go_on, send_guess, send_riddle, send_votes, sit_out,
+  totals, turn_of,
+}
+import ./helpers/parties { Party, last_vote_party, party, play_line, send_line, towel_party }
 import ./helpers/players { id_of, invitation }
 import ./helpers/tabs { grid_row, settle, table_tab }
 import ./main { play }
 import ./membership
-import ./round { riddle }
 import ./rounds
-import ./scores
 
 with scenarios, test_tabs
 
-// Everyone has passed until line 5, where Bo's sponge and Cy's mop are up for a vote.
-fn last_vote() -> Party {
-  friends = towel_party()
-  for number in 2..=5 {
-    play_line(friends, ["", "", ""])
-    send_line(friends, "Line {number}")
-  }
-
-  play_line(friends, ["sponge", "mop", ""])
-  friends
-}
-
 // Bo and Cy have each said that the other's guess fits all five lines.
 fn waiting_for_di() -> Party {
-  friends = last_vote()
+  friends = last_vote_party()
   for voter in [copy friends.bo, copy friends.cy] { send_votes(voter, friends.id, [5, 5]) }
   friends
-}
-
-fn totals(friends: Party) -> List<Text> {
-  friends.bo.send(Server.scores.scoreboard(friends.id)).standings.map(it => "{it.name} {it.points}")
 }
 
 // ## A riddler who doesn't wait for the count
 
 test "the riddler can't end the round until its vote is counted" {
   play(() => {
-    friends = waiting_for_di()
-    Party { id, ann, di, .. } = friends
-    expect ann.send(Server.rounds.reveal_answer(turn_of(ann, id))) fails e
+    Party { id, ann, bo, di, .. } = waiting_for_di()
+    expect call_off(ann, id) fails e
       and e.message == "You can end the round once the vote is counted."
     riddler = table_tab(ann, id)
     expect riddler.is_visible("You can end the round once the vote is counted.")
@@ -56,7 +40,7 @@ test "the riddler can't end the round until its vote is counted" {
     settle()
     expect riddler.is_visible("End the round")
     riddler.click("Reveal the answer")
-    expect totals(friends) == ["Bo 5", "Cy 5", "Ann 0", "Di 0"]
+    expect totals(bo, id) == "Bo 5, Cy 5, Ann 0, Di 0"
   })
 }
 
@@ -64,8 +48,7 @@ type Finish = votes | sits_out | leaves | is_removed | is_left_behind
 
 test "a vote goes on without its riddler, and however it finishes, it's counted and the round ends" {
   play(() => {
-    friends = waiting_for_di()
-    Party { id, ann, bo, di, .. } = friends
+    Party { id, ann, bo, di, .. } = waiting_for_di()
     before = board_of(bo, id)
     wait(1m)
     ann.send(Server.membership.leave(id))
@@ -77,12 +60,12 @@ test "a vote goes on without its riddler, and however it finishes, it's counted 
     finish: Finish = each(:votes, :sits_out, :leaves, :is_removed, :is_left_behind)
     match finish {
       :votes => send_votes(di, id, [5, 5])
-      :sits_out => di.send(Server.membership.set_playing(id, false))
+      :sits_out => sit_out(di, id)
       :leaves => di.send(Server.membership.leave(id))
       :is_removed => bo.send(Server.membership.remove(id, id_of(di, id)))
       :is_left_behind => {
         wait(2m)
-        bo.send(going_on(bo, id))
+        go_on(bo, id)
       }
     }
 
@@ -90,7 +73,8 @@ test "a vote goes on without its riddler, and however it finishes, it's counted 
     expect turn_of(bo, id).stage == :stumped and tab.texts(css(".answer strong")) == ["a towel"]
     expect grid_row(tab, 1) == ["sponge", cell, cell, cell, cell, cell, "5"]
     expect grid_row(tab, 2) == ["mop", cell, cell, cell, cell, cell, "5"]
-    expect totals(friends)[..2] == ["Bo 5", "Cy 5"]
+    expect totals(bo, id)
+      == if finish is :leaves | :is_removed { "Bo 5, Cy 5" } else { "Bo 5, Cy 5, Di 0" }
   })
 }
 
@@ -106,16 +90,15 @@ test "a riddler who rejoins before the count has their turn as usual" {
 
 test "the host can't wipe out a vote by removing the riddler" {
   play(() => {
-    friends = party()
-    Party { id, ann, bo, cy, di } = friends
-    di.send(Server.rounds.start(id, riddle))
+    Party { id, ann, bo, cy, di } = party()
+    send_riddle(di, id)
     send_guess(bo, id, "sponge")
     for passer in [copy ann, copy cy] { send_guess(passer, id, "") }
     ann.send(Server.membership.remove(id, id_of(di, id)))
     expect board_of(bo, id).awaited == ["Ann", "Cy"] and board_of(bo, id).answer is none
 
     for voter in [copy ann, copy cy] { send_votes(voter, id, [1]) }
-    expect turn_of(bo, id).stage == :called_off and totals(friends) == ["Bo 1", "Ann 0", "Cy 0"]
+    expect turn_of(bo, id).stage == :called_off and totals(bo, id) == "Bo 1, Ann 0, Cy 0"
   })
 }
 
@@ -142,17 +125,17 @@ test "if the last ballot races the riddler's leaving, it's counted and the round
 
 test "only a guess that fits every line is offered, or can be accepted" {
   play(() => {
-    friends = last_vote()
-    Party { id, ann, .. } = friends
+    friends = last_vote_party()
+    Party { id, ann, bo, .. } = friends
     play_line(friends, [], [4, 5])
-    expect ann.send(Server.rounds.accept(turn_of(ann, id), 0)) fails e
+    expect accept_guess(ann, id, 0) fails e
       and e.message == "You can only accept a guess that a majority has said fits every line."
 
     riddler = table_tab(ann, id)
     expect riddler.texts(css(".near-misses button")) == ["mop"]
     riddler.click("Accept Cy's mop")
     riddler.click("Count it")
-    expect totals(friends) == ["Ann 10", "Cy 6", "Bo 4", "Di 0"]
+    expect totals(bo, id) == "Ann 10, Cy 6, Bo 4, Di 0"
   })
 }
 
@@ -169,8 +152,8 @@ test "if two friends made the same guess, one row that fits is enough, and it co
     expect riddler.texts(css(".near-misses button")) == ["Bath Towel"]
 
     // Either row names the same guess.
-    ann.send(Server.rounds.accept(turn_of(ann, id), each(1, 0)))
-    expect totals(friends) == ["Bo 6", "Cy 6", "Ann 2", "Di 0"]
+    accept_guess(ann, id, each(1, 0))
+    expect totals(bo, id) == "Bo 6, Cy 6, Ann 2, Di 0"
   })
 }
 
@@ -179,7 +162,7 @@ test "if two friends made the same guess, one row that fits is enough, and it co
 // Di sits out, so Bo and Cy are each other's only voters.
 fn two_guessers() -> Party {
   friends = towel_party()
-  friends.di.send(Server.membership.set_playing(friends.id, false))
+  sit_out(friends.di, friends.id)
   play_line(friends, ["sponge", "mat"])
   friends
 }
@@ -189,17 +172,16 @@ test "a guess whose only voter sits out waits, and the next vote judges it on bo
     friends = two_guessers()
     Party { id, ann, bo, cy, .. } = friends
     send_votes(bo, id, [1, 1])
-    cy.send(Server.membership.set_playing(id, false))
+    sit_out(cy, id)
     riddler = table_tab(ann, id)
     expect board_of(ann, id).rows.all(row => row.status == :standing)
     expect grid_row(riddler, 1) == ["sponge", "?", "0"]
     expect grid_row(riddler, 2) == ["mat", "1/1", "1"]
     expect riddler.texts(css(".missed-vote")) == ["Not voted on yet"]
     expect riddler.texts(css(".near-misses button")) == ["mat"]
-    expect ann.send(Server.rounds.accept(turn_of(ann, id), 0)) fails e
-      and e.message.contains("a majority has said fits")
+    expect accept_guess(ann, id, 0) fails e and e.message.contains("a majority has said fits")
 
-    cy.send(Server.membership.set_playing(id, true))
+    come_back(cy, id)
     send_line(friends, "I get wetter as I dry.")
     play_line(friends, ["", ""])
     voter = table_tab(cy, id)
@@ -224,15 +206,15 @@ test "a guess whose only voter is left behind keeps its points, and earns no mor
     tab = table_tab(bo, id)
     expect tab.count(css(".missed-vote")) == 0
     wait(3m)
-    bo.send(going_on(bo, id))
+    go_on(bo, id)
     settle()
     expect grid_row(tab, 1) == ["sponge", "1/1", "?", "1"]
     expect tab.texts(css(".missed-vote")) == ["Not voted on since line 1", "Not voted on yet"]
 
-    ann.send(Server.rounds.reveal_answer(turn_of(ann, id)))
+    call_off(ann, id)
     settle()
     expect grid_row(tab, 1) == ["sponge", "1/1", "1"]
     expect grid_row(tab, 3) == ["mop", "The round ended before a vote", "0"]
-    expect totals(friends) == ["Cy 2", "Bo 1", "Ann 0", "Di 0"]
+    expect totals(bo, id) == "Cy 2, Bo 1, Ann 0, Di 0"
   })
 }

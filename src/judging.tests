@@ -2,14 +2,13 @@
 import test_tabs { BrowserTab, css }
 import server/scenarios { becomes_true, wait }
 import ./challenges
-import ./helpers/moves { agree, disagree, going_on, send_challenge, send_guess }
+import ./helpers/moves {
+  agree, disagree, make_the_rest_sit_out, send_challenge, send_riddle, sit_out,
+}
 import ./helpers/parties { Party, mop_party, sponge_party, wheels_party }
 import ./helpers/players { invited }
 import ./helpers/tabs { settle, table_tab }
 import ./main { play }
-import ./membership
-import ./round { riddle }
-import ./rounds
 
 with scenarios, test_tabs
 
@@ -46,7 +45,7 @@ test "an open challenge stays on the play screen in the next round, until someon
   play(() => {
     Party { id, ann, bo, cy, di } = wheels_party()
     _ = agree(cy, send_challenge(bo, id, :line(2)))
-    cy.send(Server.rounds.start(id, riddle))
+    send_riddle(cy, id)
     (newcomer, late) = (table_tab(invited(ann, id, "Ed"), id), table_tab(di, id))
     expect newcomer.is_visible("Riddle 2, by Cy") and newcomer.is_visible("I have wheels")
     expect not newcomer.is_visible("Disagree") and not newcomer.is_visible("Count it without them")
@@ -97,12 +96,9 @@ test "a juror who was made to sit out is told that it's their move, and votes fr
     Party { id, ann, bo, cy, di } = sponge_party()
     ed = invited(ann, id, "Ed")
     _ = agree(cy, send_challenge(bo, id, :line(1)))
-    bo.send(Server.rounds.start(id, riddle))
-    send_guess(cy, id, "")
-    wait(3m)
-    bo.send(going_on(bo, id))
+    make_the_rest_sit_out(bo, id, bo, [cy])
     expect table_tab(bo, id).texts(css(".awaited")) == ["Waiting for Di and Ed"]
-    cy.send(Server.membership.set_playing(id, false))
+    sit_out(cy, id)
     expect di.open_tab("/").texts(css(".my-move .state")) == ["Your turn to judge a challenge"]
 
     juror = table_tab(di, id)
@@ -145,7 +141,7 @@ test "the offers move to the book with their round, and end two days after it di
   play(() => {
     Party { id, bo, cy, .. } = wheels_party()
     wait(48h - 1m)
-    cy.send(Server.rounds.start(id, riddle))
+    send_riddle(cy, id)
     tab = table_tab(bo, id)
     expect offers(tab).is_empty()
     tab.click("See how the last riddle ended")
@@ -165,7 +161,7 @@ test "a challenge needs a reason, and goes to its own round even if the next has
     expect tab.is_visible("Write up to 140 characters.")
 
     tab.type("Why is it untrue?", "Towels have no wheels.")
-    cy.send(Server.rounds.start(id, riddle))
+    send_riddle(cy, id)
     settle()
     tab.click("Send the challenge")
     expect not tab.is_visible("Send the challenge") and tab.is_visible("Riddle 2, by Cy")
@@ -183,7 +179,7 @@ test "the list of circles tells a juror that it's their move, until they've vote
     expect first.texts(css(".my-move .state")) == ["Your turn to judge a challenge"]
     expect first.title() == "Your move! · That Fits Too"
 
-    cy.send(Server.rounds.start(id, riddle))
+    send_riddle(cy, id)
     settle()
     expect first.texts(css(".my-move .state")) == ["Your turn to judge a challenge"]
     expect second.is_visible("Your turn to guess, and a challenge needs your vote")

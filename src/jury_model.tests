@@ -5,13 +5,10 @@ import server/scenarios { TestClient, wait }
 import ./challenge { Target }
 import ./challenges { ChallengeId }
 import ./hearings
-import ./helpers/moves { going_on, send_guess, turn_of }
+import ./helpers/moves { call_off, come_back, make_the_rest_sit_out, sit_out }
 import ./helpers/parties { Party, mop_party }
 import ./helpers/players { invited }
 import ./main { play }
-import ./membership
-import ./round { riddle }
-import ./rounds
 import ./scores
 
 // Ann has 10 for her riddle, Bo 4 for his sponge, and Cy 6 for the mop, which fitted five lines.
@@ -106,19 +103,6 @@ fn works(attempt: fn() fails calls.CallError) -> Bool {
   true
 }
 
-// Ann riddles again, goes on without one guesser, and ends the round. It earns nobody anything.
-fn play_round_without(late: Who, id: Str, players: [TestClient], guessers: [Who]) {
-  ann = players[Int(Who.ann)]
-  ann.send(Server.rounds.start(id, riddle))
-  for who in guessers {
-    if who != late { send_guess(players[Int(who)], id, "") }
-  }
-
-  wait(3m)
-  ann.send(going_on(ann, id))
-  ann.send(Server.rounds.reveal_answer(turn_of(ann, id)))
-}
-
 fn take_step(edit model: Model, id: Str, players: [TestClient], step: Step) {
   match step {
     :challenge(who, about) => {
@@ -137,7 +121,7 @@ fn take_step(edit model: Model, id: Str, players: [TestClient], step: Step) {
       expect works(() => { _ = players[Int(who)].send(counting) }) == model.count(who, about)
     }
     :sit_out(who) => {
-      players[Int(who)].send(Server.membership.set_playing(id, false))
+      sit_out(players[Int(who)], id)
       model.away.push(who)
       model.by_choice.push(who)
       for edit case in model.cases { case.late.retain(it => it != who) }
@@ -145,12 +129,17 @@ fn take_step(edit model: Model, id: Str, players: [TestClient], step: Step) {
     :leave_behind(who) => {
       guessers = Who.all.filter(it => it != :ann and not model.away.has(it))
       if guessers.size < 2 or not guessers.has(who) { return }
-      play_round_without(who, id, players, guessers)
+
+      // This round earns nobody anything.
+      ann = players[Int(Who.ann)]
+      passers = guessers.filter(it => it != who).map(it => copy players[Int(it)])
+      make_the_rest_sit_out(ann, id, ann, passers)
+      call_off(ann, id)
       model.away.push(who)
       model.is_newest = false
     }
     :come_back(who) => {
-      players[Int(who)].send(Server.membership.set_playing(id, true))
+      come_back(players[Int(who)], id)
       model.away.retain(it => it != who)
       model.by_choice.retain(it => it != who)
     }

@@ -1,12 +1,11 @@
 // Which names are the same, and scenes in which two friends want one.
-import calls { Edit }
 import tasks
 import test_tabs { css }
 import server/scenarios { TestClient, anonymous, as_user }
 import ./account { UserName }
 import ./circles
 import ./helpers/parties { Party, party }
-import ./helpers/players { invitation, joined }
+import ./helpers/players { invitation, joined, renaming }
 import ./main { play }
 import ./membership
 
@@ -115,8 +114,8 @@ test "of three people who race for one name, by joining or by changing theirs, o
     simulate(only: [], () => {
       replies = tasks.map_index(3, i => match i {
         0 => ed.post_call(Server.membership.join(link))
-        1 => bo.post_call(Server.account.rename(Edit.of<UserName>("Bo", "ED")))
-        else => cy.post_call(Server.account.rename(Edit.of<UserName>("Cy", "ed")))
+        1 => bo.post_call(renaming("Bo", "ED"))
+        else => cy.post_call(renaming("Cy", "ed"))
       })
 
       expect replies.count(reply => reply.contains("already has")) == 2

@@ -1,11 +1,11 @@
 // Scenes that type into the guess box and the secret answer box, and read the note under them.
-import calls { Edit }
 import test_tabs { BrowserTab, css }
 import server/scenarios { wait }
 import ./account { UserName }
 import ./guess { Phrase }
 import ./helpers/moves { board_of, call_off, send_guess, send_riddle, send_votes, turn_of }
 import ./helpers/parties { Party, sponge_party }
+import ./helpers/players { rename }
 import ./helpers/tabs { settle, table_tab }
 import ./main { play }
 import ./rounds
@@ -52,7 +52,7 @@ test "the note follows what Inspire me puts in the box" {
     idea = Phrase.of(tab.value(answer_box)) else panic("an idea can be an answer")
     expect note(tab) == ""
 
-    send_riddle(friends.cy, friends.id, idea)
+    send_riddle(friends.cy, friends.id, answer: idea)
     call_off(friends.cy, friends.id)
     later = writing_tab(friends)
     for _ in 0..1000 {
@@ -69,7 +69,7 @@ test "an old answer can be sealed, and earns what any guess does" {
   play(() => {
     Party { id, ann, bo, cy, di } = sponge_party()
     (answer, points): (Phrase, Int) = each(("a candle", 1), ("a towel", 6))
-    send_riddle(bo, id, answer)
+    send_riddle(bo, id, answer: answer)
     tab = table_tab(cy, id)
     expect note_for(tab, guess_box, "candle") == ""
     expect note_for(tab, guess_box, "towel") == "That was the answer to riddle 1."
@@ -85,7 +85,7 @@ test "an old answer can be sealed, and earns what any guess does" {
 test "a guess that's on this riddle's grid has a note, and is still refused" {
   play(() => {
     Party { id, ann, bo, cy, di } = sponge_party()
-    send_riddle(bo, id, "a candle")
+    send_riddle(bo, id, answer: "a candle")
     send_guess(cy, id, "sponge")
     for passer in [copy ann, copy di] { send_guess(passer, id, "") }
     for voter in [copy ann, copy di] { send_votes(voter, id, [0]) }
@@ -95,7 +95,7 @@ test "a guess that's on this riddle's grid has a note, and is still refused" {
     tab.click("Seal it")
     expect tab.is_visible("That's already on the grid. Try something new.")
 
-    _ = cy.send(Server.account.rename(Edit.of<UserName>("Cy", "Cyril")))
+    rename(cy, "Cy", "Cyril")
     settle()
     expect note(tab) == "Cyril guessed that in riddle 2." and tab.value(guess_box) == "a sponge"
   })
@@ -104,7 +104,7 @@ test "a guess that's on this riddle's grid has a note, and is still refused" {
 test "a guess and its note aren't carried into the next line" {
   play(() => {
     Party { id, ann, bo, cy, di } = sponge_party()
-    send_riddle(bo, id, "a candle")
+    send_riddle(bo, id, answer: "a candle")
     for passer in [copy ann, copy di] { send_guess(passer, id, "") }
     tab = table_tab(cy, id)
     expect note_for(tab, guess_box, "towel") != ""
@@ -150,7 +150,7 @@ test "no move waits for a note that doesn't come" {
 test "a guess comes back after a reload with its note, and a long paste doesn't stop a pass" {
   play(() => {
     Party { id, bo, cy, .. } = sponge_party()
-    send_riddle(bo, id, "a candle")
+    send_riddle(bo, id, answer: "a candle")
     tab = table_tab(cy, id)
     _ = note_for(tab, guess_box, "towel")
     tab.reload()
@@ -169,9 +169,9 @@ test "on a phone the note is just under its box, and fits even with the longest 
   play(() => {
     friends = sponge_party()
     name = UserName.of("W".repeat(30)) else panic("that's the longest")
-    _ = friends.bo.send(Server.account.rename(Edit.of<UserName>("Bo", name)))
+    rename(friends.bo, "Bo", name)
     box = each(answer_box, guess_box)
-    if box == guess_box { send_riddle(friends.ann, friends.id, "a candle") }
+    if box == guess_box { send_riddle(friends.ann, friends.id, answer: "a candle") }
     tab = if box == guess_box { table_tab(friends.bo, friends.id) } else { writing_tab(friends) }
     tab.resize(320, 800)
     height = tab.bounding_box(css(".turn")).height

@@ -1,14 +1,11 @@
 // Scenes that play through the page, with a tab for each friend.
 import test_tabs { BrowserTab, css }
 import server/scenarios { becomes_true, wait }
-import ./helpers/moves { board_of, going_on, send_guess, send_votes }
-import ./helpers/parties { Party, party, play_line, send_line, towel_party }
+import ./helpers/moves { board_of, come_back, go_on, send_guess, send_riddle, send_votes, sit_out }
+import ./helpers/parties { Party, last_line_party, party, play_line, send_line, towel_party }
 import ./helpers/players { invited, joined }
 import ./helpers/tabs { grid_row, settle, table_tab }
 import ./main { play }
-import ./membership
-import ./round { riddle }
-import ./rounds
 
 with scenarios, test_tabs
 
@@ -157,12 +154,7 @@ test "two friends who made the same near miss both get the answer's points" {
 
 test "after the fifth line's vote, the riddler can only reveal the answer" {
   play(() => {
-    friends = towel_party()
-    for number in 2..=5 {
-      play_line(friends, ["", "", ""])
-      send_line(friends, "Line {number}")
-    }
-
+    friends = last_line_party()
     play_line(friends, ["robe", "", ""], [5])
     expect send_line(friends, "A sixth") fails e and e.message.contains("more than five lines")
     riddler = table_tab(friends.ann, friends.id)
@@ -204,12 +196,12 @@ test "going on doesn't count if it would put out someone whom the question didn'
   play(() => {
     Party { id, bo, cy, .. } = towel_party()
     send_guess(bo, id, "sponge")
-    cy.send(Server.membership.set_playing(id, false))
+    sit_out(cy, id)
     wait(3m)
     tab = table_tab(bo, id)
     tab.click("Go on without them")
     expect tab.is_visible("Go on without Di?")
-    cy.send(Server.membership.set_playing(id, true))
+    come_back(cy, id)
     settle()
     tab.click("Go on")
     settle()
@@ -273,7 +265,7 @@ test "a guess that arrives after the round has moved on is refused, and its play
     wait(3m)
     late.set_network(:late_request(2s))
     guess(late, "towel")
-    friends.bo.send(going_on(friends.bo, friends.id))
+    go_on(friends.bo, friends.id)
     expect becomes_true(
       10s,
       () => late.screen().contains("The round has moved on since you saw it"),
@@ -290,7 +282,7 @@ test "of two friends who lock in a riddle at once, the second is told, and gets 
     slow.type("The first line", "I'm tall when I'm young.")
     slow.set_network(:late_request(2s))
     slow.click("Lock it in")
-    ann.send(Server.rounds.start(id, riddle))
+    send_riddle(ann, id)
     expect becomes_true(10s, () => slow.screen().contains("Someone has just started a riddle"))
     expect becomes_true(10s, () => slow.is_visible("Seal it"))
   })

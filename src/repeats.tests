@@ -1,17 +1,15 @@
 // Scenes that ask the server whether a word has come up before.
-import calls { Edit }
 import server/scenarios { TestClient, anonymous, kill, start }
-import ./account { UserName }
 import ./circles
 import ./guess { Phrase }
 import ./helpers/moves {
-  agree, board_of, call_off, send_challenge, send_guess, send_riddle, send_votes, turn_of,
+  accept_guess, agree, board_of, call_off, send_challenge, send_guess, send_riddle, send_votes,
+  sit_out,
 }
 import ./helpers/parties { Party, mop_party, party, play_line, send_line, sponge_party }
-import ./helpers/players { id_of, invitation, joined }
+import ./helpers/players { id_of, invitation, joined, rename }
 import ./main { play }
 import ./membership
-import ./rounds
 
 with scenarios
 
@@ -22,13 +20,13 @@ fn note(player: TestClient, circle_id: Str, text: Str) -> Repeat? {
 test "an accepted near miss is a guess, and an answer outranks a newer guess" {
   play(() => {
     Party { id, ann, bo, cy, di } = sponge_party()
-    send_riddle(bo, id, "a candle")
+    send_riddle(bo, id, answer: "a candle")
     send_guess(cy, id, "torch")
     send_guess(di, id, "towel")
     send_guess(ann, id, "")
     for voter in [copy ann, copy cy, copy di] { send_votes(voter, id, [1, 0]) }
     expect note(di, id, "towel") == :answer(1)
-    bo.send(Server.rounds.accept(turn_of(bo, id), 0))
+    accept_guess(bo, id, 0)
     expect note(cy, id, "torch") == :guess("Cy", 2)
     expect note(cy, id, "candle") == :answer(2) and note(cy, id, "towel") == :answer(1)
   })
@@ -45,7 +43,7 @@ test "a ruling changes no note" {
 test "the newest riddle is named, with the first friend who guessed it there" {
   play(() => {
     Party { id, ann, bo, cy, di } = sponge_party()
-    send_riddle(bo, id, "Towel")
+    send_riddle(bo, id, answer: "Towel")
     for guesser in [copy di, copy ann, copy cy] { send_guess(guesser, id, "the sponge") }
     expect note(cy, id, "sponge") == :guess("Di", 2)
     for voter in [copy ann, copy cy, copy di] { send_votes(voter, id, [0, 0, 0]) }
@@ -57,7 +55,7 @@ test "the newest riddle is named, with the first friend who guessed it there" {
 test "an answer only counts once its round is over, and a guess once it's been opened" {
   play(() => {
     Party { id, ann, bo, cy, .. } = sponge_party()
-    send_riddle(bo, id, "a candle")
+    send_riddle(bo, id, answer: "a candle")
     send_guess(cy, id, "torch")
     send_guess(ann, id, "sponge")
     for player in [copy ann, copy bo, copy cy] {
@@ -74,10 +72,10 @@ test "an answer only counts once its round is over, and a guess once it's been o
 test "an old guess has its author's present name, and only in its own circle" {
   play(() => {
     Party { id, ann, bo, cy, di } = sponge_party()
-    _ = bo.send(Server.account.rename(Edit.of<UserName>("Bo", "Bob")))
+    rename(bo, "Bo", "Bob")
     bo.send(Server.membership.leave(id))
     for number in 1..=30 {
-      send_riddle(cy, id, "word {number}")
+      send_riddle(cy, id, answer: "word {number}")
       for guesser in [copy ann, copy di] { send_guess(guesser, id, "word {number}") }
     }
 
@@ -99,7 +97,7 @@ test "only a member is told, even about an empty box" {
     Party { id, ann, bo, cy, di } = sponge_party()
     bo.send(Server.membership.leave(id))
     ann.send(Server.membership.remove(id, id_of(cy, id)))
-    di.send(Server.membership.set_playing(id, false))
+    sit_out(di, id)
     expect note(di, id, "towel") == :answer(1)
     expect note(anonymous(), id, "towel") fails e and e.kind is :signed_out
     for outsider in [bo, cy, joined("Mal")] {
@@ -117,7 +115,7 @@ test "odd words match as a guess would, and a blank box matches nothing" {
     // Folding makes the last of these eighteen times as long.
     answers: List<Phrase> = ["?", "-40", "a\u{0}b", "\u{fdfa}".repeat(60)]
     for i, answer in answers {
-      send_riddle(ann, id, answer)
+      send_riddle(ann, id, answer: answer)
       call_off(ann, id)
       expect note(ann, id, answer) == :answer(i + 2)
     }
@@ -135,7 +133,7 @@ test "odd words match as a guess would, and a blank box matches nothing" {
 // Ann locks in `answer`, Bo guesses `typed`, and the others pass.
 fn party_guessing(answer: Phrase, typed: Str) -> Party {
   friends = party()
-  send_riddle(friends.ann, friends.id, answer)
+  send_riddle(friends.ann, friends.id, answer: answer)
   play_line(friends, [typed, "", ""])
   friends
 }

@@ -1,12 +1,13 @@
 // Scenes that call the server directly, as anyone could. round.tests has the game's own rules.
 import tasks
 import server/scenarios { kill, start, wait }
-import ./account
 import ./board { Cell }
 import ./circles
-import ./helpers/moves { board_of, going_on, send_guess, send_votes, turn_of }
+import ./helpers/moves {
+  board_of, come_back, go_on, going_on, send_guess, send_votes, sit_out, turn_of,
+}
 import ./helpers/parties { Party, party, play_line, send_line, towel_party }
-import ./helpers/players { id_of, invitation, invited, joined }
+import ./helpers/players { id_of, invitation, invited, joined, rename }
 import ./main
 import ./membership
 import ./round { riddle }
@@ -108,7 +109,7 @@ test "if coming back races going on without someone else, whoever came back isn'
   main.play(() => {
     Party { id, bo, cy, .. } = towel_party()
     send_guess(bo, id, "sponge")
-    cy.send(Server.membership.set_playing(id, false))
+    sit_out(cy, id)
     wait(3m)
     (moving_on, coming_back) = (going_on(bo, id), Server.membership.set_playing(id, true))
     simulate(only: [], () => {
@@ -154,7 +155,7 @@ test "a guesser who is left behind sits out until they come back" {
     play_line(friends, [], [1, 1])
     send_line(friends, "I get wetter as I dry.")
     expect board_of(bo, id).awaited == ["Bo", "Cy"]
-    di.send(Server.membership.set_playing(id, true))
+    come_back(di, id)
     expect board_of(bo, id).awaited == ["Bo", "Cy", "Di"]
   })
 }
@@ -166,7 +167,7 @@ test "going on goes by who was named, whatever they're called now, and a newcome
     play_line(friends, ["sponge", "robe"])
     wait(3m)
     without_di = going_on(bo, id)
-    _ = di.send(Server.account.rename(calls.Edit.of<account.UserName>("Di", "Dee")))
+    rename(di, "Di", "Dee")
     ed = invited(ann, id, "Ed")
     before = board_of(bo, id)
     expect bo.send(without_di) fails e and e.message.contains("someone else too")
@@ -201,7 +202,7 @@ test "going out and coming back doesn't put off the deadline" {
     }
 
     expect board_of(bo, id).is_overdue
-    bo.send(going_on(bo, id))
+    go_on(bo, id)
     expect board_of(bo, id).rows.map(row => row.text) == ["sponge"]
   })
 }
@@ -221,7 +222,7 @@ test "a newcomer is waited for, and someone who sits out or is removed isn't" {
     Party { id, ann, di, .. } = friends
     ed = invited(ann, id, "Ed")
     play_line(friends, ["sponge", "robe"])
-    di.send(Server.membership.set_playing(id, false))
+    sit_out(di, id)
     expect board_of(ann, id).awaited == ["Ed"]
     ann.send(Server.membership.remove(id, id_of(ed, id)))
     expect board_of(ann, id).rows.size == 2 and board_of(ann, id).awaited == ["Bo", "Cy"]
@@ -234,8 +235,7 @@ test "the riddler can't sit out, and if they leave, the round ends and they're l
     Party { id, ann, bo, .. } = friends
     play_line(friends, ["", "", ""])
     turn = turn_of(ann, id)
-    expect ann.send(Server.membership.set_playing(id, false)) fails e
-      and e.message.contains("Finish your riddle")
+    expect sit_out(ann, id) fails e and e.message.contains("Finish your riddle")
     ann.send(Server.membership.leave(id))
     expect board_of(bo, id).turn.stage == :called_off and board_of(bo, id).answer == "a towel"
     for call in [Server.rounds.add_line(turn, "One more."), Server.rounds.start(id, riddle)] {

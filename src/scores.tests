@@ -1,14 +1,14 @@
 import test_tabs { css }
 import server/scenarios
 import ./circles
-import ./helpers/moves { agree, disagree, send_challenge, send_guess, send_votes, turn_of }
+import ./helpers/moves {
+  agree, call_off, disagree, send_challenge, send_guess, send_riddle, send_votes,
+}
 import ./helpers/parties { Party, mop_party, party, solved_party }
 import ./helpers/players { invitation }
 import ./helpers/tabs { settle, table_tab }
 import ./main { play }
 import ./membership
-import ./round { riddle }
-import ./rounds
 
 with scenarios, test_tabs
 
@@ -21,7 +21,7 @@ test "the scoreboard adds up each round, and those who are level share a rank" {
     expect tab.is_visible("Cy got it on line 3, so Ann earns 6 points.")
 
     // In Bo's round, Ann's wrong guess fits and brings her level with Cy.
-    bo.send(Server.rounds.start(id, riddle))
+    send_riddle(bo, id)
     send_guess(ann, id, "soap")
     for player in [copy cy, copy di] { send_guess(player, id, "") }
     for player in [cy, di] { send_votes(player, id, [1]) }
@@ -52,8 +52,8 @@ test "once everyone has had a go, the turn goes to whoever's riddle was longest 
   play(() => {
     Party { id, ann, bo, cy, di } = party()
     for riddler in [copy ann, cy, bo, di, copy ann] {
-      riddler.send(Server.rounds.start(id, riddle))
-      riddler.send(Server.rounds.reveal_answer(turn_of(riddler, id)))
+      send_riddle(riddler, id)
+      call_off(riddler, id)
     }
 
     expect table_tab(ann, id).is_visible("Cy is up next")
@@ -90,7 +90,7 @@ test "rulings count under their own columns, and toward their own round's share"
 
     // This one fails during the next round, but belongs to the first.
     late = send_challenge(bo, id, :line(3))
-    cy.send(Server.rounds.start(id, riddle))
+    send_riddle(cy, id)
     for juror in [cy, di] { _ = disagree(juror, late) }
     settle()
     expect tab.count(css(".gain, .loss")) == 0

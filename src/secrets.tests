@@ -8,12 +8,12 @@ import ./circles
 import ./guess { Vote }
 import ./hearings
 import ./helpers/moves {
-  agree, board_of, disagree, going_on, send_challenge, send_guess, send_votes, turn_of,
+  accept_guess, agree, board_of, call_off, come_back, disagree, go_on, send_challenge, send_guess,
+  send_riddle, send_votes, turn_of,
 }
 import ./helpers/parties { Party, party, play_line, send_line, towel_party }
 import ./helpers/players { invited }
 import ./main { play }
-import ./membership
 import ./round { Riddle, riddle }
 import ./rounds { Turn }
 
@@ -25,14 +25,14 @@ test "nothing tells a guesser what the answer is" {
     Party { id, ann, bo, cy, di } = party()
 
     // two_worlds only varies a request that it has seen succeed.
-    ann.send(Server.rounds.start(id, Riddle { ..riddle, answer: "a kite" }))
+    send_riddle(ann, id, answer: "a kite")
     send_guess(cy, id, "mop")
     send_guess(bo, id, "")
     wait(3m)
-    bo.send(going_on(bo, id))
+    go_on(bo, id)
     send_votes(bo, id, [1])
-    ann.send(Server.rounds.reveal_answer(turn_of(ann, id)))
-    di.send(Server.membership.set_playing(id, true))
+    call_off(ann, id)
+    come_back(di, id)
 
     _ = worlds.secretly_either(
       owner: ann,
@@ -78,12 +78,12 @@ fn second_round_party() -> Party {
   Party { id, ann, bo, di, .. } = friends
   play_line(friends, ["", ""])
   wait(3m)
-  bo.send(going_on(bo, id))
-  di.send(Server.membership.set_playing(id, true))
+  go_on(bo, id)
+  come_back(di, id)
   send_line(friends, "I get wetter as I dry.")
   play_line(friends, ["flannel", "", ""], [2])
-  ann.send(Server.rounds.accept(turn_of(ann, id), 0))
-  ann.send(Server.rounds.start(id, riddle))
+  accept_guess(ann, id, 0)
+  send_riddle(ann, id)
   friends
 }
 
@@ -119,13 +119,13 @@ test "a guess that's never opened stays secret through a pass, a vote and going 
 
     cy.send(Server.rounds.pass(turn))
     try_refused_moves([ann, cy], turn)
-    ann.send(Server.rounds.reveal_answer(turn_of(ann, id)))
+    call_off(ann, id)
 
-    di.send(Server.rounds.start(id, riddle))
+    send_riddle(di, id)
     send_guess(ann, id, "")
     send_guess(cy, id, "sponge")
     wait(3m)
-    cy.send(going_on(cy, id))
+    go_on(cy, id)
     ann.send(Server.rounds.vote(turn_of(ann, id), [Vote { row: 0, fits_through: 1 }]))
     expect board_of(cy, id).rows.map(row => row.points) == [1]
   })
@@ -197,7 +197,7 @@ test "once a vote is counted, nothing tells who voted which way" {
     )
 
     wait(3m)
-    di.send(going_on(di, id))
+    go_on(di, id)
     try_refused_moves([ann], turn)
     try_refused_moves([di], turn_of(di, id))
     expect board_of(ann, id).rows[0].cells == [Cell { yes: 1, voters: 2, fits: false }]

@@ -1,24 +1,19 @@
 // Scenes in which players type what could turn the text around it backwards.
-import calls { Edit }
 import test_tabs { BrowserTab, css }
 import unicode
 import server/scenarios { TestClient, wait }
-import ./account { UserName }
+import ./account
 import ./challenges { ChallengeId }
 import ./circles
-import ./helpers/moves { send_guess, send_votes, turn_of }
+import ./helpers/moves { accept_guess, send_guess, send_riddle, send_votes }
 import ./helpers/parties { Party, party }
-import ./helpers/players { invitation, invited, joined }
+import ./helpers/players { invitation, invited, joined, rename }
 import ./helpers/tabs { settle, table_tab }
 import ./main { play }
 import ./round { Riddle, riddle }
 import ./rounds
 
 with scenarios, test_tabs
-
-fn rename(player: TestClient, was: UserName, name: UserName) {
-  _ = player.send(Server.account.rename(Edit.of<UserName>(was, name)))
-}
 
 test "a name with a right-to-left override reads forwards, and a Hebrew one is set apart" {
   play(() => {
@@ -29,7 +24,7 @@ test "a name with a right-to-left override reads forwards, and a Hebrew one is s
     own.click("Change name")
     own.reload()
     rename(di, "Di", "דינה")
-    cy.send(Server.rounds.start(id, riddle))
+    send_riddle(cy, id)
 
     (tab, dina) = (table_tab(cy, id), "\u{2068}דינה\u{2069}")
     expect tab.texts(css(".score-list .name")) == ["Ann", "Bo", "Cy", dina, "oB"]
@@ -123,7 +118,7 @@ test "nothing that a player types can reorder other text, on any screen" {
     check_screens([di], id)
     for voter in [copy bo, copy cy, copy di] { send_votes(voter, id, [1, 1]) }
     check_questions(ann, "/circles/{id}", [css(".near-misses button:last-child")])
-    ann.send(Server.rounds.accept(turn_of(ann, id), 1))
+    accept_guess(ann, id, 1)
 
     bo.send(Server.challenges.make(id, 1, :line(1), hostile("No")))
     ann.send(

@@ -11,12 +11,10 @@ import server/scenarios { TestClient, anonymous, as_user, start, wait }
 import ./account
 import ./circles
 import ./hearings
-import ./helpers/moves { agree, board_of, disagree, send_challenge, send_votes }
+import ./helpers/moves { agree, board_of, come_back, disagree, send_challenge, send_votes, totals }
 import ./helpers/tabs { table_tab }
 import ./main
-import ./membership
 import ./repeats
-import ./scores
 
 with scenarios, test_tabs
 
@@ -51,8 +49,7 @@ test "an old round keeps its points, and whoever was sitting out counts as havin
     (bo, cy, di, nameless) = (signed_in("Bo"), signed_in("Cy"), signed_in("Di"), signed_in("Ed"))
     id = circle_of(bo)
     expect board_of(bo, id).turn.stage == :solved
-    expect bo.send(Server.scores.scoreboard(id)).standings.map(it => "{it.name} {it.points}")
-      == ["Bo 6", "Ann 2", "Cy 0", "Di 0", "\u{200b} 0"]
+    expect totals(bo, id) == "Bo 6, Ann 2, Cy 0, Di 0, \u{200b} 0"
 
     expect send_challenge(di, id, :line(1)) fails e and e.message.contains("You're sitting out")
     challenge = send_challenge(bo, id, :line(1))
@@ -84,7 +81,7 @@ test "old texts that show as nothing still open, and their round and challenge g
     expect agree(ivy, challenge) is none and disagree(hal, challenge)?.voted == 3
     expect ivy.open_tab("/circles/{id}/riddles/1").texts(css(".ruling")) == ["Upheld, 2 of 3"]
 
-    hal.send(Server.membership.set_playing(id, true))
+    come_back(hal, id)
     expect hal.send(Server.circles.details(id)).players.all(it => it.is_playing)
   })
 }

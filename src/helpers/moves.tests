@@ -1,11 +1,12 @@
 // What one player can look at or do in a scene, by calling the server as the page would.
 import calls
-import server/scenarios { TestClient }
+import server/scenarios { TestClient, wait }
 import ../board { Board }
 import ../challenge { Ruling, Target }
 import ../challenges { ChallengeId }
 import ../guess { NewPhrase, Phrase, Vote }
 import ../hearings
+import ../membership
 import ../round { Riddle, riddle }
 import ../rounds { Turn }
 import ../scores
@@ -18,6 +19,7 @@ pub fn board_of(player: TestClient, circle_id: Str) -> Board {
 
 pub fn turn_of(player: TestClient, circle_id: Str) -> Turn { board_of(player, circle_id).turn }
 
+// The scoreboard from the top down, as in "Cy 6, Ann 4, Bo 1, Di 0".
 pub fn totals(viewer: TestClient, circle_id: Str) -> Text {
   standings = viewer.send(Server.scores.scoreboard(circle_id)).standings
   standings.map(it => "{it.name} {it.points}").join(", ")
@@ -25,7 +27,7 @@ pub fn totals(viewer: TestClient, circle_id: Str) -> Text {
 
 // ## Playing a round
 
-pub fn send_riddle(riddler: TestClient, circle_id: Str, answer: Phrase) {
+pub fn send_riddle(riddler: TestClient, circle_id: Str, answer: Phrase = riddle.answer) {
   riddler.send(Server.rounds.start(circle_id, Riddle { ..riddle, answer }))
 }
 
@@ -46,14 +48,44 @@ pub fn send_votes(player: TestClient, circle_id: Str, fits: [Int]) {
   player.send(Server.rounds.vote(board.turn, votes))
 }
 
+pub fn accept_guess(riddler: TestClient, circle_id: Str, row: Int) {
+  riddler.send(Server.rounds.accept(turn_of(riddler, circle_id), row))
+}
+
 pub fn call_off(riddler: TestClient, circle_id: Str) {
   riddler.send(Server.rounds.reveal_answer(turn_of(riddler, circle_id)))
+}
+
+// ## Coming, going and being late
+
+pub fn sit_out(player: TestClient, circle_id: Str) {
+  player.send(Server.membership.set_playing(circle_id, false))
+}
+
+pub fn come_back(player: TestClient, circle_id: Str) {
+  player.send(Server.membership.set_playing(circle_id, true))
 }
 
 // The call that goes on without whoever the round is waiting for now.
 pub fn going_on(player: TestClient, circle_id: Str) -> calls.ExportCall<()> {
   board = board_of(player, circle_id)
   Server.rounds.move_on(board.turn, board.awaited_ids)
+}
+
+pub fn go_on(player: TestClient, circle_id: Str) { player.send(going_on(player, circle_id)) }
+
+// Has `riddler` start a round in which only `passers` act. Once time is up, `player` goes on
+// without the other guessers, or without the riddler if there are none.
+pub fn make_the_rest_sit_out(
+  player: TestClient,
+  circle_id: Str,
+  riddler: TestClient,
+  passers: [TestClient],
+) {
+  send_riddle(riddler, circle_id)
+  for passer in passers { send_guess(passer, circle_id, "") }
+  wait(3m)
+  go_on(player, circle_id)
 }
 
 // ## Challenges

@@ -1,9 +1,9 @@
 // The four friends whom most scenes are about, and the points in a game that scenes start from.
 import server/scenarios { TestClient }
 import ../circles
-import ../round { NewLine, riddle }
+import ../round { NewLine }
 import ../rounds
-import ./moves { send_guess, send_votes, turn_of }
+import ./moves { accept_guess, send_guess, send_riddle, send_votes, turn_of }
 import ./players { invited, joined }
 
 // Ann hosts a circle, which Bo, Cy and Di have joined in that order.
@@ -23,10 +23,6 @@ pub fn send_line(friends: Party, line: NewLine) {
   friends.ann.send(Server.rounds.add_line(turn_of(friends.ann, friends.id), line))
 }
 
-pub fn accept(friends: Party, row: Int) {
-  friends.ann.send(Server.rounds.accept(turn_of(friends.ann, friends.id), row))
-}
-
 // ## Where a scene can start
 
 pub fn party() -> Party {
@@ -44,7 +40,7 @@ pub fn party() -> Party {
 // A party at which Ann has posted the first line about a towel.
 pub fn towel_party() -> Party {
   friends = party()
-  friends.ann.send(Server.rounds.start(friends.id, riddle))
+  send_riddle(friends.ann, friends.id)
   friends
 }
 
@@ -78,21 +74,29 @@ pub fn solved_party() -> Party {
   friends
 }
 
-// On line 5, Bo's sponge has fitted four lines and Cy's mop all five. It's Ann's turn.
-pub fn before_the_mop_is_accepted() -> Party {
+// Everyone has passed on four lines, and Ann has posted the fifth.
+pub fn last_line_party() -> Party {
   friends = towel_party()
   for number in 2..=5 {
     play_line(friends, ["", "", ""])
     send_line(friends, "Line {number}")
   }
 
-  play_line(friends, ["sponge", "mop", ""], [4, 5])
   friends
 }
 
-// Ann has accepted the mop, so she has 10, Cy 6 and Bo 4.
+// On that fifth line, Bo's sponge and Cy's mop are up for a vote.
+pub fn last_vote_party() -> Party {
+  friends = last_line_party()
+  play_line(friends, ["sponge", "mop", ""])
+  friends
+}
+
+// The sponge fitted four lines, and the mop all five. Ann has accepted the mop, so she has 10, Cy 6
+// and Bo 4.
 pub fn mop_party() -> Party {
-  friends = before_the_mop_is_accepted()
-  accept(friends, 1)
+  friends = last_vote_party()
+  play_line(friends, [], [4, 5])
+  accept_guess(friends.ann, friends.id, 1)
   friends
 }

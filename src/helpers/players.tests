@@ -1,6 +1,7 @@
 // Accounts and invitations, for scenes.
+import calls { Edit }
 import server/scenarios { Checkpoint, TestClient, anonymous, as_user, becomes_true, last_as_reply }
-import ../account
+import ../account { UserName }
 import ../circles
 import ../membership
 
@@ -9,6 +10,15 @@ import ../membership
 pub fn joined(name: Str) -> TestClient {
   joining = Server.account.join(name, "{name}@example.com", "a-password")
   as_user(name).with_login(anonymous().post_call(joining))
+}
+
+// The call that changes a player's name.
+pub fn renaming(was: UserName, name: UserName) -> calls.ExportCall<UserName> {
+  Server.account.rename(Edit.of<UserName>(was, name))
+}
+
+pub fn rename(player: TestClient, was: UserName, name: UserName) {
+  _ = player.send(renaming(was, name))
 }
 
 // Makes an account, and has it join the circle by the link that `friend` has.
