@@ -3,9 +3,7 @@ import tasks
 import server/scenarios { kill, start, wait }
 import ./board { Cell }
 import ./circles
-import ./helpers/moves {
-  board_of, come_back, go_on, going_on, send_guess, send_votes, sit_out, turn_of,
-}
+import ./helpers/moves { board_of, come_back, go_on, going_on, send_guess, send_votes, sit_out, turn_of }
 import ./helpers/parties { Party, party, play_line, send_line, towel_party }
 import ./helpers/players { id_of, invitation, invited, joined, rename }
 import ./main

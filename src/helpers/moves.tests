@@ -7,6 +7,7 @@ import ../challenges { ChallengeId }
 import ../guess { NewPhrase, Phrase, Vote }
 import ../hearings
 import ../membership
+import ../repeats { Repeat }
 import ../round { Riddle, riddle }
 import ../rounds { Turn }
 import ../scores
@@ -23,6 +24,10 @@ pub fn turn_of(player: TestClient, circle_id: Str) -> Turn { board_of(player, ci
 pub fn totals(viewer: TestClient, circle_id: Str) -> Text {
   standings = viewer.send(Server.scores.scoreboard(circle_id)).standings
   standings.map(it => "{it.name} {it.points}").join(", ")
+}
+
+pub fn note_about(player: TestClient, circle_id: Str, text: Str) -> Repeat? {
+  player.send(Server.repeats.find(circle_id, text))
 }
 
 // ## Playing a round

@@ -5,10 +5,7 @@ import server/scenarios { kill, start, wait }
 import ./board { Cell }
 import ./book
 import ./guess { Vote }
-import ./helpers/moves {
-  accept_guess, board_of, call_off, come_back, go_on, send_guess, send_riddle, send_votes, sit_out,
-  totals, turn_of,
-}
+import ./helpers/moves { accept_guess, board_of, call_off, come_back, go_on, send_guess, send_riddle, send_votes, sit_out, totals, turn_of }
 import ./helpers/parties { Party, last_vote_party, party, play_line, send_line, towel_party }
 import ./helpers/players { id_of, invitation }
 import ./helpers/tabs { grid_row, settle, table_tab }

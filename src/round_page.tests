@@ -1,4 +1,4 @@
-// Scenes that play through the page, with a tab for each friend.
+// Scenes that play a round through the page, with a tab for each friend.
 import test_tabs { BrowserTab, css }
 import server/scenarios { becomes_true, wait }
 import ./helpers/moves { board_of, come_back, go_on, send_guess, send_riddle, send_votes, sit_out }
