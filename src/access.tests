@@ -3,7 +3,9 @@ import server/request_search
 import server/scenarios { TestClient, wait }
 import ./challenges { ChallengeId }
 import ./circles
-import ./helpers/moves { accept_guess, call_off, come_back, go_on, send_guess, send_votes, sit_out, turn_of }
+import ./helpers/moves {
+  accept_guess, call_off, come_back, go_on, send_guess, send_votes, sit_out, turn_of,
+}
 import ./helpers/players { id_of, invited, joined }
 import ./main { play }
 import ./membership

@@ -1,7 +1,10 @@
 import test_tabs { css }
 import server/scenarios
-import ./helpers/moves { agree, call_off, send_challenge, send_riddle }
-import ./helpers/parties { Party, mop_party, party, solved_party, towel_party, wheels_party }
+import ./helpers/moves { agree, call_off, send_challenge, send_riddle, totals }
+import ./helpers/parties {
+  Party, last_vote_party, mop_party, party, play_line, send_line, solved_party, towel_party,
+  wheels_party,
+}
 import ./helpers/tabs { grid_row, table_tab }
 import ./main { play }
 
@@ -30,6 +33,23 @@ test "the book has each finished riddle, with its best wrong guess and its grid"
     tab.visit("/circles/{id}")
     tab.click("See how the last riddle ended")
     expect tab.texts(css(".answer strong")) == ["a towel"]
+  })
+}
+
+test "of two best wrong guesses, the book names the earlier" {
+  play(() => {
+    friends = towel_party()
+    Party { id, ann, bo, .. } = friends
+    play_line(friends, ["sponge", "mop", ""], [1, 1])
+    send_line(friends, "I get wetter as I dry.")
+    play_line(friends, ["robe", "", ""], [2, 1, 2])
+    call_off(ann, id)
+    expect totals(bo, id) == "Bo 4, Cy 1, Ann 0, Di 0"
+
+    tab = bo.open_tab("/circles/{id}/riddles")
+    tab.click("Show the answer")
+    expect tab.texts(css(".entry .badge, .decoy"))
+      == ["Unsolved", "Bo's “sponge” fitted 2 lines too."]
   })
 }
 
@@ -111,5 +131,21 @@ test "the card of a round that was ended early gives the riddler's loss too" {
     for juror in [cy, di] { _ = agree(juror, first_line) }
     expect table_tab(ann, id).texts(css(".outcome"))
       == ["The round was ended early. A challenge was upheld, so Ann gets -3 points."]
+  })
+}
+
+test "the card of a riddle that nobody got gives the riddler's loss, and the grid explains its flag" {
+  play(() => {
+    friends = last_vote_party()
+    Party { id, ann, bo, cy, di } = friends
+    play_line(friends, [], [5, 5])
+    table_tab(ann, id).click("Reveal the answer")
+    third_line = send_challenge(bo, id, :line(3))
+    for juror in [cy, di] { _ = agree(juror, third_line) }
+    tab = table_tab(bo, id)
+    expect tab.texts(css(".outcome"))
+      == ["Nobody got it. A challenge was upheld, so Ann gets -3 points."]
+    expect tab.has_text(css(".legend"), "A flag marks a line that was ruled untrue.")
+    expect totals(bo, id) == "Bo 5, Cy 5, Di 0, Ann -3"
   })
 }

@@ -2,7 +2,9 @@
 import test_tabs { BrowserTab, css }
 import server/scenarios { becomes_true, wait }
 import ./challenges
-import ./helpers/moves { agree, disagree, make_the_rest_sit_out, send_challenge, send_riddle, sit_out }
+import ./helpers/moves {
+  agree, disagree, make_the_rest_sit_out, send_challenge, send_riddle, sit_out,
+}
 import ./helpers/parties { Party, mop_party, sponge_party, wheels_party }
 import ./helpers/players { invited }
 import ./helpers/tabs { settle, table_tab }

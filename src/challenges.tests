@@ -4,8 +4,13 @@ import tasks
 import server/scenarios { TestClient, kill, start, wait }
 import ./circles
 import ./hearings
-import ./helpers/moves { accept_guess, agree, board_of, call_off, come_back, disagree, going_on, make_the_rest_sit_out, send_challenge, send_guess, send_riddle, send_votes, sit_out, totals }
-import ./helpers/parties { Party, last_vote_party, mop_party, party, play_line, towel_party, wheels_party }
+import ./helpers/moves {
+  accept_guess, agree, board_of, call_off, come_back, disagree, going_on, make_the_rest_sit_out,
+  send_challenge, send_guess, send_riddle, send_votes, sit_out, totals,
+}
+import ./helpers/parties {
+  Party, last_vote_party, mop_party, party, play_line, towel_party, wheels_party,
+}
 import ./helpers/players { id_of, invitation, invited, joined }
 import ./main { play }
 import ./membership

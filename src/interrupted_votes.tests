@@ -5,10 +5,13 @@ import server/scenarios { kill, start, wait }
 import ./board { Cell }
 import ./book
 import ./guess { Vote }
-import ./helpers/moves { accept_guess, board_of, call_off, come_back, go_on, send_guess, send_riddle, send_votes, sit_out, totals, turn_of }
+import ./helpers/moves {
+  accept_guess, board_of, call_off, come_back, go_on, send_guess, send_riddle, send_votes, sit_out,
+  totals, turn_of,
+}
 import ./helpers/parties { Party, last_vote_party, party, play_line, send_line, towel_party }
 import ./helpers/players { id_of, invitation }
-import ./helpers/tabs { grid_row, settle, table_tab }
+import ./helpers/tabs { choose, grid_row, settle, table_tab }
 import ./main { play }
 import ./membership
 import ./rounds
@@ -189,6 +192,33 @@ test "a guess whose only voter sits out waits, and the next vote judges it on bo
     expect grid_row(riddler, 1) == ["sponge", "1/1", "1/1", "2"]
     expect grid_row(riddler, 2) == ["mat", "1/1", "1/1", "2"]
     expect riddler.count(css(".missed-vote")) == 0
+  })
+}
+
+test "a guess that missed a later vote is next judged on just the lines that it lacks" {
+  play(() => {
+    friends = two_guessers()
+    Party { id, bo, cy, .. } = friends
+    play_line(friends, [], [1, 1])
+    send_line(friends, "I get wetter as I dry.")
+    play_line(friends, ["", ""])
+    voter = table_tab(cy, id)
+    expect voter.texts(css(".candidate small")) == ["Bo's guess has fitted until now"]
+    send_votes(bo, id, [2, 2])
+    sit_out(cy, id)
+    come_back(cy, id)
+
+    send_line(friends, "Boxers throw me in.")
+    play_line(friends, ["", ""])
+    settle()
+    expect voter.texts(css(".candidate small")) == ["Bo's guess hasn't been voted on since line 1"]
+    expect voter.texts(css(".ballot button")) == ["That fits too", "2", "3"]
+    choose(voter, "Bo's sponge", "3")
+    voter.click("Send my votes")
+    send_votes(bo, id, [3, 3])
+    settle()
+    expect grid_row(voter, 1) == ["sponge", "1/1", "1/1", "0/1", "2"]
+    expect grid_row(voter, 2) == ["mat", "1/1", "1/1", "1/1", "3"]
   })
 }
 

@@ -108,6 +108,21 @@ test "the host removes a member, whose open page then shows nothing of the circl
   })
 }
 
+test "the host replaces the link, and then only the new one works" with test_tabs {
+  play(() => {
+    Party { id, ann, bo, .. } = party()
+    (host, old_link) = (ann.open_tab("/circles/{id}/players"), invitation(ann, id))
+    host.click("Replace the link")
+    expect host.is_visible("The old one will stop working.")
+    host.click("Replace")
+    new_link = invitation(ann, id)
+    expect host.value("Invitation link").ends_with("/join/{new_link}")
+    expect bo.open_tab("/join/{old_link}")
+      .is_visible("This invitation no longer works. Ask your friend for a new link.")
+    expect bo.open_tab("/join/{new_link}").is_visible("You're in. Go and play")
+  })
+}
+
 test "a member leaves, and is back at their own circles" with test_tabs {
   play(() => {
     Party { id, bo, .. } = party()

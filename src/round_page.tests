@@ -1,10 +1,12 @@
 // Scenes that play a round through the page, with a tab for each friend.
 import test_tabs { BrowserTab, css }
 import server/scenarios { becomes_true, wait }
-import ./helpers/moves { board_of, come_back, go_on, send_guess, send_riddle, send_votes, sit_out }
+import ./helpers/moves {
+  board_of, come_back, go_on, send_guess, send_riddle, send_votes, sit_out, totals,
+}
 import ./helpers/parties { Party, last_line_party, party, play_line, send_line, towel_party }
 import ./helpers/players { invited, joined }
-import ./helpers/tabs { grid_row, settle, table_tab }
+import ./helpers/tabs { choose, grid_row, settle, table_tab }
 import ./main { play }
 
 with scenarios, test_tabs
@@ -76,11 +78,6 @@ test "a guess is sealed once, whatever the network does" {
 }
 
 // ## Voting, and the riddler's turn
-
-// `choice` is "That fits too", or the number of the line at which the guess fails.
-fn choose(tab: BrowserTab, guess: Str, choice: Str) {
-  tab.click(css("[aria-label=\"{guess}\"] button", text: choice))
-}
 
 test "the ballot has the others' guesses, and the grid shows the votes once all are in" {
   play(() => {
@@ -232,6 +229,22 @@ test "a player is told why going on didn't count if a newcomer arrived during th
     tab.click("Go on")
     expect tab.screen().contains("now waiting for someone else too")
     expect tab.is_visible("Waiting for Cy, Di and Ed") and not tab.is_visible("Go on without them")
+  })
+}
+
+test "going on without the riddler ends the round, keeps the points, and makes them sit out" {
+  play(() => {
+    friends = towel_party()
+    play_line(friends, ["sponge", "", ""], [1])
+    wait(3m)
+    tab = table_tab(friends.bo, friends.id)
+    tab.click("Go on without them")
+    expect tab.is_visible("Go on without Ann?")
+    expect tab.is_visible("The round will end, and the answer will be shown.")
+    tab.click("Go on")
+    expect tab.texts(css(".answer strong, .outcome")) == ["a towel", "The round was ended early."]
+    expect totals(friends.bo, friends.id) == "Bo 1, Ann 0, Cy 0, Di 0"
+    expect tab.texts(css(".away .name, .away small")) == ["Ann", "Sitting out"]
   })
 }
 

@@ -3,7 +3,9 @@ import tasks
 import server/scenarios { kill, start, wait }
 import ./board { Cell }
 import ./circles
-import ./helpers/moves { board_of, come_back, go_on, going_on, send_guess, send_votes, sit_out, turn_of }
+import ./helpers/moves {
+  board_of, come_back, go_on, going_on, send_guess, send_riddle, send_votes, sit_out, turn_of,
+}
 import ./helpers/parties { Party, party, play_line, send_line, towel_party }
 import ./helpers/players { id_of, invitation, invited, joined, rename }
 import ./main
@@ -224,6 +226,33 @@ test "a newcomer is waited for, and someone who sits out or is removed isn't" {
     expect board_of(ann, id).awaited == ["Ed"]
     ann.send(Server.membership.remove(id, id_of(ed, id)))
     expect board_of(ann, id).rows.size == 2 and board_of(ann, id).awaited == ["Bo", "Cy"]
+  })
+}
+
+test "someone who sits out can't guess, and if they come back during a vote, can't vote in it" {
+  main.play(() => {
+    friends = party()
+    Party { id, ann, di, .. } = friends
+    sit_out(di, id)
+    send_riddle(ann, id)
+    expect send_guess(di, id, "mop") fails e
+      and e.message == "You're sitting out. Come back in to guess."
+
+    play_line(friends, ["sponge", ""])
+    come_back(di, id)
+    expect board_of(di, id).awaited == ["Cy"]
+    voting = Server.rounds.vote(turn_of(di, id), [Vote { row: 0, fits_through: 1 }])
+    expect di.send(voting) fails e and e.message == "You can vote from the next line on."
+  })
+}
+
+test "someone who sits out is playing again once they start a riddle" {
+  main.play(() => {
+    Party { id, di, .. } = party()
+    sit_out(di, id)
+    send_riddle(di, id)
+    expect di.send(Server.circles.details(id)).players.all(it => it.is_playing)
+    expect board_of(di, id).awaited == ["Ann", "Bo", "Cy"]
   })
 }
 

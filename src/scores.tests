@@ -1,7 +1,9 @@
 import test_tabs { css }
 import server/scenarios
 import ./circles
-import ./helpers/moves { agree, call_off, disagree, send_challenge, send_guess, send_riddle, send_votes }
+import ./helpers/moves {
+  agree, call_off, disagree, send_challenge, send_guess, send_riddle, send_votes,
+}
 import ./helpers/parties { Party, mop_party, party, solved_party }
 import ./helpers/players { invitation }
 import ./helpers/tabs { settle, table_tab }

@@ -7,7 +7,10 @@ import ./challenges { ChallengeId }
 import ./circles
 import ./guess { Vote }
 import ./hearings
-import ./helpers/moves { accept_guess, agree, board_of, call_off, come_back, disagree, go_on, send_challenge, send_guess, send_riddle, send_votes, turn_of }
+import ./helpers/moves {
+  accept_guess, agree, board_of, call_off, come_back, disagree, go_on, send_challenge, send_guess,
+  send_riddle, send_votes, turn_of,
+}
 import ./helpers/parties { Party, party, play_line, send_line, towel_party }
 import ./helpers/players { invited }
 import ./main { play }

@@ -1,6 +1,7 @@
 // Scenes in which a guess is, or isn't, the same words as the answer or an earlier guess.
 // wording.tests tries the rule itself on many more spellings.
 import server/scenarios
+import ../share/stage { Stage }
 import ./guess { Phrase }
 import ./helpers/moves { board_of, call_off, note_about, send_guess, send_riddle }
 import ./helpers/parties { Party, party, play_line, send_line }
@@ -84,5 +85,20 @@ test "another word goes to a vote" {
   play(() => {
     Party { id, ann, .. } = party_guessing(answer, typed)
     expect board_of(ann, id).turn.stage == :voting
+  })
+}
+
+test "a zero-width space or a direction control doesn't matter, but other unseen characters do" {
+  (typed, stage): (Text, Stage) = each(
+    ("tow\u{200b}el", :solved),
+    ("\u{202e}towel", :solved),
+    ("towel\u{fffc}", :voting),
+    ("towel\u{2800}", :voting),
+    ("tow\u{1}el", :voting),
+  )
+
+  play(() => {
+    Party { id, ann, .. } = party_guessing("a towel", typed)
+    expect board_of(ann, id).turn.stage == stage
   })
 }
