@@ -6,6 +6,7 @@ import ./challenging { ChallengeOffers }
 import ./circle_layout { CircleLayout }
 import ./grid { Grid }
 import ./hearing_card { HearingCard }
+import ./phrases { penalty }
 import ./riddle_card { RiddleCard, VerseLine }
 
 view BookScreen(id: Text, before: Int? = none) at "/circles/{id}/riddles" in CircleLayout {
@@ -40,13 +41,9 @@ view BookEntry(circle_id: Text, entry: Entry) {
       }
     </blockquote>
     if entry.is_near_miss_overturned or not entry.untrue_lines.is_empty() {
+      overturned: Text? = if entry.is_near_miss_overturned { "The near miss" } else { none }
       <p class="danger penalty">
-        if entry.is_near_miss_overturned {
-          "The near miss was ruled too far off"
-        } else {
-          "A challenge was upheld"
-        }
-        ", so {entry.riddler} gets {entry.riddler_points} points."
+        "{penalty(entry.riddler, entry.riddler_points, overturned: overturned)}."
       </p>
     }
     <details>

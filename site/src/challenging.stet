@@ -5,8 +5,8 @@ import ../../share/game { cost_of_failed_challenge, riddler_points_if_upheld }
 import ../../src/board { Board }
 import ../../src/challenges
 import ../../src/hearings { Offer }
-import ./hearing_card { fault, target_name }
 import ./layout { Field }
+import ./phrases { fault, target_name }
 
 pub view ChallengeOffers(board: Board) {
   // This names its own round, so the form stays open if the next one starts meanwhile.

@@ -4,10 +4,10 @@ import widgets/dialog
 import widgets/relative_time { RelativeTime }
 import widgets/toasts
 import ../../share/game { cost_of_failed_challenge }
-import ../../src/challenge { Ruling, Target }
+import ../../src/challenge { Ruling }
 import ../../src/challenges
 import ../../src/hearings { Hearing }
-import ./phrases { name_list }
+import ./phrases { fault, name_list, target_name }
 
 pub view HearingCard(hearing: Hearing) {
   live id = hearing.id
@@ -129,12 +129,4 @@ fn describe(ruling: Ruling) -> Text {
     :failed => "Failed, {ruling.agreed} of {ruling.voted}"
     :lapsed => "Lapsed"
   }
-}
-
-pub fn target_name(target: Target) -> Text {
-  if target is :line(number) { "line {number}" } else { "the near miss" }
-}
-
-pub fn fault(target: Target) -> Text {
-  if target == :near_miss { "too far off" } else { "untrue" }
 }

@@ -2,7 +2,7 @@
 import icons { Icon }
 import ../../share/game { max_lines }
 import ../../src/board { Board }
-import ./phrases { name_list }
+import ./phrases { name_list, penalty }
 
 pub view RiddleCard(board: Board) {
   live is_over = board.turn.stage.is_over()
@@ -46,26 +46,24 @@ pub view VerseLine(text: Str, is_untrue: Bool) {
   }
 }
 
+// How a finished round ended, and what that came to for its riddler.
 fn outcome(board: Board) -> Text {
-  penalty = "so {board.riddler} gets {board.riddler_points} points"
+  (riddler, points) = (board.riddler, board.riddler_points)
   if board.rows.first_where(row => row.status == :overturned) is some(near_miss) {
-    return "“{near_miss.text}” was ruled too far off, {penalty} and the riddle is unsolved."
+    quoted: Text = "“{near_miss.text}”"
+    return "{penalty(riddler, points, overturned: quoted)} and the riddle is unsolved."
   }
 
   solvers = board.rows.filter(row => row.status is :correct | :accepted).map(row => row.author)
-  if not board.untrue_lines.is_empty() {
-    ending = match board.turn.stage {
-      :solved => "{name_list(solvers)} got it on line {board.lines.size}."
-      :stumped => "Nobody got it."
-      else => "The round was ended early."
-    }
-
-    return "{ending} A challenge was upheld, {penalty}."
+  (ending, earnings): (Text, Text) = match board.turn.stage {
+    :solved => (
+      "{name_list(solvers)} got it on line {board.lines.size}",
+      ", so {riddler} earns {points} points",
+    )
+    :stumped => ("Nobody got it", ", so {riddler} earns nothing")
+    else => ("The round was ended early", "")
   }
 
-  match board.turn.stage {
-    :solved => "{name_list(solvers)} got it on line {board.lines.size}, so {board.riddler} earns {board.riddler_points} points."
-    :stumped => "Nobody got it, so {board.riddler} earns nothing."
-    else => "The round was ended early."
-  }
+  if board.untrue_lines.is_empty() { return "{ending}{earnings}." }
+  "{ending}. {penalty(riddler, points)}."
 }
