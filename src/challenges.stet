@@ -4,7 +4,7 @@ import calls { CallError }
 import server/backend { Now, User }
 import ./access { Member }
 import ./challenge { Challenge, NewRemark, Ruling, Target }
-import ./fair_hearing { has_given_up_their_vote }
+import ./fair_challenge { has_given_up_their_vote }
 import ./state { State, treats_dockets_fairly }
 
 // `index` is its place in the round's docket. One that's made again after a lapse gets a new place,
@@ -124,7 +124,7 @@ fn hear(
   spec was = docket
   make_move(edit docket.challenges[id.index])
   ruling = docket.challenges[id.index].ruling()
-  proof state.one_step_decides(
+  proof state.one_change_decides(
     member.circle,
     db.round_at((member.circle_id, id.round)),
     was,

@@ -3,7 +3,7 @@ import calls
 import server/store
 import ../share/game { cost_of_failed_challenge, riddler_points_if_upheld, time_to_challenge }
 import ./challenge { Challenge, NewRemark, Target }
-import ./fair_hearing { is_their_own, may_be_their_own }
+import ./fair_challenge { may_have_a_stake, surely_has_a_stake }
 import ./guess { Guess }
 import ./round { Round }
 
@@ -12,14 +12,14 @@ pub data Docket { challenges: List<Challenge> = [] }
 
 pub Docket is store.Row
 
-// Makes a challenge. `players` are the circle's members who may judge.
+// Makes a challenge. `jury_pool` has the circle's members who may judge.
 pub fn Docket.add(
   edit self,
   round: Round,
   player: Str,
   target: Target,
   reason: NewRemark,
-  players: [Text],
+  jury_pool: [Text],
   now: Moment,
 ) {
   claim succeeds
@@ -27,9 +27,9 @@ pub fn Docket.add(
       and now < round.since + 48h
       and is_part_of(round, target)
       and (old @challenges).all(it => it.target != target or it.ruling()?.outcome == :lapsed)
-      and players.has(player)
+      and jury_pool.has(player)
       and not has_a_stake(round, target, player)
-      and players.any(other => other != player and not has_a_stake(round, target, other)))
+      and jury_pool.any(other => other != player and not has_a_stake(round, target, other)))
 
   claim if fails { identical(self, old self) }
   claim if succeeds {
@@ -42,28 +42,28 @@ pub fn Docket.add(
       and added.is_untouched()
       and every other: Text {
         added.awaited.has(other)
-          == (players.has(other) and other != player and not has_a_stake(round, target, other))
+          == (jury_pool.has(other) and other != player and not has_a_stake(round, target, other))
       }
   }
 
   // Nobody judges their own riddle or their own near miss.
   claim if succeeds {
-    not is_their_own(round, target, player)
+    not surely_has_a_stake(round, target, player)
       and every juror in @challenges[@challenges.size - 1].awaited {
-        players.has(juror) and not is_their_own(round, target, juror)
+        jury_pool.has(juror) and not surely_has_a_stake(round, target, juror)
       }
   }
 
   claim if succeeds {
-    every other in players {
+    every other in jury_pool {
       other == player
         or @challenges[@challenges.size - 1].awaited.has(other)
-        or may_be_their_own(round, target, other)
+        or may_have_a_stake(round, target, other)
     }
   }
 
   if @objection(round, player, target, now) is some(why) { fail calls.invalid(why) }
-  jury = players.filter(it => not has_a_stake(round, target, it))
+  jury = jury_pool.filter(it => not has_a_stake(round, target, it))
   @challenges.push(Challenge(player, target, reason, jury, now))
 }
 
@@ -101,10 +101,11 @@ fn is_part_of(round: Round, target: Target) -> Bool {
   }
 }
 
-// Whether it's this player's own riddle, or their own near miss.
+// Whether it's this player's own riddle, or their own near miss. This is what picks a jury. The
+// store's rule checks that by two looser tests, and fair_challenge.stet says why.
 fn has_a_stake(round: Round, target: Target, player: Str) -> Bool {
-  claim if is_their_own(round, target, player) { result }
-  claim if result { may_be_their_own(round, target, player) }
+  claim if surely_has_a_stake(round, target, player) { result }
+  claim if result { may_have_a_stake(round, target, player) }
 
   player == round.riddler or (target == :near_miss and made_the_near_miss(round, player))
 }

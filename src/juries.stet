@@ -1,4 +1,4 @@
-// The store's rules about challenges. fair_hearing.stet has those that are about one at a time.
+// The store's rules about challenges. fair_challenge.stet has those that are about one at a time.
 part of state
 
 fn challenges_continue(before: State, after: State) -> Bool {
@@ -10,14 +10,14 @@ fn challenges_continue(before: State, after: State) -> Bool {
 }
 
 // Whether `rule` is true of each challenge in each docket that was started or changed.
-fn all_steps(before: State, after: State, rule: fn(Step) -> Bool) -> Bool {
+fn all_challenge_changes(before: State, after: State, rule: fn(ChallengeChange) -> Bool) -> Bool {
   after.dockets.all_changes(before.dockets, (key, earlier, later) => {
     reader = private_rows.read_as(key.0)
     circle = after.circles.get(key.0) else return false
     stored_round = after.rounds.get(key)
     docket = later?.read(reader) else return false
     every i, challenge in docket.challenges {
-      rule(Step {
+      rule(ChallengeChange {
         circle,
         round: stored_round?.read(reader),
         earlier: earlier?.read(reader)?.challenges.get(i),

@@ -1,5 +1,5 @@
 // Challenges a round in generated ways, through the server, and compares each reply and score with
-// what the ticket's own words give.
+// what the rules in NOTES.md and README.md give.
 import calls
 import server/scenarios { TestClient, wait }
 import ./challenge { Target }
@@ -16,7 +16,7 @@ type Who = ann | bo | cy | di | ed
 type Part = first_line | last_line | mop
 
 // A vote or a count is about the newest challenge to that part. `all_vote` has everyone try.
-type Step =
+type Event =
   | challenge(Who, Part)
   | vote(Who, Part, agrees: Bool)
   | all_vote(Part, agrees: [Bool; 5])
@@ -103,8 +103,8 @@ fn works(attempt: fn() fails calls.CallError) -> Bool {
   true
 }
 
-fn take_step(edit model: Model, id: Str, players: [TestClient], step: Step) {
-  match step {
+fn play_out(edit model: Model, id: Str, players: [TestClient], event: Event) {
+  match event {
     :challenge(who, about) => {
       making = Server.challenges.make(id, 1, target_of(about), "That's not so.")
       expect works(() => players[Int(who)].send(making)) == model.challenge(who, about)
@@ -114,7 +114,7 @@ fn take_step(edit model: Model, id: Str, players: [TestClient], step: Step) {
       expect works(() => { _ = players[Int(who)].send(voting) }) == model.vote(who, about, agrees)
     }
     :all_vote(about, agrees) => for who in Who.all {
-      take_step(edit model, id, players, :vote(who, about, agrees[Int(who)]))
+      play_out(edit model, id, players, :vote(who, about, agrees[Int(who)]))
     }
     :count(who, about) => {
       counting = Server.challenges.count(id_in(model, id, about))
@@ -150,16 +150,16 @@ fn take_step(edit model: Model, id: Str, players: [TestClient], step: Step) {
   }
 }
 
-test "however a round is challenged, the juries and the scores are as the ticket says" (
-  steps: [Step; 30],
+test "however a round is challenged, the juries and the scores are as the rules say" (
+  events: [Event; 30],
 ) with scenarios {
   set_time_limit(5m)
   play(() => {
     Party { id, ann, bo, cy, di } = mop_party()
     players = [copy ann, bo, cy, di, invited(ann, id, "Ed")]
     var model = Model {}
-    for step in steps {
-      take_step(edit model, id, players, step)
+    for event in events {
+      play_out(edit model, id, players, event)
       expect ann.send(Server.hearings.open(id)).map(it => it.awaited.join(" ").lower_ascii())
         == model.cases
           .filter(it => not it.late.is_empty())

@@ -58,11 +58,11 @@ pub spec fn follows_fairly(
 ) -> Bool {
   later.challenges.size >= (earlier?.challenges.size else 0)
     and every i, challenge in later.challenges {
-      is_fair_step(circle, round, earlier?.challenges.get(i), challenge, player, now)
+      is_fair_change(circle, round, earlier?.challenges.get(i), challenge, player, now)
     }
 }
 
-pub spec fn is_fair_step(
+pub spec fn is_fair_change(
   circle: Circle,
   round: Round?,
   earlier: Challenge?,
@@ -72,22 +72,22 @@ pub spec fn is_fair_step(
 ) -> Bool {
   opaque
 
-  step = Step { circle, round, earlier, later }
+  change = ChallengeChange { circle, round, earlier, later }
   (if earlier is some(was) { later.continues(was) })
-    and step.is_in_time(now)
-    and step.has_a_fair_jury()
-    and step.speaks_only_for(player)
-    and step.drops_only_those_who_go(player, now)
+    and change.is_in_time(now)
+    and change.has_a_fair_jury()
+    and change.speaks_only_for(player)
+    and change.drops_only_those_who_go(player, now)
 }
 
 proof fn leaving_alone_is_fair(circle: Circle, round: Round?) {
   claim every challenge: Challenge, player: Text, now: Moment {
-    is_fair_step(circle, round, challenge, challenge, player, now)
+    is_fair_change(circle, round, challenge, challenge, player, now)
   }
 }
 
 // If only one challenge has changed, the docket is treated as fairly as that one is.
-pub proof fn one_step_decides(
+pub proof fn one_change_decides(
   circle: Circle,
   round: Round?,
   earlier: Docket,
@@ -100,7 +100,7 @@ pub proof fn one_step_decides(
   }
 
   claim every player: Text, now: Moment {
-    if is_fair_step(
+    if is_fair_change(
       circle,
       round,
       earlier.challenges[index],
@@ -141,12 +141,12 @@ pub proof fn making_is_fair(
     and now < round.since + 48h
     and added.made == now
     and added.is_untouched()
-  require Step { circle, round, earlier: none, later: added }.has_a_fair_jury()
+  require ChallengeChange { circle, round, earlier: none, later: added }.has_a_fair_jury()
 
   claim follows_fairly(circle, round, earlier, later, added.challenger, now)
 
   leaving_alone_is_fair(circle, round)
-  prove is_fair_step(circle, round, none, added, added.challenger, now)
+  prove is_fair_change(circle, round, none, added, added.challenger, now)
 }
 
 pub proof fn voting_is_fair(circle: Circle, earlier: Challenge, later: Challenge, player: Text) {
@@ -156,7 +156,7 @@ pub proof fn voting_is_fair(circle: Circle, earlier: Challenge, later: Challenge
     and later.reply == earlier.reply
   require every juror in earlier.awaited { juror == player or later.awaited.has(juror) }
   claim every round: Round?, now: Moment {
-    is_fair_step(circle, round, earlier, later, player, now)
+    is_fair_change(circle, round, earlier, later, player, now)
   }
 }
 
@@ -169,7 +169,7 @@ pub proof fn counting_is_fair(
 ) {
   require later.continues(earlier) and later.differs_only_in_awaited(earlier)
   require now >= earlier.made + 24h
-  claim every round: Round? { is_fair_step(circle, round, earlier, later, player, now) }
+  claim every round: Round? { is_fair_change(circle, round, earlier, later, player, now) }
 }
 
 // Whether `leaver` has been taken off the juries of these rounds, and no other docket has changed.

@@ -90,15 +90,15 @@ pub fn Round.vote(edit self, player: Str, votes: [Vote], now: Moment) {
 // ## The riddler's turn
 
 // Posts the next line, for whichever of the circle's members are playing now.
-pub fn Round.add_line(edit self, player: Str, line: NewLine, players: [Text], now: Moment) {
+pub fn Round.add_line(edit self, player: Str, line: NewLine, playing: [Text], now: Moment) {
   claim succeeds
     == (old @is_riddlers_turn(player)
       and old @lines.size < 5
-      and players.count(other => other != player) >= 2)
+      and playing.count(other => other != player) >= 2)
 
   // A new line waits for everyone who is playing.
   claim if succeeds {
-    @lines == old @lines + [line] and @is_fresh_line_for(players, now)
+    @lines == old @lines + [line] and @is_fresh_line_for(playing, now)
   }
 
   @check_riddlers_turn(player)
@@ -106,7 +106,7 @@ pub fn Round.add_line(edit self, player: Str, line: NewLine, players: [Text], no
     fail calls.invalid("A riddle can't have more than five lines.")
   }
 
-  @guessers = guessers_among(players, @riddler)
+  @guessers = guessers_among(playing, @riddler)
   @lines.push(line)
   @sealed.clear()
   @ballots.clear()

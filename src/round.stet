@@ -118,9 +118,9 @@ pub Round is store.Row
 // What a riddler locks in to start a round.
 pub data Riddle { answer: NewPhrase, first_line: NewLine, pace: Pace }
 
-// `players` are the circle's members who are playing, and may include the riddler.
-pub fn Round.new(riddler: Str, riddle: Riddle, players: [Text], now: Moment) -> Round {
-  claim succeeds == (players.count(player => player != riddler) >= 2)
+// `playing` has the circle's members who aren't sitting out, and may include the riddler.
+pub fn Round.new(riddler: Str, riddle: Riddle, playing: [Text], now: Moment) -> Round {
+  claim succeeds == (playing.count(player => player != riddler) >= 2)
 
   // It has the riddle as it was sent, and waits for everyone else who is playing.
   claim if succeeds {
@@ -129,7 +129,7 @@ pub fn Round.new(riddler: Str, riddle: Riddle, players: [Text], now: Moment) -> 
       and result.lines == [riddle.first_line]
       and result.pace == riddle.pace
       and result.guesses.is_empty()
-      and result.is_fresh_line_for(players, now)
+      and result.is_fresh_line_for(playing, now)
       and result.can_go_on()
   }
 
@@ -138,25 +138,25 @@ pub fn Round.new(riddler: Str, riddle: Riddle, players: [Text], now: Moment) -> 
     pace: riddle.pace,
     answer: riddle.answer,
     lines: [riddle.first_line],
-    guessers: guessers_among(players, riddler),
+    guessers: guessers_among(playing, riddler),
     since: now,
   }
 }
 
 // Whether the latest line has just been posted, with nothing handed in, and is waiting for all of
-// `players` but the riddler.
-spec fn Round.is_fresh_line_for(self, players: [Text], now: Moment) -> Bool {
+// `playing` but the riddler.
+spec fn Round.is_fresh_line_for(self, playing: [Text], now: Moment) -> Bool {
   @stage == :guessing
     and @since == now
     and @has_nothing_handed_in()
     and @departed.is_empty()
     and every player: Text {
-      @guessers.has(player) == (players.has(player) and player != @riddler)
+      @guessers.has(player) == (playing.has(player) and player != @riddler)
     }
 }
 
-fn guessers_among(players: [Text], riddler: Str) -> List<Text> {
-  guessers = players.filter(player => player != riddler)
+fn guessers_among(playing: [Text], riddler: Str) -> List<Text> {
+  guessers = playing.filter(player => player != riddler)
   if guessers.size < min_guessers {
     fail calls.invalid("A riddle needs at least {min_guessers} other people playing.")
   }

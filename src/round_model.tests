@@ -118,7 +118,7 @@ test "each guesser earns what the spec says" (
 
 type Who = bo | cy | di
 
-type Step =
+type Event =
   | guess(Who)
   | pass(Who)
   | vote(Who, fits: Bool)
@@ -127,8 +127,8 @@ type Step =
   | come(Who)
   | move_on
 
-fn take_step(edit round: Round, step: Step, now: Moment) {
-  match step {
+fn play_out(edit round: Round, event: Event, now: Moment) {
+  match event {
     :guess(who) => round.guess(who.name, "guess {round.lines.size}", now)
     :pass(who) => round.guess(who.name, none, now)
     :vote(who, fits) => {
@@ -147,12 +147,12 @@ fn take_step(edit round: Round, step: Step, now: Moment) {
 }
 
 test "however players come and go, a round never gets stuck, stalls or takes points back" (
-  steps: List<Step>,
+  events: List<Event>,
 ) {
   var round = Round("ann", riddle, guessers[..3], start)
-  for i, step in steps {
+  for i, event in events {
     earlier = copy round
-    take_step(edit round, step, start + 2m * i) catch _ { expect round == earlier }
+    play_out(edit round, event, start + 2m * i) catch _ { expect round == earlier }
     expect not round.awaited().is_empty()
     for row, guess in earlier.guesses { expect round.guesses[row].points() >= guess.points() }
     expect round.guesses.all(it => it.points() <= round.lines.size)

@@ -38,8 +38,8 @@ export mutation vote(user: User, edit db: State, now: Now, turn: Turn, votes: Li
 
 export mutation add_line(user: User, edit db: State, now: Now, turn: Turn, line: NewLine) {
   member = access.member(db, user, turn.circle_id)
-  players = member.circle.playing()
-  play(edit db, member, turn, now, (edit round) => round.add_line(member.id, line, players, now))
+  playing = member.circle.playing()
+  play(edit db, member, turn, now, (edit round) => round.add_line(member.id, line, playing, now))
 }
 
 export mutation accept(user: User, edit db: State, now: Now, turn: Turn, row: Int) {

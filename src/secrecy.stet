@@ -28,7 +28,7 @@ pub fn board_keeps_secrets(
 pub type Attempt =
   | guess(NewPhrase?)
   | vote(List<Vote>)
-  | add_line(NewLine, players: List<Text>)
+  | add_line(NewLine, playing: List<Text>)
   | accept(row: Int)
   | reveal_answer
   | move_on(named: List<Text>)
@@ -57,7 +57,7 @@ fn refusal(take round: Round, player: Str, attempt: Attempt, now: Moment) -> cal
     match attempt {
       :guess(text) => round.guess(player, text, now)
       :vote(votes) => round.vote(player, votes, now)
-      :add_line(line, players) => round.add_line(player, line, players, now)
+      :add_line(line, playing) => round.add_line(player, line, playing, now)
       :accept(row) => round.accept(player, row, now)
       :reveal_answer => round.reveal_answer(player, now)
       :move_on(named) => _ = round.move_on(player, named, now)

@@ -15,7 +15,7 @@ import ../share/typed_text { shows_nothing }
 import ./challenge { Challenge }
 import ./circle { Circle }
 import ./docket { Docket }
-import ./fair_hearing { Step, has_given_up_their_vote }
+import ./fair_challenge { ChallengeChange, has_given_up_their_vote }
 import ./fair_play { Move }
 import ./guess { Guess }
 import ./names { is_same }
@@ -188,17 +188,20 @@ pub State is saved_state.Stored {
     is_final = challenges_continue(before, after)
     tx.guard_rule("a challenge and its ruling are never edited", is_final)
 
-    in_time = all_steps(before, after, step => step.is_in_time(tx.now))
+    in_time = all_challenge_changes(before, after, change => change.is_in_time(tx.now))
     tx.guard_rule("a round is only challenged for two days after it ends", in_time)
 
-    fair_jury = all_steps(before, after, step => step.has_a_fair_jury())
+    fair_jury = all_challenge_changes(before, after, change => change.has_a_fair_jury())
     tx.guard_rule("a jury is all who may judge and have no stake", fair_jury)
 
-    own_word = all_steps(before, after, step => step.speaks_only_for(tx.user_id))
+    own_word = all_challenge_changes(before, after, change => change.speaks_only_for(tx.user_id))
     tx.guard_rule("nobody challenges, replies or judges for someone else", own_word)
 
-    keeps_jurors =
-      all_steps(before, after, step => step.drops_only_those_who_go(tx.user_id, tx.now))
+    keeps_jurors = all_challenge_changes(
+      before,
+      after,
+      change => change.drops_only_those_who_go(tx.user_id, tx.now),
+    )
     tx.guard_rule("a juror is only dropped if they go or are late", keeps_jurors)
 
     excused = leavers_are_excused(before, after, tx.user_id)
