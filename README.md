@@ -62,7 +62,7 @@ Challenges:
 - Someone who has been sitting out since before the app recorded why counts as having chosen to. If they're still on an older jury, what their own moves do to that place isn't proved.
 
 ### Playing a round
-A line's guessers are those who are playing it, and not any who have gone or been left behind.
+A line's guessers are those who are playing it, and not any who have gone or been made to sit out.
 - A guesser who is being waited for can always pass, or make a guess that isn't on the grid. No guess reaches the grid until every guesser has handed one in. Then they all do, each once, and nothing else does.
 - During a vote, any guesser who hasn't voted can. Their ballot needs one vote on each of the others' standing guesses, and is kept as it was sent. The count comes with the last ballot that's owed, and no sooner.
 - Nobody hands in two guesses or two ballots for a line, and the riddler hands in none. A new line starts with none.

@@ -89,7 +89,7 @@ pub fn Round.move_on(edit self, player: Str, named: [Text], now: Moment) -> List
       and now >= old @since + @pace.limit
       and every left in old @awaited() { left != player and named.has(left) })
 
-  // Nobody is left behind before their time is up, or after they've done their part.
+  // Nobody is dropped before their time is up, or after they've done their part.
   claim if succeeds { now >= old @since + @pace.limit and result == old @awaited() }
   claim if succeeds and old @stage == :guessing { result.all(left => not @has_guessed(left)) }
   claim if succeeds and old @stage == :voting { result.all(left => not @has_voted(left)) }

@@ -1,6 +1,7 @@
 // A circle is a group of friends who play together.
 import calls
 import unicode
+import server/store
 import ../share/game { max_members }
 import ../share/typed_text { shows_nothing }
 
@@ -13,10 +14,13 @@ pub type NewCircleName = CircleName
   where not shows_nothing(it), "Enter a name of up to 40 characters."
 
 // A member who isn't playing can watch, and no round waits for them. They chose that, unless
-// `is_left_behind` says that the others went on without them.
-pub data Seat { player: Text, is_playing: Bool = true, is_left_behind: Bool = false }
+// `was_made_to_sit_out` says that the others went on without them.
+pub data Seat { player: Text, is_playing: Bool = true, was_made_to_sit_out: Bool = false }
 
-pub fn Seat.may_judge(self) -> Bool { @is_playing or @is_left_behind }
+// Saved circles have the field under its first name.
+pub Seat is store.Row { was_made_to_sit_out as "is_left_behind" }
+
+pub fn Seat.may_judge(self) -> Bool { @is_playing or @was_made_to_sit_out }
 
 // The seats are in the order that people joined.
 pub data Circle { name: CircleName, invitation: Text, seats: List<Seat> }
@@ -79,19 +83,21 @@ pub fn Circle.set_playing(edit self, player: Str, is_playing: Bool) {
   claim every i, seat in old @seats {
     @seats[i]
       == if seat.player == player {
-        Seat { ..seat, is_playing, is_left_behind: false }
+        Seat { ..seat, is_playing, was_made_to_sit_out: false }
       } else {
         seat
       }
   }
 
   for edit seat in @seats {
-    if seat.player == player { seat = Seat { ..seat, is_playing, is_left_behind: false } }
+    if seat.player == player {
+      seat = Seat { ..seat, is_playing, was_made_to_sit_out: false }
+    }
   }
 }
 
-// Makes these players sit out.
-pub fn Circle.leave_behind(edit self, players: [Text]) {
+// For players whom the others have gone on without.
+pub fn Circle.make_sit_out(edit self, players: [Text]) {
   // No other seat changes, and nor does who may judge.
   claim @seats.size == old @seats.size
   claim every i, was in old @seats {
@@ -108,7 +114,7 @@ pub fn Circle.leave_behind(edit self, players: [Text]) {
   for edit seat in @seats {
     if seat.is_playing and players.has(seat.player) {
       seat.is_playing = false
-      seat.is_left_behind = true
+      seat.was_made_to_sit_out = true
     }
   }
 }

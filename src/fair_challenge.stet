@@ -62,9 +62,9 @@ pub fn has_given_up_their_vote(circle: Circle, juror: Str, player: Str) -> Bool 
 }
 
 // ## Who has a stake
-// `docket.has_a_stake` has the exact answer. It compares words, and the proof of a store's rule can't
-// rely on that to return. So the rule goes by these two, which only read verdicts and lines, and
-// `has_a_stake` claims to lie between them.
+// `docket.has_a_stake` has the exact answer. It compares words, and the proof of a store's rule
+// can't rely on that to return. So the rule goes by these two, which only read verdicts and lines,
+// and `has_a_stake` claims to lie between them.
 
 // Whether it's their riddle, or their own row was accepted. They mustn't be on the jury.
 pub fn surely_has_a_stake(round: Round, target: Target, player: Str) -> Bool {

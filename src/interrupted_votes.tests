@@ -44,7 +44,7 @@ test "the riddler can't end the round until its vote is counted" {
   })
 }
 
-type Finish = votes | sits_out | leaves | is_removed | is_left_behind
+type Finish = votes | sits_out | leaves | is_removed | is_made_to_sit_out
 
 test "a vote goes on without its riddler, and however it finishes, it's counted and the round ends" {
   play(() => {
@@ -57,13 +57,13 @@ test "a vote goes on without its riddler, and however it finishes, it's counted 
     expect board_of(bo, id) == before and before.awaited == ["Di"] and before.answer is none
     expect bo.send(Server.book.page(id, none)).entries.is_empty()
 
-    finish: Finish = each(:votes, :sits_out, :leaves, :is_removed, :is_left_behind)
+    finish: Finish = each(:votes, :sits_out, :leaves, :is_removed, :is_made_to_sit_out)
     match finish {
       :votes => send_votes(di, id, [5, 5])
       :sits_out => sit_out(di, id)
       :leaves => di.send(Server.membership.leave(id))
       :is_removed => bo.send(Server.membership.remove(id, id_of(di, id)))
-      :is_left_behind => {
+      :is_made_to_sit_out => {
         wait(2m)
         go_on(bo, id)
       }
@@ -222,7 +222,7 @@ test "a guess that missed a later vote is next judged on just the lines that it 
   })
 }
 
-test "a guess whose only voter is left behind keeps its points, and earns no more if the round ends" {
+test "a guess whose only voter is made to sit out keeps its points, and gets no more if the round ends" {
   play(() => {
     friends = two_guessers()
     Party { id, ann, bo, .. } = friends

@@ -22,7 +22,7 @@ type Event =
   | all_vote(Part, agrees: [Bool; 5])
   | count(Who, Part)
   | sit_out(Who)
-  | leave_behind(Who)
+  | make_sit_out(Who)
   | come_back(Who)
   | thirteen_hours
 
@@ -126,7 +126,7 @@ fn play_out(edit model: Model, id: Str, players: [TestClient], event: Event) {
       model.by_choice.push(who)
       for edit case in model.cases { case.late.retain(it => it != who) }
     }
-    :leave_behind(who) => {
+    :make_sit_out(who) => {
       guessers = Who.all.filter(it => it != :ann and not model.away.has(it))
       if guessers.size < 2 or not guessers.has(who) { return }
 

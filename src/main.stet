@@ -26,7 +26,7 @@ claim never uses private_rows.read_as except [
 ]
 
 // Only going on makes someone sit out, and it claims that its player was asked about them.
-claim never uses circle.Circle.leave_behind except [rounds.move_on]
+claim never uses circle.Circle.make_sit_out except [rounds.move_on]
 
 fn main() {
   system.private_file_modes()  // so that this machine's other users can't read what it saves

@@ -67,7 +67,7 @@ export mutation move_on(user: User, edit db: State, now: Now, turn: Turn, named:
 
   member = access.member(db, user, turn.circle_id)
   late = drop_the_late(edit db, member, turn, named, now)
-  _ = db.circles.update(member.circle_id, circle => circle.leave_behind(late))
+  _ = db.circles.update(member.circle_id, circle => circle.make_sit_out(late))
 }
 
 fn drop_the_late(

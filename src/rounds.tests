@@ -138,7 +138,7 @@ test "the last guess opens the others once, even if the server crashes or its di
 
 // ## Absences
 
-test "a guesser who is left behind sits out until they come back" {
+test "a guesser who is made to sit out stays out until they come back" {
   main.play(() => {
     friends = towel_party()
     Party { id, bo, di, .. } = friends

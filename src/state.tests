@@ -135,12 +135,12 @@ test "nobody who is playing is left out of a line" {
 // Has Di sit out, by her own choice or by `user_id`'s.
 fn seat_di_out(edit current: State, user_id: Str) {
   _ = current.circles.update("1", circle => {
-    if user_id == "di" { circle.set_playing("di", false) } else { circle.leave_behind(["di"]) }
+    if user_id == "di" { circle.set_playing("di", false) } else { circle.make_sit_out(["di"]) }
   })
 }
 
 // Has Di sit out, and stops waiting for her.
-fn bench_di(edit current: State, user_id: Str, round: Round) {
+fn drop_di(edit current: State, user_id: Str, round: Round) {
   var without_di = copy round
   without_di.deal_out("di", start)
   put_round(edit current, without_di)
@@ -149,16 +149,15 @@ fn bench_di(edit current: State, user_id: Str, round: Round) {
 
 test "a guesser is only dropped if they go or are late" {
   rule = "a guesser is only dropped if they go or are late"
-  expect broken_by("di", current => bench_di(edit current, "di", towel())) is none
-  expect broken_by("bo", current => bench_di(edit current, "bo", towel()), now: start + 3m) is none
-  expect broken_by("bo", current => bench_di(edit current, "bo", towel()), now: start + 179s)
-    == rule
+  expect broken_by("di", current => drop_di(edit current, "di", towel())) is none
+  expect broken_by("bo", current => drop_di(edit current, "bo", towel()), now: start + 3m) is none
+  expect broken_by("bo", current => drop_di(edit current, "bo", towel()), now: start + 179s) == rule
 
   var guessed = towel()
   guessed.guess("di", "sponge", start)
   expect broken_by(
     "bo",
-    current => bench_di(edit current, "bo", guessed),
+    current => drop_di(edit current, "bo", guessed),
     round: guessed,
     now: start + 3m,
   ) == rule
@@ -373,7 +372,7 @@ fn without_di() -> Challenge {
 }
 
 // Returns the rule that `user_id` would break by having Di sit out, with this challenge.
-fn broken_by_benching(user_id: Str, challenge: Challenge) -> Text? {
+fn broken_by_sitting_out(user_id: Str, challenge: Challenge) -> Text? {
   broken_in(under_challenge(), user_id, current => {
     seat_di_out(edit current, user_id)
     put_docket(edit current, [challenge])
@@ -382,9 +381,9 @@ fn broken_by_benching(user_id: Str, challenge: Challenge) -> Text? {
 
 test "a juror who sits out only loses their vote if that's their own choice" {
   rule = "a juror is only dropped if they go or are late"
-  expect broken_by_benching("di", without_di()) is none
-  expect broken_by_benching("bo", by_cy(jury)) is none
-  expect broken_by_benching(each("ann", "bo"), without_di()) == rule
+  expect broken_by_sitting_out("di", without_di()) is none
+  expect broken_by_sitting_out("bo", by_cy(jury)) is none
+  expect broken_by_sitting_out(each("ann", "bo"), without_di()) == rule
   expect broken_by_saving("di", [without_di()]) == rule
 }
 
@@ -425,7 +424,7 @@ test "a juror who was made to sit out only loses their vote by then choosing to"
 
 test "no jury waits for someone who has gone" {
   has_gone = "no jury waits for someone who has gone"
-  expect broken_by_benching("di", by_cy(jury)) == has_gone
+  expect broken_by_sitting_out("di", by_cy(jury)) == has_gone
 
   var before = under_challenge()
   _ = before.circles.update("1", circle => circle.set_playing("di", each(true, false)))
