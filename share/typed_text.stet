@@ -1,4 +1,4 @@
-// Text that a player has typed, which is saved as it came.
+// Text that a player has typed, which is saved as it came. text_types.stet says what they may type.
 import unicode
 
 // How it's shown. It can't reorder the text around it, or be made to read backwards itself.
@@ -38,7 +38,9 @@ pub fn shows_nothing(typed: Str) -> Bool {
 // Unicode calls this a symbol, but it looks just like a space.
 pub const blank_braille = '\u{2800}'
 
-// A tab or a line break is a control too, but it shows as a space.
+// This is for blank text and for comparing names. Guesses are matched with fewer characters left
+// out, by `wording.without_ignorables`. A tab or a line break is a control too, but shows as a
+// space.
 pub fn is_invisible(c: Char) -> Bool {
   unicode.is_default_ignorable(c)
     or c is '\u{0}'..='\u{8}' | '\u{e}'..='\u{1f}' | '\u{7f}'..='\u{84}' | '\u{86}'..='\u{9f}'

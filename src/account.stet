@@ -1,16 +1,12 @@
 // Joining, signing in, and a user's own account.
 import calls { Edit }
 import server/backend { Password, Session, User }
+import ../share/text_types { UserName, UserNameInput, user_name_message }
 import ../share/typed_text { shown, shows_nothing, undirected }
 import ./access
 import ./circle { Circle }
 import ./names
 import ./state { database, State }
-
-pub type UserName = state.UserName
-
-// What a player can send now. One that was saved earlier may show nothing.
-pub type NewUserName = UserName where not shows_nothing(it), "Enter a name of up to 30 characters."
 
 pub fn saved_name(db: State, user_id: Str) -> UserName {
   db.names.get(user_id) else panic("joining saves a name")
@@ -33,10 +29,8 @@ export query my_name(user: User, db: State) -> UserName { editable(saved_name(db
 
 export mutation rename(user: User, edit db: State, name: Edit<UserName>) -> UserName {
   old_name = saved_name(db, user.id)
-
-  // An Edit has the old name too, so it can't be of a NewUserName.
-  new_name = NewUserName.of(name.over(editable(old_name)))
-    else fail calls.invalid("Enter a name of up to 30 characters.", field: "name")
+  new_name = UserNameInput.of(name.over(editable(old_name)))
+    else fail calls.invalid(user_name_message, field: "name")
 
   // Two members who already have one name can still change how they write it.
   if not names.is_same(old_name, new_name) { check_name_is_free(db, user, new_name) }
@@ -71,7 +65,7 @@ spec fn is_free_in(db: State, circle_id: Text, user_id: Str, name: Str) -> Bool 
 // The function that's passed last runs in the transaction that adds the user.
 export mutation join(
   edit session: Session,
-  name: NewUserName,
+  name: UserNameInput,
   email: Text,
   password: Password,
 ) by anyone {

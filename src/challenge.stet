@@ -3,21 +3,13 @@
 part jury_secrecy
 
 import calls
-import unicode
 import server/store
 import ../share/game { min_jurors, time_to_judge }
-import ../share/typed_text { shows_nothing }
+import ../share/text_types { Remark, RemarkInput }
 import ./challenges { ChallengeId }
 import ./hearings
 import ./round { Round }
 import ./state { State }
-
-// A challenger's reason, or the riddler's reply.
-pub type Remark = Text
-  where not unicode.trim(it).is_empty() and it.char_count() <= 140, "Write up to 140 characters."
-
-// What a player can send now. One that was saved earlier may show nothing.
-pub type NewRemark = Remark where not shows_nothing(it), "Write up to 140 characters."
 
 // What's disputed. Lines count from 1.
 pub type Target = line(Int) | near_miss
@@ -58,7 +50,7 @@ pub Challenge is store.Row
 pub fn Challenge.new(
   challenger: Str,
   target: Target,
-  reason: NewRemark,
+  reason: RemarkInput,
   jury: [Text],
   now: Moment,
 ) -> Challenge {
@@ -123,7 +115,7 @@ pub fn Challenge.ruling(self) -> Ruling? {
 
 // ## Moves
 
-pub fn Challenge.add_reply(edit self, player: Str, riddler: Str, reply: NewRemark) {
+pub fn Challenge.add_reply(edit self, player: Str, riddler: Str, reply: RemarkInput) {
   claim succeeds == (player == riddler and old @is_open() and old @reply is none)
   claim if succeeds { identical(self, Challenge { ..old self, reply }) }
 

@@ -2,8 +2,9 @@
 // challenge decide, and saves it.
 import calls { CallError }
 import server/backend { Now, User }
+import ../share/text_types { RemarkInput }
 import ./access { Member }
-import ./challenge { Challenge, NewRemark, Ruling, Target }
+import ./challenge { Challenge, Ruling, Target }
 import ./fair_challenge { has_given_up_their_vote }
 import ./state { State, treats_dockets_fairly }
 
@@ -18,7 +19,7 @@ export mutation make(
   circle_id: Text,
   number: Int,
   target: Target,
-  reason: NewRemark,
+  reason: RemarkInput,
 ) {
   claim changes_only_dockets(old db, db)
   claim if succeeds { treats_dockets_fairly((old db).dockets, db, user.id, now) }
@@ -37,7 +38,7 @@ export mutation make(
   access.put_docket(edit db, member, number, docket)
 }
 
-export mutation reply(user: User, edit db: State, id: ChallengeId, text: NewRemark) {
+export mutation reply(user: User, edit db: State, id: ChallengeId, text: RemarkInput) {
   claim changes_only_dockets(old db, db)
   claim every now: Moment {
     fails or treats_dockets_fairly((old db).dockets, db, user.id, now)

@@ -1,17 +1,8 @@
 // A circle is a group of friends who play together.
 import calls
-import unicode
 import server/store
 import ../share/game { max_members }
-import ../share/typed_text { shows_nothing }
-
-pub type CircleName = Text
-  where not unicode.trim(it).is_empty() and it.char_count() <= 40,
-    "Enter a name of up to 40 characters."
-
-// What a player can send now. One that was saved earlier may show nothing.
-pub type NewCircleName = CircleName
-  where not shows_nothing(it), "Enter a name of up to 40 characters."
+import ../share/text_types { CircleName }
 
 // A member who isn't playing can watch, and no round waits for them. They chose that, unless
 // `was_made_to_sit_out` says that the others went on without them.

@@ -1,10 +1,11 @@
 // Starting a circle, and seeing the ones that a user is in.
 import server/backend { Tx, User }
 import ../share/stage { Stage }
+import ../share/text_types { CircleNameInput }
 import ../share/typed_text { shown }
 import ./access { Member }
 import ./account
-import ./circle { Circle, NewCircleName, Seat }
+import ./circle { Circle, Seat }
 import ./state { State }
 
 // Where a circle's round has got to.
@@ -73,7 +74,7 @@ export query details(user: User, db: State, circle_id: Text) -> CircleDetails {
 }
 
 // Returns the new circle's id.
-export mutation create(edit db: State, edit tx: Tx, name: NewCircleName) -> Text {
+export mutation create(edit db: State, edit tx: Tx, name: CircleNameInput) -> Text {
   id = tx.new_id()
   db.circles.insert(id, Circle {
     name,

@@ -2,7 +2,8 @@
 import calls
 import server/store
 import ../share/game { cost_of_failed_challenge, riddler_points_if_upheld, time_to_challenge }
-import ./challenge { Challenge, NewRemark, Target }
+import ../share/text_types { RemarkInput }
+import ./challenge { Challenge, Target }
 import ./fair_challenge { may_have_a_stake, surely_has_a_stake }
 import ./guess { Guess }
 import ./round { Round }
@@ -18,7 +19,7 @@ pub fn Docket.add(
   round: Round,
   player: Str,
   target: Target,
-  reason: NewRemark,
+  reason: RemarkInput,
   jury_pool: [Text],
   now: Moment,
 ) {

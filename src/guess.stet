@@ -1,17 +1,7 @@
 // A guess is one row of the grid. This file counts the votes on it, and works out what it earns.
-import unicode
 import ../share/game { points_for_answer }
-import ../share/typed_text { shows_nothing }
+import ../share/text_types { Phrase }
 import ./wording
-
-// An answer, or a guess at one.
-pub type Phrase = Text
-  where not unicode.trim(it).is_empty() and it.char_count() <= 60,
-    "Enter a word or a few, of up to 60 characters."
-
-// What a player can send now. One that was saved earlier may show nothing.
-pub type NewPhrase = Phrase
-  where not shows_nothing(it), "Enter a word or a few, of up to 60 characters."
 
 // One cell of the grid: how many of the other guessers say that a guess fits a line.
 pub data Tally { yes: Size, voters: Size }

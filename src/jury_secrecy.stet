@@ -23,7 +23,7 @@ pub fn hearing_keeps_secrets(
 }
 
 // Each move that can be refused.
-pub type Attempt = reply(NewRemark, riddler: Text) | vote(agrees: Bool) | count
+pub type Attempt = reply(RemarkInput, riddler: Text) | vote(agrees: Bool) | count
 
 // Nothing calls this either. A move is taken in both challenges, or refused in the same words.
 pub fn refusals_keep_secrets(

@@ -4,7 +4,7 @@ part of round
 // ## Guessing
 
 // Hands in a guess for the latest line, or a pass if `text` is none.
-pub fn Round.guess(edit self, player: Str, text: NewPhrase?, now: Moment) {
+pub fn Round.guess(edit self, player: Str, text: PhraseInput?, now: Moment) {
   // Anyone who is being waited for can pass, or make any guess that isn't on the grid.
   spec is_new = text is none
     or (old @guesses).all(it => text is some(typed) and not wording.is_same(it.text, typed))
@@ -90,7 +90,7 @@ pub fn Round.vote(edit self, player: Str, votes: [Vote], now: Moment) {
 // ## The riddler's turn
 
 // Posts the next line, for whichever of the circle's members are playing now.
-pub fn Round.add_line(edit self, player: Str, line: NewLine, playing: [Text], now: Moment) {
+pub fn Round.add_line(edit self, player: Str, line: LineInput, playing: [Text], now: Moment) {
   claim succeeds
     == (old @is_riddlers_turn(player)
       and old @lines.size < 5

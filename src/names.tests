@@ -2,7 +2,8 @@
 import tasks
 import test_tabs { css }
 import server/scenarios { TestClient, anonymous, as_user }
-import ./account { UserName }
+import ../share/text_types { UserName }
+import ./account
 import ./circles
 import ./helpers/parties { Party, party }
 import ./helpers/players { invitation, joined, renaming }

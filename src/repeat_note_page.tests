@@ -1,8 +1,7 @@
 // Scenes that type into the guess box and the secret answer box, and read the note under them.
 import test_tabs { BrowserTab, css }
 import server/scenarios { wait }
-import ./account { UserName }
-import ./guess { Phrase }
+import ../share/text_types { Phrase, UserName }
 import ./helpers/moves { board_of, call_off, send_guess, send_riddle, send_votes, turn_of }
 import ./helpers/parties { Party, sponge_party }
 import ./helpers/players { rename }

@@ -1,7 +1,7 @@
 // Scenes that ask the server whether a word has come up before.
 import server/scenarios { anonymous, kill, start }
+import ../share/text_types { Phrase }
 import ./circles
-import ./guess { Phrase }
 import ./helpers/moves {
   accept_guess, agree, call_off, note_about, send_challenge, send_guess, send_riddle, send_votes,
   sit_out,

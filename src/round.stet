@@ -7,25 +7,17 @@ part moves
 part secrecy
 
 import calls
-import unicode
 import server/store
 import ../share/game { max_lines, min_guessers, riddler_points_per_line }
 import ../share/pace { Pace }
 import ../share/stage { Stage }
-import ../share/typed_text { shows_nothing }
+import ../share/text_types { Line, LineInput, Phrase, PhraseInput }
 import ./access { Member }
 import ./board
 import ./docket { Docket }
-import ./guess { Ballot, Guess, NewPhrase, Phrase, Verdict, Vote }
+import ./guess { Ballot, Guess, Verdict, Vote }
 import ./state { State }
 import ./wording
-
-pub type Line = Text
-  where not unicode.trim(it).is_empty() and it.char_count() <= 140,
-    "Write a line of up to 140 characters."
-
-// What a player can send now. One that was saved earlier may show nothing.
-pub type NewLine = Line where not shows_nothing(it), "Write a line of up to 140 characters."
 
 // `text` is none for a pass.
 pub data SealedGuess { author: Text, text: Phrase? }
@@ -116,7 +108,7 @@ pub type Round {
 pub Round is store.Row
 
 // What a riddler locks in to start a round.
-pub data Riddle { answer: NewPhrase, first_line: NewLine, pace: Pace }
+pub data Riddle { answer: PhraseInput, first_line: LineInput, pace: Pace }
 
 // `playing` has the circle's members who aren't sitting out, and may include the riddler.
 pub fn Round.new(riddler: Str, riddle: Riddle, playing: [Text], now: Moment) -> Round {

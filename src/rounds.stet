@@ -2,9 +2,10 @@
 import calls { CallError }
 import server/backend { Now, User }
 import ../share/stage { Stage }
+import ../share/text_types { LineInput, PhraseInput }
 import ./access { Member }
-import ./guess { NewPhrase, Vote }
-import ./round { NewLine, Riddle, Round }
+import ./guess { Vote }
+import ./round { Riddle, Round }
 import ./state { State }
 
 // Where the game stood on the player's screen. A move is refused if it has gone on since, so that
@@ -21,7 +22,7 @@ export mutation start(user: User, edit db: State, now: Now, circle_id: Text, rid
   _ = db.circles.update(circle_id, circle => circle.set_playing(member.id, true))
 }
 
-export mutation guess(user: User, edit db: State, now: Now, turn: Turn, text: NewPhrase) {
+export mutation guess(user: User, edit db: State, now: Now, turn: Turn, text: PhraseInput) {
   member = access.member(db, user, turn.circle_id)
   play(edit db, member, turn, now, (edit round) => round.guess(member.id, text, now))
 }
@@ -36,7 +37,7 @@ export mutation vote(user: User, edit db: State, now: Now, turn: Turn, votes: Li
   play(edit db, member, turn, now, (edit round) => round.vote(member.id, votes, now))
 }
 
-export mutation add_line(user: User, edit db: State, now: Now, turn: Turn, line: NewLine) {
+export mutation add_line(user: User, edit db: State, now: Now, turn: Turn, line: LineInput) {
   member = access.member(db, user, turn.circle_id)
   playing = member.circle.playing()
   play(edit db, member, turn, now, (edit round) => round.add_line(member.id, line, playing, now))

@@ -26,9 +26,9 @@ pub fn board_keeps_secrets(
 
 // Each move that can be refused.
 pub type Attempt =
-  | guess(NewPhrase?)
+  | guess(PhraseInput?)
   | vote(List<Vote>)
-  | add_line(NewLine, playing: List<Text>)
+  | add_line(LineInput, playing: List<Text>)
   | accept(row: Int)
   | reveal_answer
   | move_on(named: List<Text>)

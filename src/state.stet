@@ -6,11 +6,11 @@ part namesakes
 part sequence
 part word_index
 
-import unicode
 import server/members
 import server/private_rows { Private }
 import server/saved_state
 import server/store
+import ../share/text_types { UserName }
 import ../share/typed_text { shows_nothing }
 import ./challenge { Challenge }
 import ./circle { Circle }
@@ -21,11 +21,6 @@ import ./guess { Guess }
 import ./names { is_same }
 import ./round { Round }
 import ./wording
-
-// A form shows the message that follows each `where`.
-pub type UserName = Text
-  where not unicode.trim(it).is_empty() and it.char_count() <= 30,
-    "Enter a name of up to 30 characters."
 
 pub data CircleIndexes { member: store.Index<Text>, invitation: store.Index<Text> }
 

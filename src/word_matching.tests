@@ -2,7 +2,7 @@
 // wording.tests tries the rule itself on many more spellings.
 import server/scenarios
 import ../share/stage { Stage }
-import ./guess { Phrase }
+import ../share/text_types { Phrase }
 import ./helpers/moves { board_of, call_off, note_about, send_guess, send_riddle }
 import ./helpers/parties { Party, party, play_line, send_line }
 import ./main { play }

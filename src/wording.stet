@@ -10,7 +10,7 @@ pub fn is_same(first: Str, second: Str) -> Bool { key(first) == key(second) }
 pub fn key(phrase: Str) -> Text {
   claim never panics
 
-  folded = unicode.nfd(unicode.name_key(without_invisibles(phrase)))
+  folded = unicode.nfd(unicode.name_key(without_ignorables(phrase)))
   chars = folded.chars.list()
   var bare = ""
   for i, c in chars {
@@ -30,14 +30,15 @@ pub fn key(phrase: Str) -> Text {
 }
 
 // Keyboards and pasted text bring these along. Tags stay, since they say which flag an emoji is.
-fn without_invisibles(phrase: Str) -> Text {
-  var visible = ""
+// Names go by `typed_text.is_invisible`, which also has tags, controls and U+FFF9 to U+FFFC.
+fn without_ignorables(phrase: Str) -> Text {
+  var kept = ""
   for c in phrase.chars {
     is_tag = c is '\u{e0020}'..='\u{e007f}'
-    if is_tag or not unicode.is_default_ignorable(c) { visible.push_char(c) }
+    if is_tag or not unicode.is_default_ignorable(c) { kept.push_char(c) }
   }
 
-  visible
+  kept
 }
 
 // If `c` is a number's minus, point or colon, returns the usual way to write that. A hyphen after a

@@ -1,7 +1,8 @@
 // A user's own account.
 import editing { Draft }
 import widgets/toasts
-import ../../src/account { UserName }
+import ../../share/text_types { UserName }
+import ../../src/account
 import ./layout { Field, Shell }
 
 view AccountScreen() at "/account" in Shell {

@@ -1,5 +1,6 @@
 // Signing in and joining. Either one loads the page afresh, at the same address.
 import calls
+import ../../share/text_types { UserNameInput }
 import ../../src/account
 import ./layout { Field }
 
@@ -34,7 +35,7 @@ pub view SignInForm(is_new: Bool = false) {
 }
 
 view JoinForm() {
-  action join(name: account.NewUserName, email: Text, password: Text) {
+  action join(name: UserNameInput, email: Text, password: Text) {
     skip if running
 
     await Server.account.join(name, email, password) catch error {

@@ -1,10 +1,11 @@
 // What one player can look at or do in a scene, by calling the server as the page would.
 import calls
 import server/scenarios { TestClient, wait }
+import ../../share/text_types { Phrase, PhraseInput }
 import ../board { Board }
 import ../challenge { Ruling, Target }
 import ../challenges { ChallengeId }
-import ../guess { NewPhrase, Phrase, Vote }
+import ../guess { Vote }
 import ../hearings
 import ../membership
 import ../repeats { Repeat }
@@ -39,7 +40,7 @@ pub fn send_riddle(riddler: TestClient, circle_id: Str, answer: Phrase = riddle.
 // Guesses, or passes if `text` is "".
 pub fn send_guess(player: TestClient, circle_id: Str, text: Str) {
   turn = turn_of(player, circle_id)
-  player.send(match NewPhrase.of(text) {
+  player.send(match PhraseInput.of(text) {
     some(phrase) => Server.rounds.guess(turn, phrase)
     none => Server.rounds.pass(turn)
   })

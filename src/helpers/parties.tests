@@ -1,7 +1,7 @@
 // The four friends whom most scenes are about, and the points in a game that scenes start from.
 import server/scenarios { TestClient }
+import ../../share/text_types { LineInput }
 import ../circles
-import ../round { NewLine }
 import ../rounds
 import ./moves { accept_guess, send_guess, send_riddle, send_votes, turn_of }
 import ./players { invited, joined }
@@ -19,7 +19,7 @@ pub fn play_line(friends: Party, texts: [Str], fits: [Int] = []) {
   for guesser in guessers { send_votes(guesser, friends.id, fits) }
 }
 
-pub fn send_line(friends: Party, line: NewLine) {
+pub fn send_line(friends: Party, line: LineInput) {
   friends.ann.send(Server.rounds.add_line(turn_of(friends.ann, friends.id), line))
 }
 

@@ -1,7 +1,8 @@
 // Accounts and invitations, for scenes.
 import calls { Edit }
 import server/scenarios { Checkpoint, TestClient, anonymous, as_user, becomes_true, last_as_reply }
-import ../account { UserName }
+import ../../share/text_types { UserName }
+import ../account
 import ../circles
 import ../membership
 
