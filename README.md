@@ -107,7 +107,7 @@ Who may see a circle, invitations, accounts, the book's contents, showing a chal
 Nothing can check that a line is true, that a vote is honest, or that an accepted guess was close. A challenge only puts that to the players. Anyone can make an account, and addresses aren't confirmed, so a circle trusts whoever has its link. Every rule above is about accounts, and one person can have several. A vote shows only as a count, but in a small circle that can give a voter away.
 
 ## The code
-Start with src/round.stet, which is the game, and its parts: moves, absences, history, grid and secrecy. src/challenge.stet is one challenge, src/docket.stet has a round's challenges and what their rulings change, src/guess.stet scores a guess, src/scores.stet adds the points up, and src/repeats.stet finds a word that has come up before. src/state.stet has what's saved and the rules for every change, with src/fair_play.stet, src/fair_challenge.stet, src/juries.stet, src/namesakes.stet, src/sequence.stet and src/word_index.stet, and src/access.stet says who may see it. The page is in site/src/, and share/ has what both sides use. Whatever a player typed is sent through `shown`, in share/typed_text.stet.
+Start with src/round.stet, which is the game, and its parts: moves, absences, history, grid and secrecy. src/challenge.stet is one challenge, src/docket.stet has a round's challenges and what their rulings change, src/guess.stet scores a guess, src/scores.stet adds the points up, and src/repeats.stet finds a word that has come up before. src/state.stet has what's saved and the rules for every change, with src/*_rules.stet, src/fair_play.stet, src/fair_challenge.stet, src/sequence.stet and src/word_index.stet, and src/access.stet says who may see it. The page is in site/src/, and share/ has what both sides use. Whatever a player typed is sent through `shown`, in share/typed_text.stet.
 
 The page uses Stet's look, icons, avatars, dialogs, toasts, relative times and data table. The grid of guesses is a plain table, since extra/data_table turns rows into cards on a phone or scrolls them, and has no row headings or cells that span columns. A circle's sections are links, and not widgets/tabs, so that each has an address.
 

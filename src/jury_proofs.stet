@@ -1,5 +1,6 @@
-// How it's proved that no route breaks the rules in juries.stet. Code that edits dockets claims
-// the opaque functions here, which keeps the details out of its route's proof. None of this runs.
+// How it's proved that no route breaks the rules in challenge_rules.stet. Code that edits dockets
+// claims the opaque functions here, which keeps the details out of its route's proof. None of this
+// runs.
 part of state
 
 pub spec fn docket_at(dockets: Dockets, key: (Text, Int)) -> Docket? {
