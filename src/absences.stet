@@ -99,6 +99,7 @@ pub fn Round.move_on(edit self, player: Str, named: [Text], now: Moment) -> List
 
   // It only ends the round if it's the riddler who is late.
   claim if succeeds { @stage.is_unsolved() == (old @stage == :riddling) }
+  claim if succeeds { @stage.is_unsolved() == result.has(@riddler) }
   claim @keeps_time(old self, now)
 
   late = @awaited()

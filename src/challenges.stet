@@ -77,8 +77,7 @@ export mutation count(user: User, edit db: State, now: Now, id: ChallengeId) -> 
   })
 }
 
-// Call this once a player has chosen to sit out, left or been removed. It takes them off every
-// jury, which may bring a ruling.
+// Takes a player whom `membership.let_go` has unseated off every jury, which may bring a ruling.
 pub fn excuse_juror(edit db: State, member: Member, leaver: Text) {
   proved require member.reads_own_circle()
   proved require db.circles.row(member.circle_id) is some(circle)

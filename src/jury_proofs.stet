@@ -8,11 +8,6 @@ pub spec fn docket_at(dockets: Dockets, key: (Text, Int)) -> Docket? {
   stored.read(private_rows.read_as(key.0))
 }
 
-pub spec fn State.round_at(self, key: (Text, Int)) -> Round? {
-  stored = @rounds.row(key) else return none
-  stored.read(private_rows.read_as(key.0))
-}
-
 pub spec fn State.is_under_challenge(self, key: (Text, Int)) -> Bool {
   docket_at(@dockets, key) is some(docket) and docket.has_open_challenge()
 }

@@ -5,7 +5,8 @@ import ../share/typed_text { shown }
 import ./access { Member }
 import ./account
 import ./challenges
-import ./state { State }
+import ./circle { Circle }
+import ./state { State, comes_and_goes_fairly }
 
 // `my_circle` is the circle's id, if the user is in it already.
 pub data Invitation {
@@ -48,20 +49,19 @@ export mutation set_playing(
   is_playing: Bool,
 ) {
   member = access.member(db, user, circle_id)
-  if not is_playing and access.round_in_play(db, member)?.1.riddler == member.id {
+  if is_playing {
+    deal_in(edit db, member, now)
+    _ = db.circles.update(circle_id, circle => circle.set_playing(member.id, true))
+  } else if access.round_in_play(db, member)?.1.riddler == member.id {
     fail calls.invalid("Finish your riddle, or end the round, before you sit out.")
+  } else {
+    let_go(edit db, member, member.id, now, (edit circle) => circle.set_playing(member.id, false))
   }
-
-  if is_playing { deal_in(edit db, member, now) } else { deal_out(edit db, member, member.id, now) }
-  _ = db.circles.update(circle_id, circle => circle.set_playing(member.id, is_playing))
-  if not is_playing { challenges.excuse_juror(edit db, member, member.id) }
 }
 
 export mutation leave(user: User, edit db: State, now: Now, circle_id: Text) {
   member = access.member(db, user, circle_id)
-  deal_out(edit db, member, member.id, now)
-  _ = db.circles.update(circle_id, circle => circle.remove(member.id))
-  challenges.excuse_juror(edit db, member, member.id)
+  let_go(edit db, member, member.id, now, (edit circle) => circle.remove(member.id))
 }
 
 export mutation remove(
@@ -75,13 +75,10 @@ export mutation remove(
   invitation = tx.new_id()
   host = access.host(db, user, circle_id)
   if not host.circle.has(player) { fail calls.invalid("They've already left this circle.") }
-  deal_out(edit db, host, player, now)
-  _ = db.circles.update(circle_id, circle => {
+  let_go(edit db, host, player, now, (edit circle) => {
     circle.invitation = invitation  // Otherwise they could come straight back in.
     circle.remove(player)
   })
-
-  challenges.excuse_juror(edit db, host, player)
 }
 
 export mutation replace_invitation(user: User, edit db: State, edit tx: Tx, circle_id: Text) {
@@ -90,11 +87,21 @@ export mutation replace_invitation(user: User, edit db: State, edit tx: Tx, circ
   _ = db.circles.update(host.circle_id, circle => { circle.invitation = invitation })
 }
 
+// For a player who chooses to sit out, leaves or is removed. The round stops waiting for them,
+// `unseat` changes the circle, and they're off every jury.
+fn let_go(edit db: State, member: Member, player: Text, now: Moment, unseat: fn(edit Circle)) {
+  deal_out(edit db, member, player, now)
+  _ = db.circles.update(member.circle_id, circle => unseat(edit circle))
+  challenges.excuse_juror(edit db, member, player)
+}
+
 fn deal_in(edit db: State, member: Member, now: Moment) {
   proved require member.reads_own_circle()
   claim identical(db, State { ..old db, rounds: db.rounds })
   claim if succeeds and (old db).is_valid() { db.is_valid() }
-  claim every key: (Text, Int) { fails or is_dealt_fairly(old db, db, key, member, none, now) }
+  claim every key: (Text, Int) {
+    fails or comes_and_goes_fairly(old db, db, key, member, [], now)
+  }
 
   (number, found) = access.round_in_play(db, member) else return
   var round = copy found
@@ -107,39 +114,11 @@ fn deal_out(edit db: State, member: Member, player: Text, now: Moment) {
   claim identical(db, State { ..old db, rounds: db.rounds })
   claim if succeeds and (old db).is_valid() { db.is_valid() }
   claim every key: (Text, Int) {
-    fails or is_dealt_fairly(old db, db, key, member, player, now)
+    fails or comes_and_goes_fairly(old db, db, key, member, [player], now)
   }
 
   (number, found) = access.round_in_play(db, member) else return
   var round = copy found
   round.deal_out(player, now)
   access.put_round(edit db, member, number, round, now)
-}
-
-// All that the store's rules need to know of a round once someone has come, or `leaver` has gone.
-// It keeps the round's own moves out of each route's proof.
-spec fn is_dealt_fairly(
-  before: State,
-  after: State,
-  key: (Text, Int),
-  member: Member,
-  leaver: Text?,
-  now: Moment,
-) -> Bool {
-  if identical(after.rounds.row(key), before.rounds.row(key)) { return true }
-  earlier = before.round_at(key) else return false
-  later = after.round_at(key) else return false
-  has_riddler = later.riddler != leaver and member.circle.has(later.riddler)
-  key.0 == member.circle_id
-    and later.continues(earlier)
-    and later.lines.size == earlier.lines.size
-    and later.has_accepted() == earlier.has_accepted()
-    and later.adds_only_from(earlier, member.id)
-    and (later.since == now or (later.stage == earlier.stage and later.since == earlier.since))
-    and (if has_riddler {
-      not later.stage.is_unsolved()
-    } else {
-      later.stage == :voting or later.stage.is_over()
-    })
-    and every guesser in earlier.guessers { guesser == leaver or later.guessers.has(guesser) }
 }

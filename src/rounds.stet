@@ -6,7 +6,7 @@ import ../share/text_types { LineInput, PhraseInput }
 import ./access { Member }
 import ./guess { Vote }
 import ./round { Riddle, Round }
-import ./state { State }
+import ./state { State, comes_and_goes_fairly }
 
 // Where the game stood on the player's screen. A move is refused if it has gone on since, so that
 // a guess or a vote never lands on a line that its player hasn't read.
@@ -82,42 +82,22 @@ fn drop_the_late(
   claim identical(db, State { ..old db, rounds: db.rounds })
   claim if succeeds and (old db).is_valid() { db.is_valid() }
   claim if succeeds {
-    every key: (Text, Int) { has_gone_on_fairly(old db, db, key, member, result, now) }
+    every key: (Text, Int) { comes_and_goes_fairly(old db, db, key, member, result, now) }
+  }
+
+  // A round only changes if its time was up, and those who go are just those whom it waited for.
+  claim if succeeds {
+    every key: (Text, Int) {
+      identical(db.rounds.row(key), (old db).rounds.row(key))
+        or ((old db).round_at(key) is some(was)
+          and now >= was.deadline()
+          and result == was.awaited())
+    }
   }
 
   var late = List<Text>()
   play(edit db, member, turn, now, (edit round) => { late = round.move_on(member.id, named, now) })
   late
-}
-
-// All that the store's rules need to know of a round once it has gone on without `late`. It keeps
-// the round's own moves out of the route's proof.
-spec fn has_gone_on_fairly(
-  before: State,
-  after: State,
-  key: (Text, Int),
-  member: Member,
-  late: [Text],
-  now: Moment,
-) -> Bool {
-  if identical(after.rounds.row(key), before.rounds.row(key)) { return true }
-  earlier = before.round_at(key) else return false
-  later = after.round_at(key) else return false
-  has_riddler = member.circle.has(later.riddler)
-  key.0 == member.circle_id
-    and now >= earlier.deadline()
-    and late == earlier.awaited()
-    and later.continues(earlier)
-    and later.lines.size == earlier.lines.size
-    and later.has_accepted() == earlier.has_accepted()
-    and later.adds_only_from(earlier, member.id)
-    and (later.since == now or (later.stage == earlier.stage and later.since == earlier.since))
-    and (if has_riddler {
-      not later.stage.is_unsolved() or late.has(later.riddler)
-    } else {
-      later.stage == :voting or later.stage.is_over()
-    })
-    and every guesser in earlier.guessers { late.has(guesser) or later.guessers.has(guesser) }
 }
 
 fn play(

@@ -4,6 +4,7 @@ part challenge_rules
 part circle_rules
 part jury_proofs
 part name_rules
+part round_proofs
 part round_rules
 part sequence
 part word_index
@@ -14,6 +15,7 @@ import server/saved_state
 import server/store
 import ../share/text_types { UserName }
 import ../share/typed_text { shows_nothing }
+import ./access { Member }
 import ./challenge { Challenge }
 import ./circle { Circle }
 import ./docket { Docket }
