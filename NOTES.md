@@ -68,8 +68,8 @@ Names and other typed text:
   it is. Hebrew and Arabic read from right to left, and don't change the order of what's around them.
 
 Which words match:
-- Case, accents, spaces, any language's everyday punctuation, zero-width characters, direction
-  controls and a leading "a", "an" or "the" don't matter in a guess. A plural is a different word.
+- Case, accents, spaces, any language's everyday punctuation, most invisible characters and a
+  leading "a", "an" or "the" don't matter in a guess. A plural is a different word.
 - Whatever is commonly typed as an apostrophe is punctuation, and so is the Japanese middle dot. A
   stroke through a Latin letter is an accent, so ł, ø and ð are l, o and d. Dotted and dotless i are
   one letter.
@@ -115,18 +115,18 @@ Challenges:
   the near miss, can be challenged once. Several challenges can be open together, and play goes on.
 - The challenger gives a reason, and the riddler can reply once while it's open. It goes on if
   either of them goes.
-- The jury is everyone who is playing or was made to sit out when the challenge is made, apart from
-  that round's riddler and, for a near miss, everyone who made that guess. Nobody is added later.
-  The challenger has to be on it, with at least one other, and each other juror votes once.
-- Someone who chooses to sit out, leaves or is removed is off each jury for good, and off new ones
-  until they're back. Someone who is made to sit out is told when it's their move, and can vote or
-  challenge, neither of which brings them back in. Anyone who has been sitting out since before the
-  app recorded why is left off new juries, but stays on any that they were on.
+- The jury is the members when the challenge is made, apart from that round's riddler and, for a
+  near miss, everyone who made that guess. Nobody is added later. The challenger has to be on it,
+  with at least one other, and each other juror votes once.
+- Choosing to sit out, leaving or being removed takes someone off each jury for good, and keeps them
+  off new ones until they're back. Someone who was made to sit out is told when it's their move, and
+  can vote or challenge, neither of which brings them back in. Anyone who has been sitting out since
+  before the app recorded why is left off new juries, but stays on any that they were on.
 - The ruling comes as soon as no juror is left to vote. From 24 hours after the challenge was made,
   whatever the pace, any member whom it isn't waiting for can have it counted without the late.
   Until then a late vote counts. Nobody is made to sit out.
-- If only the challenger voted, it lapses. That costs nothing, and anyone on a new jury can make it
-  again within the two days. The lapsed one stays with its round, and so does its reply.
+- If a challenge lapses, anyone on a new jury can make it again within the two days. The lapsed one
+  stays with its round, and so does its reply.
 - If a line is ruled untrue, the riddle stays solved, and every guess keeps its points. If a near
   miss is overturned, the riddle counts as unsolved. Each of its rows earns by its own cells, and
   can be the book's best wrong guess.

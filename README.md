@@ -1,14 +1,51 @@
 # That Fits Too
 
-A riddle game for 3 to 12 friends, in which wrong answers that fit earn points. One friend locks in an answer and posts a line. The others seal a guess each, and then vote on which wrong guesses honestly fit. The riddler adds a line to shut those out, until someone gets it or five lines are up. For two days afterwards, the guessers can challenge a line or an accepted near miss, and a jury of the players rules on it. Friends play in a private circle, which has an invitation link, a scoreboard and a book of its past riddles. As someone types a guess or an answer, a note says if it has come up in that circle before.
+That Fits Too is a riddle game that 3 to 12 friends play in their browsers, and in it a wrong answer that fits earns points. One friend locks in an answer and posts the first line of a riddle. The others seal a guess each, and then vote on which wrong guesses honestly fit. The riddler adds a line to shut those out, until someone gets it or five lines are up.
 
-    stet run --watch    # serves it at http://127.0.0.1:8081, with no settings
-    stet test           # runs the tests, which need Node 22.15 or later
+A wrong guess earns a point for each line in a row that it fits, counting from the first, and the right answer earns 6. If the riddle is solved, the riddler earns 2 for each line, and otherwise nothing. A guess is right if it's the same words as the answer. The riddler can also accept a near miss, such as "bath towel" for "towel".
+
+For two days after a round, the guessers can challenge a line as untrue, or a near miss as too far off. A jury of the players rules on it, and the challenger counts as agreeing. If nobody else votes, it lapses and costs nothing. Otherwise, if more than half of those who vote agree, the riddler gets −3 for the round in place of what they earned, and an overturned near miss earns as a wrong guess. If not, the challenger loses a point.
+
+Friends play in a private circle, which has an invitation link, a scoreboard and a book of its past riddles. As someone types a guess or an answer, a note says if it has come up in that circle before. NOTES.md has the finer rules.
+
+## Running it
+You need Stet, and the tests also need Node 22.15 or later. Run these from the top of the project.
+
+    stet run --watch    # serves the app at http://127.0.0.1:8081, with no settings
+    stet test           # runs the tests
     stet prove          # proves the claims
 
-Create an account, start a circle, and send its link to two friends. To try it alone, open the link in two other browsers or profiles. NOTES.md has the rules, and what was decided where SPEC.md is silent.
+## A first round
+Ann, Bo and Cy each need a browser or a browser profile of their own, since tabs share a sign-in. No mail is sent, so any addresses will do, such as ann@example.com.
 
-## Which words match
+1. Start the server with `stet run --watch`.
+2. Ann opens http://127.0.0.1:8081 and presses **Create an account**. She enters her name, an address and a password, such as `wetter-as-it-dries`, and presses **Join**.
+3. Under "Start a circle", she types `Sunday Sphinxes` and presses **Start the circle**. She then presses **Copy link**, and sends the link to Bo and Cy.
+4. Bo and Cy each open the link, fill in the same form, and press **Join** and then **Join the circle**.
+5. Ann types `a towel` as the secret answer and `I hang around the bathroom.` as the first line, and presses **Lock it in**.
+6. Bo guesses `sponge` and Cy guesses `mirror`, and each presses **Seal it**.
+7. Each is now shown the other's guess, and presses **That fits too** and then **Send my votes**.
+8. Ann types `I get wetter as I dry.` as her next line, and presses **Post line 2**.
+9. Bo guesses `towel` and presses **Seal it**, and Cy presses **Pass**.
+
+All three now see "Bo got it on line 2, so Ann earns 4 points.", and these scores.
+
+| Player | Points | Why |
+|-|-|-|
+| Bo | 7 | "sponge" fitted one line, and the answer earns 6. |
+| Ann | 4 | Her riddle was solved, and had two lines. |
+| Cy | 1 | "mirror" fitted one line. |
+
+## Limits
+Nothing can check that a line is true, that a vote is honest, or that an accepted guess was close. A challenge only puts that to the players. Anyone can make an account, and addresses aren't confirmed, so a circle trusts whoever has its link. Every rule is about accounts, and one person can have several. A vote shows only as a count, but in a small circle that can give a voter away. The game also allows these things:
+- A host can remove the jurors on their own riddle, and sitting out gives up a juror's vote with no warning.
+- A riddler can be ruled against before they've replied, and can end a round while a right guess is still sealed.
+- One vote can be a majority. The line that solves a riddle isn't voted on, so a wrong guess on it earns nothing.
+- Someone who has left can take a member's name, and their old words then show as that member's.
+- The last member to leave loses the riddle book, since nobody can get back into an empty circle.
+- The riddle book doesn't say when it's your move.
+
+### Which words match
 One rule decides whether a guess is the answer, whether it's already on the grid, and what a note says. NOTES.md has it. No rule gets every spelling right, and this one has these limits:
 - A lone leading "A" is always taken for the article, so "A B C" isn't "ABC", and "A frame" isn't "A-frame". Other languages' articles count as words.
 - Most marks between digits are dropped, so "2-1" is "21", and 5'11" is "511". Spaces are too, so "1 1/2" is "11/2".
@@ -18,96 +55,44 @@ One rule decides whether a guess is the answer, whether it's already on the grid
 - A letter that's really two, or is one of its own, isn't spelled out, so "æ" isn't "ae". Hebrew and Arabic vowel marks count.
 - A control character, U+2800 or U+FFFC makes a guess different, though it doesn't show.
 
-## Other limits
-- A host can remove the jurors on their own riddle, and sitting out gives up a juror's vote with no warning.
-- A riddler can be ruled against before they've replied, and can end a round while a right guess is still sealed.
-- One vote can be a majority. The line that solves a riddle isn't voted on, so a wrong guess on it earns nothing.
-- Someone who has left can take a member's name, and their old words then show as that member's.
-- The last member to leave loses the riddle book, since nobody can get back into an empty circle.
-- The riddle book doesn't say when it's your move.
-
 ## What's proved
-These rules share four gaps, which are only tested:
-- Which words match, and which names count as the same.
-- That each route hands on what the player sent, and that the page shows what the server replied.
-- That the answer which is shown to players, or looked up for a note, is the one that was locked in.
-- That a step's time is 3 minutes or a day, as its pace says.
+`stet prove` shows that the server keeps the rules below, whatever it's sent. The proofs take the word of Stet's store and sign-in, and say nothing of a call that panics. They also rest on four things that are only tested:
+- The right words match each other, and the right names count as the same.
+- Each route hands on what the player sent, and the page shows what the server replied.
+- The answer that's shown to players, or looked up for a note, is the one that was locked in.
+- A step's time is 3 minutes or a day, as its pace says.
 
-The proofs also take the word of Stet's store and sign-in, and say nothing of a call that panics.
+**Nobody acts for someone else.** Nobody is put in a circle by someone else, and only its host removes someone else. Nobody sets another's name, or takes the name of a fellow member. Only members can change a circle's rounds and challenges, and nobody guesses, votes or challenges in another's name. Only the riddler posts a line, accepts a near miss or replies to a challenge.
 
-### Who can change what
-These hold for every route that saves, including any that's added later. Each save checks them too.
+**Nothing is rewritten.** No request can edit an answer, a posted line, a guess, a ballot or a cell of the grid, or change a round that's over. Nor can one edit or withdraw a challenge, a reply or a juror's vote, or change a ruling. These rules and those above hold for every route that saves, including any that's added later, and each save checks them too.
 
-Circles:
-- Nobody is put in a circle by someone else. Only its host removes someone else, and a host stays the host until they leave.
-- Nobody sets someone else's name, joins a circle under a member's name, or takes the name of someone in one of their circles. That a free name is allowed is only tested.
-- No new name of a player or a circle has only spaces and invisible characters. For answers, lines, guesses, reasons and replies, that's checked on every call. Which characters are invisible is only tested.
+**A round waits for its players.** A new line waits for everyone who is playing, and nobody is taken off it by someone else unless they're out of the circle or late. No guess reaches the grid until everyone who is still on the line has guessed or passed, and a vote is counted with the last ballot that's owed. Going on makes nobody sit out whom its request didn't name. No move leaves a round waiting for nobody, and no round ends during a vote or has a sixth line.
 
-Rounds:
-- No request can edit an answer, a pace, a posted line, a guess, a ballot or a cell of the grid, or change a round that's over. A wrong guess only becomes right by being accepted, on the latest line and after its vote.
-- Only a circle's members can change its rounds, and nobody guesses or votes in someone else's name.
-- Only the riddler posts a line or accepts a near miss. Only they can end a round unsolved, unless they're out of the circle, or their own turn's time is up.
-- If the riddler goes during a vote, the round ends once it's counted. That their going ends it at other times is only tested.
-- A new line waits for everyone who is playing. Nobody is taken off it by someone else, unless they're out of the circle or late. That a newcomer is added to a sealed line, and that only the late are made to sit out, are only tested.
-- Each step's clock starts when the step does, and is never set back.
-- Only a circle's newest round can be in play, so the riddle book never has one that is. Rounds that another build saved are checked for this when the server starts.
+**Guesses are judged by the others.** Each cell counts the ballots of everyone but the guess's author, and no guess is shut out unless someone else voted against it. A near miss can only be accepted once a majority has said that it fits every line. A round is solved just when a guess on its grid matches the answer or has been accepted.
 
-Challenges:
-- Only a circle's members can change its challenges. Nobody challenges or votes in someone else's name, and only the riddler replies.
-- No request can edit or withdraw a challenge, a reply or a juror's vote, add someone to a jury, or change a challenge that has its ruling.
-- A challenge is only made in the 48 hours after its round ends. None of its jurors has chosen to sit out. They never include the riddler or, for a near miss, anyone whose guess was accepted.
-- Until a challenge is a day old, nobody can take away another's vote, except by removing them from the circle. Making a juror sit out doesn't, and nor does any later move of that juror's but leaving or choosing to sit out.
-- Nobody can keep another member off new juries, except by removing them. So someone who was made to sit out is on them, just as if they were playing.
-- A juror who leaves, is removed or chooses to sit out is off every jury at once.
-- Someone who has been sitting out since before the app recorded why counts as having chosen to. If they're still on an older jury, what their own moves do to that place isn't proved.
+**A challenge gets its jury.** A jury never has the riddler on it or, for a near miss, anyone whose guess was accepted. Short of removing them from the circle, nobody can keep another member off new juries, or take away their vote before the challenge is a day old. A challenge is only made in the 48 hours after its round ends, and is never upheld unless someone other than the challenger agreed.
 
-### Playing a round
-A line's guessers are those who are playing it, and not any who have gone or been made to sit out.
-- A guesser who is being waited for can always pass, or make a guess that isn't on the grid. No guess reaches the grid until every guesser has handed one in. Then they all do, each once, and nothing else does.
-- During a vote, any guesser who hasn't voted can. Their ballot needs one vote on each of the others' standing guesses, and is kept as it was sent. The count comes with the last ballot that's owed, and no sooner.
-- Nobody hands in two guesses or two ballots for a line, and the riddler hands in none. A new line starts with none.
-- Only a count fills in cells. It judges each standing guess on every line that it lacks, by the ballots of everyone but its author. If there are no such ballots, that guess gets no new cells. No guess is shut out unless someone else voted against it.
-- No round ends during a vote. The riddler's going changes nothing in a vote, not even its deadline.
-- The riddler can reveal the answer at any time in a round, except during a vote. On their turn they can add a line if two others are playing. A round has at most five lines.
-- On their turn, the riddler can accept a guess from the latest line if a majority has said that it fits every line. If several friends made it, one such row is enough. No other guess can be accepted.
-- A round is solved just when a guess on the grid matches the answer or has been accepted. Friends who make the same guess on a line are all right or all wrong.
-- Nobody can go on without a guesser before time is up, or without one who has done their part. A guesser who sits out or leaves takes nobody else off the line.
-- Once time is up, anyone whom the step isn't waiting for can go on, just when their request names everyone whom it is waiting for. Going on makes nobody else sit out. That the request names those whom the page's question did is only tested.
-- A step's deadline is only put off when someone joins a sealed line for the first time. Going out and coming back doesn't move it.
-- No move leaves a round waiting for nobody, and one that's refused changes nothing.
+**The points add up.** Guesses, riddles and rulings earn what the top of this page says, and a challenge that's open or has lapsed moves no points. The scoreboard lists every member, from the highest down, with all that they've earned in that circle.
 
-### Judging a challenge
-- Making a challenge, replying, voting and having it counted change no round, and make nobody sit out. Going on without someone in a round changes no challenge.
-- A member can challenge a line or the accepted near miss just when it's in time, any earlier challenge to it has lapsed, and they and at least one other are on its jury.
-- The jury is everyone who is playing or was made to sit out, apart from the riddler and, for a near miss, those who made it. That it includes those who guessed something else on the near miss's line is only tested.
-- The riddler can reply just once, while it's open. Each juror who is awaited can vote, and nobody is counted twice. After 24 hours, and no sooner, any member whom it isn't waiting for can have it counted.
-- It has a ruling just when no juror is left to vote. It lapses if only the challenger voted. Otherwise it's upheld if more agree than disagree, counting the challenger, and fails if not. So it's never upheld unless someone else agreed, and never fails unless someone disagreed.
+**Views keep secrets.** A player's view of a round is the same whatever the others have sealed, and whatever is on the uncounted ballots. Unless they're the riddler or the round is over, it's also the same whatever the answer is. Their view of a challenge shows nothing of how the jurors voted until the ruling, and then only the count. That's proved of the two functions that build those views, and of the refusals of the moves that src/secrecy.stet and src/jury_secrecy.stet list.
 
-### Notes on words that have come up before
-- Only a circle's members get its notes. A note only names an answer of that circle's finished rounds, or a guess on one of its grids, so it never gives away a sealed guess or the answer in play.
-- Unless the box is blank, no reply misses such an answer or guess. An answer outranks any guess, and otherwise the newest riddle is named. A guess has the present name of whoever has the first such row. That a member always gets a reply is only tested.
-- Asking for a note saves nothing. That no move waits for a note, or is refused because of one, is only tested.
-
-### Points
-- A wrong guess earns a point for each line in a row, from the first, that more than half of the others who voted say it fits. The answer earns 6. The riddler earns 2 a line if the riddle is solved, and otherwise nothing.
-- Once any challenge to a round is upheld, its riddler gets −3 instead. An overturned near miss earns as a wrong guess, and no other guess changes. Each failed challenge costs its challenger 1. One that's open or has lapsed moves no points.
-- A round's grid is sent with those cells and points. Which lines and near misses are marked as ruled against is only tested.
-- The scoreboard lists every member, with all that they've earned in that circle, in total and by how it was earned. The highest comes first, and those who are level share a rank. Who is up next, and which round counts as "this riddle", are only tested.
-
-### Secrets
-- A player's view of a round is the same whatever the others have sealed, and whatever is on the uncounted ballots. Unless they're the riddler or the round is over, it's also the same whatever the answer is.
-- Their view of a challenge is the same whichever way its jurors voted, until the ruling, and then depends only on the count.
-- A refusal gives away none of these secrets either, for the moves that are listed in src/secrecy.stet and src/jury_secrecy.stet.
-
-That's proved of the two functions that build those views. That the routes which send them add no secret, and that no other reply has one, are only tested, except for a note.
+**Notes give nothing away.** Only a circle's members get its notes, and a note only names an answer of one of its finished rounds or a guess on one of its grids. Unless the box is blank, a reply never misses such an answer or guess.
 
 ## What's only tested
-Who may see a circle, invitations, accounts, the book's contents, showing a challenge once it's saved, refusing a move from a stale screen, that typed text can't reorder other text, and everything on the page. The tests compare generated games with a model of the scoring, and generated challenges with a model of the juries, and try stale screens, races, lost replies, strangers and crashes. src/secrets.tests plays the whole server twice, with a different answer, sealed guess, ballot or juror's vote, and compares what the others are sent by every route but the one that sets a forgotten password. src/upgrading.tests starts the server on data that an earlier build saved. test/full_circle.py plays the largest round through the built server, looks up each of its words, and challenges every line of it.
+Everything on the page is only tested, and so are accounts, invitations, who may see a circle, the book's contents, and refusing a move from a stale screen. So are these:
+- The routes that send a view add no secret to it, and no other reply has one.
+- A request to go on names those whom the page's question did, and only the late are made to sit out.
+- A newcomer is added to a line that's still sealed, and a riddler's going ends the round outside a vote.
+- A near miss's jury includes those who guessed something else on its line.
+- A saved challenge is shown, and the right lines and near misses are marked as ruled against.
+- The right player is shown as up next, and the right round counts as "this riddle".
+- A member who asks for a note gets a reply, and no move waits for a note or is refused because of one.
+- A free name is allowed, the right characters count as invisible, and typed text can't reorder other text.
 
-Nothing can check that a line is true, that a vote is honest, or that an accepted guess was close. A challenge only puts that to the players. Anyone can make an account, and addresses aren't confirmed, so a circle trusts whoever has its link. Every rule above is about accounts, and one person can have several. A vote shows only as a count, but in a small circle that can give a voter away.
+Most tests are scenes, which run the real server and page on a simulated network, disk and clock. They try stale screens, races, lost replies, strangers and crashes, and compare generated games and challenges with simple models of the scoring and the juries. src/secrets.tests plays the whole server twice with one secret changed, and compares what the others are sent by every route but the one that sets a forgotten password. src/upgrading.tests starts the server on data that an earlier build saved, and src/first_round.tests follows the example above. test/full_circle.py plays the largest round through the built server.
 
 ## The code
-Start with src/round.stet, which is the game, and its parts: moves, absences, history, grid and secrecy. src/challenge.stet is one challenge, src/docket.stet has a round's challenges and what their rulings change, src/guess.stet scores a guess, src/scores.stet adds the points up, and src/repeats.stet finds a word that has come up before. src/state.stet has what's saved and the rules for every change, with src/*_rules.stet, src/fair_play.stet, src/fair_challenge.stet, src/sequence.stet and src/word_index.stet, and src/access.stet says who may see it. The page is in site/src/, and share/ has what both sides use. Whatever a player typed is sent through `shown`, in share/typed_text.stet.
+The server is in src/, the page is in site/src/, and share/ has what both use. Start with src/round.stet, which is the game. src/challenge.stet is one challenge, src/docket.stet has a round's challenges and what their rulings change, and src/scores.stet adds the points up. src/state.stet has what's saved and the rules for every change, and src/access.stet says who may see it. Read AGENTS.md before you change anything.
 
 The page uses Stet's look, icons, avatars, dialogs, toasts, relative times and data table. The grid of guesses is a plain table, since extra/data_table turns rows into cards on a phone or scrolls them, and has no row headings or cells that span columns. A circle's sections are links, and not widgets/tabs, so that each has an address.
 

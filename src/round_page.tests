@@ -6,15 +6,10 @@ import ./helpers/moves {
 }
 import ./helpers/parties { Party, last_line_party, party, play_line, send_line, towel_party }
 import ./helpers/players { invited, joined }
-import ./helpers/tabs { choose, grid_row, settle, table_tab }
+import ./helpers/tabs { choose, grid_row, seal_guess, settle, table_tab }
 import ./main { play }
 
 with scenarios, test_tabs
-
-fn guess(tab: BrowserTab, text: Str) {
-  tab.type("Your guess", text)
-  tab.click("Seal it")
-}
 
 test "a circle that's too small says how many more it needs" {
   play(() => {
@@ -36,7 +31,7 @@ test "the riddler posts a line, and nobody sees a guess or the answer until all 
     expect first.texts(css(".verse li")) == ["I hang around the bathroom."]
     expect riddler.screen().contains("a towel") and not first.screen().contains("towel")
 
-    guess(first, "sponge")
+    seal_guess(first, "sponge")
     second.click("Pass")
     settle()
     expect first.is_visible("Your guess, “sponge”, stays sealed until all are in.")
@@ -57,9 +52,9 @@ test "a repeated or blank guess is explained, and what was typed stays" {
     play_line(friends, ["sponge", "", ""], [1])
     send_line(friends, "I get wetter as I dry.")
     tab = table_tab(friends.cy, friends.id)
-    guess(tab, " ")
+    seal_guess(tab, " ")
     expect tab.is_visible("Enter a word or a few, of up to 60 characters.")
-    guess(tab, "a sponge")
+    seal_guess(tab, "a sponge")
     expect tab.is_visible("That's already on the grid. Try something new.")
     expect tab.value("Your guess") == "a sponge"
   })
@@ -70,7 +65,7 @@ test "a guess is sealed once, whatever the network does" {
     friends = towel_party()
     tab = table_tab(friends.bo, friends.id)
     tab.set_network(each(:lost_request(1), :lost_reply(1), :repeat(5s)))
-    guess(tab, "sponge")
+    seal_guess(tab, "sponge")
     wait(45s)
     expect tab.is_visible("Waiting for Cy and Di") and not tab.screen().contains("already")
     expect board_of(friends.bo, friends.id).own_guess == :sealed("sponge")
@@ -277,7 +272,7 @@ test "a guess that arrives after the round has moved on is refused, and its play
     late = table_tab(friends.di, friends.id)
     wait(3m)
     late.set_network(:late_request(2s))
-    guess(late, "towel")
+    seal_guess(late, "towel")
     go_on(friends.bo, friends.id)
     expect becomes_true(
       10s,

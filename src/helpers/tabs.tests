@@ -15,6 +15,11 @@ pub fn grid_row(tab: BrowserTab, number: Int) -> List<Text> {
   tab.texts(css("{row} .guess-text, {row} .cell, {row} .points"))
 }
 
+pub fn seal_guess(tab: BrowserTab, text: Str) {
+  tab.type("Your guess", text)
+  tab.click("Seal it")
+}
+
 // `choice` is "That fits too", or the number of the line at which the guess fails.
 pub fn choose(tab: BrowserTab, guess: Str, choice: Str) {
   tab.click(css("[aria-label=\"{guess}\"] button", text: choice))
