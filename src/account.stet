@@ -2,7 +2,7 @@
 import calls { Edit }
 import server/backend { Password, Session, User }
 import ../share/text_types { UserName, UserNameInput, user_name_message }
-import ../share/typed_text { shown, shows_nothing, undirected }
+import ../share/typed_text { shown, undirected }
 import ./access
 import ./circle { Circle }
 import ./names
